@@ -1,0 +1,52 @@
+fn ground(basis: Basis, first: Day, last: LastDay, reach: Reach = :whole_lease) -> Ground {
+  Ground { basis, clause: "clause", record: "record", reach, first, last }
+}
+
+// Draws a row for each tract, with the position of the ground that holds each day, or a dot.
+fn drawn(stretches: [Stretch]) -> List<Text> {
+  List.filled_by(stretches[0].holders.size, tract => {
+    stretches
+      .map(stretch => {
+        mark: Text = if stretch.holders[tract] is some(at) { "{at}" } else { "." }
+        mark.repeat(stretch.last - stretch.first + 1)
+      })
+      .join("")
+  })
+}
+
+test "grounds that meet leave no break" {
+  grounds = [ground(:primary_term, 0, 2), ground(:drilling, 3, 4), ground(:production, 5, 7)]
+  expect drawn(lay_out(grounds, 1, 0)) == ["00011222."]
+}
+
+test "one day's gap is a lapse, and later production doesn't mend it" {
+  expect drawn(lay_out([ground(:primary_term, 0, 2), ground(:production, 4, 9)], 1, 0)) == ["000."]
+}
+
+test "with no ground on the first day, nothing is ever held" {
+  expect drawn(lay_out([], 2, 0)) == [".", "."]
+  expect drawn(lay_out([ground(:production, 1, 9)], 1, 0)) == ["."]
+}
+
+test "the first basis is cited, and within it the ground that lasts longest" {
+  grounds = [
+    ground(:production_grace, 0, 5),
+    ground(:production, 1, 2),
+    ground(:production_grace, 4, 7),
+  ]
+  expect drawn(lay_out(grounds, 1, 0)) == ["01102222."]
+}
+
+test "a lapsed tract stays lapsed while its neighbor is held" {
+  grounds = [
+    ground(:primary_term, 0, 1),
+    ground(:production, 2, 4, :tracts([1])),
+    ground(:production, 3, 6, :tracts([0, 1])),
+  ]
+  expect drawn(lay_out(grounds, 2, 0)) == ["00......", "0012222."]
+}
+
+test "a ground can last until the calendar's last day but one" {
+  stretches = lay_out([ground(:primary_term, -719_528, 2_932_895)], 1, -719_528)
+  expect stretches.map(stretch => stretch.first) == [-719_528, 2_932_896]
+}
