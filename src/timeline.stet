@@ -7,13 +7,31 @@ pub type Day = time.DayNumber
 // A ground's last day has to be followed by another, on which the tract can lapse.
 pub type LastDay = Day where it < 2_932_896
 
-// Why a ground holds a tract. When several grounds cover a day, the first basis here is cited.
-pub table Basis    | label: Str {
-  primary_term     | "primary term"
-  production       | "production"
-  drilling         | "drilling"
-  production_grace | "grace after production"
-  drilling_grace   | "grace after drilling"
+// The clauses that may hold a lease for only so many days of its life.
+pub type Cap = stoppages | idle_payments
+
+// Why a ground holds a tract. When several grounds cover a day, the first basis here is cited, so
+// a capped day is spent only when nothing else will do.
+pub table Basis      | label: Str               | cap: Cap? {
+  primary_term       | "primary term"           | none
+  production         | "production"             | none
+  drilling           | "drilling"               | none
+  production_grace   | "grace after production" | none
+  drilling_grace     | "grace after drilling"   | none
+  stoppage           | "excused stoppage"       | :stoppages
+  stoppage_grace     | "grace after stoppage"   | :stoppages
+  idle_payment       | "idle-well payment"      | :idle_payments
+  idle_payment_grace | "grace after payment"    | :idle_payments
+}
+
+// The days that each cap allows, or none if the lease sets no limit.
+pub data Caps { stoppages: Size? = none, idle_payments: Size? = none }
+
+pub fn Caps.days(self, cap: Cap) -> Size? {
+  match cap {
+    :stoppages => @stoppages
+    :idle_payments => @idle_payments
+  }
 }
 
 // Tracts are numbered from 0, in the lease's order.
@@ -45,10 +63,21 @@ fn Ground.outranks(self, other: Ground) -> Bool {
   if @basis == other.basis { @last > other.last } else { Int(@basis) < Int(other.basis) }
 }
 
-fn best_ground(grounds: [Ground], current: [Size], tract: Int) -> Size? {
+// Whether a ground under this cap holds any tract in the stretch. Tracts share the lease's cap, so
+// a day counts once, however many of them lean on it.
+pub fn spends(grounds: [Ground], holders: [Size?], cap: Cap) -> Bool {
+  holders.any(holder => holder is some(at) and grounds[at].basis.cap == cap)
+}
+
+fn can_hold(ground: Ground, tract: Int, left: Caps) -> Bool {
+  is_used_up = ground.basis.cap is some(cap) and left.days(cap) == 0
+  ground.reaches(tract) and not is_used_up
+}
+
+fn best_ground(grounds: [Ground], current: [Size], tract: Int, left: Caps) -> Size? {
   var best: Size? = none
   for at in current {
-    if not grounds[at].reaches(tract) { continue }
+    if not can_hold(grounds[at], tract, left) { continue }
     if best is some(rival) and not grounds[at].outranks(grounds[rival]) { continue }
     best = at
   }
@@ -56,10 +85,17 @@ fn best_ground(grounds: [Ground], current: [Size], tract: Int) -> Size? {
   best
 }
 
-fn holders_among(grounds: [Ground], current: [Size], before: Stretch?, count: Size) -> List<Size?> {
-  List.filled_by(count, tract => {
-    has_lapsed = before is some(stretch) and stretch.holders[tract] is none
-    if has_lapsed { none } else { best_ground(grounds, current, tract) }
+// `before` has the holders of the day before, or is empty on the first day.
+fn holders_among(
+  grounds: [Ground],
+  current: [Size],
+  before: [Size?],
+  tract_count: Size,
+  left: Caps,
+) -> List<Size?> {
+  List.filled_by(tract_count, tract => {
+    has_lapsed = not before.is_empty() and before[tract] is none
+    if has_lapsed { none } else { best_ground(grounds, current, tract, left) }
   })
 }
 
@@ -82,21 +118,32 @@ fn Cursor.unchanged_through(self, grounds: [Ground]) -> Int {
   last
 }
 
+// Cuts a stretch short where a cap runs out, and takes its days from the caps that it spends.
+fn Caps.spend(edit self, grounds: [Ground], holders: [Size?], wanted: Size) -> Size {
+  stoppages = if spends(grounds, holders, :stoppages) { @stoppages } else { none }
+  idle_payments = if spends(grounds, holders, :idle_payments) { @idle_payments } else { none }
+  days = min(wanted, min(stoppages else wanted, idle_payments else wanted))
+  if stoppages is some(left) { @stoppages = left - days }
+  if idle_payments is some(left) { @idle_payments = left - days }
+  days
+}
+
 // Returns the stretches from `start` on. The last one is the first day on which no tract is held.
-pub fn lay_out(grounds: [Ground], tract_count: Size, start: Day) -> List<Stretch> {
+pub fn lay_out(grounds: [Ground], tract_count: Size, start: Day, caps: Caps) -> List<Stretch> {
   require every i in 1..grounds.size { grounds[i - 1].first <= grounds[i].first }
 
-  var stretches = List<Stretch>(), cursor = Cursor {}, day = start
+  var stretches = List<Stretch>(), cursor = Cursor {}, day = start, left = caps
+  var holders = List<Size?>()
   loop {
     cursor.move_to(grounds, day)
-    holders = holders_among(grounds, cursor.current, stretches.last(), tract_count)
+    holders = holders_among(grounds, cursor.current, holders, tract_count, left)
     if holders.all(holder => holder is none) {
       stretches.push(Stretch { first: day, last: day, holders })
       return stretches
     }
 
-    last = cursor.unchanged_through(grounds)
-    stretches.push(Stretch { first: day, last, holders })
-    day = last + 1
+    days = left.spend(grounds, holders, cursor.unchanged_through(grounds) - day + 1)
+    stretches.push(Stretch { first: day, last: day + days - 1, holders })
+    day += days
   }
 }
