@@ -2,10 +2,14 @@
 // payments, only which days and tracts each ground covers.
 import time
 
+part timeline_rules
+
 pub type Day = time.DayNumber
 
+const last_date = 2_932_896  // 9999-12-31
+
 // A ground's last day has to be followed by another, on which the tract can lapse.
-pub type LastDay = Day where it < 2_932_896
+pub type LastDay = Day where it < last_date
 
 // The clauses that may hold a lease for only so many days of its life.
 pub type Cap = stoppages | idle_payments
@@ -63,9 +67,11 @@ fn Ground.outranks(self, other: Ground) -> Bool {
   if @basis == other.basis { @last > other.last } else { Int(@basis) < Int(other.basis) }
 }
 
-// Whether a ground under this cap holds any tract in the stretch. Tracts share the lease's cap, so
-// a day counts once, however many of them lean on it.
+// Whether a ground under this cap holds any tract. Tracts share the lease's cap, so a day counts
+// once, however many of them lean on it.
 pub fn spends(grounds: [Ground], holders: [Size?], cap: Cap) -> Bool {
+  claim result == leans_on(grounds, holders, cap)
+
   holders.any(holder => holder is some(at) and grounds[at].basis.cap == cap)
 }
 
@@ -75,8 +81,20 @@ fn can_hold(ground: Ground, tract: Int, left: Caps) -> Bool {
 }
 
 fn best_ground(grounds: [Ground], current: [Size], tract: Int, left: Caps) -> Size? {
+  require every at in current { at < grounds.size }
+  claim never panics
+  claim match result {
+    some(best) => current.has(best) and can_hold(grounds[best], tract, left)
+    none => every at in current { not can_hold(grounds[at], tract, left) }
+  }
+
   var best: Size? = none
-  for at in current {
+  for done, at in current {
+    invariant match best {
+      some(found) => current.has(found) and can_hold(grounds[found], tract, left)
+      none => every seen in current[..done] { not can_hold(grounds[seen], tract, left) }
+    }
+
     if not can_hold(grounds[at], tract, left) { continue }
     if best is some(rival) and not grounds[at].outranks(grounds[rival]) { continue }
     best = at
@@ -93,6 +111,19 @@ fn holders_among(
   tract_count: Size,
   left: Caps,
 ) -> List<Size?> {
+  require before.is_empty() or before.size == tract_count
+  require every at in current { at < grounds.size }
+  claim result.size == tract_count
+  claim every tract in 0..tract_count {
+    if not before.is_empty() and before[tract] is none {
+      result[tract] is none
+    } else if result[tract] is some(best) {
+      current.has(best) and can_hold(grounds[best], tract, left)
+    } else {
+      every at in current { not can_hold(grounds[at], tract, left) }
+    }
+  }
+
   List.filled_by(tract_count, tract => {
     has_lapsed = not before.is_empty() and before[tract] is none
     if has_lapsed { none } else { best_ground(grounds, current, tract, left) }
@@ -102,8 +133,23 @@ fn holders_among(
 // The grounds that cover one day, and the position of the first that begins after it.
 data Cursor { current: List<Size> = [], next: Size = 0 }
 
+// The cursor has passed only grounds that have begun by `day`, and has kept those that haven't
+// ended.
+spec fn Cursor.is_ready_for(self, grounds: [Ground], day: Int) -> Bool {
+  @next <= grounds.size and (every at in @current { at < @next }) and every at in 0..@next {
+    grounds[at].first <= day and if grounds[at].last >= day { @current.has(at) }
+  }
+}
+
 fn Cursor.move_to(edit self, grounds: [Ground], day: Day) {
+  proved require is_in_order(grounds), @is_ready_for(grounds, day)
+  claim @is_ready_for(grounds, day)
+  claim every at in @current { grounds[at].last >= day }
+  claim every at in @next..grounds.size { grounds[at].first > day }
+
   while @next < grounds.size and grounds[@next].first <= day {
+    invariant @is_ready_for(grounds, day)
+
     @current.push(@next)
     @next += 1
   }
@@ -111,39 +157,89 @@ fn Cursor.move_to(edit self, grounds: [Ground], day: Day) {
   @current.retain(at => grounds[at].last >= day)
 }
 
-// Returns the last day before a ground begins or ends.
-fn Cursor.unchanged_through(self, grounds: [Ground]) -> Int {
-  var last = if @next < grounds.size { grounds[@next].first - 1 } else { Int.max_value() }
-  for at in @current { last = min(last, grounds[at].last) }
-  last
+// Returns how many days pass, from `day`, before a ground begins or ends.
+fn Cursor.unchanged_days(self, grounds: [Ground], day: Day) -> Size {
+  proved require every at in @current { at < grounds.size and grounds[at].last >= day }
+  proved require every at in @next..grounds.size { grounds[at].first > day }
+  claim result >= 1
+  claim every at in @current { day + result - 1 <= grounds[at].last }
+
+  var last: Int = if @next < grounds.size { grounds[@next].first - 1 } else { last_date }
+  for done, at in @current {
+    invariant last >= day and every seen in @current[..done] { last <= grounds[seen].last }
+
+    last = min(last, grounds[at].last)
+  }
+
+  last - day + 1
 }
 
-// Cuts a stretch short where a cap runs out, and takes its days from the caps that it spends.
+// Takes up to `wanted` days from the caps that these holders spend, and returns how many it took.
 fn Caps.spend(edit self, grounds: [Ground], holders: [Size?], wanted: Size) -> Size {
+  proved require wanted >= 1
+  proved require every cap: Cap {
+    if leans_on(grounds, holders, cap) { @days(cap) != 0 }
+  }
+
+  claim 1 <= result <= wanted
+  claim every cap: Cap {
+    is_left(old self, self, cap, if leans_on(grounds, holders, cap) { result } else { 0 })
+  }
+
   stoppages = if spends(grounds, holders, :stoppages) { @stoppages } else { none }
   idle_payments = if spends(grounds, holders, :idle_payments) { @idle_payments } else { none }
-  days = min(wanted, min(stoppages else wanted, idle_payments else wanted))
+  days = min(stoppages else wanted, min(idle_payments else wanted, wanted))
   if stoppages is some(left) { @stoppages = left - days }
   if idle_payments is some(left) { @idle_payments = left - days }
   days
 }
 
+spec fn is_left(caps: Caps, left: Caps, cap: Cap, spent: Int) -> Bool {
+  match caps.days(cap) {
+    some(limit) => left.days(cap) is some(days) and days == limit - spent
+    none => left.days(cap) is none
+  }
+}
+
 // Returns the stretches from `start` on. The last one is the first day on which no tract is held.
 pub fn lay_out(grounds: [Ground], tract_count: Size, start: Day, caps: Caps) -> List<Stretch> {
-  require every i in 1..grounds.size { grounds[i - 1].first <= grounds[i].first }
+  proved require is_in_order(grounds)
+  claim result.size > 0 and every holder in result[result.size - 1].holders { holder is none }
+  claim skips_no_day(result, tract_count, start)
+  claim cites_its_grounds(grounds, result)
+  claim never_revives(result, tract_count)
+  claim every cap: Cap {
+    if caps.days(cap) is some(limit) { days_spent(grounds, result, cap) <= limit }
+  }
+
+  claim lapses_only_when_it_must(grounds, result, tract_count, caps)
 
   var stretches = List<Stretch>(), cursor = Cursor {}, day = start, left = caps
   var holders = List<Size?>()
   loop {
-    cursor.move_to(grounds, day)
-    holders = holders_among(grounds, cursor.current, holders, tract_count, left)
-    if holders.all(holder => holder is none) {
-      stretches.push(Stretch { first: day, last: day, holders })
-      return stretches
+    invariant cursor.is_ready_for(grounds, day)
+    invariant if stretches.last() is some(latest) {
+      day == latest.last + 1 and holders == latest.holders
+    } else {
+      day == start and holders.is_empty()
     }
 
-    days = left.spend(grounds, holders, cursor.unchanged_through(grounds) - day + 1)
+    invariant skips_no_day(stretches, tract_count, start)
+    invariant cites_its_grounds(grounds, stretches)
+    invariant never_revives(stretches, tract_count)
+    invariant every cap: Cap {
+      is_left(caps, left, cap, days_spent(grounds, stretches, cap))
+    }
+
+    invariant lapses_only_when_it_must(grounds, stretches, tract_count, caps)
+
+    cursor.move_to(grounds, day)
+    holders = holders_among(grounds, cursor.current, holders, tract_count, left)
+    is_over = holders.all(holder => holder is none)
+    days =
+      left.spend(grounds, holders, if is_over { 1 } else { cursor.unchanged_days(grounds, day) })
     stretches.push(Stretch { first: day, last: day + days - 1, holders })
+    if is_over { return stretches }
     day += days
   }
 }

@@ -1,0 +1,97 @@
+// The rules that a timeline obeys, in the terms that the claims use. None of this runs.
+part of timeline
+
+pub spec fn is_in_order(grounds: [Ground]) -> Bool {
+  every i in 0..grounds.size {
+    every j in 0..i { grounds[j].first <= grounds[i].first }
+  }
+}
+
+pub spec fn covers(ground: Ground, tract: Int, first: Int, last: Int) -> Bool {
+  is_reached = match ground.reach {
+    :whole_lease => true
+    :tracts(tracts) => any each in tracts { each == tract }
+  }
+
+  is_reached and ground.first <= first and last <= ground.last
+}
+
+pub spec fn leans_on(grounds: [Ground], holders: [Size?], cap: Cap) -> Bool {
+  any holder in holders {
+    holder is some(at) and at < grounds.size and grounds[at].basis.cap == cap
+  }
+}
+
+// The number of calendar days on which any tract is held under this cap.
+pub spec fn days_spent(grounds: [Ground], stretches: [Stretch], cap: Cap) -> Int {
+  stretches.sum(stretch => {
+    if leans_on(grounds, stretch.holders, cap) { stretch.last - stretch.first + 1 } else { 0 }
+  })
+}
+
+// Each stretch begins the day after the one before it, and answers for every tract.
+pub spec fn skips_no_day(stretches: [Stretch], tract_count: Int, start: Int) -> Bool {
+  every i in 0..stretches.size {
+    stretches[i].first == (if i == 0 { start } else { stretches[i - 1].last + 1 })
+      and stretches[i].first <= stretches[i].last
+      and stretches[i].holders.size == tract_count
+  }
+}
+
+// Whatever is cited for a tract reaches that tract, and covers the whole stretch.
+pub spec fn cites_its_grounds(grounds: [Ground], stretches: [Stretch]) -> Bool {
+  every stretch in stretches {
+    every tract in 0..stretch.holders.size {
+      if stretch.holders[tract] is some(at) {
+        at < grounds.size and covers(grounds[at], tract, stretch.first, stretch.last)
+      }
+    }
+  }
+}
+
+pub spec fn is_held(stretch: Stretch, tract: Int) -> Bool {
+  0 <= tract < stretch.holders.size and stretch.holders[tract] is not none
+}
+
+// A tract that's held was held in every earlier stretch.
+pub spec fn never_revives(stretches: [Stretch], tract_count: Int) -> Bool {
+  every later in 0..stretches.size {
+    every earlier in 0..later {
+      every tract in 0..tract_count {
+        if is_held(stretches[later], tract) { is_held(stretches[earlier], tract) }
+      }
+    }
+  }
+}
+
+// Every ground that covers this tract on this day is under a cap that `before` has used up.
+pub spec fn nothing_can_hold(
+  grounds: [Ground],
+  tract: Int,
+  day: Int,
+  before: [Stretch],
+  caps: Caps,
+) -> Bool {
+  every ground in grounds {
+    if covers(ground, tract, day, day) {
+      ground.basis.cap is some(cap)
+        and caps.days(cap) is some(limit)
+        and days_spent(grounds, before, cap) == limit
+    }
+  }
+}
+
+pub spec fn lapses_only_when_it_must(
+  grounds: [Ground],
+  stretches: [Stretch],
+  tract_count: Int,
+  caps: Caps,
+) -> Bool {
+  every i in 0..stretches.size {
+    every tract in 0..tract_count {
+      if not is_held(stretches[i], tract) and (i == 0 or is_held(stretches[i - 1], tract)) {
+        nothing_can_hold(grounds, tract, stretches[i].first, stretches[..i], caps)
+      }
+    }
+  }
+}
