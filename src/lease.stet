@@ -1,0 +1,160 @@
+// What a royalty office supplies about one lease: its clauses and its records.
+import json { Json }
+import time { Date, YearMonth }
+
+pub type Name = Text where not it.is_blank(), "can't be blank"
+pub type Names = List<Name> where not it.is_empty(), "can't be empty"
+pub type Months = Int where it >= 1, "must be at least 1"
+pub type Days = Size
+pub type Volume = Decimal(3) where it >= 0, "can't be negative"
+pub type Money = Decimal(2) where it >= 0, "can't be negative"
+
+pub data Lease {
+  id: Name,
+  effective: Date,
+  tracts: Names,
+  clauses: Clauses,
+  wells: List<Well> = [],
+  production: List<Production> = [],
+  drilling: List<Drilling> = [],
+  stoppages: List<Stoppage> = [],
+  idle_payments: List<IdlePayment> = [],
+}
+
+pub Lease is Json
+
+// A pooled well serves several tracts.
+pub data Well { id: Name, tracts: Names }
+
+// A clause's `name` is how the lease refers to it, such as "Paragraph 6".
+pub data Clauses {
+  // True under a Pugh clause. If it's false, what holds one tract holds them all. It has no
+  // default, since a wrong guess would hide a lapse or invent one.
+  tracts_stand_alone: Bool,
+  primary_term: PrimaryTerm,
+  production: ProductionClause? = none,
+  drilling: DrillingClause? = none,
+  stoppages: StoppageClause? = none,
+  idle_payments: IdlePaymentClause? = none,
+}
+
+pub data PrimaryTerm { name: Name, months: Months }
+
+// The days for which a tract stays held after a ground ends. Leases often grant them in a clause of
+// their own.
+pub data Grace { name: Name, days: Days }
+
+// A well's month counts if its oil or its gas is above zero and meets the minimum.
+pub data ProductionClause {
+  name: Name,
+  minimum_barrels: Volume = 0,
+  minimum_mcf: Volume = 0,
+  grace: Grace? = none,
+}
+
+pub data DrillingClause { name: Name, grace: Grace? = none }
+pub data StoppageClause { name: Name, cap_days: Days? = none, grace: Grace? = none }
+
+// Each payment of `amount` buys `months`, if it's made within `days_to_pay` of their start.
+pub data IdlePaymentClause {
+  name: Name,
+  amount: Money,
+  months: Months,
+  days_to_pay: Days = 0,
+  cap_days: Days? = none,
+  grace: Grace? = none,
+}
+
+pub data Production { id: Name, well: Name, month: YearMonth, barrels: Volume = 0, mcf: Volume = 0 }
+
+// In these two, `through` is none while it's still going on.
+pub data Drilling { id: Name, well: Name, from: Date, through: Date? = none }
+  where is_in_order(from, through), "ends before it begins"
+
+pub data Stoppage { id: Name, tracts: Names, from: Date, through: Date? = none }
+  where is_in_order(from, through), "ends before it begins"
+
+// `from` is the first day of the period that it pays for.
+pub data IdlePayment { id: Name, well: Name, from: Date, paid: Date, amount: Money }
+
+fn is_in_order(from: Date, through: Date?) -> Bool { from <= (through else from) }
+
+// A mistake that makes a lease impossible to trace.
+pub type Invalid =
+  | repeated_tract(Name)
+  | repeated_well(Name)
+  | repeated_record(Name)
+  | repeated_month(record: Name, earlier: Name)
+  | unknown_tract(owner: Name, tract: Name)
+  | unknown_well(record: Name, well: Name)
+
+pub Invalid is Shown {
+  fn text(self) -> Text {
+    match self {
+      :repeated_tract(tract) => "the tract {tract} is listed twice"
+      :repeated_well(well) => "the well {well} is listed twice"
+      :repeated_record(record) => "the id {record} is used twice"
+      :repeated_month(record, earlier) => "{record} reports the same well and month as {earlier}"
+      :unknown_tract(owner, tract) => "{owner} names the tract {tract}, which isn't in the lease"
+      :unknown_well(record, well) => "{record} names the well {well}, which isn't in the lease"
+    }
+  }
+}
+
+// An unknown field is refused, since a misspelled cap would otherwise be no cap.
+pub fn Lease.from_json(source: [u8]) -> Lease { json.decode_strict<Lease>(source) }
+
+// Fails unless every name means exactly one thing.
+pub fn Lease.check_names(self) {
+  var tracts = Set<Text>(), wells = Set<Text>()
+  for tract in @tracts {
+    if not tracts.add(tract) { fail Invalid.repeated_tract(tract) }
+  }
+
+  for well in @wells {
+    if not wells.add(well.id) { fail Invalid.repeated_well(well.id) }
+    check_tracts(tracts, well.id, well.tracts)
+  }
+
+  for stoppage in @stoppages { check_tracts(tracts, stoppage.id, stoppage.tracts) }
+  for record in @production { check_well(wells, record.id, record.well) }
+  for record in @drilling { check_well(wells, record.id, record.well) }
+  for record in @idle_payments { check_well(wells, record.id, record.well) }
+  @check_record_ids()
+  @check_months()
+}
+
+fn check_tracts(known: Set<Text>, owner: Name, tracts: [Name]) {
+  for tract in tracts {
+    if not known.has(tract) { fail Invalid.unknown_tract(owner, tract) }
+  }
+}
+
+fn check_well(known: Set<Text>, record: Name, well: Name) {
+  if not known.has(well) { fail Invalid.unknown_well(record, well) }
+}
+
+// The lease's own id is among them, since it's the record that the primary term cites.
+fn Lease.check_record_ids(self) {
+  var seen = Set<Text>()
+  seen.add(@id)
+  ids = @production.map(record => record.id)
+    + @drilling.map(record => record.id)
+    + @stoppages.map(record => record.id)
+    + @idle_payments.map(record => record.id)
+  for id in ids {
+    if not seen.add(id) { fail Invalid.repeated_record(id) }
+  }
+}
+
+// A second report might add to the first or replace it, and only the office knows which.
+fn Lease.check_months(self) {
+  var reports = Map<(Text, YearMonth), Name>()
+  for record in @production {
+    if reports.get((record.well, record.month)) is some(earlier) {
+      fail Invalid.repeated_month(record.id, earlier)
+    }
+
+    reports[(record.well, record.month)] = record.id
+  }
+}

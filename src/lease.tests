@@ -1,0 +1,59 @@
+const source = """
+  \{"id": "L", "effective": "2020-01-15", "tracts": ["North", "South"],
+   "clauses": \{"tracts_stand_alone": true, "primary_term": \{"name": "2", "months": 12},
+     "idle_payments": \{"name": "4", "amount": 640.50, "months": 12, "cap_days": 730}},
+   "wells": [\{"id": "W1", "tracts": ["North"]}, \{"id": "W2", "tracts": ["South", "North"]}],
+   "production": [\{"id": "P1", "well": "W1", "month": "2021-01", "barrels": 12.5},
+     \{"id": "P2", "well": "W1", "month": "2021-02", "mcf": 300}],
+   "drilling": [\{"id": "D1", "well": "W2", "from": "2020-11-01", "through": "2020-12-01"}],
+   "stoppages": [\{"id": "S1", "tracts": ["South"], "from": "2021-03-01"}],
+   "idle_payments": [\{"id": "I1", "well": "W1", "from": "2021-03-01", "paid": "2021-03-02",
+     "amount": 700}]}
+  """
+
+// Returns the message that the lease is refused with, once `from` is replaced with `to`.
+fn refusal(from: Str, to: Str) -> Text {
+  expect source.count(from) == 1
+  Lease.from_json(source.replace(from, to)).check_names() catch e { return "{e}" }
+  "accepted"
+}
+
+test "a lease is read from JSON" {
+  lease = Lease.from_json(source)
+  lease.check_names()
+  expect lease.clauses.idle_payments
+    == IdlePaymentClause { name: "4", amount: 640.50, months: 12, cap_days: 730 }
+  expect lease.production.map(record => (record.barrels, record.mcf)) == [(12.5, 0), (0, 300)]
+  expect lease.stoppages[0].through is none
+}
+
+test "a field that's misspelled, missing or out of range is refused" {
+  expect refusal("cap_days", "cap_day")
+    == `"clauses.idle_payments": line 3: cap_day isn't allowed here. Did you mean cap_days?`
+  expect refusal(`"tracts_stand_alone": true,`, "") == `"clauses.tracts_stand_alone": is needed`
+  expect refusal("730", "-1")
+    == `"clauses.idle_payments.cap_days": must be at least 0, and not too large`
+  expect refusal("12.5", "-12.5") == `"production[0].barrels": can't be negative`
+  expect refusal(`"months": 12}`, `"months": 0}`)
+    == `"clauses.primary_term.months": must be at least 1`
+  expect refusal("2020-01-15", "2021-02-29") == `"effective": must be a date, such as 2026-01-02`
+  expect refusal("2020-12-01", "2020-10-31") == `"drilling[0]": ends before it begins`
+  expect refusal(`"D1"`, `" "`) == `"drilling[0].id": can't be blank`
+  expect refusal(`["South"]`, "[]") == `"stoppages[0].tracts": can't be empty`
+}
+
+test "a name that means two things is refused" {
+  expect refusal(`["North", "South"]`, `["North", "North"]`) == "the tract North is listed twice"
+  expect refusal(`"id": "W2"`, `"id": "W1"`) == "the well W1 is listed twice"
+  expect refusal(`"I1"`, `"P1"`) == "the id P1 is used twice"
+  expect refusal(`"S1"`, `"L"`) == "the id L is used twice"
+  expect refusal("2021-02", "2021-01") == "P2 reports the same well and month as P1"
+}
+
+test "a name that means nothing is refused" {
+  expect refusal(`["North"]`, `["East"]`) == "W1 names the tract East, which isn't in the lease"
+  expect refusal(`["South"]`, `["East"]`) == "S1 names the tract East, which isn't in the lease"
+  for record in [`"P1", "well": "W1"`, `"D1", "well": "W2"`, `"I1", "well": "W1"`] {
+    expect refusal(record, `"X", "well": "W3"`) == "X names the well W3, which isn't in the lease"
+  }
+}
