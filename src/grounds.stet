@@ -1,0 +1,138 @@
+// Reads each record against its clause, to find which days and tracts it can hold.
+import time { Date }
+import ./lease { Grace, Lease, Name, Production, ProductionClause }
+import ./timeline { Basis, Day, Ground, LastDay, Reach }
+
+// Why a record holds nothing.
+pub table Reason | text: Str {
+  no_clause      | "the lease has no clause for it"
+  before_lease   | "it ended before the lease began"
+  after_as_of    | "it's later than the as-of date"
+  below_minimum  | "the well produced too little"
+}
+
+pub data SetAside { record: Name, reason: Reason }
+
+// The grounds are in order of their first days.
+pub data Evidence { grounds: List<Ground> = [], set_aside: List<SetAside> = [] }
+
+pub data PastCalendar { record: Name }
+
+pub PastCalendar is Shown {
+  fn text(self) -> Text { "{@record} would hold the lease beyond the year 9999" }
+}
+
+// The days in which a record has to fall: from the lease's start to the as-of date.
+data Window { start: Day, as_of: Day }
+
+// What a record is worth by itself, before any grace period or cap.
+type Verdict = holds(first: Day, last: Int) | set_aside(Reason)
+
+// Work is only known to have lasted until the as-of date, whatever its record says of later days.
+fn judge_work(from: Date, through: Date?, window: Window) -> Verdict {
+  first = from.day_number()
+  last = if through is some(date) { min(date.day_number(), window.as_of) } else { window.as_of }
+  if first > window.as_of { return :set_aside(:after_as_of) }
+  if last < window.start { return :set_aside(:before_lease) }
+  :holds(first, last)
+}
+
+fn judge_production(clause: ProductionClause, record: Production, window: Window) -> Verdict {
+  has_oil = record.barrels > 0 and record.barrels >= clause.minimum_barrels
+  has_gas = record.mcf > 0 and record.mcf >= clause.minimum_mcf
+  verdict = judge_work(record.month.first_day(), record.month.last_day(), window)
+  if verdict is :holds(_, _) and not (has_oil or has_gas) { return :set_aside(:below_minimum) }
+  verdict
+}
+
+// A period ends the day before its anniversary. If that month is too short to have one, as from
+// January 31 to February, the period takes in the whole month.
+fn period_end(from: Date, months: Int, record: Name) -> Int {
+  anniversary = from.plus_months(months) else fail PastCalendar { record }
+  if anniversary.day < from.day { anniversary.day_number() } else { anniversary.day_number() - 1 }
+}
+
+// The clause that a ground cites, and the grace period that follows it.
+data Terms { basis: Basis, clause: Name, grace: Grace? = none }
+
+table grace_after(basis: Basis) -> Basis? {
+  :production => :production_grace
+  :drilling   => :drilling_grace
+  else        => none
+}
+
+fn ground_under(terms: Terms, record: Name, reach: Reach, first: Day, through: Int) -> Ground {
+  last = LastDay.of(through) else fail PastCalendar { record }
+  Ground { basis: terms.basis, clause: terms.clause, record, reach, first, last }
+}
+
+fn Evidence.add(edit self, terms: Terms, record: Name, reach: Reach, verdict: Verdict) {
+  match verdict {
+    :set_aside(reason) => @set_aside.push(SetAside { record, reason })
+    :holds(first, last) => {
+      @grounds.push(ground_under(terms, record, reach, first, last))
+      if terms.grace is some(grace) and grace.days > 0 and grace_after(terms.basis) is some(basis) {
+        grace_terms = Terms { basis, clause: grace.name }
+        @grounds.push(ground_under(grace_terms, record, reach, last + 1, last + grace.days))
+      }
+    }
+  }
+}
+
+fn Evidence.add_without_clause(edit self, records: [Name]) {
+  for record in records { @set_aside.push(SetAside { record, reason: :no_clause }) }
+}
+
+fn reach_of(lease: Lease, tracts: [Name]) -> Reach {
+  if not lease.clauses.tracts_stand_alone { return :whole_lease }
+  :tracts(tracts.map(tract => lease.tracts.find(tract) else panic("names were checked")))
+}
+
+// What each well's records reach.
+type Wells { reaches: Map<Text, Reach> }
+
+fn Wells.new(lease: Lease) -> Wells {
+  Wells { reaches: Map.of(lease.wells, well => (well.id, reach_of(lease, well.tracts))) }
+}
+
+fn Wells.reach(self, well: Name) -> Reach { @reaches.get(well) else panic("names were checked") }
+
+fn Evidence.add_production(edit self, lease: Lease, wells: Wells, window: Window) {
+  records = lease.production
+  clause = lease.clauses.production else return @add_without_clause(records.map(each => each.id))
+  terms = Terms { basis: :production, clause: clause.name, grace: clause.grace }
+  for record in records {
+    @add(terms, record.id, wells.reach(record.well), judge_production(clause, record, window))
+  }
+}
+
+fn Evidence.add_drilling(edit self, lease: Lease, wells: Wells, window: Window) {
+  records = lease.drilling
+  clause = lease.clauses.drilling else return @add_without_clause(records.map(each => each.id))
+  terms = Terms { basis: :drilling, clause: clause.name, grace: clause.grace }
+  for record in records {
+    verdict = judge_work(record.from, record.through, window)
+    @add(terms, record.id, wells.reach(record.well), verdict)
+  }
+}
+
+fn Evidence.add_primary_term(edit self, lease: Lease) {
+  term = lease.clauses.primary_term
+  last = period_end(lease.effective, term.months, lease.id)
+  terms = Terms { basis: :primary_term, clause: term.name }
+  @add(terms, lease.id, :whole_lease, :holds(lease.effective.day_number(), last))
+}
+
+// Returns the grounds that the lease's records give, as they stood on `as_of`.
+pub fn gather(lease: Lease, as_of: Date) -> Evidence {
+  lease.check_names()
+  wells = Wells(lease)
+  window = Window { start: lease.effective.day_number(), as_of: as_of.day_number() }
+
+  var evidence = Evidence {}
+  evidence.add_primary_term(lease)
+  evidence.add_production(lease, wells, window)
+  evidence.add_drilling(lease, wells, window)
+  evidence.grounds.sort_by_int(ground => ground.first)
+  evidence
+}

@@ -1,0 +1,89 @@
+import ./samples { date, drilled, produced, sample_lease }
+
+// A line for each ground but the primary term, and then one for each record that's set aside.
+fn found(lease: Lease, as_of: Str = "2030-01-01") -> List<Text> {
+  evidence = gather(lease, date(as_of))
+  lines = evidence.grounds.filter(ground => ground.basis is not :primary_term).map(ground => {
+    "{Date.from_day_number(ground.first)} {Date.from_day_number(ground.last)} {ground.clause}"
+  })
+
+  lines + evidence.set_aside.map(each => "{each.reason.name}")
+}
+
+fn term_end(effective: Str, months: Int) -> Text {
+  var lease = Lease { ..sample_lease(), effective: date(effective) }
+  lease.clauses.primary_term.months = months
+  "{Date.from_day_number(gather(lease, date(effective)).grounds[0].last)}"
+}
+
+test "the primary term ends the day before its anniversary" {
+  expect term_end("2020-03-15", 36) == "2023-03-14"
+  expect term_end("2020-02-29", 12) == "2021-02-28"
+  expect term_end("2020-02-29", 48) == "2024-02-28"
+  expect term_end("2021-01-31", 1) == "2021-02-28"
+  expect term_end("2021-01-28", 1) == "2021-02-27"
+}
+
+test "a term or a grace period that outruns the calendar is refused" {
+  expect term_end("2020-01-01", Int.max_value()) fails PastCalendar { record: "L" }
+
+  var lease = Lease { ..sample_lease(), production: [produced("N", "9999-11")] }
+  expect found(lease, "9999-12-31") fails PastCalendar { record: "N/9999-11" }
+  lease.clauses.production = ProductionClause {
+    name: "H",
+    grace: Grace { name: "G", days: 1 << 56 },
+  }
+
+  expect found(lease, "9999-12-31") fails PastCalendar { record: "N/9999-11" }
+}
+
+test "production holds its month, and then its grace period" {
+  expect found(Lease { ..sample_lease(), production: [produced("N", "2024-01")] })
+    == ["2024-01-01 2024-01-31 Habendum", "2024-02-01 2024-03-31 Cessation"]
+}
+
+test "oil or gas has to meet its minimum, and nothing never does" {
+  month = Production { ..produced("N", "2021-01"), barrels: 0 }
+  var lease = Lease {
+    ..sample_lease(),
+    production: [Production { ..month, barrels: 9.999, mcf: 59 }],
+  }
+
+  expect found(lease) == ["below_minimum"]
+  lease.production = [each(Production { ..month, barrels: 10 }, Production { ..month, mcf: 60 })]
+  expect found(lease).size == 2
+  lease.production = [month]
+  lease.clauses.production = ProductionClause { name: "Habendum" }
+  expect found(lease) == ["below_minimum"]
+}
+
+test "drilling is known only until the as-of date" {
+  lease = Lease {
+    ..sample_lease(),
+    drilling: [drilled("N", "2021-01-10", each(none, "2021-06-01"))],
+  }
+
+  expect found(lease, "2021-01-10")
+    == ["2021-01-10 2021-01-10 Operations", "2021-01-11 2021-04-10 Dry hole"]
+  expect found(lease, "2021-01-09") == ["after_as_of"]
+}
+
+test "a record from before the lease, or with no clause, is set aside" {
+  var lease = Lease {
+    ..sample_lease(),
+    production: [produced("N", "2019-12")],
+    drilling: [drilled("N", "2019-12-01", "2019-12-31")],
+  }
+
+  expect found(lease) == ["before_lease", "before_lease"]
+  lease.clauses.production = none
+  lease.clauses.drilling = none
+  expect found(lease) == ["no_clause", "no_clause"]
+}
+
+test "a well reaches the whole lease unless tracts stand alone" {
+  var lease = Lease { ..sample_lease(), production: [produced("S", "2021-01")] }
+  expect gather(lease, date("2022-01-01")).grounds[1].reach == :tracts([1])
+  lease.clauses.tracts_stand_alone = false
+  expect gather(lease, date("2022-01-01")).grounds[1].reach == :whole_lease
+}

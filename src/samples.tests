@@ -1,0 +1,41 @@
+// Short ways to write leases and records in tests.
+import time { Date, YearMonth }
+import ./lease {
+  Clauses, Drilling, DrillingClause, Grace, Lease, PrimaryTerm, Production, ProductionClause, Well,
+}
+
+pub fn date(text: Str) -> Date { Date.parse(text) else panic("not a date") }
+
+// Its primary term is the year 2020. The wells N and S serve one tract each, and NS serves both.
+pub fn sample_lease() -> Lease {
+  Lease {
+    id: "L",
+    effective: date("2020-01-01"),
+    tracts: ["North", "South"],
+    clauses: Clauses {
+      tracts_stand_alone: true,
+      primary_term: PrimaryTerm { name: "Term", months: 12 },
+      production: ProductionClause {
+        name: "Habendum",
+        minimum_barrels: 10,
+        minimum_mcf: 60,
+        grace: Grace { name: "Cessation", days: 60 },
+      },
+      drilling: DrillingClause { name: "Operations", grace: Grace { name: "Dry hole", days: 90 } },
+    },
+    wells: [
+      Well { id: "N", tracts: ["North"] },
+      Well { id: "S", tracts: ["South"] },
+      Well { id: "NS", tracts: ["North", "South"] },
+    ],
+  }
+}
+
+pub fn produced(well: Str, month: Str) -> Production {
+  year_month = YearMonth.parse(month) else panic("not a month")
+  Production { id: "{well}/{month}", well, month: year_month, barrels: 100 }
+}
+
+pub fn drilled(well: Str, from: Str, through: Str? = none) -> Drilling {
+  Drilling { id: "{well}/rig", well, from: date(from), through: through.map(day => date(day)) }
+}
