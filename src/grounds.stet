@@ -1,6 +1,6 @@
 // Reads each record against its clause, to find which days and tracts it can hold.
 import time { Date }
-import ./lease { Grace, Lease, Name, Production, ProductionClause }
+import ./lease { Grace, IdlePayment, IdlePaymentClause, Lease, Name, Production, ProductionClause }
 import ./timeline { Basis, Day, Ground, LastDay, Reach }
 
 // Why a record holds nothing.
@@ -9,6 +9,8 @@ pub table Reason | text: Str {
   before_lease   | "it ended before the lease began"
   after_as_of    | "it's later than the as-of date"
   below_minimum  | "the well produced too little"
+  paid_late      | "it was paid late"
+  paid_short     | "it's less than the amount due"
 }
 
 pub data SetAside { record: Name, reason: Reason }
@@ -52,13 +54,28 @@ fn period_end(from: Date, months: Int, record: Name) -> Int {
   if anniversary.day < from.day { anniversary.day_number() } else { anniversary.day_number() - 1 }
 }
 
+// A timely payment holds its whole period, including the days before it arrived and any that are
+// still to come.
+fn judge_payment(clause: IdlePaymentClause, payment: IdlePayment, window: Window) -> Verdict {
+  first = payment.from.day_number()
+  paid = payment.paid.day_number()
+  if paid > window.as_of { return :set_aside(:after_as_of) }
+  if paid > first + clause.days_to_pay { return :set_aside(:paid_late) }
+  if payment.amount < clause.amount { return :set_aside(:paid_short) }
+  last = period_end(payment.from, clause.months, payment.id)
+  if last < window.start { return :set_aside(:before_lease) }
+  :holds(first, last)
+}
+
 // The clause that a ground cites, and the grace period that follows it.
 data Terms { basis: Basis, clause: Name, grace: Grace? = none }
 
 table grace_after(basis: Basis) -> Basis? {
-  :production => :production_grace
-  :drilling   => :drilling_grace
-  else        => none
+  :production   => :production_grace
+  :drilling     => :drilling_grace
+  :stoppage     => :stoppage_grace
+  :idle_payment => :idle_payment_grace
+  else          => none
 }
 
 fn ground_under(terms: Terms, record: Name, reach: Reach, first: Day, through: Int) -> Ground {
@@ -116,6 +133,25 @@ fn Evidence.add_drilling(edit self, lease: Lease, wells: Wells, window: Window) 
   }
 }
 
+fn Evidence.add_stoppages(edit self, lease: Lease, window: Window) {
+  records = lease.stoppages
+  clause = lease.clauses.stoppages else return @add_without_clause(records.map(each => each.id))
+  terms = Terms { basis: :stoppage, clause: clause.name, grace: clause.grace }
+  for record in records {
+    verdict = judge_work(record.from, record.through, window)
+    @add(terms, record.id, reach_of(lease, record.tracts), verdict)
+  }
+}
+
+fn Evidence.add_payments(edit self, lease: Lease, wells: Wells, window: Window) {
+  records = lease.idle_payments
+  clause = lease.clauses.idle_payments else return @add_without_clause(records.map(each => each.id))
+  terms = Terms { basis: :idle_payment, clause: clause.name, grace: clause.grace }
+  for record in records {
+    @add(terms, record.id, wells.reach(record.well), judge_payment(clause, record, window))
+  }
+}
+
 fn Evidence.add_primary_term(edit self, lease: Lease) {
   term = lease.clauses.primary_term
   last = period_end(lease.effective, term.months, lease.id)
@@ -133,6 +169,8 @@ pub fn gather(lease: Lease, as_of: Date) -> Evidence {
   evidence.add_primary_term(lease)
   evidence.add_production(lease, wells, window)
   evidence.add_drilling(lease, wells, window)
+  evidence.add_stoppages(lease, window)
+  evidence.add_payments(lease, wells, window)
   evidence.grounds.sort_by_int(ground => ground.first)
   evidence
 }

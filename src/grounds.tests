@@ -1,4 +1,4 @@
-import ./samples { date, drilled, produced, sample_lease }
+import ./samples { date, drilled, paid, produced, sample_lease, stopped }
 
 // A line for each ground but the primary term, and then one for each record that's set aside.
 fn found(lease: Lease, as_of: Str = "2030-01-01") -> List<Text> {
@@ -73,12 +73,16 @@ test "a record from before the lease, or with no clause, is set aside" {
     ..sample_lease(),
     production: [produced("N", "2019-12")],
     drilling: [drilled("N", "2019-12-01", "2019-12-31")],
+    stoppages: [stopped("North", "2019-12-01", "2019-12-31")],
+    idle_payments: [paid("N", "2019-01-01", on: "2019-01-01")],
   }
 
-  expect found(lease) == ["before_lease", "before_lease"]
+  expect found(lease) == ["before_lease"; 4]
   lease.clauses.production = none
   lease.clauses.drilling = none
-  expect found(lease) == ["no_clause", "no_clause"]
+  lease.clauses.stoppages = none
+  lease.clauses.idle_payments = none
+  expect found(lease) == ["no_clause"; 4]
 }
 
 test "a well reaches the whole lease unless tracts stand alone" {
@@ -86,4 +90,26 @@ test "a well reaches the whole lease unless tracts stand alone" {
   expect gather(lease, date("2022-01-01")).grounds[1].reach == :tracts([1])
   lease.clauses.tracts_stand_alone = false
   expect gather(lease, date("2022-01-01")).grounds[1].reach == :whole_lease
+}
+
+test "a stoppage holds its days, and then its grace period" {
+  lease = Lease { ..sample_lease(), stoppages: [stopped("South", "2021-03-01", "2021-03-20")] }
+  expect found(lease) == ["2021-03-01 2021-03-20 Force majeure", "2021-03-21 2021-03-30 Restart"]
+  expect gather(lease, date("2022-01-01")).grounds[1].reach == :tracts([1])
+}
+
+fn found_for(payment: IdlePayment, as_of: Str = "2030-01-01") -> List<Text> {
+  found(Lease { ..sample_lease(), idle_payments: [payment] }, as_of)
+}
+
+test "a payment by its due date holds its whole period, even beyond the as-of date" {
+  payment = paid("N", "2021-03-01", on: each("2020-06-01", "2021-03-01", "2021-03-31"))
+  expect found_for(payment, "2021-03-31") == ["2021-03-01 2022-02-28 Shut-in"]
+}
+
+test "a payment that's a day late, a cent short or not yet made holds nothing" {
+  payment = paid("N", "2021-03-01", on: "2021-03-31")
+  expect found_for(IdlePayment { ..payment, paid: date("2021-04-01") }) == ["paid_late"]
+  expect found_for(IdlePayment { ..payment, amount: 639.99 }) == ["paid_short"]
+  expect found_for(payment, "2021-03-30") == ["after_as_of"]
 }

@@ -1,7 +1,8 @@
 // Short ways to write leases and records in tests.
 import time { Date, YearMonth }
 import ./lease {
-  Clauses, Drilling, DrillingClause, Grace, Lease, PrimaryTerm, Production, ProductionClause, Well,
+  Clauses, Drilling, DrillingClause, Grace, IdlePayment, IdlePaymentClause, Lease, PrimaryTerm,
+  Production, ProductionClause, Stoppage, StoppageClause, Well,
 }
 
 pub fn date(text: Str) -> Date { Date.parse(text) else panic("not a date") }
@@ -22,6 +23,18 @@ pub fn sample_lease() -> Lease {
         grace: Grace { name: "Cessation", days: 60 },
       },
       drilling: DrillingClause { name: "Operations", grace: Grace { name: "Dry hole", days: 90 } },
+      stoppages: StoppageClause {
+        name: "Force majeure",
+        cap_days: 100,
+        grace: Grace { name: "Restart", days: 10 },
+      },
+      idle_payments: IdlePaymentClause {
+        name: "Shut-in",
+        amount: 640,
+        months: 12,
+        days_to_pay: 30,
+        cap_days: 500,
+      },
     },
     wells: [
       Well { id: "N", tracts: ["North"] },
@@ -38,4 +51,17 @@ pub fn produced(well: Str, month: Str) -> Production {
 
 pub fn drilled(well: Str, from: Str, through: Str? = none) -> Drilling {
   Drilling { id: "{well}/rig", well, from: date(from), through: through.map(day => date(day)) }
+}
+
+pub fn stopped(tract: Str, from: Str, through: Str? = none) -> Stoppage {
+  Stoppage {
+    id: "{tract}/flood",
+    tracts: [tract],
+    from: date(from),
+    through: through.map(day => date(day)),
+  }
+}
+
+pub fn paid(well: Str, from: Str, on: Str) -> IdlePayment {
+  IdlePayment { id: "{well}/{from}", well, from: date(from), paid: date(on), amount: 640 }
 }
