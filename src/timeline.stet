@@ -69,7 +69,7 @@ fn Ground.outranks(self, other: Ground) -> Bool {
 
 // Whether a ground under this cap holds any tract. Tracts share the lease's cap, so a day counts
 // once, however many of them lean on it.
-pub fn spends(grounds: [Ground], holders: [Size?], cap: Cap) -> Bool {
+fn spends(grounds: [Ground], holders: [Size?], cap: Cap) -> Bool {
   claim result == leans_on(grounds, holders, cap)
 
   holders.any(holder => holder is some(at) and grounds[at].basis.cap == cap)
@@ -242,4 +242,36 @@ pub fn lay_out(grounds: [Ground], tract_count: Size, start: Day, caps: Caps) -> 
     if is_over { return stretches }
     day += days
   }
+}
+
+// The days, both included, for which the ground at one position holds a tract without a pause.
+pub data Span { first: Day, last: Day, ground: Size }
+
+// Returns one tract's share of the stretches, joining neighbors that cite the same ground.
+pub fn spans_of(stretches: [Stretch], tract: Size) -> List<Span> {
+  var spans = List<Span>()
+  for stretch in stretches {
+    ground = stretch.holders[tract] else break
+    if not spans.is_empty() and spans[spans.size - 1].ground == ground {
+      spans[spans.size - 1].last = stretch.last
+    } else {
+      spans.push(Span { first: stretch.first, last: stretch.last, ground })
+    }
+  }
+
+  spans
+}
+
+pub fn lapse_day(stretches: [Stretch], tract: Size) -> Day {
+  lapse = stretches.first_where(stretch => stretch.holders[tract] is none)
+    else panic("the last stretch holds no tract")
+  lapse.first
+}
+
+// Returns how many days had been taken from a cap by the end of `today`.
+pub fn days_used(grounds: [Ground], stretches: [Stretch], cap: Cap, today: Day) -> Size {
+  stretches.sum(stretch => {
+    is_spent = stretch.first <= today and spends(grounds, stretch.holders, cap)
+    if is_spent { min(stretch.last, today) - stretch.first + 1 } else { 0 }
+  })
 }

@@ -1,0 +1,130 @@
+// The library's entry point: what held each tract of a lease on every date, and when it lapses.
+import time { Date }
+import ./grounds { SetAside }
+import ./lease { Days, Lease, Name }
+import ./timeline { Basis, Cap, Caps, Day, Ground, Stretch }
+
+pub data History {
+  lease: Name,
+  as_of: Date,
+  // The next date on which a tract could lapse. It's none if they all have.
+  next_lapse: Date?,
+  tracts: List<Tract>,
+  caps: List<CapUse>,
+  set_aside: List<SetAside>,
+}
+
+// The periods run without a break from the lease's start to the day before the lapse. Any days
+// after the as-of date are the ones that are held even if no more records arrive.
+pub data Tract { name: Name, periods: List<Period>, lapse: Lapse }
+
+// Days, both included, that one record holds under one clause.
+pub data Period { from: Date, through: Date, basis: Basis, clause: Text, record: Text }
+
+pub data Lapse {
+  // The first day that nothing holds.
+  date: Date,
+  // True for an apparent lapse, and false for one that's still to come and can be avoided.
+  has_come: Bool,
+  // The caps without which a record would have held that day.
+  caps_used_up: List<Cap>,
+  // The ids of production records that come too late to hold the tract.
+  later_production: List<Text>,
+  // The same, for drilling, stoppages and payments.
+  later_records: List<Text>,
+}
+
+// How many days a capped clause had held by the as-of date.
+pub data CapUse { cap: Cap, days_allowed: Days?, days_used: Days }
+
+pub data NotBegun { effective: Date }
+
+pub NotBegun is Shown {
+  fn text(self) -> Text { "the lease doesn't begin until {@effective}" }
+}
+
+// Traces the lease from its records as they stood on `as_of`.
+pub fn History.of(lease: Lease, as_of: Date) -> History {
+  start = lease.effective.day_number()
+  today = as_of.day_number()
+  if today < start { fail NotBegun { effective: lease.effective } }
+
+  evidence = grounds.gather(lease, as_of)
+  caps = caps_of(lease)
+  stretches = timeline.lay_out(evidence.grounds, lease.tracts.size, start, caps)
+  tracts = List.filled_by(lease.tracts.size, tract => {
+    trace_tract(evidence.grounds, stretches, tract, lease.tracts[tract], today)
+  })
+
+  History {
+    lease: lease.id,
+    as_of,
+    next_lapse: tracts
+      .filter(tract => not tract.lapse.has_come)
+      .map(tract => tract.lapse.date)
+      .min(),
+    tracts,
+    caps: cap_uses(lease, evidence.grounds, stretches, today),
+    set_aside: evidence.set_aside,
+  }
+}
+
+pub fn History.needs_review(self) -> Bool { @tracts.any(tract => tract.lapse.has_come) }
+
+// Returns none for a date before the lease's start, or from the lapse on.
+pub fn Tract.held_on(self, date: Date) -> Period? {
+  @periods.first_where(period => period.from <= date <= period.through)
+}
+
+fn caps_of(lease: Lease) -> Caps {
+  Caps {
+    stoppages: lease.clauses.stoppages?.cap_days,
+    idle_payments: lease.clauses.idle_payments?.cap_days,
+  }
+}
+
+fn trace_tract(all: [Ground], stretches: [Stretch], tract: Size, name: Name, today: Day) -> Tract {
+  spans = timeline.spans_of(stretches, tract)
+  periods = spans.map(span => {
+    ground = all[span.ground]
+    Period {
+      from: Date.from_day_number(span.first),
+      through: Date.from_day_number(span.last),
+      basis: ground.basis,
+      clause: ground.clause,
+      record: ground.record,
+    }
+  })
+
+  Tract { name, periods, lapse: lapse_of(all, tract, timeline.lapse_day(stretches, tract), today) }
+}
+
+fn lapse_of(all: [Ground], tract: Size, day: Day, today: Day) -> Lapse {
+  unused = all.filter(ground => ground.reaches(tract) and ground.last >= day)
+  Lapse {
+    date: Date.from_day_number(day),
+    has_come: day <= today,
+    caps_used_up: Cap.all.filter(cap => {
+      unused.any(ground => ground.first <= day and ground.basis.cap == cap)
+    }),
+    later_production: unused.filter(ground => ground.basis is :production).map(each => each.record),
+    later_records: unused
+      .filter(
+        ground => ground.first >= day and ground.basis is :drilling | :stoppage | :idle_payment
+      )
+      .map(each => each.record),
+  }
+}
+
+fn cap_uses(lease: Lease, all: [Ground], stretches: [Stretch], today: Day) -> List<CapUse> {
+  Cap.all
+    .filter(cap => match cap {
+      :stoppages => lease.clauses.stoppages is not none
+      :idle_payments => lease.clauses.idle_payments is not none
+    })
+    .map(cap => CapUse {
+      cap,
+      days_allowed: caps_of(lease).days(cap),
+      days_used: timeline.days_used(all, stretches, cap, today),
+    })
+}

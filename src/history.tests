@@ -1,0 +1,86 @@
+import ./samples { date, drilled, paid, produced, sample_lease, stopped }
+
+fn lines(tract: Tract) -> List<Text> {
+  tract.periods.map(period => "{period.from} {period.through} {period.clause} {period.record}")
+}
+
+test "every kind of ground is laid end to end" {
+  lease = Lease {
+    ..sample_lease(),
+    drilling: [drilled("N", "2020-12-20", "2021-01-15")],
+    production: [produced("N", "2021-04"), produced("N", "2021-03")],
+    stoppages: [stopped("North", "2021-06-20", "2021-07-21")],
+    idle_payments: [paid("N", "2021-08-01", on: "2021-08-20")],
+  }
+
+  history = History.of(lease, date("2021-09-30"))
+  expect lines(history.tracts[0]) == [
+    "2020-01-01 2020-12-31 Term L",
+    "2021-01-01 2021-01-15 Operations N/rig",
+    "2021-01-16 2021-02-28 Dry hole N/rig",
+    "2021-03-01 2021-03-31 Habendum N/2021-03",
+    "2021-04-01 2021-04-30 Habendum N/2021-04",
+    "2021-05-01 2021-06-29 Cessation N/2021-04",
+    "2021-06-30 2021-07-21 Force majeure North/flood",
+    "2021-07-22 2021-07-31 Restart North/flood",
+    "2021-08-01 2022-07-31 Shut-in N/2021-08-01",
+  ]
+  expect history.tracts.map(tract => tract.lapse.has_come) == [false, true]
+  expect history.next_lapse == date("2022-08-01")
+  expect history.caps == [
+    CapUse { cap: :stoppages, days_allowed: 100, days_used: 32 },
+    CapUse { cap: :idle_payments, days_allowed: 500, days_used: 61 },
+  ]
+
+  north = history.tracts[0]
+  expect north.held_on(date(each("2021-05-01", "2021-06-29")))?.clause == "Cessation"
+  expect north.held_on(date(each("2019-12-31", "2022-08-01"))) is none
+}
+
+test "a lease is held on its last day, and has lapsed on the next" {
+  held = History.of(sample_lease(), date("2020-12-31"))
+  expect held.next_lapse == date("2021-01-01") and not held.needs_review()
+  lapsed = History.of(sample_lease(), date("2021-01-01"))
+  expect lapsed.next_lapse is none and lapsed.needs_review()
+}
+
+test "production that resumes after a lapse is flagged, and holds nothing" {
+  lease = Lease {
+    ..sample_lease(),
+    production: [produced("NS", "2020-12"), produced("N", "2021-04"), produced("N", "2021-05")],
+    drilling: [drilled("N", "2021-03-03")],
+  }
+
+  history = History.of(lease, date("2021-05-31"))
+  expect history.tracts[0].lapse == Lapse {
+    date: date("2021-03-02"),
+    has_come: true,
+    caps_used_up: [],
+    later_production: ["N/2021-04", "N/2021-05"],
+    later_records: ["N/rig"],
+  }
+
+  expect history.tracts[0].held_on(date("2021-04-15")) is none
+  expect history.tracts[1].lapse.later_production.is_empty()
+}
+
+test "the next lapse comes where the cap runs out, though the period is paid for" {
+  payments = [
+    paid("NS", "2021-01-01", on: "2021-01-01"),
+    paid("NS", "2022-01-01", on: "2022-01-01"),
+  ]
+  history = History.of(Lease { ..sample_lease(), idle_payments: payments }, date("2022-01-31"))
+  expect history.next_lapse == date("2021-01-01").plus_days(500)
+  expect history.tracts[0].lapse.caps_used_up == [:idle_payments]
+}
+
+test "without a Pugh clause, one well holds every tract" {
+  var lease = Lease { ..sample_lease(), production: [produced("N", "2021-01")] }
+  lease.clauses.tracts_stand_alone = false
+  history = History.of(lease, date("2021-01-31"))
+  expect history.tracts[1].periods == history.tracts[0].periods and not history.needs_review()
+}
+
+test "a lease can't be traced before it begins" {
+  expect History.of(sample_lease(), date("2019-12-31")) fails NotBegun { .. }
+}
