@@ -1,0 +1,85 @@
+// Puts a history into words.
+import printf
+import unicode
+import ./history { CapUse, History, Lapse, Period, Tract }
+import ./timeline { Cap }
+
+table subject(cap: Cap) -> Str {
+  :stoppages     => "excused stoppages"
+  :idle_payments => "idle-well payments"
+}
+
+// Names come from the input, so they mustn't be able to forge a line or control the terminal.
+fn line(text: Str) -> Text { "{printf.replace_control_chars(text)}\n" }
+
+fn listed(records: [Text]) -> Text { records.join(", ") }
+
+// Returns nothing if there are no lines.
+fn section(title: Str, body: Str) -> Text {
+  if body.is_empty() { return "" }
+  "\n{line(title)}{body.lines().map(each => "  {each}\n").join("")}"
+}
+
+fn headline(history: History) -> Text {
+  lapsed = history.tracts.count(tract => tract.lapse.has_come)
+  verdict: Text = if lapsed == 0 {
+    "in force"
+  } else if lapsed == history.tracts.size {
+    "apparently lapsed"
+  } else {
+    "apparently lapsed on {lapsed} of {history.tracts.size} tracts"
+  }
+
+  var text = line("Lease {history.lease} as of {history.as_of}: {verdict}")
+  if history.next_lapse is some(date) { text += line("Next date it could lapse: {date}") }
+  text
+}
+
+fn cause(lapse: Lapse) -> Text {
+  lapse.caps_used_up.map(cap => ", with the cap on {subject(cap)} used up").join("")
+}
+
+fn review(tract: Tract) -> Text {
+  lapse = tract.lapse
+  if not lapse.has_come { return "" }
+
+  var text = line("{tract.name}: apparent lapse on {lapse.date}{cause(lapse)}")
+  if not lapse.later_production.is_empty() {
+    text += line(
+      "{tract.name}: later production doesn't revive it: {listed(lapse.later_production)}"
+    )
+  }
+
+  if not lapse.later_records.is_empty() {
+    text += line("{tract.name}: other later records don't revive it: {listed(lapse.later_records)}")
+  }
+
+  text
+}
+
+fn period_row(period: Period) -> List<Text> {
+  ["{period.from} to {period.through}", period.basis.label, period.clause, period.record]
+}
+
+fn tract_section(tract: Tract) -> Text {
+  lapse = tract.lapse
+  ending: Str = if lapse.has_come { "apparent lapse" } else { "could lapse" }
+  periods = unicode.format_table(tract.periods.map(period => period_row(period)), [])
+  section("Tract {tract.name}", periods + line("{lapse.date} {ending}{cause(lapse)}"))
+}
+
+fn cap_line(use: CapUse) -> Text {
+  limit: Text = if use.days_allowed is some(days) { "of {days}" } else { "with no cap" }
+  line("{subject(use.cap)}: {use.days_used} {limit}")
+}
+
+pub fn whole(history: History) -> Text {
+  set_aside = history.set_aside.map(each => line("{each.record}: {each.reason.text}"))
+  [
+    headline(history),
+    section("For legal review", history.tracts.map(tract => review(tract)).join("")),
+    history.tracts.map(tract => tract_section(tract)).join(""),
+    section("Days used so far", history.caps.map(use => cap_line(use)).join("")),
+    section("Records set aside", set_aside.join("")),
+  ].join("")
+}
