@@ -1,4 +1,5 @@
 // The library's entry point: what held each tract of a lease on every date, and when it lapses.
+import json { Json }
 import time { Date }
 import ./grounds { SetAside }
 import ./lease { Days, Lease, Name }
@@ -13,6 +14,8 @@ pub data History {
   caps: List<CapUse>,
   set_aside: List<SetAside>,
 }
+
+pub History is Json
 
 // The periods run without a break from the lease's start to the day before the lapse. Any days
 // after the as-of date are the ones that are held even if no more records arrive.

@@ -1,4 +1,4 @@
-// lease-alive FILE --as-of DATE
+// lease-alive FILE --as-of DATE [--on DATE | --json]
 //
 // Exits with 0 if the lease is in force, 1 if it needs legal review, 2 if the input can't be used,
 // and 3 if output was lost.
@@ -14,13 +14,20 @@ import ./report
 data Options {
   file: cli.FileOrDash,  // the lease as JSON, or - for standard input
   as_of: Date,           // the date through which its records are complete
-}
+  on: Date?,             // show only what holds each tract on this date
+  json: Bool,            // print the whole history as JSON
+} where on is none or not json, "--on can't be used with --json"
 
-Options is cli.Cli { file as "FILE", as_of as "--as-of DATE" }
+Options is cli.Cli { file as "FILE", as_of as "--as-of DATE", on as "--on DATE" }
 
 fn read_history(options: Options) -> History {
   source = io.reader_or_stdin(options.file.path()).read_all()
   History.of(Lease.from_json(source), options.as_of)
+}
+
+fn output(history: History, options: Options) -> Text {
+  if options.json { return report.as_json(history) }
+  if options.on is some(date) { report.one_day(history, date) } else { report.whole(history) }
 }
 
 // Prints the message on standard error, with any control characters escaped, and returns the code.
@@ -31,7 +38,7 @@ fn report_error(exit_code: u8, message: Str) -> u8 {
 fn main() -> u8 {
   options = cli.read<Options>("lease-alive") catch e { return cli.report(e) }
   history = read_history(options) catch e { return report_error(2, "{e}") }
-  io.write_stdout(report.whole(history)) catch e {
+  io.write_stdout(output(history, options)) catch e {
     return report_error(3, "the output is incomplete: {e}")
   }
 

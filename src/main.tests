@@ -1,4 +1,5 @@
 // These tests run the real main on a simulated machine.
+import json
 import tasks
 import server/scenarios { CommandResult, run_command }
 
@@ -31,6 +32,34 @@ test "the headline says whether the lease is in force" with scenarios {
     lapsed = run_command("in --as-of 2027-05-10")
     expect lapsed.exit_code == 1
     expect lapsed.stdout.lines()[..2] == ["Lease MILLER-1 as of 2027-05-10: apparently lapsed", ""]
+  })
+}
+
+fn rows_on(date: Str) -> List<Text> {
+  output = run_command("in --as-of 2026-12-31 --on {date}").stdout
+  expect output.contains("South: apparent lapse on 2025-05-31")
+  output.lines().last_items(2).map(row => "{row.trim()}")
+}
+
+test "--on shows what holds each tract on one date" with scenarios {
+  with_tool(() => {
+    expect rows_on("2025-05-30") == [
+      "North  grace after drilling    Para. 6(a)  D-1",
+      "South  grace after production  Para. 6(b)  P-102",
+    ]
+    expect rows_on("2026-12-01")[1] == "South  apparently lapsed"
+    expect rows_on("2027-05-10") == ["North  not held so far", "South  apparently lapsed"]
+    expect rows_on("2022-03-14") == ["North  not yet leased", "South  not yet leased"]
+  })
+}
+
+test "--json prints the same history that the library returns" with scenarios {
+  with_tool(() => {
+    printed = run_command("in --as-of 2026-12-31 --json")
+    history = json.decode_strict<History>(printed.stdout)
+    expect printed.exit_code == 1 and history == History.of(Lease.from_json(miller), history.as_of)
+    expect printed.stdout.contains(`"next_lapse": "2027-05-10"`)
+    expect run_command("in --as-of 2026-12-31 --json --on 2026-01-01").exit_code == 2
   })
 }
 

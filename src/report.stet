@@ -1,5 +1,7 @@
 // Puts a history into words.
+import json
 import printf
+import time { Date }
 import unicode
 import ./history { CapUse, History, Lapse, Period, Tract }
 import ./timeline { Cap }
@@ -73,13 +75,33 @@ fn cap_line(use: CapUse) -> Text {
   line("{subject(use.cap)}: {use.days_used} {limit}")
 }
 
+fn reviews(history: History) -> Text {
+  section("For legal review", history.tracts.map(tract => review(tract)).join(""))
+}
+
 pub fn whole(history: History) -> Text {
   set_aside = history.set_aside.map(each => line("{each.record}: {each.reason.text}"))
   [
     headline(history),
-    section("For legal review", history.tracts.map(tract => review(tract)).join("")),
+    reviews(history),
     history.tracts.map(tract => tract_section(tract)).join(""),
     section("Days used so far", history.caps.map(use => cap_line(use)).join("")),
     section("Records set aside", set_aside.join("")),
   ].join("")
 }
+
+fn day_row(tract: Tract, date: Date) -> List<Text> {
+  if tract.held_on(date) is some(period) {
+    return [tract.name, period.basis.label, period.clause, period.record]
+  }
+
+  if date < tract.lapse.date { return [tract.name, "not yet leased"] }
+  [tract.name, if tract.lapse.has_come { "apparently lapsed" } else { "not held so far" }]
+}
+
+pub fn one_day(history: History, date: Date) -> Text {
+  rows = unicode.format_table(history.tracts.map(tract => day_row(tract, date)), [])
+  headline(history) + reviews(history) + section("On {date}", rows)
+}
+
+pub fn as_json(history: History) -> Text { "{json.pretty(json.encode(history))}\n" }
