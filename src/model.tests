@@ -1,0 +1,207 @@
+// A slow model that asks every record about every day. It shares only types with the real code.
+import time { Date }
+import ./history { History }
+import ./lease { Grace, Lease }
+import ./random_leases { random_lease }
+import ./timeline { Basis, Cap }
+
+data Holder { basis: Basis, clause: Text, record: Text }
+
+// A record that its clause accepts, with the days that it holds by itself.
+data Accepted { holder: Holder, grace: Grace?, tracts: List<Text>, from: Date, through: Date }
+
+fn next_day(date: Date) -> Date { date.plus_days(1) else panic("within the calendar") }
+
+// The last day before the calendar reaches the same day number, that many months on.
+fn end_of_months(from: Date, months: Int) -> Date {
+  var last = from
+  loop {
+    next = next_day(last)
+    if (next.year * 12 + next.month, next.day) >= (from.year * 12 + from.month + months, from.day) {
+      return last
+    }
+
+    last = next
+  }
+}
+
+fn served(lease: Lease, well: Str) -> List<Text> {
+  lease.wells.filter(each => each.id == well).flat_map(each => each.tracts.map(name => "{name}"))
+}
+
+fn accepted(lease: Lease, as_of: Date) -> List<Accepted> {
+  term = lease.clauses.primary_term
+  var all: List<Accepted> = [
+    Accepted {
+      holder: Holder { basis: :primary_term, clause: term.name, record: lease.id },
+      grace: none,
+      tracts: lease.tracts.map(name => "{name}"),
+      from: lease.effective,
+      through: end_of_months(lease.effective, term.months),
+    },
+  ]
+
+  for record in lease.production {
+    clause = lease.clauses.production else break
+    volumes = [(record.barrels, clause.minimum_barrels), (record.mcf, clause.minimum_mcf)]
+    if volumes.all(((volume, minimum)) => volume == 0 or volume < minimum) { continue }
+    holder = Holder { basis: :production, clause: clause.name, record: record.id }
+    from = record.month.first_day()
+    through = min(record.month.last_day(), as_of)
+    all.push(Accepted {
+      holder,
+      grace: clause.grace,
+      tracts: served(lease, record.well),
+      from,
+      through,
+    })
+  }
+
+  for record in lease.drilling {
+    clause = lease.clauses.drilling else break
+    holder = Holder { basis: :drilling, clause: clause.name, record: record.id }
+    tracts = served(lease, record.well)
+    through = min(record.through else as_of, as_of)
+    all.push(Accepted { holder, grace: clause.grace, tracts, from: record.from, through })
+  }
+
+  for record in lease.stoppages {
+    clause = lease.clauses.stoppages else break
+    holder = Holder { basis: :stoppage, clause: clause.name, record: record.id }
+    tracts = record.tracts.map(name => "{name}")
+    through = min(record.through else as_of, as_of)
+    all.push(Accepted { holder, grace: clause.grace, tracts, from: record.from, through })
+  }
+
+  for record in lease.idle_payments {
+    clause = lease.clauses.idle_payments else break
+    is_late = time.days_between(record.from, record.paid) > clause.days_to_pay
+    if is_late or record.amount < clause.amount or record.paid > as_of { continue }
+    holder = Holder { basis: :idle_payment, clause: clause.name, record: record.id }
+    tracts = served(lease, record.well)
+    through = end_of_months(record.from, clause.months)
+    all.push(Accepted { holder, grace: clause.grace, tracts, from: record.from, through })
+  }
+
+  all.filter(each => each.from <= each.through and each.through >= lease.effective)
+}
+
+fn Accepted.holder_on(self, date: Date) -> Holder? {
+  if @from <= date <= @through { return @holder }
+  grace = try @grace
+  if not (1 <= time.days_between(@through, date) <= grace.days) { return none }
+  basis = Basis.from_name("{@holder.basis.name}_grace") else panic("it has a grace period")
+  Holder { ..@holder, basis, clause: grace.name }
+}
+
+table preference(basis: Basis) -> Int {
+  :primary_term       => 0
+  :production         => 1
+  :drilling           => 2
+  :production_grace   => 3
+  :drilling_grace     => 4
+  :stoppage           => 5
+  :stoppage_grace     => 6
+  :idle_payment       => 7
+  :idle_payment_grace => 8
+}
+
+table cap_for(basis: Basis) -> Cap? {
+  :stoppage or :stoppage_grace         => :stoppages
+  :idle_payment or :idle_payment_grace => :idle_payments
+  else                                 => none
+}
+
+// The calendar days on which each cap was used.
+type Used { days: Set<(Cap, Date)> = Set() }
+
+fn Used.before(self, cap: Cap, date: Date) -> Int {
+  @days.count(day => day.0 == cap and day.1 < date)
+}
+
+fn Used.allows(self, lease: Lease, basis: Basis, date: Date) -> Bool {
+  cap = cap_for(basis) else return true
+  limit = match cap {
+    :stoppages => lease.clauses.stoppages?.cap_days
+    :idle_payments => lease.clauses.idle_payments?.cap_days
+  }
+
+  limit is not some(days) or @before(cap, date) < days
+}
+
+fn check_against_model(lease: Lease, as_of: Date) -> History {
+  history = History.of(lease, as_of)
+  records = accepted(lease, as_of)
+  var used = Used {}, lapses = Map<Text, Date>(), date = lease.effective
+  while lapses.size < lease.tracts.size {
+    for number, name in lease.tracts {
+      tract = history.tracts[number]
+      if lapses.has(name) {
+        expect tract.held_on(date) is none
+        continue
+      }
+
+      own = records.filter(each => not lease.clauses.tracts_stand_alone or each.tracts.has(name))
+      offered = own.filter_map(each => each.holder_on(date))
+      holders = offered.filter(each => used.allows(lease, each.basis, date))
+      if tract.held_on(date) is some(period) {
+        expect holders.has(Holder {
+          basis: period.basis,
+          clause: period.clause,
+          record: period.record,
+        })
+
+        expect holders.all(other => preference(period.basis) <= preference(other.basis))
+        if cap_for(period.basis) is some(cap) { used.days.add((cap, date)) }
+        continue
+      }
+
+      expect holders.is_empty()
+      expect tract.name == name and tract.lapse.date == date
+      expect tract.lapse.has_come == (date <= as_of)
+      expect Set.of(tract.lapse.caps_used_up)
+        == Set.of(offered.filter_map(each => cap_for(each.basis)))
+      later = own.filter(each => each.from >= date).map(each => each.holder)
+      expect Set.of(tract.lapse.later_production)
+        == ids(later.filter(each => each.basis is :production))
+      expect Set.of(tract.lapse.later_records)
+        == ids(later.filter(each => each.basis is not :production))
+      lapses[name] = date
+    }
+
+    date = next_day(date)
+  }
+
+  expect history.next_lapse == lapses.values().filter(lapse => lapse > as_of).min()
+  for use in history.caps {
+    expect use.days_used == used.before(use.cap, next_day(as_of))
+  }
+
+  // Every record is either accepted or set aside.
+  count =
+    lease.production.size + lease.drilling.size + lease.stoppages.size + lease.idle_payments.size
+  expect records.size - 1 + history.set_aside.size == count
+  expect history.set_aside.all(aside => records.all(each => each.holder.record != aside.record))
+  history
+}
+
+fn ids(holders: [Holder]) -> Set<Text> { Set.of(holders.map(holder => holder.record)) }
+
+test "a history agrees with the model on every day" (seed: u64) {
+  (lease, as_of) = random_lease(seed)
+  _ = check_against_model(lease, as_of)
+}
+
+test "the random leases reach every basis, both caps and production after a lapse" {
+  var seen = Set<Text>()
+  for seed in 0..300 {
+    (lease, as_of) = random_lease(u64(seed))
+    for tract in check_against_model(lease, as_of).tracts {
+      for period in tract.periods { seen.add(period.basis.name) }
+      for cap in tract.lapse.caps_used_up { seen.add(cap.name) }
+      if not tract.lapse.later_production.is_empty() { seen.add("resumed") }
+    }
+  }
+
+  expect seen.size == Basis.all.size + Cap.all.size + 1
+}

@@ -1,0 +1,122 @@
+// Small, busy leases, whose records overlap, leave gaps and come in no order.
+import random { Rng }
+import time { Date, YearMonth }
+import ./lease {
+  Clauses, Drilling, DrillingClause, Grace, IdlePayment, IdlePaymentClause, Lease, Name,
+  PrimaryTerm, Production, ProductionClause, Stoppage, StoppageClause, Well,
+}
+
+const wells: List<Name> = ["A", "B", "BC"]
+
+fn shifted(date: Date, days: Int) -> Date { date.plus_days(days) else panic("within the calendar") }
+
+// From December 2023 to the end of 2024, which takes in a leap day.
+fn some_date(edit rng: Rng) -> Date {
+  shifted(Date { year: 2023, month: 12, day: 1 }, rng.below(397))
+}
+
+fn some_end(edit rng: Rng, from: Date) -> Date? {
+  if rng.below(8) == 0 { none } else { shifted(from, rng.below(90)) }
+}
+
+fn some_grace(edit rng: Rng, name: Name) -> Grace? {
+  if rng.below(4) == 0 { none } else { Grace { name, days: rng.below(70) } }
+}
+
+fn some_cap(edit rng: Rng) -> Size? {
+  if rng.below(4) == 0 { none } else { rng.below(60) }
+}
+
+fn some_clauses(edit rng: Rng) -> Clauses {
+  var clauses = Clauses {
+    tracts_stand_alone: rng.below(3) > 0,
+    primary_term: PrimaryTerm { name: "term", months: 1 + rng.below(3) },
+    production: ProductionClause {
+      name: "production",
+      minimum_barrels: if rng.below(2) == 0 { 0 } else { 10 },
+      minimum_mcf: 60,
+      grace: some_grace(edit rng, "after production"),
+    },
+    drilling: DrillingClause { name: "drilling", grace: some_grace(edit rng, "after drilling") },
+    stoppages: StoppageClause {
+      name: "stoppage",
+      cap_days: some_cap(edit rng),
+      grace: some_grace(edit rng, "after stoppage"),
+    },
+    idle_payments: IdlePaymentClause {
+      name: "payment",
+      amount: 100,
+      months: 1 + rng.below(4),
+      days_to_pay: rng.below(4),
+      cap_days: some_cap(edit rng),
+      grace: some_grace(edit rng, "after payment"),
+    },
+  }
+
+  match rng.below(16) {
+    0 => clauses.production = none
+    1 => clauses.drilling = none
+    2 => clauses.stoppages = none
+    3 => clauses.idle_payments = none
+    else => {}
+  }
+
+  clauses
+}
+
+fn some_production(edit rng: Rng) -> List<Production> {
+  var records = List<Production>()
+  for well in wells {
+    for month in YearMonth { year: 2023, month: 12 }.through(YearMonth { year: 2024, month: 12 }) {
+      record = Production { id: "{well} {month}", well, month }
+      match rng.below(12) {
+        0 => records.push(record)
+        1 => records.push(Production { ..record, barrels: 9, mcf: 59 })
+        2 | 3 => records.push(Production { ..record, barrels: 10 })
+        4 => records.push(Production { ..record, mcf: 60 })
+        else => {}
+      }
+    }
+  }
+
+  rng.shuffle(edit records)
+  records
+}
+
+// Returns a lease, and a date to trace it on.
+pub fn random_lease(seed: u64) -> (Lease, Date) {
+  var rng = random.new(seed)
+  var lease = Lease {
+    id: "lease",
+    effective: shifted(Date { year: 2024, month: 1, day: 1 }, rng.below(62)),
+    tracts: ["a", "b", "c"],
+    clauses: some_clauses(edit rng),
+    wells: [
+      Well { id: "A", tracts: ["a"] },
+      Well { id: "B", tracts: ["b"] },
+      Well { id: "BC", tracts: ["c", "b"] },
+    ],
+    production: some_production(edit rng),
+  }
+
+  for n in 0..rng.below(16) {
+    from = some_date(edit rng)
+    through = some_end(edit rng, from)
+    well = wells[rng.below(3)]
+    tract = lease.tracts[rng.below(3)]
+    match rng.below(4) {
+      0 => lease.drilling.push(Drilling { id: "{n}", well, from, through })
+      1 => lease.stoppages.push(Stoppage { id: "{n}", tracts: [tract], from, through })
+      else => lease.idle_payments.push(IdlePayment {
+        id: "{n}",
+        well,
+        from,
+        paid: shifted(from, if rng.below(4) == 0 { -40 } else { rng.below(3) }),
+        amount: if rng.below(8) == 0 { 99.99 } else { 100 },
+      })
+    }
+  }
+
+  as_of = shifted(lease.effective, rng.below(365))
+  (lease, as_of)
+}
