@@ -42,7 +42,8 @@ fn judge_work(from: Date, through: Date?, window: Window) -> Verdict {
 fn judge_production(clause: ProductionClause, record: Production, window: Window) -> Verdict {
   has_oil = record.barrels > 0 and record.barrels >= clause.minimum_barrels
   has_gas = record.mcf > 0 and record.mcf >= clause.minimum_mcf
-  verdict = judge_work(record.month.first_day(), record.month.last_day(), window)
+  from = record.from else record.month.first_day()
+  verdict = judge_work(from, record.through else record.month.last_day(), window)
   if verdict is :holds(_, _) and not (has_oil or has_gas) { return :set_aside(:below_minimum) }
   verdict
 }

@@ -42,6 +42,17 @@ test "production holds its month, and then its grace period" {
     == ["2024-01-01 2024-01-31 Habendum", "2024-02-01 2024-03-31 Cessation"]
 }
 
+test "production holds only its own days, where they're known" {
+  record = Production {
+    ..produced("N", "2024-01"),
+    from: date("2024-01-10"),
+    through: date("2024-01-20"),
+  }
+
+  expect found(Lease { ..sample_lease(), production: [record] })
+    == ["2024-01-10 2024-01-20 Habendum", "2024-01-21 2024-03-20 Cessation"]
+}
+
 test "oil or gas has to meet its minimum, and nothing never does" {
   month = Production { ..produced("N", "2021-01"), barrels: 0 }
   var lease = Lease {

@@ -65,7 +65,23 @@ pub data IdlePaymentClause {
   grace: Grace? = none,
 }
 
-pub data Production { id: Name, well: Name, month: YearMonth, barrels: Volume = 0, mcf: Volume = 0 }
+pub data Production {
+  id: Name,
+  well: Name,
+  month: YearMonth,
+  barrels: Volume = 0,
+  mcf: Volume = 0,
+  // The first and last days on which the well produced in that month, if they're known.
+  from: Date? = none,
+  through: Date? = none,
+} where is_within(month, from, through), "from and through must be in order, and in its month"
+
+fn is_within(month: YearMonth, from: Date?, through: Date?) -> Bool {
+  month.first_day()
+    <= (from else month.first_day())
+    <= (through else month.last_day())
+    <= month.last_day()
+}
 
 // In these two, `through` is none while it's still going on.
 pub data Drilling { id: Name, well: Name, from: Date, through: Date? = none }

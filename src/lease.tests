@@ -42,6 +42,17 @@ test "a field that's misspelled, missing or out of range is refused" {
   expect refusal(`["South"]`, "[]") == `"stoppages[0].tracts": can't be empty`
 }
 
+test "a month's production days have to lie in that month" {
+  days = each(
+    `"from": "2020-12-31"`,
+    `"through": "2021-02-01"`,
+    `"from": "2021-01-09", "through": "2021-01-08"`,
+  )
+  expect refusal("12.5", "12.5, {days}")
+    == `"production[0]": from and through must be in order, and in its month`
+  expect refusal("12.5", `12.5, "from": "2021-01-31", "through": "2021-01-31"`) == "accepted"
+}
+
 test "a name that means two things is refused" {
   expect refusal(`["North", "South"]`, `["North", "North"]`) == "the tract North is listed twice"
   expect refusal(`"id": "W2"`, `"id": "W1"`) == "the well W1 is listed twice"

@@ -46,8 +46,8 @@ fn accepted(lease: Lease, as_of: Date) -> List<Accepted> {
     volumes = [(record.barrels, clause.minimum_barrels), (record.mcf, clause.minimum_mcf)]
     if volumes.all(((volume, minimum)) => volume == 0 or volume < minimum) { continue }
     holder = Holder { basis: :production, clause: clause.name, record: record.id }
-    from = record.month.first_day()
-    through = min(record.month.last_day(), as_of)
+    from = record.from else record.month.first_day()
+    through = min(record.through else record.month.last_day(), as_of)
     all.push(Accepted {
       holder,
       grace: clause.grace,

@@ -68,7 +68,9 @@ fn some_production(edit rng: Rng) -> List<Production> {
   var records = List<Production>()
   for well in wells {
     for month in YearMonth { year: 2023, month: 12 }.through(YearMonth { year: 2024, month: 12 }) {
-      record = Production { id: "{well} {month}", well, month }
+      from = if rng.below(6) == 0 { shifted(month.first_day(), rng.below(15)) } else { none }
+      through = if rng.below(6) == 0 { shifted(month.last_day(), -rng.below(15)) } else { none }
+      record = Production { id: "{well} {month}", well, month, from, through }
       match rng.below(12) {
         0 => records.push(record)
         1 => records.push(Production { ..record, barrels: 9, mcf: 59 })
