@@ -4,6 +4,7 @@ Next date it could lapse: 2027-05-10
 For legal review
   South: apparent lapse on 2025-05-31
   South: later production doesn't revive it: P-106, P-107
+  South: may have lapsed on 2025-05-01, depending on which days its wells produced
 
 Tract North
   2022-03-15 to 2025-03-14  primary term            Para. 2     MILLER-1
@@ -23,6 +24,7 @@ Tract South
   2025-03-15 to 2025-03-31  production              Para. 2     P-102
   2025-04-01 to 2025-05-30  grace after production  Para. 6(b)  P-102
   2025-05-31 apparent lapse
+  or as early as 2025-05-01, depending on which days its wells produced
 
 Days used so far
   excused stoppages: 47 of 180

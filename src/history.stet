@@ -1,6 +1,7 @@
 // The library's entry point: what held each tract of a lease on every date, and when it lapses.
 import json { Json }
 import time { Date }
+import ./close_calls
 import ./grounds { SetAside }
 import ./lease { Days, Lease, Name }
 import ./timeline { Basis, Cap, Caps, Day, Ground, Stretch }
@@ -19,7 +20,13 @@ pub History is Json
 
 // The periods run without a break from the lease's start to the day before the lapse. Any days
 // after the as-of date are the ones that are held even if no more records arrive.
-pub data Tract { name: Name, periods: List<Period>, lapse: Lapse }
+pub data Tract {
+  name: Name,
+  periods: List<Period>,
+  lapse: Lapse,
+  // An earlier date on which it lapses if its wells produced on the wrong days of their months.
+  close_call: Date?,
+}
 
 // Days, both included, that one record holds under one clause.
 pub data Period { from: Date, through: Date, basis: Basis, clause: Text, record: Text }
@@ -55,24 +62,38 @@ pub fn History.of(lease: Lease, as_of: Date) -> History {
   evidence = grounds.gather(lease, as_of)
   caps = caps_of(lease)
   stretches = timeline.lay_out(evidence.grounds, lease.tracts.size, start, caps)
-  tracts = List.filled_by(lease.tracts.size, tract => {
-    trace_tract(evidence.grounds, stretches, tract, lease.tracts[tract], today)
+  lapses = List.filled_by(lease.tracts.size, tract => timeline.lapse_day(stretches, tract))
+  certain = close_calls.certain_grounds(lease, evidence.grounds, today)
+  gaps = timeline.first_gaps(certain, lapses, start, caps)
+  tracts = List.filled_by(lease.tracts.size, tract => Tract {
+    name: lease.tracts[tract],
+    periods: periods_of(evidence.grounds, stretches, tract),
+    lapse: lapse_of(evidence.grounds, tract, lapses[tract], today),
+    close_call: gaps[tract].map(day => Date.from_day_number(day)),
   })
 
   History {
     lease: lease.id,
     as_of,
-    next_lapse: tracts
-      .filter(tract => not tract.lapse.has_come)
-      .map(tract => tract.lapse.date)
-      .min(),
+    next_lapse: tracts.filter_map(tract => tract.next_lapse(as_of)).min(),
     tracts,
     caps: cap_uses(lease, evidence.grounds, stretches, today),
     set_aside: evidence.set_aside,
   }
 }
 
-pub fn History.needs_review(self) -> Bool { @tracts.any(tract => tract.lapse.has_come) }
+pub fn History.needs_review(self) -> Bool {
+  @tracts.any(tract => tract.lapse.has_come or tract.past_close_call(@as_of) is not none)
+}
+
+pub fn Tract.past_close_call(self, as_of: Date) -> Date? {
+  if @close_call is some(date) and date <= as_of { date } else { none }
+}
+
+fn Tract.next_lapse(self, as_of: Date) -> Date? {
+  if @lapse.has_come { return none }
+  if @close_call is some(date) and date > as_of { date } else { @lapse.date }
+}
 
 // Returns none for a date before the lease's start, or from the lapse on.
 pub fn Tract.held_on(self, date: Date) -> Period? {
@@ -86,9 +107,8 @@ fn caps_of(lease: Lease) -> Caps {
   }
 }
 
-fn trace_tract(all: [Ground], stretches: [Stretch], tract: Size, name: Name, today: Day) -> Tract {
-  spans = timeline.spans_of(stretches, tract)
-  periods = spans.map(span => {
+fn periods_of(all: [Ground], stretches: [Stretch], tract: Size) -> List<Period> {
+  timeline.spans_of(stretches, tract).map(span => {
     ground = all[span.ground]
     Period {
       from: Date.from_day_number(span.first),
@@ -98,8 +118,6 @@ fn trace_tract(all: [Ground], stretches: [Stretch], tract: Size, name: Name, tod
       record: ground.record,
     }
   })
-
-  Tract { name, periods, lapse: lapse_of(all, tract, timeline.lapse_day(stretches, tract), today) }
 }
 
 fn lapse_of(all: [Ground], tract: Size, day: Day, today: Day) -> Lapse {

@@ -75,7 +75,8 @@ test "the next lapse comes where the cap runs out, though the period is paid for
 }
 
 test "without a Pugh clause, one well holds every tract" {
-  var lease = Lease { ..sample_lease(), production: [produced("N", "2021-01")] }
+  months = ["2020-12", "2021-01"].map(month => produced("N", month))
+  var lease = Lease { ..sample_lease(), production: months }
   lease.clauses.tracts_stand_alone = false
   history = History.of(lease, date("2021-01-31"))
   expect history.tracts[1].periods == history.tracts[0].periods and not history.needs_review()

@@ -63,6 +63,17 @@ test "--json prints the same history that the library returns" with scenarios {
   })
 }
 
+test "a close call needs review, though nothing has lapsed" with scenarios {
+  with_tool(() => {
+    input =
+      miller.replace(`"2025-08-20"`, `"2025-09-20"`).replace("alone\": true", "alone\": false")
+    printed = run_command("- --as-of 2025-12-31", input: input)
+    expect printed.exit_code == 1
+    expect printed.stdout.lines()[0].ends_with("apparently in force, with a close call")
+    expect printed.stdout.contains("North: may have lapsed on 2025-08-31, depending on which days")
+  })
+}
+
 test "input that can't be used exits with 2" with scenarios {
   with_tool(() => {
     expect run_command("x --as-of 2026-12-31") == refused(`"x": no such file or folder`)

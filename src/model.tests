@@ -172,7 +172,9 @@ fn check_against_model(lease: Lease, as_of: Date) -> History {
     date = next_day(date)
   }
 
-  expect history.next_lapse == lapses.values().filter(lapse => lapse > as_of).min()
+  held = history.tracts.filter(tract => lapses[tract.name] > as_of)
+  risks = held.map(tract => lapses[tract.name]) + held.filter_map(tract => tract.close_call)
+  expect history.next_lapse == risks.filter(risk => risk > as_of).min()
   for use in history.caps {
     expect use.days_used == used.before(use.cap, next_day(as_of))
   }

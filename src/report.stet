@@ -24,8 +24,10 @@ fn section(title: Str, body: Str) -> Text {
 
 fn headline(history: History) -> Text {
   lapsed = history.tracts.count(tract => tract.lapse.has_come)
-  verdict: Text = if lapsed == 0 {
+  verdict: Text = if not history.needs_review() {
     "in force"
+  } else if lapsed == 0 {
+    "apparently in force, with a close call"
   } else if lapsed == history.tracts.size {
     "apparently lapsed"
   } else {
@@ -41,7 +43,14 @@ fn cause(lapse: Lapse) -> Text {
   lapse.caps_used_up.map(cap => ", with the cap on {subject(cap)} used up").join("")
 }
 
-fn review(tract: Tract) -> Text {
+const depending = "depending on which days its wells produced"
+
+fn close_call_review(tract: Tract, as_of: Date) -> Text {
+  date = tract.past_close_call(as_of) else return ""
+  line("{tract.name}: may have lapsed on {date}, {depending}")
+}
+
+fn lapse_review(tract: Tract) -> Text {
   lapse = tract.lapse
   if not lapse.has_come { return "" }
 
@@ -66,8 +75,10 @@ fn period_row(period: Period) -> List<Text> {
 fn tract_section(tract: Tract) -> Text {
   lapse = tract.lapse
   ending: Str = if lapse.has_come { "apparent lapse" } else { "could lapse" }
-  periods = unicode.format_table(tract.periods.map(period => period_row(period)), [])
-  section("Tract {tract.name}", periods + line("{lapse.date} {ending}{cause(lapse)}"))
+  var body = unicode.format_table(tract.periods.map(period => period_row(period)), [])
+  body += line("{lapse.date} {ending}{cause(lapse)}")
+  if tract.close_call is some(date) { body += line("or as early as {date}, {depending}") }
+  section("Tract {tract.name}", body)
 }
 
 fn cap_line(use: CapUse) -> Text {
@@ -76,7 +87,8 @@ fn cap_line(use: CapUse) -> Text {
 }
 
 fn reviews(history: History) -> Text {
-  section("For legal review", history.tracts.map(tract => review(tract)).join(""))
+  lines = history.tracts.map(tract => lapse_review(tract) + close_call_review(tract, history.as_of))
+  section("For legal review", lines.join(""))
 }
 
 pub fn whole(history: History) -> Text {

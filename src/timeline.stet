@@ -275,3 +275,29 @@ pub fn days_used(grounds: [Ground], stretches: [Stretch], cap: Cap, today: Day) 
     if is_spent { min(stretch.last, today) - stretch.first + 1 } else { 0 }
   })
 }
+
+// Returns the first day on which these grounds fail to hold each tract, if that's before its day in
+// `lapses`. Until then a tract goes on spending the shared caps, gap or not: if the gap turns out
+// to be no lapse, it will have spent days that its neighbors need.
+pub fn first_gaps(grounds: [Ground], lapses: [Day], start: Day, caps: Caps) -> List<Day?> {
+  proved require is_in_order(grounds)
+  claim result.size == lapses.size
+
+  var gaps = List<Day?>.filled(lapses.size, none), cursor = Cursor {}, day = start, left = caps
+  while lapses.filter(lapse => lapse > day).min() is some(next_lapse) {
+    invariant cursor.is_ready_for(grounds, day) and gaps.size == lapses.size
+
+    cursor.move_to(grounds, day)
+    holders = List.filled_by(lapses.size, tract => {
+      if day < lapses[tract] { best_ground(grounds, cursor.current, tract, left) } else { none }
+    })
+
+    for tract, lapse in lapses {
+      if day < lapse and holders[tract] is none and gaps[tract] is none { gaps[tract] = day }
+    }
+
+    day += left.spend(grounds, holders, min(cursor.unchanged_days(grounds, day), next_lapse - day))
+  }
+
+  gaps
+}

@@ -1,0 +1,64 @@
+// A monthly report doesn't say on which days a well produced. Counting the whole month could hide a
+// lapse: if grace ran out on the 5th and the well came back on the 25th, its production would
+// revive the tract unnoticed. So a lease is traced a second time, with only the days that are
+// certain.
+import time { Date, YearMonth }
+import ./lease { Lease, Production }
+import ./timeline { Day, Ground, LastDay }
+
+// The latest that a month's production can have begun, and the earliest that it can have ended. In
+// a month that stands alone, the first of these is after the second.
+data Bounds { begun_by: Int, lasted_until: Int }
+
+// The months that count as production, by well.
+type Months { reports: Map<(Text, YearMonth), Production> }
+
+fn Months.neighbor(self, record: Production, step: Int) -> Production? {
+  @reports.get((record.well, try record.month.plus_months(step)))
+}
+
+// A well is taken to run without a break from one month that counts into the next.
+fn Months.bounds(self, record: Production, ground: Ground, grace_days: Int, today: Day) -> Bounds {
+  was_running = @neighbor(record, -1) is some(before)
+    and (before.through is none or before.through == before.month.last_day())
+  runs_on = @neighbor(record, 1) is some(after)
+    and (after.from is none or after.from == after.month.first_day())
+
+  begun_by = if was_running or record.from is not none { ground.first } else { ground.last }
+  if runs_on or record.through is not none { return Bounds { begun_by, lasted_until: ground.last } }
+
+  // A report for the as-of month holds that date. Otherwise every lease with a short grace period
+  // would be a close call for as long as it produced.
+  if ground.last == today {
+    return Bounds { begun_by, lasted_until: max(ground.first, today - grace_days) }
+  }
+
+  Bounds { begun_by, lasted_until: ground.first }
+}
+
+fn narrowed(ground: Ground, first: Int, last: Int) -> Ground? {
+  if first > last { none } else { Ground { ..ground, first, last } }
+}
+
+// Returns the grounds with production, and the grace that follows it, cut down to the days that are
+// held whichever days the wells produced on.
+pub fn certain_grounds(lease: Lease, all: [Ground], today: Day) -> List<Ground> {
+  counted = Map.of(all.filter(ground => ground.basis is :production), each => (each.record, each))
+  records = lease.production.filter(record => counted.has(record.id))
+  months = Months { reports: Map.of(records, record => ((record.well, record.month), record)) }
+  grace_days = lease.clauses.production?.grace?.days else 0
+  bounds = Map.of(records, record => {
+    (record.id, months.bounds(record, counted[record.id], grace_days, today))
+  })
+
+  start = lease.effective.day_number()
+  var certain = all.filter_map(ground => {
+    Bounds { begun_by, lasted_until } = bounds.get(ground.record) else return ground
+    if lasted_until < start { return none }  // It may all have come before the lease.
+    if ground.basis is :production { return narrowed(ground, begun_by, lasted_until) }
+    narrowed(ground, max(begun_by, lasted_until + 1), lasted_until + grace_days)
+  })
+
+  certain.sort_by_int(ground => ground.first)
+  certain
+}
