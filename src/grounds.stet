@@ -1,7 +1,12 @@
 // Reads each record against its clause, to find which days and tracts it can hold.
 import time { Date }
-import ./lease { Grace, IdlePayment, IdlePaymentClause, Lease, Name, Production, ProductionClause }
+import ./lease {
+  Drilling, DrillingClause, Grace, IdlePayment, IdlePaymentClause, Lease, Name, Production,
+  ProductionClause, Stoppage, StoppageClause,
+}
 import ./timeline { Basis, Day, Ground, LastDay, Reach }
+
+part grounds_rules
 
 // Why a record holds nothing.
 pub table Reason | text: Str {
@@ -116,6 +121,10 @@ fn Wells.new(lease: Lease) -> Wells {
 fn Wells.reach(self, well: Name) -> Reach { @reaches.get(well) else panic("names were checked") }
 
 fn Evidence.add_production(edit self, lease: Lease, wells: Wells, window: Window) {
+  claim if are_backed(lease, window.as_of, old @grounds) {
+    are_backed(lease, window.as_of, @grounds)
+  }
+
   records = lease.production
   clause = lease.clauses.production else return @add_without_clause(records.map(each => each.id))
   terms = Terms { basis: :production, clause: clause.name, grace: clause.grace }
@@ -125,6 +134,10 @@ fn Evidence.add_production(edit self, lease: Lease, wells: Wells, window: Window
 }
 
 fn Evidence.add_drilling(edit self, lease: Lease, wells: Wells, window: Window) {
+  claim if are_backed(lease, window.as_of, old @grounds) {
+    are_backed(lease, window.as_of, @grounds)
+  }
+
   records = lease.drilling
   clause = lease.clauses.drilling else return @add_without_clause(records.map(each => each.id))
   terms = Terms { basis: :drilling, clause: clause.name, grace: clause.grace }
@@ -135,6 +148,10 @@ fn Evidence.add_drilling(edit self, lease: Lease, wells: Wells, window: Window) 
 }
 
 fn Evidence.add_stoppages(edit self, lease: Lease, window: Window) {
+  claim if are_backed(lease, window.as_of, old @grounds) {
+    are_backed(lease, window.as_of, @grounds)
+  }
+
   records = lease.stoppages
   clause = lease.clauses.stoppages else return @add_without_clause(records.map(each => each.id))
   terms = Terms { basis: :stoppage, clause: clause.name, grace: clause.grace }
@@ -145,6 +162,10 @@ fn Evidence.add_stoppages(edit self, lease: Lease, window: Window) {
 }
 
 fn Evidence.add_payments(edit self, lease: Lease, wells: Wells, window: Window) {
+  claim if are_backed(lease, window.as_of, old @grounds) {
+    are_backed(lease, window.as_of, @grounds)
+  }
+
   records = lease.idle_payments
   clause = lease.clauses.idle_payments else return @add_without_clause(records.map(each => each.id))
   terms = Terms { basis: :idle_payment, clause: clause.name, grace: clause.grace }
@@ -154,6 +175,10 @@ fn Evidence.add_payments(edit self, lease: Lease, wells: Wells, window: Window) 
 }
 
 fn Evidence.add_primary_term(edit self, lease: Lease) {
+  claim every today: Day {
+    if are_backed(lease, today, old @grounds) { are_backed(lease, today, @grounds) }
+  }
+
   term = lease.clauses.primary_term
   last = period_end(lease.effective, term.months, lease.id)
   terms = Terms { basis: :primary_term, clause: term.name }
@@ -162,6 +187,9 @@ fn Evidence.add_primary_term(edit self, lease: Lease) {
 
 // Returns the grounds that the lease's records give, as they stood on `as_of`.
 pub fn gather(lease: Lease, as_of: Date) -> Evidence {
+  claim if succeeds { are_backed(lease, as_of.day_number(), result.grounds) }
+  claim if succeeds { timeline.is_in_order(result.grounds) }
+
   lease.check_names()
   wells = Wells(lease)
   window = Window { start: lease.effective.day_number(), as_of: as_of.day_number() }

@@ -1,0 +1,113 @@
+// What it means for a lease's own clauses and records to back some days. None of this runs.
+part of grounds
+
+// Some days, both included, and what's cited for them.
+pub spec data Cited { basis: Basis, clause: Text, record: Text, first: Int, last: Int }
+
+pub spec fn cited_by(ground: Ground) -> Cited {
+  Cited {
+    basis: ground.basis,
+    clause: ground.clause,
+    record: ground.record,
+    first: ground.first,
+    last: ground.last,
+  }
+}
+
+// The days lie within the record's own, under the clause's name, or else within the grace period
+// that follows them, under that one's name.
+spec fn is_within(
+  cited: Cited,
+  basis: Basis,
+  clause: Text,
+  grace: Grace?,
+  from: Int,
+  through: Int,
+) -> Bool {
+  if cited.basis == basis {
+    cited.clause == clause and from <= cited.first and cited.last <= through
+  } else {
+    grace is some(granted)
+      and cited.clause == granted.name
+      and through < cited.first
+      and cited.last <= through + granted.days
+  }
+}
+
+spec fn known_until(through: Date?, today: Int) -> Int {
+  if through is some(date) and date.day_number() < today { date.day_number() } else { today }
+}
+
+spec fn last_day_of_months(from: Date, months: Int) -> Int {
+  anniversary = from.plus_months(months) else return from.day_number() - 1
+  anniversary.day_number() - (if anniversary.day < from.day { 0 } else { 1 })
+}
+
+spec fn production_backs(
+  clause: ProductionClause,
+  record: Production,
+  today: Int,
+  cited: Cited,
+) -> Bool {
+  from = (record.from else record.month.first_day()).day_number()
+  through = known_until(record.through else record.month.last_day(), today)
+  has_oil = record.barrels > 0 and record.barrels >= clause.minimum_barrels
+  has_gas = record.mcf > 0 and record.mcf >= clause.minimum_mcf
+  record.id == cited.record
+    and from <= today
+    and (has_oil or has_gas)
+    and is_within(cited, :production, clause.name, clause.grace, from, through)
+}
+
+spec fn drilling_backs(clause: DrillingClause, record: Drilling, today: Int, cited: Cited) -> Bool {
+  from = record.from.day_number()
+  through = known_until(record.through, today)
+  record.id == cited.record
+    and from <= today
+    and is_within(cited, :drilling, clause.name, clause.grace, from, through)
+}
+
+spec fn stoppage_backs(clause: StoppageClause, record: Stoppage, today: Int, cited: Cited) -> Bool {
+  from = record.from.day_number()
+  through = known_until(record.through, today)
+  record.id == cited.record
+    and from <= today
+    and is_within(cited, :stoppage, clause.name, clause.grace, from, through)
+}
+
+spec fn payment_backs(
+  clause: IdlePaymentClause,
+  record: IdlePayment,
+  today: Int,
+  cited: Cited,
+) -> Bool {
+  from = record.from.day_number()
+  through = last_day_of_months(record.from, clause.months)
+  record.id == cited.record
+    and record.amount >= clause.amount
+    and record.paid.day_number() <= min(today, from + clause.days_to_pay)
+    and is_within(cited, :idle_payment, clause.name, clause.grace, from, through)
+}
+
+// The lease has the clause and the record that are cited, and they cover those days.
+pub spec fn is_backed(lease: Lease, today: Int, cited: Cited) -> Bool {
+  clauses = lease.clauses
+  match cited.basis {
+    :primary_term => cited.clause == clauses.primary_term.name
+      and cited.record == lease.id
+      and lease.effective.day_number() <= cited.first
+      and cited.last <= last_day_of_months(lease.effective, clauses.primary_term.months)
+    :production | :production_grace => clauses.production is some(clause)
+      and any record in lease.production { production_backs(clause, record, today, cited) }
+    :drilling | :drilling_grace => clauses.drilling is some(clause)
+      and any record in lease.drilling { drilling_backs(clause, record, today, cited) }
+    :stoppage | :stoppage_grace => clauses.stoppages is some(clause)
+      and any record in lease.stoppages { stoppage_backs(clause, record, today, cited) }
+    :idle_payment | :idle_payment_grace => clauses.idle_payments is some(clause)
+      and any record in lease.idle_payments { payment_backs(clause, record, today, cited) }
+  }
+}
+
+pub spec fn are_backed(lease: Lease, today: Int, all: [Ground]) -> Bool {
+  every ground in all { is_backed(lease, today, cited_by(ground)) }
+}
