@@ -6,6 +6,8 @@ import ./grounds { SetAside }
 import ./lease { Days, Lease, Name }
 import ./timeline { Basis, Cap, Caps, Day, Ground, Stretch }
 
+part history_rules
+
 pub data History {
   lease: Name,
   as_of: Date,
@@ -55,6 +57,31 @@ pub NotBegun is Shown {
 
 // Traces the lease from its records as they stood on `as_of`.
 pub fn History.of(lease: Lease, as_of: Date) -> History {
+  claim if succeeds { result.tracts.size == lease.tracts.size }
+  claim if succeeds {
+    every tract in result.tracts { is_held_until_it_lapses(lease, tract) }
+  }
+
+  claim if succeeds {
+    every tract in result.tracts { cites_the_lease(lease, as_of, tract) }
+  }
+
+  claim if succeeds {
+    every tract in result.tracts { keeps_the_caps(lease, tract) }
+  }
+
+  claim if succeeds and grounds.gather(lease, as_of) returns evidence {
+    every number in 0..result.tracts.size {
+      accounts_for_the_rest(lease, evidence.grounds, number, result.tracts[number].lapse)
+    }
+  }
+
+  claim if succeeds {
+    every tract in result.tracts {
+      if tract.lapse.date.day_number() <= as_of.day_number() { result.needs_review() }
+    }
+  }
+
   start = lease.effective.day_number()
   today = as_of.day_number()
   if today < start { fail NotBegun { effective: lease.effective } }
@@ -71,6 +98,16 @@ pub fn History.of(lease: Lease, as_of: Date) -> History {
     lapse: lapse_of(evidence.grounds, tract, lapses[tract], today),
     close_call: gaps[tract].map(day => Date.from_day_number(day)),
   })
+
+  prove every tract in 0..tracts.size { cites_the_lease(lease, as_of, tracts[tract]) } by {
+    backing_carries_over(lease, as_of, evidence.grounds, tract, tracts[tract])
+  }
+
+  prove every tract in 0..tracts.size {
+    accounts_for_the_rest(lease, evidence.grounds, tract, tracts[tract].lapse)
+  } by {
+    only_caps_stand_in_the_way(evidence.grounds, stretches, tracts.size, caps, tract)
+  }
 
   History {
     lease: lease.id,
@@ -107,20 +144,36 @@ fn caps_of(lease: Lease) -> Caps {
   }
 }
 
+fn period_of(span: Ground) -> Period {
+  Period {
+    from: Date.from_day_number(span.first),
+    through: Date.from_day_number(span.last),
+    basis: span.basis,
+    clause: span.clause,
+    record: span.record,
+  }
+}
+
 fn periods_of(all: [Ground], stretches: [Stretch], tract: Size) -> List<Period> {
-  timeline.spans_of(stretches, tract).map(span => {
-    ground = all[span.ground]
-    Period {
-      from: Date.from_day_number(span.first),
-      through: Date.from_day_number(span.last),
-      basis: ground.basis,
-      clause: ground.clause,
-      record: ground.record,
-    }
-  })
+  proved require timeline.is_complete(stretches, tract), timeline.cites_its_grounds(all, stretches)
+  claim has_no_break(result, stretches[0].first, timeline.first_unheld_day(stretches, tract))
+  claim every period in result {
+    any ground in all { is_drawn_from(period, ground, tract) }
+  }
+
+  claim every cap: Cap {
+    days_held(result, cap) <= timeline.days_spent(all, stretches, cap)
+  }
+
+  timeline.spans_of(all, stretches, tract).map(span => period_of(span))
 }
 
 fn lapse_of(all: [Ground], tract: Size, day: Day, today: Day) -> Lapse {
+  claim result.date.day_number() == day and result.has_come == (day <= today)
+  claim every ground in all {
+    if is_late_production(ground, tract, day) { result.later_production.has(ground.record) }
+  }
+
   unused = all.filter(ground => ground.reaches(tract) and ground.last >= day)
   Lapse {
     date: Date.from_day_number(day),
@@ -130,9 +183,7 @@ fn lapse_of(all: [Ground], tract: Size, day: Day, today: Day) -> Lapse {
     }),
     later_production: unused.filter(ground => ground.basis is :production).map(each => each.record),
     later_records: unused
-      .filter(
-        ground => ground.first >= day and ground.basis is :drilling | :stoppage | :idle_payment
-      )
+      .filter(each => each.first >= day and each.basis is :drilling | :stoppage | :idle_payment)
       .map(each => each.record),
   }
 }

@@ -244,18 +244,46 @@ pub fn lay_out(grounds: [Ground], tract_count: Size, start: Day, caps: Caps) -> 
   }
 }
 
-// The days, both included, for which the ground at one position holds a tract without a pause.
-pub data Span { first: Day, last: Day, ground: Size }
+// Returns the grounds that hold one tract, in order, each cut down to the days for which it's
+// cited.
+pub fn spans_of(grounds: [Ground], stretches: [Stretch], tract: Size) -> List<Ground> {
+  proved require is_complete(stretches, tract), cites_its_grounds(grounds, stretches)
+  claim runs_unbroken(result, stretches[0].first, first_unheld_day(stretches, tract))
+  claim every span in result {
+    any ground in grounds { is_cut_from(span, ground, tract) }
+  }
 
-// Returns one tract's share of the stretches, joining neighbors that cite the same ground.
-pub fn spans_of(stretches: [Stretch], tract: Size) -> List<Span> {
-  var spans = List<Span>()
-  for stretch in stretches {
-    ground = stretch.holders[tract] else break
-    if not spans.is_empty() and spans[spans.size - 1].ground == ground {
+  claim every cap: Cap {
+    days_under(result, cap) <= days_spent(grounds, stretches, cap)
+  }
+
+  var spans = List<Ground>()
+  for i, stretch in stretches {
+    invariant every earlier in 0..i { is_held(stretches[earlier], tract) }
+    invariant runs_unbroken(
+      spans,
+      stretches[0].first,
+      if i == 0 { stretches[0].first } else { stretches[i - 1].last + 1 },
+    )
+    invariant every span in spans {
+      any ground in grounds { is_cut_from(span, ground, tract) }
+    }
+
+    invariant if i > 0 {
+      spans.size > 0
+        and stretches[i - 1].holders[tract] is some(at)
+        and is_cut_from(spans[spans.size - 1], grounds[at], tract)
+    }
+
+    invariant every cap: Cap {
+      days_under(spans, cap) <= days_spent(grounds, stretches[..i], cap)
+    }
+
+    at = stretch.holders[tract] else break
+    if i > 0 and stretches[i - 1].holders[tract] == at {
       spans[spans.size - 1].last = stretch.last
     } else {
-      spans.push(Span { first: stretch.first, last: stretch.last, ground })
+      spans.push(Ground { ..grounds[at], first: stretch.first, last: stretch.last })
     }
   }
 
@@ -263,6 +291,9 @@ pub fn spans_of(stretches: [Stretch], tract: Size) -> List<Span> {
 }
 
 pub fn lapse_day(stretches: [Stretch], tract: Size) -> Day {
+  proved require is_complete(stretches, tract)
+  claim result == first_unheld_day(stretches, tract)
+
   lapse = stretches.first_where(stretch => stretch.holders[tract] is none)
     else panic("the last stretch holds no tract")
   lapse.first

@@ -95,3 +95,36 @@ pub spec fn lapses_only_when_it_must(
     }
   }
 }
+
+// The stretches skip no day, and go on until this tract has lapsed.
+pub spec fn is_complete(stretches: [Stretch], tract: Int) -> Bool {
+  stretches.size > 0
+    and 0 <= tract < stretches[0].holders.size
+    and skips_no_day(stretches, stretches[0].holders.size, stretches[0].first)
+    and not is_held(stretches[stretches.size - 1], tract)
+}
+
+pub spec fn first_unheld_day(stretches: [Stretch], tract: Int) -> Int {
+  i = stretches.find_where(stretch => not is_held(stretch, tract)) else return 0
+  stretches[i].first
+}
+
+// The spans take in each day from `start` up to, but not including, `end`, exactly once.
+pub spec fn runs_unbroken(spans: [Ground], start: Int, end: Int) -> Bool {
+  end == (if spans.size == 0 { start } else { spans[spans.size - 1].last + 1 })
+    and every i in 0..spans.size {
+      spans[i].first == (if i == 0 { start } else { spans[i - 1].last + 1 })
+        and spans[i].first <= spans[i].last
+    }
+}
+
+pub spec fn is_cut_from(span: Ground, ground: Ground, tract: Int) -> Bool {
+  span.basis == ground.basis
+    and span.clause == ground.clause
+    and span.record == ground.record
+    and covers(ground, tract, span.first, span.last)
+}
+
+pub spec fn days_under(spans: [Ground], cap: Cap) -> Int {
+  spans.sum(span => if span.basis.cap == cap { span.last - span.first + 1 } else { 0 })
+}

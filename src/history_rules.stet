@@ -1,0 +1,134 @@
+// The rules that a history obeys, in the terms that the claims use. None of this runs.
+part of history
+
+// The periods take in each day from `start` up to, but not including, `end`, exactly once.
+spec fn has_no_break(periods: [Period], start: Int, end: Int) -> Bool {
+  end
+      == (if periods.size == 0 {
+        start
+      } else {
+        periods[periods.size - 1].through.day_number() + 1
+      })
+    and every i in 0..periods.size {
+      periods[i].from.day_number()
+          == (if i == 0 { start } else { periods[i - 1].through.day_number() + 1 })
+        and periods[i].from.day_number() <= periods[i].through.day_number()
+    }
+}
+
+// So no day is skipped, and none is held from the lapse on.
+pub spec fn is_held_until_it_lapses(lease: Lease, tract: Tract) -> Bool {
+  has_no_break(tract.periods, lease.effective.day_number(), tract.lapse.date.day_number())
+}
+
+spec fn is_drawn_from(period: Period, ground: Ground, tract: Int) -> Bool {
+  period.basis == ground.basis
+    and period.clause == ground.clause
+    and period.record == ground.record
+    and timeline.covers(ground, tract, period.from.day_number(), period.through.day_number())
+}
+
+spec fn cited_for(period: Period) -> grounds.Cited {
+  grounds.Cited {
+    basis: period.basis,
+    clause: period.clause,
+    record: period.record,
+    first: period.from.day_number(),
+    last: period.through.day_number(),
+  }
+}
+
+pub spec fn cites_the_lease(lease: Lease, as_of: Date, tract: Tract) -> Bool {
+  every period in tract.periods {
+    grounds.is_backed(lease, as_of.day_number(), cited_for(period))
+  }
+}
+
+spec fn cap_on(basis: Basis) -> Cap? {
+  match basis {
+    :stoppage | :stoppage_grace => :stoppages
+    :idle_payment | :idle_payment_grace => :idle_payments
+    else => none
+  }
+}
+
+spec fn limit_of(lease: Lease, cap: Cap) -> Days? {
+  match cap {
+    :stoppages => lease.clauses.stoppages?.cap_days
+    :idle_payments => lease.clauses.idle_payments?.cap_days
+  }
+}
+
+spec fn days_held(periods: [Period], cap: Cap) -> Int {
+  periods.sum(period => {
+    days = period.through.day_number() - period.from.day_number() + 1
+    if cap_on(period.basis) == cap { days } else { 0 }
+  })
+}
+
+pub spec fn keeps_the_caps(lease: Lease, tract: Tract) -> Bool {
+  every cap: Cap {
+    if limit_of(lease, cap) is some(limit) { days_held(tract.periods, cap) <= limit }
+  }
+}
+
+spec fn is_late_production(ground: Ground, tract: Int, lapse: Int) -> Bool {
+  ground.basis is :production
+    and ground.last >= lapse
+    and timeline.covers(ground, tract, ground.last, ground.last)
+}
+
+// Production from the lapse on is listed, and only a capped ground can cover the day of the lapse.
+pub spec fn accounts_for_the_rest(lease: Lease, all: [Ground], tract: Int, lapse: Lapse) -> Bool {
+  day = lapse.date.day_number()
+  every ground in all {
+    (if is_late_production(ground, tract, day) { lapse.later_production.has(ground.record) })
+      and if timeline.covers(ground, tract, day, day) {
+        cap_on(ground.basis) is some(cap) and limit_of(lease, cap) is not none
+      }
+  }
+}
+
+proof fn backing_carries_over(lease: Lease, as_of: Date, all: [Ground], number: Int, tract: Tract) {
+  require grounds.are_backed(lease, as_of.day_number(), all)
+  require every period in tract.periods {
+    any ground in all { is_drawn_from(period, ground, number) }
+  }
+
+  claim cites_the_lease(lease, as_of, tract)
+
+  prove every period in tract.periods {
+    grounds.is_backed(lease, as_of.day_number(), cited_for(period))
+  } by {
+    if all.first_where(ground => is_drawn_from(period, ground, number)) is some(ground) {
+      grounds.any_part_is_backed(
+        lease,
+        as_of.day_number(),
+        grounds.cited_by(ground),
+        cited_for(period),
+      )
+    }
+  }
+}
+
+proof fn only_caps_stand_in_the_way(
+  all: [Ground],
+  stretches: [Stretch],
+  tract_count: Int,
+  caps: Caps,
+  tract: Int,
+) {
+  require timeline.is_complete(stretches, tract), tract < tract_count
+  require timeline.lapses_only_when_it_must(all, stretches, tract_count, caps)
+
+  spec day = timeline.first_unheld_day(stretches, tract)
+  claim every ground in all {
+    if timeline.covers(ground, tract, day, day) {
+      cap_on(ground.basis) is some(cap) and caps.days(cap) is not none
+    }
+  }
+
+  if stretches.find_where(stretch => not timeline.is_held(stretch, tract)) is some(i) {
+    prove timeline.nothing_can_hold(all, tract, day, stretches[..i], caps)
+  }
+}
