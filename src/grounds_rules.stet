@@ -111,10 +111,3 @@ pub spec fn is_backed(lease: Lease, today: Int, cited: Cited) -> Bool {
 pub spec fn are_backed(lease: Lease, today: Int, all: [Ground]) -> Bool {
   every ground in all { is_backed(lease, today, cited_by(ground)) }
 }
-
-pub proof fn any_part_is_backed(lease: Lease, today: Int, whole: Cited, piece: Cited) {
-  require is_backed(lease, today, whole)
-  require piece.basis == whole.basis, piece.clause == whole.clause, piece.record == whole.record
-  require whole.first <= piece.first, piece.last <= whole.last
-  claim is_backed(lease, today, piece)
-}

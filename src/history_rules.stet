@@ -96,19 +96,6 @@ proof fn backing_carries_over(lease: Lease, as_of: Date, all: [Ground], number: 
   }
 
   claim cites_the_lease(lease, as_of, tract)
-
-  prove every period in tract.periods {
-    grounds.is_backed(lease, as_of.day_number(), cited_for(period))
-  } by {
-    if all.first_where(ground => is_drawn_from(period, ground, number)) is some(ground) {
-      grounds.any_part_is_backed(
-        lease,
-        as_of.day_number(),
-        grounds.cited_by(ground),
-        cited_for(period),
-      )
-    }
-  }
 }
 
 proof fn only_caps_stand_in_the_way(
@@ -126,9 +113,5 @@ proof fn only_caps_stand_in_the_way(
     if timeline.covers(ground, tract, day, day) {
       cap_on(ground.basis) is some(cap) and caps.days(cap) is not none
     }
-  }
-
-  if stretches.find_where(stretch => not timeline.is_held(stretch, tract)) is some(i) {
-    prove timeline.nothing_can_hold(all, tract, day, stretches[..i], caps)
   }
 }

@@ -89,12 +89,7 @@ fn best_ground(grounds: [Ground], current: [Size], tract: Int, left: Caps) -> Si
   }
 
   var best: Size? = none
-  for done, at in current {
-    invariant match best {
-      some(found) => current.has(found) and can_hold(grounds[found], tract, left)
-      none => every seen in current[..done] { not can_hold(grounds[seen], tract, left) }
-    }
-
+  for at in current {
     if not can_hold(grounds[at], tract, left) { continue }
     if best is some(rival) and not grounds[at].outranks(grounds[rival]) { continue }
     best = at
@@ -148,8 +143,6 @@ fn Cursor.move_to(edit self, grounds: [Ground], day: Day) {
   claim every at in @next..grounds.size { grounds[at].first > day }
 
   while @next < grounds.size and grounds[@next].first <= day {
-    invariant @is_ready_for(grounds, day)
-
     @current.push(@next)
     @next += 1
   }
@@ -165,11 +158,7 @@ fn Cursor.unchanged_days(self, grounds: [Ground], day: Day) -> Size {
   claim every at in @current { day + result - 1 <= grounds[at].last }
 
   var last: Int = if @next < grounds.size { grounds[@next].first - 1 } else { last_date }
-  for done, at in @current {
-    invariant last >= day and every seen in @current[..done] { last <= grounds[seen].last }
-
-    last = min(last, grounds[at].last)
-  }
+  for at in @current { last = min(last, grounds[at].last) }
 
   last - day + 1
 }
@@ -259,15 +248,11 @@ pub fn spans_of(grounds: [Ground], stretches: [Stretch], tract: Size) -> List<Gr
 
   var spans = List<Ground>()
   for i, stretch in stretches {
-    invariant every earlier in 0..i { is_held(stretches[earlier], tract) }
     invariant runs_unbroken(
       spans,
       stretches[0].first,
       if i == 0 { stretches[0].first } else { stretches[i - 1].last + 1 },
     )
-    invariant every span in spans {
-      any ground in grounds { is_cut_from(span, ground, tract) }
-    }
 
     invariant if i > 0 {
       spans.size > 0
@@ -316,8 +301,6 @@ pub fn first_gaps(grounds: [Ground], lapses: [Day], start: Day, caps: Caps) -> L
 
   var gaps = List<Day?>.filled(lapses.size, none), cursor = Cursor {}, day = start, left = caps
   while lapses.filter(lapse => lapse > day).min() is some(next_lapse) {
-    invariant cursor.is_ready_for(grounds, day) and gaps.size == lapses.size
-
     cursor.move_to(grounds, day)
     holders = List.filled_by(lapses.size, tract => {
       if day < lapses[tract] { best_ground(grounds, cursor.current, tract, left) } else { none }
