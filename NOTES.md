@@ -11,6 +11,11 @@
 4. **Can a ratification revive a lapsed tract?** SPEC.md lists no such record, so nothing can. Enter
    a ratified lease as a new one.
 5. **Are there delay rentals in the primary term?** SPEC.md lists none, so every lease is paid up.
+6. **Is a lease held while a payment is due but not yet late?** Only if something else holds it. So
+   a tract can show an apparent lapse that goes away when a payment arrives within `days_to_pay`. If
+   the lease itself grants those days, give them as a `grace` too.
+7. **What are "paying quantities"?** SPEC.md gives no costs or prices, so a well's month counts if
+   its oil or its gas is above zero and meets the clause's minimum. Wells aren't added together.
 
 ## Rules that must always hold
 
@@ -22,3 +27,28 @@
 4. No day is skipped: a tract is held on every day from the lease's start until its lapse date.
 5. A tract is never shown as lapsing on a day when something could still hold it.
 6. A late or short payment holds nothing.
+
+## Other rules that a user would notice
+
+- When several grounds cover a day, the one cited is the first of: primary term, production,
+  drilling, grace after production, grace after drilling, stoppage, its grace, payment, its grace.
+  Among records of one kind, it's the one that lasts longest.
+- Grace after a stoppage or a payment is spent from that clause's cap. A clause with no `cap_days`
+  has no cap.
+- A grace period holds its days whether or not work resumes in time.
+- A period of months ends the day before its anniversary. If the last month is too short to have
+  one, the period runs to that month's end.
+- A payment is due `days_to_pay` days after its period's first day. A timely one holds the period
+  from that first day. Short payments aren't added together. The office's word is taken that the
+  well was idle and able to produce.
+- Production, drilling and stoppages count only through the as-of date. The next lapse date supposes
+  that they all stop then, and that no more payments arrive.
+- A record is set aside, with its reason, if the lease has no clause for it, it ended before the
+  lease began, it's later than the as-of date, or it's too little or too late. It earns no grace.
+- For close calls, a well is taken to run without a break from one month that counts into the next,
+  and a report for the as-of month is taken to hold the as-of date.
+- A close call on or before the as-of date needs review. A later one counts as the tract's next
+  lapse date.
+- A lease is refused if an id is repeated, a well's month is reported twice, a tract or a well is
+  unknown, the as-of date is before it begins, or a record would hold it on 9999-12-31 or later.
+- Volumes have up to three decimal places, and amounts up to two.
