@@ -138,6 +138,8 @@ pub fn Tract.held_on(self, date: Date) -> Period? {
 }
 
 fn caps_of(lease: Lease) -> Caps {
+  claim every cap: Cap { result.days(cap) == limit_of(lease, cap) }
+
   Caps {
     stoppages: lease.clauses.stoppages?.cap_days,
     idle_payments: lease.clauses.idle_payments?.cap_days,
