@@ -1,7 +1,7 @@
 import random
 import ./history { History }
 import ./random_leases { random_lease }
-import ./samples { date, paid, produced, sample_lease }
+import ./samples { date, missed_month_lease, paid, produced, sample_lease }
 
 // The grace period after production is 60 days.
 fn traced(production: List<Production>, as_of: Str) -> History {
@@ -76,6 +76,13 @@ test "a tract that survives its close call may spend the cap that its neighbor n
   if edit lease.clauses.idle_payments is some(clause) { clause.cap_days = 100 }
   expect History.of(lease, date("2021-02-28")).tracts[1].close_call
     == date("2021-01-10").plus_days(100)
+}
+
+test "a past close call needs review, and doesn't put off the next lapse" {
+  history = History.of(missed_month_lease(), date("2021-06-30"))
+  expect history.tracts[0].lapse.date == date("2021-07-31")
+  expect history.tracts[0].close_call == date("2021-01-31") and history.needs_review()
+  expect history.next_lapse == date("2021-07-01")
 }
 
 // Picks days for the months that lack them, on which the wells might really have produced. It

@@ -65,3 +65,23 @@ pub fn stopped(tract: Str, from: Str, through: Str? = none) -> Stoppage {
 pub fn paid(well: Str, from: Str, on: Str) -> IdlePayment {
   IdlePayment { id: "{well}/{from}", well, from: date(from), paid: date(on), amount: 640 }
 }
+
+// Its well W missed January 2021, which is a close call on January 31, and last reported for May.
+pub fn missed_month_lease() -> Lease {
+  months = ["2020-12", "2021-02", "2021-03", "2021-04", "2021-05"]
+  Lease {
+    id: "L-1",
+    effective: date("2020-01-01"),
+    tracts: ["A"],
+    clauses: Clauses {
+      tracts_stand_alone: true,
+      primary_term: PrimaryTerm { name: "Term", months: 12 },
+      production: ProductionClause {
+        name: "Habendum",
+        grace: Grace { name: "Cessation", days: 60 },
+      },
+    },
+    wells: [Well { id: "W", tracts: ["A"] }],
+    production: months.map(month => produced("W", month)),
+  }
+}
