@@ -1,7 +1,7 @@
-import random
+import random { Rng }
 import ./history { History }
 import ./random_leases { random_lease }
-import ./samples { date, missed_month_lease, paid, produced, sample_lease }
+import ./samples { date, first_day, last_day, missed_month_lease, paid, produced, sample_lease }
 
 // The grace period after production is 60 days.
 fn traced(production: List<Production>, as_of: Str) -> History {
@@ -85,33 +85,59 @@ test "a past close call needs review, and doesn't put off the next lapse" {
   expect history.next_lapse == date("2021-07-01")
 }
 
-// Picks days for the months that lack them, on which the wells might really have produced. It
-// leaves alone the as-of month, and any end of a month that touches a report for the same well.
-fn with_real_days(lease: Lease, as_of: Date, seed: u64) -> Lease {
+// The ends of the range come up most, since they're where a lapse comes soonest.
+fn pick(edit rng: Rng, low: Int, high: Int) -> Int {
+  match rng.below(3) {
+    0 => low
+    1 => high
+    else => low + rng.below(high - low + 1)
+  }
+}
+
+// Picks days for the months that lack them, on which the wells might really have produced. A well
+// runs on from one month that counts into the next, and the as-of month's report holds that date.
+fn with_real_days(lease: Lease, history: History, seed: u64) -> Lease {
+  counted = lease.production.filter(each => history.set_aside.all(aside => aside.record != each.id))
+  today = history.as_of.day_number()
+  grace_days = lease.clauses.production?.grace?.days else 0
   var rng = random.new(seed), real = copy lease
   for edit record in real.production {
-    if record.month >= as_of.year_month() { continue }
-    steps = lease.production
-      .filter(other => other.well == record.well)
-      .map(other => record.month.months_until(other.month))
-    days = (record.from else record.month.first_day()).through(
-      record.through else record.month.last_day()
-    )
-    first = if steps.has(-1) or record.from is not none { 0 } else { rng.below(days.size) }
-    is_end_known = steps.has(1) or record.through is not none
-    last = if is_end_known { days.size - 1 } else { first + rng.below(days.size - first) }
-    record = Production { ..record, from: days[first], through: days[last] }
+    if not counted.has(record) { continue }
+    var first: Int = first_day(record).day_number(), last: Int = last_day(record).day_number()
+    own = counted.filter(other => other.well == record.well)
+    was_running = own.any(other => last_day(other).day_number() == first - 1)
+    runs_on = own.any(other => first_day(other).day_number() == last + 1)
+    if record.from is none and not was_running { first = pick(edit rng, first, min(last, today)) }
+    if record.through is none and not runs_on {
+      last =
+        pick(edit rng, if last >= today { max(first, today - grace_days) } else { first }, last)
+    }
+
+    record = Production {
+      ..record,
+      from: Date.from_day_number(first),
+      through: Date.from_day_number(last),
+    }
   }
 
   real
 }
 
+fn expect_fair_warning(lease: Lease, as_of: Date, seed: u64) {
+  shown = History.of(lease, as_of)
+  real = History.of(with_real_days(lease, shown, seed), as_of)
+  for number, tract in shown.tracts {
+    lapse = real.tracts[number].lapse.date
+    expect lapse >= (tract.close_call else tract.lapse.date)
+    if not tract.lapse.has_come and lapse > as_of {
+      expect shown.next_lapse is some(warned) and warned <= lapse
+    }
+  }
+}
+
 test "whichever days the wells produced on, no tract lapses before the date that's warned of" {
   for seed in 0..1500 {
     (lease, as_of) = random_lease(u64(seed))
-    real = History.of(with_real_days(lease, as_of, u64(seed)), as_of)
-    for number, tract in History.of(lease, as_of).tracts {
-      expect real.tracts[number].lapse.date >= (tract.close_call else tract.lapse.date)
-    }
+    expect_fair_warning(lease, as_of, u64(seed))
   }
 }

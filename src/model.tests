@@ -3,6 +3,7 @@ import time { Date }
 import ./history { History }
 import ./lease { Grace, Lease }
 import ./random_leases { random_lease }
+import ./samples { first_day, last_day }
 import ./timeline { Basis, Cap }
 
 data Holder { basis: Basis, clause: Text, record: Text }
@@ -129,6 +130,62 @@ fn Used.allows(self, lease: Lease, basis: Basis, date: Date) -> Bool {
   limit is not some(days) or @before(cap, date) < days
 }
 
+// The ways that a record's days may really have fallen. For a monthly report it's enough to try the
+// earliest and the latest, since a day that both hold is held by any in between.
+fn Accepted.readings(self, lease: Lease, all: [Accepted], as_of: Date) -> List<Accepted> {
+  report = lease.production.first_where(each => each.id == @holder.record) else return [self]
+  counted = lease.production.filter(each => {
+    each.well == report.well and all.any(other => other.holder.record == each.id)
+  })
+
+  was_running = counted.any(each => next_day(last_day(each)) == @from)
+  runs_on = counted.any(each => first_day(each) == next_day(@through))
+  is_as_of_month = report.month == as_of.year_month()
+  var ends: List<Date> = [@through]
+  if report.through is none and not runs_on {
+    ends = @from.through(@through).filter(through => {
+      not is_as_of_month or (Accepted { ..self, through }).holder_on(as_of) is not none
+    })
+  }
+
+  latest_start = if report.from is none and not was_running { @through } else { @from }
+  [Accepted { ..self, through: ends[0] }, Accepted { ..self, from: latest_start }]
+}
+
+// For each tract that's still held, the first day after the as-of date that isn't sure to be held.
+// A cap is taken to be spent on every day that a tract might need it.
+fn next_lapses(
+  lease: Lease,
+  records: [Accepted],
+  as_of: Date,
+  lapses: Map<Text, Date>,
+) -> Map<Text, Date> {
+  readings = records.map(record => record.readings(lease, records, as_of))
+  var used = Used {}, next = Map<Text, Date>()
+  for name, lapse in lapses {
+    if lapse > as_of { next[name] = lapse }
+  }
+
+  for date in lease.effective.through(next.values().max() else return next) {
+    for name, lapse in lapses {
+      if date >= lapse { continue }
+      sure = readings
+        .filter(ways => not lease.clauses.tracts_stand_alone or ways[0].tracts.has(name))
+        .filter(ways => ways.all(way => {
+          way.through >= lease.effective and way.holder_on(date) is not none
+        }))
+        .filter_map(ways => ways[0].holder_on(date)?.basis)
+        .filter(basis => used.allows(lease, basis, date))
+      match sure.min_by(basis => preference(basis)) {
+        some(basis) => if cap_for(basis) is some(cap) { used.days.add((cap, date)) }
+        none => if date > as_of { next[name] = min(next[name], date) }
+      }
+    }
+  }
+
+  next
+}
+
 fn check_against_model(lease: Lease, as_of: Date) -> History {
   history = History.of(lease, as_of)
   records = accepted(lease, as_of)
@@ -172,9 +229,8 @@ fn check_against_model(lease: Lease, as_of: Date) -> History {
     date = next_day(date)
   }
 
-  held = history.tracts.filter(tract => lapses[tract.name] > as_of)
-  risks = held.map(tract => lapses[tract.name]) + held.filter_map(tract => tract.close_call)
-  expect history.next_lapse == risks.filter(risk => risk > as_of).min()
+  next = next_lapses(lease, records, as_of, lapses)
+  expect history.next_lapse == next.values().min()
   for use in history.caps {
     expect use.days_used == used.before(use.cap, next_day(as_of))
   }

@@ -49,6 +49,9 @@ pub fn produced(well: Str, month: Str) -> Production {
   Production { id: "{well}/{month}", well, month: year_month, barrels: 100 }
 }
 
+pub fn first_day(report: Production) -> Date { report.from else report.month.first_day() }
+pub fn last_day(report: Production) -> Date { report.through else report.month.last_day() }
+
 pub fn drilled(well: Str, from: Str, through: Str? = none) -> Drilling {
   Drilling { id: "{well}/rig", well, from: date(from), through: through.map(day => date(day)) }
 }
