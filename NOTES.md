@@ -47,8 +47,11 @@
   lease began, it's later than the as-of date, or it's too little or too late. It earns no grace.
 - For close calls, a well is taken to run without a break from one month that counts into the next,
   and a report for the as-of month is taken to hold the as-of date.
-- A close call on or before the as-of date needs review. A later one counts as the tract's next
-  lapse date.
+- A close call on or before the as-of date needs review.
+- A tract that hasn't apparently lapsed has a next lapse date. It's the first day after the as-of
+  date on which being held depends on which days of a month wells produced, or else its lapse date.
+  That's so whatever close calls came before, even one that's still running. The lease's is the
+  earliest of its tracts'.
 - A lease is refused if an id is repeated, a well's month is reported twice, a tract or a well is
   unknown, the as-of date is before it begins, or a record would hold it on 9999-12-31 or later.
 - Volumes have up to three decimal places, and amounts up to two.

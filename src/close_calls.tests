@@ -1,5 +1,6 @@
 import random { Rng }
 import ./history { History }
+import ./lease { IdlePaymentClause, Well }
 import ./random_leases { random_lease }
 import ./samples { date, first_day, last_day, missed_month_lease, paid, produced, sample_lease }
 
@@ -85,6 +86,63 @@ test "a past close call needs review, and doesn't put off the next lapse" {
   expect history.next_lapse == date("2021-07-01")
 }
 
+test "a close call that's still running could be a lapse tomorrow" {
+  var lease = missed_month_lease()
+  lease.production.push(produced("W", "2021-01"))
+  history = History.of(lease, date("2021-07-15"))
+  expect history.tracts[0].close_call == date("2021-07-01") and history.needs_review()
+  expect history.next_lapse == date("2021-07-16")
+  expect History.of(lease, date("2021-07-01")).next_lapse == date("2021-07-02")
+  expect History.of(lease, date("2021-07-30")).next_lapse == date("2021-07-31")
+}
+
+test "with no close call ahead, the next lapse is the lapse date" {
+  var lease = missed_month_lease()
+  lease.production[4].through = date("2021-05-20")
+  history = History.of(lease, date("2021-06-30"))
+  expect history.tracts[0].close_call == date("2021-01-31")
+  expect history.next_lapse == date("2021-07-20")
+    and history.tracts[0].lapse.date == date("2021-07-20")
+}
+
+test "a well that stopped early starts on its cap early, whatever close calls came before" {
+  var lease = missed_month_lease()
+  lease.clauses.idle_payments = IdlePaymentClause {
+    name: "Shut-in",
+    amount: 100,
+    months: 12,
+    cap_days: 100,
+  }
+
+  lease.idle_payments.push(paid("W", "2021-06-01", on: "2021-06-01"))
+  lease.idle_payments[0].amount = 100
+  history = History.of(lease, date("2021-06-30"))
+  expect history.tracts[0].lapse.date == date("2021-11-08")
+  expect history.tracts[0].lapse.caps_used_up == [:idle_payments]
+  expect history.next_lapse == date("2021-10-09")
+}
+
+test "the lease's next lapse is the earliest of its tracts'" {
+  var lease = missed_month_lease()
+  lease.tracts.push("B")
+  lease.wells.push(Well { id: "V", tracts: ["B"] })
+  for month in ["2020-12", "2021-01", "2021-02", "2021-03", "2021-04"] {
+    lease.production.push(produced("V", month))
+  }
+
+  lease.production.push(Production { ..produced("V", "2021-05"), through: date("2021-05-10") })
+  history = History.of(lease, date("2021-06-30"))
+  expect history.tracts[0].next_lapse == date("2021-07-01")
+  expect history.tracts[1].next_lapse == date("2021-07-10")
+  expect history.next_lapse == date("2021-07-01")
+}
+
+test "a tract that has lapsed has no next lapse" {
+  history = History.of(missed_month_lease(), date("2021-07-31"))
+  expect history.tracts[0].lapse.has_come and history.tracts[0].lapse.date == date("2021-07-31")
+  expect history.tracts[0].next_lapse is none and history.next_lapse is none
+}
+
 // The ends of the range come up most, since they're where a lapse comes soonest.
 fn pick(edit rng: Rng, low: Int, high: Int) -> Int {
   match rng.below(3) {
@@ -130,6 +188,7 @@ fn expect_fair_warning(lease: Lease, as_of: Date, seed: u64) {
     lapse = real.tracts[number].lapse.date
     expect lapse >= (tract.close_call else tract.lapse.date)
     if not tract.lapse.has_come and lapse > as_of {
+      expect tract.next_lapse is some(own) and own <= lapse
       expect shown.next_lapse is some(warned) and warned <= lapse
     }
   }

@@ -11,7 +11,7 @@ part history_rules
 pub data History {
   lease: Name,
   as_of: Date,
-  // The next date on which a tract could lapse. It's none if they all have.
+  // The earliest of the tracts' next lapse dates. It's none if they've all lapsed.
   next_lapse: Date?,
   tracts: List<Tract>,
   caps: List<CapUse>,
@@ -26,8 +26,12 @@ pub data Tract {
   name: Name,
   periods: List<Period>,
   lapse: Lapse,
-  // An earlier date on which it lapses if its wells produced on the wrong days of their months.
+  // The earliest date on which it lapses sooner if its wells produced on the wrong days of their
+  // months.
   close_call: Date?,
+  // The first close call after the as-of date, or else the lapse date. It's none once it has
+  // lapsed.
+  next_lapse: Date?,
 }
 
 // Days, both included, that one record holds under one clause.
@@ -91,12 +95,13 @@ pub fn History.of(lease: Lease, as_of: Date) -> History {
   stretches = timeline.lay_out(evidence.grounds, lease.tracts.size, start, caps)
   lapses = List.filled_by(lease.tracts.size, tract => timeline.lapse_day(stretches, tract))
   certain = close_calls.certain_grounds(lease, evidence.grounds, today)
-  gaps = timeline.first_gaps(certain, lapses, start, caps)
+  gaps = timeline.gaps_in(certain, lapses, start, today, caps)
   tracts = List.filled_by(lease.tracts.size, tract => Tract {
     name: lease.tracts[tract],
     periods: periods_of(evidence.grounds, stretches, tract),
     lapse: lapse_of(evidence.grounds, tract, lapses[tract], today),
-    close_call: gaps[tract].map(day => Date.from_day_number(day)),
+    close_call: gaps[tract].first.map(day => Date.from_day_number(day)),
+    next_lapse: next_lapse_of(gaps[tract].next, lapses[tract], today),
   })
 
   prove every tract in 0..tracts.size { cites_the_lease(lease, as_of, tracts[tract]) } by {
@@ -112,7 +117,7 @@ pub fn History.of(lease: Lease, as_of: Date) -> History {
   History {
     lease: lease.id,
     as_of,
-    next_lapse: tracts.filter_map(tract => tract.next_lapse(as_of)).min(),
+    next_lapse: tracts.filter_map(tract => tract.next_lapse).min(),
     tracts,
     caps: cap_uses(lease, evidence.grounds, stretches, today),
     set_aside: evidence.set_aside,
@@ -125,11 +130,6 @@ pub fn History.needs_review(self) -> Bool {
 
 pub fn Tract.past_close_call(self, as_of: Date) -> Date? {
   if @close_call is some(date) and date <= as_of { date } else { none }
-}
-
-fn Tract.next_lapse(self, as_of: Date) -> Date? {
-  if @lapse.has_come { return none }
-  if @close_call is some(date) and date > as_of { date } else { @lapse.date }
 }
 
 // Returns none for a date before the lease's start, or from the lapse on.
@@ -188,6 +188,10 @@ fn lapse_of(all: [Ground], tract: Size, day: Day, today: Day) -> Lapse {
       .filter(each => each.first >= day and each.basis is :drilling | :stoppage | :idle_payment)
       .map(each => each.record),
   }
+}
+
+fn next_lapse_of(next_gap: Day?, lapse: Day, today: Day) -> Date? {
+  if lapse <= today { none } else { Date.from_day_number(next_gap else lapse) }
 }
 
 fn cap_uses(lease: Lease, all: [Ground], stretches: [Stretch], today: Day) -> List<CapUse> {

@@ -230,6 +230,7 @@ fn check_against_model(lease: Lease, as_of: Date) -> History {
   }
 
   next = next_lapses(lease, records, as_of, lapses)
+  expect history.tracts.map(tract => tract.next_lapse) == lease.tracts.map(name => next.get(name))
   expect history.next_lapse == next.values().min()
   for use in history.caps {
     expect use.days_used == used.before(use.cap, next_day(as_of))

@@ -292,25 +292,35 @@ pub fn days_used(grounds: [Ground], stretches: [Stretch], cap: Cap, today: Day) 
   })
 }
 
-// Returns the first day on which these grounds fail to hold each tract, if that's before its day in
-// `lapses`. Until then a tract goes on spending the shared caps, gap or not: if the gap turns out
-// to be no lapse, it will have spent days that its neighbors need.
-pub fn first_gaps(grounds: [Ground], lapses: [Day], start: Day, caps: Caps) -> List<Day?> {
+// The first day on which a tract isn't held, and the first such day after today.
+pub data Gaps { first: Day? = none, next: Day? = none }
+
+// Returns the gaps that these grounds leave in each tract before its day in `lapses`. Until then a
+// tract goes on spending the shared caps, gap or not: if the gap turns out to be no lapse, it will
+// have spent days that its neighbors need.
+pub fn gaps_in(grounds: [Ground], lapses: [Day], start: Day, today: Day, caps: Caps) -> List<Gaps> {
   proved require is_in_order(grounds)
   claim result.size == lapses.size
+  claim every tract in 0..lapses.size {
+    if result[tract].next is some(next) { today < next < lapses[tract] }
+  }
 
-  var gaps = List<Day?>.filled(lapses.size, none), cursor = Cursor {}, day = start, left = caps
+  var gaps = List.filled(lapses.size, Gaps {}), cursor = Cursor {}, day = start, left = caps
   while lapses.filter(lapse => lapse > day).min() is some(next_lapse) {
     cursor.move_to(grounds, day)
     holders = List.filled_by(lapses.size, tract => {
       if day < lapses[tract] { best_ground(grounds, cursor.current, tract, left) } else { none }
     })
 
+    days = left.spend(grounds, holders, min(cursor.unchanged_days(grounds, day), next_lapse - day))
+    ahead = max(day, today + 1)
     for tract, lapse in lapses {
-      if day < lapse and holders[tract] is none and gaps[tract] is none { gaps[tract] = day }
+      if day >= lapse or holders[tract] is not none { continue }
+      if gaps[tract].first is none { gaps[tract].first = day }
+      if gaps[tract].next is none and ahead < day + days { gaps[tract].next = ahead }
     }
 
-    day += left.spend(grounds, holders, min(cursor.unchanged_days(grounds, day), next_lapse - day))
+    day += days
   }
 
   gaps
