@@ -49,7 +49,10 @@ may be left out, and an unknown field is refused. Both `from` and `through` are 
 
 A monthly report doesn't say which days a well produced on, so it holds its whole month. If the
 wrong days would have let a tract lapse sooner, that's shown as a *close call*. To settle one, give
-that month's record its `from` and `through`.
+that month's record its `from` and `through`. A tract's earliest close call needs review once its
+date has come. Its first one after the as-of date is its next lapse date, whatever came before. Its
+section gives each on an "or as early as" line, and the JSON has them as `close_call` and
+`next_lapse`.
 
 ## The library
 

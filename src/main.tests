@@ -2,6 +2,7 @@
 import json
 import tasks
 import server/scenarios { CommandResult, run_command }
+import ./samples { date, missed_month_lease, produced }
 
 const miller: Str = embed "../examples/miller.json"
 const miller_report: Str = embed "../examples/miller.txt"
@@ -35,8 +36,8 @@ test "the headline says whether the lease is in force" with scenarios {
   })
 }
 
-fn rows_on(date: Str) -> List<Text> {
-  output = run_command("in --as-of 2026-12-31 --on {date}").stdout
+fn rows_on(day: Str) -> List<Text> {
+  output = run_command("in --as-of 2026-12-31 --on {day}").stdout
   expect output.contains("South: apparent lapse on 2025-05-31")
   output.lines().last_items(2).map(row => "{row.trim()}")
 }
@@ -71,6 +72,57 @@ test "a close call needs review, though nothing has lapsed" with scenarios {
     expect printed.exit_code == 1
     expect printed.stdout.lines()[0].ends_with("apparently in force, with a close call")
     expect printed.stdout.contains("North: may have lapsed on 2025-08-31, depending on which days")
+  })
+}
+
+fn run_on(lease: Lease, options: Str) -> CommandResult {
+  run_command("- {options}", input: json.encode(lease))
+}
+
+fn early(day: Str) -> Text {
+  "  or as early as {day}, depending on which days its wells produced\n"
+}
+
+test "a tract's section gives its past close call, and then its next" with scenarios {
+  with_tool(() => {
+    both = run_on(missed_month_lease(), "--as-of 2021-06-30")
+    expect both.exit_code == 1
+    expect both.stdout.lines()[1..5] == [
+      "Next date it could lapse: 2021-07-01",
+      "",
+      "For legal review",
+      "  A: may have lapsed on 2021-01-31, depending on which days its wells produced",
+    ]
+    expect both.stdout.ends_with(
+      "2021-07-31 could lapse\n{early("2021-01-31")}{early("2021-07-01")}"
+    )
+
+    var steady = missed_month_lease()
+    steady.production.push(produced("W", "2021-01"))
+    only_next = run_on(steady, "--as-of 2021-06-30")
+    expect only_next.exit_code == 0
+    expect only_next.stdout.lines()[..2]
+      == ["Lease L-1 as of 2021-06-30: in force", "Next date it could lapse: 2021-07-01"]
+    expect only_next.stdout.ends_with("2021-07-31 could lapse\n{early("2021-07-01")}")
+
+    var dated = missed_month_lease()
+    dated.production[4].through = date("2021-05-20")
+    only_past = run_on(dated, "--as-of 2021-06-30")
+    expect only_past.stdout.ends_with("2021-07-20 could lapse\n{early("2021-01-31")}")
+  })
+}
+
+test "--on and --json give the same next lapse, until the tract has lapsed" with scenarios {
+  with_tool(() => {
+    lease = missed_month_lease()
+    one_day = run_on(lease, "--as-of 2021-06-30 --on 2021-03-01")
+    expect one_day.stdout.lines()[1] == "Next date it could lapse: 2021-07-01"
+
+    held = json.parse(run_on(lease, "--as-of 2021-06-30 --json").stdout)
+    expect held.at("next_lapse").text() == "2021-07-01"
+    expect held.at("tracts").item(0).at("next_lapse").text() == "2021-07-01"
+    expect held.at("tracts").item(0).at("close_call").text() == "2021-01-31"
+    expect not run_on(lease, "--as-of 2021-07-31 --json").stdout.contains("next_lapse")
   })
 }
 

@@ -72,12 +72,15 @@ fn period_row(period: Period) -> List<Text> {
   ["{period.from} to {period.through}", period.basis.label, period.clause, period.record]
 }
 
-fn tract_section(tract: Tract) -> Text {
+fn early_line(date: Date) -> Text { line("or as early as {date}, {depending}") }
+
+fn tract_section(tract: Tract, as_of: Date) -> Text {
   lapse = tract.lapse
   ending: Str = if lapse.has_come { "apparent lapse" } else { "could lapse" }
   var body = unicode.format_table(tract.periods.map(period => period_row(period)), [])
   body += line("{lapse.date} {ending}{cause(lapse)}")
-  if tract.close_call is some(date) { body += line("or as early as {date}, {depending}") }
+  if tract.past_close_call(as_of) is some(date) { body += early_line(date) }
+  if tract.next_lapse is some(date) and date < lapse.date { body += early_line(date) }
   section("Tract {tract.name}", body)
 }
 
@@ -96,7 +99,7 @@ pub fn whole(history: History) -> Text {
   [
     headline(history),
     reviews(history),
-    history.tracts.map(tract => tract_section(tract)).join(""),
+    history.tracts.map(tract => tract_section(tract, history.as_of)).join(""),
     section("Days used so far", history.caps.map(use => cap_line(use)).join("")),
     section("Records set aside", set_aside.join("")),
   ].join("")
