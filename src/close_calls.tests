@@ -1,8 +1,10 @@
 import random { Rng }
 import ./history { History }
-import ./lease { IdlePaymentClause, Well }
+import ./lease { IdlePaymentClause, StoppageClause, Well }
 import ./random_leases { random_lease }
-import ./samples { date, first_day, last_day, missed_month_lease, paid, produced, sample_lease }
+import ./samples {
+  date, first_day, last_day, missed_month_lease, paid, produced, sample_lease, stopped,
+}
 
 // The grace period after production is 60 days.
 fn traced(production: List<Production>, as_of: Str) -> History {
@@ -141,6 +143,50 @@ test "a tract that has lapsed has no next lapse" {
   history = History.of(missed_month_lease(), date("2021-07-31"))
   expect history.tracts[0].lapse.has_come and history.tracts[0].lapse.date == date("2021-07-31")
   expect history.tracts[0].next_lapse is none and history.next_lapse is none
+}
+
+// A report for each month from January 2021 on, with its days given.
+fn known_months(well: Str, count: Size) -> List<Production> {
+  List.filled_by(count, n => {
+    report = produced(well, "2021-0{n + 1}")
+    Production { ..report, from: first_day(report), through: last_day(report) }
+  })
+}
+
+// North is in doubt from January 1, and then uses up the cap on stoppages. So South lapses on April
+// 1, before its payment. East has the whole cap on payments, from June 1.
+fn three_tract_lease() -> Lease {
+  var lease = Lease {
+    ..sample_lease(),
+    production: [produced("N", "2021-01")],
+    stoppages: [
+      stopped("North", "2021-02-01", "2021-03-02"),
+      stopped("South", "2021-04-01", "2021-04-10"),
+    ],
+    idle_payments: [
+      paid("S", "2021-04-11", on: "2021-04-11"),
+      paid("E", "2021-06-01", on: "2021-06-01"),
+    ],
+  }
+
+  lease.tracts.push("East")
+  lease.wells.push(Well { id: "E", tracts: ["East"] })
+  lease.production += known_months("S", 3) + known_months("E", 5)
+  lease.clauses.stoppages = StoppageClause { name: "Force majeure", cap_days: 30 }
+  if edit lease.clauses.production is some(clause) { clause.grace = none }
+  if edit lease.clauses.idle_payments is some(clause) { clause.cap_days = 100 }
+  lease
+}
+
+test "a tract that's shown as lapsed may have lived on, and spent the cap that a third needs" {
+  var lease = three_tract_lease()
+  shown = History.of(lease, date("2021-06-30"))
+  expect shown.tracts[1].lapse.date == date("2021-04-01")
+  expect shown.tracts[2].lapse.date == date("2021-09-09")
+
+  lease.production[0].from = date("2021-01-02")
+  expect History.of(lease, date("2021-06-30")).tracts[2].lapse.date == date("2021-07-20")
+  expect shown.next_lapse == date("2021-07-20") and shown.tracts[2].close_call == date("2021-07-20")
 }
 
 // The ends of the range come up most, since they're where a lapse comes soonest.
