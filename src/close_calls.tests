@@ -1,7 +1,7 @@
 import random { Rng }
 import ./history { History }
 import ./lease { IdlePaymentClause, StoppageClause, Well }
-import ./random_leases { random_lease }
+import ./random_leases { contested_lease, random_lease }
 import ./samples {
   date, first_day, last_day, missed_month_lease, paid, produced, sample_lease, stopped,
 }
@@ -227,13 +227,10 @@ fn with_real_days(lease: Lease, history: History, seed: u64) -> Lease {
   real
 }
 
-fn expect_fair_warning(lease: Lease, as_of: Date, seed: u64) {
-  shown = History.of(lease, as_of)
-  real = History.of(with_real_days(lease, shown, seed), as_of)
+fn expect_fair_warning(shown: History, real: History) {
   for number, tract in shown.tracts {
     lapse = real.tracts[number].lapse.date
-    expect lapse >= (tract.close_call else tract.lapse.date)
-    if not tract.lapse.has_come and lapse > as_of {
+    if not tract.lapse.has_come and lapse > shown.as_of {
       expect tract.next_lapse is some(own) and own <= lapse
       expect shown.next_lapse is some(warned) and warned <= lapse
     }
@@ -243,6 +240,19 @@ fn expect_fair_warning(lease: Lease, as_of: Date, seed: u64) {
 test "whichever days the wells produced on, no tract lapses before the date that's warned of" {
   for seed in 0..1500 {
     (lease, as_of) = random_lease(u64(seed))
-    expect_fair_warning(lease, as_of, u64(seed))
+    shown = History.of(lease, as_of)
+    real = History.of(with_real_days(lease, shown, u64(seed)), as_of)
+    expect_fair_warning(shown, real)
+    for number, tract in shown.tracts {
+      expect real.tracts[number].lapse.date >= (tract.close_call else tract.lapse.date)
+    }
+  }
+}
+
+test "no tract lapses before its next lapse date, however its neighbors share out the caps" {
+  for seed in 0..3000 {
+    (lease, as_of) = contested_lease(u64(seed))
+    shown = History.of(lease, as_of)
+    expect_fair_warning(shown, History.of(with_real_days(lease, shown, u64(seed)), as_of))
   }
 }

@@ -122,3 +122,56 @@ pub fn random_lease(seed: u64) -> (Lease, Date) {
   as_of = shifted(lease.effective, rng.below(365))
   (lease, as_of)
 }
+
+// The same, for a lease whose tracts have a record for every month, and are paid for as idle after
+// the as-of month. They mostly live until a cap runs out, so what happens to one decides what's
+// left for the others.
+pub fn contested_lease(seed: u64) -> (Lease, Date) {
+  var rng = random.new(seed)
+  tracts: List<Name> = ["a", "b", "c"]
+  var lease = Lease {
+    id: "lease",
+    effective: Date { year: 2024, month: 1, day: 1 },
+    tracts,
+    clauses: Clauses {
+      tracts_stand_alone: true,
+      primary_term: PrimaryTerm { name: "term", months: 1 },
+      production: ProductionClause {
+        name: "production",
+        grace: Grace { name: "grace", days: rng.below(10) },
+      },
+      stoppages: StoppageClause { name: "stoppage", cap_days: 20 + rng.below(50) },
+      idle_payments: IdlePaymentClause {
+        name: "payment",
+        amount: 100,
+        months: 1,
+        cap_days: 20 + rng.below(100),
+      },
+    },
+    wells: tracts.map(tract => Well { id: tract, tracts: [tract] }),
+  }
+
+  // The tracts take turns at being stopped, and the later ones more often give their days.
+  for turn, well in tracts {
+    gives_days = rng.below(2 * turn + 1) > 0
+    stopped_month = if rng.below(3) > 0 { 3 + turn } else { none }
+    idle_month = 4 + turn + rng.below(4)
+    for month in YearMonth { year: 2024, month: 2 }.through(YearMonth { year: 2024, month: 10 }) {
+      id: Name = "{well} {month}"
+      from = month.first_day()
+      through = month.last_day()
+      report = Production { id, well, month, barrels: 1 }
+      if month.month == idle_month or month.month > 7 {
+        lease.idle_payments.push(IdlePayment { id, well, from, paid: lease.effective, amount: 100 })
+      } else if month.month == stopped_month {
+        lease.stoppages.push(Stoppage { id, tracts: [well], from, through })
+      } else {
+        lease.production.push(
+          if gives_days { Production { ..report, from, through } } else { report }
+        )
+      }
+    }
+  }
+
+  (lease, Date { year: 2024, month: 7, day: 1 + rng.below(31) })
+}
