@@ -52,6 +52,9 @@
   date on which being held depends on which days of a month wells produced, or else its lapse date.
   That's so whatever close calls came before, even one that's still running. The lease's is the
   earliest of its tracts'.
+- Where caps are involved, a next lapse date errs early. A cap is taken to be spent on every day
+  that some tract might need it. That takes in a tract that's shown as lapsing for want of one cap,
+  if third tracts spent days of that cap after their own close calls: it may have lived on.
 - A lease is refused if an id is repeated, a well's month is reported twice, a tract or a well is
   unknown, the as-of date is before it begins, or a record would hold it on 9999-12-31 or later.
 - Volumes have up to three decimal places, and amounts up to two.

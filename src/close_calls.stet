@@ -4,7 +4,7 @@
 // certain.
 import time { Date, YearMonth }
 import ./lease { Lease, Production }
-import ./timeline { Day, Ground, LastDay }
+import ./timeline { Caps, Day, Gaps, Ground, LastDay, Stretch }
 
 // The latest that a month's production can have begun, and the earliest that it can have ended. In
 // a month that stands alone, the first of these is after the second.
@@ -42,7 +42,7 @@ fn narrowed(ground: Ground, first: Int, last: Int) -> Ground? {
 
 // Returns the grounds with production, and the grace that follows it, cut down to the days that are
 // held whichever days the wells produced on.
-pub fn certain_grounds(lease: Lease, all: [Ground], today: Day) -> List<Ground> {
+fn certain_grounds(lease: Lease, all: [Ground], today: Day) -> List<Ground> {
   counted = Map.of(all.filter(ground => ground.basis is :production), each => (each.record, each))
   records = lease.production.filter(record => counted.has(record.id))
   months = Months { reports: Map.of(records, record => ((record.well, record.month), record)) }
@@ -61,4 +61,79 @@ pub fn certain_grounds(lease: Lease, all: [Ground], today: Day) -> List<Ground> 
 
   certain.sort_by_int(ground => ground.first)
   certain
+}
+
+// When a tract lapses for want of a cap, these are the others that spent one of its days, if each
+// was already in doubt. Had they all really lapsed, that day would have been left for it.
+type Rivals = List<Int>
+
+fn rivals_of(
+  all: [Ground],
+  stretches: [Stretch],
+  gaps: [Gaps],
+  tract: Size,
+  lapse: Day,
+) -> List<Rivals> {
+  var groups = List<Rivals>()
+  for cap in timeline.caps_in_the_way(all, tract, lapse) {
+    for stretch in stretches {
+      spenders = stretch.spenders(all, cap)
+      if spenders.is_empty() or spenders.has(tract) { continue }
+      if spenders.all(other => gaps[other].first is some(day) and day <= stretch.last) {
+        groups.push_unique(spenders)
+      }
+    }
+  }
+
+  groups
+}
+
+// Returns the day until which each tract may spend the caps while `survivor` is held. That's its
+// lapse, unless rivals other than the survivor may have left it the days to live on.
+fn spending_ends(lapses: [Day], rivals: [List<Rivals>], survivor: Size) -> List<Day> {
+  end = lapses.max() else panic("a lease has a tract")
+  List.filled_by(lapses.size, tract => {
+    may_live_on = rivals[tract].any(group => not group.has(survivor))
+    if may_live_on { end } else { lapses[tract] }
+  })
+}
+
+// Returns each tract's earliest close call, and its first after today.
+pub fn find(
+  lease: Lease,
+  all: [Ground],
+  stretches: [Stretch],
+  lapses: [Day],
+  today: Day,
+  caps: Caps,
+) -> List<Gaps> {
+  claim result.size == lapses.size
+  claim every tract in 0..lapses.size {
+    if result[tract].next is some(next) { today < next < lapses[tract] }
+  }
+
+  start = lease.effective.day_number()
+  certain = certain_grounds(lease, all, today)
+  var gaps = timeline.gaps_in(certain, lapses, start, today, caps)
+  if caps.stoppages is none or caps.idle_payments is none { return gaps }
+
+  // A tract that lapsed for want of one cap may really have lived on and spent the other, which
+  // brings a third tract's next lapse forward. Most tracts can share one trace of that.
+  rivals =
+    List.filled_by(lapses.size, tract => rivals_of(all, stretches, gaps, tract, lapses[tract]))
+  var traced_ends: List<Day> = copy lapses, traced = copy gaps
+  for tract, lapse in lapses {
+    ends = spending_ends(lapses, rivals, tract)
+    if lapse <= today or ends == lapses { continue }
+    if ends != traced_ends {
+      traced = timeline.gaps_in(certain, ends, start, today, caps)
+      traced_ends = ends
+    }
+
+    if traced[tract].next is some(next) and next < lapse {
+      gaps[tract] = Gaps { first: min(gaps[tract].first else next, next), next }
+    }
+  }
+
+  gaps
 }

@@ -189,6 +189,20 @@ test "a tract that's shown as lapsed may have lived on, and spent the cap that a
   expect shown.next_lapse == date("2021-07-20") and shown.tracts[2].close_call == date("2021-07-20")
 }
 
+test "a lapsed tract spends nothing if only a lapse of the tract in question would have saved it" {
+  var lease = three_tract_lease()
+  lease.idle_payments.push(paid("N", "2021-06-01", on: "2021-06-01"))
+  lease.production += known_months("N", 5)[2..]
+  north = History.of(lease, date("2021-06-30")).tracts[0]
+  expect north.close_call == date("2021-01-01") and north.next_lapse == date("2021-09-09")
+}
+
+test "a lapsed tract spends nothing if the tract that used up its cap was never in doubt" {
+  var lease = three_tract_lease()
+  lease.production[0] = known_months("N", 1)[0]
+  expect History.of(lease, date("2021-06-30")).next_lapse == date("2021-09-09")
+}
+
 // The ends of the range come up most, since they're where a lapse comes soonest.
 fn pick(edit rng: Rng, low: Int, high: Int) -> Int {
   match rng.below(3) {

@@ -94,8 +94,7 @@ pub fn History.of(lease: Lease, as_of: Date) -> History {
   caps = caps_of(lease)
   stretches = timeline.lay_out(evidence.grounds, lease.tracts.size, start, caps)
   lapses = List.filled_by(lease.tracts.size, tract => timeline.lapse_day(stretches, tract))
-  certain = close_calls.certain_grounds(lease, evidence.grounds, today)
-  gaps = timeline.gaps_in(certain, lapses, start, today, caps)
+  gaps = close_calls.find(lease, evidence.grounds, stretches, lapses, today, caps)
   tracts = List.filled_by(lease.tracts.size, tract => Tract {
     name: lease.tracts[tract],
     periods: periods_of(evidence.grounds, stretches, tract),
@@ -180,9 +179,7 @@ fn lapse_of(all: [Ground], tract: Size, day: Day, today: Day) -> Lapse {
   Lapse {
     date: Date.from_day_number(day),
     has_come: day <= today,
-    caps_used_up: Cap.all.filter(cap => {
-      unused.any(ground => ground.first <= day and ground.basis.cap == cap)
-    }),
+    caps_used_up: timeline.caps_in_the_way(unused, tract, day),
     later_production: unused.filter(ground => ground.basis is :production).map(each => each.record),
     later_records: unused
       .filter(each => each.first >= day and each.basis is :drilling | :stoppage | :idle_payment)

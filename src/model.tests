@@ -1,8 +1,8 @@
 // A slow model that asks every record about every day. It shares only types with the real code.
 import time { Date }
-import ./history { History }
+import ./history { History, Tract }
 import ./lease { Grace, Lease }
-import ./random_leases { random_lease }
+import ./random_leases { contested_lease, random_lease }
 import ./samples { first_day, last_day }
 import ./timeline { Basis, Cap }
 
@@ -152,23 +152,13 @@ fn Accepted.readings(self, lease: Lease, all: [Accepted], as_of: Date) -> List<A
   [Accepted { ..self, through: ends[0] }, Accepted { ..self, from: latest_start }]
 }
 
-// For each tract that's still held, the first day after the as-of date that isn't sure to be held.
-// A cap is taken to be spent on every day that a tract might need it.
-fn next_lapses(
-  lease: Lease,
-  records: [Accepted],
-  as_of: Date,
-  lapses: Map<Text, Date>,
-) -> Map<Text, Date> {
-  readings = records.map(record => record.readings(lease, records, as_of))
-  var used = Used {}, next = Map<Text, Date>()
-  for name, lapse in lapses {
-    if lapse > as_of { next[name] = lapse }
-  }
-
-  for date in lease.effective.through(next.values().max() else return next) {
-    for name, lapse in lapses {
-      if date >= lapse { continue }
+// The days before its end on which each tract isn't sure to be held. A cap is taken to be spent on
+// every day that a tract might need it.
+fn doubts(lease: Lease, readings: [List<Accepted>], ends: Map<Text, Date>) -> List<(Text, Date)> {
+  var used = Used {}, found = List<(Text, Date)>()
+  for date in lease.effective.through(ends.values().max() else return found) {
+    for name, end in ends {
+      if date >= end { continue }
       sure = readings
         .filter(ways => not lease.clauses.tracts_stand_alone or ways[0].tracts.has(name))
         .filter(ways => ways.all(way => {
@@ -178,12 +168,43 @@ fn next_lapses(
         .filter(basis => used.allows(lease, basis, date))
       match sure.min_by(basis => preference(basis)) {
         some(basis) => if cap_for(basis) is some(cap) { used.days.add((cap, date)) }
-        none => if date > as_of { next[name] = min(next[name], date) }
+        none => found.push((name, date))
       }
     }
   }
 
-  next
+  found
+}
+
+// Whether a tract lacked a cap of which some day was spent only by third tracts that were in doubt.
+fn may_live_on(tract: Tract, survivor: Str, history: History, doubted: [(Text, Date)]) -> Bool {
+  days = history.tracts[0].periods[0].from.through(tract.lapse.date)
+  tract.lapse.caps_used_up.any(cap => days.any(date => {
+    spenders = history.tracts.filter(each => {
+      each.held_on(date) is some(period) and cap_for(period.basis) == cap
+    })
+
+    not spenders.is_empty() and spenders.all(each => {
+      each.name != tract.name
+        and each.name != survivor
+        and doubted.any(((name, day)) => name == each.name and day <= date)
+    })
+  }))
+}
+
+// The first day after the as-of date on which a tract isn't sure to be held. The history's periods
+// and lapses have to have been checked already.
+fn next_lapse(lease: Lease, readings: [List<Accepted>], history: History, tract: Tract) -> Date? {
+  if tract.lapse.has_come { return none }
+  var ends = Map.of(history.tracts, each => ("{each.name}", each.lapse.date))
+  doubted = doubts(lease, readings, ends)
+  for other in history.tracts {
+    if may_live_on(other, tract.name, history, doubted) { ends[other.name] = tract.lapse.date }
+  }
+
+  first = doubts(lease, readings, ends)
+    .first_where(((name, day)) => name == tract.name and day > history.as_of)
+  if first is some((_, day)) { day } else { tract.lapse.date }
 }
 
 fn check_against_model(lease: Lease, as_of: Date) -> History {
@@ -229,9 +250,10 @@ fn check_against_model(lease: Lease, as_of: Date) -> History {
     date = next_day(date)
   }
 
-  next = next_lapses(lease, records, as_of, lapses)
-  expect history.tracts.map(tract => tract.next_lapse) == lease.tracts.map(name => next.get(name))
-  expect history.next_lapse == next.values().min()
+  readings = records.map(record => record.readings(lease, records, as_of))
+  next = history.tracts.map(tract => next_lapse(lease, readings, history, tract))
+  expect history.tracts.map(tract => tract.next_lapse) == next
+  expect history.next_lapse == next.filter_map(each => each).min()
   for use in history.caps {
     expect use.days_used == used.before(use.cap, next_day(as_of))
   }
@@ -248,6 +270,11 @@ fn ids(holders: [Holder]) -> Set<Text> { Set.of(holders.map(holder => holder.rec
 
 test "a history agrees with the model on every day" (seed: u64) {
   (lease, as_of) = random_lease(seed)
+  _ = check_against_model(lease, as_of)
+}
+
+test "so does one whose tracts compete for the caps" (seed: u64) {
+  (lease, as_of) = contested_lease(seed)
   _ = check_against_model(lease, as_of)
 }
 

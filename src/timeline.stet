@@ -292,6 +292,23 @@ pub fn days_used(grounds: [Ground], stretches: [Stretch], cap: Cap, today: Day) 
   })
 }
 
+// Returns the caps without which a ground would have held a tract on the day of its lapse.
+pub fn caps_in_the_way(grounds: [Ground], tract: Size, lapse: Day) -> List<Cap> {
+  Cap.all.filter(cap => grounds.any(ground => {
+    ground.basis.cap == cap and ground.first <= lapse <= ground.last and ground.reaches(tract)
+  }))
+}
+
+// Returns the tracts that are held under a cap.
+pub fn Stretch.spenders(self, grounds: [Ground], cap: Cap) -> List<Int> {
+  var tracts = List<Int>()
+  for tract, holder in @holders {
+    if holder is some(at) and grounds[at].basis.cap == cap { tracts.push(tract) }
+  }
+
+  tracts
+}
+
 // The first day on which a tract isn't held, and the first such day after today.
 pub data Gaps { first: Day? = none, next: Day? = none }
 
