@@ -87,11 +87,16 @@ These hold for every history that the library returns.
 - Of the records that were accepted for a tract, all production from the lapse on is listed with the
   lapse, and none covers the day of the lapse unless its cap is used up. That every good record is
   accepted is only tested.
+- A tract has a next lapse date unless it has apparently lapsed. That date is after the as-of date
+  and no later than its lapse date, and the lease's is the earliest of its tracts'. That it's early
+  enough to allow for close calls is only tested.
 
 ## What's only tested
 
-Random leases are compared, day by day, with a slow model. That covers the two gaps above, which
-clause is cited when several apply, the next lapse date, the days used and the records set aside.
-Close calls are tested against random choices of the days on which wells really produced. Reading
-the JSON, the printed reports and the exit codes are tested by example. Ranges and names in the
-input are checked at run time. It isn't proved that a trace always ends without a panic.
+Random leases are compared, day by day, with a slow model. That covers the gaps above, which
+clause is cited when several apply, each tract's next lapse date, the days used and the records set
+aside. Close calls are tested against random choices of the days on which wells really produced. So
+is the rule that no tract that's shown as held lapses after the as-of date and before its next lapse
+date, even where tracts compete for both caps. Reading the JSON, the printed reports and the exit
+codes are tested by example. Ranges and names in the input are checked at run time. It isn't proved
+that a trace always ends without a panic.

@@ -107,10 +107,7 @@ pub fn find(
   today: Day,
   caps: Caps,
 ) -> List<Gaps> {
-  claim result.size == lapses.size
-  claim every tract in 0..lapses.size {
-    if result[tract].next is some(next) { today < next < lapses[tract] }
-  }
+  claim timeline.are_ahead(result, lapses, today)
 
   start = lease.effective.day_number()
   certain = certain_grounds(lease, all, today)
@@ -123,6 +120,10 @@ pub fn find(
     List.filled_by(lapses.size, tract => rivals_of(all, stretches, gaps, tract, lapses[tract]))
   var traced_ends: List<Day> = copy lapses, traced = copy gaps
   for tract, lapse in lapses {
+    invariant timeline.are_ahead(gaps, lapses, today)
+    invariant timeline.are_ahead(traced, traced_ends, today)
+    invariant traced_ends.size == lapses.size
+
     ends = spending_ends(lapses, rivals, tract)
     if lapse <= today or ends == lapses { continue }
     if ends != traced_ends {

@@ -86,6 +86,12 @@ pub fn History.of(lease: Lease, as_of: Date) -> History {
     }
   }
 
+  claim if succeeds {
+    every tract in result.tracts { has_its_next_lapse(tract, as_of) }
+  }
+
+  claim if succeeds { is_earliest_next_lapse(result.next_lapse, result.tracts) }
+
   start = lease.effective.day_number()
   today = as_of.day_number()
   if today < start { fail NotBegun { effective: lease.effective } }

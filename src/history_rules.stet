@@ -89,6 +89,21 @@ pub spec fn accounts_for_the_rest(lease: Lease, all: [Ground], tract: Int, lapse
   }
 }
 
+// A tract has a next lapse date just while it's held, and that's never later than its lapse.
+pub spec fn has_its_next_lapse(tract: Tract, as_of: Date) -> Bool {
+  match tract.next_lapse {
+    some(next) => as_of.day_number() < next.day_number() <= tract.lapse.date.day_number()
+    none => tract.lapse.date.day_number() <= as_of.day_number()
+  }
+}
+
+pub spec fn is_earliest_next_lapse(earliest: Date?, tracts: [Tract]) -> Bool {
+  (earliest is none or any tract in tracts { tract.next_lapse == earliest })
+    and every tract in tracts {
+      if tract.next_lapse is some(own) { earliest is some(date) and date <= own }
+    }
+}
+
 proof fn backing_carries_over(lease: Lease, as_of: Date, all: [Ground], number: Int, tract: Tract) {
   require grounds.are_backed(lease, as_of.day_number(), all)
   require every period in tract.periods {

@@ -317,10 +317,7 @@ pub data Gaps { first: Day? = none, next: Day? = none }
 // have spent days that its neighbors need.
 pub fn gaps_in(grounds: [Ground], lapses: [Day], start: Day, today: Day, caps: Caps) -> List<Gaps> {
   proved require is_in_order(grounds)
-  claim result.size == lapses.size
-  claim every tract in 0..lapses.size {
-    if result[tract].next is some(next) { today < next < lapses[tract] }
-  }
+  claim are_ahead(result, lapses, today)
 
   var gaps = List.filled(lapses.size, Gaps {}), cursor = Cursor {}, day = start, left = caps
   while lapses.filter(lapse => lapse > day).min() is some(next_lapse) {

@@ -128,3 +128,10 @@ pub spec fn is_cut_from(span: Ground, ground: Ground, tract: Int) -> Bool {
 pub spec fn days_under(spans: [Ground], cap: Cap) -> Int {
   spans.sum(span => if span.basis.cap == cap { span.last - span.first + 1 } else { 0 })
 }
+
+// Each tract's next gap, if it has one, falls after today and before its lapse.
+pub spec fn are_ahead(gaps: [Gaps], lapses: [Day], today: Day) -> Bool {
+  gaps.size == lapses.size and every tract in 0..lapses.size {
+    if gaps[tract].next is some(next) { today < next < lapses[tract] }
+  }
+}
