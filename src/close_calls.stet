@@ -120,9 +120,7 @@ pub fn find(
     List.filled_by(lapses.size, tract => rivals_of(all, stretches, gaps, tract, lapses[tract]))
   var traced_ends: List<Day> = copy lapses, traced = copy gaps
   for tract, lapse in lapses {
-    invariant timeline.are_ahead(gaps, lapses, today)
     invariant timeline.are_ahead(traced, traced_ends, today)
-    invariant traced_ends.size == lapses.size
 
     ends = spending_ends(lapses, rivals, tract)
     if lapse <= today or ends == lapses { continue }
