@@ -2,20 +2,9 @@
 
 ## Open questions for the owner
 
-1. **Is a lifetime cap shared by a lease's tracts?** SPEC.md says "the lease's cap", so it is. A
-   calendar day counts once, however many tracts lean on the clause that day.
-2. **Does a paid day count toward the cap when something else holds the tract too?** It doesn't.
-   Grounds without a cap are used first, then excused stoppages, and idle-well payments last.
-3. **Does an excused stoppage pause the primary term or a grace period?** It doesn't. It holds its
-   own days and its own grace period, and other clocks keep running.
-4. **Can a ratification revive a lapsed tract?** SPEC.md lists no such record, so nothing can. Enter
-   a ratified lease as a new one.
-5. **Are there delay rentals in the primary term?** SPEC.md lists none, so every lease is paid up.
-6. **Is a lease held while a payment is due but not yet late?** Only if something else holds it. So
-   a tract can show an apparent lapse that goes away when a payment arrives within `days_to_pay`. If
-   the lease itself grants those days, give them as a `grace` too.
-7. **What are "paying quantities"?** SPEC.md gives no costs or prices, so a well's month counts if
-   its oil or its gas is above zero and meets the clause's minimum. Wells aren't added together.
+1. **Should a tract be listed for review if a neighbor that's shown as lapsed may have lived on and
+   already used up its cap?** It isn't listed. That takes three tracts and both caps. The tract's
+   next lapse date allows for it, and the lease needs review anyway, for the neighbor's lapse.
 
 ## Rules that must always hold
 
@@ -27,9 +16,25 @@
 4. No day is skipped: a tract is held on every day from the lease's start until its lapse date.
 5. A tract is never shown as lapsing on a day when something could still hold it.
 6. A late or short payment holds nothing.
+7. Whichever days the wells really produced on, within what's supposed below, no tract that's shown
+   as held on the as-of date lapses after that date and before its next lapse date.
+8. A close call on or before the as-of date needs legal review.
 
 ## Other rules that a user would notice
 
+- A lifetime cap is shared by a lease's tracts. A calendar day counts once, however many tracts lean
+  on the clause that day.
+- A paid day doesn't count toward the cap when something else holds the tract too. Grounds without a
+  cap are used first, then excused stoppages, and idle-well payments last.
+- An excused stoppage doesn't pause the primary term or a grace period. It holds its own days and
+  its own grace period, and other clocks keep running.
+- Nothing revives a lapsed tract, not even a ratification. Enter a ratified lease as a new one.
+- There are no delay rentals in the primary term: every lease is paid up.
+- While a payment is due but not yet late, a tract is held only if something else holds it. So it
+  can show an apparent lapse that goes away when a payment arrives within `days_to_pay`. If the
+  lease itself grants those days, give them as a `grace` too.
+- A well's month is in "paying quantities" if its oil or its gas is above zero and meets the
+  clause's minimum. Wells aren't added together.
 - When several grounds cover a day, the one cited is the first of: primary term, production,
   drilling, grace after production, grace after drilling, stoppage, its grace, payment, its grace.
   Among records of one kind, it's the one that lasts longest.
@@ -47,7 +52,6 @@
   lease began, it's later than the as-of date, or it's too little or too late. It earns no grace.
 - For close calls, a well is taken to run without a break from one month that counts into the next,
   and a report for the as-of month is taken to hold the as-of date.
-- A close call on or before the as-of date needs review.
 - A tract that hasn't apparently lapsed has a next lapse date. It's the first day after the as-of
   date on which being held depends on which days of a month wells produced, or else its lapse date.
   That's so whatever close calls came before, even one that's still running. The lease's is the
