@@ -3,8 +3,9 @@
 ## Open questions for the owner
 
 1. **Should a tract be listed for review if a neighbor that's shown as lapsed may have lived on and
-   already used up its cap?** It isn't listed. That takes three tracts and both caps. The tract's
-   next lapse date allows for it, and the lease needs review anyway, for the neighbor's lapse.
+   already used up its cap?** It's listed, since it may really have lapsed, and leaving it out would
+   break rule 9. That takes three tracts and both caps. The lease needs review anyway, for the
+   neighbor's lapse, so no exit code depends on the answer.
 
 ## Rules that must always hold
 
@@ -19,6 +20,8 @@
 7. Whichever days the wells really produced on, within what's supposed below, no tract that's shown
    as held on the as-of date lapses after that date and before its next lapse date.
 8. A close call on or before the as-of date needs legal review.
+9. Whichever days the wells really produced on, no tract lapses before its earliest close call, or
+   before its lapse date if it has none.
 
 ## Other rules that a user would notice
 
@@ -56,9 +59,9 @@
   date on which being held depends on which days of a month wells produced, or else its lapse date.
   That's so whatever close calls came before, even one that's still running. The lease's is the
   earliest of its tracts'.
-- Where caps are involved, a next lapse date errs early. A cap is taken to be spent on every day
-  that some tract might need it. That takes in a tract that's shown as lapsing for want of one cap,
-  if third tracts spent days of that cap after their own close calls: it may have lived on.
+- Where caps are involved, close calls and next lapse dates err early. A cap is taken to be spent on
+  every day that some tract might need it. That takes in a tract that's shown as lapsing for want of
+  one cap, if third tracts spent days of that cap after their own close calls: it may have lived on.
 - A lease is refused if an id is repeated, a well's month is reported twice, a tract or a well is
   unknown, the as-of date is before it begins, or a record would hold it on 9999-12-31 or later.
 - Volumes have up to three decimal places, and amounts up to two.

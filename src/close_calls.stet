@@ -115,7 +115,7 @@ pub fn find(
   if caps.stoppages is none or caps.idle_payments is none { return gaps }
 
   // A tract that lapsed for want of one cap may really have lived on and spent the other, which
-  // brings a third tract's next lapse forward. Most tracts can share one trace of that.
+  // brings a third tract's close calls forward. Most tracts can share one trace of that.
   rivals =
     List.filled_by(lapses.size, tract => rivals_of(all, stretches, gaps, tract, lapses[tract]))
   var traced_ends: List<Day> = copy lapses, traced = copy gaps
@@ -123,15 +123,14 @@ pub fn find(
     invariant timeline.are_ahead(traced, traced_ends, today)
 
     ends = spending_ends(lapses, rivals, tract)
-    if lapse <= today or ends == lapses { continue }
+    if ends == lapses { continue }
     if ends != traced_ends {
       traced = timeline.gaps_in(certain, ends, start, today, caps)
       traced_ends = ends
     }
 
-    if traced[tract].next is some(next) and next < lapse {
-      gaps[tract] = Gaps { first: min(gaps[tract].first else next, next), next }
-    }
+    if traced[tract].first is some(first) and first < lapse { gaps[tract].first = first }
+    if traced[tract].next is some(next) and next < lapse { gaps[tract].next = next }
   }
 
   gaps

@@ -189,6 +189,13 @@ test "a tract that's shown as lapsed may have lived on, and spent the cap that a
   expect shown.next_lapse == date("2021-07-20") and shown.tracts[2].close_call == date("2021-07-20")
 }
 
+test "that third tract needs review once its close call has come, even if it has since lapsed" {
+  as_of = date(each("2021-07-20", "2021-07-31", "2021-09-30"))
+  east = History.of(three_tract_lease(), as_of).tracts[2]
+  expect east.lapse.date == date("2021-09-09")
+  expect east.past_close_call(as_of) == date("2021-07-20")
+}
+
 test "a lapsed tract spends nothing if only a lapse of the tract in question would have saved it" {
   var lease = three_tract_lease()
   lease.idle_payments.push(paid("N", "2021-06-01", on: "2021-06-01"))
@@ -244,6 +251,7 @@ fn with_real_days(lease: Lease, history: History, seed: u64) -> Lease {
 fn expect_fair_warning(shown: History, real: History) {
   for number, tract in shown.tracts {
     lapse = real.tracts[number].lapse.date
+    expect lapse >= (tract.close_call else tract.lapse.date)
     if not tract.lapse.has_come and lapse > shown.as_of {
       expect tract.next_lapse is some(own) and own <= lapse
       expect shown.next_lapse is some(warned) and warned <= lapse
@@ -255,15 +263,11 @@ test "whichever days the wells produced on, no tract lapses before the date that
   for seed in 0..1500 {
     (lease, as_of) = random_lease(u64(seed))
     shown = History.of(lease, as_of)
-    real = History.of(with_real_days(lease, shown, u64(seed)), as_of)
-    expect_fair_warning(shown, real)
-    for number, tract in shown.tracts {
-      expect real.tracts[number].lapse.date >= (tract.close_call else tract.lapse.date)
-    }
+    expect_fair_warning(shown, History.of(with_real_days(lease, shown, u64(seed)), as_of))
   }
 }
 
-test "no tract lapses before its next lapse date, however its neighbors share out the caps" {
+test "no tract lapses before the date that's warned of, however its neighbors share out the caps" {
   for seed in 0..3000 {
     (lease, as_of) = contested_lease(u64(seed))
     shown = History.of(lease, as_of)
