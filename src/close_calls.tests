@@ -219,23 +219,25 @@ fn pick(edit rng: Rng, low: Int, high: Int) -> Int {
   }
 }
 
-// Picks days for the months that lack them, on which the wells might really have produced. A well
+type End = first | last
+
+// Gives days to the months that lack them, on which the wells might really have produced. A well
 // runs on from one month that counts into the next, and the as-of month's report holds that date.
-fn with_real_days(lease: Lease, history: History, seed: u64) -> Lease {
+// `choose` gets the earliest and the latest day that one end of a month's production can fall on.
+fn with_days(lease: Lease, history: History, choose: fn(End, Int, Int) -> Int) -> Lease {
   counted = lease.production.filter(each => history.set_aside.all(aside => aside.record != each.id))
   today = history.as_of.day_number()
   grace_days = lease.clauses.production?.grace?.days else 0
-  var rng = random.new(seed), real = copy lease
+  var real = copy lease
   for edit record in real.production {
     if not counted.has(record) { continue }
     var first: Int = first_day(record).day_number(), last: Int = last_day(record).day_number()
     own = counted.filter(other => other.well == record.well)
     was_running = own.any(other => last_day(other).day_number() == first - 1)
     runs_on = own.any(other => first_day(other).day_number() == last + 1)
-    if record.from is none and not was_running { first = pick(edit rng, first, min(last, today)) }
+    if record.from is none and not was_running { first = choose(:first, first, min(last, today)) }
     if record.through is none and not runs_on {
-      last =
-        pick(edit rng, if last >= today { max(first, today - grace_days) } else { first }, last)
+      last = choose(:last, if last >= today { max(first, today - grace_days) } else { first }, last)
     }
 
     record = Production {
@@ -248,7 +250,15 @@ fn with_real_days(lease: Lease, history: History, seed: u64) -> Lease {
   real
 }
 
+fn with_real_days(lease: Lease, history: History, seed: u64) -> Lease {
+  var rng = random.new(seed)
+  with_days(lease, history, (_, low, high) => pick(edit rng, low, high))
+}
+
 fn expect_fair_warning(shown: History, real: History) {
+  // Giving every month its days settles every close call.
+  expect real.tracts.all(tract => tract.close_call is none)
+
   for number, tract in shown.tracts {
     lapse = real.tracts[number].lapse.date
     expect lapse >= (tract.close_call else tract.lapse.date)
@@ -273,4 +283,36 @@ test "no tract lapses before the date that's warned of, however its neighbors sh
     shown = History.of(lease, as_of)
     expect_fair_warning(shown, History.of(with_real_days(lease, shown, u64(seed)), as_of))
   }
+}
+
+// Each month's production begins after `day` if it can, and ends as soon as it can.
+fn with_worst_days(lease: Lease, history: History, day: Date) -> Lease {
+  with_days(lease, history, (end, low, high) => {
+    if end is :first and day.day_number() < high { high } else { low }
+  })
+}
+
+// The caps are taken off, since a close call that involves one may err early.
+test "no close call is needless: some choice of days makes the tract lapse on that very date" {
+  var tried = 0
+  for seed in 0..1500 {
+    (drawn, as_of) = if seed % 3 == 0 {
+      contested_lease(u64(seed))
+    } else {
+      random_lease(u64(seed))
+    }
+
+    var lease = copy drawn
+    if edit lease.clauses.stoppages is some(clause) { clause.cap_days = none }
+    if edit lease.clauses.idle_payments is some(clause) { clause.cap_days = none }
+    shown = History.of(lease, as_of)
+    for number, tract in shown.tracts {
+      day = tract.close_call else continue
+      expect day < tract.lapse.date
+      expect History.of(with_worst_days(lease, shown, day), as_of).tracts[number].lapse.date == day
+      tried += 1
+    }
+  }
+
+  expect tried >= 1000
 }

@@ -192,19 +192,35 @@ fn may_live_on(tract: Tract, survivor: Str, history: History, doubted: [(Text, D
   }))
 }
 
-// The first day after the as-of date on which a tract isn't sure to be held. The history's periods
-// and lapses have to have been checked already.
-fn next_lapse(lease: Lease, readings: [List<Accepted>], history: History, tract: Tract) -> Date? {
-  if tract.lapse.has_come { return none }
-  var ends = Map.of(history.tracts, each => ("{each.name}", each.lapse.date))
-  doubted = doubts(lease, readings, ends)
-  for other in history.tracts {
-    if may_live_on(other, tract.name, history, doubted) { ends[other.name] = tract.lapse.date }
+// The days before its lapse on which each tract isn't sure to be held. The history's periods and
+// lapses have to have been checked already.
+fn close_calls(lease: Lease, records: [Accepted], history: History) -> List<List<Date>> {
+  readings = records.map(record => record.readings(lease, records, history.as_of))
+  lapses = Map.of(history.tracts, tract => ("{tract.name}", tract.lapse.date))
+  doubted = doubts(lease, readings, lapses)
+  history.tracts.map(tract => {
+    var ends = copy lapses
+    for other in history.tracts {
+      if may_live_on(other, tract.name, history, doubted) { ends[other.name] = tract.lapse.date }
+    }
+
+    found = if ends == lapses { doubted } else { doubts(lease, readings, ends) }
+    found.filter(((name, _)) => name == tract.name).map(((_, day)) => day)
+  })
+}
+
+fn check_warnings(lease: Lease, records: [Accepted], history: History) {
+  var needs_review = false
+  for number, days in close_calls(lease, records, history) {
+    tract = history.tracts[number]
+    next = days.first_where(day => day > history.as_of) else tract.lapse.date
+    expect tract.close_call == days.first()
+    expect tract.next_lapse == if tract.lapse.has_come { none } else { next }
+    if tract.lapse.has_come or days.any(day => day <= history.as_of) { needs_review = true }
   }
 
-  first = doubts(lease, readings, ends)
-    .first_where(((name, day)) => name == tract.name and day > history.as_of)
-  if first is some((_, day)) { day } else { tract.lapse.date }
+  expect history.next_lapse == history.tracts.filter_map(tract => tract.next_lapse).min()
+  expect history.needs_review() == needs_review
 }
 
 fn check_against_model(lease: Lease, as_of: Date) -> History {
@@ -250,10 +266,7 @@ fn check_against_model(lease: Lease, as_of: Date) -> History {
     date = next_day(date)
   }
 
-  readings = records.map(record => record.readings(lease, records, as_of))
-  next = history.tracts.map(tract => next_lapse(lease, readings, history, tract))
-  expect history.tracts.map(tract => tract.next_lapse) == next
-  expect history.next_lapse == next.filter_map(each => each).min()
+  check_warnings(lease, records, history)
   for use in history.caps {
     expect use.days_used == used.before(use.cap, next_day(as_of))
   }
@@ -278,7 +291,7 @@ test "so does one whose tracts compete for the caps" (seed: u64) {
   _ = check_against_model(lease, as_of)
 }
 
-test "the random leases reach every basis, both caps and production after a lapse" {
+test "the random leases reach every basis, both caps, close calls and late production" {
   var seen = Set<Text>()
   for seed in 0..300 {
     (lease, as_of) = random_lease(u64(seed))
@@ -286,8 +299,11 @@ test "the random leases reach every basis, both caps and production after a laps
       for period in tract.periods { seen.add(period.basis.name) }
       for cap in tract.lapse.caps_used_up { seen.add(cap.name) }
       if not tract.lapse.later_production.is_empty() { seen.add("resumed") }
+      if tract.close_call is some(date) {
+        seen.add(if date <= as_of { "past" } else { "ahead" })
+      }
     }
   }
 
-  expect seen.size == Basis.all.size + Cap.all.size + 1
+  expect seen.size == Basis.all.size + Cap.all.size + 3
 }
