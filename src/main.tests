@@ -2,7 +2,7 @@
 import json
 import tasks
 import server/scenarios { CommandResult, run_command }
-import ./samples { date, missed_month_lease, produced }
+import ./samples { date, missed_month_lease, produced, sample_lease, stopped }
 
 const miller: Str = embed "../examples/miller.json"
 const miller_report: Str = embed "../examples/miller.txt"
@@ -155,5 +155,17 @@ test "damaged input is refused or traced, with no panic or hang" (position: u16,
   as_of = Date.of(2026, 12, 31) else panic("that's a date")
   _ = tasks.isolated(limits: tasks.Limits { cpu: :total(1s), memory: 1 << 28 }, () => {
     report.whole(History.of(Lease.from_json(input), as_of)) catch e { "{e}" }
+  })
+}
+
+test "a clause with no cap still shows the days that it has held" with scenarios {
+  with_tool(() => {
+    var lease = Lease { ..sample_lease(), stoppages: [stopped("North", "2021-01-01")] }
+    if edit lease.clauses.stoppages is some(clause) { clause.cap_days = none }
+    expect run_on(lease, "--as-of 2021-12-31").stdout.lines().last_items(3) == [
+      "Days used so far",
+      "  excused stoppages: 365 with no cap",
+      "  idle-well payments: 0 of 500",
+    ]
   })
 }

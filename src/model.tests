@@ -1,7 +1,8 @@
 // A slow model that asks every record about every day. It shares only types with the real code.
 import time { Date }
+import ./grounds { Reason }
 import ./history { History, Tract }
-import ./lease { Grace, Lease }
+import ./lease { Grace, Lease, Production, ProductionClause }
 import ./random_leases { contested_lease, random_lease }
 import ./samples { first_day, last_day }
 import ./timeline { Basis, Cap }
@@ -30,6 +31,11 @@ fn served(lease: Lease, well: Str) -> List<Text> {
   lease.wells.filter(each => each.id == well).flat_map(each => each.tracts.map(name => "{name}"))
 }
 
+fn is_too_little(record: Production, clause: ProductionClause) -> Bool {
+  volumes = [(record.barrels, clause.minimum_barrels), (record.mcf, clause.minimum_mcf)]
+  volumes.all(((volume, minimum)) => volume == 0 or volume < minimum)
+}
+
 fn accepted(lease: Lease, as_of: Date) -> List<Accepted> {
   term = lease.clauses.primary_term
   var all: List<Accepted> = [
@@ -44,8 +50,7 @@ fn accepted(lease: Lease, as_of: Date) -> List<Accepted> {
 
   for record in lease.production {
     clause = lease.clauses.production else break
-    volumes = [(record.barrels, clause.minimum_barrels), (record.mcf, clause.minimum_mcf)]
-    if volumes.all(((volume, minimum)) => volume == 0 or volume < minimum) { continue }
+    if is_too_little(record, clause) { continue }
     holder = Holder { basis: :production, clause: clause.name, record: record.id }
     from = record.from else record.month.first_day()
     through = min(record.through else record.month.last_day(), as_of)
@@ -113,6 +118,13 @@ table cap_for(basis: Basis) -> Cap? {
   else                                 => none
 }
 
+fn limit(lease: Lease, cap: Cap) -> Size? {
+  match cap {
+    :stoppages => lease.clauses.stoppages?.cap_days
+    :idle_payments => lease.clauses.idle_payments?.cap_days
+  }
+}
+
 // The calendar days on which each cap was used.
 type Used { days: Set<(Cap, Date)> = Set() }
 
@@ -122,12 +134,7 @@ fn Used.before(self, cap: Cap, date: Date) -> Int {
 
 fn Used.allows(self, lease: Lease, basis: Basis, date: Date) -> Bool {
   cap = cap_for(basis) else return true
-  limit = match cap {
-    :stoppages => lease.clauses.stoppages?.cap_days
-    :idle_payments => lease.clauses.idle_payments?.cap_days
-  }
-
-  limit is not some(days) or @before(cap, date) < days
+  limit(lease, cap) is not some(days) or @before(cap, date) < days
 }
 
 // The ways that a record's days may really have fallen. For a monthly report it's enough to try the
@@ -246,6 +253,9 @@ fn check_against_model(lease: Lease, as_of: Date) -> History {
         })
 
         expect holders.all(other => preference(period.basis) <= preference(other.basis))
+        alike = own.filter(each => each.holder_on(date)?.basis == period.basis)
+        cited = alike.first_where(each => each.holder.record == period.record)
+        expect cited?.through == alike.map(each => each.through).max()
         if cap_for(period.basis) is some(cap) { used.days.add((cap, date)) }
         continue
       }
@@ -267,16 +277,74 @@ fn check_against_model(lease: Lease, as_of: Date) -> History {
   }
 
   check_warnings(lease, records, history)
+  check_cap_uses(lease, used, history)
+  check_set_aside(lease, records, history)
+  history
+}
+
+fn check_cap_uses(lease: Lease, used: Used, history: History) {
+  var caps = List<Cap>()
+  if lease.clauses.stoppages is not none { caps.push(:stoppages) }
+  if lease.clauses.idle_payments is not none { caps.push(:idle_payments) }
+  expect history.caps.map(use => use.cap) == caps
   for use in history.caps {
-    expect use.days_used == used.before(use.cap, next_day(as_of))
+    expect use.days_allowed == limit(lease, use.cap)
+    expect use.days_used == used.before(use.cap, next_day(history.as_of))
+  }
+}
+
+fn faults_of_work(lease: Lease, as_of: Date, from: Date, through: Date?) -> List<Reason> {
+  if from > as_of { return [:after_as_of] }
+  if through is some(last) and last < lease.effective { [:before_lease] } else { [] }
+}
+
+// Everything that's wrong with each record, by its id.
+fn faults(lease: Lease, as_of: Date) -> Map<Text, List<Reason>> {
+  var found = Map<Text, List<Reason>>()
+  for record in lease.production {
+    edit own = found.get_or_insert(record.id, [])
+    own += faults_of_work(lease, as_of, first_day(record), last_day(record))
+    match lease.clauses.production {
+      some(clause) => if is_too_little(record, clause) { own.push(:below_minimum) }
+      none => own.push(:no_clause)
+    }
   }
 
-  // Every record is either accepted or set aside.
-  count =
-    lease.production.size + lease.drilling.size + lease.stoppages.size + lease.idle_payments.size
-  expect records.size - 1 + history.set_aside.size == count
-  expect history.set_aside.all(aside => records.all(each => each.holder.record != aside.record))
-  history
+  for record in lease.drilling {
+    found[record.id] = faults_of_work(lease, as_of, record.from, record.through)
+    if lease.clauses.drilling is none { found[record.id].push(:no_clause) }
+  }
+
+  for record in lease.stoppages {
+    found[record.id] = faults_of_work(lease, as_of, record.from, record.through)
+    if lease.clauses.stoppages is none { found[record.id].push(:no_clause) }
+  }
+
+  for record in lease.idle_payments {
+    edit own = found.get_or_insert(record.id, [])
+    clause = lease.clauses.idle_payments else {
+      own.push(:no_clause)
+      continue
+    }
+
+    if end_of_months(record.from, clause.months) < lease.effective { own.push(:before_lease) }
+    if record.paid > as_of { own.push(:after_as_of) }
+    if time.days_between(record.from, record.paid) > clause.days_to_pay { own.push(:paid_late) }
+    if record.amount < clause.amount { own.push(:paid_short) }
+  }
+
+  found
+}
+
+// Every record is either accepted or set aside once, for a reason that's true of it.
+fn check_set_aside(lease: Lease, records: [Accepted], history: History) {
+  all = faults(lease, history.as_of)
+  expect records.size - 1 + history.set_aside.size == all.size
+  expect Set.of(history.set_aside.map(aside => aside.record)).size == history.set_aside.size
+  for aside in history.set_aside {
+    expect records.all(each => each.holder.record != aside.record)
+    expect all[aside.record].has(aside.reason)
+  }
 }
 
 fn ids(holders: [Holder]) -> Set<Text> { Set.of(holders.map(holder => holder.record)) }
@@ -291,11 +359,13 @@ test "so does one whose tracts compete for the caps" (seed: u64) {
   _ = check_against_model(lease, as_of)
 }
 
-test "the random leases reach every basis, both caps, close calls and late production" {
+test "the random leases reach every basis, cap and reason, close calls and late production" {
   var seen = Set<Text>()
   for seed in 0..300 {
     (lease, as_of) = random_lease(u64(seed))
-    for tract in check_against_model(lease, as_of).tracts {
+    history = check_against_model(lease, as_of)
+    for aside in history.set_aside { seen.add(aside.reason.name) }
+    for tract in history.tracts {
       for period in tract.periods { seen.add(period.basis.name) }
       for cap in tract.lapse.caps_used_up { seen.add(cap.name) }
       if not tract.lapse.later_production.is_empty() { seen.add("resumed") }
@@ -305,5 +375,5 @@ test "the random leases reach every basis, both caps, close calls and late produ
     }
   }
 
-  expect seen.size == Basis.all.size + Cap.all.size + 3
+  expect seen.size == Basis.all.size + Cap.all.size + Reason.all.size + 3
 }
