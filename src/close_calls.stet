@@ -107,7 +107,7 @@ pub fn find(
   today: Day,
   caps: Caps,
 ) -> List<Gaps> {
-  claim timeline.are_ahead(result, lapses, today)
+  claim timeline.gaps_fit(result, lapses, today)
 
   start = lease.effective.day_number()
   certain = certain_grounds(lease, all, today)
@@ -120,7 +120,7 @@ pub fn find(
     List.filled_by(lapses.size, tract => rivals_of(all, stretches, gaps, tract, lapses[tract]))
   var traced_ends: List<Day> = copy lapses, traced = copy gaps
   for tract, lapse in lapses {
-    invariant timeline.are_ahead(traced, traced_ends, today)
+    invariant timeline.gaps_fit(traced, traced_ends, today)
 
     ends = spending_ends(lapses, rivals, tract)
     if ends == lapses { continue }

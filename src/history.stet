@@ -81,9 +81,11 @@ pub fn History.of(lease: Lease, as_of: Date) -> History {
   }
 
   claim if succeeds {
-    every tract in result.tracts {
-      if tract.lapse.date.day_number() <= as_of.day_number() { result.needs_review() }
-    }
+    result.needs_review() == any tract in result.tracts { may_have_lapsed(tract, as_of) }
+  }
+
+  claim if succeeds {
+    every tract in result.tracts { warns_of_its_close_call(tract, as_of) }
   }
 
   claim if succeeds {
@@ -139,6 +141,11 @@ pub fn Tract.past_close_call(self, as_of: Date) -> Date? {
 
 // Returns none for a date before the lease's start, or from the lapse on.
 pub fn Tract.held_on(self, date: Date) -> Period? {
+  claim match result {
+    some(period) => @periods.has(period) and period.from <= date <= period.through
+    none => every period in @periods { date < period.from or period.through < date }
+  }
+
   @periods.first_where(period => period.from <= date <= period.through)
 }
 

@@ -97,6 +97,22 @@ pub spec fn has_its_next_lapse(tract: Tract, as_of: Date) -> Bool {
   }
 }
 
+// Its lapse date has come, or its close call has.
+pub spec fn may_have_lapsed(tract: Tract, as_of: Date) -> Bool {
+  tract.lapse.date.day_number() <= as_of.day_number()
+    or (tract.close_call is some(date) and date.day_number() <= as_of.day_number())
+}
+
+// A close call comes before the lapse, and one that's still ahead is the next lapse date. With no
+// close call, the next lapse date isn't brought forward.
+pub spec fn warns_of_its_close_call(tract: Tract, as_of: Date) -> Bool {
+  match tract.close_call {
+    some(date) => date.day_number() < tract.lapse.date.day_number()
+      and if date.day_number() > as_of.day_number() { tract.next_lapse == date }
+    none => tract.next_lapse is none or tract.next_lapse == tract.lapse.date
+  }
+}
+
 pub spec fn is_earliest_next_lapse(earliest: Date?, tracts: [Tract]) -> Bool {
   (earliest is none or any tract in tracts { tract.next_lapse == earliest })
     and every tract in tracts {

@@ -36,6 +36,11 @@ fn report_error(exit_code: u8, message: Str) -> u8 {
 }
 
 fn main() -> u8 {
+  // Unless output is lost, the exit code says whether the lease that was traced needs review.
+  claim every read_history(_) returned history {
+    result == 3 or result == if history.needs_review() { 1 } else { 0 }
+  }
+
   options = cli.read<Options>("lease-alive") catch e { return cli.report(e) }
   history = read_history(options) catch e { return report_error(2, "{e}") }
   io.write_stdout(output(history, options)) catch e {

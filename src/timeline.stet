@@ -317,7 +317,7 @@ pub data Gaps { first: Day? = none, next: Day? = none }
 // have spent days that its neighbors need.
 pub fn gaps_in(grounds: [Ground], lapses: [Day], start: Day, today: Day, caps: Caps) -> List<Gaps> {
   proved require is_in_order(grounds)
-  claim are_ahead(result, lapses, today)
+  claim gaps_fit(result, lapses, today)
 
   var gaps = List.filled(lapses.size, Gaps {}), cursor = Cursor {}, day = start, left = caps
   while lapses.filter(lapse => lapse > day).min() is some(next_lapse) {

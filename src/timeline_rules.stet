@@ -129,9 +129,16 @@ pub spec fn days_under(spans: [Ground], cap: Cap) -> Int {
   spans.sum(span => if span.basis.cap == cap { span.last - span.first + 1 } else { 0 })
 }
 
-// Each tract's next gap, if it has one, falls after today and before its lapse.
-pub spec fn are_ahead(gaps: [Gaps], lapses: [Day], today: Day) -> Bool {
-  gaps.size == lapses.size and every tract in 0..lapses.size {
-    if gaps[tract].next is some(next) { today < next < lapses[tract] }
+// A tract's gaps come before its lapse. Its next is after today, and is its first unless that has
+// come.
+pub spec fn Gaps.fit(self, lapse: Int, today: Int) -> Bool {
+  (if @next is some(next) { today < next < lapse }) and match @first {
+    some(first) => first < lapse and if first > today { @next == first }
+    none => @next is none
   }
+}
+
+pub spec fn gaps_fit(gaps: [Gaps], lapses: [Day], today: Day) -> Bool {
+  gaps.size == lapses.size
+    and every tract in 0..lapses.size { gaps[tract].fit(lapses[tract], today) }
 }
