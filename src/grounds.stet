@@ -107,6 +107,10 @@ fn Evidence.add_without_clause(edit self, records: [Name]) {
 }
 
 fn reach_of(lease: Lease, tracts: [Name]) -> Reach {
+  claim every tract in 0..lease.tracts.size {
+    if result.includes(tract) { takes_in(lease, tracts, tract) }
+  }
+
   if not lease.clauses.tracts_stand_alone { return :whole_lease }
   :tracts(tracts.map(tract => lease.tracts.find(tract) else panic("names were checked")))
 }
@@ -115,12 +119,15 @@ fn reach_of(lease: Lease, tracts: [Name]) -> Reach {
 type Wells { reaches: Map<Text, Reach> }
 
 fn Wells.new(lease: Lease) -> Wells {
+  claim result.are_of(lease)
+
   Wells { reaches: Map.of(lease.wells, well => (well.id, reach_of(lease, well.tracts))) }
 }
 
 fn Wells.reach(self, well: Name) -> Reach { @reaches.get(well) else panic("names were checked") }
 
 fn Evidence.add_production(edit self, lease: Lease, wells: Wells, window: Window) {
+  proved require wells.are_of(lease)
   claim if are_backed(lease, window.as_of, old @grounds) {
     are_backed(lease, window.as_of, @grounds)
   }
@@ -134,6 +141,7 @@ fn Evidence.add_production(edit self, lease: Lease, wells: Wells, window: Window
 }
 
 fn Evidence.add_drilling(edit self, lease: Lease, wells: Wells, window: Window) {
+  proved require wells.are_of(lease)
   claim if are_backed(lease, window.as_of, old @grounds) {
     are_backed(lease, window.as_of, @grounds)
   }
@@ -162,6 +170,7 @@ fn Evidence.add_stoppages(edit self, lease: Lease, window: Window) {
 }
 
 fn Evidence.add_payments(edit self, lease: Lease, wells: Wells, window: Window) {
+  proved require wells.are_of(lease)
   claim if are_backed(lease, window.as_of, old @grounds) {
     are_backed(lease, window.as_of, @grounds)
   }

@@ -1,17 +1,29 @@
 // What it means for a lease's own clauses and records to back some days. None of this runs.
 part of grounds
 
-// Some days, both included, and what's cited for them.
-pub spec data Cited { basis: Basis, clause: Text, record: Text, first: Int, last: Int }
+// Some days, both included, on one tract, and what's cited for them. The tract is given by its
+// position in the lease.
+pub spec data Cited { tract: Int, basis: Basis, clause: Text, record: Text, first: Int, last: Int }
 
-pub spec fn cited_by(ground: Ground) -> Cited {
+pub spec fn cited_by(ground: Ground, tract: Int) -> Cited {
   Cited {
+    tract,
     basis: ground.basis,
     clause: ground.clause,
     record: ground.record,
     first: ground.first,
     last: ground.last,
   }
+}
+
+// The tract is one of those named, or else the lease's tracts don't stand alone.
+spec fn takes_in(lease: Lease, names: [Name], tract: Int) -> Bool {
+  0 <= tract < lease.tracts.size
+    and (not lease.clauses.tracts_stand_alone or names.has(lease.tracts[tract]))
+}
+
+spec fn serves(lease: Lease, id: Text, tract: Int) -> Bool {
+  any well in lease.wells { well.id == id and takes_in(lease, well.tracts, tract) }
 }
 
 // The days lie within the record's own, under the clause's name, or else within the grace period
@@ -89,7 +101,7 @@ spec fn payment_backs(
     and is_within(cited, :idle_payment, clause.name, clause.grace, from, through)
 }
 
-// The lease has the clause and the record that are cited, and they cover those days.
+// The lease has the clause and the record that are cited, and they cover that tract on those days.
 pub spec fn is_backed(lease: Lease, today: Int, cited: Cited) -> Bool {
   clauses = lease.clauses
   match cited.basis {
@@ -98,16 +110,36 @@ pub spec fn is_backed(lease: Lease, today: Int, cited: Cited) -> Bool {
       and lease.effective.day_number() <= cited.first
       and cited.last <= last_day_of_months(lease.effective, clauses.primary_term.months)
     :production | :production_grace => clauses.production is some(clause)
-      and any record in lease.production { production_backs(clause, record, today, cited) }
+      and any record in lease.production {
+        serves(lease, record.well, cited.tract) and production_backs(clause, record, today, cited)
+      }
     :drilling | :drilling_grace => clauses.drilling is some(clause)
-      and any record in lease.drilling { drilling_backs(clause, record, today, cited) }
+      and any record in lease.drilling {
+        serves(lease, record.well, cited.tract) and drilling_backs(clause, record, today, cited)
+      }
     :stoppage | :stoppage_grace => clauses.stoppages is some(clause)
-      and any record in lease.stoppages { stoppage_backs(clause, record, today, cited) }
+      and any record in lease.stoppages {
+        takes_in(lease, record.tracts, cited.tract) and stoppage_backs(clause, record, today, cited)
+      }
     :idle_payment | :idle_payment_grace => clauses.idle_payments is some(clause)
-      and any record in lease.idle_payments { payment_backs(clause, record, today, cited) }
+      and any record in lease.idle_payments {
+        serves(lease, record.well, cited.tract) and payment_backs(clause, record, today, cited)
+      }
   }
 }
 
 pub spec fn are_backed(lease: Lease, today: Int, all: [Ground]) -> Bool {
-  every ground in all { is_backed(lease, today, cited_by(ground)) }
+  every ground in all {
+    every tract in 0..lease.tracts.size {
+      if ground.reach.includes(tract) { is_backed(lease, today, cited_by(ground, tract)) }
+    }
+  }
+}
+
+spec fn Wells.are_of(self, lease: Lease) -> Bool {
+  every id, reach in @reaches {
+    every tract in 0..lease.tracts.size {
+      if reach.includes(tract) { serves(lease, id, tract) }
+    }
+  }
 }

@@ -61,13 +61,20 @@ pub NotBegun is Shown {
 
 // Traces the lease from its records as they stood on `as_of`.
 pub fn History.of(lease: Lease, as_of: Date) -> History {
-  claim if succeeds { result.tracts.size == lease.tracts.size }
+  claim if succeeds {
+    result.as_of == as_of and result.tracts.size == lease.tracts.size
+  }
+
+  claim if succeeds {
+    every number, tract in result.tracts { tract.name == lease.tracts[number] }
+  }
+
   claim if succeeds {
     every tract in result.tracts { is_held_until_it_lapses(lease, tract) }
   }
 
   claim if succeeds {
-    every tract in result.tracts { cites_the_lease(lease, as_of, tract) }
+    every number, tract in result.tracts { cites_the_lease(lease, as_of, number, tract) }
   }
 
   claim if succeeds {
@@ -111,7 +118,7 @@ pub fn History.of(lease: Lease, as_of: Date) -> History {
     next_lapse: next_lapse_of(gaps[tract].next, lapses[tract], today),
   })
 
-  prove every tract in 0..tracts.size { cites_the_lease(lease, as_of, tracts[tract]) } by {
+  prove every tract in 0..tracts.size { cites_the_lease(lease, as_of, tract, tracts[tract]) } by {
     backing_carries_over(lease, as_of, evidence.grounds, tract, tracts[tract])
   }
 

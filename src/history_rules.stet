@@ -28,8 +28,9 @@ spec fn is_drawn_from(period: Period, ground: Ground, tract: Int) -> Bool {
     and timeline.covers(ground, tract, period.from.day_number(), period.through.day_number())
 }
 
-spec fn cited_for(period: Period) -> grounds.Cited {
+spec fn cited_for(period: Period, tract: Int) -> grounds.Cited {
   grounds.Cited {
+    tract,
     basis: period.basis,
     clause: period.clause,
     record: period.record,
@@ -38,9 +39,9 @@ spec fn cited_for(period: Period) -> grounds.Cited {
   }
 }
 
-pub spec fn cites_the_lease(lease: Lease, as_of: Date, tract: Tract) -> Bool {
+pub spec fn cites_the_lease(lease: Lease, as_of: Date, number: Int, tract: Tract) -> Bool {
   every period in tract.periods {
-    grounds.is_backed(lease, as_of.day_number(), cited_for(period))
+    grounds.is_backed(lease, as_of.day_number(), cited_for(period, number))
   }
 }
 
@@ -121,12 +122,12 @@ pub spec fn is_earliest_next_lapse(earliest: Date?, tracts: [Tract]) -> Bool {
 }
 
 proof fn backing_carries_over(lease: Lease, as_of: Date, all: [Ground], number: Int, tract: Tract) {
-  require grounds.are_backed(lease, as_of.day_number(), all)
+  require 0 <= number < lease.tracts.size, grounds.are_backed(lease, as_of.day_number(), all)
   require every period in tract.periods {
     any ground in all { is_drawn_from(period, ground, number) }
   }
 
-  claim cites_the_lease(lease, as_of, tract)
+  claim cites_the_lease(lease, as_of, number, tract)
 }
 
 proof fn only_caps_stand_in_the_way(

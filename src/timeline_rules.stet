@@ -7,13 +7,15 @@ pub spec fn is_in_order(grounds: [Ground]) -> Bool {
   }
 }
 
-pub spec fn covers(ground: Ground, tract: Int, first: Int, last: Int) -> Bool {
-  is_reached = match ground.reach {
+pub spec fn Reach.includes(self, tract: Int) -> Bool {
+  match self {
     :whole_lease => true
     :tracts(tracts) => any each in tracts { each == tract }
   }
+}
 
-  is_reached and ground.first <= first and last <= ground.last
+pub spec fn covers(ground: Ground, tract: Int, first: Int, last: Int) -> Bool {
+  ground.reach.includes(tract) and ground.first <= first and last <= ground.last
 }
 
 pub spec fn leans_on(grounds: [Ground], holders: [Size?], cap: Cap) -> Bool {
