@@ -6,7 +6,7 @@ import ./grounds { SetAside }
 import ./lease { Days, Lease, Name }
 import ./timeline { Basis, Cap, Caps, Day, Ground, Stretch }
 
-part history_rules
+part history_rules, history_proofs
 
 pub data History {
   lease: Name,
@@ -81,6 +81,9 @@ pub fn History.of(lease: Lease, as_of: Date) -> History {
     every tract in result.tracts { keeps_the_caps(lease, tract) }
   }
 
+  claim if succeeds { share_the_caps(lease, result.tracts) }
+  claim if succeeds { counts_the_days_used(lease, result) }
+
   claim if succeeds and grounds.gather(lease, as_of) returns evidence {
     every number in 0..result.tracts.size {
       accounts_for_the_rest(lease, evidence.grounds, number, result.tracts[number].lapse)
@@ -126,6 +129,15 @@ pub fn History.of(lease: Lease, as_of: Date) -> History {
     accounts_for_the_rest(lease, evidence.grounds, tract, tracts[tract].lapse)
   } by {
     only_caps_stand_in_the_way(evidence.grounds, stretches, tracts.size, caps, tract)
+  }
+
+  prove every cap: Cap {
+    every end: Int {
+      shared_days(tracts, cap, start, end)
+        == timeline.days_spent_before(evidence.grounds, stretches, cap, end)
+    }
+  } by {
+    shared_days_are_spent(tracts, evidence.grounds, stretches, start, cap, end)
   }
 
   History {
@@ -177,6 +189,7 @@ fn period_of(span: Ground) -> Period {
 
 fn periods_of(all: [Ground], stretches: [Stretch], tract: Size) -> List<Period> {
   proved require timeline.is_complete(stretches, tract), timeline.cites_its_grounds(all, stretches)
+  proved require timeline.never_revives(stretches, stretches[0].holders.size)
   claim has_no_break(result, stretches[0].first, timeline.first_unheld_day(stretches, tract))
   claim every period in result {
     any ground in all { is_drawn_from(period, ground, tract) }
@@ -186,7 +199,12 @@ fn periods_of(all: [Ground], stretches: [Stretch], tract: Size) -> List<Period> 
     days_held(result, cap) <= timeline.days_spent(all, stretches, cap)
   }
 
-  timeline.spans_of(all, stretches, tract).map(span => period_of(span))
+  claim shows_its_spending(result, all, stretches, tract)
+
+  spans = timeline.spans_of(all, stretches, tract)
+  periods = spans.map(span => period_of(span))
+  proof capped_days_carry_over(spans, periods)
+  periods
 }
 
 fn lapse_of(all: [Ground], tract: Size, day: Day, today: Day) -> Lapse {

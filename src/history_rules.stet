@@ -73,6 +73,41 @@ pub spec fn keeps_the_caps(lease: Lease, tract: Tract) -> Bool {
   }
 }
 
+spec fn has_day_under(periods: [Period], cap: Cap, day: Int) -> Bool {
+  any period in periods {
+    cap_on(period.basis) == cap and period.from.day_number() <= day <= period.through.day_number()
+  }
+}
+
+spec fn is_any_held_under(tracts: [Tract], cap: Cap, day: Int) -> Bool {
+  any tract in tracts { has_day_under(tract.periods, cap, day) }
+}
+
+// The calendar days from `start` up to, but not including, `end`, on which any tract is shown as
+// held under this cap.
+spec fn shared_days(tracts: [Tract], cap: Cap, start: Int, end: Int) -> Int {
+  range_list(start, end).count(day => is_any_held_under(tracts, cap, day))
+}
+
+pub spec fn share_the_caps(lease: Lease, tracts: [Tract]) -> Bool {
+  every cap: Cap {
+    every end: Day {
+      if limit_of(lease, cap) is some(limit) {
+        shared_days(tracts, cap, lease.effective.day_number(), end) <= limit
+      }
+    }
+  }
+}
+
+pub spec fn counts_the_days_used(lease: Lease, history: History) -> Bool {
+  start = lease.effective.day_number()
+  every use in history.caps {
+    use.days_allowed == limit_of(lease, use.cap)
+      and use.days_used
+        == shared_days(history.tracts, use.cap, start, history.as_of.day_number() + 1)
+  }
+}
+
 spec fn is_late_production(ground: Ground, tract: Int, lapse: Int) -> Bool {
   ground.basis is :production
     and ground.last >= lapse
@@ -119,31 +154,4 @@ pub spec fn is_earliest_next_lapse(earliest: Date?, tracts: [Tract]) -> Bool {
     and every tract in tracts {
       if tract.next_lapse is some(own) { earliest is some(date) and date <= own }
     }
-}
-
-proof fn backing_carries_over(lease: Lease, as_of: Date, all: [Ground], number: Int, tract: Tract) {
-  require 0 <= number < lease.tracts.size, grounds.are_backed(lease, as_of.day_number(), all)
-  require every period in tract.periods {
-    any ground in all { is_drawn_from(period, ground, number) }
-  }
-
-  claim cites_the_lease(lease, as_of, number, tract)
-}
-
-proof fn only_caps_stand_in_the_way(
-  all: [Ground],
-  stretches: [Stretch],
-  tract_count: Int,
-  caps: Caps,
-  tract: Int,
-) {
-  require timeline.is_complete(stretches, tract), tract < tract_count
-  require timeline.lapses_only_when_it_must(all, stretches, tract_count, caps)
-
-  spec day = timeline.first_unheld_day(stretches, tract)
-  claim every ground in all {
-    if timeline.covers(ground, tract, day, day) {
-      cap_on(ground.basis) is some(cap) and caps.days(cap) is not none
-    }
-  }
 }

@@ -2,7 +2,7 @@
 // payments, only which days and tracts each ground covers.
 import time
 
-part timeline_rules
+part timeline_rules, timeline_proofs
 
 pub type Day = time.DayNumber
 
@@ -237,6 +237,7 @@ pub fn lay_out(grounds: [Ground], tract_count: Size, start: Day, caps: Caps) -> 
 // cited.
 pub fn spans_of(grounds: [Ground], stretches: [Stretch], tract: Size) -> List<Ground> {
   proved require is_complete(stretches, tract), cites_its_grounds(grounds, stretches)
+  proved require never_revives(stretches, stretches[0].holders.size)
   claim runs_unbroken(result, stretches[0].first, first_unheld_day(stretches, tract))
   claim every span in result {
     any ground in grounds { is_cut_from(span, ground, tract) }
@@ -244,6 +245,12 @@ pub fn spans_of(grounds: [Ground], stretches: [Stretch], tract: Size) -> List<Gr
 
   claim every cap: Cap {
     days_under(result, cap) <= days_spent(grounds, stretches, cap)
+  }
+
+  claim every cap: Cap {
+    every day: Int {
+      has_day_under(result, cap, day) == spends_on(grounds, stretches, tract, cap, day)
+    }
   }
 
   var spans = List<Ground>()
@@ -262,6 +269,12 @@ pub fn spans_of(grounds: [Ground], stretches: [Stretch], tract: Size) -> List<Gr
 
     invariant every cap: Cap {
       days_under(spans, cap) <= days_spent(grounds, stretches[..i], cap)
+    }
+
+    invariant every cap: Cap {
+      every day: Int {
+        has_day_under(spans, cap, day) == spends_on(grounds, stretches[..i], tract, cap, day)
+      }
     }
 
     at = stretch.holders[tract] else break
@@ -286,6 +299,8 @@ pub fn lapse_day(stretches: [Stretch], tract: Size) -> Day {
 
 // Returns how many days had been taken from a cap by the end of `today`.
 pub fn days_used(grounds: [Ground], stretches: [Stretch], cap: Cap, today: Day) -> Size {
+  claim result == days_spent_before(grounds, stretches, cap, today + 1)
+
   stretches.sum(stretch => {
     is_spent = stretch.first <= today and spends(grounds, stretch.holders, cap)
     if is_spent { min(stretch.last, today) - stretch.first + 1 } else { 0 }

@@ -31,6 +31,14 @@ pub spec fn days_spent(grounds: [Ground], stretches: [Stretch], cap: Cap) -> Int
   })
 }
 
+// The same, counting only the days before `end`.
+pub spec fn days_spent_before(grounds: [Ground], stretches: [Stretch], cap: Cap, end: Int) -> Int {
+  stretches.sum(stretch => {
+    is_spent = stretch.first < end and leans_on(grounds, stretch.holders, cap)
+    if is_spent { min(stretch.last + 1, end) - stretch.first } else { 0 }
+  })
+}
+
 // Each stretch begins the day after the one before it, and answers for every tract.
 pub spec fn skips_no_day(stretches: [Stretch], tract_count: Int, start: Int) -> Bool {
   every i in 0..stretches.size {
@@ -129,6 +137,26 @@ pub spec fn is_cut_from(span: Ground, ground: Ground, tract: Int) -> Bool {
 
 pub spec fn days_under(spans: [Ground], cap: Cap) -> Int {
   spans.sum(span => if span.basis.cap == cap { span.last - span.first + 1 } else { 0 })
+}
+
+pub spec fn has_day_under(spans: [Ground], cap: Cap, day: Int) -> Bool {
+  any span in spans { span.basis.cap == cap and span.first <= day <= span.last }
+}
+
+// On this day, this tract is held under this cap.
+pub spec fn spends_on(
+  grounds: [Ground],
+  stretches: [Stretch],
+  tract: Int,
+  cap: Cap,
+  day: Int,
+) -> Bool {
+  any stretch in stretches {
+    stretch.first <= day <= stretch.last
+      and stretch.holders.get(tract) is some(some(at))
+      and at < grounds.size
+      and grounds[at].basis.cap == cap
+  }
 }
 
 // A tract's gaps come before its lapse. Its next is after today, and is its first unless that has

@@ -1,0 +1,107 @@
+// Lemmas that carry the grounds' and the timeline's rules over to a history. None of this runs.
+part of history
+
+proof fn backing_carries_over(lease: Lease, as_of: Date, all: [Ground], number: Int, tract: Tract) {
+  require 0 <= number < lease.tracts.size, grounds.are_backed(lease, as_of.day_number(), all)
+  require every period in tract.periods {
+    any ground in all { is_drawn_from(period, ground, number) }
+  }
+
+  claim cites_the_lease(lease, as_of, number, tract)
+}
+
+proof fn only_caps_stand_in_the_way(
+  all: [Ground],
+  stretches: [Stretch],
+  tract_count: Int,
+  caps: Caps,
+  tract: Int,
+) {
+  require timeline.is_complete(stretches, tract), tract < tract_count
+  require timeline.lapses_only_when_it_must(all, stretches, tract_count, caps)
+
+  spec day = timeline.first_unheld_day(stretches, tract)
+  claim every ground in all {
+    if timeline.covers(ground, tract, day, day) {
+      cap_on(ground.basis) is some(cap) and caps.days(cap) is not none
+    }
+  }
+}
+
+proof fn capped_days_carry_over(spans: [Ground], periods: [Period]) {
+  require periods.size == spans.size
+  require every i in 0..spans.size {
+    periods[i].basis == spans[i].basis
+      and periods[i].from.day_number() == spans[i].first
+      and periods[i].through.day_number() == spans[i].last
+  }
+
+  claim every cap: Cap { days_held(periods, cap) == timeline.days_under(spans, cap) }
+  claim every cap: Cap {
+    every day: Int {
+      has_day_under(periods, cap, day) == timeline.has_day_under(spans, cap, day)
+    }
+  }
+}
+
+// The periods show just the capped days that the stretches have for this tract.
+spec fn shows_its_spending(
+  periods: [Period],
+  all: [Ground],
+  stretches: [Stretch],
+  tract: Int,
+) -> Bool {
+  every cap: Cap {
+    every day: Int {
+      has_day_under(periods, cap, day) == timeline.spends_on(all, stretches, tract, cap, day)
+    }
+  }
+}
+
+// The tracts' periods and the stretches are two views of the same days.
+spec fn show_the_spending(
+  tracts: [Tract],
+  all: [Ground],
+  stretches: [Stretch],
+  start: Int,
+) -> Bool {
+  timeline.skips_no_day(stretches, tracts.size, start)
+    and every number, tract in tracts { shows_its_spending(tract.periods, all, stretches, number) }
+}
+
+proof fn each_day_agrees(
+  tracts: [Tract],
+  all: [Ground],
+  stretches: [Stretch],
+  start: Int,
+  cap: Cap,
+  day: Int,
+) {
+  require show_the_spending(tracts, all, stretches, start)
+  claim is_any_held_under(tracts, cap, day) == timeline.is_spent_on(all, stretches, cap, day)
+
+  prove every number, tract in tracts {
+    has_day_under(tract.periods, cap, day) == timeline.spends_on(all, stretches, number, cap, day)
+  }
+}
+
+// Counting the tracts' capped days one by one gives the same total as adding up the stretches.
+proof fn shared_days_are_spent(
+  tracts: [Tract],
+  all: [Ground],
+  stretches: [Stretch],
+  start: Int,
+  cap: Cap,
+  end: Int,
+) {
+  require show_the_spending(tracts, all, stretches, start)
+  claim shared_days(tracts, cap, start, end) == timeline.days_spent_before(all, stretches, cap, end)
+
+  prove every day in range_list(start, end) {
+    is_any_held_under(tracts, cap, day) == timeline.is_spent_on(all, stretches, cap, day)
+  } by {
+    each_day_agrees(tracts, all, stretches, start, cap, day)
+  }
+
+  timeline.days_add_up(all, stretches, tracts.size, start, cap, end)
+}
