@@ -86,7 +86,8 @@ pub fn History.of(lease: Lease, as_of: Date) -> History {
 
   claim if succeeds and grounds.gather(lease, as_of) returns evidence {
     every number in 0..result.tracts.size {
-      accounts_for_the_rest(lease, evidence.grounds, number, result.tracts[number].lapse)
+      lists_later_production(evidence.grounds, number, result.tracts[number].lapse)
+        and lapses_only_when_it_must(lease, evidence.grounds, result.tracts, number)
     }
   }
 
@@ -125,12 +126,6 @@ pub fn History.of(lease: Lease, as_of: Date) -> History {
     backing_carries_over(lease, as_of, evidence.grounds, tract, tracts[tract])
   }
 
-  prove every tract in 0..tracts.size {
-    accounts_for_the_rest(lease, evidence.grounds, tract, tracts[tract].lapse)
-  } by {
-    only_caps_stand_in_the_way(evidence.grounds, stretches, tracts.size, caps, tract)
-  }
-
   prove every cap: Cap {
     every end: Int {
       shared_days(tracts, cap, start, end)
@@ -138,6 +133,12 @@ pub fn History.of(lease: Lease, as_of: Date) -> History {
     }
   } by {
     shared_days_are_spent(tracts, evidence.grounds, stretches, start, cap, end)
+  }
+
+  prove every tract in 0..tracts.size {
+    lapses_only_when_it_must(lease, evidence.grounds, tracts, tract)
+  } by {
+    timeline.only_caps_stand_in_the_way(evidence.grounds, stretches, tracts.size, caps, tract)
   }
 
   History {
@@ -211,6 +212,10 @@ fn lapse_of(all: [Ground], tract: Size, day: Day, today: Day) -> Lapse {
   claim result.date.day_number() == day and result.has_come == (day <= today)
   claim every ground in all {
     if is_late_production(ground, tract, day) { result.later_production.has(ground.record) }
+  }
+
+  claim every cap: Cap {
+    result.caps_used_up.has(cap) == timeline.is_in_the_way(all, tract, day, cap)
   }
 
   unused = all.filter(ground => ground.reaches(tract) and ground.last >= day)

@@ -10,24 +10,6 @@ proof fn backing_carries_over(lease: Lease, as_of: Date, all: [Ground], number: 
   claim cites_the_lease(lease, as_of, number, tract)
 }
 
-proof fn only_caps_stand_in_the_way(
-  all: [Ground],
-  stretches: [Stretch],
-  tract_count: Int,
-  caps: Caps,
-  tract: Int,
-) {
-  require timeline.is_complete(stretches, tract), tract < tract_count
-  require timeline.lapses_only_when_it_must(all, stretches, tract_count, caps)
-
-  spec day = timeline.first_unheld_day(stretches, tract)
-  claim every ground in all {
-    if timeline.covers(ground, tract, day, day) {
-      cap_on(ground.basis) is some(cap) and caps.days(cap) is not none
-    }
-  }
-}
-
 proof fn capped_days_carry_over(spans: [Ground], periods: [Period]) {
   require periods.size == spans.size
   require every i in 0..spans.size {

@@ -114,15 +114,36 @@ spec fn is_late_production(ground: Ground, tract: Int, lapse: Int) -> Bool {
     and timeline.covers(ground, tract, ground.last, ground.last)
 }
 
-// Production from the lapse on is listed, and only a capped ground can cover the day of the lapse.
-pub spec fn accounts_for_the_rest(lease: Lease, all: [Ground], tract: Int, lapse: Lapse) -> Bool {
-  day = lapse.date.day_number()
+// Production from the lapse on is listed.
+pub spec fn lists_later_production(all: [Ground], tract: Int, lapse: Lapse) -> Bool {
   every ground in all {
-    (if is_late_production(ground, tract, day) { lapse.later_production.has(ground.record) })
-      and if timeline.covers(ground, tract, day, day) {
-        cap_on(ground.basis) is some(cap) and limit_of(lease, cap) is not none
-      }
+    if is_late_production(ground, tract, lapse.date.day_number()) {
+      lapse.later_production.has(ground.record)
+    }
   }
+}
+
+// The tracts are shown as held under this cap on all the days that it allows, before `day`.
+spec fn is_used_up(lease: Lease, tracts: [Tract], cap: Cap, day: Int) -> Bool {
+  limit_of(lease, cap) is some(limit)
+    and shared_days(tracts, cap, lease.effective.day_number(), day) == limit
+}
+
+// Whatever covers the day of the lapse is under a cap that the lapse names, and those are used up.
+pub spec fn lapses_only_when_it_must(
+  lease: Lease,
+  all: [Ground],
+  tracts: [Tract],
+  number: Int,
+) -> Bool {
+  tract = tracts.get(number) else return false
+  day = tract.lapse.date.day_number()
+  (every cap in tract.lapse.caps_used_up { is_used_up(lease, tracts, cap, day) })
+    and every ground in all {
+      if timeline.covers(ground, number, day, day) {
+        cap_on(ground.basis) is some(cap) and tract.lapse.caps_used_up.has(cap)
+      }
+    }
 }
 
 // A tract has a next lapse date just while it's held, and that's never later than its lapse.

@@ -309,6 +309,8 @@ pub fn days_used(grounds: [Ground], stretches: [Stretch], cap: Cap, today: Day) 
 
 // Returns the caps without which a ground would have held a tract on the day of its lapse.
 pub fn caps_in_the_way(grounds: [Ground], tract: Size, lapse: Day) -> List<Cap> {
+  claim every cap: Cap { result.has(cap) == is_in_the_way(grounds, tract, lapse, cap) }
+
   Cap.all.filter(cap => grounds.any(ground => {
     ground.basis.cap == cap and ground.first <= lapse <= ground.last and ground.reaches(tract)
   }))

@@ -54,3 +54,56 @@ proof fn one_more_day(
     one_more_day(grounds, stretches[..stretches.size - 1], tract_count, start, cap, day)
   }
 }
+
+proof fn earlier_stretches_are_spent(
+  grounds: [Ground],
+  stretches: [Stretch],
+  tract_count: Int,
+  start: Int,
+  i: Int,
+  cap: Cap,
+) {
+  require skips_no_day(stretches, tract_count, start), 0 <= i < stretches.size
+  claim days_spent_before(grounds, stretches, cap, stretches[i].first)
+    == days_spent(grounds, stretches[..i], cap)
+
+  stretches_rise(stretches, tract_count, start)
+  prove days_spent_before(grounds, stretches[i..], cap, stretches[i].first) == 0
+  prove days_spent_before(grounds, stretches[..i], cap, stretches[i].first)
+    == days_spent(grounds, stretches[..i], cap)
+}
+
+pub proof fn only_caps_stand_in_the_way(
+  grounds: [Ground],
+  stretches: [Stretch],
+  tract_count: Int,
+  caps: Caps,
+  tract: Int,
+) {
+  require is_complete(stretches, tract), tract < tract_count
+  require lapses_only_when_it_must(grounds, stretches, tract_count, caps)
+
+  spec day = first_unheld_day(stretches, tract)
+  claim every ground in grounds {
+    if covers(ground, tract, day, day) {
+      ground.basis.cap is some(cap)
+        and caps.days(cap) is some(limit)
+        and days_spent_before(grounds, stretches, cap, day) == limit
+    }
+  }
+
+  if stretches.find_where(stretch => not is_held(stretch, tract)) is some(i) {
+    prove every cap: Cap {
+      days_spent_before(grounds, stretches, cap, day) == days_spent(grounds, stretches[..i], cap)
+    } by {
+      earlier_stretches_are_spent(
+        grounds,
+        stretches,
+        stretches[0].holders.size,
+        stretches[0].first,
+        i,
+        cap,
+      )
+    }
+  }
+}

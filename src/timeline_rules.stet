@@ -106,6 +106,11 @@ pub spec fn lapses_only_when_it_must(
   }
 }
 
+// A ground under this cap covers this tract on this day.
+pub spec fn is_in_the_way(grounds: [Ground], tract: Int, day: Int, cap: Cap) -> Bool {
+  any ground in grounds { ground.basis.cap == cap and covers(ground, tract, day, day) }
+}
+
 // The stretches skip no day, and go on until this tract has lapsed.
 pub spec fn is_complete(stretches: [Stretch], tract: Int) -> Bool {
   stretches.size > 0
