@@ -107,8 +107,9 @@ fn Evidence.add_without_clause(edit self, records: [Name]) {
 }
 
 fn reach_of(lease: Lease, tracts: [Name]) -> Reach {
+  proved require lease.names_each_once()
   claim every tract in 0..lease.tracts.size {
-    if result.includes(tract) { takes_in(lease, tracts, tract) }
+    result.includes(tract) == takes_in(lease, tracts, tract)
   }
 
   if not lease.clauses.tracts_stand_alone { return :whole_lease }
@@ -119,6 +120,7 @@ fn reach_of(lease: Lease, tracts: [Name]) -> Reach {
 type Wells { reaches: Map<Text, Reach> }
 
 fn Wells.new(lease: Lease) -> Wells {
+  proved require lease.names_each_once()
   claim result.are_of(lease)
 
   Wells { reaches: Map.of(lease.wells, well => (well.id, reach_of(lease, well.tracts))) }
@@ -127,10 +129,13 @@ fn Wells.new(lease: Lease) -> Wells {
 fn Wells.reach(self, well: Name) -> Reach { @reaches.get(well) else panic("names were checked") }
 
 fn Evidence.add_production(edit self, lease: Lease, wells: Wells, window: Window) {
-  proved require wells.are_of(lease)
+  proved require wells.are_of(lease), window.start == lease.effective.day_number()
   claim if are_backed(lease, window.as_of, old @grounds) {
     are_backed(lease, window.as_of, @grounds)
   }
+
+  claim (old @grounds).is_prefix_of(@grounds)
+  claim if succeeds { are_complete_for(lease, window.as_of, @grounds, :production) }
 
   records = lease.production
   clause = lease.clauses.production else return @add_without_clause(records.map(each => each.id))
@@ -141,10 +146,13 @@ fn Evidence.add_production(edit self, lease: Lease, wells: Wells, window: Window
 }
 
 fn Evidence.add_drilling(edit self, lease: Lease, wells: Wells, window: Window) {
-  proved require wells.are_of(lease)
+  proved require wells.are_of(lease), window.start == lease.effective.day_number()
   claim if are_backed(lease, window.as_of, old @grounds) {
     are_backed(lease, window.as_of, @grounds)
   }
+
+  claim (old @grounds).is_prefix_of(@grounds)
+  claim if succeeds { are_complete_for(lease, window.as_of, @grounds, :drilling) }
 
   records = lease.drilling
   clause = lease.clauses.drilling else return @add_without_clause(records.map(each => each.id))
@@ -156,9 +164,13 @@ fn Evidence.add_drilling(edit self, lease: Lease, wells: Wells, window: Window) 
 }
 
 fn Evidence.add_stoppages(edit self, lease: Lease, window: Window) {
+  proved require lease.names_each_once(), window.start == lease.effective.day_number()
   claim if are_backed(lease, window.as_of, old @grounds) {
     are_backed(lease, window.as_of, @grounds)
   }
+
+  claim (old @grounds).is_prefix_of(@grounds)
+  claim if succeeds { are_complete_for(lease, window.as_of, @grounds, :stoppage) }
 
   records = lease.stoppages
   clause = lease.clauses.stoppages else return @add_without_clause(records.map(each => each.id))
@@ -170,9 +182,14 @@ fn Evidence.add_stoppages(edit self, lease: Lease, window: Window) {
 }
 
 fn Evidence.add_payments(edit self, lease: Lease, wells: Wells, window: Window) {
-  proved require wells.are_of(lease)
+  proved require wells.are_of(lease), window.start == lease.effective.day_number()
   claim if are_backed(lease, window.as_of, old @grounds) {
     are_backed(lease, window.as_of, @grounds)
+  }
+
+  claim (old @grounds).is_prefix_of(@grounds)
+  claim if succeeds {
+    are_complete_for(lease, window.as_of, @grounds, :idle_payment)
   }
 
   records = lease.idle_payments
@@ -197,6 +214,7 @@ fn Evidence.add_primary_term(edit self, lease: Lease) {
 // Returns the grounds that the lease's records give, as they stood on `as_of`.
 pub fn gather(lease: Lease, as_of: Date) -> Evidence {
   claim if succeeds { are_backed(lease, as_of.day_number(), result.grounds) }
+  claim if succeeds { are_complete(lease, as_of.day_number(), result.grounds) }
   claim if succeeds { timeline.is_in_order(result.grounds) }
 
   lease.check_names()

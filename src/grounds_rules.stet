@@ -55,77 +55,74 @@ spec fn last_day_of_months(from: Date, months: Int) -> Int {
   anniversary.day_number() - (if anniversary.day < from.day { 0 } else { 1 })
 }
 
-spec fn production_backs(
-  clause: ProductionClause,
-  record: Production,
-  today: Int,
-  cited: Cited,
-) -> Bool {
+spec fn production_backs(lease: Lease, record: Production, today: Int, cited: Cited) -> Bool {
+  clause = lease.clauses.production else return false
   from = (record.from else record.month.first_day()).day_number()
   through = known_until(record.through else record.month.last_day(), today)
   has_oil = record.barrels > 0 and record.barrels >= clause.minimum_barrels
   has_gas = record.mcf > 0 and record.mcf >= clause.minimum_mcf
-  record.id == cited.record
+  cited.basis is :production | :production_grace
+    and record.id == cited.record
+    and serves(lease, record.well, cited.tract)
     and from <= today
+    and through >= lease.effective.day_number()
     and (has_oil or has_gas)
     and is_within(cited, :production, clause.name, clause.grace, from, through)
 }
 
-spec fn drilling_backs(clause: DrillingClause, record: Drilling, today: Int, cited: Cited) -> Bool {
+spec fn drilling_backs(lease: Lease, record: Drilling, today: Int, cited: Cited) -> Bool {
+  clause = lease.clauses.drilling else return false
   from = record.from.day_number()
   through = known_until(record.through, today)
-  record.id == cited.record
+  cited.basis is :drilling | :drilling_grace
+    and record.id == cited.record
+    and serves(lease, record.well, cited.tract)
     and from <= today
+    and through >= lease.effective.day_number()
     and is_within(cited, :drilling, clause.name, clause.grace, from, through)
 }
 
-spec fn stoppage_backs(clause: StoppageClause, record: Stoppage, today: Int, cited: Cited) -> Bool {
+spec fn stoppage_backs(lease: Lease, record: Stoppage, today: Int, cited: Cited) -> Bool {
+  clause = lease.clauses.stoppages else return false
   from = record.from.day_number()
   through = known_until(record.through, today)
-  record.id == cited.record
+  cited.basis is :stoppage | :stoppage_grace
+    and record.id == cited.record
+    and takes_in(lease, record.tracts, cited.tract)
     and from <= today
+    and through >= lease.effective.day_number()
     and is_within(cited, :stoppage, clause.name, clause.grace, from, through)
 }
 
-spec fn payment_backs(
-  clause: IdlePaymentClause,
-  record: IdlePayment,
-  today: Int,
-  cited: Cited,
-) -> Bool {
+spec fn payment_backs(lease: Lease, record: IdlePayment, today: Int, cited: Cited) -> Bool {
+  clause = lease.clauses.idle_payments else return false
   from = record.from.day_number()
   through = last_day_of_months(record.from, clause.months)
-  record.id == cited.record
+  cited.basis is :idle_payment | :idle_payment_grace
+    and record.id == cited.record
+    and serves(lease, record.well, cited.tract)
     and record.amount >= clause.amount
     and record.paid.day_number() <= min(today, from + clause.days_to_pay)
+    and through >= lease.effective.day_number()
     and is_within(cited, :idle_payment, clause.name, clause.grace, from, through)
+}
+
+spec fn primary_term_backs(lease: Lease, cited: Cited) -> Bool {
+  term = lease.clauses.primary_term
+  cited.basis is :primary_term
+    and cited.clause == term.name
+    and cited.record == lease.id
+    and lease.effective.day_number() <= cited.first
+    and cited.last <= last_day_of_months(lease.effective, term.months)
 }
 
 // The lease has the clause and the record that are cited, and they cover that tract on those days.
 pub spec fn is_backed(lease: Lease, today: Int, cited: Cited) -> Bool {
-  clauses = lease.clauses
-  match cited.basis {
-    :primary_term => cited.clause == clauses.primary_term.name
-      and cited.record == lease.id
-      and lease.effective.day_number() <= cited.first
-      and cited.last <= last_day_of_months(lease.effective, clauses.primary_term.months)
-    :production | :production_grace => clauses.production is some(clause)
-      and any record in lease.production {
-        serves(lease, record.well, cited.tract) and production_backs(clause, record, today, cited)
-      }
-    :drilling | :drilling_grace => clauses.drilling is some(clause)
-      and any record in lease.drilling {
-        serves(lease, record.well, cited.tract) and drilling_backs(clause, record, today, cited)
-      }
-    :stoppage | :stoppage_grace => clauses.stoppages is some(clause)
-      and any record in lease.stoppages {
-        takes_in(lease, record.tracts, cited.tract) and stoppage_backs(clause, record, today, cited)
-      }
-    :idle_payment | :idle_payment_grace => clauses.idle_payments is some(clause)
-      and any record in lease.idle_payments {
-        serves(lease, record.well, cited.tract) and payment_backs(clause, record, today, cited)
-      }
-  }
+  primary_term_backs(lease, cited)
+    or (any record in lease.production { production_backs(lease, record, today, cited) })
+    or (any record in lease.drilling { drilling_backs(lease, record, today, cited) })
+    or (any record in lease.stoppages { stoppage_backs(lease, record, today, cited) })
+    or any record in lease.idle_payments { payment_backs(lease, record, today, cited) }
 }
 
 pub spec fn are_backed(lease: Lease, today: Int, all: [Ground]) -> Bool {
@@ -136,10 +133,33 @@ pub spec fn are_backed(lease: Lease, today: Int, all: [Ground]) -> Bool {
   }
 }
 
+// One of the grounds is from the cited record, and covers that tract on those days.
+pub spec fn is_offered(all: [Ground], cited: Cited) -> Bool {
+  any ground in all {
+    ground.basis == cited.basis
+      and ground.record == cited.record
+      and timeline.covers(ground, cited.tract, cited.first, cited.last)
+  }
+}
+
+// No day that the lease's records back is left out of the grounds.
+pub spec fn are_complete(lease: Lease, today: Int, all: [Ground]) -> Bool {
+  every cited: Cited {
+    if cited.first <= cited.last and is_backed(lease, today, cited) { is_offered(all, cited) }
+  }
+}
+
+// The same, for one kind of record and its grace period.
+spec fn are_complete_for(lease: Lease, today: Int, all: [Ground], basis: Basis) -> Bool {
+  every cited: Cited {
+    if cited.basis == basis or cited.basis == grace_after(basis) {
+      if cited.first <= cited.last and is_backed(lease, today, cited) { is_offered(all, cited) }
+    }
+  }
+}
+
 spec fn Wells.are_of(self, lease: Lease) -> Bool {
   every id, reach in @reaches {
-    every tract in 0..lease.tracts.size {
-      if reach.includes(tract) { serves(lease, id, tract) }
-    }
+    every tract in 0..lease.tracts.size { reach.includes(tract) == serves(lease, id, tract) }
   }
 }

@@ -84,10 +84,15 @@ pub fn History.of(lease: Lease, as_of: Date) -> History {
   claim if succeeds { share_the_caps(lease, result.tracts) }
   claim if succeeds { counts_the_days_used(lease, result) }
 
-  claim if succeeds and grounds.gather(lease, as_of) returns evidence {
+  claim if succeeds {
+    every number, tract in result.tracts {
+      lists_later_production(lease, as_of, number, tract.lapse)
+    }
+  }
+
+  claim if succeeds {
     every number in 0..result.tracts.size {
-      lists_later_production(evidence.grounds, number, result.tracts[number].lapse)
-        and lapses_only_when_it_must(lease, evidence.grounds, result.tracts, number)
+      lapses_only_when_it_must(lease, as_of, result.tracts, number)
     }
   }
 
@@ -135,10 +140,15 @@ pub fn History.of(lease: Lease, as_of: Date) -> History {
     shared_days_are_spent(tracts, evidence.grounds, stretches, start, cap, end)
   }
 
-  prove every tract in 0..tracts.size {
-    lapses_only_when_it_must(lease, evidence.grounds, tracts, tract)
-  } by {
+  prove every tract in 0..tracts.size { lapses_only_when_it_must(lease, as_of, tracts, tract) } by {
     timeline.only_caps_stand_in_the_way(evidence.grounds, stretches, tracts.size, caps, tract)
+    caps_in_the_way_carry_over(lease, as_of, evidence.grounds, tracts, tract)
+  }
+
+  prove every tract in 0..tracts.size {
+    lists_later_production(lease, as_of, tract, tracts[tract].lapse)
+  } by {
+    later_production_carries_over(lease, as_of, evidence.grounds, tract, tracts[tract].lapse)
   }
 
   History {
@@ -210,13 +220,7 @@ fn periods_of(all: [Ground], stretches: [Stretch], tract: Size) -> List<Period> 
 
 fn lapse_of(all: [Ground], tract: Size, day: Day, today: Day) -> Lapse {
   claim result.date.day_number() == day and result.has_come == (day <= today)
-  claim every ground in all {
-    if is_late_production(ground, tract, day) { result.later_production.has(ground.record) }
-  }
-
-  claim every cap: Cap {
-    result.caps_used_up.has(cap) == timeline.is_in_the_way(all, tract, day, cap)
-  }
+  claim accounts_for(result, all, tract)
 
   unused = all.filter(ground => ground.reaches(tract) and ground.last >= day)
   Lapse {

@@ -10,6 +10,56 @@ proof fn backing_carries_over(lease: Lease, as_of: Date, all: [Ground], number: 
   claim cites_the_lease(lease, as_of, number, tract)
 }
 
+spec fn is_late_production(ground: Ground, tract: Int, lapse: Int) -> Bool {
+  ground.basis is :production
+    and ground.last >= lapse
+    and timeline.covers(ground, tract, ground.last, ground.last)
+}
+
+// The lapse lists the later production among the grounds, and names the caps of those that cover
+// its day.
+spec fn accounts_for(lapse: Lapse, all: [Ground], tract: Int) -> Bool {
+  day = lapse.date.day_number()
+  (every ground in all {
+    if is_late_production(ground, tract, day) { lapse.later_production.has(ground.record) }
+  })
+    and every cap: Cap {
+      lapse.caps_used_up.has(cap) == timeline.is_in_the_way(all, tract, day, cap)
+    }
+}
+
+proof fn later_production_carries_over(
+  lease: Lease,
+  as_of: Date,
+  all: [Ground],
+  number: Int,
+  lapse: Lapse,
+) {
+  require grounds.are_complete(lease, as_of.day_number(), all), accounts_for(lapse, all, number)
+  claim lists_later_production(lease, as_of, number, lapse)
+}
+
+proof fn caps_in_the_way_carry_over(
+  lease: Lease,
+  as_of: Date,
+  all: [Ground],
+  tracts: [Tract],
+  number: Int,
+) {
+  require 0 <= number < tracts.size, grounds.are_complete(lease, as_of.day_number(), all)
+  require accounts_for(tracts[number].lapse, all, number)
+
+  spec day = tracts[number].lapse.date.day_number()
+
+  require every ground in all {
+    if timeline.covers(ground, number, day, day) {
+      ground.basis.cap is some(cap) and is_used_up(lease, tracts, cap, day)
+    }
+  }
+
+  claim lapses_only_when_it_must(lease, as_of, tracts, number)
+}
+
 proof fn capped_days_carry_over(spans: [Ground], periods: [Period]) {
   require periods.size == spans.size
   require every i in 0..spans.size {

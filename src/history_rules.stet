@@ -108,17 +108,21 @@ pub spec fn counts_the_days_used(lease: Lease, history: History) -> Bool {
   }
 }
 
-spec fn is_late_production(ground: Ground, tract: Int, lapse: Int) -> Bool {
-  ground.basis is :production
-    and ground.last >= lapse
-    and timeline.covers(ground, tract, ground.last, ground.last)
+// The lease has this clause and this record, and but for the caps they'd hold this tract on this
+// day.
+spec fn could_hold(lease: Lease, as_of: Date, cited: grounds.Cited, number: Int, day: Int) -> Bool {
+  cited.tract == number
+    and cited.first <= day <= cited.last
+    and grounds.is_backed(lease, as_of.day_number(), cited)
 }
 
-// Production from the lapse on is listed.
-pub spec fn lists_later_production(all: [Ground], tract: Int, lapse: Lapse) -> Bool {
-  every ground in all {
-    if is_late_production(ground, tract, lapse.date.day_number()) {
-      lapse.later_production.has(ground.record)
+// Every report that counts as production for this tract, on a day from its lapse on, is listed.
+pub spec fn lists_later_production(lease: Lease, as_of: Date, number: Int, lapse: Lapse) -> Bool {
+  every cited: grounds.Cited {
+    if could_hold(lease, as_of, cited, number, cited.last)
+        and cited.basis is :production
+        and cited.last >= lapse.date.day_number() {
+      lapse.later_production.has(cited.record)
     }
   }
 }
@@ -129,19 +133,20 @@ spec fn is_used_up(lease: Lease, tracts: [Tract], cap: Cap, day: Int) -> Bool {
     and shared_days(tracts, cap, lease.effective.day_number(), day) == limit
 }
 
-// Whatever covers the day of the lapse is under a cap that the lapse names, and those are used up.
+// Whatever could hold the day of the lapse is under a cap that the lapse names, and those are used
+// up.
 pub spec fn lapses_only_when_it_must(
   lease: Lease,
-  all: [Ground],
+  as_of: Date,
   tracts: [Tract],
   number: Int,
 ) -> Bool {
   tract = tracts.get(number) else return false
   day = tract.lapse.date.day_number()
   (every cap in tract.lapse.caps_used_up { is_used_up(lease, tracts, cap, day) })
-    and every ground in all {
-      if timeline.covers(ground, number, day, day) {
-        cap_on(ground.basis) is some(cap) and tract.lapse.caps_used_up.has(cap)
+    and every cited: grounds.Cited {
+      if could_hold(lease, as_of, cited, number, day) {
+        cap_on(cited.basis) is some(cap) and tract.lapse.caps_used_up.has(cap)
       }
     }
 }
