@@ -90,33 +90,6 @@ spec fn shows_its_spending(
   }
 }
 
-// The tracts' periods and the stretches are two views of the same days.
-spec fn show_the_spending(
-  tracts: [Tract],
-  all: [Ground],
-  stretches: [Stretch],
-  start: Int,
-) -> Bool {
-  timeline.skips_no_day(stretches, tracts.size, start)
-    and every number, tract in tracts { shows_its_spending(tract.periods, all, stretches, number) }
-}
-
-proof fn each_day_agrees(
-  tracts: [Tract],
-  all: [Ground],
-  stretches: [Stretch],
-  start: Int,
-  cap: Cap,
-  day: Int,
-) {
-  require show_the_spending(tracts, all, stretches, start)
-  claim is_any_held_under(tracts, cap, day) == timeline.is_spent_on(all, stretches, cap, day)
-
-  prove every number, tract in tracts {
-    has_day_under(tract.periods, cap, day) == timeline.spends_on(all, stretches, number, cap, day)
-  }
-}
-
 // Counting the tracts' capped days one by one gives the same total as adding up the stretches.
 proof fn shared_days_are_spent(
   tracts: [Tract],
@@ -126,13 +99,15 @@ proof fn shared_days_are_spent(
   cap: Cap,
   end: Int,
 ) {
-  require show_the_spending(tracts, all, stretches, start)
+  require timeline.skips_no_day(stretches, tracts.size, start)
+  require every number, tract in tracts {
+    shows_its_spending(tract.periods, all, stretches, number)
+  }
+
   claim shared_days(tracts, cap, start, end) == timeline.days_spent_before(all, stretches, cap, end)
 
   prove every day in range_list(start, end) {
     is_any_held_under(tracts, cap, day) == timeline.is_spent_on(all, stretches, cap, day)
-  } by {
-    each_day_agrees(tracts, all, stretches, start, cap, day)
   }
 
   timeline.days_add_up(all, stretches, tracts.size, start, cap, end)

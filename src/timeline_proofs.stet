@@ -7,14 +7,6 @@ pub spec fn is_spent_on(grounds: [Ground], stretches: [Stretch], cap: Cap, day: 
   }
 }
 
-proof fn stretches_rise(stretches: [Stretch], tract_count: Int, start: Int) {
-  require skips_no_day(stretches, tract_count, start)
-  claim every later in 0..stretches.size {
-    start <= stretches[later].first
-      and every earlier in 0..later { stretches[earlier].last < stretches[later].first }
-  }
-}
-
 // No two stretches share a day, so adding up their lengths counts each calendar day once.
 pub proof fn days_add_up(
   grounds: [Ground],
@@ -29,7 +21,6 @@ pub proof fn days_add_up(
   claim range_list(start, end).count(day => is_spent_on(grounds, stretches, cap, day))
     == days_spent_before(grounds, stretches, cap, end)
 
-  stretches_rise(stretches, tract_count, start)
   if end > start {
     days_add_up(grounds, stretches, tract_count, start, cap, end - 1)
     one_more_day(grounds, stretches, tract_count, start, cap, end - 1)
@@ -50,7 +41,6 @@ proof fn one_more_day(
       + if is_spent_on(grounds, stretches, cap, day) { 1 } else { 0 }
 
   if stretches.size > 0 {
-    stretches_rise(stretches, tract_count, start)
     one_more_day(grounds, stretches[..stretches.size - 1], tract_count, start, cap, day)
   }
 }
@@ -67,10 +57,7 @@ proof fn earlier_stretches_are_spent(
   claim days_spent_before(grounds, stretches, cap, stretches[i].first)
     == days_spent(grounds, stretches[..i], cap)
 
-  stretches_rise(stretches, tract_count, start)
   prove days_spent_before(grounds, stretches[i..], cap, stretches[i].first) == 0
-  prove days_spent_before(grounds, stretches[..i], cap, stretches[i].first)
-    == days_spent(grounds, stretches[..i], cap)
 }
 
 pub proof fn only_caps_stand_in_the_way(
