@@ -97,6 +97,12 @@ pub fn History.of(lease: Lease, as_of: Date) -> History {
   }
 
   claim if succeeds {
+    every tract in result.tracts {
+      tract.lapse.has_come == (tract.lapse.date.day_number() <= as_of.day_number())
+    }
+  }
+
+  claim if succeeds {
     result.needs_review() == any tract in result.tracts { may_have_lapsed(tract, as_of) }
   }
 
