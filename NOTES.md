@@ -20,8 +20,8 @@
 7. Whichever days the wells really produced on, within what's supposed below, no tract that's shown
    as held on the as-of date lapses after that date and before its next lapse date.
 8. A close call on or before the as-of date needs legal review.
-9. Whichever days the wells really produced on, no tract lapses before its earliest close call, or
-   before its lapse date if it has none.
+9. Whichever days the wells really produced on, within what's supposed below, no tract lapses before
+   its earliest close call, or before its lapse date if it has none.
 
 ## Other rules that a user would notice
 

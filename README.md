@@ -77,26 +77,43 @@ grows with tracts times wells: six times as many of each take about 25 seconds a
 These hold for every history that the library returns.
 
 - Every day shown as held names a clause and a record that are in the lease, and lies within that
-  record's days or its grace period. That the record's well or stoppage belongs to the tract is only
-  tested.
-- No day is held by a payment that's late, short or not yet made, or by a month below the minimums.
+  record's days or its grace period. Where tracts stand alone, the record's well or stoppage serves
+  that tract.
+- No day is held by a payment that's late, short or not yet made, by a month below the minimums, or
+  by a record that ended before the lease began.
 - Days held by idle-well payments never exceed the lease's cap, and nor do days held by stoppages
-  exceed theirs. That's so for each tract, and for the calendar days of all tracts together.
-- A tract is held on every day from the lease's start until its lapse date, and on none after. A
-  lapse that has come makes the lease need review.
-- Of the records that were accepted for a tract, all production from the lapse on is listed with the
-  lapse, and none covers the day of the lapse unless its cap is used up. That every good record is
-  accepted is only tested.
+  exceed theirs. That's so for each tract, and for the calendar days of all tracts together. Where
+  days used are given, they're those calendar days, through the as-of date.
+- A tract is held on every day from the lease's start until its lapse date, and on none after.
+- None of the lease's good records for a tract covers the day of its lapse, even by a grace period,
+  unless the lapse names that record's cap. A cap that it names is used up: the tracts are shown as
+  held under it on as many earlier days as it allows.
+- All production that counts for a tract, from its lapse on, is listed with the lapse.
+- A lease needs review if some tract's lapse date or close call is on or before the as-of date, and
+  otherwise it doesn't. The command never exits with 0 for one that does, or with 1 for one that
+  doesn't.
 - A tract has a next lapse date unless it has apparently lapsed. That date is after the as-of date
-  and no later than its lapse date, and the lease's is the earliest of its tracts'. That it's early
-  enough to allow for close calls is only tested.
+  and no later than its lapse date, and the lease's is the earliest of its tracts'.
+- A close call comes before its tract's lapse date. If it's after the as-of date, it's the tract's
+  next lapse date. A held tract with no close call has its lapse date as its next.
+
+The proofs stop at the history and the exit code. They don't say that the close calls are the right
+ones, so it isn't proved that a next lapse date is early enough. Nor is it proved that a good lease
+is never refused, or that a trace always ends without a panic.
 
 ## What's only tested
 
-Random leases are compared, day by day, with a slow model. That covers the gaps above, which
-clause is cited when several apply, each tract's next lapse date, the days used and the records set
-aside. Close calls are tested against random choices of the days on which wells really produced. So
-is the rule that no tract that's shown as held lapses after the as-of date and before its next lapse
-date, even where tracts compete for both caps. Reading the JSON, the printed reports and the exit
-codes are tested by example. Ranges and names in the input are checked at run time. It isn't proved
-that a trace always ends without a panic.
+- Random leases are traced and compared, day by day, with a slow model. That covers each tract's
+  close call and next lapse date, which clause and record are cited when several apply, the other
+  records listed with a lapse, which caps are listed, and the records set aside and why.
+- Close calls are tested against random choices of the days on which wells really produced, even
+  where tracts compete for both caps. No tract lapses before its close call, or before its lapse
+  date if it has none. None that's shown as held lapses after the as-of date and before its next
+  lapse date.
+- On random leases without caps, each tract's close call comes true for some choice of days. With
+  caps one may err early, and only the model says by how much. A lease whose days are all given has
+  none.
+- On random leases, the printed reports list all that needs review, and nothing else. The rest of
+  their wording, reading and writing the JSON, and exit codes 2 and 3 are tested by example.
+
+Ranges and names in the input are checked at run time, including that no two records share an id.
