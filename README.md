@@ -56,15 +56,15 @@ section gives each on an "or as early as" line, and the JSON has them as `close_
 
 ## The library
 
-`History.of` in src/history.stet is the entry point, and src/lease.stet has the input types. It
-reads no file and no clock. From a module in src/:
+Add it to a Stet project with `stet add DIR royalty/lease_alive`, where DIR is this folder and the
+scope is any that you like. [lease_alive.stet](lease_alive.stet) lists its types, and `History.of`
+is the entry point. It reads no file and no clock.
 
 ```stet
+import royalty/lease_alive { History, Lease }
 import time { Date }
-import ./history { History }
-import ./lease { Lease }
 
-pub fn next_lapse(source: [u8], as_of: Date) -> Date? {
+fn next_lapse(source: [u8], as_of: Date) -> Date? {
   History.of(Lease.from_json(source), as_of).next_lapse
 }
 ```

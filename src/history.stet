@@ -2,8 +2,8 @@
 import json { Json }
 import time { Date }
 import ./close_calls
-import ./grounds { SetAside }
-import ./lease { Days, Lease, Name }
+import ./grounds { PastCalendar, SetAside }
+import ./lease { Days, Invalid, Lease, Name }
 import ./timeline { Basis, Cap, Caps, Day, Ground, Stretch }
 
 part history_rules, history_proofs
@@ -60,7 +60,7 @@ pub NotBegun is Shown {
 }
 
 // Traces the lease from its records as they stood on `as_of`.
-pub fn History.of(lease: Lease, as_of: Date) -> History {
+pub fn History.of(lease: Lease, as_of: Date) -> History fails Invalid | NotBegun | PastCalendar {
   claim if succeeds {
     result.as_of == as_of and result.tracts.size == lease.tracts.size
   }

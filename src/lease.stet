@@ -118,15 +118,15 @@ pub Invalid is Shown {
 }
 
 // An unknown field is refused, since a misspelled cap would otherwise be no cap.
-pub fn Lease.from_json(source: [u8]) -> Lease { json.decode_strict<Lease>(source) }
+pub fn Lease.from_json(source: [u8]) -> Lease fails json.Error { json.decode_strict<Lease>(source) }
 
 // No two tracts have the same name, and no two wells have the same id.
-pub spec fn Lease.names_each_once(self) -> Bool {
+internal spec fn Lease.names_each_once(self) -> Bool {
   @tracts.all_distinct(tract => tract) and @wells.all_distinct(well => well.id)
 }
 
 // Fails unless every name means exactly one thing.
-pub fn Lease.check_names(self) {
+internal fn Lease.check_names(self) {
   claim if succeeds { @names_each_once() }
 
   var tracts = Set<Text>(), wells = Set<Text>()
