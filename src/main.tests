@@ -147,6 +147,15 @@ test "a name can't forge a line or control the terminal" with scenarios {
   })
 }
 
+test "nor can it control the terminal through --json" with scenarios {
+  with_tool(() => {
+    // U+009B begins an escape sequence, and U+202E prints the rest of its line backward.
+    hostile = miller.replace("South", `S\u009b2J\u202e`)
+    output = run_command("- --as-of 2026-12-31 --json", input: hostile).stdout
+    expect output.contains(`"name": "S\u009b2J\u202e"`)
+  })
+}
+
 // Changes one byte of a valid input, or truncates the input there.
 test "damaged input is refused or traced, with no panic or hang" (position: u16, new_byte: u8?) {
   var input = copy miller.bytes
