@@ -1,4 +1,8 @@
+import ./lease { Lease }
 import ./random_leases { contested_lease, random_lease }
+import ./samples { date }
+
+const miller: Str = embed "../examples/miller.json"
 
 // The lines under "For legal review", without their indentation.
 fn review_lines(printed: Str) -> List<Text> {
@@ -35,5 +39,42 @@ test "both reports list all that needs review, and nothing else" (seed: u64, is_
     for i, start in needed { expect lines[i].starts_with(start) }
 
     expect printed.lines()[0].ends_with(": in force") == needed.is_empty()
+  }
+}
+
+// The example's history, with `extra` in each kind of name that's printed.
+fn history_with(extra: Str) -> History {
+  var marked: Text = miller
+  for start in ["MILLER", "South", "Para", "P-", "D-", "FLOOD", "CHK"] {
+    marked = marked.replace("\"{start}", "\"#{start}")
+  }
+
+  quoted = json.encode("{extra}")
+  source = marked.replace("#", quoted[1..quoted.size - 1])
+  History.of(Lease.from_json(source), date("2026-12-31"))
+}
+
+fn all_reports(history: History) -> List<Text> {
+  [whole(history), one_day(history, date("2025-05-30")), as_json(history)]
+}
+
+fn expect_safe_with(extra: Str) {
+  history = history_with(extra)
+  plain = all_reports(history_with(""))
+  for i, printed in all_reports(history) {
+    expect printed.lines().size == plain[i].lines().size
+    expect printed.chars.all(char => char == '\n' or not char.is_unsafe_to_print())
+  }
+
+  expect json.decode_strict<History>(as_json(history)) == history
+}
+
+test "no name adds a line or controls the terminal, and the JSON keeps it exactly" (extra: Text) {
+  expect_safe_with(extra)
+}
+
+test "that's so for each character that's unsafe to print" {
+  for code in 0..=0x10ffff {
+    if Char.of(u32(code)) is some(char) and char.is_unsafe_to_print() { expect_safe_with("{char}") }
   }
 }
