@@ -115,5 +115,7 @@ is never refused, or that a trace always ends without a panic.
   none.
 - On random leases, the printed reports list all that needs review, and nothing else. The rest of
   their wording, reading and writing the JSON, and exit codes 2 and 3 are tested by example.
+- No name can add a line to a report or control the terminal. The JSON escapes such characters, and
+  the other reports replace them or leave them out.
 
 Ranges and names in the input are checked at run time, including that no two records share an id.

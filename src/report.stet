@@ -119,4 +119,16 @@ pub fn one_day(history: History, date: Date) -> Text {
   headline(history) + reviews(history) + section("On {date}", rows)
 }
 
-pub fn as_json(history: History) -> Text { "{json.pretty(json.encode(history))}\n" }
+// The encoder escapes a name's line breaks, but not all that a terminal would act on.
+pub fn as_json(history: History) -> Text {
+  var text = ""
+  for char in json.pretty(json.encode(history)).chars {
+    if char == '\n' or not char.is_unsafe_to_print() {
+      text.push_char(char)
+    } else {
+      for unit in "{char}".to_utf16() { text.add("\\u{unit.hex(4)}") }
+    }
+  }
+
+  text + "\n"
+}
