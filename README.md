@@ -69,8 +69,9 @@ fn next_lapse(source: [u8], as_of: Date) -> Date? {
 }
 ```
 
-A century of monthly reports from 100 wells on 50 tracts takes about a second and 140 MB. The time
-grows with tracts times wells: six times as many of each take about 25 seconds and 800 MB.
+A century of monthly reports from 100 wells on 50 tracts takes under a second and 130 MB. If every
+well serves every tract and each report gives its days, it takes about 3 seconds. The time grows
+with tracts times reports: six times as many tracts and wells take about 7 seconds and 750 MB.
 
 ## What's proved
 

@@ -4,7 +4,7 @@
 // certain.
 import time { Date, YearMonth }
 import ./lease { Lease, Production }
-import ./timeline { Caps, Day, Gaps, Ground, LastDay, Stretch }
+import ./timeline { Cap, Caps, Day, Gaps, Ground, LastDay, Stretch }
 
 // The latest that a month's production can have begun, and the earliest that it can have ended. In
 // a month that stands alone, the first of these is after the second.
@@ -63,29 +63,36 @@ fn certain_grounds(lease: Lease, all: [Ground], today: Day) -> List<Ground> {
   certain
 }
 
-// When a tract lapses for want of a cap, these are the others that spent one of its days, if each
-// was already in doubt. Had they all really lapsed, that day would have been left for it.
-type Rivals = List<Int>
+// The tracts that spent one day of a cap, if each was already in doubt. Had they all really lapsed,
+// that day would have been left for a tract that lapses for want of it.
+type Rivals = Set<Int>
 
-fn rivals_of(
-  all: [Ground],
-  stretches: [Stretch],
-  gaps: [Gaps],
-  tract: Size,
-  lapse: Day,
-) -> List<Rivals> {
+fn rivals_for(cap: Cap, all: [Ground], stretches: [Stretch], gaps: [Gaps]) -> List<Rivals> {
   var groups = List<Rivals>()
-  for cap in timeline.caps_in_the_way(all, tract, lapse) {
-    for stretch in stretches {
-      spenders = stretch.spenders(all, cap)
-      if spenders.is_empty() or spenders.has(tract) { continue }
-      if spenders.all(other => gaps[other].first is some(day) and day <= stretch.last) {
-        groups.push_unique(spenders)
-      }
+  for stretch in stretches {
+    spenders = stretch.spenders(all, cap)
+    if spenders.is_empty() { continue }
+    if spenders.all(tract => gaps[tract].first is some(day) and day <= stretch.last) {
+      groups.push_unique(Set.of(spenders))
     }
   }
 
   groups
+}
+
+// Returns, for each tract, the others that spent a day of a cap that was in its way.
+fn rivals_by_tract(
+  all: [Ground],
+  stretches: [Stretch],
+  lapses: [Day],
+  gaps: [Gaps],
+) -> List<List<Rivals>> {
+  by_cap = Map.of(Cap.all, cap => (cap, rivals_for(cap, all, stretches, gaps)))
+  capped = all.filter(ground => ground.basis.cap is not none)
+  List.filled_by(lapses.size, tract => {
+    caps = timeline.caps_in_the_way(capped, tract, lapses[tract])
+    caps.flat_map(cap => by_cap[cap].filter(group => not group.has(tract)))
+  })
 }
 
 // Returns the day until which each tract may spend the caps while `survivor` is held. That's its
@@ -116,8 +123,7 @@ pub fn find(
 
   // A tract that lapsed for want of one cap may really have lived on and spent the other, which
   // brings a third tract's close calls forward. Most tracts can share one trace of that.
-  rivals =
-    List.filled_by(lapses.size, tract => rivals_of(all, stretches, gaps, tract, lapses[tract]))
+  rivals = rivals_by_tract(all, stretches, lapses, gaps)
   var traced_ends: List<Day> = copy lapses, traced = copy gaps
   for tract, lapse in lapses {
     invariant timeline.gaps_fit(traced, traced_ends, today)

@@ -113,7 +113,7 @@ fn reach_of(lease: Lease, tracts: [Name]) -> Reach {
   }
 
   if not lease.clauses.tracts_stand_alone { return :whole_lease }
-  :tracts(tracts.map(tract => lease.tracts.find(tract) else panic("names were checked")))
+  Reach.of(tracts.map(tract => lease.tracts.find(tract) else panic("names were checked")))
 }
 
 // What each well's records reach.

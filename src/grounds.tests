@@ -98,7 +98,7 @@ test "a record from before the lease, or with no clause, is set aside" {
 
 test "a well reaches the whole lease unless tracts stand alone" {
   var lease = Lease { ..sample_lease(), production: [produced("S", "2021-01")] }
-  expect gather(lease, date("2022-01-01")).grounds[1].reach == :tracts([1])
+  expect gather(lease, date("2022-01-01")).grounds[1].reach == Reach.of([1])
   lease.clauses.tracts_stand_alone = false
   expect gather(lease, date("2022-01-01")).grounds[1].reach == :whole_lease
 }
@@ -106,7 +106,7 @@ test "a well reaches the whole lease unless tracts stand alone" {
 test "a stoppage holds its days, and then its grace period" {
   lease = Lease { ..sample_lease(), stoppages: [stopped("South", "2021-03-01", "2021-03-20")] }
   expect found(lease) == ["2021-03-01 2021-03-20 Force majeure", "2021-03-21 2021-03-30 Restart"]
-  expect gather(lease, date("2022-01-01")).grounds[1].reach == :tracts([1])
+  expect gather(lease, date("2022-01-01")).grounds[1].reach == Reach.of([1])
 }
 
 fn found_for(payment: IdlePayment, as_of: Str = "2030-01-01") -> List<Text> {

@@ -228,7 +228,7 @@ fn lapse_of(all: [Ground], tract: Size, day: Day, today: Day) -> Lapse {
   claim result.date.day_number() == day and result.has_come == (day <= today)
   claim accounts_for(result, all, tract)
 
-  unused = all.filter(ground => ground.reaches(tract) and ground.last >= day)
+  unused = all.filter(ground => ground.last >= day and ground.reaches(tract))
   Lapse {
     date: Date.from_day_number(day),
     has_come: day <= today,

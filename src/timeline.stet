@@ -38,8 +38,11 @@ pub fn Caps.days(self, cap: Cap) -> Size? {
   }
 }
 
-// Tracts are numbered from 0, in the lease's order.
-pub type Reach = whole_lease | tracts(List<Size>)
+// Tracts are numbered from 0, in the lease's order. A pooled well may reach hundreds of them, so
+// its grounds share one set.
+pub type Reach = whole_lease | tracts(Frozen<Set<Size>>)
+
+pub fn Reach.of(tracts: [Size]) -> Reach { :tracts(Frozen.of(Set.of(tracts))) }
 
 // The days, both included, on which one record can hold some tracts under one clause.
 pub data Ground {
@@ -51,10 +54,10 @@ pub data Ground {
   last: LastDay,
 }
 
-pub fn Ground.reaches(self, tract: Int) -> Bool {
+pub fn Ground.reaches(self, tract: Size) -> Bool {
   match @reach {
     :whole_lease => true
-    :tracts(tracts) => tracts.any(each => each == tract)
+    :tracts(tracts) => tracts.has(tract)
   }
 }
 
@@ -75,24 +78,37 @@ fn spends(grounds: [Ground], holders: [Size?], cap: Cap) -> Bool {
   holders.any(holder => holder is some(at) and grounds[at].basis.cap == cap)
 }
 
-fn can_hold(ground: Ground, tract: Int, left: Caps) -> Bool {
-  is_used_up = ground.basis.cap is some(cap) and left.days(cap) == 0
-  ground.reaches(tract) and not is_used_up
+fn is_used_up(ground: Ground, left: Caps) -> Bool {
+  ground.basis.cap is some(cap) and left.days(cap) == 0
 }
 
-fn best_ground(grounds: [Ground], current: [Size], tract: Int, left: Caps) -> Size? {
+spec fn can_hold(ground: Ground, tract: Int, left: Caps) -> Bool {
+  ground.reach.includes(tract) and not is_used_up(ground, left)
+}
+
+fn better_of(grounds: [Ground], best: Size?, at: Size) -> Size {
+  if best is some(rival) and not grounds[at].outranks(grounds[rival]) { rival } else { at }
+}
+
+// Returns the position of the ground to cite for each tract, if any can hold it. Each ground is
+// offered to the tracts that it reaches, since asking each tract about each ground is far slower.
+fn best_grounds(grounds: [Ground], current: [Size], tract_count: Size, left: Caps) -> List<Size?> {
   require every at in current { at < grounds.size }
-  claim never panics
-  claim match result {
-    some(best) => current.has(best) and can_hold(grounds[best], tract, left)
-    none => every at in current { not can_hold(grounds[at], tract, left) }
+  claim result.size == tract_count
+  claim every tract in 0..tract_count {
+    match result[tract] {
+      some(best) => current.has(best) and can_hold(grounds[best], tract, left)
+      none => every at in current { not can_hold(grounds[at], tract, left) }
+    }
   }
 
-  var best: Size? = none
+  var best = List<Size?>.filled(tract_count, none)
   for at in current {
-    if not can_hold(grounds[at], tract, left) { continue }
-    if best is some(rival) and not grounds[at].outranks(grounds[rival]) { continue }
-    best = at
+    if is_used_up(grounds[at], left) { continue }
+    match grounds[at].reach {
+      :whole_lease => for edit holder in best { holder = better_of(grounds, holder, at) }
+      :tracts(tracts) => for tract in tracts { best[tract] = better_of(grounds, best[tract], at) }
+    }
   }
 
   best
@@ -119,9 +135,10 @@ fn holders_among(
     }
   }
 
+  best = best_grounds(grounds, current, tract_count, left)
   List.filled_by(tract_count, tract => {
     has_lapsed = not before.is_empty() and before[tract] is none
-    if has_lapsed { none } else { best_ground(grounds, current, tract, left) }
+    if has_lapsed { none } else { best[tract] }
   })
 }
 
@@ -339,10 +356,9 @@ pub fn gaps_in(grounds: [Ground], lapses: [Day], start: Day, today: Day, caps: C
   var gaps = List.filled(lapses.size, Gaps {}), cursor = Cursor {}, day = start, left = caps
   while lapses.filter(lapse => lapse > day).min() is some(next_lapse) {
     cursor.move_to(grounds, day)
-    holders = List.filled_by(lapses.size, tract => {
-      if day < lapses[tract] { best_ground(grounds, cursor.current, tract, left) } else { none }
-    })
-
+    best = best_grounds(grounds, cursor.current, lapses.size, left)
+    holders =
+      List.filled_by(lapses.size, tract => if day < lapses[tract] { best[tract] } else { none })
     days = left.spend(grounds, holders, min(cursor.unchanged_days(grounds, day), next_lapse - day))
     ahead = max(day, today + 1)
     for tract, lapse in lapses {

@@ -41,8 +41,8 @@ test "the first basis is cited, and within it the ground that lasts longest" {
 test "a lapsed tract stays lapsed while its neighbor is held" {
   grounds = [
     ground(:primary_term, 0, 1),
-    ground(:production, 2, 4, :tracts([1])),
-    ground(:production, 3, 6, :tracts([0, 1])),
+    ground(:production, 2, 4, Reach.of([1])),
+    ground(:production, 3, 6, Reach.of([0, 1])),
   ]
   expect drawn(lay_out(grounds, 2, 0, Caps {})) == ["00......", "0012222."]
 }
@@ -71,11 +71,11 @@ test "grace under a capped clause is spent from its cap" {
 }
 
 test "tracts share a cap, and a day that holds both counts once" {
-  grounds = [ground(:idle_payment, 0, 9), ground(:production, 0, 1, :tracts([1]))]
+  grounds = [ground(:idle_payment, 0, 9), ground(:production, 0, 1, Reach.of([1]))]
   expect drawn(lay_out(grounds, 2, 0, Caps { idle_payments: 4 })) == ["0000.", "1100."]
 }
 
 test "a payment for a lapsed tract spends nothing" {
-  grounds = [ground(:production, 0, 3, :tracts([1])), ground(:idle_payment, 1, 9)]
+  grounds = [ground(:production, 0, 3, Reach.of([1])), ground(:idle_payment, 1, 9)]
   expect drawn(lay_out(grounds, 2, 0, Caps { idle_payments: 2 })) == [".......", "000011."]
 }

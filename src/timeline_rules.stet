@@ -10,7 +10,7 @@ pub spec fn is_in_order(grounds: [Ground]) -> Bool {
 pub spec fn Reach.includes(self, tract: Int) -> Bool {
   match self {
     :whole_lease => true
-    :tracts(tracts) => any each in tracts { each == tract }
+    :tracts(tracts) => Size.of(tract) is some(number) and tracts.has(number)
   }
 }
 

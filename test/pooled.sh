@@ -1,6 +1,6 @@
 #!/bin/sh
 # Traces units of 1,000 tracts and 20 pooled wells over 20 years, with each way for a lease to end.
-# Each takes a second or two, and is stopped after 30. Wells that serve every tract have to give the
+# Each takes up to 4 seconds, and is stopped after 30. Wells that serve every tract have to give the
 # same report as a lease whose tracts don't stand alone.
 set -eu
 
