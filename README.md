@@ -23,7 +23,7 @@ The first run prints [examples/miller.txt](examples/miller.txt), which begins:
 
 `--as-of` is the date through which the records are complete, usually the end of the last month
 that's been reported. A lapse date is the first day that nothing holds. The exit code is 0 if the
-lease is in force, 1 if it needs review, 2 if the input can't be used, and 3 if output was lost.
+lease is in force, 1 if it needs review, 2 if the input can't be used, and 3 if the report is lost.
 
 ## The input
 
@@ -91,12 +91,15 @@ These hold for every history that the library returns.
   held under it on as many earlier days as it allows.
 - All production that counts for a tract, from its lapse on, is listed with the lapse.
 - A lease needs review if some tract's lapse date or close call is on or before the as-of date, and
-  otherwise it doesn't. The command never exits with 0 for one that does, or with 1 for one that
-  doesn't.
+  otherwise it doesn't.
 - A tract has a next lapse date unless it has apparently lapsed. That date is after the as-of date
   and no later than its lapse date, and the lease's is the earliest of its tracts'.
 - A close call comes before its tract's lapse date. If it's after the as-of date, it's the tract's
   next lapse date. A held tract with no close call has its lapse date as its next.
+
+Once the command has accepted its options, it traces the lease as of the date given. It exits with 2
+if it can't, with 3 if it can't write the report, and otherwise with 1 or 0 as the lease needs
+review or doesn't.
 
 The proofs stop at the history and the exit code. They don't say that the close calls are the right
 ones, so it isn't proved that a next lapse date is early enough. Nor is it proved that a good lease
@@ -115,7 +118,7 @@ is never refused, or that a trace always ends without a panic.
   caps one may err early, and only the model says by how much. A lease whose days are all given has
   none.
 - On random leases, the printed reports list all that needs review, and nothing else. The rest of
-  their wording, reading and writing the JSON, and exit codes 2 and 3 are tested by example.
+  their wording, reading and writing the JSON, and the command's options are tested by example.
 - No name can add a line to a report or control the terminal. The JSON escapes such characters, and
   the other reports replace them or leave them out.
 

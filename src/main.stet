@@ -21,6 +21,8 @@ data Options {
 Options is cli.Cli { file as "FILE", as_of as "--as-of DATE", on as "--on DATE" }
 
 fn read_history(options: Options) -> History {
+  claim if succeeds { result.as_of == options.as_of }
+
   source = io.reader_or_stdin(options.file.path()).read_all()
   History.of(Lease.from_json(source), options.as_of)
 }
@@ -40,6 +42,14 @@ fn main() -> u8 {
   claim every read_history(_) returned history {
     result == 3 or result == if history.needs_review() { 1 } else { 0 }
   }
+
+  // A run that went wrong doesn't look like either answer.
+  claim if read_history failed _ { result == 2 }
+  claim (result == 3) == (io.write_stdout failed _)
+
+  // Only the command line itself can end a run before the lease is read and its report is written.
+  claim after cli.read<Options> returned options { read_history(options) called }
+  claim after read_history returned _ { io.write_stdout called }
 
   options = cli.read<Options>("lease-alive") catch e { return cli.report(e) }
   history = read_history(options) catch e { return report_error(2, "{e}") }
