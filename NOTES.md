@@ -6,6 +6,16 @@
    already used up its cap?** It's listed, since it may really have lapsed, and leaving it out would
    break rule 9. That takes three tracts and both caps. The lease needs review anyway, for the
    neighbor's lapse, so no exit code depends on the answer.
+2. **Where a cap is involved, may a close call come before any date on which the tract could really
+   lapse?** It may, by about a month for each report that stands alone with no days, and that can
+   send a sound lease to review. Take a term that ends with 2020, 60 days of grace, a payment for
+   all of 2021 under a cap of 200 days, and one report, for 2021-03. Its close call is 2021-08-20,
+   but no choice of days makes it lapse before 2021-09-19. Giving the report its days settles it. An
+   exact date would mean searching the choices of days of all the wells that share the cap.
+3. **Did a well produce on every day between a report's first and last days?** It's taken to have,
+   and a second report for the month is refused. So with less than 29 days of grace, a stop in the
+   middle of a month can outlast the grace period with nothing flagged. The alternative is to accept
+   several reports for a month, if their days don't overlap.
 
 ## Rules that must always hold
 
@@ -53,8 +63,9 @@
   that they all stop then, and that no more payments arrive.
 - A record is set aside, with its reason, if the lease has no clause for it, it ended before the
   lease began, it's later than the as-of date, or it's too little or too late. It earns no grace.
-- For close calls, a well is taken to run without a break from one month that counts into the next,
-  and a report for the as-of month is taken to hold the as-of date.
+- For close calls, a well is taken to run without a break from its first day in a month to its last,
+  and from one month that counts into the next. A report for the as-of month is taken to hold the
+  as-of date.
 - A tract that hasn't apparently lapsed has a next lapse date. It's the first day after the as-of
   date on which being held depends on which days of a month wells produced, or else its lapse date.
   That's so whatever close calls came before, even one that's still running. The lease's is the
