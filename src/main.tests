@@ -2,7 +2,9 @@
 import json
 import tasks
 import server/scenarios { CommandResult, run_command }
-import ./samples { date, missed_month_lease, produced, sample_lease, stopped }
+import ./samples {
+  date, march_lease, march_run, missed_month_lease, produced, sample_lease, stopped,
+}
 
 const miller: Str = embed "../examples/miller.json"
 const miller_report: Str = embed "../examples/miller.txt"
@@ -123,6 +125,28 @@ test "--on and --json give the same next lapse, until the tract has lapsed" with
     expect held.at("tracts").item(0).at("next_lapse").text() == "2021-07-01"
     expect held.at("tracts").item(0).at("close_call").text() == "2021-01-31"
     expect not run_on(lease, "--as-of 2021-07-31 --json").stdout.contains("next_lapse")
+  })
+}
+
+test "a stop in the middle of a month that outlasts its grace period is a lapse" with scenarios {
+  var lease = march_lease([march_run("M1", 1, 5), march_run("M2", 25, 31)])
+  if each(false, true) { lease.production.reverse() }
+  with_tool(() => {
+    printed = run_on(lease, "--as-of 2021-04-30")
+    expect printed.stderr == "" and printed.exit_code == 1
+    expect printed.stdout.lines()[..6] == [
+      "Lease L-1 as of 2021-04-30: apparently lapsed",
+      "",
+      "For legal review",
+      "  A: apparent lapse on 2021-03-16",
+      "  A: later production doesn't revive it: M2, APR",
+      "",
+    ]
+    expect printed.stdout.lines().last_items(3) == [
+      "  2021-03-01 to 2021-03-05  production              Habendum   M1",
+      "  2021-03-06 to 2021-03-15  grace after production  Cessation  M1",
+      "  2021-03-16 apparent lapse",
+    ]
   })
 }
 

@@ -2,7 +2,7 @@
 import time { Date, YearMonth }
 import ./lease {
   Clauses, Drilling, DrillingClause, Grace, IdlePayment, IdlePaymentClause, Lease, PrimaryTerm,
-  Production, ProductionClause, Stoppage, StoppageClause, Well,
+  Production, ProductionClause, Stoppage, StoppageClause, Volume, Well,
 }
 
 pub fn date(text: Str) -> Date { Date.parse(text) else panic("not a date") }
@@ -87,4 +87,31 @@ pub fn missed_month_lease() -> Lease {
     wells: [Well { id: "W", tracts: ["A"] }],
     production: months.map(month => produced("W", month)),
   }
+}
+
+// One run of the well W in March 2021, with both days included.
+pub fn march_run(id: Str, from: Int, through: Int, barrels: Volume = 50) -> Production {
+  Production {
+    ..produced("W", "2021-03"),
+    id,
+    barrels,
+    from: date("2021-03-{from.zero_pad(2)}"),
+    through: date("2021-03-{through.zero_pad(2)}"),
+  }
+}
+
+// It gives 10 days of grace. Its well W has these reports for March 2021, and one with no days for
+// each other month from December to April.
+pub fn march_lease(runs: [Production]) -> Lease {
+  months = [("DEC", "2020-12"), ("JAN", "2021-01"), ("FEB", "2021-02"), ("APR", "2021-04")]
+  var lease = missed_month_lease()
+  lease.production = months.map(((id, month)) => Production { ..produced("W", month), id })
+  lease.production.extend(runs)
+  lease.clauses.production = ProductionClause {
+    name: "Habendum",
+    minimum_barrels: 10,
+    grace: Grace { name: "Cessation", days: 10 },
+  }
+
+  lease
 }
