@@ -12,18 +12,14 @@
    all of 2021 under a cap of 200 days, and one report, for 2021-03. Its close call is 2021-08-20,
    but no choice of days makes it lapse before 2021-09-19. Giving the report its days settles it. An
    exact date would mean searching the choices of days of all the wells that share the cap.
-3. **Did a well produce on every day between a report's first and last days?** It's taken to have,
-   and a second report for the month is refused. So with less than 29 days of grace, a stop in the
-   middle of a month can outlast the grace period with nothing flagged. The alternative is to accept
-   several reports for a month, if their days don't overlap.
 
 ## Rules that must always hold
 
 1. Every day shown as held names the clause and the record that hold it.
 2. Days held by idle-well payments never exceed the lease's cap. Nor do days held by excused
    stoppages exceed theirs.
-3. Production that resumes after a lapse never silently revives the lease: the tract stays lapsed,
-   and the production is flagged for legal review.
+3. Production that resumes after a lapse never silently revives the lease, even within one month:
+   the tract stays lapsed, and the production is flagged for legal review.
 4. No day is skipped: a tract is held on every day from the lease's start until its lapse date.
 5. A tract is never shown as lapsing on a day when something could still hold it.
 6. A late or short payment holds nothing.
@@ -63,9 +59,11 @@
   that they all stop then, and that no more payments arrive.
 - A record is set aside, with its reason, if the lease has no clause for it, it ended before the
   lease began, it's later than the as-of date, or it's too little or too late. It earns no grace.
-- For close calls, a well is taken to run without a break from its first day in a month to its last,
-  and from one month that counts into the next. A report for the as-of month is taken to hold the
-  as-of date.
+- For close calls, a month is taken to run on into the next just when one of the next month's
+  reports that count begins on its first day. It's taken to have been running already just when one
+  that counts ends on the last day of the month before. A report with no `from` begins on its
+  month's first day, and one with no `through` ends on its last. A report for the as-of month is
+  taken to hold the as-of date.
 - A tract that hasn't apparently lapsed has a next lapse date. It's the first day after the as-of
   date on which being held depends on which days of a month wells produced, or else its lapse date.
   That's so whatever close calls came before, even one that's still running. The lease's is the
@@ -73,6 +71,7 @@
 - Where caps are involved, close calls and next lapse dates err early. A cap is taken to be spent on
   every day that some tract might need it. That takes in a tract that's shown as lapsing for want of
   one cap, if third tracts spent days of that cap after their own close calls: it may have lived on.
-- A lease is refused if an id is repeated, a well's month is reported twice, a tract or a well is
-  unknown, the as-of date is before it begins, or a record would hold it on 9999-12-31 or later.
+- A lease is refused if an id is repeated, a tract or a well is unknown, the as-of date is before it
+  begins, or a record would hold it on 9999-12-31 or later.
+- Reports that share a well and a month have to give separate days even if they'd be set aside.
 - Volumes have up to three decimal places, and amounts up to two.

@@ -47,7 +47,21 @@ may be left out, and an unknown field is refused. Both `from` and `through` are 
 | `stoppages?` | `id`, `tracts`, `from`, `through?` (the same) |
 | `idle_payments?` | `id`, `well`, `from` (its period's first day), `paid`, `amount` |
 
-A monthly report doesn't say which days a well produced on, so it holds its whole month. If the
+A well is taken to produce on every day from a report's first day to its last, so one report can't
+show a stop. To enter one, give each run a report of its own. This well was idle from March 6 to 24:
+
+```json
+{"id": "M1", "well": "W", "month": "2021-03", "barrels": 50,
+ "from": "2021-03-01", "through": "2021-03-05"},
+{"id": "M2", "well": "W", "month": "2021-03", "barrels": 50,
+ "from": "2021-03-25", "through": "2021-03-31"}
+```
+
+A well's reports for one month may come in any order. The lease is refused unless each gives both
+`from` and `through`, and no day is in two of them. Each holds its own days and earns its own grace
+period, and the days between them are like any others without production.
+
+A report with no days doesn't say which a well produced on, so it holds its whole month. If the
 wrong days would have let a tract lapse sooner, that's shown as a *close call*. To settle one, give
 that month's record its `from` and `through`. A tract's earliest close call needs review once its
 date has come. Its first one after the as-of date is its next lapse date, whatever came before. Its

@@ -10,19 +10,33 @@ import ./timeline { Cap, Caps, Day, Gaps, Ground, LastDay, Stretch }
 // a month that stands alone, the first of these is after the second.
 data Bounds { begun_by: Int, lasted_until: Int }
 
-// The months that count as production, by well.
-type Months { reports: Map<(Text, YearMonth), Production> }
+// Whether a well's reports for a month take in its first day, and its last.
+data Edges { has_first_day: Bool = false, has_last_day: Bool = false }
 
-fn Months.neighbor(self, record: Production, step: Int) -> Production? {
-  @reports.get((record.well, try record.month.plus_months(step)))
+// The months that count as production, by well.
+type Months { edges: Map<(Text, YearMonth), Edges> }
+
+fn Months.new(records: [Production]) -> Months {
+  var edges = Map<(Text, YearMonth), Edges>()
+  for record in records {
+    edit own = edges.get_or_insert((record.well, record.month), Edges {})
+    if record.from is none or record.from == record.month.first_day() { own.has_first_day = true }
+    if record.through is none or record.through == record.month.last_day() {
+      own.has_last_day = true
+    }
+  }
+
+  Months { edges }
+}
+
+fn Months.neighbor(self, record: Production, step: Int) -> Edges? {
+  @edges.get((record.well, try record.month.plus_months(step)))
 }
 
 // A well is taken to run without a break from one month that counts into the next.
 fn Months.bounds(self, record: Production, ground: Ground, grace_days: Int, today: Day) -> Bounds {
-  was_running = @neighbor(record, -1) is some(before)
-    and (before.through is none or before.through == before.month.last_day())
-  runs_on = @neighbor(record, 1) is some(after)
-    and (after.from is none or after.from == after.month.first_day())
+  was_running = @neighbor(record, -1) is some(before) and before.has_last_day
+  runs_on = @neighbor(record, 1) is some(after) and after.has_first_day
 
   begun_by = if was_running or record.from is not none { ground.first } else { ground.last }
   if runs_on or record.through is not none { return Bounds { begun_by, lasted_until: ground.last } }
@@ -45,7 +59,7 @@ fn narrowed(ground: Ground, first: Int, last: Int) -> Ground? {
 fn certain_grounds(lease: Lease, all: [Ground], today: Day) -> List<Ground> {
   counted = Map.of(all.filter(ground => ground.basis is :production), each => (each.record, each))
   records = lease.production.filter(record => counted.has(record.id))
-  months = Months { reports: Map.of(records, record => ((record.well, record.month), record)) }
+  months = Months(records)
   grace_days = lease.clauses.production?.grace?.days else 0
   bounds = Map.of(records, record => {
     (record.id, months.bounds(record, counted[record.id], grace_days, today))

@@ -71,7 +71,8 @@ pub data Production {
   month: YearMonth,
   barrels: Volume = 0,
   mcf: Volume = 0,
-  // The first and last days on which the well produced in that month, if they're known.
+  // The first and last days of an unbroken run in that month, if they're known. A well that stopped
+  // and started again has a report for each run.
   from: Date? = none,
   through: Date? = none,
 } where is_within(month, from, through), "from and through must be in order, and in its month"
@@ -100,7 +101,8 @@ pub type Invalid =
   | repeated_tract(Name)
   | repeated_well(Name)
   | repeated_record(Name)
-  | repeated_month(record: Name, earlier: Name)
+  | repeated_month(record: Name, other: Name)
+  | repeated_day(record: Name, other: Name, day: Date)
   | unknown_tract(owner: Name, tract: Name)
   | unknown_well(record: Name, well: Name)
 
@@ -110,7 +112,9 @@ pub Invalid is Shown {
       :repeated_tract(tract) => "the tract {tract} is listed twice"
       :repeated_well(well) => "the well {well} is listed twice"
       :repeated_record(record) => "the id {record} is used twice"
-      :repeated_month(record, earlier) => "{record} reports the same well and month as {earlier}"
+      :repeated_month(record, other) =>
+        "{record} reports the same well and month as {other}, so it needs both from and through"
+      :repeated_day(record, other, day) => "{record} reports the same well as {other} on {day}"
       :unknown_tract(owner, tract) => "{owner} names the tract {tract}, which isn't in the lease"
       :unknown_well(record, well) => "{record} names the well {well}, which isn't in the lease"
     }
@@ -170,14 +174,28 @@ fn Lease.check_record_ids(self) {
   }
 }
 
-// A second report might add to the first or replace it, and only the office knows which.
+// A second report with no days of its own might add to the first or replace it, and only the office
+// knows which.
 fn Lease.check_months(self) {
-  var reports = Map<(Text, YearMonth), Name>()
-  for record in @production {
-    if reports.get((record.well, record.month)) is some(earlier) {
-      fail Invalid.repeated_month(record.id, earlier)
+  var months = Map<(Text, YearMonth), List<Size>>()
+  for at, record in @production {
+    // No two of these share a day, so there are at most 31.
+    edit earlier = months.get_or_insert((record.well, record.month), [])
+    for position in earlier {
+      // Going by ids words a refusal the same way, whichever report is listed first.
+      other = @production[position]
+      if record.id > other.id { check_apart(record, other) } else { check_apart(other, record) }
     }
 
-    reports[(record.well, record.month)] = record.id
+    earlier.push(at)
   }
 }
+
+fn check_apart(record: Production, other: Production) {
+  (from, through) = record.days() else fail Invalid.repeated_month(record.id, other.id)
+  (other_from, other_through) = other.days() else fail Invalid.repeated_month(other.id, record.id)
+  day = max(from, other_from)
+  if day <= min(through, other_through) { fail Invalid.repeated_day(record.id, other.id, day) }
+}
+
+fn Production.days(self) -> (Date, Date)? { (try @from, try @through) }

@@ -58,7 +58,8 @@ test "a name that means two things is refused" {
   expect refusal(`"id": "W2"`, `"id": "W1"`) == "the well W1 is listed twice"
   expect refusal(`"I1"`, `"P1"`) == "the id P1 is used twice"
   expect refusal(`"S1"`, `"L"`) == "the id L is used twice"
-  expect refusal("2021-02", "2021-01") == "P2 reports the same well and month as P1"
+  expect refusal("2021-02", "2021-01")
+    == "P2 reports the same well and month as P1, so it needs both from and through"
 }
 
 test "a name that means nothing is refused" {

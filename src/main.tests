@@ -2,6 +2,7 @@
 import json
 import tasks
 import server/scenarios { CommandResult, run_command }
+import ./lease { Production }
 import ./samples {
   date, march_lease, march_run, missed_month_lease, produced, sample_lease, stopped,
 }
@@ -159,6 +160,22 @@ test "input that can't be used exits with 2" with scenarios {
       == refused("the id P-101 is used twice")
     expect run_command("- --as-of 2026-12-31", input: "\{}") == refused(`"id": is needed`)
     expect run_command("in").exit_code == 2
+  })
+}
+
+test "reports that share a month are refused unless they give days of their own" with scenarios {
+  m1 = march_run("M1", 1, 5)
+  m2 = march_run("M2", 25, 31)
+  needs = "so it needs both from and through"
+  with_tool(() => {
+    for (first, second, message) in [
+      (m1, march_run("M2", 5, 31), "M2 reports the same well as M1 on 2021-03-05"),
+      (Production { ..m1, from: none }, m2, "M1 reports the same well and month as M2, {needs}"),
+      (m1, Production { ..m2, through: none }, "M2 reports the same well and month as M1, {needs}"),
+    ] {
+      expect run_on(march_lease([first, second]), "--as-of 2021-04-30") == refused(message)
+      expect run_on(march_lease([second, first]), "--as-of 2021-04-30") == refused(message)
+    }
   })
 }
 

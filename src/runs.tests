@@ -1,9 +1,94 @@
 // A well that stops and starts within a month has a report for each run.
 import random { Rng }
 import time { Date }
-import ./history { History }
-import ./lease { Grace, Lease, Production, ProductionClause }
-import ./samples { date, first_day, last_day, missed_month_lease }
+import ./grounds { SetAside }
+import ./history { CapUse, History, Lapse, Tract }
+import ./lease { Grace, IdlePayment, IdlePaymentClause, Lease, Production, ProductionClause, Well }
+import ./samples { date, first_day, last_day, march_lease, march_run, missed_month_lease, paid }
+
+// Traces the lease, and expects the same history with its reports listed in reverse.
+fn traced(lease: Lease, as_of: Str = "2021-04-30") -> History {
+  var history = History.of(lease, date(as_of))
+  var reversed = History.of(Lease { ..lease, production: lease.production.reversed() }, date(as_of))
+  history.set_aside.sort_by(aside => aside.record[..])
+  reversed.set_aside.sort_by(aside => aside.record[..])
+  expect reversed == history
+  history
+}
+
+// The well runs from March 1 to 5, and again from that day to the month's end.
+fn resuming_on(day: Int) -> Lease {
+  march_lease([march_run("M1", 1, 5), march_run("M2", day, 31)])
+}
+
+fn cited_on(history: History, day: Str) -> Text {
+  period = history.tracts[0].held_on(date(day)) else return "nothing"
+  "{period.from} {period.through} {period.clause} {period.record}"
+}
+
+fn lapse_on(day: Str, later_production: List<Text>) -> Lapse {
+  Lapse { date: date(day), has_come: true, caps_used_up: [], later_production, later_records: [] }
+}
+
+test "each run holds its own days and earns its own grace, and a later one revives nothing" {
+  history = traced(resuming_on(each(17, 25)))
+  expect cited_on(history, "2021-03-01") == "2021-03-01 2021-03-05 Habendum M1"
+  expect cited_on(history, "2021-03-06") == "2021-03-06 2021-03-15 Cessation M1"
+  expect history.tracts[0].lapse == lapse_on("2021-03-16", ["M2", "APR"])
+  expect history.tracts[0].close_call is none and history.needs_review()
+}
+
+test "a well that resumes as its grace runs out keeps the lease in force" {
+  history = traced(resuming_on(16))
+  expect cited_on(history, "2021-03-16") == "2021-03-16 2021-03-31 Habendum M2"
+  expect history.tracts[0].lapse.date == date("2021-05-11")
+  expect history.next_lapse == date("2021-05-01") and not history.needs_review()
+}
+
+test "a run with no oil and no gas is too little, whatever the rest of its month produced" {
+  history = traced(march_lease([march_run("M1", 1, 5), march_run("M2", 6, 31, barrels: 0)]))
+  expect history.set_aside == [SetAside { record: "M2", reason: :below_minimum }]
+  expect history.tracts[0].lapse == lapse_on("2021-03-16", ["APR"])
+}
+
+fn paid_between_runs(cap_days: Size) -> History {
+  var lease = resuming_on(25)
+  lease.clauses.idle_payments = IdlePaymentClause { name: "Idle", amount: 100, months: 1, cap_days }
+  payment = paid("W", "2021-03-06", on: "2021-03-06")
+  lease.idle_payments.push(IdlePayment { ..payment, id: "CHK", amount: 100 })
+  traced(lease)
+}
+
+test "a payment can hold the days between runs, as far as its cap goes" {
+  held = paid_between_runs(9)
+  expect cited_on(held, "2021-03-16") == "2021-03-16 2021-03-24 Idle CHK"
+  expect held.caps == [CapUse { cap: :idle_payments, days_allowed: 9, days_used: 9 }]
+  expect not held.needs_review()
+  expect paid_between_runs(8).tracts[0].lapse
+    == Lapse { ..lapse_on("2021-03-24", ["M2", "APR"]), caps_used_up: [:idle_payments] }
+}
+
+test "the months on either side are close calls unless a run reaches them" {
+  ends_early = traced(march_lease([march_run("M1", 1, 10), march_run("M2", 15, 28)]))
+  expect ends_early.tracts[0].periods.last()?.through == date("2021-05-10")
+  expect ends_early.tracts[0].close_call == date("2021-04-08") and ends_early.needs_review()
+
+  begins_late = traced(march_lease([march_run("M1", 3, 10), march_run("M2", 15, 31)]))
+  expect begins_late.tracts[0].close_call == date("2021-02-12")
+}
+
+test "a pooled well's stop lapses each tract that it serves" {
+  lease = Lease {
+    ..resuming_on(25),
+    tracts: ["A", "B", "C"],
+    wells: [Well { id: "W", tracts: ["A", "C"] }],
+  }
+
+  alone = traced(resuming_on(25)).tracts[0]
+  tracts = traced(lease).tracts
+  expect tracts[0] == alone and tracts[2] == Tract { ..alone, name: "C" }
+  expect tracts[1].lapse == lapse_on("2021-01-01", [])
+}
 
 // The days on which a well really produced. It stops and starts with no regard to months.
 fn some_days(edit rng: Rng, days: [Date]) -> List<Date> {
