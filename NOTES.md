@@ -43,7 +43,13 @@
   can show an apparent lapse that goes away when a payment arrives within `days_to_pay`. If the
   lease itself grants those days, give them as a `grace` too.
 - A well's month is in "paying quantities" if its oil or its gas is above zero and meets the
-  clause's minimum. Wells aren't added together.
+  clause's minimum. Its reports for the month are added together, oil with oil and gas with gas, and
+  if the total falls short each is set aside as too little. Wells aren't added together.
+- A report that's later than the as-of date, or that ended before the lease began, adds nothing and
+  is set aside for that reason. Any other that has no oil and no gas is too little, whatever its
+  month's total. One that has begun by the as-of date adds all of its volume.
+- So an as-of date in the middle of a month can show an apparent lapse that goes away, once a later
+  run brings the month's total up to the minimum and the earlier runs count.
 - When several grounds cover a day, the one cited is the first of: primary term, production,
   drilling, grace after production, grace after drilling, stoppage, its grace, payment, its grace.
   Among records of one kind, it's the one that lasts longest.

@@ -59,7 +59,8 @@ show a stop. To enter one, give each run a report of its own. This well was idle
 
 A well's reports for one month may come in any order. The lease is refused unless each gives both
 `from` and `through`, and no day is in two of them. Each holds its own days and earns its own grace
-period, and the days between them are like any others without production.
+period, and the days between them are like any others without production. The minimums are monthly,
+so the reports are added together to meet them.
 
 A report with no days doesn't say which a well produced on, so it holds its whole month. If the
 wrong days would have let a tract lapse sooner, that's shown as a *close call*. To settle one, give

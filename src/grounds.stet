@@ -1,5 +1,5 @@
 // Reads each record against its clause, to find which days and tracts it can hold.
-import time { Date }
+import time { Date, YearMonth }
 import ./lease {
   Drilling, DrillingClause, Grace, IdlePayment, IdlePaymentClause, Lease, Name, Production,
   ProductionClause, Stoppage, StoppageClause,
@@ -44,12 +44,46 @@ fn judge_work(from: Date, through: Date?, window: Window) -> Verdict {
   :holds(first, last)
 }
 
-fn judge_production(clause: ProductionClause, record: Production, window: Window) -> Verdict {
-  has_oil = record.barrels > 0 and record.barrels >= clause.minimum_barrels
-  has_gas = record.mcf > 0 and record.mcf >= clause.minimum_mcf
+fn judge_days(record: Production, window: Window) -> Verdict {
   from = record.from else record.month.first_day()
-  verdict = judge_work(from, record.through else record.month.last_day(), window)
-  if verdict is :holds(_, _) and not (has_oil or has_gas) { return :set_aside(:below_minimum) }
+  judge_work(from, record.through else record.month.last_day(), window)
+}
+
+// What a well produced in a month, in a Volume's units. It may be more than a Volume can hold.
+data Total { barrels: i128 = 0, mcf: i128 = 0 }
+
+// Returns a total for each well and month that has a report. One outside the window adds nothing.
+fn monthly_totals(records: [Production], window: Window) -> Map<(Text, YearMonth), Total> {
+  claim are_totals_of(result, records, window)
+
+  var totals = Map<(Text, YearMonth), Total>()
+  for at, record in records {
+    invariant are_totals_of(totals, records[..at], window)
+
+    edit total = totals.get_or_insert((record.well, record.month), Total {})
+    if judge_days(record, window) is :set_aside(_) { continue }
+    total.barrels += record.barrels.units
+    total.mcf += record.mcf.units
+  }
+
+  totals
+}
+
+fn Total.meets(self, clause: ProductionClause) -> Bool {
+  has_oil = @barrels > 0 and @barrels >= clause.minimum_barrels.units
+  has_gas = @mcf > 0 and @mcf >= clause.minimum_mcf.units
+  has_oil or has_gas
+}
+
+fn judge_production(
+  clause: ProductionClause,
+  record: Production,
+  total: Total,
+  window: Window,
+) -> Verdict {
+  is_enough = (record.barrels > 0 or record.mcf > 0) and total.meets(clause)
+  verdict = judge_days(record, window)
+  if verdict is :holds(_, _) and not is_enough { return :set_aside(:below_minimum) }
   verdict
 }
 
@@ -140,8 +174,18 @@ fn Evidence.add_production(edit self, lease: Lease, wells: Wells, window: Window
   records = lease.production
   clause = lease.clauses.production else return @add_without_clause(records.map(each => each.id))
   terms = Terms { basis: :production, clause: clause.name, grace: clause.grace }
-  for record in records {
-    @add(terms, record.id, wells.reach(record.well), judge_production(clause, record, window))
+  totals = monthly_totals(records, window)
+  for at, record in records {
+    invariant every earlier in records[..at] {
+      every cited: Cited {
+        if cited.first <= cited.last and production_backs(lease, earlier, window.as_of, cited) {
+          is_offered(@grounds, cited)
+        }
+      }
+    }
+
+    verdict = judge_production(clause, record, totals[(record.well, record.month)], window)
+    @add(terms, record.id, wells.reach(record.well), verdict)
   }
 }
 

@@ -55,17 +55,54 @@ spec fn last_day_of_months(from: Date, months: Int) -> Int {
   anniversary.day_number() - (if anniversary.day < from.day { 0 } else { 1 })
 }
 
+// The report is for this well and month, has begun by the as-of date, and didn't end before the
+// lease's start.
+spec fn adds_to(report: Production, well: Text, month: YearMonth, start: Int, today: Int) -> Bool {
+  report.well == well
+    and report.month == month
+    and (report.from else report.month.first_day()).day_number() <= today
+    and known_until(report.through else report.month.last_day(), today) >= start
+}
+
+spec fn barrels_in(all: [Production], well: Text, month: YearMonth, start: Int, today: Int) -> Int {
+  all.sum(report => if adds_to(report, well, month, start, today) {
+    report.barrels.units
+  } else {
+    0
+  })
+}
+
+spec fn mcf_in(all: [Production], well: Text, month: YearMonth, start: Int, today: Int) -> Int {
+  all.sum(report => if adds_to(report, well, month, start, today) { report.mcf.units } else { 0 })
+}
+
+spec fn are_totals_of(
+  totals: Map<(Text, YearMonth), Total>,
+  all: [Production],
+  window: Window,
+) -> Bool {
+  (every report in all { totals.has((report.well, report.month)) })
+    and every (well, month), total in totals {
+      total.barrels == barrels_in(all, well, month, window.start, window.as_of)
+        and total.mcf == mcf_in(all, well, month, window.start, window.as_of)
+    }
+}
+
 spec fn production_backs(lease: Lease, record: Production, today: Int, cited: Cited) -> Bool {
   clause = lease.clauses.production else return false
   from = (record.from else record.month.first_day()).day_number()
   through = known_until(record.through else record.month.last_day(), today)
-  has_oil = record.barrels > 0 and record.barrels >= clause.minimum_barrels
-  has_gas = record.mcf > 0 and record.mcf >= clause.minimum_mcf
+  start = lease.effective.day_number()
+  barrels = barrels_in(lease.production, record.well, record.month, start, today)
+  mcf = mcf_in(lease.production, record.well, record.month, start, today)
+  has_oil = barrels > 0 and barrels >= clause.minimum_barrels.units
+  has_gas = mcf > 0 and mcf >= clause.minimum_mcf.units
   cited.basis is :production | :production_grace
     and record.id == cited.record
     and serves(lease, record.well, cited.tract)
     and from <= today
-    and through >= lease.effective.day_number()
+    and through >= start
+    and (record.barrels > 0 or record.mcf > 0)
     and (has_oil or has_gas)
     and is_within(cited, :production, clause.name, clause.grace, from, through)
 }

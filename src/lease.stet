@@ -44,7 +44,7 @@ pub data PrimaryTerm { name: Name, months: Months }
 // their own.
 pub data Grace { name: Name, days: Days }
 
-// A well's month counts if its oil or its gas is above zero and meets the minimum.
+// A well's month counts if its reports' total of oil or of gas is above zero and meets the minimum.
 pub data ProductionClause {
   name: Name,
   minimum_barrels: Volume = 0,

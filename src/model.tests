@@ -31,9 +31,16 @@ fn served(lease: Lease, well: Str) -> List<Text> {
   lease.wells.filter(each => each.id == well).flat_map(each => each.tracts.map(name => "{name}"))
 }
 
-fn is_too_little(record: Production, clause: ProductionClause) -> Bool {
-  volumes = [(record.barrels, clause.minimum_barrels), (record.mcf, clause.minimum_mcf)]
-  volumes.all(((volume, minimum)) => volume == 0 or volume < minimum)
+fn is_too_little(lease: Lease, as_of: Date, record: Production, clause: ProductionClause) -> Bool {
+  added = lease.production
+    .filter(each => each.well == record.well and each.month == record.month)
+    .filter(each => first_day(each) <= as_of and last_day(each) >= lease.effective)
+  volumes = [
+    (added.sum(each => each.barrels.units), clause.minimum_barrels.units),
+    (added.sum(each => each.mcf.units), clause.minimum_mcf.units),
+  ]
+  (record.barrels == 0 and record.mcf == 0)
+    or volumes.all(((volume, minimum)) => volume == 0 or volume < minimum)
 }
 
 fn accepted(lease: Lease, as_of: Date) -> List<Accepted> {
@@ -50,7 +57,7 @@ fn accepted(lease: Lease, as_of: Date) -> List<Accepted> {
 
   for record in lease.production {
     clause = lease.clauses.production else break
-    if is_too_little(record, clause) { continue }
+    if is_too_little(lease, as_of, record, clause) { continue }
     holder = Holder { basis: :production, clause: clause.name, record: record.id }
     from = record.from else record.month.first_day()
     through = min(record.through else record.month.last_day(), as_of)
@@ -305,7 +312,9 @@ fn faults(lease: Lease, as_of: Date) -> Map<Text, List<Reason>> {
     edit own = found.get_or_insert(record.id, [])
     own += faults_of_work(lease, as_of, first_day(record), last_day(record))
     match lease.clauses.production {
-      some(clause) => if is_too_little(record, clause) { own.push(:below_minimum) }
+      some(clause) => if own.is_empty() and is_too_little(lease, as_of, record, clause) {
+        own.push(:below_minimum)
+      }
       none => own.push(:no_clause)
     }
   }

@@ -1,9 +1,10 @@
 // A well that stops and starts within a month has a report for each run.
 import random { Rng }
 import time { Date }
-import ./grounds { SetAside }
 import ./history { CapUse, History, Lapse, Tract }
-import ./lease { Grace, IdlePayment, IdlePaymentClause, Lease, Production, ProductionClause, Well }
+import ./lease {
+  Grace, IdlePayment, IdlePaymentClause, Lease, Production, ProductionClause, Volume, Well,
+}
 import ./samples { date, first_day, last_day, march_lease, march_run, missed_month_lease, paid }
 
 // Traces the lease, and expects the same history with its reports listed in reverse.
@@ -45,9 +46,56 @@ test "a well that resumes as its grace runs out keeps the lease in force" {
   expect history.next_lapse == date("2021-05-01") and not history.needs_review()
 }
 
+// The well gives 6 barrels from March 1 to 5, and these from the 16th on.
+fn six_and(barrels: Volume) -> Lease {
+  march_lease([march_run("M1", 1, 5, barrels: 6), march_run("M2", 16, 31, barrels)])
+}
+
+fn reasons(history: History) -> List<Text> {
+  history.set_aside.map(aside => "{aside.record} {aside.reason.name}")
+}
+
+test "a month's runs are added together to meet the minimum" {
+  expect traced(six_and(4)) == traced(resuming_on(16))
+
+  short = traced(six_and(3.999))
+  expect reasons(short) == ["M1 below_minimum", "M2 below_minimum"]
+  expect short.tracts[0].lapse == lapse_on("2021-03-11", ["APR"])
+  expect short.tracts[0].close_call == date("2021-02-12")
+}
+
+test "a run that's later than the as-of date adds nothing" {
+  history = traced(six_and(4), "2021-03-10")
+  expect reasons(history) == ["APR after_as_of", "M1 below_minimum", "M2 after_as_of"]
+  expect history.tracts[0].lapse.date == date("2021-03-11")
+  expect history.tracts[0].close_call == date("2021-02-12") and history.needs_review()
+}
+
+test "nor does one that ended before the lease began" {
+  expect reasons(traced(Lease { ..six_and(4), effective: date("2021-03-05") }))[3..].is_empty()
+  expect reasons(traced(Lease { ..six_and(4), effective: date("2021-03-06") }))[3..]
+    == ["M1 before_lease", "M2 below_minimum"]
+}
+
+test "oil isn't added to gas, but a run with only gas counts in a month with enough oil" {
+  gas = Production { ..march_run("M2", 16, 31, barrels: 0), mcf: 9 }
+  var lease = march_lease([gas, march_run("M1", 1, 5, barrels: 9)])
+  if edit lease.clauses.production is some(clause) { clause.minimum_mcf = 10 }
+  expect reasons(traced(lease)) == ["M1 below_minimum", "M2 below_minimum"]
+
+  lease.production.push(march_run("M3", 6, 6, barrels: 1))
+  expect reasons(traced(lease)).is_empty()
+}
+
+test "a month's total may be more than one report could give" {
+  most = Volume.units(Int.max_value())
+  runs = List.filled_by(31, n => Production { ..march_run("M{n}", n + 1, n + 1, most), mcf: most })
+  expect not traced(march_lease(runs)).needs_review()
+}
+
 test "a run with no oil and no gas is too little, whatever the rest of its month produced" {
   history = traced(march_lease([march_run("M1", 1, 5), march_run("M2", 6, 31, barrels: 0)]))
-  expect history.set_aside == [SetAside { record: "M2", reason: :below_minimum }]
+  expect reasons(history) == ["M2 below_minimum"]
   expect history.tracts[0].lapse == lapse_on("2021-03-16", ["APR"])
 }
 
