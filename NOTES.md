@@ -28,6 +28,9 @@
 8. A close call on or before the as-of date needs legal review.
 9. Whichever days the wells really produced on, within what's supposed below, no tract lapses before
    its earliest close call, or before its lapse date if it has none.
+10. Take a report that counts, with a `from` and a `through` between the lease's start and the as-of
+    date. Splitting it into reports for the same days and totals, each with some oil or gas, changes
+    no lapse date, close call or days used.
 
 ## Other rules that a user would notice
 

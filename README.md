@@ -125,6 +125,9 @@ is never refused, or that a trace always ends without a panic.
 - Random leases are traced and compared, day by day, with a slow model. That covers each tract's
   close call and next lapse date, which clause and record are cited when several apply, the other
   records listed with a lapse, which caps are listed, and the records set aside and why.
+- Wells that stop and start at random are reported run by run, and each lapse is checked against the
+  days on which they really produced. Splitting a report that counts into runs changes no lapse
+  date, close call or days used.
 - Close calls are tested against random choices of the days on which wells really produced, even
   where tracts compete for both caps. No tract lapses before its close call, or before its lapse
   date if it has none. None that's shown as held lapses after the as-of date and before its next

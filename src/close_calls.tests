@@ -1,7 +1,7 @@
 import random { Rng }
 import ./history { History }
 import ./lease { IdlePaymentClause, StoppageClause, Well }
-import ./random_leases { contested_lease, random_lease }
+import ./random_leases { contested_lease, random_lease, stop_and_start_lease }
 import ./samples {
   date, first_day, last_day, missed_month_lease, paid, produced, sample_lease, stopped,
 }
@@ -285,6 +285,14 @@ test "no tract lapses before the date that's warned of, however its neighbors sh
   }
 }
 
+test "nor does one whose wells have several reports for some months" {
+  for seed in 0..1500 {
+    (lease, as_of) = stop_and_start_lease(u64(seed))
+    shown = History.of(lease, as_of)
+    expect_fair_warning(shown, History.of(with_real_days(lease, shown, u64(seed)), as_of))
+  }
+}
+
 // Each month's production begins after `day` if it can, and ends as soon as it can.
 fn with_worst_days(lease: Lease, history: History, day: Date) -> Lease {
   with_days(lease, history, (end, low, high) => {
@@ -292,27 +300,42 @@ fn with_worst_days(lease: Lease, history: History, day: Date) -> Lease {
   })
 }
 
-// The caps are taken off, since a close call that involves one may err early.
+// Returns how many close calls it tried. The caps are taken off, since a close call that involves
+// one may err early.
+fn expect_close_calls_to_come_true(take lease: Lease, as_of: Date) -> Int {
+  if edit lease.clauses.stoppages is some(clause) { clause.cap_days = none }
+  if edit lease.clauses.idle_payments is some(clause) { clause.cap_days = none }
+  shown = History.of(lease, as_of)
+  for number, tract in shown.tracts {
+    day = tract.close_call else continue
+    expect day < tract.lapse.date
+    expect History.of(with_worst_days(lease, shown, day), as_of).tracts[number].lapse.date == day
+  }
+
+  shown.tracts.count(tract => tract.close_call is not none)
+}
+
 test "no close call is needless: some choice of days makes the tract lapse on that very date" {
   var tried = 0
   for seed in 0..1500 {
-    (drawn, as_of) = if seed % 3 == 0 {
+    (lease, as_of) = if seed % 3 == 0 {
       contested_lease(u64(seed))
     } else {
       random_lease(u64(seed))
     }
 
-    var lease = copy drawn
-    if edit lease.clauses.stoppages is some(clause) { clause.cap_days = none }
-    if edit lease.clauses.idle_payments is some(clause) { clause.cap_days = none }
-    shown = History.of(lease, as_of)
-    for number, tract in shown.tracts {
-      day = tract.close_call else continue
-      expect day < tract.lapse.date
-      expect History.of(with_worst_days(lease, shown, day), as_of).tracts[number].lapse.date == day
-      tried += 1
-    }
+    tried += expect_close_calls_to_come_true(lease, as_of)
   }
 
   expect tried >= 1000
+}
+
+test "nor is one needless where wells have several reports for some months" {
+  var tried = 0
+  for seed in 0..1500 {
+    (lease, as_of) = stop_and_start_lease(u64(seed))
+    tried += expect_close_calls_to_come_true(lease, as_of)
+  }
+
+  expect tried >= 500
 }

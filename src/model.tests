@@ -3,7 +3,7 @@ import time { Date }
 import ./grounds { Reason }
 import ./history { History, Tract }
 import ./lease { Grace, Lease, Production, ProductionClause }
-import ./random_leases { contested_lease, random_lease }
+import ./random_leases { contested_lease, random_lease, stop_and_start_lease }
 import ./samples { first_day, last_day }
 import ./timeline { Basis, Cap }
 
@@ -365,6 +365,11 @@ test "a history agrees with the model on every day" (seed: u64) {
 
 test "so does one whose tracts compete for the caps" (seed: u64) {
   (lease, as_of) = contested_lease(seed)
+  _ = check_against_model(lease, as_of)
+}
+
+test "so does one whose wells stop and start within a month" (seed: u64) {
+  (lease, as_of) = stop_and_start_lease(seed)
   _ = check_against_model(lease, as_of)
 }
 

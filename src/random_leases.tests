@@ -3,7 +3,7 @@ import random { Rng }
 import time { Date, YearMonth }
 import ./lease {
   Clauses, Drilling, DrillingClause, Grace, IdlePayment, IdlePaymentClause, Lease, Name,
-  PrimaryTerm, Production, ProductionClause, Stoppage, StoppageClause, Well,
+  PrimaryTerm, Production, ProductionClause, Stoppage, StoppageClause, Volume, Well,
 }
 
 const wells: List<Name> = ["A", "B", "BC"]
@@ -174,4 +174,37 @@ pub fn contested_lease(seed: u64) -> (Lease, Date) {
   }
 
   (lease, Date { year: 2024, month: 7, day: 1 + rng.below(31) })
+}
+
+// Reports for up to four runs of a well in one month. Some meet, and most are too little alone.
+fn some_runs(edit rng: Rng, well: Name, month: YearMonth) -> List<Production> {
+  var runs = List<Production>(), from = month.first_day()
+  while runs.size < 4 {
+    if rng.below(2) == 0 { from = shifted(from, rng.below(15)) }
+    if from > month.last_day() { break }
+    through = min(shifted(from, rng.below(16)), month.last_day())
+    barrels = Volume(5 * rng.below(3))
+    mcf = Volume(30 * rng.below(2))
+    runs.push(Production { id: "{well} from {from}", well, month, barrels, mcf, from, through })
+    from = shifted(through, 1)
+  }
+
+  runs
+}
+
+// Either kind of lease, with half of its months reported run by run, and often with less grace.
+pub fn stop_and_start_lease(seed: u64) -> (Lease, Date) {
+  (drawn, as_of) = if seed % 3 == 0 { contested_lease(seed) } else { random_lease(seed) }
+  var rng = random.new(~seed), lease = Lease { ..drawn, production: [] }
+  for report in drawn.production {
+    runs = some_runs(edit rng, report.well, report.month)
+    lease.production += if rng.below(2) == 0 { runs } else { [report] }
+  }
+
+  rng.shuffle(edit lease.production)
+  if edit lease.clauses.production is some(clause) and rng.below(2) == 0 {
+    clause.grace = Grace { name: "after production", days: rng.below(15) }
+  }
+
+  (lease, as_of)
 }

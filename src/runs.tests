@@ -5,6 +5,7 @@ import ./history { CapUse, History, Lapse, Tract }
 import ./lease {
   Grace, IdlePayment, IdlePaymentClause, Lease, Production, ProductionClause, Volume, Well,
 }
+import ./random_leases { stop_and_start_lease }
 import ./samples { date, first_day, last_day, march_lease, march_run, missed_month_lease, paid }
 
 // Traces the lease, and expects the same history with its reports listed in reverse.
@@ -195,4 +196,57 @@ test "however a well stops and starts, a stop that outlasts its grace is a lapse
     cited = lease.production.first_where(report => report.id == period.record) else panic("cited")
     expect first_day(cited) <= period.from and period.through == last_day(cited)
   }
+}
+
+// Cuts a report in two after some day, with some oil or gas on each side. It stays whole if it
+// can't.
+fn split(edit rng: Rng, report: Production) -> List<Production> {
+  days = first_day(report).through(last_day(report))
+  barrels = Volume.units(rng.below(report.barrels.units + 1))
+  mcf = Volume.units(rng.below(report.mcf.units + 1))
+  cut = rng.below(days.size)
+  next = days.get(cut + 1) else return [report]
+  parts: List<Production> = [
+    Production { ..report, id: "{report.id}<", barrels, mcf, through: days[cut] },
+    Production {
+      ..report,
+      id: "{report.id}>",
+      barrels: report.barrels - barrels,
+      mcf: report.mcf - mcf,
+      from: next,
+    },
+  ]
+  if parts.all(part => part.barrels > 0 or part.mcf > 0) { parts } else { [report] }
+}
+
+fn dates(history: History) -> List<(Date, Date?, Date?)> {
+  history.tracts.map(tract => (tract.lapse.date, tract.close_call, tract.next_lapse))
+}
+
+test "splitting reports that count changes no lapse date, close call or days used" {
+  var splits = 0
+  for seed in 0..1000 {
+    (whole, as_of) = stop_and_start_lease(u64(seed))
+    before = History.of(whole, as_of)
+    var rng = random.new(u64(seed)), lease = Lease { ..whole, production: [] }
+    for report in whole.production {
+      var parts: List<Production> = [report]
+      if before.set_aside.all(aside => aside.record != report.id)
+          and report.from is some(from)
+          and from >= whole.effective
+          and report.through is some(through)
+          and through <= as_of {
+        for _ in 0..rng.below(4) { parts = parts.flat_map(part => split(edit rng, part)) }
+      }
+
+      splits += parts.size - 1
+      lease.production += parts
+    }
+
+    rng.shuffle(edit lease.production)
+    after = History.of(lease, as_of)
+    expect dates(after) == dates(before) and after.caps == before.caps
+  }
+
+  expect splits >= 10_000
 }
