@@ -112,13 +112,16 @@ These hold for every history that the library returns.
 - A close call comes before its tract's lapse date. If it's after the as-of date, it's the tract's
   next lapse date. A held tract with no close call has its lapse date as its next.
 
+Choosing the record that holds each tract never panics, and no record reaches a tract that isn't in
+the lease.
+
 Once the command has accepted its options, it traces the lease as of the date given. It exits with 2
 if it can't, with 3 if it can't write the report, and otherwise with 1 or 0 as the lease needs
 review or doesn't.
 
 The proofs stop at the history and the exit code. They don't say that the close calls are the right
 ones, so it isn't proved that a next lapse date is early enough. Nor is it proved that a good lease
-is never refused, or that a trace always ends without a panic.
+is never refused, or that the rest of a trace always ends without a panic.
 
 ## What's only tested
 

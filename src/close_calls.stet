@@ -57,6 +57,10 @@ fn narrowed(ground: Ground, first: Int, last: Int) -> Ground? {
 // Returns the grounds with production, and the grace that follows it, cut down to the days that are
 // held whichever days the wells produced on.
 fn certain_grounds(lease: Lease, all: [Ground], today: Day) -> List<Ground> {
+  claim every ground in result {
+    any source in all { identical(ground.reach, source.reach) }
+  }
+
   counted = Map.of(all.filter(ground => ground.basis is :production), each => (each.record, each))
   records = lease.production.filter(record => counted.has(record.id))
   months = Months(records)
@@ -128,6 +132,7 @@ pub fn find(
   today: Day,
   caps: Caps,
 ) -> List<Gaps> {
+  proved require timeline.stay_within(all, lapses.size)
   claim timeline.gaps_fit(result, lapses, today)
 
   start = lease.effective.day_number()

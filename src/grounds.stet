@@ -142,6 +142,7 @@ fn Evidence.add_without_clause(edit self, records: [Name]) {
 
 fn reach_of(lease: Lease, tracts: [Name]) -> Reach {
   proved require lease.names_each_once()
+  claim result.is_within(lease.tracts.size)
   claim every tract in 0..lease.tracts.size {
     result.includes(tract) == takes_in(lease, tracts, tract)
   }

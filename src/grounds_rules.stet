@@ -162,9 +162,10 @@ pub spec fn is_backed(lease: Lease, today: Int, cited: Cited) -> Bool {
     or any record in lease.idle_payments { payment_backs(lease, record, today, cited) }
 }
 
+// Each ground reaches only tracts of the lease, and only those for which the lease backs it.
 pub spec fn are_backed(lease: Lease, today: Int, all: [Ground]) -> Bool {
   every ground in all {
-    every tract in 0..lease.tracts.size {
+    ground.reach.is_within(lease.tracts.size) and every tract in 0..lease.tracts.size {
       if ground.reach.includes(tract) { is_backed(lease, today, cited_by(ground, tract)) }
     }
   }
@@ -197,6 +198,7 @@ spec fn are_complete_for(lease: Lease, today: Int, all: [Ground], basis: Basis) 
 
 spec fn Wells.are_of(self, lease: Lease) -> Bool {
   every id, reach in @reaches {
-    every tract in 0..lease.tracts.size { reach.includes(tract) == serves(lease, id, tract) }
+    reach.is_within(lease.tracts.size)
+      and every tract in 0..lease.tracts.size { reach.includes(tract) == serves(lease, id, tract) }
   }
 }

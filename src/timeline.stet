@@ -93,7 +93,9 @@ fn better_of(grounds: [Ground], best: Size?, at: Size) -> Size {
 // Returns the position of the ground to cite for each tract, if any can hold it. Each ground is
 // offered to the tracts that it reaches, since asking each tract about each ground is far slower.
 fn best_grounds(grounds: [Ground], current: [Size], tract_count: Size, left: Caps) -> List<Size?> {
-  require every at in current { at < grounds.size }
+  proved require every at in current { at < grounds.size }
+  proved require stay_within(grounds, tract_count)
+  claim never panics
   claim result.size == tract_count
   claim every tract in 0..tract_count {
     match result[tract] {
@@ -122,8 +124,10 @@ fn holders_among(
   tract_count: Size,
   left: Caps,
 ) -> List<Size?> {
-  require before.is_empty() or before.size == tract_count
-  require every at in current { at < grounds.size }
+  proved require before.is_empty() or before.size == tract_count
+  proved require every at in current { at < grounds.size }
+  proved require stay_within(grounds, tract_count)
+  claim never panics
   claim result.size == tract_count
   claim every tract in 0..tract_count {
     if not before.is_empty() and before[tract] is none {
@@ -209,7 +213,7 @@ spec fn is_left(caps: Caps, left: Caps, cap: Cap, spent: Int) -> Bool {
 
 // Returns the stretches from `start` on. The last one is the first day on which no tract is held.
 pub fn lay_out(grounds: [Ground], tract_count: Size, start: Day, caps: Caps) -> List<Stretch> {
-  proved require is_in_order(grounds)
+  proved require is_in_order(grounds), stay_within(grounds, tract_count)
   claim result.size > 0 and every holder in result[result.size - 1].holders { holder is none }
   claim skips_no_day(result, tract_count, start)
   claim cites_its_grounds(grounds, result)
@@ -350,7 +354,7 @@ pub data Gaps { first: Day? = none, next: Day? = none }
 // tract goes on spending the shared caps, gap or not: if the gap turns out to be no lapse, it will
 // have spent days that its neighbors need.
 pub fn gaps_in(grounds: [Ground], lapses: [Day], start: Day, today: Day, caps: Caps) -> List<Gaps> {
-  proved require is_in_order(grounds)
+  proved require is_in_order(grounds), stay_within(grounds, lapses.size)
   claim gaps_fit(result, lapses, today)
 
   var gaps = List.filled(lapses.size, Gaps {}), cursor = Cursor {}, day = start, left = caps

@@ -14,6 +14,18 @@ pub spec fn Reach.includes(self, tract: Int) -> Bool {
   }
 }
 
+// No tract that it takes in is beyond the lease's last.
+pub spec fn Reach.is_within(self, tract_count: Int) -> Bool {
+  match self {
+    :whole_lease => true
+    :tracts(tracts) => every tract in tracts { tract < tract_count }
+  }
+}
+
+pub spec fn stay_within(grounds: [Ground], tract_count: Int) -> Bool {
+  every ground in grounds { ground.reach.is_within(tract_count) }
+}
+
 pub spec fn covers(ground: Ground, tract: Int, first: Int, last: Int) -> Bool {
   ground.reach.includes(tract) and ground.first <= first and last <= ground.last
 }
