@@ -95,8 +95,11 @@ These hold for every history that the library returns.
 - Every day shown as held names a clause and a record that are in the lease, and lies within that
   record's days or its grace period. Where tracts stand alone, the record's well or stoppage serves
   that tract.
-- No day is held by a payment that's late, short or not yet made, by a month below the minimums, or
-  by a record that ended before the lease began.
+- No day is held by a payment that's late, short or not yet made, by a report with no oil and no
+  gas, by one whose well's total for the month is below the minimums, or by a record that ended
+  before the lease began.
+- Reports for the same well and month each give `from` and `through`, and share no day. Reports that
+  do so are never refused for sharing a month.
 - Days held by idle-well payments never exceed the lease's cap, and nor do days held by stoppages
   exceed theirs. That's so for each tract, and for the calendar days of all tracts together. Where
   days used are given, they're those calendar days, through the as-of date.

@@ -2,7 +2,7 @@
 import time { Date, YearMonth }
 import ./lease {
   Drilling, DrillingClause, Grace, IdlePayment, IdlePaymentClause, Lease, Name, Production,
-  ProductionClause, Stoppage, StoppageClause,
+  ProductionClause, Stoppage, StoppageClause, reports_each_day_once,
 }
 import ./timeline { Basis, Day, Ground, LastDay, Reach }
 
@@ -261,6 +261,7 @@ pub fn gather(lease: Lease, as_of: Date) -> Evidence {
   claim if succeeds { are_backed(lease, as_of.day_number(), result.grounds) }
   claim if succeeds { are_complete(lease, as_of.day_number(), result.grounds) }
   claim if succeeds { timeline.is_in_order(result.grounds) }
+  claim if succeeds { reports_each_day_once(lease.production) }
 
   lease.check_names()
   wells = Wells(lease)

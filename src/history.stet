@@ -3,7 +3,7 @@ import json { Json }
 import time { Date }
 import ./close_calls
 import ./grounds { PastCalendar, SetAside }
-import ./lease { Days, Invalid, Lease, Name }
+import ./lease { Days, Invalid, Lease, Name, reports_each_day_once }
 import ./timeline { Basis, Cap, Caps, Day, Ground, Stretch }
 
 part history_rules, history_proofs
@@ -81,6 +81,7 @@ pub fn History.of(lease: Lease, as_of: Date) -> History fails Invalid | NotBegun
     every tract in result.tracts { keeps_the_caps(lease, tract) }
   }
 
+  claim if succeeds { reports_each_day_once(lease.production) }
   claim if succeeds { share_the_caps(lease, result.tracts) }
   claim if succeeds { counts_the_days_used(lease, result) }
 

@@ -129,9 +129,27 @@ internal spec fn Lease.names_each_once(self) -> Bool {
   @tracts.all_distinct(tract => tract) and @wells.all_distinct(well => well.id)
 }
 
+// Two reports for the same well and month each give both of their days, and one ends before the
+// other begins.
+spec fn are_apart(a: Production, b: Production) -> Bool {
+  if a.well == b.well and a.month == b.month {
+    a.from is some(a_from)
+      and a.through is some(a_through)
+      and b.from is some(b_from)
+      and b.through is some(b_through)
+      and (a_through < b_from or b_through < a_from)
+  }
+}
+
+internal spec fn reports_each_day_once(reports: [Production]) -> Bool {
+  every i in 0..reports.size {
+    every j in 0..i { are_apart(reports[i], reports[j]) }
+  }
+}
+
 // Fails unless every name means exactly one thing.
 internal fn Lease.check_names(self) {
-  claim if succeeds { @names_each_once() }
+  claim if succeeds { @names_each_once() and reports_each_day_once(@production) }
 
   var tracts = Set<Text>(), wells = Set<Text>()
   for tract in @tracts {
@@ -177,8 +195,22 @@ fn Lease.check_record_ids(self) {
 // A second report with no days of its own might add to the first or replace it, and only the office
 // knows which.
 fn Lease.check_months(self) {
+  claim succeeds == reports_each_day_once(@production)
+
   var months = Map<(Text, YearMonth), List<Size>>()
   for at, record in @production {
+    invariant reports_each_day_once(@production[..at])
+    invariant every i in 0..at {
+      months.get((@production[i].well, @production[i].month)) is some(positions)
+        and positions.has(i)
+    }
+
+    invariant every key, positions in months {
+      every i in positions {
+        i < at and (@production[i].well, @production[i].month) == key
+      }
+    }
+
     // No two of these share a day, so there are at most 31.
     edit earlier = months.get_or_insert((record.well, record.month), [])
     for position in earlier {
@@ -192,6 +224,9 @@ fn Lease.check_months(self) {
 }
 
 fn check_apart(record: Production, other: Production) {
+  proved require record.well == other.well, record.month == other.month
+  claim succeeds == are_apart(record, other)
+
   (from, through) = record.days() else fail Invalid.repeated_month(record.id, other.id)
   (other_from, other_through) = other.days() else fail Invalid.repeated_month(other.id, record.id)
   day = max(from, other_from)
