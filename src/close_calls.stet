@@ -16,9 +16,11 @@ data Edges { has_first_day: Bool = false, has_last_day: Bool = false }
 // The months that count as production, by well.
 type Months { edges: Map<(Text, YearMonth), Edges> }
 
-fn Months.new(records: [Production]) -> Months {
+// `counted` has the ground of each report that counts, by its id.
+fn Months.new(records: [Production], counted: Map<Text, Ground>) -> Months {
   var edges = Map<(Text, YearMonth), Edges>()
   for record in records {
+    if not counted.has(record.id) { continue }
     edit own = edges.get_or_insert((record.well, record.month), Edges {})
     if record.from is none or record.from == record.month.first_day() { own.has_first_day = true }
     if record.through is none or record.through == record.month.last_day() {
@@ -62,12 +64,13 @@ fn certain_grounds(lease: Lease, all: [Ground], today: Day) -> List<Ground> {
   }
 
   counted = Map.of(all.filter(ground => ground.basis is :production), each => (each.record, each))
-  records = lease.production.filter(record => counted.has(record.id))
-  months = Months(records)
+  months = Months(lease.production, counted)
   grace_days = lease.clauses.production?.grace?.days else 0
-  bounds = Map.of(records, record => {
-    (record.id, months.bounds(record, counted[record.id], grace_days, today))
-  })
+  var bounds = Map<Text, Bounds>()
+  for record in lease.production {
+    ground = counted.get(record.id) else continue
+    bounds[record.id] = months.bounds(record, ground, grace_days, today)
+  }
 
   start = lease.effective.day_number()
   var certain = all.filter_map(ground => {
