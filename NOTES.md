@@ -1,18 +1,5 @@
 # Notes
 
-## Open questions for the owner
-
-1. **Should a tract be listed for review if a neighbor that's shown as lapsed may have lived on and
-   already used up its cap?** It's listed, since it may really have lapsed, and leaving it out would
-   break rule 9. That takes three tracts and both caps. The lease needs review anyway, for the
-   neighbor's lapse, so no exit code depends on the answer.
-2. **Where a cap is involved, may a close call come before any date on which the tract could really
-   lapse?** It may, by about a month for each report that stands alone with no days, and that can
-   send a sound lease to review. Take a term that ends with 2020, 60 days of grace, a payment for
-   all of 2021 under a cap of 200 days, and one report, for 2021-03. Its close call is 2021-08-20,
-   but no choice of days makes it lapse before 2021-09-19. Giving the report its days settles it. An
-   exact date would mean searching the choices of days of all the wells that share the cap.
-
 ## Rules that must always hold
 
 1. Every day shown as held names the clause and the record that hold it.
@@ -80,6 +67,9 @@
 - Where caps are involved, close calls and next lapse dates err early. A cap is taken to be spent on
   every day that some tract might need it. That takes in a tract that's shown as lapsing for want of
   one cap, if third tracts spent days of that cap after their own close calls: it may have lived on.
+  The exact date isn't searched for.
+- So a tract is listed for review if a neighbor that's shown as lapsed may have lived on and used up
+  its cap.
 - A lease is refused if an id is repeated, a tract or a well is unknown, the as-of date is before it
   begins, or a record would hold it on 9999-12-31 or later.
 - Reports that share a well and a month have to give separate days even if they'd be set aside.

@@ -69,6 +69,19 @@ date has come. Its first one after the as-of date is its next lapse date, whatev
 section gives each on an "or as early as" line, and the JSON has them as `close_call` and
 `next_lapse`.
 
+Where a cap is involved, a close call can come before any date on which the tract could really
+lapse, since the cap is charged for every day on which it might have been needed. Giving the reports
+their days settles it. How early it is depends on the lease:
+
+- It's usually about a month for each report, on any tract, that has no days and no production in
+  the months beside it. Take a term that ends with 2020, 60 days of grace, a payment for all of 2021
+  under a cap of 200 days, and one such report, for March. The close call is 2021-08-20, but no
+  choice of days lapses the tract before 2021-09-19.
+- That month is in days of the cap, so on the calendar it can be years. If the same well runs
+  steadily from September on, the close call stays, though the cap could never have run out.
+- Where tracts share both caps, a neighbor that's shown as lapsed may be taken to have lived on. The
+  close call is then early by all the days that it would have spent, which can be the whole cap.
+
 ## The library
 
 Add it to a Stet project with `stet add DIR royalty/lease_alive`, where DIR is this folder and the
@@ -139,8 +152,8 @@ is never refused, or that the rest of a trace always ends without a panic.
   date if it has none. None that's shown as held lapses after the as-of date and before its next
   lapse date.
 - On random leases without caps, each tract's close call comes true for some choice of days. With
-  caps one may err early, and only the model says by how much. A lease whose days are all given has
-  none.
+  caps one may err early, and only the model and some examples say by how much. A lease whose days
+  are all given has none.
 - On random leases, the printed reports list all that needs review, and nothing else. The rest of
   their wording, reading and writing the JSON, and the command's options are tested by example.
 - No name can add a line to a report or control the terminal. The JSON escapes such characters, and

@@ -339,3 +339,66 @@ test "nor is one needless where wells have several reports for some months" {
 
   expect tried >= 500
 }
+
+// It's paid for through 2021 under a cap of 200 days. Its first report, for March, has no days.
+fn paid_year_lease() -> Lease {
+  var lease = Lease { ..missed_month_lease(), production: [produced("W", "2021-03")] }
+  lease.clauses.idle_payments = IdlePaymentClause {
+    name: "Shut-in",
+    amount: 640,
+    months: 12,
+    cap_days: 200,
+  }
+
+  lease.idle_payments.push(paid("W", "2021-01-01", on: "2021-01-01"))
+  lease
+}
+
+// The soonest that a tract lapses, over every choice of days for the lease's first report. Each
+// choice has to settle the close call.
+fn soonest_lapse(take lease: Lease, tract: Size, as_of: Date) -> Date? {
+  month = lease.production[0].month
+  var lapses = List<Date>()
+  for from in month.first_day().through(month.last_day()) {
+    for through in from.through(month.last_day()) {
+      lease.production[0] = Production { ..lease.production[0], from, through }
+      real = History.of(lease, as_of).tracts[tract]
+      expect real.close_call is none
+      lapses.push(real.lapse.date)
+    }
+  }
+
+  lapses.min()
+}
+
+test "under a cap, a report that stands alone with no days can make a close call a month early" {
+  as_of = date("2021-08-31")
+  expect History.of(paid_year_lease(), as_of).tracts[0].close_call == date("2021-08-20")
+  expect soonest_lapse(paid_year_lease(), 0, as_of) == date("2021-09-19")
+}
+
+test "it's earlier by years if the well is running again before the cap really runs out" {
+  var lease = paid_year_lease()
+  as_of = date("2025-12-31")
+  for month in date("2021-09-01").year_month().through(as_of.year_month()) {
+    report = produced("W", "{month}")
+    lease.production.push(Production {
+      ..report,
+      from: first_day(report),
+      through: last_day(report),
+    })
+  }
+
+  expect History.of(lease, as_of).tracts[0].close_call == date("2021-08-20")
+  expect soonest_lapse(lease, 0, as_of) == date("2026-03-02")
+}
+
+test "a lapsed neighbor is charged to a cap even if it couldn't have lived on for long enough" {
+  // South's stoppage is longer than the whole cap, so it can never reach its payment.
+  var lease = three_tract_lease()
+  lease.stoppages[1] = stopped("South", "2021-04-01", "2021-05-05")
+  lease.idle_payments[0] = paid("S", "2021-05-06", on: "2021-05-06")
+  as_of = date("2021-06-30")
+  expect History.of(lease, as_of).tracts[2].close_call == date("2021-08-14")
+  expect soonest_lapse(lease, 2, as_of) == date("2021-09-09")
+}
