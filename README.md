@@ -100,6 +100,7 @@ fn next_lapse(source: [u8], as_of: Date) -> Date? {
 A century of monthly reports from 100 wells on 50 tracts takes under a second and 130 MB. If every
 well serves every tract and each report gives its days, it takes about 3 seconds. The time grows
 with tracts times reports: six times as many tracts and wells take about 7 seconds and 750 MB.
+With three reports a month, the first lease takes about 2 seconds and 300 MB.
 
 ## What's proved
 
