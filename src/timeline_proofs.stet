@@ -57,6 +57,7 @@ proof fn earlier_stretches_are_spent(
   claim days_spent_before(grounds, stretches, cap, stretches[i].first)
     == days_spent(grounds, stretches[..i], cap)
 
+  // The stretches from this one on begin too late to add anything.
   prove days_spent_before(grounds, stretches[i..], cap, stretches[i].first) == 0
 }
 
