@@ -62,12 +62,12 @@ A well's reports for one month may come in any order. The lease is refused unles
 period, and the days between them are like any others without production. The minimums are monthly,
 so the reports are added together to meet them.
 
-A report with no days doesn't say which a well produced on, so it holds its whole month. If the
-wrong days would have let a tract lapse sooner, that's shown as a *close call*. To settle one, give
-that month's record its `from` and `through`. A tract's earliest close call needs review once its
-date has come. Its first one after the as-of date is its next lapse date, whatever came before. Its
-section gives each on an "or as early as" line, and the JSON has them as `close_call` and
-`next_lapse`.
+A report without `from` and `through` doesn't say which days a well produced on, so it holds its
+whole month. If the wrong days would have let a tract lapse sooner, that's shown as a *close call*.
+To settle one, give that month's record its `from` and `through`. A tract's earliest close call
+needs review once its date has come. Its first one after the as-of date is its next lapse date,
+whatever came before. Its section gives each on an "or as early as" line, and the JSON has them as
+`close_call` and `next_lapse`.
 
 Where a cap is involved, a close call can come before any date on which the tract could really
 lapse, since the cap is charged for every day on which it might have been needed. Giving the reports
@@ -97,7 +97,7 @@ fn next_lapse(source: [u8], as_of: Date) -> Date? {
 }
 ```
 
-A century of monthly reports from 100 wells on 50 tracts takes under a second and 130 MB. If every
+A century of monthly reports from 100 wells on 50 tracts takes under a second and 110 MB. If every
 well serves every tract and each report gives its days, it takes about 3 seconds. The time grows
 with tracts times reports: six times as many tracts and wells take about 7 seconds and 750 MB.
 With three reports a month, the first lease takes about 2 seconds and 300 MB.

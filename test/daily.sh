@@ -7,7 +7,8 @@ awk -v wells=10 '
 function comma(n) { return n ? "," : "" }
 BEGIN {
   split("31 28 31 30 31 30 31 31 30 31 30 31", days)
-  print "{\"id\": \"DAILY\", \"effective\": \"1926-01-01\", \"tracts\": [\"A\", \"B\"], \"clauses\": {"
+  print "{\"id\": \"DAILY\", \"effective\": \"1926-01-01\", \"tracts\": [\"A\", \"B\"],"
+  print "\"clauses\": {"
   print "\"tracts_stand_alone\": true, \"primary_term\": {\"name\": \"2\", \"months\": 60},"
   print "\"production\": {\"name\": \"2\", \"minimum_barrels\": 10,"
   print "\"grace\": {\"name\": \"6\", \"days\": 10}}},"
