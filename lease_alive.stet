@@ -34,6 +34,7 @@ pub type History = history.History
 pub type Tract = history.Tract
 pub type Period = history.Period
 pub type Lapse = history.Lapse
+pub type CloseCall = history.CloseCall
 pub type CapUse = history.CapUse
 pub type Basis = timeline.Basis
 pub type Cap = timeline.Cap

@@ -4,7 +4,7 @@ Next date it could lapse: 2027-05-10
 For legal review
   South: apparent lapse on 2025-05-31
   South: later production doesn't revive it: P-106, P-107
-  South: may have lapsed on 2025-05-01, depending on which days its wells produced
+  South: may have lapsed on 2025-05-01, depending on which days its wells produced (in doubt through 2025-05-30)
 
 Tract North
   2022-03-15 to 2025-03-14  primary term            Para. 2     MILLER-1

@@ -93,7 +93,7 @@ fn rivals_for(cap: Cap, all: [Ground], stretches: [Stretch], gaps: [Gaps]) -> Li
   for stretch in stretches {
     spenders = stretch.spenders(all, cap)
     if spenders.is_empty() { continue }
-    if spenders.all(tract => gaps[tract].first is some(day) and day <= stretch.last) {
+    if spenders.all(tract => gaps[tract].first() is some(day) and day <= stretch.last) {
       groups.push_unique(Set.of(spenders))
     }
   }
@@ -116,17 +116,17 @@ fn rivals_by_tract(
   })
 }
 
-// Returns the day until which each tract may spend the caps while `survivor` is held. That's its
-// lapse, unless rivals other than the survivor may have left it the days to live on.
-fn spending_ends(lapses: [Day], rivals: [List<Rivals>], survivor: Size) -> List<Day> {
+// Returns the lapse, if any, that each tract may have outlived while `survivor` was held, because
+// rivals other than the survivor left it the days. The lease's last lapse can't affect anyone.
+fn outlived_lapses(lapses: [Day], rivals: [List<Rivals>], survivor: Size) -> List<Day?> {
   end = lapses.max() else panic("a lease has a tract")
   List.filled_by(lapses.size, tract => {
-    may_live_on = rivals[tract].any(group => not group.has(survivor))
-    if may_live_on { end } else { lapses[tract] }
+    may_live_on = lapses[tract] < end and rivals[tract].any(group => not group.has(survivor))
+    if may_live_on { lapses[tract] } else { none }
   })
 }
 
-// Returns each tract's earliest close call, and its first after today.
+// Returns each tract's close calls through today, and its first after today.
 pub fn find(
   lease: Lease,
   all: [Ground],
@@ -138,27 +138,24 @@ pub fn find(
   proved require timeline.stay_within(all, lapses.size)
   claim timeline.gaps_fit(result, lapses, today)
 
-  start = lease.effective.day_number()
   certain = certain_grounds(lease, all, today)
-  var gaps = timeline.gaps_in(certain, lapses, start, today, caps)
+  var traced_with = List<Day?>.filled(lapses.size, none)
+  var gaps = timeline.gaps_in(certain, stretches, traced_with, today, caps)
   if caps.stoppages is none or caps.idle_payments is none { return gaps }
 
   // A tract that lapsed for want of one cap may really have lived on and spent the other, which
   // brings a third tract's close calls forward. Most tracts can share one trace of that.
   rivals = rivals_by_tract(all, stretches, lapses, gaps)
-  var traced_ends: List<Day> = copy lapses, traced = copy gaps
-  for tract, lapse in lapses {
-    invariant timeline.gaps_fit(traced, traced_ends, today)
-
-    ends = spending_ends(lapses, rivals, tract)
-    if ends == lapses { continue }
-    if ends != traced_ends {
-      traced = timeline.gaps_in(certain, ends, start, today, caps)
-      traced_ends = ends
+  var traced = List<Gaps>()
+  for tract in 0..lapses.size {
+    lives_on = outlived_lapses(lapses, rivals, tract)
+    if lives_on.all(lapse => lapse is none) { continue }
+    if lives_on != traced_with {
+      traced = timeline.gaps_in(certain, stretches, lives_on, today, caps)
+      traced_with = lives_on
     }
 
-    if traced[tract].first is some(first) and first < lapse { gaps[tract].first = first }
-    if traced[tract].next is some(next) and next < lapse { gaps[tract].next = next }
+    gaps[tract] = traced[tract]
   }
 
   gaps

@@ -1,9 +1,10 @@
 import random { Rng }
-import ./history { History }
+import ./history { CloseCall, History }
 import ./lease { IdlePaymentClause, StoppageClause, Well }
 import ./random_leases { contested_lease, random_lease, stop_and_start_lease }
 import ./samples {
   date, first_day, last_day, missed_month_lease, paid, produced, sample_lease, stopped,
+  two_calls_lease,
 }
 
 // The grace period after production is 60 days.
@@ -86,6 +87,18 @@ test "a past close call needs review, and doesn't put off the next lapse" {
   expect history.tracts[0].lapse.date == date("2021-07-31")
   expect history.tracts[0].close_call == date("2021-01-31") and history.needs_review()
   expect history.next_lapse == date("2021-07-01")
+}
+
+test "every close call through the as-of date is listed, from its first day to its last" {
+  first = CloseCall { from: date("2021-02-16"), through: date("2021-03-30") }
+  second = CloseCall { from: date("2021-05-17"), through: date("2021-06-29") }
+  history = History.of(two_calls_lease(), date("2021-07-31"))
+  expect history.tracts[0].close_calls == [first, second]
+  expect history.tracts[0].close_call == first.from and history.next_lapse == date("2021-08-16")
+
+  running = History.of(two_calls_lease(), date("2021-05-20"))
+  expect running.tracts[0].close_calls == [first, CloseCall { ..second, through: running.as_of }]
+  expect History.of(two_calls_lease(), date("2021-05-16")).tracts[0].close_calls == [first]
 }
 
 test "a close call that's still running could be a lapse tomorrow" {
@@ -262,6 +275,10 @@ fn expect_fair_warning(shown: History, real: History) {
   for number, tract in shown.tracts {
     lapse = real.tracts[number].lapse.date
     expect lapse >= (tract.close_call else tract.lapse.date)
+    if lapse <= shown.as_of and tract.held_on(lapse) is not none {
+      expect tract.close_calls.any(call => call.from <= lapse <= call.through)
+    }
+
     if not tract.lapse.has_come and lapse > shown.as_of {
       expect tract.next_lapse is some(own) and own <= lapse
       expect shown.next_lapse is some(warned) and warned <= lapse

@@ -4,7 +4,7 @@ import time { Date }
 import ./close_calls
 import ./grounds { PastCalendar, SetAside }
 import ./lease { Days, Invalid, Lease, Name, reports_each_day_once }
-import ./timeline { Basis, Cap, Caps, Day, Ground, Stretch }
+import ./timeline { Basis, Cap, Caps, Day, Ground, Run, Stretch }
 
 part history_rules, history_proofs
 
@@ -26,8 +26,8 @@ pub data Tract {
   name: Name,
   periods: List<Period>,
   lapse: Lapse,
-  // The earliest date on which it lapses sooner if its wells produced on the wrong days of their
-  // months.
+  close_calls: List<CloseCall> = [],
+  // The first day of the first close call, or else the first such day after the as-of date.
   close_call: Date?,
   // The first close call after the as-of date, or else the lapse date. It's none once it has
   // lapsed.
@@ -36,6 +36,10 @@ pub data Tract {
 
 // Days, both included, that one record holds under one clause.
 pub data Period { from: Date, through: Date, basis: Basis, clause: Text, record: Text }
+
+// A run of held days through the as-of date, both included. On any of them the tract lapses if its
+// wells produced on the wrong days of their months.
+pub data CloseCall { from: Date, through: Date }
 
 pub data Lapse {
   // The first day that nothing holds.
@@ -130,7 +134,8 @@ pub fn History.of(lease: Lease, as_of: Date) -> History fails Invalid | NotBegun
     name: lease.tracts[tract],
     periods: periods_of(evidence.grounds, stretches, tract),
     lapse: lapse_of(evidence.grounds, tract, lapses[tract], today),
-    close_call: gaps[tract].first.map(day => Date.from_day_number(day)),
+    close_calls: gaps[tract].past.map(run => close_call_of(run)),
+    close_call: gaps[tract].first().map(day => Date.from_day_number(day)),
     next_lapse: next_lapse_of(gaps[tract].next, lapses[tract], today),
   })
 
@@ -239,6 +244,10 @@ fn lapse_of(all: [Ground], tract: Size, day: Day, today: Day) -> Lapse {
       .filter(each => each.first >= day and each.basis is :drilling | :stoppage | :idle_payment)
       .map(each => each.record),
   }
+}
+
+fn close_call_of(run: Run) -> CloseCall {
+  CloseCall { from: Date.from_day_number(run.first), through: Date.from_day_number(run.last) }
 }
 
 fn next_lapse_of(next_gap: Day?, lapse: Day, today: Day) -> Date? {

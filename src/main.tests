@@ -94,7 +94,8 @@ test "a tract's section gives its past close call, and then its next" with scena
       "Next date it could lapse: 2021-07-01",
       "",
       "For legal review",
-      "  A: may have lapsed on 2021-01-31, depending on which days its wells produced",
+      "  A: may have lapsed on 2021-01-31, depending on which days its wells produced"
+        + " (in doubt through 2021-02-27)",
     ]
     expect both.stdout.ends_with(
       "2021-07-31 could lapse\n{early("2021-01-31")}{early("2021-07-01")}"

@@ -1,7 +1,7 @@
 // A slow model that asks every record about every day. It shares only types with the real code.
 import time { Date }
 import ./grounds { Reason }
-import ./history { History, Tract }
+import ./history { CloseCall, History, Tract }
 import ./lease { Grace, Lease, Production, ProductionClause }
 import ./random_leases { contested_lease, random_lease, stop_and_start_lease }
 import ./samples { first_day, last_day }
@@ -223,11 +223,18 @@ fn close_calls(lease: Lease, records: [Accepted], history: History) -> List<List
   })
 }
 
+fn runs_of(days: [Date]) -> List<CloseCall> {
+  firsts = days.filter(day => not days.any(other => next_day(other) == day))
+  lasts = days.filter(day => not days.has(next_day(day)))
+  List.filled_by(firsts.size, i => CloseCall { from: firsts[i], through: lasts[i] })
+}
+
 fn check_warnings(lease: Lease, records: [Accepted], history: History) {
   var needs_review = false
   for number, days in close_calls(lease, records, history) {
     tract = history.tracts[number]
     next = days.first_where(day => day > history.as_of) else tract.lapse.date
+    expect tract.close_calls == runs_of(days.filter(day => day <= history.as_of))
     expect tract.close_call == days.first()
     expect tract.next_lapse == if tract.lapse.has_come { none } else { next }
     if tract.lapse.has_come or days.any(day => day <= history.as_of) { needs_review = true }

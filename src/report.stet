@@ -45,9 +45,14 @@ fn cause(lapse: Lapse) -> Text {
 
 const depending = "depending on which days its wells produced"
 
-fn close_call_review(tract: Tract, as_of: Date) -> Text {
-  date = tract.past_close_call(as_of) else return ""
-  line("{tract.name}: may have lapsed on {date}, {depending}")
+fn close_call_review(tract: Tract) -> Text {
+  lines = tract.close_calls.map(call => {
+    line(
+      "{tract.name}: may have lapsed on {call.from}, {depending} (in doubt through {call.through})"
+    )
+  })
+
+  lines.join("")
 }
 
 fn lapse_review(tract: Tract) -> Text {
@@ -90,7 +95,7 @@ fn cap_line(use: CapUse) -> Text {
 }
 
 fn reviews(history: History) -> Text {
-  lines = history.tracts.map(tract => lapse_review(tract) + close_call_review(tract, history.as_of))
+  lines = history.tracts.map(tract => lapse_review(tract) + close_call_review(tract))
   section("For legal review", lines.join(""))
 }
 

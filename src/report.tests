@@ -25,7 +25,10 @@ fn needed_lines(tract: Tract, as_of: Date) -> List<Text> {
     }
   }
 
-  if tract.close_call is some(date) and date <= as_of { lines.push("may have lapsed on {date}") }
+  for call in tract.close_calls {
+    lines.push("may have lapsed on {call.from}, {depending} (in doubt through {call.through})")
+  }
+
   lines.map(each => "{tract.name}: {each}")
 }
 

@@ -89,6 +89,19 @@ pub fn missed_month_lease() -> Lease {
   }
 }
 
+// It gives 45 days of grace, and its well W missed February and May 2021.
+pub fn two_calls_lease() -> Lease {
+  months = ["2020-12", "2021-01", "2021-03", "2021-04", "2021-06", "2021-07"]
+  var lease = Lease { ..missed_month_lease(), id: "L-2" }
+  lease.production = months.map(month => produced("W", month))
+  lease.clauses.production = ProductionClause {
+    name: "Habendum",
+    grace: Grace { name: "Cessation", days: 45 },
+  }
+
+  lease
+}
+
 // One run of the well W in March 2021, with both days included.
 pub fn march_run(id: Str, from: Int, through: Int, barrels: Volume = 50) -> Production {
   Production {

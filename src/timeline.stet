@@ -347,31 +347,58 @@ pub fn Stretch.spenders(self, grounds: [Ground], cap: Cap) -> List<Int> {
   tracts
 }
 
-// The first day on which a tract isn't held, and the first such day after today.
-pub data Gaps { first: Day? = none, next: Day? = none }
+// Some days in a row, both included.
+pub data Run { first: Day, last: Day }
 
-// Returns the gaps that these grounds leave in each tract before its day in `lapses`. Until then a
-// tract goes on spending the shared caps, gap or not: if the gap turns out to be no lapse, it will
-// have spent days that its neighbors need.
-pub fn gaps_in(grounds: [Ground], lapses: [Day], start: Day, today: Day, caps: Caps) -> List<Gaps> {
-  proved require is_in_order(grounds), stay_within(grounds, lapses.size)
-  claim gaps_fit(result, lapses, today)
+// The runs of days through today on which a tract isn't held, and the first such day after today.
+pub data Gaps { past: List<Run> = [], next: Day? = none }
 
-  var gaps = List.filled(lapses.size, Gaps {}), cursor = Cursor {}, day = start, left = caps
-  while lapses.filter(lapse => lapse > day).min() is some(next_lapse) {
-    cursor.move_to(grounds, day)
-    best = best_grounds(grounds, cursor.current, lapses.size, left)
-    holders =
-      List.filled_by(lapses.size, tract => if day < lapses[tract] { best[tract] } else { none })
-    days = left.spend(grounds, holders, min(cursor.unchanged_days(grounds, day), next_lapse - day))
-    ahead = max(day, today + 1)
-    for tract, lapse in lapses {
-      if day >= lapse or holders[tract] is not none { continue }
-      if gaps[tract].first is none { gaps[tract].first = day }
-      if gaps[tract].next is none and ahead < day + days { gaps[tract].next = ahead }
+pub fn Gaps.first(self) -> Day? { @past.first()?.first else @next }
+
+// Days have to be added in order.
+fn Gaps.add(edit self, first: Day, last: Day, today: Day) {
+  if last > today and @next is none { @next = max(first, today + 1) }
+  if first > today { return }
+  if edit @past.last() is some(run) and run.last + 1 == first {
+    run.last = min(last, today)
+  } else {
+    @past.push(Run { first, last: min(last, today) })
+  }
+}
+
+// Returns the gaps that these grounds leave in the days on which `shown` holds each tract. On those
+// days a tract goes on spending the shared caps, gap or not: if the gap turns out to be no lapse,
+// it will have spent days that its neighbors need. From its day in `lives_on`, it spends on any
+// day.
+pub fn gaps_in(
+  grounds: [Ground],
+  shown: [Stretch],
+  lives_on: [Day?],
+  today: Day,
+  caps: Caps,
+) -> List<Gaps> {
+  proved require is_in_order(grounds), stay_within(grounds, lives_on.size)
+
+  var gaps = List.filled(lives_on.size, Gaps {}), cursor = Cursor {}, left = caps
+  for stretch in shown[..shown.size - 1] {
+    var day = stretch.first
+    while day <= stretch.last {
+      cursor.move_to(grounds, day)
+      var holders = best_grounds(grounds, cursor.current, lives_on.size, left)
+      for tract, holder in stretch.holders {
+        may_spend = holder is not none or (lives_on[tract] is some(lapse) and lapse <= day)
+        if not may_spend { holders[tract] = none }
+      }
+
+      wanted = min(cursor.unchanged_days(grounds, day), stretch.last + 1 - day)
+      days = left.spend(grounds, holders, wanted)
+      for tract, holder in stretch.holders {
+        is_gap = holder is not none and holders[tract] is none
+        if is_gap { gaps[tract].add(day, day + days - 1, today) }
+      }
+
+      day += days
     }
-
-    day += days
   }
 
   gaps

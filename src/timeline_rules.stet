@@ -176,13 +176,10 @@ pub spec fn spends_on(
   }
 }
 
-// A tract's gaps come before its lapse. Its next is after today, and is its first unless that has
-// come.
+// A tract's gaps come before its lapse. Its past ones end by today, and its next is after today.
 pub spec fn Gaps.fit(self, lapse: Int, today: Int) -> Bool {
-  (if @next is some(next) { today < next < lapse }) and match @first {
-    some(first) => first < lapse and if first > today { @next == first }
-    none => @next is none
-  }
+  (if @next is some(next) { today < next < lapse })
+    and every run in @past { run.first <= run.last <= today and run.last < lapse }
 }
 
 pub spec fn gaps_fit(gaps: [Gaps], lapses: [Day], today: Day) -> Bool {
