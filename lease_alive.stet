@@ -22,6 +22,7 @@ pub type Production = lease.Production
 pub type Drilling = lease.Drilling
 pub type Stoppage = lease.Stoppage
 pub type IdlePayment = lease.IdlePayment
+pub type Ratification = lease.Ratification
 pub type Name = lease.Name
 pub type Names = lease.Names
 pub type Months = lease.Months

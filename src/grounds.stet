@@ -2,7 +2,7 @@
 import time { Date, YearMonth }
 import ./lease {
   Drilling, DrillingClause, Grace, IdlePayment, IdlePaymentClause, Lease, Name, Production,
-  ProductionClause, Stoppage, StoppageClause, reports_each_day_once,
+  ProductionClause, Ratification, Stoppage, StoppageClause, reports_each_day_once,
 }
 import ./timeline { Basis, Day, Ground, LastDay, Reach }
 
@@ -105,6 +105,13 @@ fn judge_payment(clause: IdlePaymentClause, payment: IdlePayment, window: Window
   last = period_end(payment.from, clause.months, payment.id)
   if last < window.start { return :set_aside(:before_lease) }
   :holds(first, last)
+}
+
+// Once it's signed, a ratification holds all of its days, including any that are still to come.
+fn judge_ratification(record: Ratification, window: Window) -> Verdict {
+  if record.signed.day_number() > window.as_of { return :set_aside(:after_as_of) }
+  if record.through.day_number() < window.start { return :set_aside(:before_lease) }
+  :holds(record.from.day_number(), record.through.day_number())
 }
 
 // The clause that a ground cites, and the grace period that follows it.
@@ -245,6 +252,23 @@ fn Evidence.add_payments(edit self, lease: Lease, wells: Wells, window: Window) 
   }
 }
 
+fn Evidence.add_ratifications(edit self, lease: Lease, window: Window) {
+  proved require lease.names_each_once(), window.start == lease.effective.day_number()
+  claim if are_backed(lease, window.as_of, old @grounds) {
+    are_backed(lease, window.as_of, @grounds)
+  }
+
+  claim (old @grounds).is_prefix_of(@grounds)
+  claim if succeeds {
+    are_complete_for(lease, window.as_of, @grounds, :ratification)
+  }
+
+  for record in lease.ratifications {
+    terms = Terms { basis: :ratification, clause: record.clause }
+    @add(terms, record.id, reach_of(lease, record.tracts), judge_ratification(record, window))
+  }
+}
+
 fn Evidence.add_primary_term(edit self, lease: Lease) {
   claim every today: Day {
     if are_backed(lease, today, old @grounds) { are_backed(lease, today, @grounds) }
@@ -273,6 +297,7 @@ pub fn gather(lease: Lease, as_of: Date) -> Evidence {
   evidence.add_drilling(lease, wells, window)
   evidence.add_stoppages(lease, window)
   evidence.add_payments(lease, wells, window)
+  evidence.add_ratifications(lease, window)
   evidence.grounds.sort_by_int(ground => ground.first)
   evidence
 }

@@ -1,4 +1,4 @@
-import ./samples { date, drilled, paid, produced, sample_lease, stopped }
+import ./samples { date, drilled, paid, produced, ratified, sample_lease, stopped }
 
 // A line for each ground but the primary term, and then one for each record that's set aside.
 fn found(lease: Lease, as_of: Str = "2030-01-01") -> List<Text> {
@@ -123,4 +123,20 @@ test "a payment that's a day late, a cent short or not yet made holds nothing" {
   expect found_for(IdlePayment { ..payment, paid: date("2021-04-01") }) == ["paid_late"]
   expect found_for(IdlePayment { ..payment, amount: 639.99 }) == ["paid_short"]
   expect found_for(payment, "2021-03-30") == ["after_as_of"]
+}
+
+test "a ratification holds all of its days once it's signed, with no grace" {
+  record = Ratification {
+    ..ratified("South", "2021-03-01", "2021-09-30"),
+    signed: date("2021-04-01"),
+  }
+
+  lease = Lease { ..sample_lease(), ratifications: [record] }
+  expect found(lease, "2021-04-01") == ["2021-03-01 2021-09-30 Sec. 1"]
+  expect found(lease, "2021-03-31") == ["after_as_of"]
+  expect found(Lease { ..lease, effective: date("2021-09-30") }).has("2021-03-01 2021-09-30 Sec. 1")
+  expect found(Lease { ..lease, effective: date("2021-10-01") }) == ["before_lease"]
+
+  endless = Ratification { ..record, id: "R", through: date("9999-12-31") }
+  expect found(Lease { ..lease, ratifications: [endless] }) fails PastCalendar { record: "R" }
 }

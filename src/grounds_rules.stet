@@ -144,6 +144,17 @@ spec fn payment_backs(lease: Lease, record: IdlePayment, today: Int, cited: Cite
     and is_within(cited, :idle_payment, clause.name, clause.grace, from, through)
 }
 
+spec fn ratification_backs(lease: Lease, record: Ratification, today: Int, cited: Cited) -> Bool {
+  cited.basis is :ratification
+    and record.id == cited.record
+    and record.clause == cited.clause
+    and takes_in(lease, record.tracts, cited.tract)
+    and record.signed.day_number() <= today
+    and record.through >= lease.effective
+    and record.from.day_number() <= cited.first
+    and cited.last <= record.through.day_number()
+}
+
 spec fn primary_term_backs(lease: Lease, cited: Cited) -> Bool {
   term = lease.clauses.primary_term
   cited.basis is :primary_term
@@ -156,6 +167,7 @@ spec fn primary_term_backs(lease: Lease, cited: Cited) -> Bool {
 // The lease has the clause and the record that are cited, and they cover that tract on those days.
 pub spec fn is_backed(lease: Lease, today: Int, cited: Cited) -> Bool {
   primary_term_backs(lease, cited)
+    or (any record in lease.ratifications { ratification_backs(lease, record, today, cited) })
     or (any record in lease.production { production_backs(lease, record, today, cited) })
     or (any record in lease.drilling { drilling_backs(lease, record, today, cited) })
     or (any record in lease.stoppages { stoppage_backs(lease, record, today, cited) })

@@ -19,6 +19,7 @@ pub data Lease {
   drilling: List<Drilling> = [],
   stoppages: List<Stoppage> = [],
   idle_payments: List<IdlePayment> = [],
+  ratifications: List<Ratification> = [],
 }
 
 pub Lease is Json
@@ -94,6 +95,17 @@ pub data Stoppage { id: Name, tracts: Names, from: Date, through: Date? = none }
 // `from` is the first day of the period that it pays for.
 pub data IdlePayment { id: Name, well: Name, from: Date, paid: Date, amount: Money }
 
+// The owners' agreement that some tracts are held, lapsed or not. `clause` is its own clause's
+// name.
+pub data Ratification {
+  id: Name,
+  clause: Name,
+  tracts: Names,
+  from: Date,
+  through: Date,
+  signed: Date,
+} where from <= through, "ends before it begins", from <= signed, "is signed before it begins"
+
 fn is_in_order(from: Date, through: Date?) -> Bool { from <= (through else from) }
 
 // A mistake that makes a lease impossible to trace.
@@ -162,6 +174,7 @@ internal fn Lease.check_names(self) {
   }
 
   for stoppage in @stoppages { check_tracts(tracts, stoppage.id, stoppage.tracts) }
+  for record in @ratifications { check_tracts(tracts, record.id, record.tracts) }
   for record in @production { check_well(wells, record.id, record.well) }
   for record in @drilling { check_well(wells, record.id, record.well) }
   for record in @idle_payments { check_well(wells, record.id, record.well) }
@@ -187,6 +200,7 @@ fn Lease.check_record_ids(self) {
     + @drilling.map(record => record.id)
     + @stoppages.map(record => record.id)
     + @idle_payments.map(record => record.id)
+    + @ratifications.map(record => record.id)
   for id in ids {
     if not seen.add(id) { fail Invalid.repeated_record(id) }
   }

@@ -8,7 +8,9 @@ const source = """
    "drilling": [\{"id": "D1", "well": "W2", "from": "2020-11-01", "through": "2020-12-01"}],
    "stoppages": [\{"id": "S1", "tracts": ["South"], "from": "2021-03-01"}],
    "idle_payments": [\{"id": "I1", "well": "W1", "from": "2021-03-01", "paid": "2021-03-02",
-     "amount": 700}]}
+     "amount": 700}],
+   "ratifications": [\{"id": "R1", "clause": "1", "tracts": ["North", "North"],
+     "from": "2022-05-02", "through": "2022-06-30", "signed": "2022-07-04"}]}
   """
 
 // Returns the message that the lease is refused with, once `from` is replaced with `to`.
@@ -68,4 +70,13 @@ test "a name that means nothing is refused" {
   for record in [`"P1", "well": "W1"`, `"D1", "well": "W2"`, `"I1", "well": "W1"`] {
     expect refusal(record, `"X", "well": "W3"`) == "X names the well W3, which isn't in the lease"
   }
+}
+
+test "a ratification is refused if its dates are out of order, or its names are wrong" {
+  expect refusal("2022-06-30", "2022-05-01") == `"ratifications[0]": ends before it begins`
+  expect refusal("2022-07-04", "2022-05-01") == `"ratifications[0]": is signed before it begins`
+  expect refusal(each("2022-06-30", "2022-07-04"), "2022-05-02") == "accepted"
+  expect refusal(`"R1"`, `"P1"`) == "the id P1 is used twice"
+  expect refusal(`["North", "North"]`, `["East"]`)
+    == "R1 names the tract East, which isn't in the lease"
 }

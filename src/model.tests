@@ -3,7 +3,7 @@ import time { Date }
 import ./grounds { Reason }
 import ./history { CloseCall, History, Tract }
 import ./lease { Grace, Lease, Production, ProductionClause }
-import ./random_leases { contested_lease, random_lease, stop_and_start_lease }
+import ./random_leases { contested_lease, random_lease, ratified_lease, stop_and_start_lease }
 import ./samples { first_day, last_day }
 import ./timeline { Basis, Cap }
 
@@ -96,6 +96,13 @@ fn accepted(lease: Lease, as_of: Date) -> List<Accepted> {
     all.push(Accepted { holder, grace: clause.grace, tracts, from: record.from, through })
   }
 
+  for record in lease.ratifications {
+    if record.signed > as_of { continue }
+    holder = Holder { basis: :ratification, clause: record.clause, record: record.id }
+    tracts = record.tracts.map(name => "{name}")
+    all.push(Accepted { holder, grace: none, tracts, from: record.from, through: record.through })
+  }
+
   all.filter(each => each.from <= each.through and each.through >= lease.effective)
 }
 
@@ -109,14 +116,15 @@ fn Accepted.holder_on(self, date: Date) -> Holder? {
 
 table preference(basis: Basis) -> Int {
   :primary_term       => 0
-  :production         => 1
-  :drilling           => 2
-  :production_grace   => 3
-  :drilling_grace     => 4
-  :stoppage           => 5
-  :stoppage_grace     => 6
-  :idle_payment       => 7
-  :idle_payment_grace => 8
+  :ratification       => 1
+  :production         => 2
+  :drilling           => 3
+  :production_grace   => 4
+  :drilling_grace     => 5
+  :stoppage           => 6
+  :stoppage_grace     => 7
+  :idle_payment       => 8
+  :idle_payment_grace => 9
 }
 
 table cap_for(basis: Basis) -> Cap? {
@@ -279,7 +287,9 @@ fn check_against_model(lease: Lease, as_of: Date) -> History {
       expect tract.lapse.has_come == (date <= as_of)
       expect Set.of(tract.lapse.caps_used_up)
         == Set.of(offered.filter_map(each => cap_for(each.basis)))
-      later = own.filter(each => each.from >= date).map(each => each.holder)
+      later = own
+        .filter(each => each.from >= date and each.holder.basis is not :ratification)
+        .map(each => each.holder)
       expect Set.of(tract.lapse.later_production)
         == ids(later.filter(each => each.basis is :production))
       expect Set.of(tract.lapse.later_records)
@@ -349,6 +359,12 @@ fn faults(lease: Lease, as_of: Date) -> Map<Text, List<Reason>> {
     if record.amount < clause.amount { own.push(:paid_short) }
   }
 
+  for record in lease.ratifications {
+    edit own = found.get_or_insert(record.id, [])
+    if record.signed > as_of { own.push(:after_as_of) }
+    if record.through < lease.effective { own.push(:before_lease) }
+  }
+
   found
 }
 
@@ -380,10 +396,15 @@ test "so does one whose wells stop and start within a month" (seed: u64) {
   _ = check_against_model(lease, as_of)
 }
 
+test "so does one that's been ratified" (seed: u64) {
+  (lease, as_of) = ratified_lease(seed)
+  _ = check_against_model(lease, as_of)
+}
+
 test "the random leases reach every basis, cap and reason, close calls and late production" {
   var seen = Set<Text>()
-  for seed in 0..300 {
-    (lease, as_of) = random_lease(u64(seed))
+  for seed in 0..400 {
+    (lease, as_of) = if seed < 300 { random_lease(u64(seed)) } else { ratified_lease(u64(seed)) }
     history = check_against_model(lease, as_of)
     for aside in history.set_aside { seen.add(aside.reason.name) }
     for tract in history.tracts {

@@ -3,7 +3,7 @@ import random { Rng }
 import time { Date, YearMonth }
 import ./lease {
   Clauses, Drilling, DrillingClause, Grace, IdlePayment, IdlePaymentClause, Lease, Name,
-  PrimaryTerm, Production, ProductionClause, Stoppage, StoppageClause, Volume, Well,
+  PrimaryTerm, Production, ProductionClause, Ratification, Stoppage, StoppageClause, Volume, Well,
 }
 
 const wells: List<Name> = ["A", "B", "BC"]
@@ -207,4 +207,33 @@ pub fn stop_and_start_lease(seed: u64) -> (Lease, Date) {
   }
 
   (lease, as_of)
+}
+
+// Any of those kinds of lease, with up to eight ratifications. Most are short.
+pub fn ratified_lease(seed: u64) -> (Lease, Date) {
+  (drawn, as_of) = match seed % 4 {
+    0 => random_lease(seed)
+    1 => stop_and_start_lease(seed)
+    else => contested_lease(seed)
+  }
+
+  var rng = random.new(seed ^ 1), lease = drawn
+  for n in 0..=rng.below(8) {
+    from = shifted(lease.effective, rng.below(time.days_between(lease.effective, as_of) + 20) - 15)
+    lease.ratifications.push(Ratification {
+      id: "R{n}",
+      clause: "section {n}",
+      tracts: some_tracts(edit rng, lease),
+      from,
+      through: shifted(from, rng.below(if rng.below(3) == 0 { 90 } else { 10 })),
+      signed: shifted(from, if rng.below(4) == 0 { rng.below(60) } else { 0 }),
+    })
+  }
+
+  (lease, as_of)
+}
+
+fn some_tracts(edit rng: Rng, lease: Lease) -> List<Name> {
+  first = rng.below(lease.tracts.size)
+  if rng.below(4) == 0 { lease.tracts[first..] } else { [lease.tracts[first]] }
 }

@@ -2,7 +2,7 @@
 import time { Date, YearMonth }
 import ./lease {
   Clauses, Drilling, DrillingClause, Grace, IdlePayment, IdlePaymentClause, Lease, PrimaryTerm,
-  Production, ProductionClause, Stoppage, StoppageClause, Volume, Well,
+  Production, ProductionClause, Ratification, Stoppage, StoppageClause, Volume, Well,
 }
 
 pub fn date(text: Str) -> Date { Date.parse(text) else panic("not a date") }
@@ -67,6 +67,28 @@ pub fn stopped(tract: Str, from: Str, through: Str? = none) -> Stoppage {
 
 pub fn paid(well: Str, from: Str, on: Str) -> IdlePayment {
   IdlePayment { id: "{well}/{from}", well, from: date(from), paid: date(on), amount: 640 }
+}
+
+// It's signed on its first day.
+pub fn ratified(tract: Str, from: Str, through: Str) -> Ratification {
+  Ratification {
+    id: "{tract}/{from}",
+    clause: "Sec. 1",
+    tracts: [tract],
+    from: date(from),
+    through: date(through),
+    signed: date(from),
+  }
+}
+
+const miller: Str = embed "../examples/miller.json"
+
+// The example lease. As of 2026-12-31, South has a close call from 2025-05-01 and lapses on
+// 2025-05-31, before P-106 and P-107 report November and December 2026.
+pub fn miller_lease() -> Lease { Lease.from_json(miller) }
+
+pub fn r_1(from: Str, through: Str = "2026-11-30") -> Ratification {
+  Ratification { ..ratified("South", from, through), id: "R-1" }
 }
 
 // Its well W missed January 2021, which is a close call on January 31, and last reported for May.

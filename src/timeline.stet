@@ -18,6 +18,7 @@ pub type Cap = stoppages | idle_payments
 // a capped day is spent only when nothing else will do.
 pub table Basis      | label: Str               | cap: Cap? {
   primary_term       | "primary term"           | none
+  ratification       | "ratification"           | none
   production         | "production"             | none
   drilling           | "drilling"               | none
   production_grace   | "grace after production" | none
