@@ -20,11 +20,13 @@ pub data History {
 
 pub History is Json
 
-// The periods run without a break from the lease's start to the day before the lapse. Any days
-// after the as-of date are the ones that are held even if no more records arrive.
+// The periods run from the lease's start to the day before the last lapse, with a break only for
+// each earlier one. Any days after the as-of date are held even if no more records arrive.
 pub data Tract {
   name: Name,
   periods: List<Period>,
+  // The lapses that a ratification ended, in order.
+  earlier_lapses: List<Lapse> = [],
   lapse: Lapse,
   close_calls: List<CloseCall> = [],
   // The first day of the first close call, or else the first such day after the as-of date.
@@ -48,10 +50,13 @@ pub data Lapse {
   has_come: Bool,
   // The caps without which a record would have held that day.
   caps_used_up: List<Cap>,
-  // The ids of production records that come too late to hold the tract.
+  // The ids of production records that begin on its unheld days.
   later_production: List<Text>,
   // The same, for drilling, stoppages and payments.
   later_records: List<Text>,
+  // For an earlier lapse, the day on which the tract is held again, and the ratification's id.
+  revived_on: Date? = none,
+  revived_by: Text? = none,
 }
 
 // How many days a capped clause had held by the as-of date.
@@ -128,15 +133,21 @@ pub fn History.of(lease: Lease, as_of: Date) -> History fails Invalid | NotBegun
   evidence = grounds.gather(lease, as_of)
   caps = caps_of(lease)
   stretches = timeline.lay_out(evidence.grounds, lease.tracts.size, start, caps)
-  lapses = List.filled_by(lease.tracts.size, tract => timeline.lapse_day(stretches, tract))
-  gaps = close_calls.find(lease, evidence.grounds, stretches, lapses, today, caps)
+  lives = List.filled_by(lease.tracts.size, tract => timeline.life_of(stretches, tract))
+  capped = evidence.grounds.filter(ground => ground.basis.cap is not none)
+  gaps =
+    close_calls.find(lease, evidence.grounds, stretches, lives.map(life => life.lapse), today, caps)
   tracts = List.filled_by(lease.tracts.size, tract => Tract {
     name: lease.tracts[tract],
     periods: periods_of(evidence.grounds, stretches, tract),
-    lapse: lapse_of(evidence.grounds, tract, lapses[tract], today),
+    earlier_lapses: lives[tract].breaks.map(gap => Lapse {
+      ..lapse_of(evidence.grounds, capped, tract, gap.lapse, gap.revival, today),
+      revived_by: evidence.grounds[gap.holder].record,
+    }),
+    lapse: lapse_of(evidence.grounds, capped, tract, lives[tract].lapse, none, today),
     close_calls: gaps[tract].past.map(run => close_call_of(run)),
     close_call: gaps[tract].first().map(day => Date.from_day_number(day)),
-    next_lapse: next_lapse_of(gaps[tract].next, lapses[tract], today),
+    next_lapse: next_lapse_of(gaps[tract].next, lives[tract].lapse, today),
   })
 
   prove every tract in 0..tracts.size { cites_the_lease(lease, as_of, tract, tracts[tract]) } by {
@@ -174,14 +185,24 @@ pub fn History.of(lease: Lease, as_of: Date) -> History fails Invalid | NotBegun
 }
 
 pub fn History.needs_review(self) -> Bool {
-  @tracts.any(tract => tract.lapse.has_come or tract.past_close_call(@as_of) is not none)
+  @tracts.any(tract => {
+    tract.lapse.needs_review()
+      or tract.earlier_lapses.any(lapse => lapse.needs_review())
+      or tract.past_close_call(@as_of) is not none
+  })
+}
+
+// Once a tract is revived, all that's left to review is what happened while it was unheld.
+pub fn Lapse.needs_review(self) -> Bool {
+  lists_any = not @later_production.is_empty() or not @later_records.is_empty()
+  @has_come and (@revived_on is none or lists_any)
 }
 
 pub fn Tract.past_close_call(self, as_of: Date) -> Date? {
   if @close_call is some(date) and date <= as_of { date } else { none }
 }
 
-// Returns none for a date before the lease's start, or from the lapse on.
+// Returns none for a date before the lease's start, or while the tract is lapsed.
 pub fn Tract.held_on(self, date: Date) -> Period? {
   claim match result {
     some(period) => @periods.has(period) and period.from <= date <= period.through
@@ -230,19 +251,28 @@ fn periods_of(all: [Ground], stretches: [Stretch], tract: Size) -> List<Period> 
   periods
 }
 
-fn lapse_of(all: [Ground], tract: Size, day: Day, today: Day) -> Lapse {
+// `capped` has those of the grounds that are under a cap.
+fn lapse_of(
+  all: [Ground],
+  capped: [Ground],
+  tract: Size,
+  day: Day,
+  revival: Day?,
+  today: Day,
+) -> Lapse {
   claim result.date.day_number() == day and result.has_come == (day <= today)
   claim accounts_for(result, all, tract)
 
-  unused = all.filter(ground => ground.last >= day and ground.reaches(tract))
+  unused = timeline.begun_after(all, day, revival).filter(ground => ground.reaches(tract))
   Lapse {
     date: Date.from_day_number(day),
     has_come: day <= today,
-    caps_used_up: timeline.caps_in_the_way(unused, tract, day),
+    caps_used_up: timeline.caps_in_the_way(capped, tract, day),
     later_production: unused.filter(ground => ground.basis is :production).map(each => each.record),
     later_records: unused
-      .filter(each => each.first >= day and each.basis is :drilling | :stoppage | :idle_payment)
+      .filter(ground => ground.basis is :drilling | :stoppage | :idle_payment)
       .map(each => each.record),
+    revived_on: revival.map(first => Date.from_day_number(first)),
   }
 }
 

@@ -1,10 +1,10 @@
 // A slow model that asks every record about every day. It shares only types with the real code.
 import time { Date }
 import ./grounds { Reason }
-import ./history { CloseCall, History, Tract }
+import ./history { CloseCall, History, Lapse, Tract }
 import ./lease { Grace, Lease, Production, ProductionClause }
 import ./random_leases { contested_lease, random_lease, ratified_lease, stop_and_start_lease }
-import ./samples { first_day, last_day }
+import ./samples { first_day, lapses_of, last_day }
 import ./timeline { Basis, Cap }
 
 data Holder { basis: Basis, clause: Text, record: Text }
@@ -174,13 +174,22 @@ fn Accepted.readings(self, lease: Lease, all: [Accepted], as_of: Date) -> List<A
   [Accepted { ..self, through: ends[0] }, Accepted { ..self, from: latest_start }]
 }
 
-// The days before its end on which each tract isn't sure to be held. A cap is taken to be spent on
-// every day that a tract might need it.
-fn doubts(lease: Lease, readings: [List<Accepted>], ends: Map<Text, Date>) -> List<(Text, Date)> {
+// The days on which each tract is shown as held, but isn't sure to be. A cap is taken to be spent
+// on every day that a tract might need it: while it's held, and from any lapse that it has
+// outlived.
+fn doubts(
+  lease: Lease,
+  readings: [List<Accepted>],
+  history: History,
+  outlived: Map<Text, Date>,
+) -> List<(Text, Date)> {
   var used = Used {}, found = List<(Text, Date)>()
-  for date in lease.effective.through(ends.values().max() else return found) {
-    for name, end in ends {
-      if date >= end { continue }
+  end = history.tracts.map(tract => tract.lapse.date).max() else return found
+  for date in lease.effective.through(end) {
+    for tract in history.tracts {
+      name = "{tract.name}"
+      is_held = tract.held_on(date) is not none
+      if not is_held and not (outlived.get(name) is some(lapse) and lapse <= date) { continue }
       sure = readings
         .filter(ways => not lease.clauses.tracts_stand_alone or ways[0].tracts.has(name))
         .filter(ways => ways.all(way => {
@@ -190,7 +199,7 @@ fn doubts(lease: Lease, readings: [List<Accepted>], ends: Map<Text, Date>) -> Li
         .filter(basis => used.allows(lease, basis, date))
       match sure.min_by(basis => preference(basis)) {
         some(basis) => if cap_for(basis) is some(cap) { used.days.add((cap, date)) }
-        none => found.push((name, date))
+        none => if is_held { found.push((name, date)) }
       }
     }
   }
@@ -214,19 +223,20 @@ fn may_live_on(tract: Tract, survivor: Str, history: History, doubted: [(Text, D
   }))
 }
 
-// The days before its lapse on which each tract isn't sure to be held. The history's periods and
-// lapses have to have been checked already.
+// The held days on which each tract isn't sure to be held. The history's periods and lapses have to
+// have been checked already.
 fn close_calls(lease: Lease, records: [Accepted], history: History) -> List<List<Date>> {
   readings = records.map(record => record.readings(lease, records, history.as_of))
-  lapses = Map.of(history.tracts, tract => ("{tract.name}", tract.lapse.date))
-  doubted = doubts(lease, readings, lapses)
+  doubted = doubts(lease, readings, history, Map())
   history.tracts.map(tract => {
-    var ends = copy lapses
+    var outlived = Map<Text, Date>()
     for other in history.tracts {
-      if may_live_on(other, tract.name, history, doubted) { ends[other.name] = tract.lapse.date }
+      if may_live_on(other, tract.name, history, doubted) {
+        outlived[other.name] = other.lapse.date
+      }
     }
 
-    found = if ends == lapses { doubted } else { doubts(lease, readings, ends) }
+    found = if outlived.is_empty() { doubted } else { doubts(lease, readings, history, outlived) }
     found.filter(((name, _)) => name == tract.name).map(((_, day)) => day)
   })
 }
@@ -245,26 +255,49 @@ fn check_warnings(lease: Lease, records: [Accepted], history: History) {
     expect tract.close_calls == runs_of(days.filter(day => day <= history.as_of))
     expect tract.close_call == days.first()
     expect tract.next_lapse == if tract.lapse.has_come { none } else { next }
-    if tract.lapse.has_come or days.any(day => day <= history.as_of) { needs_review = true }
+    if days.any(day => day <= history.as_of) { needs_review = true }
+    if lapses_of(tract).any(lapse => lapse.needs_review()) { needs_review = true }
   }
 
   expect history.next_lapse == history.tracts.filter_map(tract => tract.next_lapse).min()
   expect history.needs_review() == needs_review
 }
 
+// `own` has the tract's records, and `offered` what would hold it that day but for the caps.
+fn check_lapse(lapse: Lapse, own: [Accepted], offered: [Holder], as_of: Date) {
+  ratifications = own.filter(each => each.holder.basis is :ratification and each.from > lapse.date)
+  revival = ratifications.map(each => each.from).min()
+  expect lapse.has_come == (lapse.date <= as_of) and lapse.revived_on == revival
+  expect Set.of(lapse.caps_used_up) == Set.of(offered.filter_map(each => cap_for(each.basis)))
+
+  later = own
+    .filter(each => each.from >= lapse.date and (revival is not some(end) or each.from < end))
+    .map(each => each.holder)
+  expect Set.of(lapse.later_production) == ids(later.filter(each => each.basis is :production))
+  expect Set.of(lapse.later_records) == ids(later.filter(each => each.basis is not :production))
+  expect lapse.needs_review() == (lapse.has_come and (revival is none or not later.is_empty()))
+}
+
 fn check_against_model(lease: Lease, as_of: Date) -> History {
   history = History.of(lease, as_of)
   records = accepted(lease, as_of)
-  var used = Used {}, lapses = Map<Text, Date>(), date = lease.effective
-  while lapses.size < lease.tracts.size {
+  var used = Used {}, lapsed = Set<Text>(), date = lease.effective
+  var lapse_counts = List.filled(lease.tracts.size, 0)
+  while lapsed.size < lease.tracts.size or date <= as_of {
     for number, name in lease.tracts {
       tract = history.tracts[number]
-      if lapses.has(name) {
-        expect tract.held_on(date) is none
-        continue
+      own = records.filter(each => not lease.clauses.tracts_stand_alone or each.tracts.has(name))
+      if lapsed.has(name) {
+        if not own.any(each => each.holder.basis is :ratification and each.from == date) {
+          expect tract.held_on(date) is none
+          continue
+        }
+
+        _ = lapsed.swap_remove(name)
+        expect tract.earlier_lapses[lapse_counts[number] - 1].revived_by
+          == tract.held_on(date)?.record
       }
 
-      own = records.filter(each => not lease.clauses.tracts_stand_alone or each.tracts.has(name))
       offered = own.filter_map(each => each.holder_on(date))
       holders = offered.filter(each => used.allows(lease, each.basis, date))
       if tract.held_on(date) is some(period) {
@@ -283,23 +316,18 @@ fn check_against_model(lease: Lease, as_of: Date) -> History {
       }
 
       expect holders.is_empty()
-      expect tract.name == name and tract.lapse.date == date
-      expect tract.lapse.has_come == (date <= as_of)
-      expect Set.of(tract.lapse.caps_used_up)
-        == Set.of(offered.filter_map(each => cap_for(each.basis)))
-      later = own
-        .filter(each => each.from >= date and each.holder.basis is not :ratification)
-        .map(each => each.holder)
-      expect Set.of(tract.lapse.later_production)
-        == ids(later.filter(each => each.basis is :production))
-      expect Set.of(tract.lapse.later_records)
-        == ids(later.filter(each => each.basis is not :production))
-      lapses[name] = date
+      lapse = lapses_of(tract)[lapse_counts[number]]
+      expect tract.name == name and lapse.date == date
+      check_lapse(lapse, own, offered, as_of)
+      lapse_counts[number] += 1
+      lapsed.add(name)
     }
 
     date = next_day(date)
   }
 
+  expect lapse_counts == history.tracts.map(tract => lapses_of(tract).size)
+  expect history.tracts.all(tract => tract.lapse.revived_by is none)
   check_warnings(lease, records, history)
   check_cap_uses(lease, used, history)
   check_set_aside(lease, records, history)

@@ -63,7 +63,7 @@ pub fn Ground.reaches(self, tract: Size) -> Bool {
 }
 
 // A run of days in which nothing changes. For each tract, `holders` has the position of the ground
-// that holds it, or none if it has lapsed.
+// that holds it, or none while it's lapsed.
 pub data Stretch { first: Day, last: Day, holders: List<Size?> }
 
 // Within a basis, the ground that lasts longer wins, so that grace is counted from the latest work.
@@ -117,7 +117,8 @@ fn best_grounds(grounds: [Ground], current: [Size], tract_count: Size, left: Cap
   best
 }
 
-// `before` has the holders of the day before, or is empty on the first day.
+// `before` has the holders of the day before, or is empty on the first day. Only a ratification can
+// hold a tract that wasn't held then.
 fn holders_among(
   grounds: [Ground],
   current: [Size],
@@ -141,9 +142,11 @@ fn holders_among(
   }
 
   best = best_grounds(grounds, current, tract_count, left)
+  ratifications = current.filter(at => grounds[at].basis is :ratification)
+  revivals = best_grounds(grounds, ratifications, tract_count, left)
   List.filled_by(tract_count, tract => {
     has_lapsed = not before.is_empty() and before[tract] is none
-    if has_lapsed { none } else { best[tract] }
+    if has_lapsed { revivals[tract] } else { best[tract] }
   })
 }
 
@@ -212,7 +215,8 @@ spec fn is_left(caps: Caps, left: Caps, cap: Cap, spent: Int) -> Bool {
   }
 }
 
-// Returns the stretches from `start` on. The last one is the first day on which no tract is held.
+// Returns the stretches from `start` on. The last one is the first day on which no tract is held
+// and no ratification is still to begin.
 pub fn lay_out(grounds: [Ground], tract_count: Size, start: Day, caps: Caps) -> List<Stretch> {
   proved require is_in_order(grounds), stay_within(grounds, tract_count)
   claim result.size > 0 and every holder in result[result.size - 1].holders { holder is none }
@@ -227,6 +231,7 @@ pub fn lay_out(grounds: [Ground], tract_count: Size, start: Day, caps: Caps) -> 
 
   var stretches = List<Stretch>(), cursor = Cursor {}, day = start, left = caps
   var holders = List<Size?>()
+  last_revival = grounds.last_where(ground => ground.basis is :ratification)?.first else start
   loop {
     invariant cursor.is_ready_for(grounds, day)
     invariant if stretches.last() is some(latest) {
@@ -246,7 +251,7 @@ pub fn lay_out(grounds: [Ground], tract_count: Size, start: Day, caps: Caps) -> 
 
     cursor.move_to(grounds, day)
     holders = holders_among(grounds, cursor.current, holders, tract_count, left)
-    is_over = holders.all(holder => holder is none)
+    is_over = day >= last_revival and holders.all(holder => holder is none)
     days =
       left.spend(grounds, holders, if is_over { 1 } else { cursor.unchanged_days(grounds, day) })
     stretches.push(Stretch { first: day, last: day + days - 1, holders })
@@ -299,7 +304,7 @@ pub fn spans_of(grounds: [Ground], stretches: [Stretch], tract: Size) -> List<Gr
       }
     }
 
-    at = stretch.holders[tract] else break
+    at = stretch.holders[tract] else continue
     if i > 0 and stretches[i - 1].holders[tract] == at {
       spans[spans.size - 1].last = stretch.last
     } else {
@@ -310,13 +315,35 @@ pub fn spans_of(grounds: [Ground], stretches: [Stretch], tract: Size) -> List<Gr
   spans
 }
 
-pub fn lapse_day(stretches: [Stretch], tract: Size) -> Day {
-  proved require is_complete(stretches, tract)
-  claim result == first_unheld_day(stretches, tract)
+// A lapse, the day on which the tract is held again, and the position of the ground that holds it.
+pub data Break { lapse: Day, revival: Day, holder: Size }
 
-  lapse = stretches.first_where(stretch => stretch.holders[tract] is none)
-    else panic("the last stretch holds no tract")
-  lapse.first
+// A tract's breaks in order, and its last lapse.
+pub data Life { breaks: List<Break>, lapse: Day }
+
+pub fn life_of(stretches: [Stretch], tract: Size) -> Life {
+  proved require is_complete(stretches, tract)
+
+  var breaks = List<Break>(), lapsed: Day? = none
+  for stretch in stretches {
+    match stretch.holders[tract] {
+      none => if lapsed is none { lapsed = stretch.first }
+      some(holder) => if lapsed.take() is some(lapse) {
+        breaks.push(Break { lapse, revival: stretch.first, holder })
+      }
+    }
+  }
+
+  Life { breaks, lapse: lapsed else panic("the last stretch holds no tract") }
+}
+
+// Returns the grounds that begin from a lapse on, and before the revival if there is one.
+pub fn begun_after(grounds: [Ground], lapse: Day, revival: Day?) -> [Ground] {
+  proved require is_in_order(grounds)
+
+  later = grounds[grounds.partition_point(ground => ground.first < lapse)..]
+  end = revival else return later
+  later[..later.partition_point(ground => ground.first < end)]
 }
 
 // Returns how many days had been taken from a cap by the end of `today`.

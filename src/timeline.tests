@@ -79,3 +79,23 @@ test "a payment for a lapsed tract spends nothing" {
   grounds = [ground(:production, 0, 3, Reach.of([1])), ground(:idle_payment, 1, 9)]
   expect drawn(lay_out(grounds, 2, 0, Caps { idle_payments: 2 })) == [".......", "000011."]
 }
+
+test "a ratification revives its tracts on its first day, even once every tract has lapsed" {
+  grounds = [
+    ground(:primary_term, 0, 1),
+    ground(:production, 3, 7),
+    ground(:ratification, 4, 5, Reach.of([1])),
+    ground(:ratification, 9, 9),
+  ]
+  stretches = lay_out(grounds, 2, 0, Caps {})
+  expect drawn(stretches) == ["00.......3.", "00..2211.3."]
+  expect life_of(stretches, 1) == Life {
+    breaks: [Break { lapse: 2, revival: 4, holder: 2 }, Break { lapse: 8, revival: 9, holder: 3 }],
+    lapse: 10,
+  }
+}
+
+test "an unheld tract spends nothing, and a revived one has what's left of the cap" {
+  grounds = [ground(:idle_payment, 0, 1), ground(:idle_payment, 3, 9), ground(:ratification, 5, 5)]
+  expect drawn(lay_out(grounds, 1, 0, Caps { idle_payments: 4 })) == ["00...211."]
+}
