@@ -4,7 +4,7 @@
 // certain.
 import time { Date, YearMonth }
 import ./lease { Lease, Production }
-import ./timeline { Cap, Caps, Day, Gaps, Ground, LastDay, Stretch }
+import ./timeline { Cap, Caps, Day, Gaps, Ground, LastDay, Life, Stretch }
 
 // The latest that a month's production can have begun, and the earliest that it can have ended. In
 // a month that stands alone, the first of these is after the second.
@@ -86,44 +86,69 @@ fn certain_grounds(lease: Lease, all: [Ground], today: Day) -> List<Ground> {
 
 // The tracts that spent one day of a cap, if each was already in doubt. Had they all really lapsed,
 // that day would have been left for a tract that lapses for want of it.
-type Rivals = Set<Int>
+data Rivals { day: Day, tracts: Set<Int> }
 
+// Each set of tracts is given once, with its earliest day.
 fn rivals_for(cap: Cap, all: [Ground], stretches: [Stretch], gaps: [Gaps]) -> List<Rivals> {
   var groups = List<Rivals>()
   for stretch in stretches {
     spenders = stretch.spenders(all, cap)
     if spenders.is_empty() { continue }
     if spenders.all(tract => gaps[tract].first() is some(day) and day <= stretch.last) {
-      groups.push_unique(Set.of(spenders))
+      tracts = Set.of(spenders)
+      if groups.any(group => group.tracts == tracts) { continue }
+      groups.push(Rivals { day: stretch.first, tracts })
     }
   }
 
   groups
 }
 
-// Returns, for each tract, the others that spent a day of a cap that was in its way.
-fn rivals_by_tract(
+// Returns the first day of a tract's latest ratification before `end`.
+fn last_ratified(ratifications: [Ground], tract: Size, end: Day) -> Day? {
+  ratifications.last_where(ground => ground.first < end and ground.reaches(tract))?.first
+}
+
+// Whether a tract could be held although the rivals had all lapsed. If it's one of them, it has to
+// have been ratified since.
+fn Rivals.could_spare(self, tract: Size, ratified: Day?) -> Bool {
+  not @tracts.has(tract) or (ratified is some(day) and day > @day)
+}
+
+// A lapse that a tract may have outlived, if these rivals left it a day of a cap that was in its
+// way.
+data Chance { lapse: Day, rivals: Frozen<Rivals> }
+
+// Returns each tract's chances, in order. Outliving the lease's `end` would affect no tract.
+fn chances_by_tract(
   all: [Ground],
+  ratifications: [Ground],
   stretches: [Stretch],
-  lapses: [Day],
+  lives: [Life],
   gaps: [Gaps],
-) -> List<List<Rivals>> {
-  by_cap = Map.of(Cap.all, cap => (cap, rivals_for(cap, all, stretches, gaps)))
+  end: Day,
+) -> List<List<Chance>> {
+  by_cap = Map.of(Cap.all, cap => {
+    (cap, rivals_for(cap, all, stretches, gaps).map(rivals => Frozen.of(rivals)))
+  })
+
   capped = all.filter(ground => ground.basis.cap is not none)
-  List.filled_by(lapses.size, tract => {
-    caps = timeline.caps_in_the_way(capped, tract, lapses[tract])
-    caps.flat_map(cap => by_cap[cap].filter(group => not group.has(tract)))
+  List.filled_by(lives.size, tract => {
+    lapses = lives[tract].breaks.map(each => each.lapse) + [lives[tract].lapse]
+    lapses.filter(lapse => lapse < end).flat_map(lapse => {
+      ratified = last_ratified(ratifications, tract, lapse)
+      timeline.caps_in_the_way(capped, tract, lapse)
+        .flat_map(cap => by_cap[cap].filter(rivals => rivals.could_spare(tract, ratified)))
+        .map(rivals => Chance { lapse, rivals })
+    })
   })
 }
 
-// Returns the lapse, if any, that each tract may have outlived while `survivor` was held, because
-// rivals other than the survivor left it the days. The lease's last lapse can't affect anyone.
-fn outlived_lapses(lapses: [Day], rivals: [List<Rivals>], survivor: Size) -> List<Day?> {
-  end = lapses.max() else panic("a lease has a tract")
-  List.filled_by(lapses.size, tract => {
-    may_live_on = lapses[tract] < end and rivals[tract].any(group => not group.has(survivor))
-    if may_live_on { lapses[tract] } else { none }
-  })
+// Returns the first lapse, if any, that each tract may have outlived with `survivor` still held.
+fn outlived_lapses(chances: [List<Chance>], survivor: Size, ratified: Day?) -> List<Day?> {
+  chances.map(
+    own => own.first_where(chance => chance.rivals.could_spare(survivor, ratified))?.lapse
+  )
 }
 
 // Returns each tract's close calls through today, and its first after today.
@@ -131,24 +156,26 @@ pub fn find(
   lease: Lease,
   all: [Ground],
   stretches: [Stretch],
-  lapses: [Day],
+  lives: [Life],
   today: Day,
   caps: Caps,
 ) -> List<Gaps> {
-  proved require timeline.stay_within(all, lapses.size)
-  claim timeline.gaps_fit(result, lapses, today)
+  proved require timeline.stay_within(all, lives.size)
+  claim timeline.gaps_fit(result, lives, today)
 
   certain = certain_grounds(lease, all, today)
-  var traced_with = List<Day?>.filled(lapses.size, none)
+  var traced_with = List<Day?>.filled(lives.size, none)
   var gaps = timeline.gaps_in(certain, stretches, traced_with, today, caps)
   if caps.stoppages is none or caps.idle_payments is none { return gaps }
 
   // A tract that lapsed for want of one cap may really have lived on and spent the other, which
-  // brings a third tract's close calls forward. Most tracts can share one trace of that.
-  rivals = rivals_by_tract(all, stretches, lapses, gaps)
+  // brings close calls forward. Most tracts can share one trace of that.
+  end = stretches[stretches.size - 1].first
+  ratifications = all.filter(ground => ground.basis is :ratification)
+  chances = chances_by_tract(all, ratifications, stretches, lives, gaps, end)
   var traced = List<Gaps>()
-  for tract in 0..lapses.size {
-    lives_on = outlived_lapses(lapses, rivals, tract)
+  for tract in 0..lives.size {
+    lives_on = outlived_lapses(chances, tract, last_ratified(ratifications, tract, end))
     if lives_on.all(lapse => lapse is none) { continue }
     if lives_on != traced_with {
       traced = timeline.gaps_in(certain, stretches, lives_on, today, caps)

@@ -1,10 +1,10 @@
 import random { Rng }
 import ./history { CloseCall, History }
-import ./lease { IdlePaymentClause, StoppageClause, Well }
-import ./random_leases { contested_lease, random_lease, stop_and_start_lease }
+import ./lease { IdlePaymentClause, Stoppage, StoppageClause, Well }
+import ./random_leases { contested_lease, random_lease, ratified_lease, stop_and_start_lease }
 import ./samples {
-  date, first_day, last_day, missed_month_lease, paid, produced, sample_lease, stopped,
-  two_calls_lease,
+  date, first_day, lapses_of, last_day, missed_month_lease, paid, produced, ratified, sample_lease,
+  stopped, two_calls_lease,
 }
 
 // The grace period after production is 60 days.
@@ -223,6 +223,54 @@ test "a lapsed tract spends nothing if the tract that used up its cap was never 
   expect History.of(lease, date("2021-06-30")).next_lapse == date("2021-09-09")
 }
 
+// Returns a tract's close calls, once it has checked them against the lease in which North's well
+// began a day late. There the tract lapses on `lapse`, when the cap on payments runs out.
+fn calls_that_warn_of(take lease: Lease, tract: Size, lapse: Str) -> List<Text> {
+  shown = History.of(lease, date("2021-09-30"))
+  lease.production[0].from = date("2021-01-02")
+  real = History.of(lease, shown.as_of)
+  expect real.tracts[tract].lapse.date == date(lapse)
+  expect_fair_warning(shown, real)
+  shown.tracts[tract].close_calls.map(call => "{call.from} {call.through}")
+}
+
+test "a tract may have lived on through an earlier lapse, too" {
+  lease = Lease {
+    ..three_tract_lease(),
+    ratifications: [ratified("South", "2021-08-01", "2021-08-31")],
+  }
+
+  expect calls_that_warn_of(lease, 2, "2021-07-20") == ["2021-07-20 2021-09-08"]
+}
+
+test "a tract's own lapse may have saved a neighbor that spends its cap, if it's since been ratified" {
+  var lease = three_tract_lease()
+  lease.ratifications.push(ratified("North", "2021-03-03", "2021-05-31"))
+  lease.idle_payments.push(paid("N", "2021-06-01", on: "2021-06-01"))
+  expect calls_that_warn_of(lease, 0, "2021-07-20")
+    == ["2021-01-01 2021-01-31", "2021-07-20 2021-09-08"]
+}
+
+test "it may even have saved the tract itself, which then has less left of the other cap" {
+  var lease = Lease {
+    ..three_tract_lease(),
+    ratifications: [
+      ratified("North", "2021-03-03", "2021-03-31"),
+      ratified("North", "2021-05-31", "2021-05-31"),
+    ],
+    idle_payments: [paid("N", "2021-04-11", on: "2021-04-11")],
+  }
+
+  lease.stoppages[1] = Stoppage { ..lease.stoppages[1], tracts: ["North"] }
+  expect calls_that_warn_of(lease, 0, "2021-07-21")
+    == ["2021-01-01 2021-01-31", "2021-07-21 2021-09-08"]
+
+  // Without the first ratification, a lapse in January would have lasted until the second.
+  lease.ratifications.remove(0)
+  lease.production += known_months("N", 3)[2..]
+  expect calls_that_warn_of(lease, 0, "2021-09-09") == ["2021-01-01 2021-01-31"]
+}
+
 // The ends of the range come up most, since they're where a lapse comes soonest.
 fn pick(edit rng: Rng, low: Int, high: Int) -> Int {
   match rng.below(3) {
@@ -273,15 +321,17 @@ fn expect_fair_warning(shown: History, real: History) {
   expect real.tracts.all(tract => tract.close_call is none)
 
   for number, tract in shown.tracts {
-    lapse = real.tracts[number].lapse.date
-    expect lapse >= (tract.close_call else tract.lapse.date)
-    if lapse <= shown.as_of and tract.held_on(lapse) is not none {
-      expect tract.close_calls.any(call => call.from <= lapse <= call.through)
-    }
+    for lapse in lapses_of(real.tracts[number]).map(each => each.date) {
+      first = lapses_of(tract)[0].date
+      expect lapse >= min(tract.close_call else first, first)
+      if lapse <= shown.as_of and tract.held_on(lapse) is not none {
+        expect tract.close_calls.any(call => call.from <= lapse <= call.through)
+      }
 
-    if not tract.lapse.has_come and lapse > shown.as_of {
-      expect tract.next_lapse is some(own) and own <= lapse
-      expect shown.next_lapse is some(warned) and warned <= lapse
+      if not tract.lapse.has_come and lapse > shown.as_of {
+        expect tract.next_lapse is some(own) and own <= lapse
+        expect shown.next_lapse is some(warned) and warned <= lapse
+      }
     }
   }
 }
@@ -310,6 +360,15 @@ test "nor does one whose wells have several reports for some months" {
   }
 }
 
+test "nor does a ratified tract, however often it lapses" {
+  set_time_limit(120s)
+  for seed in 0..4000 {
+    (lease, as_of) = ratified_lease(u64(seed))
+    shown = History.of(lease, as_of)
+    expect_fair_warning(shown, History.of(with_real_days(lease, shown, u64(seed)), as_of))
+  }
+}
+
 // Each month's production begins after `day` if it can, and ends as soon as it can.
 fn with_worst_days(lease: Lease, history: History, day: Date) -> Lease {
   with_days(lease, history, (end, low, high) => {
@@ -317,11 +376,16 @@ fn with_worst_days(lease: Lease, history: History, day: Date) -> Lease {
   })
 }
 
-// Returns how many close calls it tried. The caps are taken off, since a close call that involves
-// one may err early.
-fn expect_close_calls_to_come_true(take lease: Lease, as_of: Date) -> Int {
+// A close call that involves a cap may err early.
+fn without_caps(take lease: Lease) -> Lease {
   if edit lease.clauses.stoppages is some(clause) { clause.cap_days = none }
   if edit lease.clauses.idle_payments is some(clause) { clause.cap_days = none }
+  lease
+}
+
+// Returns how many close calls it tried.
+fn expect_close_calls_to_come_true(drawn: Lease, as_of: Date) -> Int {
+  lease = without_caps(drawn)
   shown = History.of(lease, as_of)
   for number, tract in shown.tracts {
     day = tract.close_call else continue
@@ -355,6 +419,24 @@ test "nor is one needless where wells have several reports for some months" {
   }
 
   expect tried >= 500
+}
+
+test "without caps, some choice of days leaves a tract unheld at each end of every close call" {
+  var tried = 0
+  for seed in 0..600 {
+    (drawn, as_of) = ratified_lease(u64(seed))
+    lease = without_caps(drawn)
+    shown = History.of(lease, as_of)
+    for number, tract in shown.tracts {
+      for day in tract.close_calls.flat_map(call => [call.from, call.through]) {
+        real = History.of(with_worst_days(lease, shown, day), as_of)
+        expect tract.held_on(day) is not none and real.tracts[number].held_on(day) is none
+        tried += 1
+      }
+    }
+  }
+
+  expect tried >= 1000
 }
 
 // It's paid for through 2021 under a cap of 200 days. Its first report, for March, has no days.

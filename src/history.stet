@@ -135,8 +135,7 @@ pub fn History.of(lease: Lease, as_of: Date) -> History fails Invalid | NotBegun
   stretches = timeline.lay_out(evidence.grounds, lease.tracts.size, start, caps)
   lives = List.filled_by(lease.tracts.size, tract => timeline.life_of(stretches, tract))
   capped = evidence.grounds.filter(ground => ground.basis.cap is not none)
-  gaps =
-    close_calls.find(lease, evidence.grounds, stretches, lives.map(life => life.lapse), today, caps)
+  gaps = close_calls.find(lease, evidence.grounds, stretches, lives, today, caps)
   tracts = List.filled_by(lease.tracts.size, tract => Tract {
     name: lease.tracts[tract],
     periods: periods_of(evidence.grounds, stretches, tract),

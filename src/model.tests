@@ -207,20 +207,46 @@ fn doubts(
   found
 }
 
-// Whether a tract lacked a cap of which some day was spent only by third tracts that were in doubt.
-fn may_live_on(tract: Tract, survivor: Str, history: History, doubted: [(Text, Date)]) -> Bool {
-  days = history.tracts[0].periods[0].from.through(tract.lapse.date)
-  tract.lapse.caps_used_up.any(cap => days.any(date => {
-    spenders = history.tracts.filter(each => {
-      each.held_on(date) is some(period) and cap_for(period.basis) == cap
-    })
+fn is_ratified_between(
+  records: [Accepted],
+  lease: Lease,
+  name: Str,
+  after: Date,
+  end: Date?,
+) -> Bool {
+  records.any(each => {
+    each.holder.basis is :ratification
+      and (not lease.clauses.tracts_stand_alone or each.tracts.has(name))
+      and each.from > after
+      and (end is not some(date) or each.from < date)
+  })
+}
 
-    not spenders.is_empty() and spenders.all(each => {
-      each.name != tract.name
-        and each.name != survivor
-        and doubted.any(((name, day)) => name == each.name and day <= date)
-    })
-  }))
+// The first lapse for want of a cap of which some day was spent only by tracts that were in doubt.
+// This tract and the survivor may be among them only if they were ratified afterward.
+fn outlived_lapse(
+  lease: Lease,
+  records: [Accepted],
+  history: History,
+  doubted: [(Text, Date)],
+  tract: Tract,
+  survivor: Str,
+) -> Date? {
+  lapses_of(tract)
+    .first_where(lapse => {
+      lapse.caps_used_up.any(cap => lease.effective.through(lapse.date).any(date => {
+        spenders = history.tracts.filter(each => {
+          each.held_on(date) is some(period) and cap_for(period.basis) == cap
+        })
+
+        not spenders.is_empty() and spenders.all(each => {
+          (each.name != tract.name
+              or is_ratified_between(records, lease, each.name, date, lapse.date))
+            and (each.name != survivor or is_ratified_between(records, lease, survivor, date, none))
+            and doubted.any(((name, day)) => name == each.name and day <= date)
+        })
+      }))
+    })?.date
 }
 
 // The held days on which each tract isn't sure to be held. The history's periods and lapses have to
@@ -231,9 +257,8 @@ fn close_calls(lease: Lease, records: [Accepted], history: History) -> List<List
   history.tracts.map(tract => {
     var outlived = Map<Text, Date>()
     for other in history.tracts {
-      if may_live_on(other, tract.name, history, doubted) {
-        outlived[other.name] = other.lapse.date
-      }
+      lapse = outlived_lapse(lease, records, history, doubted, other, tract.name) else continue
+      outlived[other.name] = lapse
     }
 
     found = if outlived.is_empty() { doubted } else { doubts(lease, readings, history, outlived) }

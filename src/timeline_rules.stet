@@ -182,7 +182,7 @@ pub spec fn Gaps.fit(self, lapse: Int, today: Int) -> Bool {
     and every run in @past { run.first <= run.last <= today and run.last < lapse }
 }
 
-pub spec fn gaps_fit(gaps: [Gaps], lapses: [Day], today: Day) -> Bool {
-  gaps.size == lapses.size
-    and every tract in 0..lapses.size { gaps[tract].fit(lapses[tract], today) }
+pub spec fn gaps_fit(gaps: [Gaps], lives: [Life], today: Day) -> Bool {
+  gaps.size == lives.size
+    and every tract in 0..lives.size { gaps[tract].fit(lives[tract].lapse, today) }
 }
