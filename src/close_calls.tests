@@ -3,8 +3,8 @@ import ./history { CloseCall, History }
 import ./lease { IdlePaymentClause, Stoppage, StoppageClause, Well }
 import ./random_leases { contested_lease, random_lease, ratified_lease, stop_and_start_lease }
 import ./samples {
-  date, first_day, lapses_of, last_day, missed_month_lease, paid, produced, ratified, sample_lease,
-  stopped, two_calls_lease,
+  date, first_day, last_day, missed_month_lease, paid, produced, ratified, sample_lease, stopped,
+  two_calls_lease,
 }
 
 // The grace period after production is 60 days.
@@ -321,8 +321,8 @@ fn expect_fair_warning(shown: History, real: History) {
   expect real.tracts.all(tract => tract.close_call is none)
 
   for number, tract in shown.tracts {
-    for lapse in lapses_of(real.tracts[number]).map(each => each.date) {
-      first = lapses_of(tract)[0].date
+    for lapse in real.tracts[number].lapses().map(each => each.date) {
+      first = tract.lapses()[0].date
       expect lapse >= min(tract.close_call else first, first)
       if lapse <= shown.as_of and tract.held_on(lapse) is not none {
         expect tract.close_calls.any(call => call.from <= lapse <= call.through)

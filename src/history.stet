@@ -185,9 +185,7 @@ pub fn History.of(lease: Lease, as_of: Date) -> History fails Invalid | NotBegun
 
 pub fn History.needs_review(self) -> Bool {
   @tracts.any(tract => {
-    tract.lapse.needs_review()
-      or tract.earlier_lapses.any(lapse => lapse.needs_review())
-      or tract.past_close_call(@as_of) is not none
+    tract.lapses().any(lapse => lapse.needs_review()) or tract.past_close_call(@as_of) is not none
   })
 }
 
@@ -196,6 +194,9 @@ pub fn Lapse.needs_review(self) -> Bool {
   lists_any = not @later_production.is_empty() or not @later_records.is_empty()
   @has_come and (@revived_on is none or lists_any)
 }
+
+// Returns all of its lapses, in order.
+pub fn Tract.lapses(self) -> List<Lapse> { @earlier_lapses + [@lapse] }
 
 pub fn Tract.past_close_call(self, as_of: Date) -> Date? {
   if @close_call is some(date) and date <= as_of { date } else { none }

@@ -4,7 +4,7 @@ import ./grounds { Reason }
 import ./history { CloseCall, History, Lapse, Tract }
 import ./lease { Grace, Lease, Production, ProductionClause }
 import ./random_leases { contested_lease, random_lease, ratified_lease, stop_and_start_lease }
-import ./samples { first_day, lapses_of, last_day }
+import ./samples { first_day, last_day }
 import ./timeline { Basis, Cap }
 
 data Holder { basis: Basis, clause: Text, record: Text }
@@ -232,7 +232,7 @@ fn outlived_lapse(
   tract: Tract,
   survivor: Str,
 ) -> Date? {
-  lapses_of(tract)
+  tract.lapses()
     .first_where(lapse => {
       lapse.caps_used_up.any(cap => lease.effective.through(lapse.date).any(date => {
         spenders = history.tracts.filter(each => {
@@ -281,7 +281,7 @@ fn check_warnings(lease: Lease, records: [Accepted], history: History) {
     expect tract.close_call == days.first()
     expect tract.next_lapse == if tract.lapse.has_come { none } else { next }
     if days.any(day => day <= history.as_of) { needs_review = true }
-    if lapses_of(tract).any(lapse => lapse.needs_review()) { needs_review = true }
+    if tract.lapses().any(lapse => lapse.needs_review()) { needs_review = true }
   }
 
   expect history.next_lapse == history.tracts.filter_map(tract => tract.next_lapse).min()
@@ -341,7 +341,7 @@ fn check_against_model(lease: Lease, as_of: Date) -> History {
       }
 
       expect holders.is_empty()
-      lapse = lapses_of(tract)[lapse_counts[number]]
+      lapse = tract.lapses()[lapse_counts[number]]
       expect tract.name == name and lapse.date == date
       check_lapse(lapse, own, offered, as_of)
       lapse_counts[number] += 1
@@ -351,7 +351,7 @@ fn check_against_model(lease: Lease, as_of: Date) -> History {
     date = next_day(date)
   }
 
-  expect lapse_counts == history.tracts.map(tract => lapses_of(tract).size)
+  expect lapse_counts == history.tracts.map(tract => tract.lapses().size)
   expect history.tracts.all(tract => tract.lapse.revived_by is none)
   check_warnings(lease, records, history)
   check_cap_uses(lease, used, history)

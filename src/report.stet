@@ -22,10 +22,16 @@ fn section(title: Str, body: Str) -> Text {
   "\n{line(title)}{body.lines().map(each => "  {each}\n").join("")}"
 }
 
+fn has_open_earlier_lapse(tract: Tract) -> Bool {
+  tract.earlier_lapses.any(lapse => lapse.needs_review())
+}
+
 fn headline(history: History) -> Text {
   lapsed = history.tracts.count(tract => tract.lapse.has_come)
   verdict: Text = if not history.needs_review() {
     "in force"
+  } else if lapsed == 0 and history.tracts.any(tract => has_open_earlier_lapse(tract)) {
+    "apparently in force, with an earlier lapse"
   } else if lapsed == 0 {
     "apparently in force, with a close call"
   } else if lapsed == history.tracts.size {
@@ -55,9 +61,8 @@ fn close_call_review(tract: Tract) -> Text {
   lines.join("")
 }
 
-fn lapse_review(tract: Tract) -> Text {
-  lapse = tract.lapse
-  if not lapse.has_come { return "" }
+fn lapse_review(tract: Tract, lapse: Lapse) -> Text {
+  if not lapse.needs_review() { return "" }
 
   var text = line("{tract.name}: apparent lapse on {lapse.date}{cause(lapse)}")
   if not lapse.later_production.is_empty() {
@@ -79,13 +84,38 @@ fn period_row(period: Period) -> List<Text> {
 
 fn early_line(date: Date) -> Text { line("or as early as {date}, {depending}") }
 
-fn tract_section(tract: Tract, as_of: Date) -> Text {
-  lapse = tract.lapse
+// How a tract stands on the days that a lapse leaves unheld.
+fn standing(lapse: Lapse) -> Str {
+  if not lapse.has_come { return "not held so far" }
+  if lapse.needs_review() { "apparently lapsed" } else { "lapsed" }
+}
+
+fn lapse_line(lapse: Lapse) -> Text {
+  if lapse.revived_on?.plus_days(-1) is some(through) {
+    return line("{lapse.date} to {through}  {standing(lapse)}{cause(lapse)}")
+  }
+
   ending: Str = if lapse.has_come { "apparent lapse" } else { "could lapse" }
-  var body = unicode.format_table(tract.periods.map(period => period_row(period)), [])
-  body += line("{lapse.date} {ending}{cause(lapse)}")
-  if tract.past_close_call(as_of) is some(date) { body += early_line(date) }
-  if tract.next_lapse is some(date) and date < lapse.date { body += early_line(date) }
+  line("{lapse.date} {ending}{cause(lapse)}")
+}
+
+// Each lapse follows the periods that led up to it, with the first close call among them.
+fn tract_section(tract: Tract) -> Text {
+  rows = unicode.format_table(tract.periods.map(period => period_row(period)), []).lines()
+  var body = "", shown = 0
+  for lapse in tract.lapses() {
+    start = tract.periods[shown].from
+    end = tract.periods.partition_point(period => period.from < lapse.date)
+    for row in rows[shown..end] { body.add("{row}\n") }
+    body += lapse_line(lapse)
+    if tract.close_calls.first_where(call => start <= call.from < lapse.date) is some(call) {
+      body += early_line(call.from)
+    }
+
+    shown = end
+  }
+
+  if tract.next_lapse is some(date) and date < tract.lapse.date { body += early_line(date) }
   section("Tract {tract.name}", body)
 }
 
@@ -95,8 +125,22 @@ fn cap_line(use: CapUse) -> Text {
 }
 
 fn reviews(history: History) -> Text {
-  lines = history.tracts.map(tract => lapse_review(tract) + close_call_review(tract))
+  lines = history.tracts.map(tract => {
+    tract.lapses().map(lapse => lapse_review(tract, lapse)).join("") + close_call_review(tract)
+  })
+
   section("For legal review", lines.join(""))
+}
+
+fn settled(tract: Tract) -> Text {
+  var text = ""
+  for lapse in tract.earlier_lapses {
+    if lapse.revived_on is some(date) and lapse.revived_by is some(record) {
+      text += line("{tract.name}: revived on {date} by {record}, after a lapse on {lapse.date}")
+    }
+  }
+
+  text
 }
 
 pub fn whole(history: History) -> Text {
@@ -104,7 +148,8 @@ pub fn whole(history: History) -> Text {
   [
     headline(history),
     reviews(history),
-    history.tracts.map(tract => tract_section(tract, history.as_of)).join(""),
+    section("Settled", history.tracts.map(tract => settled(tract)).join("")),
+    history.tracts.map(tract => tract_section(tract)).join(""),
     section("Days used so far", history.caps.map(use => cap_line(use)).join("")),
     section("Records set aside", set_aside.join("")),
   ].join("")
@@ -115,8 +160,9 @@ fn day_row(tract: Tract, date: Date) -> List<Text> {
     return [tract.name, period.basis.label, period.clause, period.record]
   }
 
-  if date < tract.lapse.date { return [tract.name, "not yet leased"] }
-  [tract.name, if tract.lapse.has_come { "apparently lapsed" } else { "not held so far" }]
+  lapses = tract.lapses()
+  lapse = lapses.last_where(each => each.date <= date) else return [tract.name, "not yet leased"]
+  [tract.name, standing(lapse)]
 }
 
 pub fn one_day(history: History, date: Date) -> Text {

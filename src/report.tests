@@ -1,21 +1,25 @@
 import ./lease { Lease }
-import ./random_leases { contested_lease, random_lease }
-import ./samples { date }
+import ./random_leases { contested_lease, random_lease, ratified_lease }
+import ./samples { date, miller_lease, r_1 }
 
 const miller: Str = embed "../examples/miller.json"
 
-// The lines under "For legal review", without their indentation.
-fn review_lines(printed: Str) -> List<Text> {
-  (_, after) = printed.cut_text("\nFor legal review\n")
+// The lines under a title, without their indentation.
+fn lines_under(title: Str, printed: Str) -> List<Text> {
+  (_, after) = printed.cut_text("\n{title}\n")
   rest = after else return []
   rest.cut_text("\n\n").0.lines().map(each => "{each.trim()}")
 }
 
 // How each line that a reviewer needs about this tract begins.
 fn needed_lines(tract: Tract, as_of: Date) -> List<Text> {
-  lapse = tract.lapse
   var lines = List<Text>()
-  if lapse.date <= as_of {
+  for lapse in tract.earlier_lapses + [tract.lapse] {
+    if lapse.date > as_of { continue }
+    if lapse != tract.lapse and (lapse.later_production + lapse.later_records).is_empty() {
+      continue
+    }
+
     lines.push("apparent lapse on {lapse.date}")
     for (kind, ids) in [
       ("later production doesn't", lapse.later_production),
@@ -32,17 +36,80 @@ fn needed_lines(tract: Tract, as_of: Date) -> List<Text> {
   lines.map(each => "{tract.name}: {each}")
 }
 
-test "both reports list all that needs review, and nothing else" (seed: u64, is_contested: Bool) {
-  (lease, as_of) = if is_contested { contested_lease(seed) } else { random_lease(seed) }
-  history = History.of(lease, as_of)
-  needed = history.tracts.flat_map(tract => needed_lines(tract, as_of))
-  for printed in [whole(history), one_day(history, lease.effective)] {
-    lines = review_lines(printed)
+type Kind = plain | contested | ratified
+
+fn drawn_history(seed: u64, kind: Kind) -> History {
+  (lease, as_of) = match kind {
+    :plain => random_lease(seed)
+    :contested => contested_lease(seed)
+    :ratified => ratified_lease(seed)
+  }
+
+  History.of(lease, as_of)
+}
+
+test "both reports list all that needs review, and nothing else" (seed: u64, kind: Kind) {
+  history = drawn_history(seed, kind)
+  needed = history.tracts.flat_map(tract => needed_lines(tract, history.as_of))
+  for printed in [whole(history), one_day(history, history.tracts[0].periods[0].from)] {
+    lines = lines_under("For legal review", printed)
     expect lines.size == needed.size
     for i, start in needed { expect lines[i].starts_with(start) }
 
     expect printed.lines()[0].ends_with(": in force") == needed.is_empty()
   }
+}
+
+test "a tract's section shows each day once, in order, held or not" (seed: u64) {
+  history = drawn_history(seed, :ratified)
+  for tract in history.tracts {
+    var next = tract.periods[0].from
+    for row in lines_under("Tract {tract.name}", whole(history)) {
+      words = row.words().list()
+      if words[1] != "to" { continue }
+      expect date(words[0]) == next and row.contains("lapsed") == (tract.held_on(next) is none)
+      next = date(words[2]).plus_days(1) else panic("within the calendar")
+    }
+
+    expect next == tract.lapse.date
+  }
+}
+
+fn ratified_from(from: Str) -> History {
+  History.of(Lease { ..miller_lease(), ratifications: [r_1(from)] }, date("2026-12-31"))
+}
+
+test "unheld days are shown in their place, and the revival as settled" {
+  printed = whole(ratified_from("2026-10-15"))
+  expect printed.lines()[0].ends_with(": apparently in force, with a close call")
+  expect lines_under("Settled", printed)
+    == ["South: revived on 2026-10-15 by R-1, after a lapse on 2025-05-31"]
+  expect lines_under("Tract South", printed)[2..] == [
+    "2025-04-01 to 2025-05-30  grace after production  Para. 6(b)  P-102",
+    "2025-05-31 to 2026-10-14  lapsed",
+    "or as early as 2025-05-01, depending on which days its wells produced",
+    "2026-10-15 to 2026-11-30  ratification            Sec. 1      R-1",
+    "2026-12-01 to 2026-12-31  production              Para. 2     P-107",
+    "2027-01-01 to 2027-03-01  grace after production  Para. 6(b)  P-107",
+    "2027-03-02 could lapse",
+    "or as early as 2027-01-31, depending on which days its wells produced",
+  ]
+}
+
+fn south_on(history: History, day: Str) -> Text {
+  lines_under("On {day}", one_day(history, date(day)))[1]
+}
+
+test "on an unheld day a tract is lapsed, or apparently so if that needs review" {
+  day = each("2025-05-31", "2026-10-14")
+  history = ratified_from("2026-10-15")
+  expect south_on(history, day) == "South  lapsed"
+  expect south_on(history, "2026-10-15").starts_with("South  ratification")
+  expect south_on(history, "2027-03-02") == "South  not held so far"
+
+  open = ratified_from("2026-11-15")
+  expect south_on(open, day) == "South  apparently lapsed"
+  expect whole(open).lines()[0].ends_with(": apparently in force, with an earlier lapse")
 }
 
 // The example's history, with `extra` in each kind of name that's printed.

@@ -1,6 +1,5 @@
 // Short ways to write leases and records in tests.
 import time { Date, YearMonth }
-import ./history { Lapse, Tract }
 import ./lease {
   Clauses, Drilling, DrillingClause, Grace, IdlePayment, IdlePaymentClause, Lease, PrimaryTerm,
   Production, ProductionClause, Ratification, Stoppage, StoppageClause, Volume, Well,
@@ -52,8 +51,6 @@ pub fn produced(well: Str, month: Str) -> Production {
 
 pub fn first_day(report: Production) -> Date { report.from else report.month.first_day() }
 pub fn last_day(report: Production) -> Date { report.through else report.month.last_day() }
-
-pub fn lapses_of(tract: Tract) -> List<Lapse> { tract.earlier_lapses + [tract.lapse] }
 
 pub fn drilled(well: Str, from: Str, through: Str? = none) -> Drilling {
   Drilling { id: "{well}/rig", well, from: date(from), through: through.map(day => date(day)) }
