@@ -23,6 +23,8 @@ pub type Drilling = lease.Drilling
 pub type Stoppage = lease.Stoppage
 pub type IdlePayment = lease.IdlePayment
 pub type Ratification = lease.Ratification
+pub type Finding = lease.Finding
+pub type Outcome = lease.Outcome
 pub type Name = lease.Name
 pub type Names = lease.Names
 pub type Months = lease.Months

@@ -8,7 +8,7 @@ import ./timeline { Basis, Day, Ground, LastDay, Reach }
 
 part grounds_rules
 
-// Why a record holds nothing.
+// Why a record holds nothing, or a finding settles nothing.
 pub table Reason | text: Str {
   no_clause      | "the lease has no clause for it"
   before_lease   | "it ended before the lease began"
@@ -16,6 +16,7 @@ pub table Reason | text: Str {
   below_minimum  | "the well produced too little"
   paid_late      | "it was paid late"
   paid_short     | "it's less than the amount due"
+  no_match       | "it matches no close call or lapse"
 }
 
 pub data SetAside { record: Name, reason: Reason }
@@ -147,7 +148,7 @@ fn Evidence.add_without_clause(edit self, records: [Name]) {
   for record in records { @set_aside.push(SetAside { record, reason: :no_clause }) }
 }
 
-fn reach_of(lease: Lease, tracts: [Name]) -> Reach {
+pub fn reach_of(lease: Lease, tracts: [Name]) -> Reach {
   proved require lease.names_each_once()
   claim result.is_within(lease.tracts.size)
   claim every tract in 0..lease.tracts.size {
@@ -285,7 +286,9 @@ pub fn gather(lease: Lease, as_of: Date) -> Evidence {
   claim if succeeds { are_backed(lease, as_of.day_number(), result.grounds) }
   claim if succeeds { are_complete(lease, as_of.day_number(), result.grounds) }
   claim if succeeds { timeline.is_in_order(result.grounds) }
-  claim if succeeds { reports_each_day_once(lease.production) }
+  claim if succeeds {
+    lease.names_each_once() and reports_each_day_once(lease.production)
+  }
 
   lease.check_names()
   wells = Wells(lease)

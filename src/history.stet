@@ -2,9 +2,10 @@
 import json { Json }
 import time { Date }
 import ./close_calls
+import ./findings { Decision }
 import ./grounds { PastCalendar, SetAside }
 import ./lease { Days, Invalid, Lease, Name, reports_each_day_once }
-import ./timeline { Basis, Cap, Caps, Day, Ground, Run, Stretch }
+import ./timeline { Basis, Cap, Caps, Day, Gaps, Ground, Life, Run, Stretch }
 
 part history_rules, history_proofs
 
@@ -29,7 +30,8 @@ pub data Tract {
   earlier_lapses: List<Lapse> = [],
   lapse: Lapse,
   close_calls: List<CloseCall> = [],
-  // The first day of the first close call, or else the first such day after the as-of date.
+  // The first day of the first close call that isn't cleared, or else the first such day after the
+  // as-of date.
   close_call: Date?,
   // The first close call after the as-of date, or else the lapse date. It's none once it has
   // lapsed.
@@ -41,7 +43,12 @@ pub data Period { from: Date, through: Date, basis: Basis, clause: Text, record:
 
 // A run of held days through the as-of date, both included. On any of them the tract lapses if its
 // wells produced on the wrong days of their months.
-pub data CloseCall { from: Date, through: Date }
+pub data CloseCall {
+  from: Date,
+  through: Date,
+  // The id of the finding that the tract was held on all of those days.
+  cleared_by: Text? = none,
+}
 
 pub data Lapse {
   // The first day that nothing holds.
@@ -134,19 +141,17 @@ pub fn History.of(lease: Lease, as_of: Date) -> History fails Invalid | NotBegun
   caps = caps_of(lease)
   stretches = timeline.lay_out(evidence.grounds, lease.tracts.size, start, caps)
   lives = List.filled_by(lease.tracts.size, tract => timeline.life_of(stretches, tract))
-  capped = evidence.grounds.filter(ground => ground.basis.cap is not none)
   gaps = close_calls.find(lease, evidence.grounds, stretches, lives, today, caps)
-  tracts = List.filled_by(lease.tracts.size, tract => Tract {
-    name: lease.tracts[tract],
-    periods: periods_of(evidence.grounds, stretches, tract),
-    earlier_lapses: lives[tract].breaks.map(gap => Lapse {
-      ..lapse_of(evidence.grounds, capped, tract, gap.lapse, gap.revival, today),
-      revived_by: evidence.grounds[gap.holder].record,
-    }),
-    lapse: lapse_of(evidence.grounds, capped, tract, lives[tract].lapse, none, today),
-    close_calls: gaps[tract].past.map(run => close_call_of(run)),
-    close_call: gaps[tract].first().map(day => Date.from_day_number(day)),
-    next_lapse: next_lapse_of(gaps[tract].next, lives[tract].lapse, today),
+  facts = Facts {
+    grounds: evidence.grounds,
+    capped: evidence.grounds.filter(ground => ground.basis.cap is not none),
+    decisions: findings.read(lease, today),
+    today,
+  }
+
+  tracts = List.filled_by(lease.tracts.size, tract => {
+    periods = periods_of(evidence.grounds, stretches, tract)
+    facts.tract(tract, lease.tracts[tract], periods, lives[tract], gaps[tract])
   })
 
   prove every tract in 0..tracts.size { cites_the_lease(lease, as_of, tract, tracts[tract]) } by {
@@ -179,7 +184,7 @@ pub fn History.of(lease: Lease, as_of: Date) -> History fails Invalid | NotBegun
     next_lapse: tracts.filter_map(tract => tract.next_lapse).min(),
     tracts,
     caps: cap_uses(lease, evidence.grounds, stretches, today),
-    set_aside: evidence.set_aside,
+    set_aside: evidence.set_aside + findings.set_aside(facts.decisions, tracts),
   }
 }
 
@@ -251,33 +256,57 @@ fn periods_of(all: [Ground], stretches: [Stretch], tract: Size) -> List<Period> 
   periods
 }
 
-// `capped` has those of the grounds that are under a cap.
-fn lapse_of(
-  all: [Ground],
-  capped: [Ground],
-  tract: Size,
-  day: Day,
-  revival: Day?,
-  today: Day,
-) -> Lapse {
-  claim result.date.day_number() == day and result.has_come == (day <= today)
-  claim accounts_for(result, all, tract)
+// What every tract's lapses and close calls are read against.
+data Facts { grounds: [Ground], capped: List<Ground>, decisions: List<Decision>, today: Day }
 
-  unused = timeline.begun_after(all, day, revival).filter(ground => ground.reaches(tract))
+fn Facts.tract(
+  self,
+  number: Size,
+  name: Name,
+  take periods: List<Period>,
+  life: Life,
+  gaps: Gaps,
+) -> Tract {
+  calls = gaps.past.map(run => @close_call(number, run))
+  Tract {
+    name,
+    periods,
+    earlier_lapses: life.breaks.map(each => Lapse {
+      ..@lapse(number, each.lapse, each.revival),
+      revived_by: @grounds[each.holder].record,
+    }),
+    lapse: @lapse(number, life.lapse, none),
+    close_call: calls.first_where(call => call.cleared_by is none)?.from
+      else gaps.next.map(day => Date.from_day_number(day)),
+    close_calls: calls,
+    next_lapse: next_lapse_of(gaps.next, life.lapse, @today),
+  }
+}
+
+fn Facts.lapse(self, tract: Size, day: Day, revival: Day?) -> Lapse {
+  claim result.date.day_number() == day and result.has_come == (day <= @today)
+  claim accounts_for(result, @grounds, tract)
+
+  later = timeline.begun_after(@grounds, day, revival).filter(ground => {
+    ground.basis is :production | :drilling | :stoppage | :idle_payment and ground.reaches(tract)
+  })
+
   Lapse {
     date: Date.from_day_number(day),
-    has_come: day <= today,
-    caps_used_up: timeline.caps_in_the_way(capped, tract, day),
-    later_production: unused.filter(ground => ground.basis is :production).map(each => each.record),
-    later_records: unused
-      .filter(ground => ground.basis is :drilling | :stoppage | :idle_payment)
-      .map(each => each.record),
+    has_come: day <= @today,
+    caps_used_up: timeline.caps_in_the_way(@capped, tract, day),
+    later_production: later.filter(each => each.basis is :production).map(each => each.record),
+    later_records: later.filter(each => each.basis is not :production).map(each => each.record),
     revived_on: revival.map(first => Date.from_day_number(first)),
   }
 }
 
-fn close_call_of(run: Run) -> CloseCall {
-  CloseCall { from: Date.from_day_number(run.first), through: Date.from_day_number(run.last) }
+fn Facts.close_call(self, tract: Size, run: Run) -> CloseCall {
+  CloseCall {
+    from: Date.from_day_number(run.first),
+    through: Date.from_day_number(run.last),
+    cleared_by: findings.clearing(@decisions, tract, run),
+  }
 }
 
 fn next_lapse_of(next_gap: Day?, lapse: Day, today: Day) -> Date? {

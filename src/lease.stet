@@ -20,6 +20,7 @@ pub data Lease {
   stoppages: List<Stoppage> = [],
   idle_payments: List<IdlePayment> = [],
   ratifications: List<Ratification> = [],
+  findings: List<Finding> = [],
 }
 
 pub Lease is Json
@@ -106,6 +107,13 @@ pub data Ratification {
   signed: Date,
 } where from <= through, "ends before it begins", from <= signed, "is signed before it begins"
 
+pub type Outcome = held | lapsed
+
+// What legal review decided: that the tracts were held on these days, or that they lapsed on
+// `from`, whatever began by `through`.
+pub data Finding { id: Name, tracts: Names, outcome: Outcome, from: Date, through: Date }
+  where from <= through, "ends before it begins"
+
 fn is_in_order(from: Date, through: Date?) -> Bool { from <= (through else from) }
 
 // A mistake that makes a lease impossible to trace.
@@ -175,6 +183,7 @@ internal fn Lease.check_names(self) {
 
   for stoppage in @stoppages { check_tracts(tracts, stoppage.id, stoppage.tracts) }
   for record in @ratifications { check_tracts(tracts, record.id, record.tracts) }
+  for record in @findings { check_tracts(tracts, record.id, record.tracts) }
   for record in @production { check_well(wells, record.id, record.well) }
   for record in @drilling { check_well(wells, record.id, record.well) }
   for record in @idle_payments { check_well(wells, record.id, record.well) }
@@ -201,6 +210,7 @@ fn Lease.check_record_ids(self) {
     + @stoppages.map(record => record.id)
     + @idle_payments.map(record => record.id)
     + @ratifications.map(record => record.id)
+    + @findings.map(record => record.id)
   for id in ids {
     if not seen.add(id) { fail Invalid.repeated_record(id) }
   }

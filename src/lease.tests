@@ -10,7 +10,9 @@ const source = """
    "idle_payments": [\{"id": "I1", "well": "W1", "from": "2021-03-01", "paid": "2021-03-02",
      "amount": 700}],
    "ratifications": [\{"id": "R1", "clause": "1", "tracts": ["North", "North"],
-     "from": "2022-05-02", "through": "2022-06-30", "signed": "2022-07-04"}]}
+     "from": "2022-05-02", "through": "2022-06-30", "signed": "2022-07-04"}],
+   "findings": [\{"id": "F1", "tracts": ["South", "South"], "outcome": "held",
+     "from": "2023-08-02", "through": "2023-09-30"}]}
   """
 
 // Returns the message that the lease is refused with, once `from` is replaced with `to`.
@@ -79,4 +81,13 @@ test "a ratification is refused if its dates are out of order, or its names are 
   expect refusal(`"R1"`, `"P1"`) == "the id P1 is used twice"
   expect refusal(`["North", "North"]`, `["East"]`)
     == "R1 names the tract East, which isn't in the lease"
+}
+
+test "so is a finding, or if its outcome is unknown" {
+  expect refusal("2023-09-30", "2023-08-01") == `"findings[0]": ends before it begins`
+  expect refusal("2023-09-30", "2023-08-02") == "accepted"
+  expect refusal("held", "waived").starts_with(`"findings[0].outcome": `)
+  expect refusal(`"F1"`, `"R1"`) == "the id R1 is used twice"
+  expect refusal(`["South", "South"]`, `["East"]`)
+    == "F1 names the tract East, which isn't in the lease"
 }

@@ -1,9 +1,11 @@
 // A slow model that asks every record about every day. It shares only types with the real code.
 import time { Date }
-import ./grounds { Reason }
+import ./grounds { Reason, SetAside }
 import ./history { CloseCall, History, Lapse, Tract }
-import ./lease { Grace, Lease, Production, ProductionClause }
-import ./random_leases { contested_lease, random_lease, ratified_lease, stop_and_start_lease }
+import ./lease { Finding, Grace, Lease, Outcome, Production, ProductionClause }
+import ./random_leases {
+  contested_lease, random_lease, ratified_lease, reviewed_lease, stop_and_start_lease,
+}
 import ./samples { first_day, last_day }
 import ./timeline { Basis, Cap }
 
@@ -266,10 +268,24 @@ fn close_calls(lease: Lease, records: [Accepted], history: History) -> List<List
   })
 }
 
-fn runs_of(days: [Date]) -> List<CloseCall> {
+fn reaches(finding: Finding, lease: Lease, name: Str) -> Bool {
+  not lease.clauses.tracts_stand_alone or finding.tracts.any(each => each == name)
+}
+
+fn findings_for(lease: Lease, as_of: Date, name: Str, outcome: Outcome) -> List<Finding> {
+  lease.findings.filter(each => {
+    each.outcome == outcome and each.through <= as_of and reaches(each, lease, name)
+  })
+}
+
+fn runs_of(days: [Date], held: [Finding]) -> List<CloseCall> {
   firsts = days.filter(day => not days.any(other => next_day(other) == day))
   lasts = days.filter(day => not days.has(next_day(day)))
-  List.filled_by(firsts.size, i => CloseCall { from: firsts[i], through: lasts[i] })
+  List.filled_by(firsts.size, i => {
+    run = firsts[i].through(lasts[i])
+    finding = held.first_where(each => run.all(day => each.from <= day <= each.through))
+    CloseCall { from: firsts[i], through: lasts[i], cleared_by: finding?.id }
+  })
 }
 
 fn check_warnings(lease: Lease, records: [Accepted], history: History) {
@@ -277,10 +293,15 @@ fn check_warnings(lease: Lease, records: [Accepted], history: History) {
   for number, days in close_calls(lease, records, history) {
     tract = history.tracts[number]
     next = days.first_where(day => day > history.as_of) else tract.lapse.date
-    expect tract.close_calls == runs_of(days.filter(day => day <= history.as_of))
-    expect tract.close_call == days.first()
+    held = findings_for(lease, history.as_of, tract.name, :held)
+    calls = runs_of(days.filter(day => day <= history.as_of), held)
+    open = days.filter(day => {
+      not calls.any(call => call.from <= day <= call.through and call.cleared_by is not none)
+    })
+
+    expect tract.close_calls == calls and tract.close_call == open.first()
     expect tract.next_lapse == if tract.lapse.has_come { none } else { next }
-    if days.any(day => day <= history.as_of) { needs_review = true }
+    if open.any(day => day <= history.as_of) { needs_review = true }
     if tract.lapses().any(lapse => lapse.needs_review()) { needs_review = true }
   }
 
@@ -421,12 +442,30 @@ fn faults(lease: Lease, as_of: Date) -> Map<Text, List<Reason>> {
   found
 }
 
+fn fault_of_finding(lease: Lease, history: History, finding: Finding) -> Reason? {
+  if finding.through > history.as_of { return :after_as_of }
+  days = finding.from.through(finding.through)
+  tracts = history.tracts.filter(tract => reaches(finding, lease, tract.name))
+  has_match = tracts.any(tract => match finding.outcome {
+    :held => tract.close_calls.any(call => days.any(day => call.from <= day <= call.through))
+    :lapsed => tract.lapses().any(lapse => lapse.date == finding.from)
+  })
+
+  if has_match { none } else { :no_match }
+}
+
 // Every record is either accepted or set aside once, for a reason that's true of it.
 fn check_set_aside(lease: Lease, records: [Accepted], history: History) {
+  findings = lease.findings.filter_map(finding => {
+    SetAside { record: finding.id, reason: try fault_of_finding(lease, history, finding) }
+  })
+
+  expect history.set_aside.last_items(findings.size) == findings
+  others = history.set_aside[..history.set_aside.size - findings.size]
   all = faults(lease, history.as_of)
-  expect records.size - 1 + history.set_aside.size == all.size
-  expect Set.of(history.set_aside.map(aside => aside.record)).size == history.set_aside.size
-  for aside in history.set_aside {
+  expect records.size - 1 + others.size == all.size
+  expect Set.of(others.map(aside => aside.record)).size == others.size
+  for aside in others {
     expect records.all(each => each.holder.record != aside.record)
     expect all[aside.record].has(aside.reason)
   }
@@ -454,10 +493,15 @@ test "so does one that's been ratified" (seed: u64) {
   _ = check_against_model(lease, as_of)
 }
 
+test "so does one that's been through legal review" (seed: u64) {
+  (lease, as_of) = reviewed_lease(seed)
+  _ = check_against_model(lease, as_of)
+}
+
 test "the random leases reach every basis, cap and reason, close calls and late production" {
   var seen = Set<Text>()
   for seed in 0..400 {
-    (lease, as_of) = if seed < 300 { random_lease(u64(seed)) } else { ratified_lease(u64(seed)) }
+    (lease, as_of) = if seed < 300 { random_lease(u64(seed)) } else { reviewed_lease(u64(seed)) }
     history = check_against_model(lease, as_of)
     for aside in history.set_aside { seen.add(aside.reason.name) }
     for tract in history.tracts {

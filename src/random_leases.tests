@@ -1,8 +1,9 @@
 // Small, busy leases, whose records overlap, leave gaps and come in no order.
 import random { Rng }
 import time { Date, YearMonth }
+import ./history { History }
 import ./lease {
-  Clauses, Drilling, DrillingClause, Grace, IdlePayment, IdlePaymentClause, Lease, Name,
+  Clauses, Drilling, DrillingClause, Finding, Grace, IdlePayment, IdlePaymentClause, Lease, Name,
   PrimaryTerm, Production, ProductionClause, Ratification, Stoppage, StoppageClause, Volume, Well,
 }
 
@@ -236,4 +237,33 @@ pub fn ratified_lease(seed: u64) -> (Lease, Date) {
 fn some_tracts(edit rng: Rng, lease: Lease) -> List<Name> {
   first = rng.below(lease.tracts.size)
   if rng.below(4) == 0 { lease.tracts[first..] } else { [lease.tracts[first]] }
+}
+
+fn near(edit rng: Rng, date: Date) -> Date {
+  if rng.below(3) > 0 { date } else { shifted(date, rng.below(3) - 1) }
+}
+
+// A lease, usually ratified, with findings on or next to the days of its close calls and lapses.
+pub fn reviewed_lease(seed: u64) -> (Lease, Date) {
+  (drawn, as_of) = if seed % 5 == 0 { random_lease(seed) } else { ratified_lease(seed) }
+  var rng = random.new(seed ^ 2), lease = drawn
+  for tract in History.of(drawn, as_of).tracts {
+    flagged = tract.close_calls.map(call => (call.from, call.through, true))
+      + tract.lapses().map(lapse => (lapse.date, shifted(lapse.date, rng.below(90)), false))
+    for (first, last, is_held) in flagged {
+      for _ in 0..rng.below(4) {
+        from = near(edit rng, first)
+        lease.findings.push(Finding {
+          id: "F{lease.findings.size}",
+          tracts: if rng.below(4) == 0 { some_tracts(edit rng, lease) } else { [tract.name] },
+          outcome: if is_held == (rng.below(8) > 0) { :held } else { :lapsed },
+          from,
+          through: max(from, near(edit rng, [first, last, last, as_of][rng.below(4)])),
+        })
+      }
+    }
+  }
+
+  rng.shuffle(edit lease.findings)
+  (lease, as_of)
 }

@@ -3,7 +3,7 @@ import json
 import printf
 import time { Date }
 import unicode
-import ./history { CapUse, History, Lapse, Period, Tract }
+import ./history { CapUse, CloseCall, History, Lapse, Period, Tract }
 import ./timeline { Cap }
 
 table subject(cap: Cap) -> Str {
@@ -51,8 +51,12 @@ fn cause(lapse: Lapse) -> Text {
 
 const depending = "depending on which days its wells produced"
 
+fn open_close_calls(tract: Tract) -> List<CloseCall> {
+  tract.close_calls.filter(call => call.cleared_by is none)
+}
+
 fn close_call_review(tract: Tract) -> Text {
-  lines = tract.close_calls.map(call => {
+  lines = open_close_calls(tract).map(call => {
     line(
       "{tract.name}: may have lapsed on {call.from}, {depending} (in doubt through {call.through})"
     )
@@ -99,16 +103,17 @@ fn lapse_line(lapse: Lapse) -> Text {
   line("{lapse.date} {ending}{cause(lapse)}")
 }
 
-// Each lapse follows the periods that led up to it, with the first close call among them.
+// Each lapse follows the periods that led up to it, with the first open close call among them.
 fn tract_section(tract: Tract) -> Text {
   rows = unicode.format_table(tract.periods.map(period => period_row(period)), []).lines()
+  calls = open_close_calls(tract)
   var body = "", shown = 0
   for lapse in tract.lapses() {
     start = tract.periods[shown].from
     end = tract.periods.partition_point(period => period.from < lapse.date)
     for row in rows[shown..end] { body.add("{row}\n") }
     body += lapse_line(lapse)
-    if tract.close_calls.first_where(call => start <= call.from < lapse.date) is some(call) {
+    if calls.first_where(call => start <= call.from < lapse.date) is some(call) {
       body += early_line(call.from)
     }
 
@@ -134,6 +139,11 @@ fn reviews(history: History) -> Text {
 
 fn settled(tract: Tract) -> Text {
   var text = ""
+  for call in tract.close_calls {
+    finding = call.cleared_by else continue
+    text += line("{tract.name}: close call from {call.from} to {call.through} cleared by {finding}")
+  }
+
   for lapse in tract.earlier_lapses {
     if lapse.revived_on is some(date) and lapse.revived_by is some(record) {
       text += line("{tract.name}: revived on {date} by {record}, after a lapse on {lapse.date}")

@@ -1,5 +1,5 @@
 import ./lease { Lease }
-import ./random_leases { contested_lease, random_lease, ratified_lease }
+import ./random_leases { contested_lease, random_lease, ratified_lease, reviewed_lease }
 import ./samples { date, miller_lease, r_1 }
 
 const miller: Str = embed "../examples/miller.json"
@@ -30,19 +30,21 @@ fn needed_lines(tract: Tract, as_of: Date) -> List<Text> {
   }
 
   for call in tract.close_calls {
+    if call.cleared_by is not none { continue }
     lines.push("may have lapsed on {call.from}, {depending} (in doubt through {call.through})")
   }
 
   lines.map(each => "{tract.name}: {each}")
 }
 
-type Kind = plain | contested | ratified
+type Kind = plain | contested | ratified | reviewed
 
 fn drawn_history(seed: u64, kind: Kind) -> History {
   (lease, as_of) = match kind {
     :plain => random_lease(seed)
     :contested => contested_lease(seed)
     :ratified => ratified_lease(seed)
+    :reviewed => reviewed_lease(seed)
   }
 
   History.of(lease, as_of)

@@ -1,8 +1,8 @@
 // Short ways to write leases and records in tests.
 import time { Date, YearMonth }
 import ./lease {
-  Clauses, Drilling, DrillingClause, Grace, IdlePayment, IdlePaymentClause, Lease, PrimaryTerm,
-  Production, ProductionClause, Ratification, Stoppage, StoppageClause, Volume, Well,
+  Clauses, Drilling, DrillingClause, Finding, Grace, IdlePayment, IdlePaymentClause, Lease, Outcome,
+  PrimaryTerm, Production, ProductionClause, Ratification, Stoppage, StoppageClause, Volume, Well,
 }
 
 pub fn date(text: Str) -> Date { Date.parse(text) else panic("not a date") }
@@ -89,6 +89,14 @@ pub fn miller_lease() -> Lease { Lease.from_json(miller) }
 
 pub fn r_1(from: Str, through: Str = "2026-11-30") -> Ratification {
   Ratification { ..ratified("South", from, through), id: "R-1" }
+}
+
+pub fn found(id: Str, tract: Str, outcome: Outcome, from: Str, through: Str) -> Finding {
+  Finding { id, tracts: [tract], outcome, from: date(from), through: date(through) }
+}
+
+pub fn f_1(through: Str = "2025-05-30") -> Finding {
+  found("F-1", "South", :held, "2025-05-01", through)
 }
 
 // Its well W missed January 2021, which is a close call on January 31, and last reported for May.

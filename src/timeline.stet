@@ -45,6 +45,13 @@ pub type Reach = whole_lease | tracts(Frozen<Set<Size>>)
 
 pub fn Reach.of(tracts: [Size]) -> Reach { :tracts(Frozen.of(Set.of(tracts))) }
 
+pub fn Reach.has(self, tract: Size) -> Bool {
+  match self {
+    :whole_lease => true
+    :tracts(tracts) => tracts.has(tract)
+  }
+}
+
 // The days, both included, on which one record can hold some tracts under one clause.
 pub data Ground {
   basis: Basis,
@@ -55,12 +62,7 @@ pub data Ground {
   last: LastDay,
 }
 
-pub fn Ground.reaches(self, tract: Size) -> Bool {
-  match @reach {
-    :whole_lease => true
-    :tracts(tracts) => tracts.has(tract)
-  }
-}
+pub fn Ground.reaches(self, tract: Size) -> Bool { @reach.has(tract) }
 
 // A run of days in which nothing changes. For each tract, `holders` has the position of the ground
 // that holds it, or none while it's lapsed.

@@ -1,0 +1,64 @@
+// What legal review decided. A finding settles what's been flagged, and never holds a day.
+import ./grounds { SetAside }
+import ./history { Tract }
+import ./lease { Lease, Name, Outcome }
+import ./timeline { Day, Reach, Run }
+
+// A finding, in the timeline's terms. It's in effect once the as-of date has reached its last day.
+pub data Decision {
+  id: Name,
+  outcome: Outcome,
+  reach: Reach,
+  first: Day,
+  last: Day,
+  is_in_effect: Bool,
+}
+
+pub fn read(lease: Lease, today: Day) -> List<Decision> {
+  proved require lease.names_each_once()
+
+  lease.findings.map(finding => Decision {
+    id: finding.id,
+    outcome: finding.outcome,
+    reach: grounds.reach_of(lease, finding.tracts),
+    first: finding.from.day_number(),
+    last: finding.through.day_number(),
+    is_in_effect: finding.through.day_number() <= today,
+  })
+}
+
+fn Decision.finds(self, outcome: Outcome, tract: Size) -> Bool {
+  @is_in_effect and @outcome == outcome and @reach.has(tract)
+}
+
+// Returns the id of the first finding that clears a close call.
+pub fn clearing(decisions: [Decision], tract: Size, call: Run) -> Name? {
+  decisions.first_where(each => {
+    each.first <= call.first and call.last <= each.last and each.finds(:held, tract)
+  })?.id
+}
+
+// Whether it concerns something in this tract's history, even if it doesn't settle it.
+fn Decision.matches(self, tract: Tract) -> Bool {
+  match @outcome {
+    :held => tract.close_calls.any(call => {
+      call.from.day_number() <= @last and @first <= call.through.day_number()
+    })
+    :lapsed => tract.lapse.date.day_number() == @first
+      or tract.earlier_lapses.any(lapse => lapse.date.day_number() == @first)
+  }
+}
+
+pub fn set_aside(decisions: [Decision], tracts: [Tract]) -> List<SetAside> {
+  decisions.filter_map(decision => {
+    if not decision.is_in_effect {
+      return SetAside { record: decision.id, reason: :after_as_of }
+    }
+
+    for number, tract in tracts {
+      if decision.reach.has(number) and decision.matches(tract) { return none }
+    }
+
+    SetAside { record: decision.id, reason: :no_match }
+  })
+}

@@ -1,0 +1,90 @@
+import ./history { CloseCall, History, Lapse }
+import ./lease { Finding, Ratification }
+import ./random_leases { reviewed_lease }
+import ./samples { date, f_1, found, miller_lease, r_1, two_calls_lease }
+
+fn miller_with(ratifications: List<Ratification>, findings: List<Finding>) -> History {
+  history = History.of(Lease { ..miller_lease(), ratifications, findings }, date("2026-12-31"))
+  expect history.tracts[0] == History.of(miller_lease(), history.as_of).tracts[0]
+  history
+}
+
+// The example lease has two records of its own that are set aside.
+fn reasons(history: History) -> List<Text> {
+  history.set_aside[2..].map(aside => "{aside.record} {aside.reason.name}")
+}
+
+test "a finding that a tract was held clears a close call that lies wholly within its days" {
+  cleared = miller_with([r_1("2026-10-15")], [f_1()])
+  expect cleared.tracts[1].close_calls
+    == [CloseCall { from: date("2025-05-01"), through: date("2025-05-30"), cleared_by: "F-1" }]
+  expect cleared.tracts[1].close_call == date("2027-01-31") and not cleared.needs_review()
+
+  short = miller_with([r_1("2026-10-15")], [f_1(through: "2025-05-29")])
+  expect short == miller_with([r_1("2026-10-15")], []) and short.needs_review()
+}
+
+fn held_through(days: [Str]) -> History {
+  findings = days.map(day => found(day, "A", :held, "2021-02-01", day))
+  history = History.of(Lease { ..two_calls_lease(), findings }, date("2021-07-31"))
+  expect history.next_lapse == date("2021-08-16") and history.set_aside.is_empty()
+  history
+}
+
+test "each close call needs review until it's cleared, and names the first finding that does so" {
+  one = held_through(["2021-03-31"])
+  expect one.tracts[0].close_call == date("2021-05-17") and one.needs_review()
+
+  both = held_through(["2021-03-31", "2021-07-31", "2021-06-29"])
+  expect both.tracts[0].close_calls.filter_map(call => call.cleared_by)
+    == ["2021-03-31", "2021-07-31"]
+  expect both.tracts[0].close_call == date("2021-08-16") and not both.needs_review()
+}
+
+test "a close call that has outgrown its finding needs review again" {
+  lease = Lease {
+    ..two_calls_lease(),
+    findings: [found("F", "A", :held, "2021-02-01", "2021-05-20")],
+  }
+
+  expect not History.of(lease, date("2021-05-20")).needs_review()
+  expect History.of(lease, date("2021-05-21")).tracts[0].close_call == date("2021-05-17")
+}
+
+test "one that overlaps no close call of its own tracts, or ends after the as-of date, is set aside" {
+  history = miller_with(
+    [],
+    [
+      found("north", "North", :held, "2025-05-01", "2025-05-30"),
+      found("before", "South", :held, "2025-04-01", "2025-04-30"),
+      found("first day", "South", :held, "2025-04-01", "2025-05-01"),
+      found("last day", "South", :held, "2025-05-30", "2025-06-30"),
+      found("after", "South", :held, "2025-05-31", "2025-06-30"),
+      f_1(through: "2027-01-01"),
+    ],
+  )
+  expect reasons(history)
+    == ["north no_match", "before no_match", "after no_match", "F-1 after_as_of"]
+  expect history.tracts == miller_with([], []).tracts
+}
+
+// Leaves out all that a finding may change.
+fn unsettled(take tract: Tract) -> Tract {
+  for edit call in tract.close_calls { call.cleared_by = none }
+  Tract { ..tract, close_call: none }
+}
+
+test "a finding changes no held day, lapse date, next lapse date or days used" {
+  var settled = 0
+  for seed in 0..1000 {
+    (lease, as_of) = reviewed_lease(u64(seed))
+    before = History.of(Lease { ..lease, findings: [] }, as_of)
+    after = History.of(lease, as_of)
+    expect after.tracts.map(tract => unsettled(tract))
+      == before.tracts.map(tract => unsettled(tract))
+    expect after.next_lapse == before.next_lapse and after.caps == before.caps
+    if after.tracts != before.tracts { settled += 1 }
+  }
+
+  expect settled >= 300
+}
