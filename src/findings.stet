@@ -2,7 +2,7 @@
 import ./grounds { SetAside }
 import ./history { Tract }
 import ./lease { Lease, Name, Outcome }
-import ./timeline { Day, Reach, Run }
+import ./timeline { Day, Ground, Reach, Run }
 
 // A finding, in the timeline's terms. It's in effect once the as-of date has reached its last day.
 pub data Decision {
@@ -35,6 +35,15 @@ fn Decision.finds(self, outcome: Outcome, tract: Size) -> Bool {
 pub fn clearing(decisions: [Decision], tract: Size, call: Run) -> Name? {
   decisions.first_where(each => {
     each.first <= call.first and call.last <= each.last and each.finds(:held, tract)
+  })?.id
+}
+
+// The same, for a lapse and the records that are listed with it.
+pub fn accepting(decisions: [Decision], tract: Size, lapse: Day, listed: [Ground]) -> Name? {
+  decisions.first_where(each => {
+    each.first == lapse
+      and each.finds(:lapsed, tract)
+      and listed.all(ground => ground.first <= each.last)
   })?.id
 }
 

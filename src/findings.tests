@@ -1,7 +1,7 @@
-import ./history { CloseCall, History, Lapse }
+import ./history { CloseCall, History }
 import ./lease { Finding, Ratification }
 import ./random_leases { reviewed_lease }
-import ./samples { date, f_1, found, miller_lease, r_1, two_calls_lease }
+import ./samples { date, f_1, f_2, found, miller_lease, r_1, two_calls_lease }
 
 fn miller_with(ratifications: List<Ratification>, findings: List<Finding>) -> History {
   history = History.of(Lease { ..miller_lease(), ratifications, findings }, date("2026-12-31"))
@@ -68,9 +68,38 @@ test "one that overlaps no close call of its own tracts, or ends after the as-of
   expect history.tracts == miller_with([], []).tracts
 }
 
+test "a finding that a tract lapsed accepts that lapse" {
+  history = miller_with([], [f_1(), f_2(each("2026-12-01", "2026-12-31"))])
+  expect history.tracts[1].lapse.accepted_by == "F-2" and reasons(history).is_empty()
+  expect not history.needs_review() and not history.is_all_held()
+}
+
+fn reasons_while_open(findings: List<Finding>) -> List<Text> {
+  history = miller_with([], findings)
+  south = history.tracts[1]
+  expect south.close_calls[0].cleared_by == "F-1" and south.lapse.accepted_by is none
+  expect south.lapse.needs_review() and history.needs_review()
+  reasons(history)
+}
+
+test "but not with newer production, the wrong date, a date to come or the wrong outcome" {
+  expect reasons_while_open([f_1(), f_2("2026-11-30")]).is_empty()
+  expect reasons_while_open([f_1(), f_2("2026-12-31", from: "2025-05-30")]) == ["F-2 no_match"]
+  expect reasons_while_open([f_1(), f_2("2027-01-01")]) == ["F-2 after_as_of"]
+  expect reasons_while_open([f_1(through: "2026-12-31")]).is_empty()
+}
+
+test "an earlier lapse is accepted in spite of just the records that are listed with it" {
+  expect miller_with([r_1("2026-11-15")], [f_1(), f_2("2026-10-31")]).needs_review()
+  history = miller_with([r_1("2026-11-15")], [f_1(), f_2("2026-11-01")])
+  expect history.tracts[1].earlier_lapses[0].accepted_by == "F-2" and not history.needs_review()
+}
+
 // Leaves out all that a finding may change.
 fn unsettled(take tract: Tract) -> Tract {
   for edit call in tract.close_calls { call.cleared_by = none }
+  for edit lapse in tract.earlier_lapses { lapse.accepted_by = none }
+  tract.lapse.accepted_by = none
   Tract { ..tract, close_call: none }
 }
 

@@ -53,7 +53,7 @@ pub data CloseCall {
 pub data Lapse {
   // The first day that nothing holds.
   date: Date,
-  // True for an apparent lapse, and false for one that's still to come and can be avoided.
+  // True from that day on, and false for one that's still to come and can be avoided.
   has_come: Bool,
   // The caps without which a record would have held that day.
   caps_used_up: List<Cap>,
@@ -61,6 +61,8 @@ pub data Lapse {
   later_production: List<Text>,
   // The same, for drilling, stoppages and payments.
   later_records: List<Text>,
+  // The id of the finding that it lapsed on that date, in spite of all those records.
+  accepted_by: Text? = none,
   // For an earlier lapse, the day on which the tract is held again, and the ratification's id.
   revived_on: Date? = none,
   revived_by: Text? = none,
@@ -194,10 +196,13 @@ pub fn History.needs_review(self) -> Bool {
   })
 }
 
+// Whether every tract is held on the as-of date.
+pub fn History.is_all_held(self) -> Bool { @tracts.all(tract => not tract.lapse.has_come) }
+
 // Once a tract is revived, all that's left to review is what happened while it was unheld.
 pub fn Lapse.needs_review(self) -> Bool {
   lists_any = not @later_production.is_empty() or not @later_records.is_empty()
-  @has_come and (@revived_on is none or lists_any)
+  @has_come and @accepted_by is none and (@revived_on is none or lists_any)
 }
 
 // Returns all of its lapses, in order.
@@ -297,6 +302,7 @@ fn Facts.lapse(self, tract: Size, day: Day, revival: Day?) -> Lapse {
     caps_used_up: timeline.caps_in_the_way(@capped, tract, day),
     later_production: later.filter(each => each.basis is :production).map(each => each.record),
     later_records: later.filter(each => each.basis is not :production).map(each => each.record),
+    accepted_by: findings.accepting(@decisions, tract, day, later),
     revived_on: revival.map(first => Date.from_day_number(first)),
   }
 }

@@ -1,7 +1,7 @@
 // lease-alive FILE --as-of DATE [--on DATE | --json]
 //
 // Exits with 0 if the lease is in force, 1 if it needs legal review, 2 if the input can't be used,
-// and 3 if output was lost.
+// 3 if output was lost, and 4 if a tract has lapsed and nothing is left to review.
 import cli
 import io
 import system
@@ -38,9 +38,13 @@ fn report_error(exit_code: u8, message: Str) -> u8 {
 }
 
 fn main() -> u8 {
-  // Unless output is lost, the exit code says whether the lease that was traced needs review.
+  // Unless output is lost, the exit code says whether the lease that was traced needs review,
+  // and if not, whether it's all held.
   claim every read_history(_) returned history {
-    result == 3 or result == if history.needs_review() { 1 } else { 0 }
+    result == 3
+      or ((result == 1) == history.needs_review()
+        and (result == 0) == (not history.needs_review() and history.is_all_held())
+        and (result == 4) == (not history.needs_review() and not history.is_all_held()))
   }
 
   // A run that went wrong doesn't look like either answer.
@@ -57,5 +61,5 @@ fn main() -> u8 {
     return report_error(3, "the output is incomplete: {e}")
   }
 
-  if history.needs_review() { 1 } else { 0 }
+  if history.needs_review() { 1 } else if history.is_all_held() { 0 } else { 4 }
 }

@@ -307,21 +307,30 @@ fn check_warnings(lease: Lease, records: [Accepted], history: History) {
 
   expect history.next_lapse == history.tracts.filter_map(tract => tract.next_lapse).min()
   expect history.needs_review() == needs_review
+  expect history.is_all_held()
+    == history.tracts.all(tract => tract.held_on(history.as_of) is not none)
 }
 
 // `own` has the tract's records, and `offered` what would hold it that day but for the caps.
-fn check_lapse(lapse: Lapse, own: [Accepted], offered: [Holder], as_of: Date) {
+fn check_lapse(lapse: Lapse, own: [Accepted], offered: [Holder], findings: [Finding], as_of: Date) {
   ratifications = own.filter(each => each.holder.basis is :ratification and each.from > lapse.date)
   revival = ratifications.map(each => each.from).min()
   expect lapse.has_come == (lapse.date <= as_of) and lapse.revived_on == revival
   expect Set.of(lapse.caps_used_up) == Set.of(offered.filter_map(each => cap_for(each.basis)))
 
-  later = own
-    .filter(each => each.from >= lapse.date and (revival is not some(end) or each.from < end))
-    .map(each => each.holder)
+  listed =
+    own.filter(each => each.from >= lapse.date and (revival is not some(end) or each.from < end))
+  later = listed.map(each => each.holder)
   expect Set.of(lapse.later_production) == ids(later.filter(each => each.basis is :production))
   expect Set.of(lapse.later_records) == ids(later.filter(each => each.basis is not :production))
-  expect lapse.needs_review() == (lapse.has_come and (revival is none or not later.is_empty()))
+
+  finding = findings.first_where(each => {
+    each.from == lapse.date and not listed.any(record => record.from > each.through)
+  })
+
+  is_settled = finding is not none or (revival is not none and listed.is_empty())
+  expect lapse.accepted_by == finding?.id
+  expect lapse.needs_review() == (lapse.has_come and not is_settled)
 }
 
 fn check_against_model(lease: Lease, as_of: Date) -> History {
@@ -364,7 +373,7 @@ fn check_against_model(lease: Lease, as_of: Date) -> History {
       expect holders.is_empty()
       lapse = tract.lapses()[lapse_counts[number]]
       expect tract.name == name and lapse.date == date
-      check_lapse(lapse, own, offered, as_of)
+      check_lapse(lapse, own, offered, findings_for(lease, as_of, name, :lapsed), as_of)
       lapse_counts[number] += 1
       lapsed.add(name)
     }
@@ -508,11 +517,14 @@ test "the random leases reach every basis, cap and reason, close calls and late 
       for period in tract.periods { seen.add(period.basis.name) }
       for cap in tract.lapse.caps_used_up { seen.add(cap.name) }
       if not tract.lapse.later_production.is_empty() { seen.add("resumed") }
+      if tract.lapse.accepted_by is not none { seen.add("accepted") }
+      if tract.earlier_lapses.any(lapse => lapse.accepted_by is not none) { seen.add("revived") }
+      if tract.close_calls.any(call => call.cleared_by is not none) { seen.add("cleared") }
       if tract.close_call is some(date) {
         seen.add(if date <= as_of { "past" } else { "ahead" })
       }
     }
   }
 
-  expect seen.size == Basis.all.size + Cap.all.size + Reason.all.size + 3
+  expect seen.size == Basis.all.size + Cap.all.size + Reason.all.size + 6
 }

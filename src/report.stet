@@ -26,21 +26,24 @@ fn has_open_earlier_lapse(tract: Tract) -> Bool {
   tract.earlier_lapses.any(lapse => lapse.needs_review())
 }
 
-fn headline(history: History) -> Text {
+fn verdict(history: History) -> Text {
   lapsed = history.tracts.count(tract => tract.lapse.has_come)
-  verdict: Text = if not history.needs_review() {
+  state: Text = if lapsed == 0 {
     "in force"
-  } else if lapsed == 0 and history.tracts.any(tract => has_open_earlier_lapse(tract)) {
-    "apparently in force, with an earlier lapse"
-  } else if lapsed == 0 {
-    "apparently in force, with a close call"
   } else if lapsed == history.tracts.size {
-    "apparently lapsed"
+    "lapsed"
   } else {
-    "apparently lapsed on {lapsed} of {history.tracts.size} tracts"
+    "lapsed on {lapsed} of {history.tracts.size} tracts"
   }
 
-  var text = line("Lease {history.lease} as of {history.as_of}: {verdict}")
+  if not history.needs_review() { return state }
+  if lapsed > 0 { return "apparently {state}" }
+  has_earlier = history.tracts.any(tract => has_open_earlier_lapse(tract))
+  "apparently {state}, with {if has_earlier { "an earlier lapse" } else { "a close call" }}"
+}
+
+fn headline(history: History) -> Text {
+  var text = line("Lease {history.lease} as of {history.as_of}: {verdict(history)}")
   if history.next_lapse is some(date) { text += line("Next date it could lapse: {date}") }
   text
 }
@@ -99,7 +102,14 @@ fn lapse_line(lapse: Lapse) -> Text {
     return line("{lapse.date} to {through}  {standing(lapse)}{cause(lapse)}")
   }
 
-  ending: Str = if lapse.has_come { "apparent lapse" } else { "could lapse" }
+  ending: Str = if lapse.needs_review() {
+    "apparent lapse"
+  } else if lapse.has_come {
+    "lapsed"
+  } else {
+    "could lapse"
+  }
+
   line("{lapse.date} {ending}{cause(lapse)}")
 }
 
@@ -144,7 +154,11 @@ fn settled(tract: Tract) -> Text {
     text += line("{tract.name}: close call from {call.from} to {call.through} cleared by {finding}")
   }
 
-  for lapse in tract.earlier_lapses {
+  for lapse in tract.lapses() {
+    if lapse.accepted_by is some(finding) {
+      text += line("{tract.name}: lapse on {lapse.date} accepted by {finding}")
+    }
+
     if lapse.revived_on is some(date) and lapse.revived_by is some(record) {
       text += line("{tract.name}: revived on {date} by {record}, after a lapse on {lapse.date}")
     }

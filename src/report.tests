@@ -15,7 +15,7 @@ fn lines_under(title: Str, printed: Str) -> List<Text> {
 fn needed_lines(tract: Tract, as_of: Date) -> List<Text> {
   var lines = List<Text>()
   for lapse in tract.earlier_lapses + [tract.lapse] {
-    if lapse.date > as_of { continue }
+    if lapse.date > as_of or lapse.accepted_by is not none { continue }
     if lapse != tract.lapse and (lapse.later_production + lapse.later_records).is_empty() {
       continue
     }
@@ -58,8 +58,32 @@ test "both reports list all that needs review, and nothing else" (seed: u64, kin
     expect lines.size == needed.size
     for i, start in needed { expect lines[i].starts_with(start) }
 
-    expect printed.lines()[0].ends_with(": in force") == needed.is_empty()
+    is_held = history.tracts.all(tract => tract.held_on(history.as_of) is not none)
+    expect printed.lines()[0].ends_with(": in force") == (needed.is_empty() and is_held)
+    expect printed.lines()[0].contains(": apparently ") == not needed.is_empty()
   }
+}
+
+test "all that's settled is listed, with its dates and its record" (seed: u64) {
+  history = drawn_history(seed, :reviewed)
+  var needed = List<List<Text>>()
+  for tract in history.tracts {
+    for call in tract.close_calls {
+      id = call.cleared_by else continue
+      needed.push(["{tract.name}: close call", "{call.from}", "{call.through}", id])
+    }
+
+    for lapse in tract.lapses() {
+      if lapse.accepted_by is some(id) { needed.push(["{tract.name}: lapse", "{lapse.date}", id]) }
+      if lapse.revived_by is some(id) and lapse.revived_on is some(day) {
+        needed.push(["{tract.name}: revived", "{day}", id])
+      }
+    }
+  }
+
+  lines = lines_under("Settled", whole(history))
+  expect lines.size == needed.size
+  for i, parts in needed { expect parts.all(part => lines[i].contains(part)) }
 }
 
 test "a tract's section shows each day once, in order, held or not" (seed: u64) {

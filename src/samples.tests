@@ -99,6 +99,10 @@ pub fn f_1(through: Str = "2025-05-30") -> Finding {
   found("F-1", "South", :held, "2025-05-01", through)
 }
 
+pub fn f_2(through: Str, from: Str = "2025-05-31") -> Finding {
+  found("F-2", "South", :lapsed, from, through)
+}
+
 // Its well W missed January 2021, which is a close call on January 31, and last reported for May.
 pub fn missed_month_lease() -> Lease {
   months = ["2020-12", "2021-02", "2021-03", "2021-04", "2021-05"]
