@@ -2,9 +2,10 @@
 import json
 import tasks
 import server/scenarios { CommandResult, run_command }
-import ./lease { Production }
+import ./lease { Finding, Production, Ratification }
 import ./samples {
-  date, march_lease, march_run, missed_month_lease, produced, sample_lease, stopped,
+  date, f_1, f_2, found, march_lease, march_run, miller_lease, missed_month_lease, produced, r_1,
+  sample_lease, stopped, two_calls_lease,
 }
 
 const miller: Str = embed "../examples/miller.json"
@@ -176,6 +177,114 @@ test "reports that share a month are refused unless they give days of their own"
     ] {
       expect run_on(march_lease([first, second]), "--as-of 2021-04-30") == refused(message)
       expect run_on(march_lease([second, first]), "--as-of 2021-04-30") == refused(message)
+    }
+  })
+}
+
+fn reviewed(
+  ratifications: List<Ratification>,
+  findings: List<Finding>,
+  options: Str = "",
+) -> CommandResult {
+  run_on(Lease { ..miller_lease(), ratifications, findings }, "--as-of 2026-12-31{options}")
+}
+
+// The exit code, and how the headline ends.
+fn verdict(printed: CommandResult) -> Text {
+  "{printed.exit_code} {printed.stdout.lines()[0].cut_text(": ").1 else printed.stderr}"
+}
+
+test "a ratified lease exits with 0 once all that was flagged is settled" with scenarios {
+  close_call = "1 apparently in force, with a close call"
+  earlier_lapse = "1 apparently in force, with an earlier lapse"
+  signed = date("2026-10-15")
+  with_tool(() => {
+    expect verdict(reviewed([r_1("2026-10-15")], [])) == close_call
+    expect verdict(reviewed([r_1("2026-10-15")], [f_1()])) == "0 in force"
+    expect verdict(reviewed([r_1("2026-10-15")], [f_1("2025-05-29")])) == close_call
+    expect verdict(reviewed([r_1("2026-11-15")], [f_1()])) == earlier_lapse
+    expect verdict(reviewed([r_1("2026-11-15")], [f_1(), f_2("2026-11-01")])) == "0 in force"
+    expect verdict(reviewed([Ratification { ..r_1("2025-05-01"), signed }], [])) == "0 in force"
+    expect verdict(reviewed([Ratification { ..r_1("2025-05-31"), signed }], [])) == close_call
+  })
+}
+
+test "a lapsed lease exits with 4 once nothing is left to review" with scenarios {
+  with_tool(() => {
+    settled = reviewed([], [f_1(), f_2("2026-12-31")])
+    expect verdict(settled) == "4 lapsed on 1 of 2 tracts"
+      and not settled.stdout.contains("apparent")
+    expect settled.stdout.lines()[2..7] == [
+      "",
+      "Settled",
+      "  South: close call from 2025-05-01 to 2025-05-30 cleared by F-1",
+      "  South: lapse on 2025-05-31 accepted by F-2",
+      "",
+    ]
+    expect not settled.stdout.contains("For legal review")
+
+    open = reviewed(
+      [],
+      each(
+        [f_2("2026-12-31")],
+        [f_1(), f_2("2026-11-30")],
+        [f_1(), f_2("2026-12-31", from: "2025-05-30")],
+        [f_1(), f_2("2027-01-01")],
+        [f_1("2026-12-31")],
+      ),
+    )
+    expect verdict(open) == "1 apparently lapsed on 1 of 2 tracts"
+
+    findings =
+      ["North", "South"].map(name => found(name, name, :lapsed, "2021-01-01", "2021-01-01"))
+    expect verdict(run_on(Lease { ..sample_lease(), findings }, "--as-of 2021-01-01")) == "4 lapsed"
+  })
+}
+
+fn two_calls_held_through(days: [Str]) -> CommandResult {
+  findings = days.map(day => found("F", "A", :held, "2021-02-01", day))
+  run_on(Lease { ..two_calls_lease(), findings }, "--as-of 2021-07-31")
+}
+
+test "every close call is listed for review until it's cleared" with scenarios {
+  with_tool(() => {
+    expect two_calls_held_through([]).stdout.count("A: may have lapsed on") == 2
+    one = two_calls_held_through(["2021-03-31"])
+    expect one.exit_code == 1 and one.stdout.count("A: may have lapsed on") == 1
+    expect one.stdout.ends_with("could lapse\n{early("2021-05-17")}{early("2021-08-16")}")
+    expect verdict(two_calls_held_through(["2021-07-31"])) == "0 in force"
+  })
+}
+
+test "--json gives earlier lapses and close calls, and what settled them" with scenarios {
+  with_tool(() => {
+    printed = reviewed([r_1("2026-11-15")], [f_1(), f_2("2026-11-01")], " --json")
+    history = json.parse(printed.stdout)
+    south = history.at("tracts").item(1)
+    expect json.pretty(south.at("close_calls").json())
+      == json.pretty(`[{"from":"2025-05-01","through":"2025-05-30","cleared_by":"F-1"}]`)
+    lapse = south.at("earlier_lapses").item(0)
+    expect ["date", "accepted_by", "revived_on", "revived_by"].map(key => "{lapse.at(key).text()}")
+      == ["2025-05-31", "F-2", "2026-11-15", "R-1"]
+    expect south.at("periods").item(3).at("basis").text() == "ratification"
+    expect printed.stdout.contains(`"close_calls": []`)
+      and printed.stdout.contains(`"earlier_lapses": []`)
+  })
+}
+
+test "a ratification or a finding that can't be used exits with 2" with scenarios {
+  input =
+    json.encode(Lease { ..miller_lease(), ratifications: [r_1("2026-10-15")], findings: [f_1()] })
+  with_tool(() => {
+    for (from, to, message) in [
+      (`"signed":"2026-10-15"`, `"signed":"2026-10-14"`, "is signed before it begins"),
+      ("2026-10-15", "2026-12-01", "ends before it begins"),
+      (`["South"],"outcome"`, `["East"],"outcome"`, "F-1 names the tract East"),
+      (`"held"`, `"waived"`, "findings[0].outcome"),
+      ("F-1", "P-101", "the id P-101 is used twice"),
+    ] {
+      printed = run_command("- --as-of 2026-12-31", input: input.replace(from, to))
+      expect printed.exit_code == 2 and printed.stdout == "" and printed.stderr.contains(message)
     }
   })
 }

@@ -1,8 +1,6 @@
 import ./lease { Lease }
 import ./random_leases { contested_lease, random_lease, ratified_lease, reviewed_lease }
-import ./samples { date, miller_lease, r_1 }
-
-const miller: Str = embed "../examples/miller.json"
+import ./samples { date, f_1, f_2, miller_lease, r_1 }
 
 // The lines under a title, without their indentation.
 fn lines_under(title: Str, printed: Str) -> List<Text> {
@@ -138,10 +136,16 @@ test "on an unheld day a tract is lapsed, or apparently so if that needs review"
   expect whole(open).lines()[0].ends_with(": apparently in force, with an earlier lapse")
 }
 
-// The example's history, with `extra` in each kind of name that's printed.
+// The history of the example, ratified and reviewed in part, with `extra` in each kind of name
+// that's printed.
 fn history_with(extra: Str) -> History {
-  var marked: Text = miller
-  for start in ["MILLER", "South", "Para", "P-", "D-", "FLOOD", "CHK"] {
+  var marked = json.encode(Lease {
+    ..miller_lease(),
+    ratifications: [r_1("2025-07-01", "2025-07-31")],
+    findings: [f_1(), f_2("2025-05-31")],
+  })
+
+  for start in ["MILLER", "South", "Para", "P-", "D-", "FLOOD", "CHK", "Sec", "R-", "F-"] {
     marked = marked.replace("\"{start}", "\"#{start}")
   }
 

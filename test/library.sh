@@ -12,9 +12,10 @@ cp "$project/examples/miller.json" src/
 cat > src/main.stet <<'END'
 import json
 import royalty/lease_alive {
-  Basis, Cap, CapUse, Clauses, Drilling, DrillingClause, Grace, History, IdlePayment,
-  IdlePaymentClause, Invalid, Lapse, Lease, NotBegun, PastCalendar, Period, PrimaryTerm, Production,
-  ProductionClause, Reason, SetAside, Stoppage, StoppageClause, Tract, Well,
+  Basis, Cap, CapUse, Clauses, CloseCall, Drilling, DrillingClause, Finding, Grace, History,
+  IdlePayment, IdlePaymentClause, Invalid, Lapse, Lease, NotBegun, Outcome, PastCalendar, Period,
+  PrimaryTerm, Production, ProductionClause, Ratification, Reason, SetAside, Stoppage,
+  StoppageClause, Tract, Well,
 }
 import time { Date, YearMonth }
 
@@ -57,6 +58,23 @@ fn show(history: History) {
   Console.print("{aside.record} is set aside: {aside.reason == Reason.below_minimum}")
 }
 
+fn show_settled(as_of: Date) {
+  var lease = Lease.from_json(miller)
+  from = Date { year: 2026, month: 10, day: 15 }
+  lease.ratifications.push(
+    Ratification { id: "R", clause: "1", tracts: ["South"], from, through: as_of, signed: from }
+  )
+  lease.findings.push(
+    Finding { id: "F", tracts: ["South"], outcome: Outcome.held, from: day(1, 1), through: as_of }
+  )
+
+  history = History.of(lease, as_of)
+  call: CloseCall = history.tracts[1].close_calls[0]
+  lapse: Lapse = history.tracts[1].earlier_lapses[0]
+  Console.print("cleared by {call.cleared_by else ""}, revived by {lapse.revived_by else ""}")
+  Console.print("all held: {history.is_all_held()}, and needs review: {history.needs_review()}")
+}
+
 fn refusal(source: [u8], as_of: Date) -> Text {
   _ = History.of(Lease.from_json(source), as_of) catch e {
     return match e {
@@ -74,6 +92,7 @@ fn main() {
   as_of = Date { year: 2026, month: 12, day: 31 }
   if History.of(Lease.from_json(miller), as_of).next_lapse is some(date) { Console.print("{date}") }
   show(History.of(own_lease(), as_of))
+  show_settled(as_of)
   Console.print(refusal("", as_of))
   Console.print(refusal(miller.replace("P-102", "P-101"), as_of))
   Console.print(refusal(miller, day(1, 1)))
@@ -88,6 +107,8 @@ held by I: true
 lapsed on 2021-03-11: true
 used 10, and needs review: true
 P is set aside: true
+cleared by F, revived by R
+all held: true, and needs review: false
 unreadable
 invalid: the id P-101 is used twice
 begins on 2022-03-15
