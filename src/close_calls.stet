@@ -161,7 +161,9 @@ pub fn find(
   caps: Caps,
 ) -> List<Gaps> {
   proved require timeline.stay_within(all, lives.size)
-  claim timeline.gaps_fit(result, lives, today)
+  proved require stretches.size > 0,
+    timeline.skips_no_day(stretches, lives.size, stretches[0].first)
+  claim timeline.gaps_fit(result, stretches, lives.size, today)
 
   certain = certain_grounds(lease, all, today)
   var traced_with = List<Day?>.filled(lives.size, none)
@@ -175,6 +177,9 @@ pub fn find(
   chances = chances_by_tract(all, ratifications, stretches, lives, gaps, end)
   var traced = List<Gaps>()
   for tract in 0..lives.size {
+    invariant timeline.gaps_fit(gaps, stretches, lives.size, today)
+    invariant traced.is_empty() or timeline.gaps_fit(traced, stretches, lives.size, today)
+
     lives_on = outlived_lapses(chances, tract, last_ratified(ratifications, tract, end))
     if lives_on.all(lapse => lapse is none) { continue }
     if lives_on != traced_with {

@@ -14,8 +14,23 @@ pub data Decision {
   is_in_effect: Bool,
 }
 
+// There's a decision for each of the lease's findings, which says the same.
+pub spec fn are_of(decisions: [Decision], lease: Lease, today: Int) -> Bool {
+  decisions.size == lease.findings.size and every at, finding in lease.findings {
+    decisions[at].id == finding.id
+      and decisions[at].outcome == finding.outcome
+      and decisions[at].first == finding.from.day_number()
+      and decisions[at].last == finding.through.day_number()
+      and decisions[at].is_in_effect == (finding.through.day_number() <= today)
+      and every tract in 0..lease.tracts.size {
+        decisions[at].reach.includes(tract) == grounds.takes_in(lease, finding.tracts, tract)
+      }
+  }
+}
+
 pub fn read(lease: Lease, today: Day) -> List<Decision> {
   proved require lease.names_each_once()
+  claim are_of(result, lease, today)
 
   lease.findings.map(finding => Decision {
     id: finding.id,
@@ -38,8 +53,22 @@ pub fn clearing(decisions: [Decision], tract: Size, call: Run) -> Name? {
   })?.id
 }
 
-// The same, for a lapse and the records that are listed with it.
+pub spec fn is_decided(decision: Decision, tract: Int, outcome: Outcome) -> Bool {
+  decision.is_in_effect and decision.outcome == outcome and decision.reach.includes(tract)
+}
+
+pub spec fn accepts(decision: Decision, tract: Int, lapse: Int, listed: [Ground]) -> Bool {
+  is_decided(decision, tract, :lapsed)
+    and decision.first == lapse
+    and every ground in listed { ground.first <= decision.last }
+}
+
+// Returns the id of the first finding that accepts a lapse, with the records that it lists.
 pub fn accepting(decisions: [Decision], tract: Size, lapse: Day, listed: [Ground]) -> Name? {
+  claim if result is some(id) {
+    any each in decisions { each.id == id and accepts(each, tract, lapse, listed) }
+  }
+
   decisions.first_where(each => {
     each.first == lapse
       and each.finds(:lapsed, tract)

@@ -296,11 +296,13 @@ pub fn gather(lease: Lease, as_of: Date) -> Evidence {
 
   var evidence = Evidence {}
   evidence.add_primary_term(lease)
+  prove are_complete_for(lease, window.as_of, evidence.grounds, :primary_term)
   evidence.add_production(lease, wells, window)
   evidence.add_drilling(lease, wells, window)
   evidence.add_stoppages(lease, window)
   evidence.add_payments(lease, wells, window)
   evidence.add_ratifications(lease, window)
+  prove are_complete(lease, window.as_of, evidence.grounds)
   evidence.grounds.sort_by_int(ground => ground.first)
   evidence
 }

@@ -17,7 +17,7 @@ pub spec fn cited_by(ground: Ground, tract: Int) -> Cited {
 }
 
 // The tract is one of those named, or else the lease's tracts don't stand alone.
-spec fn takes_in(lease: Lease, names: [Name], tract: Int) -> Bool {
+pub spec fn takes_in(lease: Lease, names: [Name], tract: Int) -> Bool {
   0 <= tract < lease.tracts.size
     and (not lease.clauses.tracts_stand_alone or names.has(lease.tracts[tract]))
 }

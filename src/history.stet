@@ -4,8 +4,8 @@ import time { Date }
 import ./close_calls
 import ./findings { Decision }
 import ./grounds { PastCalendar, SetAside }
-import ./lease { Days, Invalid, Lease, Name, reports_each_day_once }
-import ./timeline { Basis, Cap, Caps, Day, Gaps, Ground, Life, Run, Stretch }
+import ./lease { Days, Finding, Invalid, Lease, Name, Outcome, Ratification, reports_each_day_once }
+import ./timeline { Basis, Break, Cap, Caps, Day, Gaps, Ground, Life, Run, Stretch }
 
 part history_rules, history_proofs
 
@@ -88,7 +88,17 @@ pub fn History.of(lease: Lease, as_of: Date) -> History fails Invalid | NotBegun
   }
 
   claim if succeeds {
-    every tract in result.tracts { is_held_until_it_lapses(lease, tract) }
+    every tract in result.tracts {
+      is_held_but_for_its_lapses(lease.effective.day_number(), tract)
+    }
+  }
+
+  claim if succeeds {
+    every number, tract in result.tracts {
+      is_held_while_ratified(lease, as_of, number, tract)
+        and is_revived_only_if_ratified(lease, as_of, number, tract)
+        and every lapse in tract.earlier_lapses { names_its_revival(lease, as_of, number, lapse) }
+    }
   }
 
   claim if succeeds {
@@ -105,32 +115,37 @@ pub fn History.of(lease: Lease, as_of: Date) -> History fails Invalid | NotBegun
 
   claim if succeeds {
     every number, tract in result.tracts {
-      lists_later_production(lease, as_of, number, tract.lapse)
+      is_a_true_lapse(lease, as_of, result.tracts, number, tract.lapse)
+        and every lapse in tract.earlier_lapses {
+          is_a_true_lapse(lease, as_of, result.tracts, number, lapse)
+        }
     }
   }
 
   claim if succeeds {
-    every number in 0..result.tracts.size {
-      lapses_only_when_it_must(lease, as_of, result.tracts, number)
+    every number, tract in result.tracts {
+      every call in tract.close_calls {
+        is_on_held_days(call, tract.periods, as_of.day_number())
+          and is_fairly_cleared(lease, as_of, number, call)
+      }
     }
   }
 
   claim if succeeds {
-    every tract in result.tracts {
-      tract.lapse.has_come == (tract.lapse.date.day_number() <= as_of.day_number())
-    }
+    result.needs_review() == any tract in result.tracts { has_open_question(tract, as_of) }
   }
 
   claim if succeeds {
-    result.needs_review() == any tract in result.tracts { may_have_lapsed(tract, as_of) }
+    result.is_all_held()
+      == every tract in result.tracts { has_day(tract.periods, as_of.day_number()) }
   }
 
   claim if succeeds {
-    every tract in result.tracts { warns_of_its_close_call(tract, as_of) }
+    every tract in result.tracts { warns_of_its_close_call(tract, as_of.day_number()) }
   }
 
   claim if succeeds {
-    every tract in result.tracts { has_its_next_lapse(tract, as_of) }
+    every tract in result.tracts { has_its_next_lapse(tract, as_of.day_number()) }
   }
 
   claim if succeeds { is_earliest_next_lapse(result.next_lapse, result.tracts) }
@@ -152,8 +167,7 @@ pub fn History.of(lease: Lease, as_of: Date) -> History fails Invalid | NotBegun
   }
 
   tracts = List.filled_by(lease.tracts.size, tract => {
-    periods = periods_of(evidence.grounds, stretches, tract)
-    facts.tract(tract, lease.tracts[tract], periods, lives[tract], gaps[tract])
+    facts.tract(stretches, tract, lease.tracts[tract], lives[tract], gaps[tract])
   })
 
   prove every tract in 0..tracts.size { cites_the_lease(lease, as_of, tract, tracts[tract]) } by {
@@ -169,15 +183,37 @@ pub fn History.of(lease: Lease, as_of: Date) -> History fails Invalid | NotBegun
     shared_days_are_spent(tracts, evidence.grounds, stretches, start, cap, end)
   }
 
-  prove every tract in 0..tracts.size { lapses_only_when_it_must(lease, as_of, tracts, tract) } by {
-    timeline.only_caps_stand_in_the_way(evidence.grounds, stretches, tracts.size, caps, tract)
-    caps_in_the_way_carry_over(lease, as_of, evidence.grounds, tracts, tract)
+  prove every number, tract in tracts { is_held_while_ratified(lease, as_of, number, tract) } by {
+    ratified_days_carry_over(lease, as_of, evidence.grounds, number, tract)
   }
 
-  prove every tract in 0..tracts.size {
-    lists_later_production(lease, as_of, tract, tracts[tract].lapse)
+  prove every number, tract in tracts {
+    is_revived_only_if_ratified(lease, as_of, number, tract)
+      and every lapse in tract.earlier_lapses { names_its_revival(lease, as_of, number, lapse) }
   } by {
-    later_production_carries_over(lease, as_of, evidence.grounds, tract, tracts[tract].lapse)
+    revivals_carry_over(lease, as_of, evidence.grounds, number, tract)
+  }
+
+  prove every number, tract in tracts {
+    is_a_true_lapse(lease, as_of, tracts, number, tract.lapse)
+      and every lapse in tract.earlier_lapses {
+        is_a_true_lapse(lease, as_of, tracts, number, lapse)
+      }
+  } by {
+    lapses_carry_over(lease, as_of, facts, stretches, caps, tracts, number)
+  }
+
+  prove every number, tract in tracts {
+    every call in tract.close_calls { is_fairly_cleared(lease, as_of, number, call) }
+  } by {
+    clearings_carry_over(lease, as_of, facts.decisions, number, tract.close_calls)
+  }
+
+  prove every number, tract in tracts {
+    has_day(tract.periods, today) == not tract.lapse.has_come
+      and is_flagged(tract, as_of) == has_open_question(tract, as_of)
+  } by {
+    verdict_carries_over(lease, as_of, number, tract)
   }
 
   History {
@@ -191,9 +227,17 @@ pub fn History.of(lease: Lease, as_of: Date) -> History fails Invalid | NotBegun
 }
 
 pub fn History.needs_review(self) -> Bool {
-  @tracts.any(tract => {
-    tract.lapses().any(lapse => lapse.needs_review()) or tract.past_close_call(@as_of) is not none
-  })
+  claim result == any tract in @tracts { is_flagged(tract, @as_of) }
+
+  @tracts.any(tract => tract.needs_review(@as_of))
+}
+
+fn Tract.needs_review(self, as_of: Date) -> Bool {
+  claim result == is_flagged(self, as_of)
+
+  @lapse.needs_review()
+    or @earlier_lapses.any(lapse => lapse.needs_review())
+    or @past_close_call(as_of) is not none
 }
 
 // Whether every tract is held on the as-of date.
@@ -243,21 +287,11 @@ fn period_of(span: Ground) -> Period {
 
 fn periods_of(all: [Ground], stretches: [Stretch], tract: Size) -> List<Period> {
   proved require timeline.is_complete(stretches, tract), timeline.cites_its_grounds(all, stretches)
-  proved require timeline.never_revives(stretches, stretches[0].holders.size)
-  claim has_no_break(result, stretches[0].first, timeline.first_unheld_day(stretches, tract))
-  claim every period in result {
-    any ground in all { is_drawn_from(period, ground, tract) }
-  }
-
-  claim every cap: Cap {
-    days_held(result, cap) <= timeline.days_spent(all, stretches, cap)
-  }
-
-  claim shows_its_spending(result, all, stretches, tract)
+  claim shows_its_days(result, all, stretches, tract)
 
   spans = timeline.spans_of(all, stretches, tract)
   periods = spans.map(span => period_of(span))
-  proof capped_days_carry_over(spans, periods)
+  proof days_carry_over(spans, periods)
   periods
 }
 
@@ -266,37 +300,67 @@ data Facts { grounds: [Ground], capped: List<Ground>, decisions: List<Decision>,
 
 fn Facts.tract(
   self,
+  stretches: [Stretch],
   number: Size,
   name: Name,
-  take periods: List<Period>,
   life: Life,
   gaps: Gaps,
 ) -> Tract {
+  proved require @are_ready(), timeline.is_complete(stretches, number)
+  proved require timeline.cites_its_grounds(@grounds, stretches)
+  proved require timeline.revives_only_if_ratified(@grounds, stretches)
+  proved require life.is_of(stretches, number, stretches[0].first),
+    gaps.fit(stretches, number, @today)
+
+  claim result.name == name
+  claim shows_its_days(result.periods, @grounds, stretches, number)
+  claim is_held_but_for_its_lapses(stretches[0].first, result)
+  claim @give_lapses(result, stretches, number)
+  claim every lapse in result.earlier_lapses {
+    lapse.date.day_number() >= stretches[0].first and is_revived_from(lapse, @grounds, number)
+  }
+
+  claim every call in result.close_calls {
+    is_on_held_days(call, result.periods, @today) and is_cleared_from(call, @decisions, number)
+  }
+
+  claim warns_of_its_close_call(result, @today)
+  claim has_its_next_lapse(result, @today)
+
   calls = gaps.past.map(run => @close_call(number, run))
-  Tract {
+  open = calls.first_where(call => call.cleared_by is none)
+  tract = Tract {
     name,
-    periods,
-    earlier_lapses: life.breaks.map(each => Lapse {
-      ..@lapse(number, each.lapse, each.revival),
-      revived_by: @grounds[each.holder].record,
-    }),
+    periods: periods_of(@grounds, stretches, number),
+    earlier_lapses: life.breaks.map(each => @earlier_lapse(number, each)),
     lapse: @lapse(number, life.lapse, none),
-    close_call: calls.first_where(call => call.cleared_by is none)?.from
-      else gaps.next.map(day => Date.from_day_number(day)),
     close_calls: calls,
+    close_call: open?.from else gaps.next.map(day => Date.from_day_number(day)),
     next_lapse: next_lapse_of(gaps.next, life.lapse, @today),
   }
+
+  proof life_carries_over(life, @grounds, stretches, number, tract)
+  proof gaps_carry_over(gaps, stretches, number, tract, @today)
+  tract
+}
+
+fn Facts.earlier_lapse(self, tract: Size, days: Break) -> Lapse {
+  proved require @are_ready()
+  claim shows_break(result, days, @grounds) and @give(result, tract)
+
+  Lapse { ..@lapse(tract, days.lapse, days.revival), revived_by: @grounds[days.holder].record }
 }
 
 fn Facts.lapse(self, tract: Size, day: Day, revival: Day?) -> Lapse {
-  claim result.date.day_number() == day and result.has_come == (day <= @today)
-  claim accounts_for(result, @grounds, tract)
+  proved require @are_ready()
+  claim result.date.day_number() == day and result.revived_on?.day_number() == revival
+  claim @give(result, tract)
 
   later = timeline.begun_after(@grounds, day, revival).filter(ground => {
     ground.basis is :production | :drilling | :stoppage | :idle_payment and ground.reaches(tract)
   })
 
-  Lapse {
+  lapse = Lapse {
     date: Date.from_day_number(day),
     has_come: day <= @today,
     caps_used_up: timeline.caps_in_the_way(@capped, tract, day),
@@ -305,9 +369,23 @@ fn Facts.lapse(self, tract: Size, day: Day, revival: Day?) -> Lapse {
     accepted_by: findings.accepting(@decisions, tract, day, later),
     revived_on: revival.map(first => Date.from_day_number(first)),
   }
+
+  prove every ground in later { has_ground_by(@grounds, tract, ground.record, ground.first) }
+  prove every record in lapse.later_production {
+    any ground in later { ground.record == record }
+  }
+
+  prove every record in lapse.later_records {
+    any ground in later { ground.record == record }
+  }
+
+  proof listed_records_carry_over(lapse, @decisions, @grounds, later, tract)
+  lapse
 }
 
 fn Facts.close_call(self, tract: Size, run: Run) -> CloseCall {
+  claim shows_run(result, run) and is_cleared_from(result, @decisions, tract)
+
   CloseCall {
     from: Date.from_day_number(run.first),
     through: Date.from_day_number(run.last),

@@ -10,10 +10,111 @@ proof fn backing_carries_over(lease: Lease, as_of: Date, all: [Ground], number: 
   claim cites_the_lease(lease, as_of, number, tract)
 }
 
-spec fn is_late_production(ground: Ground, tract: Int, lapse: Int) -> Bool {
+// The periods are the days that the stretches hold for this tract, with the same grounds.
+spec fn shows_its_days(periods: [Period], all: [Ground], stretches: [Stretch], tract: Int) -> Bool {
+  never_overlap(periods)
+    and (every day: Int {
+      has_day(periods, day) == timeline.is_held_on(stretches, tract, day)
+    })
+    and (every period in periods {
+      any ground in all { is_drawn_from(period, ground, tract) }
+    })
+    and (every cap: Cap {
+      days_held(periods, cap) <= timeline.days_spent(all, stretches, cap)
+    })
+    and shows_its_spending(periods, all, stretches, tract)
+}
+
+spec fn cited_on(record: Ratification, tract: Int, day: Int) -> grounds.Cited {
+  grounds.Cited {
+    tract,
+    basis: :ratification,
+    clause: record.clause,
+    record: record.id,
+    first: day,
+    last: day,
+  }
+}
+
+proof fn ratified_days_carry_over(
+  lease: Lease,
+  as_of: Date,
+  all: [Ground],
+  number: Int,
+  tract: Tract,
+) {
+  require grounds.are_complete(lease, as_of.day_number(), all)
+  require every day: Int {
+    if day >= lease.effective.day_number() and timeline.is_ratified_on(all, number, day) {
+      has_day(tract.periods, day)
+    }
+  }
+
+  claim is_held_while_ratified(lease, as_of, number, tract)
+
+  prove every record in lease.ratifications {
+    every day: Int {
+      if is_ratified_on(lease, as_of, record, number, day) {
+        timeline.is_ratified_on(all, number, day)
+      }
+    }
+  } by {
+    prove grounds.is_backed(lease, as_of.day_number(), cited_on(record, number, day))
+  }
+}
+
+// A ratification among the grounds has the id that the lapse names, and holds the day of its
+// revival.
+spec fn is_revived_from(lapse: Lapse, all: [Ground], tract: Int) -> Bool {
+  lapse.revived_on is some(date) and lapse.revived_by is some(id) and any ground in all {
+    ground.basis is :ratification
+      and ground.record == id
+      and timeline.covers(ground, tract, date.day_number(), date.day_number())
+  }
+}
+
+// Had the ratification begun sooner, it would have held the day before the revival.
+proof fn revival_carries_over(
+  lease: Lease,
+  as_of: Date,
+  all: [Ground],
+  number: Int,
+  tract: Tract,
+  lapse: Lapse,
+) {
+  require 0 <= number < lease.tracts.size, grounds.are_backed(lease, as_of.day_number(), all)
+  require is_held_while_ratified(lease, as_of, number, tract), is_revived_from(lapse, all, number)
+  require lapse.revived_on is some(date)
+    and date.day_number() > lease.effective.day_number()
+    and not has_day(tract.periods, date.day_number() - 1)
+  claim names_its_revival(lease, as_of, number, lapse)
+}
+
+proof fn revivals_carry_over(lease: Lease, as_of: Date, all: [Ground], number: Int, tract: Tract) {
+  require 0 <= number < lease.tracts.size, grounds.are_backed(lease, as_of.day_number(), all)
+  require is_held_while_ratified(lease, as_of, number, tract)
+  require is_held_but_for_its_lapses(lease.effective.day_number(), tract)
+  require every lapse in tract.earlier_lapses {
+    lapse.date.day_number() >= lease.effective.day_number() and is_revived_from(lapse, all, number)
+  }
+
+  claim every lapse in tract.earlier_lapses { names_its_revival(lease, as_of, number, lapse) }
+  claim is_revived_only_if_ratified(lease, as_of, number, tract)
+
+  prove every lapse in tract.earlier_lapses { names_its_revival(lease, as_of, number, lapse) } by {
+    revival_carries_over(lease, as_of, all, number, tract, lapse)
+  }
+}
+
+spec fn Facts.are_ready(self) -> Bool {
+  timeline.is_in_order(@grounds)
+    and identical(@capped, @grounds.filter(ground => ground.basis.cap is not none))
+}
+
+spec fn is_late_production(ground: Ground, tract: Int, lapse: Lapse) -> Bool {
   ground.basis is :production
-    and ground.last >= lapse
-    and timeline.covers(ground, tract, ground.last, ground.last)
+    and ground.reach.includes(tract)
+    and leaves_unheld(lapse, ground.first)
 }
 
 // The lapse lists the later production among the grounds, and names the caps of those that cover
@@ -21,22 +122,102 @@ spec fn is_late_production(ground: Ground, tract: Int, lapse: Int) -> Bool {
 spec fn accounts_for(lapse: Lapse, all: [Ground], tract: Int) -> Bool {
   day = lapse.date.day_number()
   (every ground in all {
-    if is_late_production(ground, tract, day) { lapse.later_production.has(ground.record) }
+    if is_late_production(ground, tract, lapse) { lapse.later_production.has(ground.record) }
   })
     and every cap: Cap {
       lapse.caps_used_up.has(cap) == timeline.is_in_the_way(all, tract, day, cap)
     }
 }
 
-proof fn later_production_carries_over(
+spec fn has_ground_by(all: [Ground], tract: Int, record: Text, day: Int) -> Bool {
+  any ground in all {
+    ground.record == record and ground.reach.includes(tract) and ground.first <= day
+  }
+}
+
+spec fn is_accepted_by(lapse: Lapse, decision: Decision, all: [Ground], tract: Int) -> Bool {
+  findings.is_decided(decision, tract, :lapsed)
+    and decision.first == lapse.date.day_number()
+    and (every record in lapse.later_production {
+      has_ground_by(all, tract, record, decision.last)
+    })
+    and every record in lapse.later_records { has_ground_by(all, tract, record, decision.last) }
+}
+
+spec fn is_accepted_from(lapse: Lapse, decisions: [Decision], all: [Ground], tract: Int) -> Bool {
+  if lapse.accepted_by is some(id) {
+    any decision in decisions {
+      decision.id == id and is_accepted_by(lapse, decision, all, tract)
+    }
+  }
+}
+
+proof fn listed_records_carry_over(
+  lapse: Lapse,
+  decisions: [Decision],
+  all: [Ground],
+  listed: [Ground],
+  tract: Int,
+) {
+  require every ground in listed { has_ground_by(all, tract, ground.record, ground.first) }
+  require every record in lapse.later_production {
+    any ground in listed { ground.record == record }
+  }
+
+  require every record in lapse.later_records {
+    any ground in listed { ground.record == record }
+  }
+
+  require if lapse.accepted_by is some(id) {
+    any each in decisions {
+      each.id == id and findings.accepts(each, tract, lapse.date.day_number(), listed)
+    }
+  }
+
+  claim is_accepted_from(lapse, decisions, all, tract)
+
+  prove every each in decisions {
+    if findings.accepts(each, tract, lapse.date.day_number(), listed) {
+      is_accepted_by(lapse, each, all, tract)
+    }
+  }
+}
+
+// What the lapse says follows from the grounds and the decisions.
+spec fn Facts.give(self, lapse: Lapse, tract: Int) -> Bool {
+  lapse.has_come == (lapse.date.day_number() <= @today)
+    and accounts_for(lapse, @grounds, tract)
+    and is_accepted_from(lapse, @decisions, @grounds, tract)
+}
+
+spec fn Facts.give_lapse(self, lapse: Lapse, stretches: [Stretch], tract: Int) -> Bool {
+  @give(lapse, tract) and timeline.lapses_on(stretches, tract, lapse.date.day_number())
+}
+
+spec fn Facts.give_lapses(self, tract: Tract, stretches: [Stretch], number: Int) -> Bool {
+  @give_lapse(tract.lapse, stretches, number)
+    and every lapse in tract.earlier_lapses { @give_lapse(lapse, stretches, number) }
+}
+
+proof fn acceptance_carries_over(
   lease: Lease,
   as_of: Date,
-  all: [Ground],
+  facts: Facts,
   number: Int,
   lapse: Lapse,
 ) {
-  require grounds.are_complete(lease, as_of.day_number(), all), accounts_for(lapse, all, number)
-  claim lists_later_production(lease, as_of, number, lapse)
+  require 0 <= number < lease.tracts.size,
+    grounds.are_backed(lease, as_of.day_number(), facts.grounds)
+  require findings.are_of(facts.decisions, lease, as_of.day_number()), facts.give(lapse, number)
+  claim is_fairly_accepted(lease, as_of, number, lapse)
+
+  prove every record: Text {
+    every day: Day {
+      if has_ground_by(facts.grounds, number, record, day) {
+        has_begun_by(lease, as_of, record, day)
+      }
+    }
+  }
 }
 
 proof fn caps_in_the_way_carry_over(
@@ -45,11 +226,11 @@ proof fn caps_in_the_way_carry_over(
   all: [Ground],
   tracts: [Tract],
   number: Int,
+  lapse: Lapse,
 ) {
-  require 0 <= number < tracts.size, grounds.are_complete(lease, as_of.day_number(), all)
-  require accounts_for(tracts[number].lapse, all, number)
+  require grounds.are_complete(lease, as_of.day_number(), all), accounts_for(lapse, all, number)
 
-  spec day = tracts[number].lapse.date.day_number()
+  spec day = lapse.date.day_number()
 
   require every ground in all {
     if timeline.covers(ground, number, day, day) {
@@ -57,10 +238,189 @@ proof fn caps_in_the_way_carry_over(
     }
   }
 
-  claim lapses_only_when_it_must(lease, as_of, tracts, number)
+  claim lapses_only_when_it_must(lease, as_of, tracts, number, lapse)
+  claim lists_later_production(lease, as_of, number, lapse)
 }
 
-proof fn capped_days_carry_over(spans: [Ground], periods: [Period]) {
+// The stretches were laid out from this lease's grounds, and the tracts show the days that they
+// spend.
+spec fn Facts.are_traced(
+  self,
+  lease: Lease,
+  stretches: [Stretch],
+  caps: Caps,
+  tracts: [Tract],
+) -> Bool {
+  start = lease.effective.day_number()
+  tracts.size == lease.tracts.size
+    and grounds.are_backed(lease, @today, @grounds)
+    and grounds.are_complete(lease, @today, @grounds)
+    and findings.are_of(@decisions, lease, @today)
+    and timeline.lapses_only_when_it_must(@grounds, stretches, tracts.size, caps)
+    and every cap: Cap {
+      caps.days(cap) == limit_of(lease, cap) and every end: Int {
+        shared_days(tracts, cap, start, end)
+          == timeline.days_spent_before(@grounds, stretches, cap, end)
+      }
+    }
+}
+
+proof fn lapse_carries_over(
+  lease: Lease,
+  as_of: Date,
+  facts: Facts,
+  stretches: [Stretch],
+  caps: Caps,
+  tracts: [Tract],
+  number: Int,
+  lapse: Lapse,
+) {
+  require facts.today == as_of.day_number(), facts.are_traced(lease, stretches, caps, tracts)
+  require number < tracts.size, timeline.is_complete(stretches, number)
+  require facts.give_lapse(lapse, stretches, number)
+  claim is_a_true_lapse(lease, as_of, tracts, number, lapse)
+
+  spec day = lapse.date.day_number()
+  timeline.only_caps_stand_in_the_way(facts.grounds, stretches, tracts.size, caps, number, day)
+  caps_in_the_way_carry_over(lease, as_of, facts.grounds, tracts, number, lapse)
+  acceptance_carries_over(lease, as_of, facts, number, lapse)
+}
+
+proof fn lapses_carry_over(
+  lease: Lease,
+  as_of: Date,
+  facts: Facts,
+  stretches: [Stretch],
+  caps: Caps,
+  tracts: [Tract],
+  number: Int,
+) {
+  require facts.today == as_of.day_number(), facts.are_traced(lease, stretches, caps, tracts)
+  require number < tracts.size, timeline.is_complete(stretches, number)
+  require facts.give_lapses(tracts[number], stretches, number)
+  claim is_a_true_lapse(lease, as_of, tracts, number, tracts[number].lapse)
+  claim every lapse in tracts[number].earlier_lapses {
+    is_a_true_lapse(lease, as_of, tracts, number, lapse)
+  } by {
+    lapse_carries_over(lease, as_of, facts, stretches, caps, tracts, number, lapse)
+  }
+
+  lapse_carries_over(lease, as_of, facts, stretches, caps, tracts, number, tracts[number].lapse)
+}
+
+spec fn is_cleared_by(call: CloseCall, decision: Decision, tract: Int) -> Bool {
+  findings.is_decided(decision, tract, :held)
+    and decision.first <= call.from.day_number()
+    and call.through.day_number() <= decision.last
+}
+
+spec fn is_cleared_from(call: CloseCall, decisions: [Decision], tract: Int) -> Bool {
+  match call.cleared_by {
+    some(id) => any decision in decisions {
+      decision.id == id and is_cleared_by(call, decision, tract)
+    }
+    none => every decision in decisions { not is_cleared_by(call, decision, tract) }
+  }
+}
+
+proof fn clearings_carry_over(
+  lease: Lease,
+  as_of: Date,
+  decisions: [Decision],
+  number: Int,
+  calls: [CloseCall],
+) {
+  require 0 <= number < lease.tracts.size, findings.are_of(decisions, lease, as_of.day_number())
+  require every call in calls { is_cleared_from(call, decisions, number) }
+  claim every call in calls { is_fairly_cleared(lease, as_of, number, call) }
+}
+
+spec fn shows_break(lapse: Lapse, days: Break, all: [Ground]) -> Bool {
+  lapse.date.day_number() == days.lapse
+    and lapse.revived_on is some(date)
+    and date.day_number() == days.revival
+    and lapse.revived_by is some(id)
+    and days.holder < all.size
+    and id == all[days.holder].record
+}
+
+proof fn life_carries_over(
+  life: Life,
+  all: [Ground],
+  stretches: [Stretch],
+  number: Int,
+  tract: Tract,
+) {
+  require timeline.is_complete(stretches, number), timeline.cites_its_grounds(all, stretches)
+  require timeline.revives_only_if_ratified(all, stretches)
+  require life.is_of(stretches, number, stretches[0].first)
+  require shows_its_days(tract.periods, all, stretches, number)
+  require tract.lapse.date.day_number() == life.lapse and tract.lapse.revived_on is none
+  require tract.earlier_lapses.size == life.breaks.size
+  require every i, lapse in tract.earlier_lapses { shows_break(lapse, life.breaks[i], all) }
+  claim is_held_but_for_its_lapses(stretches[0].first, tract)
+  claim every lapse in tract.earlier_lapses {
+    lapse.date.day_number() >= stretches[0].first
+      and timeline.lapses_on(stretches, number, lapse.date.day_number())
+      and is_revived_from(lapse, all, number)
+  }
+}
+
+spec fn shows_run(call: CloseCall, run: Run) -> Bool {
+  call.from.day_number() == run.first and call.through.day_number() == run.last
+}
+
+proof fn gaps_carry_over(gaps: Gaps, stretches: [Stretch], number: Int, tract: Tract, today: Int) {
+  require gaps.fit(stretches, number, today), tract.close_calls.size == gaps.past.size
+  require every i, call in tract.close_calls { shows_run(call, gaps.past[i]) }
+  require every day: Int {
+    if timeline.is_held_on(stretches, number, day) {
+      has_day(tract.periods, day) and day < tract.lapse.date.day_number()
+    }
+  }
+
+  claim every call in tract.close_calls {
+    is_on_held_days(call, tract.periods, today)
+      and call.from.day_number() < tract.lapse.date.day_number()
+  }
+
+  claim if gaps.next is some(next) { today < next < tract.lapse.date.day_number() }
+
+  prove every run in gaps.past { timeline.is_held_on(stretches, number, run.first) }
+}
+
+// What `needs_review` looks at.
+spec fn is_flagged(tract: Tract, as_of: Date) -> Bool {
+  tract.lapse.needs_review()
+    or (any lapse in tract.earlier_lapses { lapse.needs_review() })
+    or (tract.close_call is some(date) and date <= as_of)
+}
+
+// A ratification is signed by the as-of date and no sooner than it begins, so every revival has
+// come.
+proof fn verdict_carries_over(lease: Lease, as_of: Date, number: Int, tract: Tract) {
+  spec today = as_of.day_number()
+
+  require lease.effective.day_number() <= today
+  require is_held_but_for_its_lapses(lease.effective.day_number(), tract)
+  require tract.lapse.has_come == (tract.lapse.date.day_number() <= today)
+  require every lapse in tract.earlier_lapses {
+    lapse.has_come == (lapse.date.day_number() <= today)
+      and names_its_revival(lease, as_of, number, lapse)
+  }
+
+  require warns_of_its_close_call(tract, today)
+  require every call in tract.close_calls { is_on_held_days(call, tract.periods, today) }
+
+  claim has_day(tract.periods, today) == not tract.lapse.has_come
+  claim is_flagged(tract, as_of) == has_open_question(tract, as_of)
+
+  prove every lapse in tract.earlier_lapses {
+    lapse.has_come and lapse.revived_on is some(date) and date.day_number() <= today
+  }
+}
+
+proof fn days_carry_over(spans: [Ground], periods: [Period]) {
   require periods.size == spans.size
   require every i in 0..spans.size {
     periods[i].basis == spans[i].basis
@@ -68,6 +428,7 @@ proof fn capped_days_carry_over(spans: [Ground], periods: [Period]) {
       and periods[i].through.day_number() == spans[i].last
   }
 
+  claim every day: Int { has_day(periods, day) == timeline.has_day(spans, day) }
   claim every cap: Cap { days_held(periods, cap) == timeline.days_under(spans, cap) }
   claim every cap: Cap {
     every day: Int {

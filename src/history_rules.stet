@@ -1,24 +1,96 @@
 // The rules that a history obeys, in the terms that the claims use. None of this runs.
 part of history
 
-// The periods take in each day from `start` up to, but not including, `end`, exactly once.
-spec fn has_no_break(periods: [Period], start: Int, end: Int) -> Bool {
-  end
-      == (if periods.size == 0 {
-        start
-      } else {
-        periods[periods.size - 1].through.day_number() + 1
-      })
-    and every i in 0..periods.size {
-      periods[i].from.day_number()
-          == (if i == 0 { start } else { periods[i - 1].through.day_number() + 1 })
-        and periods[i].from.day_number() <= periods[i].through.day_number()
+// No period is empty, and each begins after the one before it ends.
+spec fn never_overlap(periods: [Period]) -> Bool {
+  every i in 0..periods.size {
+    periods[i].from.day_number() <= periods[i].through.day_number()
+      and (i == 0 or periods[i - 1].through.day_number() < periods[i].from.day_number())
+  }
+}
+
+spec fn has_day(periods: [Period], day: Int) -> Bool {
+  any period in periods {
+    period.from.day_number() <= day <= period.through.day_number()
+  }
+}
+
+spec fn leaves_unheld(lapse: Lapse, day: Int) -> Bool {
+  lapse.date.day_number() <= day and if lapse.revived_on is some(date) { day < date.day_number() }
+}
+
+// Each earlier lapse is revived before the next, and the last one isn't.
+spec fn lapses_in_turn(tract: Tract) -> Bool {
+  earlier = tract.earlier_lapses
+  tract.lapse.revived_on is none and every i in 0..earlier.size {
+    earlier[i].revived_on is some(date)
+      and earlier[i].date.day_number() < date.day_number() < tract.lapse.date.day_number()
+      and every j in i + 1..earlier.size { date.day_number() < earlier[j].date.day_number() }
+  }
+}
+
+// So no day is skipped or shown twice, and none is held from a lapse until its revival.
+pub spec fn is_held_but_for_its_lapses(start: Int, tract: Tract) -> Bool {
+  never_overlap(tract.periods) and lapses_in_turn(tract) and every day: Int {
+    has_day(tract.periods, day)
+      == (start <= day < tract.lapse.date.day_number()
+        and every lapse in tract.earlier_lapses { not leaves_unheld(lapse, day) })
+  }
+}
+
+// The ratification reaches this tract, begins on this day, and was signed by the as-of date.
+spec fn revives(lease: Lease, as_of: Date, record: Ratification, number: Int, day: Int) -> Bool {
+  grounds.takes_in(lease, record.tracts, number)
+    and record.from.day_number() == day
+    and record.signed.day_number() <= as_of.day_number()
+}
+
+// Whatever its lapses say, a tract that isn't held on one day is held on the next only if it's
+// ratified from then.
+pub spec fn is_revived_only_if_ratified(
+  lease: Lease,
+  as_of: Date,
+  number: Int,
+  tract: Tract,
+) -> Bool {
+  every day: Day {
+    if day > lease.effective.day_number()
+        and has_day(tract.periods, day)
+        and not has_day(tract.periods, day - 1) {
+      any record in lease.ratifications { revives(lease, as_of, record, number, day) }
+    }
+  }
+}
+
+pub spec fn names_its_revival(lease: Lease, as_of: Date, number: Int, lapse: Lapse) -> Bool {
+  lapse.revived_on is some(date)
+    and lapse.revived_by is some(id)
+    and any record in lease.ratifications {
+      record.id == id and revives(lease, as_of, record, number, date.day_number())
     }
 }
 
-// So no day is skipped, and none is held from the lapse on.
-pub spec fn is_held_until_it_lapses(lease: Lease, tract: Tract) -> Bool {
-  has_no_break(tract.periods, lease.effective.day_number(), tract.lapse.date.day_number())
+// Every day of a signed ratification is held, from the lease's start on.
+pub spec fn is_held_while_ratified(lease: Lease, as_of: Date, number: Int, tract: Tract) -> Bool {
+  every record in lease.ratifications {
+    every day: Int {
+      if is_ratified_on(lease, as_of, record, number, day) { has_day(tract.periods, day) }
+    }
+  }
+}
+
+spec fn is_ratified_on(
+  lease: Lease,
+  as_of: Date,
+  record: Ratification,
+  number: Int,
+  day: Int,
+) -> Bool {
+  grounds.takes_in(lease, record.tracts, number)
+    and record.signed.day_number() <= as_of.day_number()
+    and max(record.from.day_number(), lease.effective.day_number())
+      <= day
+      <= record.through.day_number()
 }
 
 spec fn is_drawn_from(period: Period, ground: Ground, tract: Int) -> Bool {
@@ -116,12 +188,12 @@ spec fn could_hold(lease: Lease, as_of: Date, cited: grounds.Cited, number: Int,
     and grounds.is_backed(lease, as_of.day_number(), cited)
 }
 
-// Every report that counts as production for this tract, on a day from its lapse on, is listed.
+// Every report that counts as production for this tract, on a day that's left unheld, is listed.
 pub spec fn lists_later_production(lease: Lease, as_of: Date, number: Int, lapse: Lapse) -> Bool {
   every cited: grounds.Cited {
     if could_hold(lease, as_of, cited, number, cited.last)
         and cited.basis is :production
-        and cited.last >= lapse.date.day_number() {
+        and leaves_unheld(lapse, cited.last) {
       lapse.later_production.has(cited.record)
     }
   }
@@ -140,39 +212,115 @@ pub spec fn lapses_only_when_it_must(
   as_of: Date,
   tracts: [Tract],
   number: Int,
+  lapse: Lapse,
 ) -> Bool {
-  tract = tracts.get(number) else return false
-  day = tract.lapse.date.day_number()
-  (every cap in tract.lapse.caps_used_up { is_used_up(lease, tracts, cap, day) })
+  day = lapse.date.day_number()
+  (every cap in lapse.caps_used_up { is_used_up(lease, tracts, cap, day) })
     and every cited: grounds.Cited {
       if could_hold(lease, as_of, cited, number, day) {
-        cap_on(cited.basis) is some(cap) and tract.lapse.caps_used_up.has(cap)
+        cap_on(cited.basis) is some(cap) and lapse.caps_used_up.has(cap)
       }
     }
 }
 
 // A tract has a next lapse date just while it's held, and that's never later than its lapse.
-pub spec fn has_its_next_lapse(tract: Tract, as_of: Date) -> Bool {
+pub spec fn has_its_next_lapse(tract: Tract, today: Int) -> Bool {
   match tract.next_lapse {
-    some(next) => as_of.day_number() < next.day_number() <= tract.lapse.date.day_number()
-    none => tract.lapse.date.day_number() <= as_of.day_number()
+    some(next) => today < next.day_number() <= tract.lapse.date.day_number()
+    none => tract.lapse.date.day_number() <= today
   }
 }
 
-// Its lapse date has come, or its close call has.
-pub spec fn may_have_lapsed(tract: Tract, as_of: Date) -> Bool {
-  tract.lapse.date.day_number() <= as_of.day_number()
-    or (tract.close_call is some(date) and date.day_number() <= as_of.day_number())
+// Something has come that no finding has settled: its last lapse, an earlier one that lists a
+// record, or a close call.
+pub spec fn has_open_question(tract: Tract, as_of: Date) -> Bool {
+  (tract.lapse.date.day_number() <= as_of.day_number() and tract.lapse.accepted_by is none)
+    or (any lapse in tract.earlier_lapses {
+      lapse.accepted_by is none and lapse.later_production.size + lapse.later_records.size > 0
+    })
+    or any call in tract.close_calls { call.cleared_by is none }
 }
 
-// A close call comes before the lapse, and one that's still ahead is the next lapse date. With no
-// close call, the next lapse date isn't brought forward.
-pub spec fn warns_of_its_close_call(tract: Tract, as_of: Date) -> Bool {
+// A listed close call is on days that are shown as held, through the as-of date.
+pub spec fn is_on_held_days(call: CloseCall, periods: [Period], today: Int) -> Bool {
+  call.from.day_number() <= call.through.day_number() <= today and every day: Int {
+    if call.from.day_number() <= day <= call.through.day_number() { has_day(periods, day) }
+  }
+}
+
+// `close_call` comes before the last lapse. It begins the first listed one that isn't cleared, or
+// else is still ahead and is the next lapse date. If there's none, that date isn't brought forward.
+pub spec fn warns_of_its_close_call(tract: Tract, today: Int) -> Bool {
+  open = tract.close_calls.first_where(call => call.cleared_by is none)
   match tract.close_call {
-    some(date) => date.day_number() < tract.lapse.date.day_number()
-      and if date.day_number() > as_of.day_number() { tract.next_lapse == date }
-    none => tract.next_lapse is none or tract.next_lapse == tract.lapse.date
+    some(date) => date.day_number() < tract.lapse.date.day_number() and match open {
+      some(call) => date == call.from
+      none => date.day_number() > today and tract.next_lapse == date
+    }
+    none => open is none and (tract.next_lapse is none or tract.next_lapse == tract.lapse.date)
   }
+}
+
+// The finding reaches this tract, has this outcome, and isn't later than the as-of date.
+spec fn finds(lease: Lease, as_of: Date, finding: Finding, number: Int, outcome: Outcome) -> Bool {
+  grounds.takes_in(lease, finding.tracts, number)
+    and finding.outcome == outcome
+    and finding.through.day_number() <= as_of.day_number()
+}
+
+spec fn clears(lease: Lease, as_of: Date, finding: Finding, number: Int, call: CloseCall) -> Bool {
+  finds(lease, as_of, finding, number, :held)
+    and finding.from.day_number() <= call.from.day_number()
+    and call.through.day_number() <= finding.through.day_number()
+}
+
+// A close call is cleared just when a finding that the tract was held takes in all of its days.
+pub spec fn is_fairly_cleared(lease: Lease, as_of: Date, number: Int, call: CloseCall) -> Bool {
+  match call.cleared_by {
+    some(id) => any finding in lease.findings {
+      finding.id == id and clears(lease, as_of, finding, number, call)
+    }
+    none => every finding in lease.findings { not clears(lease, as_of, finding, number, call) }
+  }
+}
+
+spec fn has_begun_by(lease: Lease, as_of: Date, record: Text, day: Int) -> Bool {
+  any cited: grounds.Cited {
+    cited.record == record
+      and cited.first <= day
+      and grounds.is_backed(lease, as_of.day_number(), cited)
+  }
+}
+
+spec fn accepts(lease: Lease, as_of: Date, finding: Finding, number: Int, lapse: Lapse) -> Bool {
+  last = finding.through.day_number()
+  finds(lease, as_of, finding, number, :lapsed)
+    and finding.from.day_number() == lapse.date.day_number()
+    and (every record in lapse.later_production { has_begun_by(lease, as_of, record, last) })
+    and every record in lapse.later_records { has_begun_by(lease, as_of, record, last) }
+}
+
+// A lapse is accepted only by a finding of that very lapse, which no listed record is newer than.
+pub spec fn is_fairly_accepted(lease: Lease, as_of: Date, number: Int, lapse: Lapse) -> Bool {
+  if lapse.accepted_by is some(id) {
+    any finding in lease.findings {
+      finding.id == id and accepts(lease, as_of, finding, number, lapse)
+    }
+  }
+}
+
+// The rules for each lapse of a tract, whether it's an earlier one or the last.
+pub spec fn is_a_true_lapse(
+  lease: Lease,
+  as_of: Date,
+  tracts: [Tract],
+  number: Int,
+  lapse: Lapse,
+) -> Bool {
+  lapse.has_come == (lapse.date.day_number() <= as_of.day_number())
+    and lapses_only_when_it_must(lease, as_of, tracts, number, lapse)
+    and lists_later_production(lease, as_of, number, lapse)
+    and is_fairly_accepted(lease, as_of, number, lapse)
 }
 
 pub spec fn is_earliest_next_lapse(earliest: Date?, tracts: [Tract]) -> Bool {

@@ -134,12 +134,16 @@ fn holders_among(
   claim never panics
   claim result.size == tract_count
   claim every tract in 0..tract_count {
-    if not before.is_empty() and before[tract] is none {
-      result[tract] is none
-    } else if result[tract] is some(best) {
-      current.has(best) and can_hold(grounds[best], tract, left)
-    } else {
-      every at in current { not can_hold(grounds[at], tract, left) }
+    has_lapsed = not before.is_empty() and before[tract] is none
+    match result[tract] {
+      some(best) => current.has(best)
+        and can_hold(grounds[best], tract, left)
+        and if has_lapsed { grounds[best].basis is :ratification }
+      none => every at in current {
+        if can_hold(grounds[at], tract, left) {
+          has_lapsed and grounds[at].basis is not :ratification
+        }
+      }
     }
   }
 
@@ -183,6 +187,7 @@ fn Cursor.unchanged_days(self, grounds: [Ground], day: Day) -> Size {
   proved require every at in @next..grounds.size { grounds[at].first > day }
   claim result >= 1
   claim every at in @current { day + result - 1 <= grounds[at].last }
+  claim if @next < grounds.size { day + result <= grounds[@next].first }
 
   var last: Int = if @next < grounds.size { grounds[@next].first - 1 } else { last_date }
   for at in @current { last = min(last, grounds[at].last) }
@@ -224,7 +229,13 @@ pub fn lay_out(grounds: [Ground], tract_count: Size, start: Day, caps: Caps) -> 
   claim result.size > 0 and every holder in result[result.size - 1].holders { holder is none }
   claim skips_no_day(result, tract_count, start)
   claim cites_its_grounds(grounds, result)
-  claim never_revives(result, tract_count)
+  claim revives_only_if_ratified(grounds, result)
+  claim every tract in 0..tract_count {
+    every date: Int {
+      if date >= start and is_ratified_on(grounds, tract, date) { is_held_on(result, tract, date) }
+    }
+  }
+
   claim every cap: Cap {
     if caps.days(cap) is some(limit) { days_spent(grounds, result, cap) <= limit }
   }
@@ -244,7 +255,15 @@ pub fn lay_out(grounds: [Ground], tract_count: Size, start: Day, caps: Caps) -> 
 
     invariant skips_no_day(stretches, tract_count, start)
     invariant cites_its_grounds(grounds, stretches)
-    invariant never_revives(stretches, tract_count)
+    invariant revives_only_if_ratified(grounds, stretches)
+    invariant every tract in 0..tract_count {
+      every date: Int {
+        if start <= date < day and is_ratified_on(grounds, tract, date) {
+          is_held_on(stretches, tract, date)
+        }
+      }
+    }
+
     invariant every cap: Cap {
       is_left(caps, left, cap, days_spent(grounds, stretches, cap))
     }
@@ -266,8 +285,8 @@ pub fn lay_out(grounds: [Ground], tract_count: Size, start: Day, caps: Caps) -> 
 // cited.
 pub fn spans_of(grounds: [Ground], stretches: [Stretch], tract: Size) -> List<Ground> {
   proved require is_complete(stretches, tract), cites_its_grounds(grounds, stretches)
-  proved require never_revives(stretches, stretches[0].holders.size)
-  claim runs_unbroken(result, stretches[0].first, first_unheld_day(stretches, tract))
+  claim never_overlap(result)
+  claim every day: Int { has_day(result, day) == is_held_on(stretches, tract, day) }
   claim every span in result {
     any ground in grounds { is_cut_from(span, ground, tract) }
   }
@@ -284,15 +303,18 @@ pub fn spans_of(grounds: [Ground], stretches: [Stretch], tract: Size) -> List<Gr
 
   var spans = List<Ground>()
   for i, stretch in stretches {
-    invariant runs_unbroken(
-      spans,
-      stretches[0].first,
-      if i == 0 { stretches[0].first } else { stretches[i - 1].last + 1 },
-    )
+    invariant never_overlap(spans)
+    invariant every day: Int {
+      has_day(spans, day) == is_held_on(stretches[..i], tract, day)
+    }
 
-    invariant if i > 0 {
+    invariant if spans.size > 0 {
+      i > 0 and spans[spans.size - 1].last <= stretches[i - 1].last
+    }
+
+    invariant if i > 0 and stretches[i - 1].holders[tract] is some(at) {
       spans.size > 0
-        and stretches[i - 1].holders[tract] is some(at)
+        and spans[spans.size - 1].last == stretches[i - 1].last
         and is_cut_from(spans[spans.size - 1], grounds[at], tract)
     }
 
@@ -326,8 +348,27 @@ pub data Life { breaks: List<Break>, lapse: Day }
 pub fn life_of(stretches: [Stretch], tract: Size) -> Life {
   proved require is_complete(stretches, tract)
 
+  spec start = stretches[0].first
+  claim result.is_of(stretches, tract, start)
+
   var breaks = List<Break>(), lapsed: Day? = none
-  for stretch in stretches {
+  for i, stretch in stretches {
+    invariant (lapsed is not none) == (i > 0 and not is_held(stretches[i - 1], tract))
+    invariant start <= end_of(stretches[..i], start)
+    invariant if lapsed is some(lapse) {
+      start <= lapse < end_of(stretches[..i], start) and lapses_on(stretches, tract, lapse)
+    }
+
+    invariant every each in breaks { start <= each.lapse and each.is_in(stretches, tract) }
+    invariant are_in_turn(breaks, lapsed else end_of(stretches[..i], start))
+    invariant is_held_but_for(
+      breaks,
+      stretches[..i],
+      tract,
+      start,
+      lapsed else end_of(stretches[..i], start),
+    )
+
     match stretch.holders[tract] {
       none => if lapsed is none { lapsed = stretch.first }
       some(holder) => if lapsed.take() is some(lapse) {
@@ -342,6 +383,15 @@ pub fn life_of(stretches: [Stretch], tract: Size) -> Life {
 // Returns the grounds that begin from a lapse on, and before the revival if there is one.
 pub fn begun_after(grounds: [Ground], lapse: Day, revival: Day?) -> [Ground] {
   proved require is_in_order(grounds)
+  claim every ground in result {
+    any source in grounds { identical(ground, source) }
+  }
+
+  claim every ground in grounds {
+    if lapse <= ground.first and (if revival is some(end) { ground.first < end }) {
+      any found in result { identical(found, ground) }
+    }
+  }
 
   later = grounds[grounds.partition_point(ground => ground.first < lapse)..]
   end = revival else return later
@@ -408,11 +458,19 @@ pub fn gaps_in(
   caps: Caps,
 ) -> List<Gaps> {
   proved require is_in_order(grounds), stay_within(grounds, lives_on.size)
+  proved require shown.size > 0, skips_no_day(shown, lives_on.size, shown[0].first)
+  claim gaps_fit(result, shown, lives_on.size, today)
 
   var gaps = List.filled(lives_on.size, Gaps {}), cursor = Cursor {}, left = caps
-  for stretch in shown[..shown.size - 1] {
+  for i, stretch in shown[..shown.size - 1] {
+    invariant cursor.is_ready_for(grounds, shown[i].first)
+    invariant gaps_fit(gaps, shown, lives_on.size, today)
+
     var day = stretch.first
     while day <= stretch.last {
+      invariant stretch.first <= day <= stretch.last + 1 and cursor.is_ready_for(grounds, day)
+      invariant gaps_fit(gaps, shown, lives_on.size, today)
+
       cursor.move_to(grounds, day)
       var holders = best_grounds(grounds, cursor.current, lives_on.size, left)
       for tract, holder in stretch.holders {

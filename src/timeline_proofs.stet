@@ -67,11 +67,10 @@ pub proof fn only_caps_stand_in_the_way(
   tract_count: Int,
   caps: Caps,
   tract: Int,
+  day: Int,
 ) {
-  require is_complete(stretches, tract), tract < tract_count
+  require is_complete(stretches, tract), tract < tract_count, lapses_on(stretches, tract, day)
   require lapses_only_when_it_must(grounds, stretches, tract_count, caps)
-
-  spec day = first_unheld_day(stretches, tract)
   claim every ground in grounds {
     if covers(ground, tract, day, day) {
       ground.basis.cap is some(cap)
@@ -80,7 +79,8 @@ pub proof fn only_caps_stand_in_the_way(
     }
   }
 
-  if stretches.find_where(stretch => not is_held(stretch, tract)) is some(i) {
+  if range_list(0, stretches.size).first_where(i => lapses_at(stretches, tract, i, day))
+      is some(i) {
     prove every cap: Cap {
       days_spent_before(grounds, stretches, cap, day) == days_spent(grounds, stretches[..i], cap)
     } by {

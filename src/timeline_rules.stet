@@ -75,14 +75,26 @@ pub spec fn is_held(stretch: Stretch, tract: Int) -> Bool {
   0 <= tract < stretch.holders.size and stretch.holders[tract] is not none
 }
 
-// A tract that's held was held in every earlier stretch.
-pub spec fn never_revives(stretches: [Stretch], tract_count: Int) -> Bool {
-  every later in 0..stretches.size {
-    every earlier in 0..later {
-      every tract in 0..tract_count {
-        if is_held(stretches[later], tract) { is_held(stretches[earlier], tract) }
+pub spec fn is_held_on(stretches: [Stretch], tract: Int, day: Int) -> Bool {
+  any stretch in stretches {
+    stretch.first <= day <= stretch.last and is_held(stretch, tract)
+  }
+}
+
+// A tract that's held was held in the stretch before, unless a ratification holds it.
+pub spec fn revives_only_if_ratified(grounds: [Ground], stretches: [Stretch]) -> Bool {
+  every i in 1..stretches.size {
+    every tract, holder in stretches[i].holders {
+      if holder is some(at) and not is_held(stretches[i - 1], tract) {
+        at < grounds.size and grounds[at].basis is :ratification
       }
     }
+  }
+}
+
+pub spec fn is_ratified_on(grounds: [Ground], tract: Int, day: Int) -> Bool {
+  any ground in grounds {
+    ground.basis is :ratification and covers(ground, tract, day, day)
   }
 }
 
@@ -131,18 +143,71 @@ pub spec fn is_complete(stretches: [Stretch], tract: Int) -> Bool {
     and not is_held(stretches[stretches.size - 1], tract)
 }
 
-pub spec fn first_unheld_day(stretches: [Stretch], tract: Int) -> Int {
-  i = stretches.find_where(stretch => not is_held(stretch, tract)) else return 0
-  stretches[i].first
+// The tract isn't held in this stretch, which begins on this day, but was in any just before it.
+pub spec fn lapses_at(stretches: [Stretch], tract: Int, i: Int, day: Int) -> Bool {
+  0 <= i < stretches.size
+    and stretches[i].first == day
+    and not is_held(stretches[i], tract)
+    and (i == 0 or is_held(stretches[i - 1], tract))
 }
 
-// The spans take in each day from `start` up to, but not including, `end`, exactly once.
-pub spec fn runs_unbroken(spans: [Ground], start: Int, end: Int) -> Bool {
-  end == (if spans.size == 0 { start } else { spans[spans.size - 1].last + 1 })
-    and every i in 0..spans.size {
-      spans[i].first == (if i == 0 { start } else { spans[i - 1].last + 1 })
-        and spans[i].first <= spans[i].last
-    }
+pub spec fn lapses_on(stretches: [Stretch], tract: Int, day: Int) -> Bool {
+  any i in 0..stretches.size { lapses_at(stretches, tract, i, day) }
+}
+
+// The break begins with a lapse, and ends where its holder takes over from nothing.
+pub spec fn Break.is_in(self, stretches: [Stretch], tract: Int) -> Bool {
+  lapses_on(stretches, tract, @lapse) and any i in 1..stretches.size {
+    stretches[i].first == @revival
+      and stretches[i].holders.get(tract) is some(some(at))
+      and at == @holder
+      and not is_held(stretches[i - 1], tract)
+  }
+}
+
+// The day after the last of these stretches.
+spec fn end_of(stretches: [Stretch], start: Int) -> Int {
+  if stretches.size == 0 { start } else { stretches[stretches.size - 1].last + 1 }
+}
+
+// Each break ends before the next begins, and before `end`.
+pub spec fn are_in_turn(breaks: [Break], end: Int) -> Bool {
+  every i in 0..breaks.size {
+    breaks[i].lapse < breaks[i].revival < end
+      and every j in 0..i { breaks[j].revival < breaks[i].lapse }
+  }
+}
+
+// The tract is held on just the days from `start` up to `end` that are in no break.
+pub spec fn is_held_but_for(
+  breaks: [Break],
+  stretches: [Stretch],
+  tract: Int,
+  start: Int,
+  end: Int,
+) -> Bool {
+  every day: Int {
+    is_held_on(stretches, tract, day)
+      == (start <= day < end and every each in breaks { day < each.lapse or each.revival <= day })
+  }
+}
+
+pub spec fn Life.is_of(self, stretches: [Stretch], tract: Int, start: Int) -> Bool {
+  lapses_on(stretches, tract, @lapse)
+    and (every each in @breaks { start <= each.lapse and each.is_in(stretches, tract) })
+    and are_in_turn(@breaks, @lapse)
+    and is_held_but_for(@breaks, stretches, tract, start, @lapse)
+}
+
+// No span is empty, and each begins after the one before it ends.
+pub spec fn never_overlap(spans: [Ground]) -> Bool {
+  every i in 0..spans.size {
+    spans[i].first <= spans[i].last and (i == 0 or spans[i - 1].last < spans[i].first)
+  }
+}
+
+pub spec fn has_day(spans: [Ground], day: Int) -> Bool {
+  any span in spans { span.first <= day <= span.last }
 }
 
 pub spec fn is_cut_from(span: Ground, ground: Ground, tract: Int) -> Bool {
@@ -176,13 +241,18 @@ pub spec fn spends_on(
   }
 }
 
-// A tract's gaps come before its lapse. Its past ones end by today, and its next is after today.
-pub spec fn Gaps.fit(self, lapse: Int, today: Int) -> Bool {
-  (if @next is some(next) { today < next < lapse })
-    and every run in @past { run.first <= run.last <= today and run.last < lapse }
+// A tract's gaps are on days that are shown as held. Its past ones end by today, and its next is
+// after today.
+pub spec fn Gaps.fit(self, shown: [Stretch], tract: Int, today: Int) -> Bool {
+  (if @next is some(next) { today < next and is_held_on(shown, tract, next) })
+    and every run in @past {
+      run.first <= run.last <= today and every day: Int {
+        if run.first <= day <= run.last { is_held_on(shown, tract, day) }
+      }
+    }
 }
 
-pub spec fn gaps_fit(gaps: [Gaps], lives: [Life], today: Day) -> Bool {
-  gaps.size == lives.size
-    and every tract in 0..lives.size { gaps[tract].fit(lives[tract].lapse, today) }
+pub spec fn gaps_fit(gaps: [Gaps], shown: [Stretch], tract_count: Int, today: Int) -> Bool {
+  gaps.size == tract_count
+    and every tract in 0..tract_count { gaps[tract].fit(shown, tract, today) }
 }
