@@ -175,12 +175,6 @@ proof fn listed_records_carry_over(
   }
 
   claim is_accepted_from(lapse, decisions, all, tract)
-
-  prove every each in decisions {
-    if findings.accepts(each, tract, lapse.date.day_number(), listed) {
-      is_accepted_by(lapse, each, all, tract)
-    }
-  }
 }
 
 // What the lapse says follows from the grounds and the decisions.

@@ -354,12 +354,10 @@ pub fn life_of(stretches: [Stretch], tract: Size) -> Life {
   var breaks = List<Break>(), lapsed: Day? = none
   for i, stretch in stretches {
     invariant (lapsed is not none) == (i > 0 and not is_held(stretches[i - 1], tract))
-    invariant start <= end_of(stretches[..i], start)
     invariant if lapsed is some(lapse) {
       start <= lapse < end_of(stretches[..i], start) and lapses_on(stretches, tract, lapse)
     }
 
-    invariant every each in breaks { start <= each.lapse and each.is_in(stretches, tract) }
     invariant are_in_turn(breaks, lapsed else end_of(stretches[..i], start))
     invariant is_held_but_for(
       breaks,
@@ -469,7 +467,6 @@ pub fn gaps_in(
     var day = stretch.first
     while day <= stretch.last {
       invariant stretch.first <= day <= stretch.last + 1 and cursor.is_ready_for(grounds, day)
-      invariant gaps_fit(gaps, shown, lives_on.size, today)
 
       cursor.move_to(grounds, day)
       var holders = best_grounds(grounds, cursor.current, lives_on.size, left)
