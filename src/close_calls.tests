@@ -243,7 +243,7 @@ test "a tract may have lived on through an earlier lapse, too" {
   expect calls_that_warn_of(lease, 2, "2021-07-20") == ["2021-07-20 2021-09-08"]
 }
 
-test "a tract's own lapse may have saved a neighbor that spends its cap, if it's since been ratified" {
+test "a tract that's since been ratified may have saved a neighbor that then spends its cap" {
   var lease = three_tract_lease()
   lease.ratifications.push(ratified("North", "2021-03-03", "2021-05-31"))
   lease.idle_payments.push(paid("N", "2021-06-01", on: "2021-06-01"))

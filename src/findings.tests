@@ -51,7 +51,7 @@ test "a close call that has outgrown its finding needs review again" {
   expect History.of(lease, date("2021-05-21")).tracts[0].close_call == date("2021-05-17")
 }
 
-test "one that overlaps no close call of its own tracts, or ends after the as-of date, is set aside" {
+test "one that overlaps no close call of its tracts, or ends too late, is set aside" {
   history = miller_with(
     [],
     [

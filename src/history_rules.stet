@@ -31,11 +31,14 @@ spec fn lapses_in_turn(tract: Tract) -> Bool {
 
 // So no day is skipped or shown twice, and none is held from a lapse until its revival.
 pub spec fn is_held_but_for_its_lapses(start: Int, tract: Tract) -> Bool {
-  never_overlap(tract.periods) and lapses_in_turn(tract) and every day: Int {
-    has_day(tract.periods, day)
-      == (start <= day < tract.lapse.date.day_number()
-        and every lapse in tract.earlier_lapses { not leaves_unheld(lapse, day) })
-  }
+  start <= tract.lapse.date.day_number()
+    and never_overlap(tract.periods)
+    and lapses_in_turn(tract)
+    and every day: Int {
+      has_day(tract.periods, day)
+        == (start <= day < tract.lapse.date.day_number()
+          and every lapse in tract.earlier_lapses { not leaves_unheld(lapse, day) })
+    }
 }
 
 // The ratification reaches this tract, begins on this day, and was signed by the as-of date.
