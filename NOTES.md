@@ -83,9 +83,9 @@
 - For listing a record with a lapse, and for accepting that lapse, a report with no `from` begins on
   its month's first day, and a payment on its period's. So a lapse that lists a payment for a period
   that's still to come can't be accepted until that period has begun.
-- The reports call a lapse "apparent" just while it needs review. Every revival is under "Settled",
-  even if its lapse is still open. `--on` leaves that section out.
+- Below the headline, a lapse is called "apparent" just while it needs review. Every revival is
+  under "Settled", even if its lapse is still open. `--on` leaves that section out.
 - A lease is refused if an id is repeated, a tract or a well is unknown, the as-of date is before it
-  begins, or a record would hold it on 9999-12-31 or later.
+  begins, a record ends before it begins, or one would hold it on 9999-12-31 or later.
 - Reports that share a well and a month have to give separate days even if they'd be set aside.
 - Volumes have up to three decimal places, and amounts up to two.

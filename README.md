@@ -3,7 +3,8 @@
 A library, with a small command, that traces whether production, drilling, excused stoppages and
 idle-well payments kept a mineral lease in force without a break. For each tract it shows the clause
 and the record that held every day, finds the next date it could lapse, and flags apparent lapses
-for legal review. NOTES.md has the readings of lease law that it makes.
+for legal review. Ratifications and findings record what that review decided. NOTES.md has the
+readings of lease law that it makes.
 
 ## The command
 
@@ -22,14 +23,16 @@ The first run prints [examples/miller.txt](examples/miller.txt), which begins:
       South: later production doesn't revive it: P-106, P-107
 
 `--as-of` is the date through which the records are complete, usually the end of the last month
-that's been reported. A lapse date is the first day that nothing holds. The exit code is 0 if the
-lease is in force, 1 if it needs review, 2 if the input can't be used, and 3 if the report is lost.
+that's been reported. A lapse date is the first day that nothing holds. The exit code is 1 if
+something needs review. Otherwise it's 0 if every tract is held, and 4 if not. It's 2 if the input
+can't be used, and 3 if the report is lost.
 
 ## The input
 
 A file, or `-` for standard input, holds one lease as JSON.
-[examples/miller.json](examples/miller.json) has every kind of clause and record. Fields marked `?`
-may be left out, and an unknown field is refused. Both `from` and `through` are included.
+[examples/miller.json](examples/miller.json) has every kind of clause and record but the last two.
+Fields marked `?` may be left out, and an unknown field is refused. Both `from` and `through` are
+included.
 
 | Field | Holds |
 |-|-|
@@ -46,6 +49,8 @@ may be left out, and an unknown field is refused. Both `from` and `through` are 
 | `drilling?` | `id`, `well`, `from`, `through?` (none while it goes on) |
 | `stoppages?` | `id`, `tracts`, `from`, `through?` (the same) |
 | `idle_payments?` | `id`, `well`, `from` (its period's first day), `paid`, `amount` |
+| `ratifications?` | `id`, `clause` (its own clause's name), `tracts`, `from`, `through`, `signed` |
+| `findings?` | `id`, `tracts`, `outcome` (`held` or `lapsed`), `from`, `through` |
 
 A well is taken to produce on every day from a report's first day to its last, so one report can't
 show a stop. To enter one, give each run a report of its own. This well was idle from March 6 to 24:
@@ -64,14 +69,15 @@ so the reports are added together to meet them.
 
 A report without `from` and `through` doesn't say which days a well produced on, so it holds its
 whole month. If the wrong days would have let a tract lapse sooner, that's shown as a *close call*.
-To settle one, give that month's record its `from` and `through`. A tract's earliest close call
-needs review once its date has come. Its first one after the as-of date is its next lapse date,
-whatever came before. Its section gives each on an "or as early as" line, and the JSON has them as
-`close_call` and `next_lapse`.
+To settle one, give that month's record its `from` and `through`, or record a finding. A tract's
+`close_calls` are its unbroken runs of such days through the as-of date, and each needs review until
+it's cleared. Its first such day after the as-of date is its `next_lapse`, whatever came before.
+`close_call` is the first day of its first uncleared close call, or else that day. Its section gives
+the first uncleared one before each lapse, and the next, on "or as early as" lines.
 
 Where a cap is involved, a close call can come before any date on which the tract could really
-lapse, since the cap is charged for every day on which it might have been needed. Giving the reports
-their days settles it. How early it is depends on the lease:
+lapse, or last longer, since the cap is charged for every day on which it might have been needed.
+Giving the reports their days settles it. How early it is depends on the lease:
 
 - It's usually about a month for each report, on any tract, that has no days and no production in
   the months beside it. Take a term that ends with 2020, 60 days of grace, a payment for all of 2021
@@ -81,6 +87,51 @@ their days settles it. How early it is depends on the lease:
   steadily from September on, the close call stays, though the cap could never have run out.
 - Where tracts share both caps, a neighbor that's shown as lapsed may be taken to have lived on. The
   close call is then early by all the days that it would have spent, which can be the whole cap.
+
+## What legal review decided
+
+These records settle all that's flagged in the example. Where tracts don't stand alone, each would
+reach every tract.
+
+```json
+"ratifications": [{"id": "R-1", "clause": "Sec. 1", "tracts": ["South"],
+                   "from": "2026-11-15", "through": "2026-11-30", "signed": "2026-11-15"}],
+"findings": [
+  {"id": "F-1", "tracts": ["South"], "outcome": "held",
+   "from": "2025-05-01", "through": "2025-05-30"},
+  {"id": "F-2", "tracts": ["South"], "outcome": "lapsed",
+   "from": "2025-05-31", "through": "2026-11-01"}
+]
+```
+
+The lease is then in force, and the report has a section for them:
+
+    Settled
+      South: close call from 2025-05-01 to 2025-05-30 cleared by F-1
+      South: lapse on 2025-05-31 accepted by F-2
+      South: revived on 2026-11-15 by R-1, after a lapse on 2025-05-31
+
+A *ratification* holds its tracts from `from` through `through`, with no cap or grace. It can't be
+signed before `from`, and is set aside if it was signed after the as-of date or ended before the
+lease began.
+
+- Backdated to cover a lapse date, it prevents that lapse. Otherwise it revives a lapsed tract on
+  its first day, and the days between stay unheld.
+- From then on records hold as usual, even those that began during the lapse, and the tract can
+  lapse again. Caps are never reset, and an unheld tract spends nothing.
+- A tract's `lapse` is its last, and `earlier_lapses` has the others, each with `revived_on` and
+  `revived_by`. An earlier lapse lists only the records that begin on its unheld days, and needs
+  review only if it lists any.
+
+A *finding* holds no day. Where several would do, the first listed is named.
+
+- `held` clears each close call that lies wholly within its days, which gains `cleared_by`. It never
+  settles a lapse.
+- `lapsed` accepts a lapse dated exactly `from`, if every record listed with that lapse begins by
+  `through`. The lapse gains `accepted_by` and needs no review, until a newer record reopens it.
+- It's set aside if its `through` is later than the as-of date. Otherwise it's set aside as
+  `no_match` if it's `held` and overlaps no close call of its tracts, or `lapsed` and none of them
+  lapses on `from`.
 
 ## The library
 
@@ -100,41 +151,53 @@ fn next_lapse(source: [u8], as_of: Date) -> Date? {
 A century of monthly reports from 100 wells on 50 tracts takes under a second and 110 MB. If every
 well serves every tract and each report gives its days, it takes about 3 seconds. The time grows
 with tracts times reports: six times as many tracts and wells take about 7 seconds and 750 MB.
-With three reports a month, the first lease takes about 2 seconds and 300 MB.
+With three reports a month, the first lease takes about 2 seconds and 300 MB. With a lapse, a
+ratification and two findings for each tract in each year, it still takes under a second.
 
 ## What's proved
 
 These hold for every history that the library returns.
 
 - Every day shown as held names a clause and a record that are in the lease, and lies within that
-  record's days or its grace period. Where tracts stand alone, the record's well or stoppage serves
-  that tract.
-- No day is held by a payment that's late, short or not yet made, by a report with no oil and no
-  gas, by one whose well's total for the month is below the minimums, or by a record that ended
-  before the lease began.
+  record's days or its grace period. Where tracts stand alone, the record names that tract, or its
+  well serves it.
+- No day is held by a payment that's late, short or not yet made, by a ratification that's not yet
+  signed, by a report with no oil and no gas, by one whose well's total for the month is below the
+  minimums, or by a record that ended before the lease began.
 - Reports for the same well and month each give `from` and `through`, and share no day. Reports that
   do so are never refused for sharing a month.
 - Days held by idle-well payments never exceed the lease's cap, and nor do days held by stoppages
   exceed theirs. That's so for each tract, and for the calendar days of all tracts together. Where
   days used are given, they're those calendar days, through the as-of date.
-- A tract is held on every day from the lease's start until its lapse date, and on none after.
-- None of the lease's good records for a tract covers the day of its lapse, even by a grace period,
-  unless the lapse names that record's cap. A cap that it names is used up: the tracts are shown as
-  held under it on as many earlier days as it allows.
-- All production that counts for a tract, from its lapse on, is listed with the lapse.
-- A lease needs review if some tract's lapse date or close call is on or before the as-of date, and
-  otherwise it doesn't.
-- A tract has a next lapse date unless it has apparently lapsed. That date is after the as-of date
+- A tract is held on every day from the lease's start until its last lapse, and on none after, but
+  for the days from each earlier lapse until its revival.
+- A lapsed tract is held again only from the first day of a signed ratification that reaches it, and
+  the earlier lapse names such a ratification. Its tracts are held on all of its days from the
+  lease's start on.
+- None of the lease's good records for a tract covers the day of any of its lapses, even by a grace
+  period, unless the lapse names that record's cap. A cap that it names is used up: the tracts are
+  shown as held under it on as many earlier days as it allows.
+- All production that counts for a tract, on a day that a lapse leaves unheld, is listed with that
+  lapse.
+- A close call is cleared just when a `held` finding for its tract takes in all of its days, and
+  ends by the as-of date. It names such a finding.
+- A lapse is accepted only by a `lapsed` finding for its tract and its date, that ends by the as-of
+  date, and by whose end every record listed with the lapse had begun.
+- A lease needs review just when some tract has a close call that isn't cleared, or a lapse that
+  isn't accepted and is either its last, on or before the as-of date, or an earlier one that lists a
+  record.
+- A tract has a next lapse date unless its last lapse has come. That date is after the as-of date
   and no later than its lapse date, and the lease's is the earliest of its tracts'.
-- A close call comes before its tract's lapse date. If it's after the as-of date, it's the tract's
-  next lapse date. A held tract with no close call has its lapse date as its next.
+- Listed close calls are on days shown as held, through the as-of date. `close_call` comes before
+  the tract's last lapse. It begins the first that isn't cleared, or else it's after the as-of date
+  and is the tract's next lapse date. A held tract without one has its lapse date as its next.
 
 Choosing the record that holds each tract never panics, and no record reaches a tract that isn't in
 the lease.
 
 Once the command has accepted its options, it traces the lease as of the date given. It exits with 2
-if it can't, with 3 if it can't write the report, and otherwise with 1 or 0 as the lease needs
-review or doesn't.
+if it can't, with 3 if it can't write the report, and with 1 if the lease needs review. Otherwise
+it exits with 0 if every tract is held on that date, and with 4 if not.
 
 The proofs stop at the history and the exit code. They don't say that the close calls are the right
 ones, so it isn't proved that a next lapse date is early enough. Nor is it proved that a good lease
@@ -143,20 +206,23 @@ is never refused, or that the rest of a trace always ends without a panic.
 ## What's only tested
 
 - Random leases are traced and compared, day by day, with a slow model. That covers each tract's
-  close call and next lapse date, which clause and record are cited when several apply, the other
-  records listed with a lapse, which caps are listed, and the records set aside and why.
+  close calls and next lapse date, which clause, record or finding is named when several apply, the
+  other records listed with a lapse, which caps are listed, that a fitting finding does accept a
+  lapse, and the records set aside and why.
+- On random leases, findings change no held day, lapse date, next lapse date or days used.
 - Wells that stop and start at random are reported run by run, and each lapse is checked against the
   days on which they really produced. Splitting a report that counts into runs changes no lapse
   date, close call or days used.
 - Close calls are tested against random choices of the days on which wells really produced, even
-  where tracts compete for both caps. No tract lapses before its close call, or before its lapse
-  date if it has none. None that's shown as held lapses after the as-of date and before its next
-  lapse date.
-- On random leases without caps, each tract's close call comes true for some choice of days. With
-  caps one may err early, and only the model and some examples say by how much. A lease whose days
-  are all given has none.
-- On random leases, the printed reports list all that needs review, and nothing else. The rest of
-  their wording, reading and writing the JSON, and the command's options are tested by example.
+  where tracts compete for both caps and are ratified. No tract lapses before its first close call
+  or lapse, or on a day shown as held, through the as-of date, outside its listed close calls. None
+  that's shown as held lapses after the as-of date and before its next lapse date.
+- On random leases without caps, each tract's first close call comes true for some choice of days,
+  and some choice leaves it unheld at each end of every other. With caps one may err early or long,
+  and only the model and some examples say by how much. A lease whose days are all given has none.
+- On random leases, the printed reports list all that needs review, and nothing else. The full one
+  lists all that's settled, and shows each day once. The rest of their wording, reading and writing
+  the JSON, and the command's options are tested by example.
 - No name can add a line to a report or control the terminal. The JSON escapes such characters, and
   the other reports replace them or leave them out.
 
