@@ -1,5 +1,13 @@
 # Notes
 
+## Open question
+
+- Should production that resumes while a tract is awaiting payment go to counsel? The ticket "Wait
+  for a renewal that isn't late yet" says that such a tract's lapse needs no review, but rule 3 has
+  that production flagged, and the ticket doesn't name that rule. So rule 3 is kept. A lapse that
+  lists later production still needs review, and its tract counts as apparently lapsed. It has its
+  `pay_by` and its line under "Payments due" all the same, since a timely renewal would cure it.
+
 ## Rules that must always hold
 
 1. Every day shown as held names the clause and the record that hold it.
@@ -23,6 +31,8 @@
     no lapse date, close call or days used.
 11. A lapsed tract is held again only from the first day of a ratification that reaches it.
 12. A finding changes no held day, lapse date, next lapse date or days used.
+13. Awaiting payment changes no held day, lapse date, next lapse date or days used.
+14. No tract is awaiting payment once its renewal would be late.
 
 ## Other rules that a user would notice
 
@@ -34,8 +44,14 @@
   its own grace period, and other clocks keep running.
 - There are no delay rentals in the primary term: every lease is paid up.
 - While a payment is due but not yet late, a tract is held only if something else holds it. So it
-  can show an apparent lapse that goes away when a payment arrives within `days_to_pay`. If the
-  lease itself grants those days, give them as a `grace` too.
+  can show a lapse that goes away when a payment arrives within `days_to_pay`. If the lease itself
+  grants those days, give them as a `grace` too.
+- Only a renewal is awaited, and only that of the payment that's cited for the day before the lapse.
+  So a first payment isn't awaited, and nor is one for a tract that something else held on that day.
+- Later drilling, stoppages and payments stay listed with a lapse that's awaiting payment, but don't
+  send it to review. Later production does, and the tract is then shown as both apparently lapsed
+  and awaiting payment.
+- If a renewal is due after 9999-12-31, its `pay_by` is that date, the last that a payment can have.
 - A well's month is in "paying quantities" if its oil or its gas is above zero and meets the
   clause's minimum. Its reports for the month are added together, oil with oil and gas with gas, and
   if the total falls short each is set aside as too little. Wells aren't added together.
