@@ -100,6 +100,7 @@ fn unsettled(take tract: Tract) -> Tract {
   for edit call in tract.close_calls { call.cleared_by = none }
   for edit lapse in tract.earlier_lapses { lapse.accepted_by = none }
   tract.lapse.accepted_by = none
+  tract.lapse.pay_by = none
   Tract { ..tract, close_call: none }
 }
 

@@ -108,6 +108,11 @@ fn judge_payment(clause: IdlePaymentClause, payment: IdlePayment, window: Window
   :holds(first, last)
 }
 
+// Returns the last day on which the period that follows this payment's can be paid for.
+pub fn renewal_due(clause: IdlePaymentClause, payment: IdlePayment) -> Int {
+  period_end(payment.from, clause.months, payment.id) + 1 + clause.days_to_pay
+}
+
 // Once it's signed, a ratification holds all of its days, including any that are still to come.
 fn judge_ratification(record: Ratification, window: Window) -> Verdict {
   if record.signed.day_number() > window.as_of { return :set_aside(:after_as_of) }

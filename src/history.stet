@@ -5,6 +5,7 @@ import ./close_calls
 import ./findings { Decision }
 import ./grounds { PastCalendar, SetAside }
 import ./lease { Days, Finding, Invalid, Lease, Name, Outcome, Ratification, reports_each_day_once }
+import ./renewals
 import ./timeline { Basis, Break, Cap, Caps, Day, Gaps, Ground, Life, Run, Stretch }
 
 part history_rules, history_proofs
@@ -66,6 +67,8 @@ pub data Lapse {
   // For an earlier lapse, the day on which the tract is held again, and the ratification's id.
   revived_on: Date? = none,
   revived_by: Text? = none,
+  // For the last lapse of a tract that's awaiting payment, the date on which the renewal is due.
+  pay_by: Date? = none,
 }
 
 // How many days a capped clause had held by the as-of date.
@@ -159,6 +162,7 @@ pub fn History.of(lease: Lease, as_of: Date) -> History fails Invalid | NotBegun
   stretches = timeline.lay_out(evidence.grounds, lease.tracts.size, start, caps)
   lives = List.filled_by(lease.tracts.size, tract => timeline.life_of(stretches, tract))
   gaps = close_calls.find(lease, evidence.grounds, stretches, lives, today, caps)
+  uses = cap_uses(lease, evidence.grounds, stretches, today)
   facts = Facts {
     grounds: evidence.grounds,
     capped: evidence.grounds.filter(ground => ground.basis.cap is not none),
@@ -167,7 +171,9 @@ pub fn History.of(lease: Lease, as_of: Date) -> History fails Invalid | NotBegun
   }
 
   tracts = List.filled_by(lease.tracts.size, tract => {
-    facts.tract(stretches, tract, lease.tracts[tract], lives[tract], gaps[tract])
+    var traced = facts.tract(stretches, tract, lease.tracts[tract], lives[tract], gaps[tract])
+    traced.lapse.pay_by = renewals.pay_by(lease, uses, traced, today)
+    traced
   })
 
   prove every tract in 0..tracts.size { cites_the_lease(lease, as_of, tract, tracts[tract]) } by {
@@ -221,7 +227,7 @@ pub fn History.of(lease: Lease, as_of: Date) -> History fails Invalid | NotBegun
     as_of,
     next_lapse: tracts.filter_map(tract => tract.next_lapse).min(),
     tracts,
-    caps: cap_uses(lease, evidence.grounds, stretches, today),
+    caps: uses,
     set_aside: evidence.set_aside + findings.set_aside(facts.decisions, tracts),
   }
 }
@@ -251,6 +257,11 @@ pub fn Lapse.needs_review(self) -> Bool {
 
 // Returns all of its lapses, in order.
 pub fn Tract.lapses(self) -> List<Lapse> { @earlier_lapses + [@lapse] }
+
+// Returns the period that ends on the day before its last lapse.
+internal fn Tract.last_period(self) -> Period {
+  @periods.last() else panic("the primary term holds every tract")
+}
 
 pub fn Tract.past_close_call(self, as_of: Date) -> Date? {
   if @close_call is some(date) and date <= as_of { date } else { none }

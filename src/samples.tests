@@ -1,8 +1,9 @@
 // Short ways to write leases and records in tests.
 import time { Date, YearMonth }
 import ./lease {
-  Clauses, Drilling, DrillingClause, Finding, Grace, IdlePayment, IdlePaymentClause, Lease, Outcome,
-  PrimaryTerm, Production, ProductionClause, Ratification, Stoppage, StoppageClause, Volume, Well,
+  Clauses, Drilling, DrillingClause, Finding, Grace, IdlePayment, IdlePaymentClause, Lease, Money,
+  Outcome, PrimaryTerm, Production, ProductionClause, Ratification, Stoppage, StoppageClause,
+  Volume, Well,
 }
 
 pub fn date(text: Str) -> Date { Date.parse(text) else panic("not a date") }
@@ -133,6 +134,52 @@ pub fn two_calls_lease() -> Lease {
     grace: Grace { name: "Cessation", days: 45 },
   }
 
+  lease
+}
+
+// Its one record, C-1, pays for the well W for 2021. There are 60 days to pay for 2022.
+pub fn idle_lease(cap_days: Size? = none, grace: Grace? = none, days_to_pay: Size = 60) -> Lease {
+  Lease {
+    id: "L-3",
+    effective: date("2020-01-01"),
+    tracts: ["A"],
+    clauses: Clauses {
+      tracts_stand_alone: true,
+      primary_term: PrimaryTerm { name: "Term", months: 12 },
+      idle_payments: IdlePaymentClause {
+        name: "Shut-in",
+        amount: 100,
+        months: 12,
+        days_to_pay,
+        cap_days,
+        grace,
+      },
+    },
+    wells: [Well { id: "W", tracts: ["A"] }],
+    idle_payments: [
+      IdlePayment { ..paid("W", "2021-01-01", "2021-01-01"), id: "C-1", amount: 100 },
+    ],
+  }
+}
+
+// The same lease, with C-2 for 2022.
+pub fn renewed_lease(on: Str, amount: Money = 100) -> Lease {
+  var lease = idle_lease()
+  lease.idle_payments.push(IdlePayment { ..paid("W", "2022-01-01", on), id: "C-2", amount })
+  lease
+}
+
+// The same lease, with a tract B that no well serves.
+pub fn two_tract_idle_lease(tracts_stand_alone: Bool) -> Lease {
+  var lease = Lease { ..idle_lease(), tracts: ["A", "B"] }
+  lease.clauses.tracts_stand_alone = tracts_stand_alone
+  lease
+}
+
+// The example lease without CHK-6012, which renews North's payment from 2026-11-01.
+pub fn unrenewed_miller_lease() -> Lease {
+  var lease = miller_lease()
+  lease.idle_payments.retain(payment => payment.id != "CHK-6012")
   lease
 }
 

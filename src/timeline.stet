@@ -6,7 +6,7 @@ part timeline_rules, timeline_proofs
 
 pub type Day = time.DayNumber
 
-const last_date = 2_932_896  // 9999-12-31
+pub const last_date = 2_932_896  // 9999-12-31
 
 // A ground's last day has to be followed by another, on which the tract can lapse.
 pub type LastDay = Day where it < last_date

@@ -1,0 +1,94 @@
+import ./history { History }
+import ./lease { Grace, StoppageClause, Well }
+import ./samples {
+  date, found, idle_lease, paid, ratified, renewed_lease, stopped, two_tract_idle_lease,
+  unrenewed_miller_lease,
+}
+
+// Each tract's last lapse, with its date to pay by if it has one.
+fn lapses(lease: Lease, as_of: Str = "2022-01-31") -> List<Text> {
+  History.of(lease, date(as_of)).tracts.map(tract => match tract.lapse.pay_by {
+    some(due) => "{tract.lapse.date}, pay by {due}"
+    none => "{tract.lapse.date}"
+  })
+}
+
+const awaiting = "2022-01-01, pay by 2022-03-02"
+
+test "a tract is awaiting payment from its lapse until the renewal is due" {
+  as_of = each("2022-01-01", "2022-01-31", "2022-03-02")
+  expect lapses(idle_lease(), as_of) == [awaiting]
+
+  history = History.of(idle_lease(), date(as_of))
+  expect history.caps[0].days_used == 365 and history.next_lapse is none
+  expect history.tracts[0].held_on(date("2022-01-01")) is none and not history.is_all_held()
+}
+
+test "it isn't before then or afterward, or for a first payment" {
+  expect lapses(idle_lease(), each("2021-12-31", "2022-03-03")) == ["2022-01-01"]
+  expect lapses(Lease { ..idle_lease(), idle_payments: [] }, "2021-01-31") == ["2021-01-01"]
+}
+
+test "a good renewal ends the wait, and one that's set aside doesn't" {
+  expect lapses(renewed_lease("2022-01-20")) == ["2023-01-01"]
+  for lease in [renewed_lease("2022-01-20", amount: 99), renewed_lease("2022-02-10")] {
+    expect lapses(lease) == [awaiting]
+    expect History.of(lease, date("2022-01-31")).set_aside.map(each => each.record) == ["C-2"]
+  }
+}
+
+test "what's left of the cap has to cover the days from the lapse through the as-of date" {
+  expect lapses(idle_lease(cap_days: 396)) == [awaiting]
+  expect lapses(idle_lease(cap_days: 395)) == ["2022-01-01"]
+  expect lapses(idle_lease(cap_days: 364), "2021-12-31") == ["2021-12-31"]
+}
+
+test "a neighbor's days come out of that cap, but the cap on stoppages doesn't matter" {
+  var lease = Lease { ..idle_lease(cap_days: 426), tracts: ["A", "B"] }
+  lease.clauses.stoppages = StoppageClause { name: "Force majeure", cap_days: 0 }
+  expect lapses(lease) == [awaiting, "2021-01-01"]
+
+  lease.wells.push(Well { id: "V", tracts: ["B"] })
+  lease.idle_payments += ["2021-01-01", "2022-01-01"].map(from => paid("V", from, on: from))
+  expect lapses(lease)[0] == "2022-01-01" and lapses(lease, "2022-01-30")[0] == awaiting
+}
+
+test "grace after a payment moves the lapse, but not the date to pay by" {
+  expect lapses(idle_lease(grace: Grace { name: "Grace", days: 10 }))
+    == ["2022-01-11, pay by 2022-03-02"]
+  expect lapses(idle_lease(grace: Grace { name: "Grace", days: 61 }), "2022-03-03")
+    == ["2022-03-03"]
+}
+
+test "a lapse that a finding accepts isn't awaiting payment" {
+  findings = [found("F", "A", :lapsed, "2022-01-01", "2022-01-31")]
+  expect lapses(Lease { ..idle_lease(), findings }) == ["2022-01-01"]
+  expect lapses(Lease { ..idle_lease(), findings }, "2022-01-30") == [awaiting]
+}
+
+test "nor is one whose last held day is shown under something else, or one that was revived" {
+  var lease = Lease { ..idle_lease(), stoppages: [stopped("A", "2021-12-31", "2021-12-31")] }
+  lease.clauses.stoppages = StoppageClause { name: "Force majeure" }
+  expect lapses(lease) == ["2022-01-01"]
+
+  revived = Lease { ..idle_lease(), ratifications: [ratified("A", "2022-01-10", "2022-01-20")] }
+  expect History.of(revived, date("2022-01-31")).tracts[0].lapses().map(lapse => lapse.pay_by)
+    == [none, none]
+}
+
+test "each tract that the payment held is awaiting it" {
+  expect lapses(two_tract_idle_lease(false)) == [awaiting, awaiting]
+  expect lapses(two_tract_idle_lease(true)) == [awaiting, "2021-01-01"]
+  expect lapses(unrenewed_miller_lease(), "2026-12-31")
+    == ["2026-11-01, pay by 2027-01-30", "2025-05-31"]
+}
+
+test "with no days to pay, the renewal is due on the day of the lapse" {
+  expect lapses(idle_lease(days_to_pay: 0), "2022-01-01") == ["2022-01-01, pay by 2022-01-01"]
+  expect lapses(idle_lease(days_to_pay: 0), "2022-01-02") == ["2022-01-01"]
+}
+
+test "a renewal that's due beyond the calendar is to be paid by its last day" {
+  lease = idle_lease(days_to_pay: each(3_000_000, 1 << 56))
+  expect lapses(lease, each("2022-01-31", "9999-12-31")) == ["2022-01-01, pay by 9999-12-31"]
+}
