@@ -4,7 +4,8 @@ import ./grounds { Reason, SetAside }
 import ./history { CloseCall, History, Lapse, Tract }
 import ./lease { Finding, Grace, Lease, Outcome, Production, ProductionClause }
 import ./random_leases {
-  contested_lease, random_lease, ratified_lease, reviewed_lease, stop_and_start_lease,
+  contested_lease, random_lease, ratified_lease, renewing_lease, reviewed_lease,
+  stop_and_start_lease,
 }
 import ./samples { first_day, last_day }
 import ./timeline { Basis, Cap }
@@ -333,6 +334,22 @@ fn check_lapse(lapse: Lapse, own: [Accepted], offered: [Holder], findings: [Find
   expect lapse.needs_review() == (lapse.has_come and not is_settled)
 }
 
+// The date on which a tract's renewal is due, if it's awaiting payment. Its periods and lapses have
+// to have been checked already.
+fn awaited(lease: Lease, records: [Accepted], used: Used, tract: Tract, as_of: Date) -> Date? {
+  clause = try lease.clauses.idle_payments
+  if tract.lapse.date > as_of or tract.lapse.accepted_by is not none { return none }
+
+  before = try tract.held_on(try tract.lapse.date.plus_days(-1))
+  if cap_for(before.basis) != :idle_payments { return none }
+  payment = try records.first_where(each => each.holder.record == before.record)
+  var due = next_day(payment.through)
+  for _ in 0..clause.days_to_pay { due = next_day(due) }
+
+  needed = used.before(:idle_payments, next_day(as_of)) + tract.lapse.date.through(as_of).size
+  if due < as_of or (clause.cap_days is some(days) and needed > days) { none } else { due }
+}
+
 fn check_against_model(lease: Lease, as_of: Date) -> History {
   history = History.of(lease, as_of)
   records = accepted(lease, as_of)
@@ -383,6 +400,11 @@ fn check_against_model(lease: Lease, as_of: Date) -> History {
 
   expect lapse_counts == history.tracts.map(tract => tract.lapses().size)
   expect history.tracts.all(tract => tract.lapse.revived_by is none)
+  for tract in history.tracts {
+    expect tract.lapse.pay_by == awaited(lease, records, used, tract, as_of)
+    expect tract.earlier_lapses.all(lapse => lapse.pay_by is none)
+  }
+
   check_warnings(lease, records, history)
   check_cap_uses(lease, used, history)
   check_set_aside(lease, records, history)
@@ -504,6 +526,11 @@ test "so does one that's been ratified" (seed: u64) {
 
 test "so does one that's been through legal review" (seed: u64) {
   (lease, as_of) = reviewed_lease(seed)
+  _ = check_against_model(lease, as_of)
+}
+
+test "so does one whose payments have just run out" (seed: u64) {
+  (lease, as_of) = renewing_lease(seed)
   _ = check_against_model(lease, as_of)
 }
 

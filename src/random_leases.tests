@@ -267,3 +267,36 @@ pub fn reviewed_lease(seed: u64) -> (Lease, Date) {
   rng.shuffle(edit lease.findings)
   (lease, as_of)
 }
+
+// A lease with longer to pay and more of its cap, traced soon after a payment runs out.
+pub fn renewing_lease(seed: u64) -> (Lease, Date) {
+  (drawn, drawn_as_of) = if seed % 2 == 0 { random_lease(seed) } else { reviewed_lease(seed) }
+  var rng = random.new(seed ^ 3), lease = drawn
+  edit clause = lease.clauses.idle_payments else return (drawn, drawn_as_of)
+  clause.days_to_pay = rng.below(100)
+  clause.cap_days = if rng.below(3) == 0 { none } else { 30 + rng.below(150) }
+  clause.grace = Grace { name: "after payment", days: rng.below(2) * rng.below(20) }
+  days_to_pay = clause.days_to_pay
+
+  // Each tract is paid for from about the day on which it would have lapsed.
+  for number, tract in History.of(lease, drawn_as_of).tracts {
+    from = near(edit rng, tract.lapse.date)
+    well = lease.wells[number].id
+    lease.idle_payments.push(IdlePayment { id: "for {well}", well, from, paid: from, amount: 100 })
+  }
+
+  tracts = History.of(lease, shifted(lease.effective, 500)).tracts
+  lapse = tracts[rng.below(tracts.size)].lapse.date
+  as_of = near(edit rng, shifted(lapse, [0, days_to_pay, rng.below(60)][rng.below(3)]))
+  if rng.below(6) == 0 {
+    lease.findings.push(Finding {
+      id: "last",
+      tracts: some_tracts(edit rng, lease),
+      outcome: :lapsed,
+      from: lapse,
+      through: max(lapse, near(edit rng, as_of)),
+    })
+  }
+
+  (lease, as_of)
+}

@@ -1,5 +1,6 @@
 import ./history { History }
-import ./lease { Grace, StoppageClause, Well }
+import ./lease { Grace, IdlePayment, StoppageClause, Well }
+import ./random_leases { renewing_lease }
 import ./samples {
   date, found, idle_lease, paid, ratified, renewed_lease, stopped, two_tract_idle_lease,
   unrenewed_miller_lease,
@@ -91,4 +92,81 @@ test "with no days to pay, the renewal is due on the day of the lapse" {
 test "a renewal that's due beyond the calendar is to be paid by its last day" {
   lease = idle_lease(days_to_pay: each(3_000_000, 1 << 56))
   expect lapses(lease, each("2022-01-31", "9999-12-31")) == ["2022-01-01, pay by 9999-12-31"]
+}
+
+// The same good payments, under a clause that leaves no time to pay.
+fn with_no_days_to_pay(take lease: Lease, as_of: Date) -> Lease {
+  edit clause = lease.clauses.idle_payments else return lease
+  days = replace(edit clause.days_to_pay, 0)
+  for edit payment in lease.idle_payments {
+    is_timely = payment.paid <= as_of and time.days_between(payment.from, payment.paid) <= days
+    if is_timely { payment.paid = min(payment.paid, payment.from) }
+  }
+
+  lease
+}
+
+fn without_pay_by(take history: History) -> History {
+  for edit tract in history.tracts { tract.lapse.pay_by = none }
+  history
+}
+
+test "awaiting payment changes no held day, lapse date, next lapse date or days used" {
+  var changed = 0
+  for seed in 0..1000 {
+    (lease, as_of) = renewing_lease(u64(seed))
+    waiting = History.of(lease, as_of)
+    strict = History.of(with_no_days_to_pay(lease, as_of), as_of)
+    if waiting.tracts != strict.tracts { changed += 1 }
+    expect without_pay_by(History { ..waiting, set_aside: strict.set_aside })
+      == without_pay_by(strict)
+  }
+
+  expect changed >= 200
+}
+
+// Renews the payment that last held a tract, and returns the history as of that day.
+fn renewed_on(day: Date, take lease: Lease, tract: Tract) -> History {
+  payment = lease.idle_payments.first_where(each => each.id == tract.last_period().record)
+    else panic("a payment held it")
+
+  // Its period ends when a primary term of the same months would.
+  var alone = Lease {
+    id: "alone",
+    effective: payment.from,
+    tracts: lease.tracts,
+    clauses: lease.clauses,
+  }
+
+  alone.clauses.primary_term.months = lease.clauses.idle_payments?.months else panic("it has one")
+  from = History.of(alone, payment.from).tracts[0].lapse.date
+  lease.idle_payments.push(IdlePayment { ..payment, id: "renewal", from, paid: day })
+  History.of(lease, day)
+}
+
+test "a renewal that's paid on the date to pay by is on time, and a day later it's late" {
+  var seen = Set<Text>()
+  for seed in 0..1000 {
+    (lease, as_of) = renewing_lease(u64(seed))
+    for number, tract in History.of(lease, as_of).tracts {
+      due = tract.lapse.pay_by else continue
+      late = due.plus_days(1) else panic("within the calendar")
+      expect as_of <= due
+      expect renewed_on(due, lease, tract).set_aside.all(each => each.record != "renewal")
+      expect renewed_on(late, lease, tract).set_aside
+        .any(each => each.record == "renewal" and each.reason is :paid_late)
+
+      after = History.of(lease, late).tracts[number].lapse
+      expect after.pay_by is none or after.date != tract.lapse.date
+
+      seen.add(tract.last_period().basis.name)
+      if due == as_of { seen.add("due today") }
+      if not tract.earlier_lapses.is_empty() { seen.add("revived") }
+      if not tract.close_calls.is_empty() { seen.add("close call") }
+      if not tract.lapse.later_production.is_empty() { seen.add("later production") }
+      if not tract.lapse.later_records.is_empty() { seen.add("later records") }
+    }
+  }
+
+  expect seen.size == 7
 }
