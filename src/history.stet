@@ -249,6 +249,10 @@ fn Tract.needs_review(self, as_of: Date) -> Bool {
 // Whether every tract is held on the as-of date.
 pub fn History.is_all_held(self) -> Bool { @tracts.all(tract => not tract.lapse.has_come) }
 
+pub fn History.is_awaiting_payment(self) -> Bool {
+  @tracts.any(tract => tract.lapse.pay_by is not none)
+}
+
 // Once a tract is revived, all that's left to review is what happened while it was unheld.
 pub fn Lapse.needs_review(self) -> Bool {
   lists_any = not @later_production.is_empty() or not @later_records.is_empty()

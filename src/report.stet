@@ -43,7 +43,8 @@ fn verdict(history: History) -> Text {
 }
 
 fn headline(history: History) -> Text {
-  var text = line("Lease {history.lease} as of {history.as_of}: {verdict(history)}")
+  ending: Str = if history.is_awaiting_payment() { ", awaiting payment" } else { "" }
+  var text = line("Lease {history.lease} as of {history.as_of}: {verdict(history)}{ending}")
   if history.next_lapse is some(date) { text += line("Next date it could lapse: {date}") }
   text
 }
@@ -147,6 +148,15 @@ fn reviews(history: History) -> Text {
   section("For legal review", lines.join(""))
 }
 
+fn payments_due(history: History) -> Text {
+  lines = history.tracts.filter_map(tract => {
+    due = try tract.lapse.pay_by
+    line("{tract.name}: renew {tract.last_period().record} by {due}")
+  })
+
+  section("Payments due", lines.join(""))
+}
+
 fn settled(tract: Tract) -> Text {
   var text = ""
   for call in tract.close_calls {
@@ -172,6 +182,7 @@ pub fn whole(history: History) -> Text {
   [
     headline(history),
     reviews(history),
+    payments_due(history),
     section("Settled", history.tracts.map(tract => settled(tract)).join("")),
     history.tracts.map(tract => tract_section(tract)).join(""),
     section("Days used so far", history.caps.map(use => cap_line(use)).join("")),
@@ -191,7 +202,7 @@ fn day_row(tract: Tract, date: Date) -> List<Text> {
 
 pub fn one_day(history: History, date: Date) -> Text {
   rows = unicode.format_table(history.tracts.map(tract => day_row(tract, date)), [])
-  headline(history) + reviews(history) + section("On {date}", rows)
+  headline(history) + reviews(history) + payments_due(history) + section("On {date}", rows)
 }
 
 // The encoder escapes a name's line breaks, but not all that a terminal would act on.

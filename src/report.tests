@@ -1,6 +1,8 @@
 import ./lease { Lease }
-import ./random_leases { contested_lease, random_lease, ratified_lease, reviewed_lease }
-import ./samples { date, f_1, f_2, miller_lease, r_1 }
+import ./random_leases {
+  contested_lease, random_lease, ratified_lease, renewing_lease, reviewed_lease,
+}
+import ./samples { date, f_1, f_2, miller_lease, r_1, unrenewed_miller_lease }
 
 // The lines under a title, without their indentation.
 fn lines_under(title: Str, printed: Str) -> List<Text> {
@@ -35,7 +37,7 @@ fn needed_lines(tract: Tract, as_of: Date) -> List<Text> {
   lines.map(each => "{tract.name}: {each}")
 }
 
-type Kind = plain | contested | ratified | reviewed
+type Kind = plain | contested | ratified | reviewed | renewing
 
 fn drawn_history(seed: u64, kind: Kind) -> History {
   (lease, as_of) = match kind {
@@ -43,6 +45,7 @@ fn drawn_history(seed: u64, kind: Kind) -> History {
     :contested => contested_lease(seed)
     :ratified => ratified_lease(seed)
     :reviewed => reviewed_lease(seed)
+    :renewing => renewing_lease(seed)
   }
 
   History.of(lease, as_of)
@@ -60,6 +63,33 @@ test "both reports list all that needs review, and nothing else" (seed: u64, kin
     expect printed.lines()[0].ends_with(": in force") == (needed.is_empty() and is_held)
     expect printed.lines()[0].contains(": apparently ") == not needed.is_empty()
   }
+}
+
+test "both reports list each payment that's due, and the headline says so" (seed: u64) {
+  history = drawn_history(seed, :renewing)
+  due = history.tracts.filter_map(tract => {
+    day = try tract.lapse.pay_by
+    period = try tract.held_on(try tract.lapse.date.plus_days(-1))
+    "{tract.name}: renew {period.record} by {day}"
+  })
+
+  for printed in [whole(history), one_day(history, history.tracts[0].periods[0].from)] {
+    expect lines_under("Payments due", printed) == due
+    expect printed.contains("Payments due") == not due.is_empty()
+    expect printed.lines()[0].ends_with(", awaiting payment") == not due.is_empty()
+  }
+}
+
+fn titles(printed: Str) -> List<Text> {
+  printed.split_text("\n\n").map(part => "{part.lines()[0]}")[1..]
+}
+
+test "payments due come after what's for legal review, and before what's settled" {
+  history = History.of(Lease { ..unrenewed_miller_lease(), findings: [f_1()] }, date("2026-12-31"))
+  expect titles(whole(history))[..4]
+    == ["For legal review", "Payments due", "Settled", "Tract North"]
+  expect titles(one_day(history, history.as_of))
+    == ["For legal review", "Payments due", "On 2026-12-31"]
 }
 
 test "all that's settled is listed, with its dates and its record" (seed: u64) {
@@ -136,16 +166,16 @@ test "on an unheld day a tract is lapsed, or apparently so if that needs review"
   expect whole(open).lines()[0].ends_with(": apparently in force, with an earlier lapse")
 }
 
-// The history of the example, ratified and reviewed in part, with `extra` in each kind of name
-// that's printed.
+// The history of the example, ratified, reviewed in part and awaiting payment, with `extra` in each
+// kind of name that's printed.
 fn history_with(extra: Str) -> History {
   var marked = json.encode(Lease {
-    ..miller_lease(),
+    ..unrenewed_miller_lease(),
     ratifications: [r_1("2025-07-01", "2025-07-31")],
     findings: [f_1(), f_2("2025-05-31")],
   })
 
-  for start in ["MILLER", "South", "Para", "P-", "D-", "FLOOD", "CHK", "Sec", "R-", "F-"] {
+  for start in ["MILLER", "North", "South", "Para", "P-", "D-", "FLOOD", "CHK", "Sec", "R-", "F-"] {
     marked = marked.replace("\"{start}", "\"#{start}")
   }
 
