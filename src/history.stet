@@ -246,15 +246,18 @@ fn Tract.needs_review(self, as_of: Date) -> Bool {
     or @past_close_call(as_of) is not none
 }
 
-// Whether every tract is held on the as-of date.
+// Whether every tract is held on the as-of date. One that's awaiting payment isn't.
 pub fn History.is_all_held(self) -> Bool { @tracts.all(tract => not tract.lapse.has_come) }
 
 pub fn History.is_awaiting_payment(self) -> Bool {
   @tracts.any(tract => tract.lapse.pay_by is not none)
 }
 
-// Once a tract is revived, all that's left to review is what happened while it was unheld.
+// Once a tract is revived, all that's left to review is what happened while it was unheld. While
+// it's awaiting payment, there's only any production that resumed, which must never go unflagged.
 pub fn Lapse.needs_review(self) -> Bool {
+  if @pay_by is not none { return not @later_production.is_empty() }
+
   lists_any = not @later_production.is_empty() or not @later_records.is_empty()
   @has_come and @accepted_by is none and (@revived_on is none or lists_any)
 }

@@ -1,7 +1,8 @@
 // lease-alive FILE --as-of DATE [--on DATE | --json]
 //
 // Exits with 0 if the lease is in force, 1 if it needs legal review, 2 if the input can't be used,
-// 3 if output was lost, and 4 if a tract has lapsed and nothing is left to review.
+// and 3 if output was lost. With nothing left to review, it's 5 if a tract is awaiting payment, or
+// else 4 if one has lapsed.
 import cli
 import io
 import system
@@ -39,12 +40,14 @@ fn report_error(exit_code: u8, message: Str) -> u8 {
 
 fn main() -> u8 {
   // Unless output is lost, the exit code says whether the lease that was traced needs review,
-  // and if not, whether it's all held.
+  // and if not, whether it's awaiting payment, and if not, whether it's all held.
   claim every read_history(_) returned history {
+    is_settled = not history.needs_review() and not history.is_awaiting_payment()
     result == 3
       or ((result == 1) == history.needs_review()
-        and (result == 0) == (not history.needs_review() and history.is_all_held())
-        and (result == 4) == (not history.needs_review() and not history.is_all_held()))
+        and (result == 5) == (not history.needs_review() and history.is_awaiting_payment())
+        and (result == 0) == (is_settled and history.is_all_held())
+        and (result == 4) == (is_settled and not history.is_all_held()))
   }
 
   // A run that went wrong doesn't look like either answer.
@@ -61,5 +64,6 @@ fn main() -> u8 {
     return report_error(3, "the output is incomplete: {e}")
   }
 
-  if history.needs_review() { 1 } else if history.is_all_held() { 0 } else { 4 }
+  if history.needs_review() { return 1 }
+  if history.is_awaiting_payment() { 5 } else if history.is_all_held() { 0 } else { 4 }
 }

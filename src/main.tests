@@ -2,10 +2,11 @@
 import json
 import tasks
 import server/scenarios { CommandResult, run_command }
-import ./lease { Finding, Production, Ratification }
+import ./lease { DrillingClause, Finding, Grace, Production, ProductionClause, Ratification }
 import ./samples {
-  date, f_1, f_2, found, march_lease, march_run, miller_lease, missed_month_lease, produced, r_1,
-  sample_lease, stopped, two_calls_lease,
+  date, drilled, f_1, f_2, found, idle_lease, march_lease, march_run, miller_lease,
+  missed_month_lease, produced, r_1, renewed_lease, sample_lease, stopped, two_calls_lease,
+  two_tract_idle_lease, unrenewed_miller_lease,
 }
 
 const miller: Str = embed "../examples/miller.json"
@@ -286,6 +287,151 @@ test "a ratification or a finding that can't be used exits with 2" with scenario
       printed = run_command("- --as-of 2026-12-31", input: input.replace(from, to))
       expect printed.exit_code == 2 and printed.stdout == "" and printed.stderr.contains(message)
     }
+  })
+}
+
+test "a lease that's awaiting payment gives the date to pay by, and exits with 5" with scenarios {
+  as_of = each("2022-01-01", "2022-01-31", "2022-03-02")
+  with_tool(() => {
+    printed = run_on(idle_lease(), "--as-of {as_of}")
+    expect printed.exit_code == 5
+      and printed.stdout.lines() == [
+        "Lease L-3 as of {as_of}: in force, awaiting payment",
+        "",
+        "Payments due",
+        "  A: renew C-1 by 2022-03-02",
+        "",
+        "Tract A",
+        "  2020-01-01 to 2020-12-31  primary term       Term     L-3",
+        "  2021-01-01 to 2021-12-31  idle-well payment  Shut-in  C-1",
+        "  2022-01-01 awaiting payment",
+        "",
+        "Days used so far",
+        "  idle-well payments: 365 with no cap",
+      ]
+
+    encoded = run_on(idle_lease(), "--as-of {as_of} --json")
+    history = json.parse(encoded.stdout)
+    expect encoded.exit_code == 5
+    expect history.at("tracts").item(0).at("lapse").at("pay_by").text() == "2022-03-02"
+  })
+}
+
+fn idle_row_on(day: Str) -> Text {
+  printed = run_on(idle_lease(), "--as-of 2022-01-31 --on {day}")
+  expect verdict(printed) == "5 in force, awaiting payment"
+  expect printed.stdout.lines()[2..6]
+    == ["Payments due", "  A: renew C-1 by 2022-03-02", "", "On {day}"]
+  printed.stdout.lines()[6].trim()
+}
+
+test "--on shows a tract as awaiting payment from its lapse date on" with scenarios {
+  with_tool(() => {
+    expect idle_row_on("2021-12-31") == "A  idle-well payment  Shut-in  C-1"
+    for day in ["2022-01-01", "2022-01-15", "2023-01-01"] {
+      expect idle_row_on(day) == "A  awaiting payment"
+    }
+  })
+}
+
+// The verdict, and then the lines that are for legal review or give a payment that's due.
+fn to_do(lease: Lease, as_of: Str = "2022-01-31") -> List<Text> {
+  printed = run_on(lease, "--as-of {as_of}")
+  var lines: List<Text> = [verdict(printed)]
+  for part in printed.stdout.split_text("\n\n") {
+    if part.lines()[0] is "For legal review" | "Payments due" {
+      lines += part.lines()[1..].map(each => "{each.trim()}")
+    }
+  }
+
+  expect run_on(lease, "--as-of {as_of} --json").stdout.count("pay_by")
+    == printed.stdout.count(": renew ")
+  lines
+}
+
+const renew_a = "A: renew C-1 by 2022-03-02"
+
+test "only a renewal that could still hold the tract spares it from review" with scenarios {
+  with_tool(() => {
+    for lease in [
+      renewed_lease("2022-01-20", amount: 99),
+      renewed_lease("2022-02-10"),
+      idle_lease(cap_days: 396),
+      idle_lease(grace: Grace { name: "Grace", days: 10 }),
+    ] {
+      expect to_do(lease) == ["5 in force, awaiting payment", renew_a]
+    }
+
+    expect to_do(idle_lease(), "2021-12-31") == ["0 in force"]
+    expect to_do(renewed_lease("2022-01-20")) == ["0 in force"]
+
+    lapsed = "1 apparently lapsed"
+    expect to_do(idle_lease(), "2022-03-03") == [lapsed, "A: apparent lapse on 2022-01-01"]
+    expect to_do(idle_lease(cap_days: 395)) == [lapsed, "A: apparent lapse on 2022-01-01"]
+    expect to_do(Lease { ..idle_lease(), idle_payments: [] }, "2021-01-31")
+      == [lapsed, "A: apparent lapse on 2021-01-01"]
+
+    findings = [found("F", "A", :lapsed, "2022-01-01", "2022-01-31")]
+    expect to_do(Lease { ..idle_lease(), findings }) == ["4 lapsed"]
+  })
+}
+
+test "other tracts are still reviewed, and the exit code is 1 before 5 before 4" with scenarios {
+  with_tool(() => {
+    expect to_do(two_tract_idle_lease(false))
+      == ["5 in force, awaiting payment", renew_a, "B: renew C-1 by 2022-03-02"]
+    expect to_do(two_tract_idle_lease(true)) == [
+      "1 apparently lapsed on 1 of 2 tracts, awaiting payment",
+      "B: apparent lapse on 2021-01-01",
+      renew_a,
+    ]
+
+    renew_north = "North: renew CHK-5630 by 2027-01-30"
+    south = to_do(miller_lease(), "2026-12-31")[1..]
+    open = to_do(unrenewed_miller_lease(), "2026-12-31")
+    expect open[0] == "1 apparently lapsed on 1 of 2 tracts, awaiting payment"
+    expect south.size == 3 and open[1..4] == south and open[4..] == [renew_north]
+
+    settled = Lease { ..unrenewed_miller_lease(), findings: [f_1(), f_2("2026-12-31")] }
+    expect to_do(settled, "2026-12-31")
+      == ["5 lapsed on 1 of 2 tracts, awaiting payment", renew_north]
+  })
+}
+
+test "a tract that's awaiting payment still has its close calls reviewed" with scenarios {
+  var lease = Lease { ..idle_lease(), production: [produced("W", "2021-01")] }
+  lease.clauses.production = ProductionClause { name: "Habendum" }
+  lease.idle_payments[0].from = date("2021-02-01")
+  with_tool(() => {
+    lines = to_do(lease, "2022-02-01")
+    expect lines.size == 3 and lines[1].starts_with("A: may have lapsed on 2021-01-01")
+    expect lines[0] == "1 apparently in force, with a close call, awaiting payment"
+    expect lines[2] == "A: renew C-1 by 2022-04-02"
+  })
+}
+
+test "production during the wait is flagged for review, but drilling alone isn't" with scenarios {
+  var lease = Lease { ..idle_lease(), drilling: [drilled("W", "2022-01-10")] }
+  lease.clauses.drilling = DrillingClause { name: "Operations" }
+  lease.clauses.production = ProductionClause { name: "Habendum" }
+  resumed = Lease { ..lease, production: [produced("W", "2022-02")] }
+  with_tool(() => {
+    expect to_do(lease, "2022-02-28") == ["5 in force, awaiting payment", renew_a]
+    expect to_do(resumed, "2022-02-28") == [
+      "1 apparently lapsed, awaiting payment",
+      "A: apparent lapse on 2022-01-01",
+      "A: later production doesn't revive it: W/2022-02",
+      "A: other later records don't revive it: W/rig",
+      renew_a,
+    ]
+
+    both = "apparently lapsed, awaiting payment\n"
+    expect run_on(resumed, "--as-of 2022-02-28").stdout.contains("  2022-01-01 {both}")
+    expect run_on(resumed, "--as-of 2022-02-28 --on 2022-02-15").stdout.ends_with("  A  {both}")
+
+    // The renewal leaves no lapse for the production to follow.
+    idle_payments = renewed_lease("2022-02-28").idle_payments
+    expect to_do(Lease { ..resumed, idle_payments }, "2022-02-28") == ["0 in force"]
   })
 }
 

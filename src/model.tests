@@ -329,7 +329,9 @@ fn check_lapse(lapse: Lapse, own: [Accepted], offered: [Holder], findings: [Find
     each.from == lapse.date and not listed.any(record => record.from > each.through)
   })
 
-  is_settled = finding is not none or (revival is not none and listed.is_empty())
+  // `pay_by` is checked afterward.
+  can_wait = lapse.pay_by is not none and later.all(each => each.basis is not :production)
+  is_settled = finding is not none or (revival is not none and listed.is_empty()) or can_wait
   expect lapse.accepted_by == finding?.id
   expect lapse.needs_review() == (lapse.has_come and not is_settled)
 }

@@ -26,8 +26,12 @@ fn has_open_earlier_lapse(tract: Tract) -> Bool {
   tract.earlier_lapses.any(lapse => lapse.needs_review())
 }
 
+fn counts_as_lapsed(lapse: Lapse) -> Bool {
+  lapse.needs_review() or (lapse.has_come and lapse.pay_by is none)
+}
+
 fn verdict(history: History) -> Text {
-  lapsed = history.tracts.count(tract => tract.lapse.has_come)
+  lapsed = history.tracts.count(tract => counts_as_lapsed(tract.lapse))
   state: Text = if lapsed == 0 {
     "in force"
   } else if lapsed == history.tracts.size {
@@ -95,7 +99,11 @@ fn early_line(date: Date) -> Text { line("or as early as {date}, {depending}") }
 // How a tract stands on the days that a lapse leaves unheld.
 fn standing(lapse: Lapse) -> Str {
   if not lapse.has_come { return "not held so far" }
-  if lapse.needs_review() { "apparently lapsed" } else { "lapsed" }
+  if lapse.pay_by is none {
+    return if lapse.needs_review() { "apparently lapsed" } else { "lapsed" }
+  }
+
+  if lapse.needs_review() { "apparently lapsed, awaiting payment" } else { "awaiting payment" }
 }
 
 fn lapse_line(lapse: Lapse) -> Text {
@@ -103,7 +111,9 @@ fn lapse_line(lapse: Lapse) -> Text {
     return line("{lapse.date} to {through}  {standing(lapse)}{cause(lapse)}")
   }
 
-  ending: Str = if lapse.needs_review() {
+  ending: Str = if lapse.pay_by is not none {
+    standing(lapse)
+  } else if lapse.needs_review() {
     "apparent lapse"
   } else if lapse.has_come {
     "lapsed"

@@ -16,6 +16,7 @@ fn needed_lines(tract: Tract, as_of: Date) -> List<Text> {
   var lines = List<Text>()
   for lapse in tract.earlier_lapses + [tract.lapse] {
     if lapse.date > as_of or lapse.accepted_by is not none { continue }
+    if lapse.pay_by is not none and lapse.later_production.is_empty() { continue }
     if lapse != tract.lapse and (lapse.later_production + lapse.later_records).is_empty() {
       continue
     }
@@ -61,6 +62,11 @@ test "both reports list all that needs review, and nothing else" (seed: u64, kin
 
     is_held = history.tracts.all(tract => tract.held_on(history.as_of) is not none)
     expect printed.lines()[0].ends_with(": in force") == (needed.is_empty() and is_held)
+    is_held_or_awaiting = history.tracts.all(tract => {
+      tract.held_on(history.as_of) is not none or tract.lapse.pay_by is not none
+    })
+
+    expect printed.lines()[0].contains(": in force") == (needed.is_empty() and is_held_or_awaiting)
     expect printed.lines()[0].contains(": apparently ") == not needed.is_empty()
   }
 }
