@@ -50,7 +50,7 @@ spec fn known_until(through: Date?, today: Int) -> Int {
   if through is some(date) and date.day_number() < today { date.day_number() } else { today }
 }
 
-spec fn last_day_of_months(from: Date, months: Int) -> Int {
+pub spec fn last_day_of_months(from: Date, months: Int) -> Int {
   anniversary = from.plus_months(months) else return from.day_number() - 1
   anniversary.day_number() - (if anniversary.day < from.day { 0 } else { 1 })
 }

@@ -139,6 +139,26 @@ pub fn History.of(lease: Lease, as_of: Date) -> History fails Invalid | NotBegun
   }
 
   claim if succeeds {
+    every tract in result.tracts { awaits_just_when_due(lease, as_of, result.tracts, tract) }
+  }
+
+  // The office is never given a date to pay by that has passed.
+  claim if succeeds {
+    every tract in result.tracts {
+      if tract.lapse.pay_by is some(date) { as_of.day_number() <= date.day_number() }
+    }
+  }
+
+  // Production that resumes after a lapse is never kept from counsel, whatever is awaited.
+  claim if succeeds {
+    every tract in result.tracts {
+      if tract.lapse.has_come and tract.lapse.later_production.size > 0 {
+        tract.lapse.accepted_by is not none or result.needs_review()
+      }
+    }
+  }
+
+  claim if succeeds {
     result.is_all_held()
       == every tract in result.tracts { has_day(tract.periods, as_of.day_number()) }
   }
@@ -162,18 +182,16 @@ pub fn History.of(lease: Lease, as_of: Date) -> History fails Invalid | NotBegun
   stretches = timeline.lay_out(evidence.grounds, lease.tracts.size, start, caps)
   lives = List.filled_by(lease.tracts.size, tract => timeline.life_of(stretches, tract))
   gaps = close_calls.find(lease, evidence.grounds, stretches, lives, today, caps)
-  uses = cap_uses(lease, evidence.grounds, stretches, today)
   facts = Facts {
     grounds: evidence.grounds,
     capped: evidence.grounds.filter(ground => ground.basis.cap is not none),
     decisions: findings.read(lease, today),
+    paid_days: timeline.days_used(evidence.grounds, stretches, :idle_payments, today),
     today,
   }
 
   tracts = List.filled_by(lease.tracts.size, tract => {
-    var traced = facts.tract(stretches, tract, lease.tracts[tract], lives[tract], gaps[tract])
-    traced.lapse.pay_by = renewals.pay_by(lease, uses, traced, today)
-    traced
+    facts.tract(lease, stretches, tract, lease.tracts[tract], lives[tract], gaps[tract])
   })
 
   prove every tract in 0..tracts.size { cites_the_lease(lease, as_of, tract, tracts[tract]) } by {
@@ -227,7 +245,7 @@ pub fn History.of(lease: Lease, as_of: Date) -> History fails Invalid | NotBegun
     as_of,
     next_lapse: tracts.filter_map(tract => tract.next_lapse).min(),
     tracts,
-    caps: uses,
+    caps: cap_uses(lease, evidence.grounds, stretches, today),
     set_aside: evidence.set_aside + findings.set_aside(facts.decisions, tracts),
   }
 }
@@ -250,6 +268,8 @@ fn Tract.needs_review(self, as_of: Date) -> Bool {
 pub fn History.is_all_held(self) -> Bool { @tracts.all(tract => not tract.lapse.has_come) }
 
 pub fn History.is_awaiting_payment(self) -> Bool {
+  claim result == any tract in @tracts { tract.lapse.pay_by is not none }
+
   @tracts.any(tract => tract.lapse.pay_by is not none)
 }
 
@@ -314,10 +334,18 @@ fn periods_of(all: [Ground], stretches: [Stretch], tract: Size) -> List<Period> 
 }
 
 // What every tract's lapses and close calls are read against.
-data Facts { grounds: [Ground], capped: List<Ground>, decisions: List<Decision>, today: Day }
+data Facts {
+  grounds: [Ground],
+  capped: List<Ground>,
+  decisions: List<Decision>,
+  // How many days idle-well payments had held by today.
+  paid_days: Days,
+  today: Day,
+}
 
 fn Facts.tract(
   self,
+  lease: Lease,
   stretches: [Stretch],
   number: Size,
   name: Name,
@@ -344,27 +372,31 @@ fn Facts.tract(
 
   claim warns_of_its_close_call(result, @today)
   claim has_its_next_lapse(result, @today)
+  claim has_its_pay_by(lease, result, @paid_days, @today)
 
   calls = gaps.past.map(run => @close_call(number, run))
   open = calls.first_where(call => call.cleared_by is none)
+  periods = periods_of(@grounds, stretches, number)
+  last = @lapse(number, life.lapse, none)
   tract = Tract {
     name,
-    periods: periods_of(@grounds, stretches, number),
+    periods,
     earlier_lapses: life.breaks.map(each => @earlier_lapse(number, each)),
-    lapse: @lapse(number, life.lapse, none),
+    lapse: Lapse { ..last, pay_by: renewals.pay_by(lease, periods, last, @paid_days, @today) },
     close_calls: calls,
     close_call: open?.from else gaps.next.map(day => Date.from_day_number(day)),
     next_lapse: next_lapse_of(gaps.next, life.lapse, @today),
   }
 
   proof life_carries_over(life, @grounds, stretches, number, tract)
+  proof last_period_ends_at_the_lapse(stretches[0].first, tract)
   proof gaps_carry_over(gaps, stretches, number, tract, @today)
   tract
 }
 
 fn Facts.earlier_lapse(self, tract: Size, days: Break) -> Lapse {
   proved require @are_ready()
-  claim shows_break(result, days, @grounds) and @give(result, tract)
+  claim shows_break(result, days, @grounds) and @give(result, tract) and result.pay_by is none
 
   Lapse { ..@lapse(tract, days.lapse, days.revival), revived_by: @grounds[days.holder].record }
 }
@@ -372,7 +404,7 @@ fn Facts.earlier_lapse(self, tract: Size, days: Break) -> Lapse {
 fn Facts.lapse(self, tract: Size, day: Day, revival: Day?) -> Lapse {
   proved require @are_ready()
   claim result.date.day_number() == day and result.revived_on?.day_number() == revival
-  claim @give(result, tract)
+  claim @give(result, tract) and result.pay_by is none
 
   later = timeline.begun_after(@grounds, day, revival).filter(ground => {
     ground.basis is :production | :drilling | :stoppage | :idle_payment and ground.reaches(tract)

@@ -360,6 +360,26 @@ proof fn life_carries_over(
   }
 }
 
+proof fn periods_end_in_order(periods: [Period]) {
+  require never_overlap(periods), periods.size > 0
+  claim every period in periods {
+    period.through.day_number() <= periods[periods.size - 1].through.day_number()
+  }
+
+  if periods.size > 1 { periods_end_in_order(periods[..periods.size - 1]) }
+}
+
+proof fn last_period_ends_at_the_lapse(start: Int, tract: Tract) {
+  require is_held_but_for_its_lapses(start, tract)
+  claim ends_at_its_lapse(tract)
+
+  if tract.periods.last() is some(period) {
+    periods_end_in_order(tract.periods)
+    prove has_day(tract.periods, period.through.day_number())
+    prove has_day(tract.periods, tract.lapse.date.day_number() - 1)
+  }
+}
+
 spec fn shows_run(call: CloseCall, run: Run) -> Bool {
   call.from.day_number() == run.first and call.through.day_number() == run.last
 }
@@ -398,8 +418,13 @@ proof fn verdict_carries_over(lease: Lease, as_of: Date, number: Int, tract: Tra
   require lease.effective.day_number() <= today
   require is_held_but_for_its_lapses(lease.effective.day_number(), tract)
   require tract.lapse.has_come == (tract.lapse.date.day_number() <= today)
+  require if tract.lapse.pay_by is not none {
+    tract.lapse.has_come and tract.lapse.accepted_by is none
+  }
+
   require every lapse in tract.earlier_lapses {
     lapse.has_come == (lapse.date.day_number() <= today)
+      and lapse.pay_by is none
       and names_its_revival(lease, as_of, number, lapse)
   }
 

@@ -234,10 +234,62 @@ pub spec fn has_its_next_lapse(tract: Tract, today: Int) -> Bool {
   }
 }
 
-// Something has come that no finding has settled: its last lapse, an earlier one that lists a
-// record, or a close call.
+// If the last period is held by a payment or its grace, this is when that payment's renewal is due.
+spec fn renewal_due(lease: Lease, periods: [Period]) -> Int? {
+  clause = try lease.clauses.idle_payments
+  period = try periods.last()
+  if cap_on(period.basis) != :idle_payments { return none }
+  payment = try lease.idle_payments.first_where(each => each.id == period.record)
+  grounds.last_day_of_months(payment.from, clause.months) + 1 + clause.days_to_pay
+}
+
+// There's a date to pay by just when a tract with these periods and this last lapse is awaiting
+// payment, given the days that payments had held by today.
+pub spec fn is_its_pay_by(
+  pay_by: Date?,
+  lease: Lease,
+  periods: [Period],
+  lapse: Lapse,
+  days_used: Int,
+  today: Int,
+) -> Bool {
+  first = lapse.date.day_number()
+  due = renewal_due(lease, periods) else return pay_by is none
+  is_awaiting = first <= today
+    and lapse.accepted_by is none
+    and today <= due
+    and if limit_of(lease, :idle_payments) is some(limit) { limit - days_used > today - first }
+  match pay_by {
+    some(date) => is_awaiting and date.day_number() == min(due, timeline.last_date)
+    none => not is_awaiting
+  }
+}
+
+spec fn ends_at_its_lapse(tract: Tract) -> Bool {
+  if tract.periods.last() is some(period) {
+    period.through.day_number() + 1 == tract.lapse.date.day_number()
+  }
+}
+
+// That's judged by what held the day before its last lapse, and no earlier lapse has such a date.
+spec fn has_its_pay_by(lease: Lease, tract: Tract, days_used: Int, today: Int) -> Bool {
+  is_its_pay_by(tract.lapse.pay_by, lease, tract.periods, tract.lapse, days_used, today)
+    and ends_at_its_lapse(tract)
+    and every lapse in tract.earlier_lapses { lapse.pay_by is none }
+}
+
+pub spec fn awaits_just_when_due(lease: Lease, as_of: Date, tracts: [Tract], tract: Tract) -> Bool {
+  today = as_of.day_number()
+  days_used = shared_days(tracts, :idle_payments, lease.effective.day_number(), today + 1)
+  has_its_pay_by(lease, tract, days_used, today)
+}
+
+// Something has come that no finding has settled: its last lapse, unless that's awaiting payment
+// and lists no production, an earlier one that lists a record, or a close call.
 pub spec fn has_open_question(tract: Tract, as_of: Date) -> Bool {
-  (tract.lapse.date.day_number() <= as_of.day_number() and tract.lapse.accepted_by is none)
+  (tract.lapse.date.day_number() <= as_of.day_number()
+      and tract.lapse.accepted_by is none
+      and (tract.lapse.pay_by is none or tract.lapse.later_production.size > 0))
     or (any lapse in tract.earlier_lapses {
       lapse.accepted_by is none and lapse.later_production.size + lapse.later_records.size > 0
     })

@@ -2,26 +2,22 @@
 // day, but gives the office a date to pay by.
 import time { Date }
 import ./grounds
-import ./history { CapUse, Tract }
-import ./lease { Lease }
+import ./history { Lapse, Period }
+import ./lease { Days, Lease }
 import ./timeline { Day }
 
-fn has_days_left(caps: [CapUse], wanted: Int) -> Bool {
-  caps.all(use => {
-    use.cap is not :idle_payments
-      or use.days_allowed is not some(allowed)
-      or allowed - use.days_used >= wanted
-  })
-}
+// Returns the date on which the renewal is due, if the tract with these periods and this last lapse
+// is awaiting payment. Payments had held `days_used` days by today.
+pub fn pay_by(lease: Lease, periods: [Period], lapse: Lapse, days_used: Days, today: Day) -> Date? {
+  claim history.is_its_pay_by(result, lease, periods, lapse, days_used, today)
 
-// Returns the date on which its renewal is due, if the tract is awaiting payment.
-pub fn pay_by(lease: Lease, caps: [CapUse], tract: Tract, today: Day) -> Date? {
-  if not tract.lapse.has_come or tract.lapse.accepted_by is not none { return none }
-  if not has_days_left(caps, today - tract.lapse.date.day_number() + 1) { return none }
+  clause = try lease.clauses.idle_payments
+  days_waited = today - lapse.date.day_number() + 1
+  if days_waited < 1 or lapse.accepted_by is not none { return none }
+  if clause.cap_days is some(allowed) and allowed - days_used < days_waited { return none }
 
-  period = tract.last_period()
+  period = periods.last() else panic("the primary term holds every tract")
   if period.basis is not :idle_payment | :idle_payment_grace { return none }
-  clause = lease.clauses.idle_payments else panic("a payment held the tract")
   payment = lease.idle_payments.first_where(each => each.id == period.record)
     else panic("a payment held the tract")
 

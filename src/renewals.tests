@@ -1,4 +1,4 @@
-import ./history { History }
+import ./history { History, Tract }
 import ./lease { Grace, IdlePayment, StoppageClause, Well }
 import ./random_leases { renewing_lease }
 import ./samples {
