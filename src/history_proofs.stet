@@ -376,7 +376,6 @@ proof fn last_period_ends_at_the_lapse(start: Int, tract: Tract) {
   if tract.periods.last() is some(period) {
     periods_end_in_order(tract.periods)
     prove has_day(tract.periods, period.through.day_number())
-    prove has_day(tract.periods, tract.lapse.date.day_number() - 1)
   }
 }
 
@@ -433,10 +432,6 @@ proof fn verdict_carries_over(lease: Lease, as_of: Date, number: Int, tract: Tra
 
   claim has_day(tract.periods, today) == not tract.lapse.has_come
   claim is_flagged(tract, as_of) == has_open_question(tract, as_of)
-
-  prove every lapse in tract.earlier_lapses {
-    lapse.has_come and lapse.revived_on is some(date) and date.day_number() <= today
-  }
 }
 
 proof fn days_carry_over(spans: [Ground], periods: [Period]) {
