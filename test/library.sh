@@ -75,6 +75,14 @@ fn show_settled(as_of: Date) {
   Console.print("all held: {history.is_all_held()}, and needs review: {history.needs_review()}")
 }
 
+fn show_awaiting(as_of: Date) {
+  var lease = Lease.from_json(miller)
+  _ = lease.idle_payments.pop()
+  history = History.of(lease, as_of)
+  due = history.tracts[0].lapse.pay_by else panic("the renewal isn't late")
+  Console.print("awaiting payment: {history.is_awaiting_payment()}, by {due}")
+}
+
 fn refusal(source: [u8], as_of: Date) -> Text {
   _ = History.of(Lease.from_json(source), as_of) catch e {
     return match e {
@@ -93,6 +101,7 @@ fn main() {
   if History.of(Lease.from_json(miller), as_of).next_lapse is some(date) { Console.print("{date}") }
   show(History.of(own_lease(), as_of))
   show_settled(as_of)
+  show_awaiting(as_of)
   Console.print(refusal("", as_of))
   Console.print(refusal(miller.replace("P-102", "P-101"), as_of))
   Console.print(refusal(miller, day(1, 1)))
@@ -109,6 +118,7 @@ used 10, and needs review: true
 P is set aside: true
 cleared by F, revived by R
 all held: true, and needs review: false
+awaiting payment: true, by 2027-01-30
 unreadable
 invalid: the id P-101 is used twice
 begins on 2022-03-15
