@@ -81,10 +81,10 @@
   that counts ends on the last day of the month before. A report with no `from` begins on its
   month's first day, and one with no `through` ends on its last. A report for the as-of month is
   taken to hold the as-of date.
-- A tract that hasn't apparently lapsed has a next lapse date. It's the first day after the as-of
+- A tract that's held on the as-of date has a next lapse date. It's the first day after the as-of
   date on which being held depends on which days of a month wells produced, or else its lapse date.
   That's so whatever close calls came before, even one that's still running. The lease's is the
-  earliest of its tracts'.
+  earliest of its tracts', so it leaves out those that are awaiting payment.
 - Where caps are involved, close calls err early or long, and next lapse dates early. A cap is taken
   to be spent on every day that some tract might need it. That takes in a tract that's shown as
   lapsing for want of one cap, if third tracts spent days of that cap after their own close calls:

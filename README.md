@@ -24,8 +24,8 @@ The first run prints [examples/miller.txt](examples/miller.txt), which begins:
 
 `--as-of` is the date through which the records are complete, usually the end of the last month
 that's been reported. A lapse date is the first day that nothing holds. The exit code is 1 if
-something needs review. Otherwise it's 0 if every tract is held, and 4 if not. It's 2 if the input
-can't be used, and 3 if the report is lost.
+something needs review. Otherwise it's 5 if a tract is awaiting payment, or else 0 if every tract is
+held, and 4 if not. It's 2 if the input can't be used, and 3 if the report is lost.
 
 ## The input
 
@@ -87,6 +87,31 @@ Giving the reports their days settles it. How early it is depends on the lease:
   steadily from September on, the close call stays, though the cap could never have run out.
 - Where tracts share both caps, a neighbor that's shown as lapsed may be taken to have lived on. The
   close call is then early by all the days that it would have spent, which can be the whole cap.
+
+## Awaiting payment
+
+The renewal of an idle-well payment is due `days_to_pay` days after the day that follows its period.
+A tract is *awaiting payment* when all of these are so:
+
+- Its last lapse has come, and no finding accepts it.
+- The day before that lapse is shown as held by a payment, or by its grace.
+- That payment's renewal is due on or after the as-of date.
+- Payments have no cap, or what's left of it would cover the days from the lapse through the as-of
+  date.
+
+The lapse then gains `pay_by`, the due date, and needs no review. The headline counts the tract as
+in force and ends ", awaiting payment", and its unheld days read "awaiting payment". Without
+CHK-6012, the example has this section, with `--on` too:
+
+    Payments due
+      North: renew CHK-5630 by 2027-01-30
+
+Waiting holds no day and spends none of the cap, and the tract has no next lapse date. In the
+library, `is_awaiting_payment` is true and `is_all_held` is false. Close calls and earlier lapses
+are reviewed as usual.
+
+If the lapse lists later production, it still needs review, since production never silently revives
+a tract. The payment is listed as due, but the tract counts as apparently lapsed.
 
 ## What legal review decided
 
@@ -152,7 +177,8 @@ A century of monthly reports from 100 wells on 50 tracts takes under a second an
 well serves every tract and each report gives its days, it takes about 3 seconds. The time grows
 with tracts times reports: six times as many tracts and wells take about 7 seconds and 750 MB.
 With three reports a month, the first lease takes about 2 seconds and 300 MB. With a lapse, a
-ratification and two findings for each tract in each year, it still takes under a second.
+ratification and two findings for each tract in each year, it still takes under a second. So does a
+century of monthly payments for those wells.
 
 ## What's proved
 
@@ -183,9 +209,12 @@ These hold for every history that the library returns.
   ends by the as-of date. It names such a finding.
 - A lapse is accepted only by a `lapsed` finding for its tract and its date, that ends by the as-of
   date, and by whose end every record listed with the lapse had begun.
+- A tract's last lapse has a `pay_by` just when the four conditions under "Awaiting payment" hold,
+  and no earlier lapse has one. It's the renewal's due date, or 9999-12-31 if that's sooner, and is
+  never before the as-of date.
 - A lease needs review just when some tract has a close call that isn't cleared, or a lapse that
   isn't accepted and is either its last, on or before the as-of date, or an earlier one that lists a
-  record.
+  record. The one exception is a last lapse that's awaiting payment and lists no production.
 - A tract has a next lapse date unless its last lapse has come. That date is after the as-of date
   and no later than its lapse date, and the lease's is the earliest of its tracts'.
 - Listed close calls are on days shown as held, through the as-of date. `close_call` comes before
@@ -197,7 +226,8 @@ the lease.
 
 Once the command has accepted its options, it traces the lease as of the date given. It exits with 2
 if it can't, with 3 if it can't write the report, and with 1 if the lease needs review. Otherwise
-it exits with 0 if every tract is held on that date, and with 4 if not.
+it exits with 5 if a tract is awaiting payment, or else with 0 if every tract is held on that date,
+and with 4 if not.
 
 The proofs stop at the history and the exit code. They don't say that the close calls are the right
 ones, so it isn't proved that a next lapse date is early enough. Nor is it proved that a good lease
@@ -210,6 +240,8 @@ is never refused, or that the rest of a trace always ends without a panic.
   other records listed with a lapse, which caps are listed, that a fitting finding does accept a
   lapse, and the records set aside and why.
 - On random leases, findings change no held day, lapse date, next lapse date or days used.
+- On random leases, those dates and days are also the same whether or not there's time left to renew
+  a payment. A renewal that's paid on its `pay_by` is on time, and one paid a day later is late.
 - Wells that stop and start at random are reported run by run, and each lapse is checked against the
   days on which they really produced. Splitting a report that counts into runs changes no lapse
   date, close call or days used.
@@ -220,9 +252,9 @@ is never refused, or that the rest of a trace always ends without a panic.
 - On random leases without caps, each tract's first close call comes true for some choice of days,
   and some choice leaves it unheld at each end of every other. With caps one may err early or long,
   and only the model and some examples say by how much. A lease whose days are all given has none.
-- On random leases, the printed reports list all that needs review, and nothing else. The full one
-  lists all that's settled, and shows each day once. The rest of their wording, reading and writing
-  the JSON, and the command's options are tested by example.
+- On random leases, the printed reports list all that needs review, and nothing else, and each
+  payment that's due. The full one lists all that's settled, and shows each day once. The rest of
+  their wording, reading and writing the JSON, and the command's options are tested by example.
 - No name can add a line to a report or control the terminal. The JSON escapes such characters, and
   the other reports replace them or leave them out.
 
