@@ -184,54 +184,72 @@ century of monthly payments for those wells.
 
 These hold for every history that the library returns.
 
+Held days:
+
 - Every day shown as held names a clause and a record that are in the lease, and lies within that
   record's days or its grace period. Where tracts stand alone, the record names that tract, or its
   well serves it.
 - No day is held by a payment that's late, short or not yet made, by a ratification that's not yet
-  signed, by a report with no oil and no gas, by one whose well's total for the month is below the
-  minimums, or by a record that ended before the lease began.
+  signed, or by a record that ended before the lease began. Nor is one held by a report with no oil
+  and no gas, or whose well's total for the month meets neither minimum.
+- Days held by idle-well payments never exceed the lease's cap, and nor do days held by stoppages
+  exceed theirs. That's so for each tract, and for the calendar days of all tracts together. "Days
+  used" counts those calendar days, through the as-of date.
 - Reports for the same well and month each give `from` and `through`, and share no day. Reports that
   do so are never refused for sharing a month.
-- Days held by idle-well payments never exceed the lease's cap, and nor do days held by stoppages
-  exceed theirs. That's so for each tract, and for the calendar days of all tracts together. Where
-  days used are given, they're those calendar days, through the as-of date.
-- A tract is held on every day from the lease's start until its last lapse, and on none after, but
-  for the days from each earlier lapse until its revival.
+
+Lapses:
+
+- A tract is held on every day from the lease's start until its last lapse, except from each earlier
+  lapse until its revival. It's held on no day from its last lapse on.
+- A tract never lapses on a day that one of its good records or grace periods covers, unless that
+  clause's cap is used up. The lapse then names the cap.
 - A lapsed tract is held again only from the first day of a signed ratification that reaches it, and
-  the earlier lapse names such a ratification. Its tracts are held on all of its days from the
-  lease's start on.
-- None of the lease's good records for a tract covers the day of any of its lapses, even by a grace
-  period, unless the lapse names that record's cap. A cap that it names is used up: the tracts are
-  shown as held under it on as many earlier days as it allows.
+  the lapse names such a ratification. Once signed, a ratification holds its tracts on all its days
+  from the lease's start on.
 - All production that counts for a tract, on a day that a lapse leaves unheld, is listed with that
   lapse.
+- A tract has a next lapse date unless its last lapse has come, so one that's awaiting payment has
+  none. That date is after the as-of date and no later than the tract's lapse date. The lease's is
+  the earliest of its tracts'.
+- A tract's last lapse has a `pay_by` just when the four conditions under "Awaiting payment" hold,
+  and no earlier lapse has one. It's the renewal's due date, but at most 9999-12-31, and is never
+  before the as-of date. That doesn't mean that the cap will last until then.
+
+Legal review:
+
+- Listed close calls are on days shown as held, through the as-of date. A tract's `close_call` is
+  the first day of the first that isn't cleared. If there's no such close call, it's the next lapse
+  date when that comes before the tract's lapse date, and is otherwise left out.
 - A close call is cleared just when a `held` finding for its tract takes in all of its days, and
   ends by the as-of date. It names such a finding.
-- A lapse is accepted only by a `lapsed` finding for its tract and its date, that ends by the as-of
-  date, and by whose end every record listed with the lapse had begun.
-- A tract's last lapse has a `pay_by` just when the four conditions under "Awaiting payment" hold,
-  and no earlier lapse has one. It's the renewal's due date, or 9999-12-31 if that's sooner, and is
-  never before the as-of date.
-- A lease needs review just when some tract has a close call that isn't cleared, or a lapse that
-  isn't accepted and is either its last, on or before the as-of date, or an earlier one that lists a
-  record. The one exception is a last lapse that's awaiting payment and lists no production.
-- A tract has a next lapse date unless its last lapse has come. That date is after the as-of date
-  and no later than its lapse date, and the lease's is the earliest of its tracts'.
-- Listed close calls are on days shown as held, through the as-of date. `close_call` comes before
-  the tract's last lapse. It begins the first that isn't cleared, or else it's after the as-of date
-  and is the tract's next lapse date. A held tract without one has its lapse date as its next.
+- A lapse is accepted only by a `lapsed` finding for its tract and its date. The finding ends by the
+  as-of date, and every record listed with the lapse begins by the finding's end.
+- A lease needs review just when some tract has one of these:
+  - a close call that isn't cleared
+  - an earlier lapse that lists a record and isn't accepted
+  - a last lapse that has come and isn't accepted, unless it's awaiting payment and lists no
+    production
 
-Choosing the record that holds each tract never panics, and no record reaches a tract that isn't in
-the lease.
+So a lapse that counsel accepted, and that newer drilling, a stoppage or a payment then reopened,
+isn't sent back for review while its renewal can still be paid. It's shown as in force and awaiting
+payment. REVIEWS.md lists that as a bug.
 
 Once the command has accepted its options, it traces the lease as of the date given. It exits with 2
 if it can't, with 3 if it can't write the report, and with 1 if the lease needs review. Otherwise
 it exits with 5 if a tract is awaiting payment, or else with 0 if every tract is held on that date,
 and with 4 if not.
 
-The proofs stop at the history and the exit code. They don't say that the close calls are the right
-ones, so it isn't proved that a next lapse date is early enough. Nor is it proved that a good lease
-is never refused, or that the rest of a trace always ends without a panic.
+Where the proofs stop:
+
+- They take a report with no days to cover its whole month. Close calls warn of where that may be
+  wrong, and finding them is only tested. So it isn't proved that every doubtful day goes to review,
+  or that a next lapse date is early enough.
+- Listing later drilling, stoppages and payments with a lapse is only tested, and the rules on
+  accepting and reviewing a lapse go by that list.
+- Reading the lease's JSON and printing the reports, headline included, are only tested.
+- It isn't proved that a good lease is never refused. Choosing the record that holds each tract
+  never panics, but that isn't proved of the rest of a trace.
 
 ## What's only tested
 
