@@ -79,3 +79,59 @@ lease, with a production clause where one is needed, as of 2022-01-31 unless it 
 - A century of irregular production, stoppages, payments, ratifications and findings under both
   caps: 0.2 s for 50 tracts, and 3.5 s for 300. The slowest was a lease of 300 tracts built so that
   alternate tracts spend different caps: 24 s, against 2 s with its tracts listed in two groups.
+
+## 2027-01-07, at a2b7077
+
+No new bug was found. The code hasn't changed since the review above, so its bug is still open.
+
+### For the owner to decide
+
+Each of these follows a ticket, README.md or NOTES.md, but could hurt a user. L-3 is the ticket's
+lease, with the clauses that a case needs, as of 2022-01-31 unless it says otherwise.
+
+1. **A stoppage spends its cap on days that an uncapped payment already holds.** Give L-3 a cap of
+   90 days on stoppages, and a stoppage from 2022-01-01. As of 2022-03-15 it's "in force". Add a
+   stoppage from 2021-03-01 through 2021-05-29, all within C-1's year, and it "apparently lapsed" on
+   2022-01-01 with that cap used up. NOTES.md says both that grounds without a cap are used first
+   and that payments are used last, and here the two conflict. If the first is meant, this is a bug.
+2. **A lapse between two monthly reports gets no warning.** Take L-3 without C-1, with 30 days of
+   grace, and reports with no days for 2020-12, 2021-01 and 2021-02. As of 2021-02-28 it's "in
+   force", with no close call and exit code 0. If the well stood from January 6 to February 19, it
+   lapsed on 2021-02-05. NOTES.md supposes that a well runs on from month to month, but README.md
+   says without that condition that wrong days are shown as a close call.
+3. **Doubt about the as-of month shows only on the day after it.** With 10 days of grace, that lease
+   is still "in force" as of 2021-02-28, the month's end that README.md suggests. As of 2021-03-01,
+   the same records say that it "may have lapsed on 2021-02-12".
+4. **Paying what's due can lapse another tract, with no warning.** Give L-3 a cap of 420 days, and a
+   tract B that's ratified from 2021-01-01 through 2022-02-28, with its own well prepaid from
+   2022-03-01. The report says "A: renew C-1 by 2022-03-02", and that the next lapse could be on
+   2022-04-25. Pay on 2022-03-02, and both tracts have lapsed: A on 2022-02-25, and B on 2022-03-01.
+5. **A neighbor's days count twice against a tract that's waiting.** With that cap, and B's own well
+   paid for through 2021 and 2022, A goes to counsel and has no date to pay by. Yet a renewal paid
+   that day holds A and uses no more of the cap: 396 days either way.
+6. **A renewal that's dated a day off isn't mentioned.** Add C-2, paid on 2021-12-15 for the period
+   from 2022-01-02. The report says "renew C-1", and doesn't print C-2, even as set aside. An office
+   that knows it has paid first sees C-2 on 2022-03-03, when it's too late.
+7. **Monthly payments dated at each month's end leave a gap.** With one month to a payment, and
+   periods from 2020-12-31, 2021-01-31, 2021-02-28 and 2021-03-31, A lapses on 2021-03-28.
+8. **A finding for several tracts is dropped silently for those that it doesn't match.** Add a tract
+   B, and a `lapsed` finding for A and B from 2021-01-01 through 2021-01-31. As of 2021-06-30, A is
+   shown as held, and nothing is set aside or listed for review.
+9. **Two slips in entry hold a lease with no warning.** Drilling from 2020-06-01 whose `through` was
+   forgotten keeps L-3 "in force" as of 2026-12-31. A `paid` of 1900-01-01, as an export may give
+   for a blank, makes C-1 timely.
+
+### What was tried
+
+- 40,000 drawn leases with ratifications and both kinds of cap, and with findings placed on and a
+  day beside their lapses and close calls. The records listed with each lapse, the findings named or
+  set aside, and the exit code agreed with a checker written for this review. The printed periods,
+  the lapses and close calls for review, and `--on` agreed with the JSON. Only 33 exited with 5, so
+  awaiting payment was mostly tried by hand.
+- On those leases, shuffling the tracts, wells and records changed no lapse date, close call, days
+  used or `pay_by`. Splitting reports kept rule 10. Four choices of real production days for each
+  kept rule 7 and both halves of rule 9.
+- Other spellings of numbers and dates, nulls, wrong types, a byte order mark and UTF-16. Each was
+  read exactly or refused. Names with wide, invisible or right-to-left characters forged no line.
+- Daily reports under a long grace period: 20 years from 20 wells that each serve 50 tracts took
+  0.5 s with no grace, 4 s with 90 days and 8 s with 180.
