@@ -4,9 +4,9 @@ import tasks
 import server/scenarios { CommandResult, run_command }
 import ./lease { DrillingClause, Finding, Grace, Production, ProductionClause, Ratification }
 import ./samples {
-  date, drilled, f_1, f_2, found, idle_lease, march_lease, march_run, miller_lease,
-  missed_month_lease, produced, r_1, renewed_lease, sample_lease, stopped, two_calls_lease,
-  two_tract_idle_lease, unrenewed_miller_lease,
+  date, drilled, f_1, f_2, found, idle_finding, idle_lease, march_lease, march_run, miller_lease,
+  missed_month_lease, produced, r_1, ratified, renewed_lease, sample_lease, stopped,
+  two_calls_lease, two_tract_idle_lease, unrenewed_miller_lease,
 }
 
 const miller: Str = embed "../examples/miller.json"
@@ -432,6 +432,66 @@ test "production during the wait is flagged for review, but drilling alone isn't
     // The renewal leaves no lapse for the production to follow.
     idle_payments = renewed_lease("2022-02-28").idle_payments
     expect to_do(Lease { ..resumed, idle_payments }, "2022-02-28") == ["0 in force"]
+  })
+}
+
+// Each tract's conflicts in the JSON, and then what's set aside.
+fn conflicts(lease: Lease, as_of: Str = "2022-01-31") -> List<Text> {
+  history = json.parse(run_on(lease, "--as-of {as_of} --json").stdout)
+  var lines = List<Text>()
+  for tract in history.at("tracts").items() {
+    for id in tract.at("conflicts").items() {
+      lines.push("{id.text()} on {tract.at("name").text()}")
+    }
+  }
+
+  for aside in history.at("set_aside").items() {
+    lines.push("{aside.at("record").text()} {aside.at("reason").text()}")
+  }
+
+  lines
+}
+
+const conflicting = "1 apparently in force, with a conflicting finding"
+
+test "a finding of a lapse on a held day goes back to counsel, until it's ratified" with scenarios {
+  lease = Lease { ..renewed_lease("2022-01-20"), findings: [idle_finding()] }
+  january = ratified("A", "2022-01-01", "2022-01-31")
+  signed = Lease {
+    ..lease,
+    ratifications: [Ratification { ..january, signed: date("2022-01-25") }],
+  }
+
+  unsigned = Lease {
+    ..lease,
+    ratifications: [Ratification { ..january, signed: date("2022-02-01") }],
+  }
+
+  with_tool(() => {
+    for open in [lease, unsigned] {
+      expect to_do(open)
+        == [conflicting, "A: shown as held on 2022-01-01, but F-1 finds that it lapsed then"]
+    }
+
+    expect conflicts(lease) == ["F-1 on A"]
+    expect conflicts(unsigned) == ["F-1 on A", "A/2022-01-01 after_as_of"]
+    expect run_on(lease, "--as-of 2022-01-31").stdout
+      .contains("2022-01-01 to 2022-12-31  idle-well payment  Shut-in  C-2")
+    expect to_do(signed) == ["0 in force"] and conflicts(signed) == ["F-1 no_match"]
+  })
+}
+
+test "one finding can accept a tract's lapse, and conflict on its neighbor" with scenarios {
+  finding = Finding { ..found("F", "A", :lapsed, "2021-01-01", "2021-01-31"), tracts: ["A", "B"] }
+  lease = Lease { ..two_tract_idle_lease(true), findings: [finding] }
+  with_tool(() => {
+    expect to_do(lease, "2021-06-30") == [
+      "1 apparently lapsed on 1 of 2 tracts",
+      "A: shown as held on 2021-01-01, but F finds that it lapsed then",
+    ]
+    expect conflicts(lease, "2021-06-30") == ["F on A"]
+    expect run_on(lease, "--as-of 2021-06-30").stdout
+      .contains("B: lapse on 2021-01-01 accepted by F")
   })
 }
 

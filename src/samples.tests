@@ -169,6 +169,9 @@ pub fn renewed_lease(on: Str, amount: Money = 100) -> Lease {
   lease
 }
 
+// Counsel's finding that A lapsed when C-1 ran out.
+pub fn idle_finding() -> Finding { found("F-1", "A", :lapsed, "2022-01-01", "2022-01-10") }
+
 // The same lease, with a tract B that no well serves.
 pub fn two_tract_idle_lease(tracts_stand_alone: Bool) -> Lease {
   var lease = Lease { ..idle_lease(), tracts: ["A", "B"] }
