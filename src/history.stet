@@ -158,6 +158,15 @@ pub fn History.of(lease: Lease, as_of: Date) -> History fails Invalid | NotBegun
     }
   }
 
+  // Counsel's finding of a lapse is never overruled in silence.
+  claim if succeeds {
+    every number, tract in result.tracts {
+      every finding in lease.findings {
+        if is_overruled(lease, as_of, finding, number, tract.periods) { result.needs_review() }
+      }
+    }
+  }
+
   claim if succeeds {
     result.is_all_held()
       == every tract in result.tracts { has_day(tract.periods, as_of.day_number()) }

@@ -339,6 +339,22 @@ pub spec fn is_fairly_cleared(lease: Lease, as_of: Date, number: Int, call: Clos
   }
 }
 
+// Counsel found that the tract lapsed on a day that these periods hold, and that isn't ratified.
+pub spec fn is_overruled(
+  lease: Lease,
+  as_of: Date,
+  finding: Finding,
+  number: Int,
+  periods: [Period],
+) -> Bool {
+  day = finding.from.day_number()
+  finds(lease, as_of, finding, number, :lapsed)
+    and has_day(periods, day)
+    and every record in lease.ratifications {
+      not is_ratified_on(lease, as_of, record, number, day)
+    }
+}
+
 spec fn has_begun_by(lease: Lease, as_of: Date, record: Text, day: Int) -> Bool {
   any cited: grounds.Cited {
     cited.record == record
