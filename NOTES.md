@@ -33,6 +33,8 @@
 12. A finding changes no held day, lapse date, next lapse date or days used.
 13. Awaiting payment changes no held day, lapse date, next lapse date or days used.
 14. No tract is awaiting payment once its renewal would be late.
+15. A tract that's shown as held on the day that counsel found it lapsed needs review, unless that
+    day is ratified. A finding counts once the as-of date has reached its `through`.
 
 ## Other rules that a user would notice
 
@@ -99,6 +101,8 @@
 - For listing a record with a lapse, and for accepting that lapse, a report with no `from` begins on
   its month's first day, and a payment on its period's. So a lapse that lists a payment for a period
   that's still to come can't be accepted until that period has begun.
+- If a lease needs review and no tract counts as lapsed, the headline gives one reason: an earlier
+  lapse, or else a close call, or else a conflicting finding.
 - Below the headline, a lapse is called "apparent" just while it needs review. Every revival is
   under "Settled", even if its lapse is still open. `--on` leaves that section out.
 - A lease is refused if an id is repeated, a tract or a well is unknown, the as-of date is before it

@@ -154,9 +154,25 @@ A *finding* holds no day. Where several would do, the first listed is named.
   settles a lapse.
 - `lapsed` accepts a lapse dated exactly `from`, if every record listed with that lapse begins by
   `through`. The lapse gains `accepted_by` and needs no review, until a newer record reopens it.
-- It's set aside if its `through` is later than the as-of date. Otherwise it's set aside as
-  `no_match` if it's `held` and overlaps no close call of its tracts, or `lapsed` and none of them
-  lapses on `from`.
+- `lapsed` *conflicts* on each of its tracts that's shown as held on `from`, unless a ratification
+  that counts covers that tract that day. The tract stays held, but lists the finding's id in
+  `conflicts`, in the order given, and needs review.
+- It's set aside, and does none of that, if its `through` is later than the as-of date. Otherwise
+  it's set aside as `no_match` if it's `held` and overlaps no close call of its tracts, or `lapsed`
+  with no conflict and none of them lapses on `from`.
+
+A conflict is the last of its tract's lines for review:
+
+    For legal review
+      A: shown as held on 2022-01-01, but F-1 finds that it lapsed then
+
+To resolve one, see what holds that day with `--on`, and take it back to counsel. Then do whichever
+of these applies. Adding a `held` finding doesn't resolve it.
+
+- If counsel withdraws the finding or changes its date, remove it or correct it.
+- If the finding stands, correct or remove the records that hold that day, so that the tract lapses
+  on `from`. For a report with no days, that may just mean giving its `from` and `through`.
+- If the owners agree that the tract was held, record their ratification, covering `from`.
 
 ## The library
 
@@ -225,11 +241,14 @@ Legal review:
   ends by the as-of date. It names such a finding.
 - A lapse is accepted only by a `lapsed` finding for its tract and its date. The finding ends by the
   as-of date, and every record listed with the lapse begins by the finding's end.
+- A tract's `conflicts` are just the `lapsed` findings that reach it, end by the as-of date, and are
+  dated on a day that's shown as held and that no signed ratification covers for it.
 - A lease needs review just when some tract has one of these:
   - a close call that isn't cleared
   - an earlier lapse that lists a record and isn't accepted
   - a last lapse that has come and isn't accepted, unless it's awaiting payment and lists no
     production
+  - a conflict
 
 So a lapse that counsel accepted, and that newer drilling, a stoppage or a payment then reopened,
 isn't sent back for review while its renewal can still be paid. It's shown as in force and awaiting
@@ -256,7 +275,7 @@ Where the proofs stop:
 - Random leases are traced and compared, day by day, with a slow model. That covers each tract's
   close calls and next lapse date, which clause, record or finding is named when several apply, the
   other records listed with a lapse, which caps are listed, that a fitting finding does accept a
-  lapse, and the records set aside and why.
+  lapse, the order of conflicts, and the records set aside and why.
 - On random leases, findings change no held day, lapse date, next lapse date or days used.
 - On random leases, those dates and days are also the same whether or not there's time left to renew
   a payment. A renewal that's paid on its `pay_by` is on time, and one paid a day later is late.

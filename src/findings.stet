@@ -1,8 +1,9 @@
-// What legal review decided. A finding settles what's been flagged, and never holds a day.
+// What legal review decided. A finding settles what's been flagged, or is flagged itself if the
+// records contradict it. It never changes which days are held.
 import ./grounds { SetAside }
 import ./history { Tract }
 import ./lease { Lease, Name, Outcome }
-import ./timeline { Day, Ground, Reach, Run }
+import ./timeline { Day, Ground, Life, Reach, Run }
 
 // A finding, in the timeline's terms. It's in effect once the as-of date has reached its last day.
 pub data Decision {
@@ -76,6 +77,59 @@ pub fn accepting(decisions: [Decision], tract: Size, lapse: Day, listed: [Ground
   })?.id
 }
 
+spec fn conflicts(
+  decision: Decision,
+  tract: Int,
+  start: Day,
+  life: Life,
+  ratifications: [Ground],
+) -> Bool {
+  is_decided(decision, tract, :lapsed)
+    and life.holds(start, decision.first)
+    and not timeline.is_ratified_on(ratifications, tract, decision.first)
+}
+
+pub spec fn are_the_conflicts(
+  ids: [Text],
+  decisions: [Decision],
+  tract: Int,
+  start: Day,
+  life: Life,
+  ratifications: [Ground],
+) -> Bool {
+  (every each in decisions {
+    if conflicts(each, tract, start, life, ratifications) { ids.has(each.id) }
+  })
+    and every id in ids {
+      any each in decisions {
+        each.id == id and conflicts(each, tract, start, life, ratifications)
+      }
+    }
+}
+
+// Returns the ids of the findings that a tract lapsed on a day that's held, and isn't ratified.
+// What's cited for that day doesn't tell, since the primary term is cited before a ratification.
+pub fn conflicting(
+  decisions: [Decision],
+  tract: Size,
+  start: Day,
+  life: Life,
+  ratifications: [Ground],
+) -> List<Text> {
+  proved require every ground in ratifications { ground.basis is :ratification }
+  claim are_the_conflicts(result, decisions, tract, start, life, ratifications)
+
+  overruled = decisions.filter(each => {
+    each.finds(:lapsed, tract)
+      and life.holds(start, each.first)
+      and not ratifications.any(ground => {
+        ground.first <= each.first <= ground.last and ground.reaches(tract)
+      })
+  })
+
+  overruled.map(each => each.id)
+}
+
 // Whether it concerns something in this tract's history, even if it doesn't settle it.
 fn Decision.matches(self, tract: Tract) -> Bool {
   match @outcome {
@@ -84,6 +138,7 @@ fn Decision.matches(self, tract: Tract) -> Bool {
     })
     :lapsed => tract.lapse.date.day_number() == @first
       or tract.earlier_lapses.any(lapse => lapse.date.day_number() == @first)
+      or tract.conflicts.has(@id)
   }
 }
 

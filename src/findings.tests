@@ -1,7 +1,9 @@
 import ./history { CloseCall, History }
 import ./lease { Finding, Ratification }
 import ./random_leases { reviewed_lease }
-import ./samples { date, f_1, f_2, found, miller_lease, r_1, two_calls_lease }
+import ./samples {
+  date, f_1, f_2, found, miller_lease, r_1, ratified, sample_lease, two_calls_lease,
+}
 
 fn miller_with(ratifications: List<Ratification>, findings: List<Finding>) -> History {
   history = History.of(Lease { ..miller_lease(), ratifications, findings }, date("2026-12-31"))
@@ -84,7 +86,7 @@ fn reasons_while_open(findings: List<Finding>) -> List<Text> {
 
 test "but not with newer production, the wrong date, a date to come or the wrong outcome" {
   expect reasons_while_open([f_1(), f_2("2026-11-30")]).is_empty()
-  expect reasons_while_open([f_1(), f_2("2026-12-31", from: "2025-05-30")]) == ["F-2 no_match"]
+  expect reasons_while_open([f_1(), f_2("2026-12-31", from: "2025-06-01")]) == ["F-2 no_match"]
   expect reasons_while_open([f_1(), f_2("2027-01-01")]) == ["F-2 after_as_of"]
   expect reasons_while_open([f_1(through: "2026-12-31")]).is_empty()
 }
@@ -95,13 +97,54 @@ test "an earlier lapse is accepted in spite of just the records that are listed 
   expect history.tracts[1].earlier_lapses[0].accepted_by == "F-2" and not history.needs_review()
 }
 
+test "a finding that a tract lapsed on its last held day conflicts, and isn't set aside" {
+  findings = [f_1(), f_2("2026-12-31", from: "2025-05-30")]
+  expect reasons_while_open(findings).is_empty()
+  expect miller_with([], findings).tracts[1].conflicts == ["F-2"]
+}
+
+// Each tract's conflicts, as of the last day of the sample lease's primary term.
+fn conflicts_of(lease: Lease) -> List<Text> {
+  History.of(lease, date("2020-12-31")).tracts.map(tract => tract.conflicts.join(" "))
+}
+
+test "conflicts come in the order given, on each tract that a finding in effect reaches" {
+  var lease = Lease {
+    ..sample_lease(),
+    findings: [
+      found("last", "North", :lapsed, "2020-12-31", "2020-12-31"),
+      found("before", "North", :lapsed, "2019-12-31", "2020-12-31"),
+      found("unfinished", "North", :lapsed, "2020-06-01", "2021-01-01"),
+      found("held", "North", :held, "2020-01-01", "2020-12-31"),
+      found("first", "North", :lapsed, "2020-01-01", "2020-01-01"),
+    ],
+  }
+
+  expect conflicts_of(lease) == ["last first", ""]
+  lease.clauses.tracts_stand_alone = false
+  expect conflicts_of(lease) == ["last first", "last first"]
+}
+
+test "a ratification ends a conflict on its own tracts and days, even where it isn't cited" {
+  finding = found("F", "North", :lapsed, "2020-06-01", "2020-06-30")
+  lease = Lease { ..sample_lease(), findings: [Finding { ..finding, tracts: ["North", "South"] }] }
+  that_day = ratified("North", "2020-06-01", "2020-06-01")
+  expect conflicts_of(Lease { ..lease, ratifications: [that_day] }) == ["", "F"]
+
+  around = [
+    ratified("North", "2020-05-01", "2020-05-31"),
+    ratified("North", "2020-06-02", "2020-06-30"),
+  ]
+  expect conflicts_of(Lease { ..lease, ratifications: around }) == ["F", "F"]
+}
+
 // Leaves out all that a finding may change.
 fn unsettled(take tract: Tract) -> Tract {
   for edit call in tract.close_calls { call.cleared_by = none }
   for edit lapse in tract.earlier_lapses { lapse.accepted_by = none }
   tract.lapse.accepted_by = none
   tract.lapse.pay_by = none
-  Tract { ..tract, close_call: none }
+  Tract { ..tract, close_call: none, conflicts: [] }
 }
 
 test "a finding changes no held day, lapse date, next lapse date or days used" {

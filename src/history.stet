@@ -31,6 +31,8 @@ pub data Tract {
   earlier_lapses: List<Lapse> = [],
   lapse: Lapse,
   close_calls: List<CloseCall> = [],
+  // The ids of the findings that it lapsed on a day that's shown as held, and isn't ratified.
+  conflicts: List<Text> = [],
   // The first day of the first close call that isn't cleared, or else the first such day after the
   // as-of date.
   close_call: Date?,
@@ -135,6 +137,10 @@ pub fn History.of(lease: Lease, as_of: Date) -> History fails Invalid | NotBegun
   }
 
   claim if succeeds {
+    every number, tract in result.tracts { lists_its_conflicts(lease, as_of, number, tract) }
+  }
+
+  claim if succeeds {
     result.needs_review() == any tract in result.tracts { has_open_question(tract, as_of) }
   }
 
@@ -194,6 +200,7 @@ pub fn History.of(lease: Lease, as_of: Date) -> History fails Invalid | NotBegun
   facts = Facts {
     grounds: evidence.grounds,
     capped: evidence.grounds.filter(ground => ground.basis.cap is not none),
+    ratifications: evidence.grounds.filter(ground => ground.basis is :ratification),
     decisions: findings.read(lease, today),
     paid_days: timeline.days_used(evidence.grounds, stretches, :idle_payments, today),
     today,
@@ -242,6 +249,16 @@ pub fn History.of(lease: Lease, as_of: Date) -> History fails Invalid | NotBegun
     clearings_carry_over(lease, as_of, facts.decisions, number, tract.close_calls)
   }
 
+  prove every number, tract in tracts { lists_its_conflicts(lease, as_of, number, tract) } by {
+    conflicts_carry_over(lease, as_of, facts, number, lives[number], tract)
+  }
+
+  prove every number, tract in tracts {
+    every finding in lease.findings {
+      if is_overruled(lease, as_of, finding, number, tract.periods) { tract.conflicts.size > 0 }
+    }
+  }
+
   prove every number, tract in tracts {
     has_day(tract.periods, today) == not tract.lapse.has_come
       and is_flagged(tract, as_of) == has_open_question(tract, as_of)
@@ -271,6 +288,7 @@ fn Tract.needs_review(self, as_of: Date) -> Bool {
   @lapse.needs_review()
     or @earlier_lapses.any(lapse => lapse.needs_review())
     or @past_close_call(as_of) is not none
+    or not @conflicts.is_empty()
 }
 
 // Whether every tract is held on the as-of date. One that's awaiting payment isn't.
@@ -346,6 +364,7 @@ fn periods_of(all: [Ground], stretches: [Stretch], tract: Size) -> List<Period> 
 data Facts {
   grounds: [Ground],
   capped: List<Ground>,
+  ratifications: List<Ground>,
   decisions: List<Decision>,
   // How many days idle-well payments had held by today.
   paid_days: Days,
@@ -379,6 +398,7 @@ fn Facts.tract(
     is_on_held_days(call, result.periods, @today) and is_cleared_from(call, @decisions, number)
   }
 
+  claim @give_conflicts(result.conflicts, number, stretches[0].first, life)
   claim warns_of_its_close_call(result, @today)
   claim has_its_next_lapse(result, @today)
   claim has_its_pay_by(lease, result, @paid_days, @today)
@@ -393,6 +413,7 @@ fn Facts.tract(
     earlier_lapses: life.breaks.map(each => @earlier_lapse(number, each)),
     lapse: Lapse { ..last, pay_by: renewals.pay_by(lease, periods, last, @paid_days, @today) },
     close_calls: calls,
+    conflicts: findings.conflicting(@decisions, number, stretches[0].first, life, @ratifications),
     close_call: open?.from else gaps.next.map(day => Date.from_day_number(day)),
     next_lapse: next_lapse_of(gaps.next, life.lapse, @today),
   }

@@ -109,6 +109,7 @@ proof fn revivals_carry_over(lease: Lease, as_of: Date, all: [Ground], number: I
 spec fn Facts.are_ready(self) -> Bool {
   timeline.is_in_order(@grounds)
     and identical(@capped, @grounds.filter(ground => ground.basis.cap is not none))
+    and identical(@ratifications, @grounds.filter(ground => ground.basis is :ratification))
 }
 
 spec fn is_late_production(ground: Ground, tract: Int, lapse: Lapse) -> Bool {
@@ -329,6 +330,46 @@ proof fn clearings_carry_over(
   claim every call in calls { is_fairly_cleared(lease, as_of, number, call) }
 }
 
+spec fn Facts.give_conflicts(self, ids: [Text], tract: Int, start: Day, life: Life) -> Bool {
+  findings.are_the_conflicts(ids, @decisions, tract, start, life, @ratifications)
+}
+
+proof fn conflicts_carry_over(
+  lease: Lease,
+  as_of: Date,
+  facts: Facts,
+  number: Int,
+  life: Life,
+  tract: Tract,
+) {
+  spec start = lease.effective.day_number()
+  spec today = as_of.day_number()
+
+  require 0 <= number < lease.tracts.size, findings.are_of(facts.decisions, lease, today)
+  require grounds.are_backed(lease, today, facts.grounds)
+  require grounds.are_complete(lease, today, facts.grounds)
+  require every day: Day { has_day(tract.periods, day) == life.holds(start, day) }
+  require facts.are_ready(), facts.give_conflicts(tract.conflicts, number, start, life)
+
+  claim lists_its_conflicts(lease, as_of, number, tract)
+
+  prove every record in lease.ratifications {
+    every day: Int {
+      if is_ratified_on(lease, as_of, record, number, day) {
+        timeline.is_ratified_on(facts.ratifications, number, day)
+      }
+    }
+  } by {
+    prove grounds.is_backed(lease, today, cited_on(record, number, day))
+  }
+
+  prove every day: Int {
+    if day >= start and timeline.is_ratified_on(facts.ratifications, number, day) {
+      any record in lease.ratifications { is_ratified_on(lease, as_of, record, number, day) }
+    }
+  }
+}
+
 spec fn shows_break(lapse: Lapse, days: Break, all: [Ground]) -> Bool {
   lapse.date.day_number() == days.lapse
     and lapse.revived_on is some(date)
@@ -407,6 +448,7 @@ spec fn is_flagged(tract: Tract, as_of: Date) -> Bool {
   tract.lapse.needs_review()
     or (any lapse in tract.earlier_lapses { lapse.needs_review() })
     or (tract.close_call is some(date) and date <= as_of)
+    or tract.conflicts.size > 0
 }
 
 // A ratification is signed by the as-of date and no sooner than it begins, so every revival has

@@ -285,7 +285,8 @@ pub spec fn awaits_just_when_due(lease: Lease, as_of: Date, tracts: [Tract], tra
 }
 
 // Something has come that no finding has settled: its last lapse, unless that's awaiting payment
-// and lists no production, an earlier one that lists a record, or a close call.
+// and lists no production, an earlier one that lists a record, or a close call. Or else a finding
+// conflicts.
 pub spec fn has_open_question(tract: Tract, as_of: Date) -> Bool {
   (tract.lapse.date.day_number() <= as_of.day_number()
       and tract.lapse.accepted_by is none
@@ -293,7 +294,8 @@ pub spec fn has_open_question(tract: Tract, as_of: Date) -> Bool {
     or (any lapse in tract.earlier_lapses {
       lapse.accepted_by is none and lapse.later_production.size + lapse.later_records.size > 0
     })
-    or any call in tract.close_calls { call.cleared_by is none }
+    or (any call in tract.close_calls { call.cleared_by is none })
+    or tract.conflicts.size > 0
 }
 
 // A listed close call is on days that are shown as held, through the as-of date.
@@ -352,6 +354,19 @@ pub spec fn is_overruled(
     and has_day(periods, day)
     and every record in lease.ratifications {
       not is_ratified_on(lease, as_of, record, number, day)
+    }
+}
+
+pub spec fn lists_its_conflicts(lease: Lease, as_of: Date, number: Int, tract: Tract) -> Bool {
+  (every finding in lease.findings {
+    if is_overruled(lease, as_of, finding, number, tract.periods) {
+      tract.conflicts.has(finding.id)
+    }
+  })
+    and every id in tract.conflicts {
+      any finding in lease.findings {
+        finding.id == id and is_overruled(lease, as_of, finding, number, tract.periods)
+      }
     }
 }
 

@@ -7,9 +7,8 @@ import cli
 import io
 import system
 import time { Date }
-import ./history { History }
 import ./lease { Lease }
-import ./report
+import ./report { Traced }
 
 // Traces what kept a mineral lease in force, and finds the next date it could lapse.
 data Options {
@@ -21,16 +20,16 @@ data Options {
 
 Options is cli.Cli { file as "FILE", as_of as "--as-of DATE", on as "--on DATE" }
 
-fn read_history(options: Options) -> History {
-  claim if succeeds { result.as_of == options.as_of }
+fn read_history(options: Options) -> Traced {
+  claim if succeeds { result.history.as_of == options.as_of }
 
   source = io.reader_or_stdin(options.file.path()).read_all()
-  History.of(Lease.from_json(source), options.as_of)
+  Traced(Lease.from_json(source), options.as_of)
 }
 
-fn output(history: History, options: Options) -> Text {
-  if options.json { return report.as_json(history) }
-  if options.on is some(date) { report.one_day(history, date) } else { report.whole(history) }
+fn output(traced: Traced, options: Options) -> Text {
+  if options.json { return report.as_json(traced.history) }
+  if options.on is some(date) { report.one_day(traced, date) } else { report.whole(traced) }
 }
 
 // Prints the message on standard error, with any control characters escaped, and returns the code.
@@ -41,7 +40,8 @@ fn report_error(exit_code: u8, message: Str) -> u8 {
 fn main() -> u8 {
   // Unless output is lost, the exit code says whether the lease that was traced needs review,
   // and if not, whether it's awaiting payment, and if not, whether it's all held.
-  claim every read_history(_) returned history {
+  claim every read_history(_) returned traced {
+    history = traced.history
     is_settled = not history.needs_review() and not history.is_awaiting_payment()
     result == 3
       or ((result == 1) == history.needs_review()
@@ -59,11 +59,12 @@ fn main() -> u8 {
   claim after read_history returned _ { io.write_stdout called }
 
   options = cli.read<Options>("lease-alive") catch e { return cli.report(e) }
-  history = read_history(options) catch e { return report_error(2, "{e}") }
-  io.write_stdout(output(history, options)) catch e {
+  traced = read_history(options) catch e { return report_error(2, "{e}") }
+  io.write_stdout(output(traced, options)) catch e {
     return report_error(3, "the output is incomplete: {e}")
   }
 
+  history = traced.history
   if history.needs_review() { return 1 }
   if history.is_awaiting_payment() { 5 } else if history.is_all_held() { 0 } else { 4 }
 }

@@ -2,6 +2,7 @@
 import json
 import tasks
 import server/scenarios { CommandResult, run_command }
+import ./history { History }
 import ./lease { DrillingClause, Finding, Grace, Production, ProductionClause, Ratification }
 import ./samples {
   date, drilled, f_1, f_2, found, idle_finding, idle_lease, march_lease, march_run, miller_lease,
@@ -520,7 +521,8 @@ test "damaged input is refused or traced, with no panic or hang" (position: u16,
   if new_byte is some(byte) { input[index] = byte } else { input.truncate(index) }
   as_of = Date.of(2026, 12, 31) else panic("that's a date")
   _ = tasks.isolated(limits: tasks.Limits { cpu: :total(1s), memory: 1 << 28 }, () => {
-    report.whole(History.of(Lease.from_json(input), as_of)) catch e { "{e}" }
+    lease = Lease.from_json(input) catch e { return "{e}" }
+    report.whole(Traced(lease, as_of)) catch e { "{e}" }
   })
 }
 

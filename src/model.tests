@@ -289,6 +289,17 @@ fn runs_of(days: [Date], held: [Finding]) -> List<CloseCall> {
   })
 }
 
+fn conflicts(lease: Lease, as_of: Date, tract: Tract) -> List<Text> {
+  ratifications = lease.ratifications.filter(each => {
+    each.signed <= as_of and (not lease.clauses.tracts_stand_alone or each.tracts.has(tract.name))
+  })
+
+  findings_for(lease, as_of, tract.name, :lapsed)
+    .filter(finding => tract.held_on(finding.from) is not none)
+    .filter(finding => not ratifications.any(each => each.from <= finding.from <= each.through))
+    .map(finding => "{finding.id}")
+}
+
 fn check_warnings(lease: Lease, records: [Accepted], history: History) {
   var needs_review = false
   for number, days in close_calls(lease, records, history) {
@@ -304,6 +315,8 @@ fn check_warnings(lease: Lease, records: [Accepted], history: History) {
     expect tract.next_lapse == if tract.lapse.has_come { none } else { next }
     if open.any(day => day <= history.as_of) { needs_review = true }
     if tract.lapses().any(lapse => lapse.needs_review()) { needs_review = true }
+    expect tract.conflicts == conflicts(lease, history.as_of, tract)
+    if not tract.conflicts.is_empty() { needs_review = true }
   }
 
   expect history.next_lapse == history.tracts.filter_map(tract => tract.next_lapse).min()
@@ -482,6 +495,7 @@ fn fault_of_finding(lease: Lease, history: History, finding: Finding) -> Reason?
   has_match = tracts.any(tract => match finding.outcome {
     :held => tract.close_calls.any(call => days.any(day => call.from <= day <= call.through))
     :lapsed => tract.lapses().any(lapse => lapse.date == finding.from)
+      or conflicts(lease, history.as_of, tract).has(finding.id)
   })
 
   if has_match { none } else { :no_match }
@@ -549,11 +563,12 @@ test "the random leases reach every basis, cap and reason, close calls and late 
       if tract.lapse.accepted_by is not none { seen.add("accepted") }
       if tract.earlier_lapses.any(lapse => lapse.accepted_by is not none) { seen.add("revived") }
       if tract.close_calls.any(call => call.cleared_by is not none) { seen.add("cleared") }
+      if not tract.conflicts.is_empty() { seen.add("conflict") }
       if tract.close_call is some(date) {
         seen.add(if date <= as_of { "past" } else { "ahead" })
       }
     }
   }
 
-  expect seen.size == Basis.all.size + Cap.all.size + Reason.all.size + 6
+  expect seen.size == Basis.all.size + Cap.all.size + Reason.all.size + 7
 }

@@ -4,7 +4,16 @@ import printf
 import time { Date }
 import unicode
 import ./history { CapUse, CloseCall, History, Lapse, Period, Tract }
+import ./lease { Finding, Lease }
 import ./timeline { Cap }
+
+// A history gives only the ids of its conflicts, so the lease's findings come with it for their
+// dates.
+pub data Traced { history: History, findings: List<Finding> }
+
+pub fn Traced.new(lease: Lease, as_of: Date) -> Traced {
+  Traced { history: History.of(lease, as_of), findings: lease.findings }
+}
 
 table subject(cap: Cap) -> Str {
   :stoppages     => "excused stoppages"
@@ -30,6 +39,13 @@ fn counts_as_lapsed(lapse: Lapse) -> Bool {
   lapse.needs_review() or (lapse.has_come and lapse.pay_by is none)
 }
 
+// Why a lease needs review, when no tract counts as lapsed.
+fn main_doubt(tracts: [Tract]) -> Str {
+  if tracts.any(tract => has_open_earlier_lapse(tract)) { return "an earlier lapse" }
+  if tracts.any(tract => not open_close_calls(tract).is_empty()) { return "a close call" }
+  "a conflicting finding"
+}
+
 fn verdict(history: History) -> Text {
   lapsed = history.tracts.count(tract => counts_as_lapsed(tract.lapse))
   state: Text = if lapsed == 0 {
@@ -42,8 +58,7 @@ fn verdict(history: History) -> Text {
 
   if not history.needs_review() { return state }
   if lapsed > 0 { return "apparently {state}" }
-  has_earlier = history.tracts.any(tract => has_open_earlier_lapse(tract))
-  "apparently {state}, with {if has_earlier { "an earlier lapse" } else { "a close call" }}"
+  "apparently {state}, with {main_doubt(history.tracts)}"
 }
 
 fn headline(history: History) -> Text {
@@ -88,6 +103,14 @@ fn lapse_review(tract: Tract, lapse: Lapse) -> Text {
   }
 
   text
+}
+
+fn conflict_review(tract: Tract, dates: Map<Text, Date>) -> Text {
+  lines = tract.conflicts.map(id => {
+    line("{tract.name}: shown as held on {dates[id]}, but {id} finds that it lapsed then")
+  })
+
+  lines.join("")
 }
 
 fn period_row(period: Period) -> List<Text> {
@@ -150,9 +173,12 @@ fn cap_line(use: CapUse) -> Text {
   line("{subject(use.cap)}: {use.days_used} {limit}")
 }
 
-fn reviews(history: History) -> Text {
-  lines = history.tracts.map(tract => {
-    tract.lapses().map(lapse => lapse_review(tract, lapse)).join("") + close_call_review(tract)
+fn reviews(traced: Traced) -> Text {
+  dates: Map<Text, Date> = Map.of(traced.findings, finding => (finding.id, finding.from))
+  lines = traced.history.tracts.map(tract => {
+    tract.lapses().map(lapse => lapse_review(tract, lapse)).join("")
+      + close_call_review(tract)
+      + conflict_review(tract, dates)
   })
 
   section("For legal review", lines.join(""))
@@ -187,11 +213,12 @@ fn settled(tract: Tract) -> Text {
   text
 }
 
-pub fn whole(history: History) -> Text {
+pub fn whole(traced: Traced) -> Text {
+  history = traced.history
   set_aside = history.set_aside.map(each => line("{each.record}: {each.reason.text}"))
   [
     headline(history),
-    reviews(history),
+    reviews(traced),
     payments_due(history),
     section("Settled", history.tracts.map(tract => settled(tract)).join("")),
     history.tracts.map(tract => tract_section(tract)).join(""),
@@ -210,9 +237,10 @@ fn day_row(tract: Tract, date: Date) -> List<Text> {
   [tract.name, standing(lapse)]
 }
 
-pub fn one_day(history: History, date: Date) -> Text {
+pub fn one_day(traced: Traced, date: Date) -> Text {
+  history = traced.history
   rows = unicode.format_table(history.tracts.map(tract => day_row(tract, date)), [])
-  headline(history) + reviews(history) + payments_due(history) + section("On {date}", rows)
+  headline(history) + reviews(traced) + payments_due(history) + section("On {date}", rows)
 }
 
 // The encoder escapes a name's line breaks, but not all that a terminal would act on.

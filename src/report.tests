@@ -1,8 +1,7 @@
-import ./lease { Lease }
 import ./random_leases {
   contested_lease, random_lease, ratified_lease, renewing_lease, reviewed_lease,
 }
-import ./samples { date, f_1, f_2, miller_lease, r_1, unrenewed_miller_lease }
+import ./samples { date, f_1, f_2, found, miller_lease, r_1, unrenewed_miller_lease }
 
 // The lines under a title, without their indentation.
 fn lines_under(title: Str, printed: Str) -> List<Text> {
@@ -12,7 +11,7 @@ fn lines_under(title: Str, printed: Str) -> List<Text> {
 }
 
 // How each line that a reviewer needs about this tract begins.
-fn needed_lines(tract: Tract, as_of: Date) -> List<Text> {
+fn needed_lines(tract: Tract, as_of: Date, findings: [Finding]) -> List<Text> {
   var lines = List<Text>()
   for lapse in tract.earlier_lapses + [tract.lapse] {
     if lapse.date > as_of or lapse.accepted_by is not none { continue }
@@ -35,12 +34,16 @@ fn needed_lines(tract: Tract, as_of: Date) -> List<Text> {
     lines.push("may have lapsed on {call.from}, {depending} (in doubt through {call.through})")
   }
 
+  for finding in findings.filter(each => tract.conflicts.has(each.id)) {
+    lines.push("shown as held on {finding.from}, but {finding.id} finds that it lapsed then")
+  }
+
   lines.map(each => "{tract.name}: {each}")
 }
 
 type Kind = plain | contested | ratified | reviewed | renewing
 
-fn drawn_history(seed: u64, kind: Kind) -> History {
+fn drawn(seed: u64, kind: Kind) -> Traced {
   (lease, as_of) = match kind {
     :plain => random_lease(seed)
     :contested => contested_lease(seed)
@@ -49,13 +52,14 @@ fn drawn_history(seed: u64, kind: Kind) -> History {
     :renewing => renewing_lease(seed)
   }
 
-  History.of(lease, as_of)
+  Traced(lease, as_of)
 }
 
 test "both reports list all that needs review, and nothing else" (seed: u64, kind: Kind) {
-  history = drawn_history(seed, kind)
-  needed = history.tracts.flat_map(tract => needed_lines(tract, history.as_of))
-  for printed in [whole(history), one_day(history, history.tracts[0].periods[0].from)] {
+  traced = drawn(seed, kind)
+  history = traced.history
+  needed = history.tracts.flat_map(tract => needed_lines(tract, history.as_of, traced.findings))
+  for printed in [whole(traced), one_day(traced, history.tracts[0].periods[0].from)] {
     lines = lines_under("For legal review", printed)
     expect lines.size == needed.size
     for i, start in needed { expect lines[i].starts_with(start) }
@@ -68,18 +72,23 @@ test "both reports list all that needs review, and nothing else" (seed: u64, kin
 
     expect printed.lines()[0].contains(": in force") == (needed.is_empty() and is_held_or_awaiting)
     expect printed.lines()[0].contains(": apparently ") == not needed.is_empty()
+    has_only_conflicts =
+      not needed.is_empty() and needed.all(each => each.contains("shown as held"))
+    expect printed.lines()[0].contains(": apparently in force, with a conflicting finding")
+      == (has_only_conflicts and is_held_or_awaiting)
   }
 }
 
 test "both reports list each payment that's due, and the headline says so" (seed: u64) {
-  history = drawn_history(seed, :renewing)
+  traced = drawn(seed, :renewing)
+  history = traced.history
   due = history.tracts.filter_map(tract => {
     day = try tract.lapse.pay_by
     period = try tract.held_on(try tract.lapse.date.plus_days(-1))
     "{tract.name}: renew {period.record} by {day}"
   })
 
-  for printed in [whole(history), one_day(history, history.tracts[0].periods[0].from)] {
+  for printed in [whole(traced), one_day(traced, history.tracts[0].periods[0].from)] {
     expect lines_under("Payments due", printed) == due
     expect printed.contains("Payments due") == not due.is_empty()
     expect printed.lines()[0].ends_with(", awaiting payment") == not due.is_empty()
@@ -91,15 +100,16 @@ fn titles(printed: Str) -> List<Text> {
 }
 
 test "payments due come after what's for legal review, and before what's settled" {
-  history = History.of(Lease { ..unrenewed_miller_lease(), findings: [f_1()] }, date("2026-12-31"))
-  expect titles(whole(history))[..4]
+  traced = Traced(Lease { ..unrenewed_miller_lease(), findings: [f_1()] }, date("2026-12-31"))
+  expect titles(whole(traced))[..4]
     == ["For legal review", "Payments due", "Settled", "Tract North"]
-  expect titles(one_day(history, history.as_of))
+  expect titles(one_day(traced, traced.history.as_of))
     == ["For legal review", "Payments due", "On 2026-12-31"]
 }
 
 test "all that's settled is listed, with its dates and its record" (seed: u64) {
-  history = drawn_history(seed, :reviewed)
+  traced = drawn(seed, :reviewed)
+  history = traced.history
   var needed = List<List<Text>>()
   for tract in history.tracts {
     for call in tract.close_calls {
@@ -115,16 +125,17 @@ test "all that's settled is listed, with its dates and its record" (seed: u64) {
     }
   }
 
-  lines = lines_under("Settled", whole(history))
+  lines = lines_under("Settled", whole(traced))
   expect lines.size == needed.size
   for i, parts in needed { expect parts.all(part => lines[i].contains(part)) }
 }
 
 test "a tract's section shows each day once, in order, held or not" (seed: u64) {
-  history = drawn_history(seed, :ratified)
+  traced = drawn(seed, :ratified)
+  history = traced.history
   for tract in history.tracts {
     var next = tract.periods[0].from
-    for row in lines_under("Tract {tract.name}", whole(history)) {
+    for row in lines_under("Tract {tract.name}", whole(traced)) {
       words = row.words().list()
       if words[1] != "to" { continue }
       expect date(words[0]) == next and row.contains("lapsed") == (tract.held_on(next) is none)
@@ -135,8 +146,8 @@ test "a tract's section shows each day once, in order, held or not" (seed: u64) 
   }
 }
 
-fn ratified_from(from: Str) -> History {
-  History.of(Lease { ..miller_lease(), ratifications: [r_1(from)] }, date("2026-12-31"))
+fn ratified_from(from: Str) -> Traced {
+  Traced(Lease { ..miller_lease(), ratifications: [r_1(from)] }, date("2026-12-31"))
 }
 
 test "unheld days are shown in their place, and the revival as settled" {
@@ -156,16 +167,16 @@ test "unheld days are shown in their place, and the revival as settled" {
   ]
 }
 
-fn south_on(history: History, day: Str) -> Text {
-  lines_under("On {day}", one_day(history, date(day)))[1]
+fn south_on(traced: Traced, day: Str) -> Text {
+  lines_under("On {day}", one_day(traced, date(day)))[1]
 }
 
 test "on an unheld day a tract is lapsed, or apparently so if that needs review" {
   day = each("2025-05-31", "2026-10-14")
-  history = ratified_from("2026-10-15")
-  expect south_on(history, day) == "South  lapsed"
-  expect south_on(history, "2026-10-15").starts_with("South  ratification")
-  expect south_on(history, "2027-03-02") == "South  not held so far"
+  traced = ratified_from("2026-10-15")
+  expect south_on(traced, day) == "South  lapsed"
+  expect south_on(traced, "2026-10-15").starts_with("South  ratification")
+  expect south_on(traced, "2027-03-02") == "South  not held so far"
 
   open = ratified_from("2026-11-15")
   expect south_on(open, day) == "South  apparently lapsed"
@@ -174,11 +185,15 @@ test "on an unheld day a tract is lapsed, or apparently so if that needs review"
 
 // The history of the example, ratified, reviewed in part and awaiting payment, with `extra` in each
 // kind of name that's printed.
-fn history_with(extra: Str) -> History {
+fn traced_with(extra: Str) -> Traced {
   var marked = json.encode(Lease {
     ..unrenewed_miller_lease(),
     ratifications: [r_1("2025-07-01", "2025-07-31")],
-    findings: [f_1(), f_2("2025-05-31")],
+    findings: [
+      f_1(),
+      f_2("2025-05-31"),
+      found("F-3", "North", :lapsed, "2025-05-31", "2025-05-31"),
+    ],
   })
 
   for start in ["MILLER", "North", "South", "Para", "P-", "D-", "FLOOD", "CHK", "Sec", "R-", "F-"] {
@@ -187,22 +202,22 @@ fn history_with(extra: Str) -> History {
 
   quoted = json.encode("{extra}")
   source = marked.replace("#", quoted[1..quoted.size - 1])
-  History.of(Lease.from_json(source), date("2026-12-31"))
+  Traced(Lease.from_json(source), date("2026-12-31"))
 }
 
-fn all_reports(history: History) -> List<Text> {
-  [whole(history), one_day(history, date("2025-05-30")), as_json(history)]
+fn all_reports(traced: Traced) -> List<Text> {
+  [whole(traced), one_day(traced, date("2025-05-30")), as_json(traced.history)]
 }
 
 fn expect_safe_with(extra: Str) {
-  history = history_with(extra)
-  plain = all_reports(history_with(""))
-  for i, printed in all_reports(history) {
+  traced = traced_with(extra)
+  plain = all_reports(traced_with(""))
+  for i, printed in all_reports(traced) {
     expect printed.lines().size == plain[i].lines().size
     expect printed.chars.all(char => char == '\n' or not char.is_unsafe_to_print())
   }
 
-  expect json.decode_strict<History>(as_json(history)) == history
+  expect json.decode_strict<History>(as_json(traced.history)) == traced.history
 }
 
 test "no name adds a line or controls the terminal, and the JSON keeps it exactly" (extra: Text) {

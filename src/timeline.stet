@@ -345,6 +345,11 @@ pub data Break { lapse: Day, revival: Day, holder: Size }
 // A tract's breaks in order, and its last lapse.
 pub data Life { breaks: List<Break>, lapse: Day }
 
+// Whether the tract is held on a day, if its lease began on `start`.
+pub fn Life.holds(self, start: Day, day: Day) -> Bool {
+  start <= day < @lapse and not @breaks.any(each => each.lapse <= day < each.revival)
+}
+
 pub fn life_of(stretches: [Stretch], tract: Size) -> Life {
   proved require is_complete(stretches, tract)
 
