@@ -6,8 +6,8 @@ import ./history { History }
 import ./lease { DrillingClause, Finding, Grace, Production, ProductionClause, Ratification }
 import ./samples {
   date, drilled, f_1, f_2, found, idle_finding, idle_lease, march_lease, march_run, miller_lease,
-  missed_month_lease, produced, r_1, ratified, renewed_lease, sample_lease, stopped,
-  two_calls_lease, two_tract_idle_lease, unrenewed_miller_lease,
+  missed_month_lease, produced, r_1, ratified, redrilled_lease, renewed_lease, sample_lease,
+  stopped, two_calls_lease, two_tract_idle_lease, unrenewed_miller_lease,
 }
 
 const miller: Str = embed "../examples/miller.json"
@@ -493,6 +493,27 @@ test "one finding can accept a tract's lapse, and conflict on its neighbor" with
     expect conflicts(lease, "2021-06-30") == ["F on A"]
     expect run_on(lease, "--as-of 2021-06-30").stdout
       .contains("B: lapse on 2021-01-01 accepted by F")
+  })
+}
+
+test "a lapse that a newer record reopens goes back to counsel, and isn't awaited" with scenarios {
+  findings = [idle_finding()]
+  drilling = Lease { ..redrilled_lease(), findings }
+  payment = Lease { ..renewed_lease("2022-01-20", from: "2022-01-20"), findings }
+  with_tool(() => {
+    expect to_do(drilling, "2022-01-19") == ["4 lapsed"]
+    for (lease, as_of, record) in [
+      (drilling, "2022-01-20", "D-1"),
+      (drilling, "2022-03-02", "D-1"),
+      (payment, "2022-01-31", "C-2"),
+    ] {
+      expect to_do(lease, as_of) == [
+        "1 apparently lapsed",
+        "A: apparent lapse on 2022-01-01",
+        "A: other later records don't revive it: {record}",
+      ]
+      expect not run_on(lease, "--as-of {as_of} --json").stdout.contains("next_lapse")
+    }
   })
 }
 

@@ -146,6 +146,7 @@ pub fn idle_lease(cap_days: Size? = none, grace: Grace? = none, days_to_pay: Siz
     clauses: Clauses {
       tracts_stand_alone: true,
       primary_term: PrimaryTerm { name: "Term", months: 12 },
+      drilling: DrillingClause { name: "Operations" },
       idle_payments: IdlePaymentClause {
         name: "Shut-in",
         amount: 100,
@@ -163,10 +164,15 @@ pub fn idle_lease(cap_days: Size? = none, grace: Grace? = none, days_to_pay: Siz
 }
 
 // The same lease, with C-2 for 2022.
-pub fn renewed_lease(on: Str, amount: Money = 100) -> Lease {
+pub fn renewed_lease(on: Str, amount: Money = 100, from: Str = "2022-01-01") -> Lease {
   var lease = idle_lease()
-  lease.idle_payments.push(IdlePayment { ..paid("W", "2022-01-01", on), id: "C-2", amount })
+  lease.idle_payments.push(IdlePayment { ..paid("W", from, on), id: "C-2", amount })
   lease
+}
+
+// The same lease, with drilling that began after C-1 ran out.
+pub fn redrilled_lease() -> Lease {
+  Lease { ..idle_lease(), drilling: [Drilling { ..drilled("W", "2022-01-20"), id: "D-1" }] }
 }
 
 // Counsel's finding that A lapsed when C-1 ran out.
