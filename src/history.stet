@@ -173,6 +173,16 @@ pub fn History.of(lease: Lease, as_of: Date) -> History fails Invalid | NotBegun
     }
   }
 
+  // Nor is it undone by a newer record: the lapse stays accepted, or else goes back to counsel.
+  claim if succeeds {
+    every number, tract in result.tracts {
+      if was_found_lapsed(lease, as_of, number, tract.lapse.date) {
+        tract.lapse.pay_by is none
+          and (tract.lapse.accepted_by is not none or tract.lapse.needs_review())
+      }
+    }
+  }
+
   claim if succeeds {
     result.is_all_held()
       == every tract in result.tracts { has_day(tract.periods, as_of.day_number()) }

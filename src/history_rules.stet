@@ -370,6 +370,14 @@ pub spec fn lists_its_conflicts(lease: Lease, as_of: Date, number: Int, tract: T
     }
 }
 
+// Counsel found that the tract lapsed on this date, whether or not a newer record has reopened
+// that.
+pub spec fn was_found_lapsed(lease: Lease, as_of: Date, number: Int, date: Date) -> Bool {
+  any finding in lease.findings {
+    finds(lease, as_of, finding, number, :lapsed) and finding.from.day_number() == date.day_number()
+  }
+}
+
 spec fn has_begun_by(lease: Lease, as_of: Date, record: Text, day: Int) -> Bool {
   any cited: grounds.Cited {
     cited.record == record

@@ -353,7 +353,8 @@ fn check_lapse(lapse: Lapse, own: [Accepted], offered: [Holder], findings: [Find
 // to have been checked already.
 fn awaited(lease: Lease, records: [Accepted], used: Used, tract: Tract, as_of: Date) -> Date? {
   clause = try lease.clauses.idle_payments
-  if tract.lapse.date > as_of or tract.lapse.accepted_by is not none { return none }
+  found = findings_for(lease, as_of, tract.name, :lapsed).map(finding => finding.from)
+  if tract.lapse.date > as_of or found.has(tract.lapse.date) { return none }
 
   before = try tract.held_on(try tract.lapse.date.plus_days(-1))
   if cap_for(before.basis) != :idle_payments { return none }
@@ -548,6 +549,29 @@ test "so does one that's been through legal review" (seed: u64) {
 test "so does one whose payments have just run out" (seed: u64) {
   (lease, as_of) = renewing_lease(seed)
   _ = check_against_model(lease, as_of)
+}
+
+test "so does one that was awaiting payment, once counsel finds that it lapsed" {
+  var reopened = 0
+  for seed in 0..300 {
+    (lease, as_of) = renewing_lease(u64(seed))
+    for number, tract in History.of(lease, as_of).tracts {
+      if tract.lapse.pay_by is none { continue }
+      day = tract.lapse.date
+      finding = Finding {
+        id: "new",
+        tracts: [tract.name],
+        outcome: :lapsed,
+        from: day,
+        through: day,
+      }
+
+      history = check_against_model(Lease { ..lease, findings: lease.findings + [finding] }, as_of)
+      if history.tracts[number].lapse.accepted_by is none { reopened += 1 }
+    }
+  }
+
+  expect reopened >= 20
 }
 
 test "the random leases reach every basis, cap and reason, close calls and late production" {
