@@ -35,6 +35,7 @@
 14. No tract is awaiting payment once its renewal would be late.
 15. A tract that's shown as held on the day that counsel found it lapsed needs review, unless that
     day is ratified. A finding counts once the as-of date has reached its `through`.
+16. A reopened lapse is never awaiting payment.
 
 ## Other rules that a user would notice
 

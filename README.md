@@ -93,7 +93,8 @@ Giving the reports their days settles it. How early it is depends on the lease:
 The renewal of an idle-well payment is due `days_to_pay` days after the day that follows its period.
 A tract is *awaiting payment* when all of these are so:
 
-- Its last lapse has come, and no finding accepts it.
+- Its last lapse has come, and no `lapsed` finding that reaches it and ends by the as-of date is
+  dated on that lapse. That goes for a lapse that a newer record has reopened, too.
 - The day before that lapse is shown as held by a payment, or by its grace.
 - That payment's renewal is due on or after the as-of date.
 - Payments have no cap, or what's left of it would cover the days from the lapse through the as-of
@@ -249,10 +250,8 @@ Legal review:
   - a last lapse that has come and isn't accepted, unless it's awaiting payment and lists no
     production
   - a conflict
-
-So a lapse that counsel accepted, and that newer drilling, a stoppage or a payment then reopened,
-isn't sent back for review while its renewal can still be paid. It's shown as in force and awaiting
-payment. REVIEWS.md lists that as a bug.
+- If a `lapsed` finding for a tract is dated on its last lapse and ends by the as-of date, that
+  lapse is accepted or needs review. It's never awaiting payment, even once it's reopened.
 
 Once the command has accepted its options, it traces the lease as of the date given. It exits with 2
 if it can't, with 3 if it can't write the report, and with 1 if the lease needs review. Otherwise

@@ -77,6 +77,11 @@ pub fn accepting(decisions: [Decision], tract: Size, lapse: Day, listed: [Ground
   })?.id
 }
 
+// Whether a finding is dated on a tract's lapse, even one that a newer record has reopened.
+pub fn is_found(decisions: [Decision], tract: Size, lapse: Day) -> Bool {
+  decisions.any(each => each.first == lapse and each.finds(:lapsed, tract))
+}
+
 spec fn conflicts(
   decision: Decision,
   tract: Int,

@@ -145,7 +145,9 @@ pub fn History.of(lease: Lease, as_of: Date) -> History fails Invalid | NotBegun
   }
 
   claim if succeeds {
-    every tract in result.tracts { awaits_just_when_due(lease, as_of, result.tracts, tract) }
+    every number, tract in result.tracts {
+      awaits_just_when_due(lease, as_of, result.tracts, number, tract)
+    }
   }
 
   // The office is never given a date to pay by that has passed.
@@ -175,12 +177,7 @@ pub fn History.of(lease: Lease, as_of: Date) -> History fails Invalid | NotBegun
 
   // Nor is it undone by a newer record: the lapse stays accepted, or else goes back to counsel.
   claim if succeeds {
-    every number, tract in result.tracts {
-      if was_found_lapsed(lease, as_of, number, tract.lapse.date) {
-        tract.lapse.pay_by is none
-          and (tract.lapse.accepted_by is not none or tract.lapse.needs_review())
-      }
-    }
+    every number, tract in result.tracts { heeds_its_finding(lease, as_of, number, tract.lapse) }
   }
 
   claim if succeeds {
@@ -267,6 +264,13 @@ pub fn History.of(lease: Lease, as_of: Date) -> History fails Invalid | NotBegun
     every finding in lease.findings {
       if is_overruled(lease, as_of, finding, number, tract.periods) { tract.conflicts.size > 0 }
     }
+  }
+
+  prove every number, tract in tracts {
+    was_found_lapsed(lease, as_of, number, tract.lapse.date)
+      == findings.is_found(facts.decisions, number, lives[number].lapse)
+  } by {
+    finding_carries_over(lease, as_of, facts.decisions, number, tract.lapse.date)
   }
 
   prove every number, tract in tracts {
@@ -411,17 +415,29 @@ fn Facts.tract(
   claim @give_conflicts(result.conflicts, number, stretches[0].first, life)
   claim warns_of_its_close_call(result, @today)
   claim has_its_next_lapse(result, @today)
-  claim has_its_pay_by(lease, result, @paid_days, @today)
+  claim result.lapse.date.day_number() == life.lapse
+  claim has_its_pay_by(
+    lease,
+    result,
+    findings.is_found(@decisions, number, life.lapse),
+    @paid_days,
+    @today,
+  )
 
   calls = gaps.past.map(run => @close_call(number, run))
   open = calls.first_where(call => call.cleared_by is none)
   periods = periods_of(@grounds, stretches, number)
-  last = @lapse(number, life.lapse, none)
+  pay_by = if findings.is_found(@decisions, number, life.lapse) {
+    none
+  } else {
+    renewals.pay_by(lease, periods, life.lapse, @paid_days, @today)
+  }
+
   tract = Tract {
     name,
     periods,
     earlier_lapses: life.breaks.map(each => @earlier_lapse(number, each)),
-    lapse: Lapse { ..last, pay_by: renewals.pay_by(lease, periods, last, @paid_days, @today) },
+    lapse: Lapse { ..@lapse(number, life.lapse, none), pay_by },
     close_calls: calls,
     conflicts: findings.conflicting(@decisions, number, stretches[0].first, life, @ratifications),
     close_call: open?.from else gaps.next.map(day => Date.from_day_number(day)),

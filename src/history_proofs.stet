@@ -330,6 +330,18 @@ proof fn clearings_carry_over(
   claim every call in calls { is_fairly_cleared(lease, as_of, number, call) }
 }
 
+proof fn finding_carries_over(
+  lease: Lease,
+  as_of: Date,
+  decisions: [Decision],
+  number: Size,
+  date: Date,
+) {
+  require number < lease.tracts.size, findings.are_of(decisions, lease, as_of.day_number())
+  claim was_found_lapsed(lease, as_of, number, date)
+    == findings.is_found(decisions, number, date.day_number())
+}
+
 spec fn Facts.give_conflicts(self, ids: [Text], tract: Int, start: Day, life: Life) -> Bool {
   findings.are_the_conflicts(ids, @decisions, tract, start, life, @ratifications)
 }

@@ -243,22 +243,20 @@ spec fn renewal_due(lease: Lease, periods: [Period]) -> Int? {
   grounds.last_day_of_months(payment.from, clause.months) + 1 + clause.days_to_pay
 }
 
-// There's a date to pay by just when a tract with these periods and this last lapse is awaiting
-// payment, given the days that payments had held by today.
+// Findings aside, there's a date to pay by just when a tract with these periods and this last lapse
+// is awaiting payment, given the days that payments had held by today.
 pub spec fn is_its_pay_by(
   pay_by: Date?,
   lease: Lease,
   periods: [Period],
-  lapse: Lapse,
+  lapse: Int,
   days_used: Int,
   today: Int,
 ) -> Bool {
-  first = lapse.date.day_number()
   due = renewal_due(lease, periods) else return pay_by is none
-  is_awaiting = first <= today
-    and lapse.accepted_by is none
+  is_awaiting = lapse <= today
     and today <= due
-    and if limit_of(lease, :idle_payments) is some(limit) { limit - days_used > today - first }
+    and if limit_of(lease, :idle_payments) is some(limit) { limit - days_used > today - lapse }
   match pay_by {
     some(date) => is_awaiting and date.day_number() == min(due, timeline.last_date)
     none => not is_awaiting
@@ -272,16 +270,33 @@ spec fn ends_at_its_lapse(tract: Tract) -> Bool {
 }
 
 // That's judged by what held the day before its last lapse, and no earlier lapse has such a date.
-spec fn has_its_pay_by(lease: Lease, tract: Tract, days_used: Int, today: Int) -> Bool {
-  is_its_pay_by(tract.lapse.pay_by, lease, tract.periods, tract.lapse, days_used, today)
+// Nor has a lapse that counsel found.
+spec fn has_its_pay_by(
+  lease: Lease,
+  tract: Tract,
+  is_found: Bool,
+  days_used: Int,
+  today: Int,
+) -> Bool {
+  pay_by = tract.lapse.pay_by
+  day = tract.lapse.date.day_number()
+  (if is_found { pay_by is none })
+    and (is_found or is_its_pay_by(pay_by, lease, tract.periods, day, days_used, today))
     and ends_at_its_lapse(tract)
     and every lapse in tract.earlier_lapses { lapse.pay_by is none }
 }
 
-pub spec fn awaits_just_when_due(lease: Lease, as_of: Date, tracts: [Tract], tract: Tract) -> Bool {
+pub spec fn awaits_just_when_due(
+  lease: Lease,
+  as_of: Date,
+  tracts: [Tract],
+  number: Int,
+  tract: Tract,
+) -> Bool {
   today = as_of.day_number()
   days_used = shared_days(tracts, :idle_payments, lease.effective.day_number(), today + 1)
-  has_its_pay_by(lease, tract, days_used, today)
+  is_found = was_found_lapsed(lease, as_of, number, tract.lapse.date)
+  has_its_pay_by(lease, tract, is_found, days_used, today)
 }
 
 // Something has come that no finding has settled: its last lapse, unless that's awaiting payment
@@ -375,6 +390,12 @@ pub spec fn lists_its_conflicts(lease: Lease, as_of: Date, number: Int, tract: T
 pub spec fn was_found_lapsed(lease: Lease, as_of: Date, number: Int, date: Date) -> Bool {
   any finding in lease.findings {
     finds(lease, as_of, finding, number, :lapsed) and finding.from.day_number() == date.day_number()
+  }
+}
+
+pub spec fn heeds_its_finding(lease: Lease, as_of: Date, number: Int, last: Lapse) -> Bool {
+  if was_found_lapsed(lease, as_of, number, last.date) {
+    last.pay_by is none and (last.accepted_by is not none or last.needs_review())
   }
 }
 

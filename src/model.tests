@@ -552,8 +552,9 @@ test "so does one whose payments have just run out" (seed: u64) {
 }
 
 test "so does one that was awaiting payment, once counsel finds that it lapsed" {
+  set_time_limit(120s)
   var reopened = 0
-  for seed in 0..300 {
+  for seed in 0..1000 {
     (lease, as_of) = renewing_lease(u64(seed))
     for number, tract in History.of(lease, as_of).tracts {
       if tract.lapse.pay_by is none { continue }

@@ -2,18 +2,19 @@
 // day, but gives the office a date to pay by.
 import time { Date }
 import ./grounds
-import ./history { Lapse, Period }
+import ./history { Period }
 import ./lease { Days, Lease }
 import ./timeline { Day }
 
-// Returns the date on which the renewal is due, if the tract with these periods and this last lapse
-// is awaiting payment. Payments had held `days_used` days by today.
-pub fn pay_by(lease: Lease, periods: [Period], lapse: Lapse, days_used: Days, today: Day) -> Date? {
+// Returns the date on which the renewal is due, if the tract with these periods is awaiting
+// payment. `lapse` is its last, on which counsel has made no finding. Payments had held `days_used`
+// days by today.
+pub fn pay_by(lease: Lease, periods: [Period], lapse: Day, days_used: Days, today: Day) -> Date? {
   claim history.is_its_pay_by(result, lease, periods, lapse, days_used, today)
 
   clause = try lease.clauses.idle_payments
-  days_waited = today - lapse.date.day_number() + 1
-  if days_waited < 1 or lapse.accepted_by is not none { return none }
+  days_waited = today - lapse + 1
+  if days_waited < 1 { return none }
   if clause.cap_days is some(allowed) and allowed - days_used < days_waited { return none }
 
   period = periods.last() else panic("the primary term holds every tract")
