@@ -6,8 +6,9 @@ import ./history { History }
 import ./lease { DrillingClause, Finding, Grace, Production, ProductionClause, Ratification }
 import ./samples {
   date, drilled, f_1, f_2, found, idle_finding, idle_lease, march_lease, march_run, miller_lease,
-  missed_month_lease, produced, r_1, ratified, redrilled_lease, renewed_lease, sample_lease,
-  stopped, two_calls_lease, two_tract_idle_lease, unrenewed_miller_lease,
+  missed_month_lease, produced, r_1, ratified, ratified_neighbor_lease, redrilled_lease,
+  renewed_lease, sample_lease, stopped, two_calls_lease, two_tract_idle_lease,
+  unrenewed_miller_lease,
 }
 
 const miller: Str = embed "../examples/miller.json"
@@ -514,6 +515,14 @@ test "a lapse that a newer record reopens goes back to counsel, and isn't awaite
       ]
       expect not run_on(lease, "--as-of {as_of} --json").stdout.contains("next_lapse")
     }
+  })
+}
+
+test "the headline's next date takes in a tract that's awaiting payment" with scenarios {
+  with_tool(() => {
+    printed = run_on(ratified_neighbor_lease("2029-12-31"), "--as-of 2022-01-31")
+    expect printed.exit_code == 5
+    expect printed.stdout.lines()[1] == "Next date it could lapse: 2022-03-03"
   })
 }
 

@@ -2,8 +2,8 @@ import ./history { History, Tract }
 import ./lease { Grace, IdlePayment, StoppageClause, Well }
 import ./random_leases { renewing_lease }
 import ./samples {
-  date, found, idle_lease, paid, ratified, renewed_lease, stopped, two_tract_idle_lease,
-  unrenewed_miller_lease,
+  date, found, idle_lease, paid, ratified, ratified_neighbor_lease, renewed_lease, stopped,
+  two_tract_idle_lease, unrenewed_miller_lease,
 }
 
 // Each tract's last lapse, with its date to pay by if it has one.
@@ -92,6 +92,33 @@ test "with no days to pay, the renewal is due on the day of the lapse" {
 test "a renewal that's due beyond the calendar is to be paid by its last day" {
   lease = idle_lease(days_to_pay: each(3_000_000, 1 << 56))
   expect lapses(lease, each("2022-01-31", "9999-12-31")) == ["2022-01-01, pay by 9999-12-31"]
+}
+
+// The lease's next lapse date and then each tract's, while A is awaiting C-1's renewal.
+fn next_lapses(lease: Lease) -> List<Text> {
+  history = History.of(lease, date("2022-01-31"))
+  expect lapses(lease)[0] == awaiting and history.tracts[0].close_call is none
+  expect history.caps[0].days_used == 365 and not history.needs_review()
+  days = [history.next_lapse] + history.tracts.map(tract => tract.next_lapse)
+  days.map(next => if next is some(day) { "{day}" } else { "none" })
+}
+
+test "a tract that's awaiting payment could next lapse on the day after it's due" {
+  expect next_lapses(ratified_neighbor_lease("2029-12-31"))
+    == ["2022-03-03", "2022-03-03", "2030-01-01"]
+  expect next_lapses(idle_lease()) == ["2022-03-03", "2022-03-03"]
+}
+
+test "it could lapse sooner, if the cap would run out first" {
+  (cap_days, day) = each((396, "2022-02-01"), (425, "2022-03-02"), (427, "2022-03-03"))
+  expect next_lapses(idle_lease(cap_days)) == [day, day]
+}
+
+test "that leaves the date of a neighbor that shares the cap as it was" {
+  var lease = ratified_neighbor_lease("2022-02-28", cap_days: 420)
+  lease.wells.push(Well { id: "V", tracts: ["B"] })
+  lease.idle_payments.push(IdlePayment { ..paid("V", "2022-03-01", on: "2022-01-01"), amount: 100 })
+  expect next_lapses(lease) == ["2022-02-25", "2022-02-25", "2022-04-25"]
 }
 
 // The same good payments, under a clause that leaves no time to pay.

@@ -185,6 +185,12 @@ pub fn two_tract_idle_lease(tracts_stand_alone: Bool) -> Lease {
   lease
 }
 
+// The same lease, with a tract B that's ratified from the end of the primary term.
+pub fn ratified_neighbor_lease(through: Str, cap_days: Size? = none) -> Lease {
+  ratifications = [ratified("B", "2021-01-01", through)]
+  Lease { ..idle_lease(cap_days), tracts: ["A", "B"], ratifications }
+}
+
 // The example lease without CHK-6012, which renews North's payment from 2026-11-01.
 pub fn unrenewed_miller_lease() -> Lease {
   var lease = miller_lease()
