@@ -195,6 +195,11 @@ pub fn History.of(lease: Lease, as_of: Date) -> History fails Invalid | NotBegun
 
   claim if succeeds { is_earliest_next_lapse(result.next_lapse, result.tracts) }
 
+  // An office that acts before the lease's next lapse date misses no date to pay by.
+  claim if succeeds {
+    every tract in result.tracts { warns_in_time(result.next_lapse, tract.lapse.pay_by) }
+  }
+
   start = lease.effective.day_number()
   today = as_of.day_number()
   if today < start { fail NotBegun { effective: lease.effective } }

@@ -444,3 +444,10 @@ pub spec fn is_earliest_next_lapse(earliest: Date?, tracts: [Tract]) -> Bool {
       if tract.next_lapse is some(own) { earliest is some(date) and date <= own }
     }
 }
+
+// It's no later than the first day on which the renewal is late, if the calendar has that day.
+pub spec fn warns_in_time(next_lapse: Date?, pay_by: Date?) -> Bool {
+  if pay_by is some(due) and due.day_number() < timeline.last_date {
+    next_lapse is some(date) and date.day_number() <= due.day_number() + 1
+  }
+}

@@ -300,7 +300,19 @@ fn conflicts(lease: Lease, as_of: Date, tract: Tract) -> List<Text> {
     .map(finding => "{finding.id}")
 }
 
-fn check_warnings(lease: Lease, records: [Accepted], history: History) {
+// The first day on which an awaited renewal is late, or that the cap would no longer cover.
+fn end_of_wait(lease: Lease, used: Used, lapse: Lapse, as_of: Date) -> Date? {
+  due = try lapse.pay_by
+  var day = lapse.date, spent = used.before(:idle_payments, next_day(as_of))
+  while day <= due and (limit(lease, :idle_payments) is not some(days) or spent < days) {
+    day = next_day(day)
+    spent += 1
+  }
+
+  day
+}
+
+fn check_warnings(lease: Lease, records: [Accepted], used: Used, history: History) {
   var needs_review = false
   for number, days in close_calls(lease, records, history) {
     tract = history.tracts[number]
@@ -312,7 +324,8 @@ fn check_warnings(lease: Lease, records: [Accepted], history: History) {
     })
 
     expect tract.close_calls == calls and tract.close_call == open.first()
-    expect tract.next_lapse == if tract.lapse.has_come { none } else { next }
+    lost = end_of_wait(lease, used, tract.lapse, history.as_of)
+    expect tract.next_lapse == if tract.lapse.has_come { lost } else { next }
     if open.any(day => day <= history.as_of) { needs_review = true }
     if tract.lapses().any(lapse => lapse.needs_review()) { needs_review = true }
     expect tract.conflicts == conflicts(lease, history.as_of, tract)
@@ -421,7 +434,7 @@ fn check_against_model(lease: Lease, as_of: Date) -> History {
     expect tract.earlier_lapses.all(lapse => lapse.pay_by is none)
   }
 
-  check_warnings(lease, records, history)
+  check_warnings(lease, records, used, history)
   check_cap_uses(lease, used, history)
   check_set_aside(lease, records, history)
   history

@@ -197,3 +197,20 @@ test "a renewal that's paid on the date to pay by is on time, and a day later it
 
   expect seen.size == 7
 }
+
+test "where all tracts are held alike, a renewal's cap lasts until the next lapse date" {
+  var ran_out = 0
+  for seed in 0..1000 {
+    (drawn, as_of) = renewing_lease(u64(seed))
+    var lease = drawn
+    lease.clauses.tracts_stand_alone = false
+    tract = History.of(lease, as_of).tracts[0]
+    due = tract.lapse.pay_by else continue
+    lapse = renewed_on(due, lease, tract).tracts[0].lapse
+    if not lapse.caps_used_up.has(:idle_payments) { continue }
+    expect tract.next_lapse is some(warned) and warned <= lapse.date
+    if lapse.date <= due { ran_out += 1 }
+  }
+
+  expect ran_out >= 10
+}
