@@ -30,12 +30,15 @@
     date. Splitting it into reports for the same days and totals, each with some oil or gas, changes
     no lapse date, close call or days used.
 11. A lapsed tract is held again only from the first day of a ratification that reaches it.
-12. A finding changes no held day, lapse date, next lapse date or days used.
-13. Awaiting payment changes no held day, lapse date, next lapse date or days used.
+12. A finding changes no held day, lapse date or days used. Nor does it change a next lapse date,
+    except that a tract loses its date when a finding ends its wait for payment.
+13. Awaiting payment changes no held day, lapse date or days used. It gives the waiting tract a next
+    lapse date, and changes no other tract's.
 14. No tract is awaiting payment once its renewal would be late.
 15. A tract that's shown as held on the day that counsel found it lapsed needs review, unless that
     day is ratified. A finding counts once the as-of date has reached its `through`.
 16. A reopened lapse is never awaiting payment.
+17. The lease's next lapse date is never later than the day after any date to pay by.
 
 ## Other rules that a user would notice
 
@@ -87,7 +90,7 @@
 - A tract that's held on the as-of date has a next lapse date. It's the first day after the as-of
   date on which being held depends on which days of a month wells produced, or else its lapse date.
   That's so whatever close calls came before, even one that's still running. The lease's is the
-  earliest of its tracts', so it leaves out those that are awaiting payment.
+  earliest of its tracts', including those that are awaiting payment.
 - Where caps are involved, close calls err early or long, and next lapse dates early. A cap is taken
   to be spent on every day that some tract might need it. That takes in a tract that's shown as
   lapsing for want of one cap, if third tracts spent days of that cap after their own close calls:

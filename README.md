@@ -107,9 +107,17 @@ CHK-6012, the example has this section, with `--on` too:
     Payments due
       North: renew CHK-5630 by 2027-01-30
 
-Waiting holds no day and spends none of the cap, and the tract has no next lapse date. In the
-library, `is_awaiting_payment` is true and `is_all_held` is false. Close calls and earlier lapses
-are reviewed as usual.
+Waiting holds no day and spends none of the cap. In the library, `is_awaiting_payment` is true and
+`is_all_held` is false. Close calls, conflicts and earlier lapses are reviewed as usual.
+
+The tract's next lapse date is the day after `pay_by` or, if sooner, its lapse date plus the days
+left of the payments' cap (allowed less used). There's none if that's after 9999-12-31. From that
+date on, `--on` shows the tract as "not held so far", or as "apparently lapsed" if its lapse needs
+review.
+
+The cap's date is an estimate where tracts share the cap or reports lack days. It takes "days used"
+as it stands, though a neighbor may have spent the same calendar days, or a well may have produced
+on fewer days than are shown. So the cap can really run out later or sooner.
 
 If the lapse lists later production, it still needs review, since production never silently revives
 a tract. The payment is listed as due, but the tract counts as apparently lapsed.
@@ -226,9 +234,10 @@ Lapses:
   from the lease's start on.
 - All production that counts for a tract, on a day that a lapse leaves unheld, is listed with that
   lapse.
-- A tract has a next lapse date unless its last lapse has come, so one that's awaiting payment has
-  none. That date is after the as-of date and no later than the tract's lapse date. The lease's is
-  the earliest of its tracts'.
+- A tract whose last lapse hasn't come has a next lapse date, no later than that lapse. One that's
+  awaiting payment has the date given under "Awaiting payment", and any other has none. Each is
+  after the as-of date. The lease's is the earliest of its tracts', and is never later than the day
+  after any `pay_by`.
 - A tract's last lapse has a `pay_by` just when the four conditions under "Awaiting payment" hold,
   and no earlier lapse has one. It's the renewal's due date, but at most 9999-12-31, and is never
   before the as-of date. That doesn't mean that the cap will last until then.
@@ -275,9 +284,11 @@ Where the proofs stop:
   close calls and next lapse date, which clause, record or finding is named when several apply, the
   other records listed with a lapse, which caps are listed, that a fitting finding does accept a
   lapse, the order of conflicts, and the records set aside and why.
-- On random leases, findings change no held day, lapse date, next lapse date or days used.
-- On random leases, those dates and days are also the same whether or not there's time left to renew
-  a payment. A renewal that's paid on its `pay_by` is on time, and one paid a day later is late.
+- On random leases, findings change no held day, lapse date, next lapse date or days used. Nor does
+  having time left to renew a payment. The one exception is that a lapsed tract has a next lapse
+  date only while it's awaiting payment.
+- On random leases, a renewal that's paid on its `pay_by` is on time, and one paid a day later is
+  late. Where tracts don't stand alone, its cap doesn't run out before the next lapse date shown.
 - Wells that stop and start at random are reported run by run, and each lapse is checked against the
   days on which they really produced. Splitting a report that counts into runs changes no lapse
   date, close call or days used.

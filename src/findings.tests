@@ -1,6 +1,6 @@
 import ./history { CloseCall, History }
 import ./lease { Finding, Ratification }
-import ./random_leases { reviewed_lease }
+import ./random_leases { renewing_lease, reviewed_lease }
 import ./samples {
   date, f_1, f_2, found, miller_lease, r_1, ratified, sample_lease, two_calls_lease,
 }
@@ -143,19 +143,29 @@ fn unsettled(take tract: Tract) -> Tract {
   for edit call in tract.close_calls { call.cleared_by = none }
   for edit lapse in tract.earlier_lapses { lapse.accepted_by = none }
   tract.lapse.accepted_by = none
-  tract.lapse.pay_by = none
+  if tract.lapse.pay_by.take() is not none { tract.next_lapse = none }
   Tract { ..tract, close_call: none, conflicts: [] }
 }
 
 test "a finding changes no held day, lapse date, next lapse date or days used" {
   var settled = 0
-  for seed in 0..1000 {
-    (lease, as_of) = reviewed_lease(u64(seed))
+  for seed in 0..1300 {
+    (lease, as_of) = if seed < 1000 { reviewed_lease(u64(seed)) } else { renewing_lease(u64(seed)) }
     before = History.of(Lease { ..lease, findings: [] }, as_of)
     after = History.of(lease, as_of)
     expect after.tracts.map(tract => unsettled(tract))
       == before.tracts.map(tract => unsettled(tract))
-    expect after.next_lapse == before.next_lapse and after.caps == before.caps
+    expect after.caps == before.caps
+
+    // The one exception is a wait for payment that a finding has ended.
+    kept = List.filled_by(before.tracts.size, number => {
+      was = before.tracts[number]
+      is_ended = was.lapse.pay_by is not none and after.tracts[number].lapse.pay_by is none
+      if is_ended { none } else { was.next_lapse }
+    })
+
+    expect after.tracts.map(tract => tract.next_lapse) == kept
+    expect after.next_lapse == kept.filter_map(next => next).min()
     if after.tracts != before.tracts { settled += 1 }
   }
 

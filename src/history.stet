@@ -13,7 +13,7 @@ part history_rules, history_proofs
 pub data History {
   lease: Name,
   as_of: Date,
-  // The earliest of the tracts' next lapse dates. It's none if they've all lapsed.
+  // The earliest of the tracts' next lapse dates. It's none if no tract has one.
   next_lapse: Date?,
   tracts: List<Tract>,
   caps: List<CapUse>,
@@ -37,7 +37,8 @@ pub data Tract {
   // as-of date.
   close_call: Date?,
   // The first close call after the as-of date, or else the lapse date. It's none once it has
-  // lapsed.
+  // lapsed, unless it's awaiting payment. Then it's the day after `pay_by`, or the day on which the
+  // cap would run out if that's sooner.
   next_lapse: Date?,
 }
 
@@ -285,10 +286,12 @@ pub fn History.of(lease: Lease, as_of: Date) -> History fails Invalid | NotBegun
     verdict_carries_over(lease, as_of, number, tract)
   }
 
+  next_lapse = tracts.filter_map(tract => tract.next_lapse).min()
+  proof earliest_warns_in_time(next_lapse, tracts)
   History {
     lease: lease.id,
     as_of,
-    next_lapse: tracts.filter_map(tract => tract.next_lapse).min(),
+    next_lapse,
     tracts,
     caps: cap_uses(lease, evidence.grounds, stretches, today),
     set_aside: evidence.set_aside + findings.set_aside(facts.decisions, tracts),
@@ -446,7 +449,10 @@ fn Facts.tract(
     close_calls: calls,
     conflicts: findings.conflicting(@decisions, number, stretches[0].first, life, @ratifications),
     close_call: open?.from else gaps.next.map(day => Date.from_day_number(day)),
-    next_lapse: next_lapse_of(gaps.next, life.lapse, @today),
+    next_lapse: match pay_by {
+      some(due) => renewals.next_lapse(lease, due, life.lapse, @paid_days)
+      none => next_lapse_of(gaps.next, life.lapse, @today)
+    },
   }
 
   proof life_carries_over(life, @grounds, stretches, number, tract)

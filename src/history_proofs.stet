@@ -432,6 +432,12 @@ proof fn last_period_ends_at_the_lapse(start: Int, tract: Tract) {
   }
 }
 
+proof fn earliest_warns_in_time(earliest: Date?, tracts: [Tract]) {
+  require is_earliest_next_lapse(earliest, tracts)
+  require every tract in tracts { warns_in_time(tract.next_lapse, tract.lapse.pay_by) }
+  claim every tract in tracts { warns_in_time(earliest, tract.lapse.pay_by) }
+}
+
 spec fn shows_run(call: CloseCall, run: Run) -> Bool {
   call.from.day_number() == run.first and call.through.day_number() == run.last
 }

@@ -226,10 +226,12 @@ pub spec fn lapses_only_when_it_must(
     }
 }
 
-// A tract has a next lapse date just while it's held, and that's never later than its lapse.
+// A next lapse date is still to come. Unless a tract is awaiting payment, it has one just while
+// it's held, and that's never later than its lapse.
 pub spec fn has_its_next_lapse(tract: Tract, today: Int) -> Bool {
   match tract.next_lapse {
-    some(next) => today < next.day_number() <= tract.lapse.date.day_number()
+    some(next) => today < next.day_number()
+      and (tract.lapse.pay_by is not none or next.day_number() <= tract.lapse.date.day_number())
     none => tract.lapse.date.day_number() <= today
   }
 }
@@ -263,6 +265,28 @@ pub spec fn is_its_pay_by(
   }
 }
 
+// A renewal that's paid on this day is on time, and the cap covers the days from the lapse through
+// it.
+spec fn can_wait_until(day: Int, lease: Lease, pay_by: Date, lapse: Int, days_used: Int) -> Bool {
+  day <= pay_by.day_number()
+    and if limit_of(lease, :idle_payments) is some(limit) { limit - days_used > day - lapse }
+}
+
+// The next lapse date is the first day that the tract can't wait until, if the calendar has one.
+pub spec fn ends_the_wait(
+  next: Date?,
+  lease: Lease,
+  pay_by: Date,
+  lapse: Int,
+  days_used: Int,
+) -> Bool {
+  match next {
+    some(date) => can_wait_until(date.day_number() - 1, lease, pay_by, lapse, days_used)
+      and not can_wait_until(date.day_number(), lease, pay_by, lapse, days_used)
+    none => can_wait_until(timeline.last_date, lease, pay_by, lapse, days_used)
+  }
+}
+
 spec fn ends_at_its_lapse(tract: Tract) -> Bool {
   if tract.periods.last() is some(period) {
     period.through.day_number() + 1 == tract.lapse.date.day_number()
@@ -282,6 +306,7 @@ spec fn has_its_pay_by(
   day = tract.lapse.date.day_number()
   (if is_found { pay_by is none })
     and (is_found or is_its_pay_by(pay_by, lease, tract.periods, day, days_used, today))
+    and (if pay_by is some(due) { ends_the_wait(tract.next_lapse, lease, due, day, days_used) })
     and ends_at_its_lapse(tract)
     and every lapse in tract.earlier_lapses { lapse.pay_by is none }
 }
@@ -329,7 +354,10 @@ pub spec fn warns_of_its_close_call(tract: Tract, today: Int) -> Bool {
       some(call) => date == call.from
       none => date.day_number() > today and tract.next_lapse == date
     }
-    none => open is none and (tract.next_lapse is none or tract.next_lapse == tract.lapse.date)
+    none => open is none
+      and (tract.next_lapse is none
+        or tract.next_lapse == tract.lapse.date
+        or tract.lapse.pay_by is not none)
   }
 }
 

@@ -299,6 +299,7 @@ test "a lease that's awaiting payment gives the date to pay by, and exits with 5
     expect printed.exit_code == 5
       and printed.stdout.lines() == [
         "Lease L-3 as of {as_of}: in force, awaiting payment",
+        "Next date it could lapse: 2022-03-03",
         "",
         "Payments due",
         "  A: renew C-1 by 2022-03-02",
@@ -322,17 +323,26 @@ test "a lease that's awaiting payment gives the date to pay by, and exits with 5
 fn idle_row_on(day: Str) -> Text {
   printed = run_on(idle_lease(), "--as-of 2022-01-31 --on {day}")
   expect verdict(printed) == "5 in force, awaiting payment"
-  expect printed.stdout.lines()[2..6]
+  expect printed.stdout.lines()[3..7]
     == ["Payments due", "  A: renew C-1 by 2022-03-02", "", "On {day}"]
-  printed.stdout.lines()[6].trim()
+  printed.stdout.lines()[7].trim()
 }
 
-test "--on shows a tract as awaiting payment from its lapse date on" with scenarios {
+test "--on shows a tract as awaiting payment from its lapse until its next" with scenarios {
   with_tool(() => {
     expect idle_row_on("2021-12-31") == "A  idle-well payment  Shut-in  C-1"
-    for day in ["2022-01-01", "2022-01-15", "2023-01-01"] {
+    for day in ["2022-01-01", "2022-01-15", "2022-03-02"] {
       expect idle_row_on(day) == "A  awaiting payment"
     }
+
+    for day in ["2022-03-03", "2023-01-01"] { expect idle_row_on(day) == "A  not held so far" }
+
+    capped = run_on(idle_lease(cap_days: 396), "--as-of 2022-01-31 --on 2022-02-01")
+    expect capped.stdout.ends_with("  A  not held so far\n")
+
+    // It goes by the tract's own date, and not the lease's.
+    both = run_on(ratified_neighbor_lease("2022-01-31"), "--as-of 2022-01-31 --on 2022-02-01")
+    expect both.stdout.ends_with("  A  awaiting payment\n  B  not held so far\n")
   })
 }
 
@@ -430,6 +440,8 @@ test "production during the wait is flagged for review, but drilling alone isn't
     both = "apparently lapsed, awaiting payment\n"
     expect run_on(resumed, "--as-of 2022-02-28").stdout.contains("  2022-01-01 {both}")
     expect run_on(resumed, "--as-of 2022-02-28 --on 2022-02-15").stdout.ends_with("  A  {both}")
+    late = run_on(resumed, "--as-of 2022-02-28 --on 2022-03-03")
+    expect late.stdout.ends_with("  A  apparently lapsed\n")
 
     // The renewal leaves no lapse for the production to follow.
     idle_payments = renewed_lease("2022-02-28").idle_payments

@@ -1,5 +1,5 @@
 // A tract that lapses when a payment runs out may only be waiting for the renewal. That holds no
-// day, but gives the office a date to pay by.
+// day, but gives the office a date to pay by, and a next lapse date.
 import time { Date }
 import ./grounds
 import ./history { Period }
@@ -27,4 +27,17 @@ pub fn pay_by(lease: Lease, periods: [Period], lapse: Day, days_used: Days, toda
 
   // No payment can be dated later than the calendar's last day.
   Date.from_day_number(min(due, timeline.last_date))
+}
+
+// Returns the first day on which that renewal is late, or that the cap wouldn't cover, if the
+// calendar has it.
+pub fn next_lapse(lease: Lease, pay_by: Date, lapse: Day, days_used: Days) -> Date? {
+  claim history.ends_the_wait(result, lease, pay_by, lapse, days_used)
+
+  var day: Int = pay_by.day_number() + 1
+  if lease.clauses.idle_payments?.cap_days is some(allowed) {
+    day = min(day, lapse + allowed - days_used)
+  }
+
+  if day > timeline.last_date { none } else { Date.from_day_number(day) }
 }

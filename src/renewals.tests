@@ -21,7 +21,7 @@ test "a tract is awaiting payment from its lapse until the renewal is due" {
   expect lapses(idle_lease(), as_of) == [awaiting]
 
   history = History.of(idle_lease(), date(as_of))
-  expect history.caps[0].days_used == 365 and history.next_lapse is none
+  expect history.caps[0].days_used == 365 and history.next_lapse == date("2022-03-03")
   expect history.tracts[0].held_on(date("2022-01-01")) is none and not history.is_all_held()
 }
 
@@ -121,6 +121,20 @@ test "that leaves the date of a neighbor that shares the cap as it was" {
   expect next_lapses(lease) == ["2022-02-25", "2022-02-25", "2022-04-25"]
 }
 
+test "a wait that outlasts the calendar has no next lapse date, unless the cap ends it" {
+  as_of = date("2022-01-31")
+  last = date("9999-12-31")
+  days = time.days_between(date("2022-01-01"), last)
+  expect History.of(idle_lease(days_to_pay: days - 1), as_of).next_lapse == last
+
+  days_to_pay = each(days, 1 << 56)
+  for cap_days in [none, some(365 + days + 1), some(1 << 56)] {
+    expect History.of(idle_lease(cap_days, days_to_pay: days_to_pay), as_of).next_lapse is none
+  }
+
+  expect History.of(idle_lease(365 + days, days_to_pay: days_to_pay), as_of).next_lapse == last
+}
+
 // The same good payments, under a clause that leaves no time to pay.
 fn with_no_days_to_pay(take lease: Lease, as_of: Date) -> Lease {
   edit clause = lease.clauses.idle_payments else return lease
@@ -133,20 +147,24 @@ fn with_no_days_to_pay(take lease: Lease, as_of: Date) -> Lease {
   lease
 }
 
-fn without_pay_by(take history: History) -> History {
-  for edit tract in history.tracts { tract.lapse.pay_by = none }
+fn without_waiting(take history: History) -> History {
+  for edit tract in history.tracts {
+    if tract.lapse.pay_by.take() is not none { tract.next_lapse = none }
+  }
+
+  history.next_lapse = history.tracts.filter_map(tract => tract.next_lapse).min()
   history
 }
 
-test "awaiting payment changes no held day, lapse date, next lapse date or days used" {
+test "awaiting payment changes no held day, lapse date, days used or other tract's next lapse" {
   var changed = 0
   for seed in 0..1000 {
     (lease, as_of) = renewing_lease(u64(seed))
     waiting = History.of(lease, as_of)
     strict = History.of(with_no_days_to_pay(lease, as_of), as_of)
     if waiting.tracts != strict.tracts { changed += 1 }
-    expect without_pay_by(History { ..waiting, set_aside: strict.set_aside })
-      == without_pay_by(strict)
+    expect without_waiting(History { ..waiting, set_aside: strict.set_aside })
+      == without_waiting(strict)
   }
 
   expect changed >= 200

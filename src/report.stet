@@ -234,6 +234,10 @@ fn day_row(tract: Tract, date: Date) -> List<Text> {
 
   lapses = tract.lapses()
   lapse = lapses.last_where(each => each.date <= date) else return [tract.name, "not yet leased"]
+  if lapse.pay_by is not none and tract.next_lapse is some(end_of_wait) and date >= end_of_wait {
+    return [tract.name, if lapse.needs_review() { "apparently lapsed" } else { "not held so far" }]
+  }
+
   [tract.name, standing(lapse)]
 }
 

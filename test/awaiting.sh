@@ -28,6 +28,7 @@ code=0
 "$PROGRAM" lease.json --as-of 2026-04-01 > out || code=$?
 [ "$code" = 5 ]
 grep -qxF 'Lease BIG as of 2026-04-01: in force, awaiting payment' out
+grep -qxF 'Next date it could lapse: 2026-04-02' out
 [ "$(grep -c '^  T[0-9]*: renew C[0-9]*/2025-12 by 2026-04-01$' out)" = 50 ]
 [ "$(grep -c '^  2026-01-01 awaiting payment$' out)" = 50 ]
 [ "$(grep -c 'review' out)" = 0 ]
