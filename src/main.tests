@@ -538,6 +538,18 @@ test "the headline's next date takes in a tract that's awaiting payment" with sc
   })
 }
 
+test "a payment that's due names the later records that don't close the gap" with scenarios {
+  (lease, record) =
+    each((renewed_lease("2021-12-15", from: "2022-01-02"), "C-2"), (redrilled_lease(), "D-1"))
+  later = "A: later records don't close the gap: {record}"
+  with_tool(() => {
+    expect to_do(lease) == ["5 in force, awaiting payment", renew_a, later]
+    expect run_on(lease, "--as-of 2022-01-31 --on 2022-01-15").stdout
+      .contains("\nPayments due\n  {renew_a}\n  {later}\n\n")
+    expect to_do(idle_lease()) == ["5 in force, awaiting payment", renew_a]
+  })
+}
+
 test "a name can't forge a line or control the terminal" with scenarios {
   with_tool(() => {
     hostile = miller.replace("South", `S\n\u001b`).replace("P-10", `P\r\n`).replace("LER", `\n`)
