@@ -95,6 +95,29 @@ test "both reports list each payment that's due, and the headline says so" (seed
   }
 }
 
+test "once a lapse has come, both reports name each of its records until it's accepted" {
+  var unreviewed = 0
+  for seed in 0..1000 {
+    traced = drawn(u64(seed), :renewing)
+    for printed in [whole(traced), one_day(traced, traced.history.as_of)] {
+      to_do = lines_under("For legal review", printed) + lines_under("Payments due", printed)
+      for tract in traced.history.tracts {
+        named = to_do
+          .filter(each => each.starts_with("{tract.name}: "))
+          .flat_map(each => each.replace(": ", ", ").split_text(", ").map(id => "{id}"))
+        for lapse in tract.lapses().filter(each => each.has_come and each.accepted_by is none) {
+          for id in lapse.later_production + lapse.later_records {
+            expect named.has(id)
+            if not lapse.needs_review() { unreviewed += 1 }
+          }
+        }
+      }
+    }
+  }
+
+  expect unreviewed >= 20
+}
+
 fn titles(printed: Str) -> List<Text> {
   printed.split_text("\n\n").map(part => "{part.lines()[0]}")[1..]
 }
