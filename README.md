@@ -107,6 +107,13 @@ CHK-6012, the example has this section, with `--on` too:
     Payments due
       North: renew CHK-5630 by 2027-01-30
 
+If the lapse lists later drilling, stoppages or payments, a second line names them. They need no
+review, but check their dates. Here C-2's period was entered as beginning a day late:
+
+    Payments due
+      A: renew C-1 by 2022-03-02
+      A: later records don't close the gap: C-2
+
 Waiting holds no day and spends none of the cap. In the library, `is_awaiting_payment` is true and
 `is_all_held` is false. Close calls, conflicts and earlier lapses are reviewed as usual.
 
@@ -300,8 +307,9 @@ Where the proofs stop:
   and some choice leaves it unheld at each end of every other. With caps one may err early or long,
   and only the model and some examples say by how much. A lease whose days are all given has none.
 - On random leases, the printed reports list all that needs review, and nothing else, and each
-  payment that's due. The full one lists all that's settled, and shows each day once. The rest of
-  their wording, reading and writing the JSON, and the command's options are tested by example.
+  payment that's due. They name every record listed with a lapse that has come and isn't accepted.
+  The full one lists all that's settled, and shows each day once. The rest of their wording, reading
+  and writing the JSON, and the command's options are tested by example.
 - No name can add a line to a report or control the terminal. The JSON escapes such characters, and
   the other reports replace them or leave them out.
 

@@ -3,7 +3,7 @@ import json
 import tasks
 import server/scenarios { CommandResult, run_command }
 import ./history { History }
-import ./lease { DrillingClause, Finding, Grace, Production, ProductionClause, Ratification }
+import ./lease { Finding, Grace, Production, ProductionClause, Ratification }
 import ./samples {
   date, drilled, f_1, f_2, found, idle_finding, idle_lease, march_lease, march_run, miller_lease,
   missed_month_lease, produced, r_1, ratified, ratified_neighbor_lease, redrilled_lease,
@@ -424,17 +424,18 @@ test "a tract that's awaiting payment still has its close calls reviewed" with s
 
 test "production during the wait is flagged for review, but drilling alone isn't" with scenarios {
   var lease = Lease { ..idle_lease(), drilling: [drilled("W", "2022-01-10")] }
-  lease.clauses.drilling = DrillingClause { name: "Operations" }
   lease.clauses.production = ProductionClause { name: "Habendum" }
   resumed = Lease { ..lease, production: [produced("W", "2022-02")] }
+  later = "A: later records don't close the gap: W/rig"
   with_tool(() => {
-    expect to_do(lease, "2022-02-28") == ["5 in force, awaiting payment", renew_a]
+    expect to_do(lease, "2022-02-28") == ["5 in force, awaiting payment", renew_a, later]
     expect to_do(resumed, "2022-02-28") == [
       "1 apparently lapsed, awaiting payment",
       "A: apparent lapse on 2022-01-01",
       "A: later production doesn't revive it: W/2022-02",
       "A: other later records don't revive it: W/rig",
       renew_a,
+      later,
     ]
 
     both = "apparently lapsed, awaiting payment\n"

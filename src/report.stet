@@ -187,7 +187,10 @@ fn reviews(traced: Traced) -> Text {
 fn payments_due(history: History) -> Text {
   lines = history.tracts.filter_map(tract => {
     due = try tract.lapse.pay_by
-    line("{tract.name}: renew {tract.last_period().record} by {due}")
+    renew = line("{tract.name}: renew {tract.last_period().record} by {due}")
+    later = tract.lapse.later_records
+    if later.is_empty() { return renew }
+    renew + line("{tract.name}: later records don't close the gap: {listed(later)}")
   })
 
   section("Payments due", lines.join(""))

@@ -82,11 +82,17 @@ test "both reports list all that needs review, and nothing else" (seed: u64, kin
 test "both reports list each payment that's due, and the headline says so" (seed: u64) {
   traced = drawn(seed, :renewing)
   history = traced.history
-  due = history.tracts.filter_map(tract => {
-    day = try tract.lapse.pay_by
-    period = try tract.held_on(try tract.lapse.date.plus_days(-1))
-    "{tract.name}: renew {period.record} by {day}"
-  })
+  var due = List<Text>()
+  for tract in history.tracts {
+    day = tract.lapse.pay_by else continue
+    last_held = tract.lapse.date.plus_days(-1) else panic("within the calendar")
+    period = tract.held_on(last_held) else panic("a payment held it")
+    due.push("{tract.name}: renew {period.record} by {day}")
+    later = tract.lapse.later_records.join(", ")
+    if not later.is_empty() {
+      due.push("{tract.name}: later records don't close the gap: {later}")
+    }
+  }
 
   for printed in [whole(traced), one_day(traced, history.tracts[0].periods[0].from)] {
     expect lines_under("Payments due", printed) == due
