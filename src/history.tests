@@ -1,4 +1,5 @@
-import ./samples { date, drilled, paid, produced, sample_lease, stopped }
+import ./lease { Grace, Stoppage, StoppageClause }
+import ./samples { date, drilled, idle_lease, paid, produced, sample_lease, stopped }
 
 fn lines(tract: Tract) -> List<Text> {
   tract.periods.map(period => "{period.from} {period.through} {period.clause} {period.record}")
@@ -72,6 +73,41 @@ test "the next lapse comes where the cap runs out, though the period is paid for
   history = History.of(Lease { ..sample_lease(), idle_payments: payments }, date("2022-01-31"))
   expect history.next_lapse == date("2021-01-01").plus_days(500)
   expect history.tracts[0].lapse.caps_used_up == [:idle_payments]
+}
+
+// Adds S-1, which is within C-1's year, and S-2, which follows that year.
+fn stopped_twice(take lease: Lease, cap_days: Size?) -> History {
+  lease.clauses.stoppages = StoppageClause { name: "Force majeure", cap_days }
+  lease.stoppages = [
+    Stoppage { ..stopped("A", "2021-03-01", "2021-05-29"), id: "S-1" },
+    Stoppage { ..stopped("A", "2022-01-01"), id: "S-2" },
+  ]
+  History.of(lease, date("2022-03-15"))
+}
+
+fn days_used(history: History) -> List<Int> { history.caps.map(use => use.days_used) }
+
+test "a stoppage doesn't spend its cap on days that a payment with no cap holds" {
+  history = stopped_twice(idle_lease(), 90)
+  expect lines(history.tracts[0])[1..]
+    == ["2021-01-01 2021-12-31 Shut-in C-1", "2022-01-01 2022-03-15 Force majeure S-2"]
+  expect days_used(history) == [74, 365] and history.next_lapse == date("2022-03-16")
+  expect history.is_all_held() and not history.needs_review()
+
+  with_grace = stopped_twice(idle_lease(grace: Grace { name: "Grace", days: 10 }), 90)
+  expect lines(with_grace.tracts[0])[2..]
+    == ["2022-01-01 2022-01-10 Grace C-1", "2022-01-11 2022-03-15 Force majeure S-2"]
+  expect days_used(with_grace) == [64, 375]
+}
+
+test "a stoppage comes before a payment if both have caps, or neither has" {
+  both = stopped_twice(idle_lease(cap_days: 1000), 90)
+  expect lines(both.tracts[0])[2] == "2021-03-01 2021-05-29 Force majeure S-1"
+  expect days_used(both) == [90, 275]
+  expect both.tracts[0].lapse.date == date("2022-01-01") and both.needs_review()
+
+  neither = stopped_twice(idle_lease(), none)
+  expect days_used(neither) == [164, 275] and neither.is_all_held() and not neither.needs_review()
 }
 
 test "without a Pugh clause, one well holds every tract" {
