@@ -1,4 +1,5 @@
 import ./lease { Grace, Stoppage, StoppageClause }
+import ./random_leases { random_lease }
 import ./samples { date, drilled, idle_lease, paid, produced, sample_lease, stopped }
 
 fn lines(tract: Tract) -> List<Text> {
@@ -108,6 +109,30 @@ test "a stoppage comes before a payment if both have caps, or neither has" {
 
   neither = stopped_twice(idle_lease(), none)
   expect days_used(neither) == [164, 275] and neither.is_all_held() and not neither.needs_review()
+}
+
+// With two caps, or a neighbor that needs the same one, a record can cost days later on.
+test "under one cap, entering a stoppage or a payment never lapses a whole lease sooner" {
+  var helped = 0
+  for seed in 0..2000 {
+    (drawn, as_of) = random_lease(u64(seed))
+    var lease = drawn
+    lease.clauses.tracts_stand_alone = false
+    lease.production.truncate(seed % 5)
+    if seed % 2 == 0 and edit lease.clauses.idle_payments is some(clause) { clause.cap_days = none }
+    if seed % 2 == 1 and edit lease.clauses.stoppages is some(clause) { clause.cap_days = none }
+
+    lapse = History.of(lease, as_of).tracts[0].lapse.date
+    for id in lease.stoppages.map(each => each.id) + lease.idle_payments.map(each => each.id) {
+      stoppages = lease.stoppages.filter(each => each.id != id)
+      idle_payments = lease.idle_payments.filter(each => each.id != id)
+      without = History.of(Lease { ..lease, stoppages, idle_payments }, as_of).tracts[0].lapse.date
+      expect without <= lapse
+      if without < lapse { helped += 1 }
+    }
+  }
+
+  expect helped >= 500
 }
 
 test "without a Pugh clause, one well holds every tract" {

@@ -117,7 +117,7 @@ fn Accepted.holder_on(self, date: Date) -> Holder? {
   Holder { ..@holder, basis, clause: grace.name }
 }
 
-table preference(basis: Basis) -> Int {
+table usual_preference(basis: Basis) -> Int {
   :primary_term       => 0
   :ratification       => 1
   :production         => 2
@@ -141,6 +141,12 @@ fn limit(lease: Lease, cap: Cap) -> Size? {
     :stoppages => lease.clauses.stoppages?.cap_days
     :idle_payments => lease.clauses.idle_payments?.cap_days
   }
+}
+
+// Payments come before stoppages just where stoppages have a cap and payments have none.
+fn preference(lease: Lease, basis: Basis) -> Int {
+  pays_first = limit(lease, :stoppages) is not none and limit(lease, :idle_payments) is none
+  usual_preference(basis) + if pays_first and cap_for(basis) == :stoppages { 4 } else { 0 }
 }
 
 // The calendar days on which each cap was used.
@@ -200,7 +206,7 @@ fn doubts(
         }))
         .filter_map(ways => ways[0].holder_on(date)?.basis)
         .filter(basis => used.allows(lease, basis, date))
-      match sure.min_by(basis => preference(basis)) {
+      match sure.min_by(basis => preference(lease, basis)) {
         some(basis) => if cap_for(basis) is some(cap) { used.days.add((cap, date)) }
         none => if is_held { found.push((name, date)) }
       }
@@ -408,7 +414,9 @@ fn check_against_model(lease: Lease, as_of: Date) -> History {
           record: period.record,
         })
 
-        expect holders.all(other => preference(period.basis) <= preference(other.basis))
+        expect holders.all(
+          other => preference(lease, period.basis) <= preference(lease, other.basis)
+        )
         alike = own.filter(each => each.holder_on(date)?.basis == period.basis)
         cited = alike.first_where(each => each.holder.record == period.record)
         expect cited?.through == alike.map(each => each.through).max()

@@ -89,6 +89,10 @@ spec fn can_hold(ground: Ground, tract: Int, left: Caps) -> Bool {
   ground.reach.includes(tract) and not is_used_up(ground, left)
 }
 
+spec fn costs_nothing(ground: Ground, caps: Caps) -> Bool {
+  if ground.basis.cap is some(cap) { caps.days(cap) is none }
+}
+
 fn better_of(grounds: [Ground], best: Size?, at: Size) -> Size {
   if best is some(rival) and not grounds[at].outranks(grounds[rival]) { rival } else { at }
 }
@@ -104,6 +108,15 @@ fn best_grounds(grounds: [Ground], current: [Size], tract_count: Size, left: Cap
     match result[tract] {
       some(best) => current.has(best) and can_hold(grounds[best], tract, left)
       none => every at in current { not can_hold(grounds[at], tract, left) }
+    }
+  }
+
+  // No cap is spent on a tract that a ground with no cap could hold.
+  claim every tract in 0..tract_count {
+    every at in current {
+      if grounds[at].reach.includes(tract) and costs_nothing(grounds[at], left) {
+        result[tract] is some(best) and costs_nothing(grounds[best], left)
+      }
     }
   }
 
