@@ -44,8 +44,9 @@
 
 - A lifetime cap is shared by a lease's tracts. A calendar day counts once, however many tracts lean
   on the clause that day.
-- A paid day doesn't count toward the cap when something else holds the tract too. Grounds without a
-  cap are used first, then excused stoppages, and idle-well payments last.
+- A paid day doesn't count toward the cap when something else holds the tract too. Grounds on which
+  the lease sets no cap are used first. If both have caps, or neither has, excused stoppages are
+  used before idle-well payments.
 - An excused stoppage doesn't pause the primary term or a grace period. It holds its own days and
   its own grace period, and other clocks keep running.
 - There are no delay rentals in the primary term: every lease is paid up.
@@ -68,7 +69,8 @@
   run brings the month's total up to the minimum and the earlier runs count.
 - When several grounds cover a day, the one cited is the first of: primary term, ratification,
   production, drilling, grace after production, grace after drilling, stoppage, its grace, payment,
-  its grace. Among records of one kind, it's the one that lasts longest.
+  its grace. But where stoppages have a cap and payments have none, a payment and its grace come
+  before a stoppage. Among records of one kind, it's the one that lasts longest.
 - Grace after a stoppage or a payment is spent from that clause's cap. A clause with no `cap_days`
   has no cap.
 - A grace period holds its days whether or not work resumes in time.

@@ -88,6 +88,11 @@ Giving the reports their days settles it. How early it is depends on the lease:
 - Where tracts share both caps, a neighbor that's shown as lapsed may be taken to have lived on. The
   close call is then early by all the days that it would have spent, which can be the whole cap.
 
+Where a stoppage and a payment cover the same day, the stoppage and its grace are used and cited
+first. But if stoppages have a cap and payments have none, the payment and its grace come first.
+Where both have caps, using the stoppage first isn't always the order that holds a lease longest: it
+can spend days that a later stoppage needs, so entering one can bring a lapse forward.
+
 ## Awaiting payment
 
 The renewal of an idle-well payment is due `days_to_pay` days after the day that follows its period.
@@ -282,6 +287,8 @@ Where the proofs stop:
 - Listing later drilling, stoppages and payments with a lapse is only tested, and the rules on
   accepting and reviewing a lapse go by that list.
 - Reading the lease's JSON and printing the reports, headline included, are only tested.
+- It's proved that the step that chooses each tract's record spends no cap where a record with no
+  cap would do. That a whole history follows those choices is only tested.
 - It isn't proved that a good lease is never refused. Choosing the record that holds each tract
   never panics, but that isn't proved of the rest of a trace.
 
@@ -296,6 +303,8 @@ Where the proofs stop:
   date only while it's awaiting payment.
 - On random leases, a renewal that's paid on its `pay_by` is on time, and one paid a day later is
   late. Where tracts don't stand alone, its cap doesn't run out before the next lapse date shown.
+- On random leases with at most one cap and no ratifications, whose tracts don't stand alone,
+  entering a stoppage or a payment never brings the lapse forward.
 - Wells that stop and start at random are reported run by run, and each lapse is checked against the
   days on which they really produced. Splitting a report that counts into runs changes no lapse
   date, close call or days used.

@@ -158,7 +158,7 @@ fn without_waiting(take history: History) -> History {
 
 test "awaiting payment changes no held day, lapse date, days used or other tract's next lapse" {
   var changed = 0
-  for seed in 0..1000 {
+  for seed in 0..1200 {
     (lease, as_of) = renewing_lease(u64(seed))
     waiting = History.of(lease, as_of)
     strict = History.of(with_no_days_to_pay(lease, as_of), as_of)

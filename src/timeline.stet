@@ -14,8 +14,9 @@ pub type LastDay = Day where it < last_date
 // The clauses that may hold a lease for only so many days of its life.
 pub type Cap = stoppages | idle_payments
 
-// Why a ground holds a tract. When several grounds cover a day, the first basis here is cited, so
-// a capped day is spent only when nothing else will do.
+// Why a ground holds a tract. When several grounds cover a day, those on which the lease sets no
+// limit come first, so a capped day is spent only when nothing else will do. Otherwise the first
+// basis here is cited.
 pub table Basis      | label: Str               | cap: Cap? {
   primary_term       | "primary term"           | none
   ratification       | "ratification"           | none
@@ -38,6 +39,8 @@ pub fn Caps.days(self, cap: Cap) -> Size? {
     :idle_payments => @idle_payments
   }
 }
+
+fn Caps.apply_to(self, basis: Basis) -> Bool { basis.cap is some(cap) and @days(cap) is not none }
 
 // Tracts are numbered from 0, in the lease's order. A pooled well may reach hundreds of them, so
 // its grounds share one set.
@@ -69,8 +72,10 @@ pub fn Ground.reaches(self, tract: Size) -> Bool { @reach.has(tract) }
 pub data Stretch { first: Day, last: Day, holders: List<Size?> }
 
 // Within a basis, the ground that lasts longer wins, so that grace is counted from the latest work.
-fn Ground.outranks(self, other: Ground) -> Bool {
-  if @basis == other.basis { @last > other.last } else { Int(@basis) < Int(other.basis) }
+fn Ground.outranks(self, other: Ground, caps: Caps) -> Bool {
+  if @basis == other.basis { return @last > other.last }
+  if caps.apply_to(@basis) != caps.apply_to(other.basis) { return caps.apply_to(other.basis) }
+  Int(@basis) < Int(other.basis)
 }
 
 // Whether a ground under this cap holds any tract. Tracts share the lease's cap, so a day counts
@@ -93,8 +98,8 @@ spec fn costs_nothing(ground: Ground, caps: Caps) -> Bool {
   if ground.basis.cap is some(cap) { caps.days(cap) is none }
 }
 
-fn better_of(grounds: [Ground], best: Size?, at: Size) -> Size {
-  if best is some(rival) and not grounds[at].outranks(grounds[rival]) { rival } else { at }
+fn better_of(grounds: [Ground], best: Size?, at: Size, caps: Caps) -> Size {
+  if best is some(rival) and not grounds[at].outranks(grounds[rival], caps) { rival } else { at }
 }
 
 // Returns the position of the ground to cite for each tract, if any can hold it. Each ground is
@@ -124,8 +129,10 @@ fn best_grounds(grounds: [Ground], current: [Size], tract_count: Size, left: Cap
   for at in current {
     if is_used_up(grounds[at], left) { continue }
     match grounds[at].reach {
-      :whole_lease => for edit holder in best { holder = better_of(grounds, holder, at) }
-      :tracts(tracts) => for tract in tracts { best[tract] = better_of(grounds, best[tract], at) }
+      :whole_lease => for edit holder in best { holder = better_of(grounds, holder, at, left) }
+      :tracts(tracts) => for tract in tracts {
+        best[tract] = better_of(grounds, best[tract], at, left)
+      }
     }
   }
 
