@@ -81,6 +81,14 @@ fn show_awaiting(as_of: Date) {
   history = History.of(lease, as_of)
   due = history.tracts[0].lapse.pay_by else panic("the renewal isn't late")
   Console.print("awaiting payment: {history.is_awaiting_payment()}, by {due}")
+  if history.next_lapse is some(date) { Console.print("or else it could lapse on {date}") }
+}
+
+fn show_conflict(as_of: Date) {
+  from = day(3, 5)
+  findings = [Finding { id: "F", tracts: ["A"], outcome: Outcome.lapsed, from, through: from }]
+  history = History.of(Lease { ..own_lease(), findings }, as_of)
+  Console.print("conflicts: {history.tracts[0].conflicts.join(", ")}")
 }
 
 fn refusal(source: [u8], as_of: Date) -> Text {
@@ -102,6 +110,7 @@ fn main() {
   show(History.of(own_lease(), as_of))
   show_settled(as_of)
   show_awaiting(as_of)
+  show_conflict(as_of)
   Console.print(refusal("", as_of))
   Console.print(refusal(miller.replace("P-102", "P-101"), as_of))
   Console.print(refusal(miller, day(1, 1)))
@@ -119,6 +128,8 @@ P is set aside: true
 cleared by F, revived by R
 all held: true, and needs review: false
 awaiting payment: true, by 2027-01-30
+or else it could lapse on 2027-01-31
+conflicts: F
 unreadable
 invalid: the id P-101 is used twice
 begins on 2022-03-15

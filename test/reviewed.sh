@@ -49,3 +49,11 @@ for line in ' cleared by H' ' accepted by L' ': revived on ' '-06-30  lapsed$'; 
   [ "$(grep -c -- "$line" out)" = 5000 ] || { echo "not 5000 lines with '$line'"; exit 1; }
 done
 [ "$(grep -c 'set aside' out)" = 0 ]
+
+# Had counsel found a lapse on the first day of each close call, every such finding would conflict.
+sed 's/"held"/"lapsed"/' lease.json > conflicting.json
+code=0
+"$PROGRAM" conflicting.json --as-of 2025-12-31 > out || code=$?
+[ "$code" = 1 ]
+[ "$(grep -c ': shown as held on [0-9]*-03-01, but H' out)" = 5000 ]
+[ "$(grep -c 'set aside' out)" = 0 ]
