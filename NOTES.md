@@ -1,13 +1,5 @@
 # Notes
 
-## Open question
-
-- Should production that resumes while a tract is awaiting payment go to counsel? The ticket "Wait
-  for a renewal that isn't late yet" says that such a tract's lapse needs no review, but rule 3 has
-  that production flagged, and the ticket doesn't name that rule. So rule 3 is kept. A lapse that
-  lists later production still needs review, and its tract counts as apparently lapsed. It has its
-  `pay_by` and its line under "Payments due" all the same, since a timely renewal would cure it.
-
 ## Rules that must always hold
 
 1. Every day shown as held names the clause and the record that hold it.
@@ -57,7 +49,7 @@
   So a first payment isn't awaited, and nor is one for a tract that something else held on that day.
 - Later drilling, stoppages and payments stay listed with a lapse that's awaiting payment, but don't
   send it to review. Later production does, and the tract is then shown as both apparently lapsed
-  and awaiting payment.
+  and awaiting payment. It keeps its `pay_by`, since a timely renewal would cure the lapse.
 - If a renewal is due after 9999-12-31, its `pay_by` is that date, the last that a payment can have.
 - A well's month is in "paying quantities" if its oil or its gas is above zero and meets the
   clause's minimum. Its reports for the month are added together, oil with oil and gas with gas, and

@@ -175,6 +175,7 @@ A *finding* holds no day. Where several would do, the first listed is named.
   settles a lapse.
 - `lapsed` accepts a lapse dated exactly `from`, if every record listed with that lapse begins by
   `through`. The lapse gains `accepted_by` and needs no review, until a newer record reopens it.
+  It then needs review again, even if there would still be time to renew a payment.
 - `lapsed` *conflicts* on each of its tracts that's shown as held on `from`, unless a ratification
   that counts covers that tract that day. The tract stays held, but lists the finding's id in
   `conflicts`, in the order given, and needs review.
