@@ -2,6 +2,7 @@
 import json
 import tasks
 import server/scenarios { CommandResult, run_command }
+import ./command { run_on, to_do, verdict }
 import ./history { History }
 import ./lease { Finding, Grace, Production, ProductionClause, Ratification }
 import ./samples {
@@ -14,7 +15,7 @@ import ./samples {
 const miller: Str = embed "../examples/miller.json"
 const miller_report: Str = embed "../examples/miller.txt"
 
-fn with_tool(scene: fn()) {
+pub fn with_tool(scene: fn()) {
   scenarios.run(main, autostart: false, files: [("in", miller)], scene)
 }
 
@@ -80,10 +81,6 @@ test "a close call needs review, though nothing has lapsed" with scenarios {
     expect printed.stdout.lines()[0].ends_with("apparently in force, with a close call")
     expect printed.stdout.contains("North: may have lapsed on 2025-08-31, depending on which days")
   })
-}
-
-fn run_on(lease: Lease, options: Str) -> CommandResult {
-  run_command("- {options}", input: json.encode(lease))
 }
 
 fn early(day: Str) -> Text {
@@ -190,11 +187,6 @@ fn reviewed(
   options: Str = "",
 ) -> CommandResult {
   run_on(Lease { ..miller_lease(), ratifications, findings }, "--as-of 2026-12-31{options}")
-}
-
-// The exit code, and how the headline ends.
-fn verdict(printed: CommandResult) -> Text {
-  "{printed.exit_code} {printed.stdout.lines()[0].cut_text(": ").1 else printed.stderr}"
 }
 
 test "a ratified lease exits with 0 once all that was flagged is settled" with scenarios {
@@ -344,21 +336,6 @@ test "--on shows a tract as awaiting payment from its lapse until its next" with
     both = run_on(ratified_neighbor_lease("2022-01-31"), "--as-of 2022-01-31 --on 2022-02-01")
     expect both.stdout.ends_with("  A  awaiting payment\n  B  not held so far\n")
   })
-}
-
-// The verdict, and then the lines that are for legal review or give a payment that's due.
-fn to_do(lease: Lease, as_of: Str = "2022-01-31") -> List<Text> {
-  printed = run_on(lease, "--as-of {as_of}")
-  var lines: List<Text> = [verdict(printed)]
-  for part in printed.stdout.split_text("\n\n") {
-    if part.lines()[0] is "For legal review" | "Payments due" {
-      lines += part.lines()[1..].map(each => "{each.trim()}")
-    }
-  }
-
-  expect run_on(lease, "--as-of {as_of} --json").stdout.count("pay_by")
-    == printed.stdout.count(": renew ")
-  lines
 }
 
 const renew_a = "A: renew C-1 by 2022-03-02"

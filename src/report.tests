@@ -2,13 +2,7 @@ import ./random_leases {
   contested_lease, random_lease, ratified_lease, renewing_lease, reviewed_lease,
 }
 import ./samples { date, f_1, f_2, found, miller_lease, r_1, unrenewed_miller_lease }
-
-// The lines under a title, without their indentation.
-fn lines_under(title: Str, printed: Str) -> List<Text> {
-  (_, after) = printed.cut_text("\n{title}\n")
-  rest = after else return []
-  rest.cut_text("\n\n").0.lines().map(each => "{each.trim()}")
-}
+import ./summaries { lines_under }
 
 // How each line that a reviewer needs about this tract begins.
 fn needed_lines(tract: Tract, as_of: Date, findings: [Finding]) -> List<Text> {

@@ -1,0 +1,25 @@
+// Helpers for the tests that run the command. Call them inside main's `with_tool`.
+import json
+import server/scenarios { CommandResult, run_command }
+import ./lease { Lease }
+import ./summaries { lines_under }
+
+pub fn run_on(lease: Lease, options: Str) -> CommandResult {
+  run_command("- {options}", input: json.encode(lease))
+}
+
+// The exit code, and how the headline ends.
+pub fn verdict(printed: CommandResult) -> Text {
+  "{printed.exit_code} {printed.stdout.lines()[0].cut_text(": ").1 else printed.stderr}"
+}
+
+// The verdict, and then the lines that are for legal review or give a payment that's due.
+pub fn to_do(lease: Lease, as_of: Str = "2022-01-31") -> List<Text> {
+  printed = run_on(lease, "--as-of {as_of}")
+  expect run_on(lease, "--as-of {as_of} --json").stdout.count("pay_by")
+    == printed.stdout.count(": renew ")
+
+  [verdict(printed)]
+    + lines_under("For legal review", printed.stdout)
+    + lines_under("Payments due", printed.stdout)
+}

@@ -1,0 +1,8 @@
+// Short ways for tests to read a history or a report.
+
+// The lines under a title, without their indentation.
+pub fn lines_under(title: Str, printed: Str) -> List<Text> {
+  (_, after) = printed.cut_text("\n{title}\n")
+  rest = after else return []
+  rest.cut_text("\n\n").0.lines().map(each => "{each.trim()}")
+}
