@@ -1,6 +1,7 @@
 // Helpers for the tests that run the command. Call them inside main's `with_tool`.
 import json
 import server/scenarios { CommandResult, run_command }
+import ./history { History }
 import ./lease { Lease }
 import ./summaries { lines_under }
 
@@ -22,4 +23,9 @@ pub fn to_do(lease: Lease, as_of: Str = "2022-01-31") -> List<Text> {
   [verdict(printed)]
     + lines_under("For legal review", printed.stdout)
     + lines_under("Payments due", printed.stdout)
+}
+
+// The history that --json prints.
+pub fn history_of(lease: Lease, as_of: Str = "2022-01-31") -> History {
+  json.decode_strict<History>(run_on(lease, "--as-of {as_of} --json").stdout)
 }

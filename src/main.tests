@@ -9,7 +9,7 @@ import ./samples {
   date, drilled, f_1, f_2, found, idle_finding, idle_lease, march_lease, march_run, miller_lease,
   missed_month_lease, produced, r_1, ratified, ratified_neighbor_lease, redrilled_lease,
   renewed_lease, sample_lease, stopped, two_calls_lease, two_tract_idle_lease,
-  unrenewed_miller_lease,
+  unrenewed_miller_lease, winter_lease,
 }
 
 const miller: Str = embed "../examples/miller.json"
@@ -470,6 +470,29 @@ test "a finding of a lapse on a held day goes back to counsel, until it's ratifi
     expect run_on(lease, "--as-of 2022-01-31").stdout
       .contains("2022-01-01 to 2022-12-31  idle-well payment  Shut-in  C-2")
     expect to_do(signed) == ["0 in force"] and conflicts(signed) == ["F-1 no_match"]
+  })
+}
+
+test "the headline names both a conflict and a payment that's awaited" with scenarios {
+  findings = [found("F", "A", :lapsed, "2021-06-01", "2021-06-30")]
+  with_tool(() => {
+    expect to_do(Lease { ..idle_lease(), findings }) == [
+      "{conflicting}, awaiting payment",
+      "A: shown as held on 2021-06-01, but F finds that it lapsed then",
+      "A: renew C-1 by 2022-03-02",
+    ]
+  })
+}
+
+test "a close call comes before a conflict, in the headline and for review" with scenarios {
+  findings = [found("F", "A", :lapsed, "2021-02-12", "2021-02-28")]
+  with_tool(() => {
+    expect to_do(Lease { ..winter_lease(grace_days: 10), findings }, "2021-03-01") == [
+      "1 apparently in force, with a close call",
+      "A: may have lapsed on 2021-02-12, depending on which days its wells produced"
+        + " (in doubt through 2021-03-01)",
+      "A: shown as held on 2021-02-12, but F finds that it lapsed then",
+    ]
   })
 }
 

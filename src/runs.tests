@@ -7,6 +7,7 @@ import ./lease {
 }
 import ./random_leases { stop_and_start_lease }
 import ./samples { date, first_day, last_day, march_lease, march_run, missed_month_lease, paid }
+import ./summaries { reasons }
 
 // Traces the lease, and expects the same history with its reports listed in reverse.
 fn traced(lease: Lease, as_of: Str = "2021-04-30") -> History {
@@ -50,10 +51,6 @@ test "a well that resumes as its grace runs out keeps the lease in force" {
 // The well gives 6 barrels from March 1 to 5, and these from the 16th on.
 fn six_and(barrels: Volume) -> Lease {
   march_lease([march_run("M1", 1, 5, barrels: 6), march_run("M2", 16, 31, barrels)])
-}
-
-fn reasons(history: History) -> List<Text> {
-  history.set_aside.map(aside => "{aside.record} {aside.reason.name}")
 }
 
 test "a month's runs are added together to meet the minimum" {

@@ -191,6 +191,21 @@ pub fn ratified_neighbor_lease(through: Str, cap_days: Size? = none) -> Lease {
   Lease { ..idle_lease(cap_days), tracts: ["A", "B"], ratifications }
 }
 
+// Gives a lease these reports, under a production clause with no minimums.
+pub fn with_reports(take lease: Lease, reports: [Production], grace: Grace? = none) -> Lease {
+  lease.clauses.production = ProductionClause { name: "Habendum", grace }
+  Lease { ..lease, production: reports }
+}
+
+// The idle lease without C-1, and with a report with no days for each month from December 2020 to
+// February 2021.
+pub fn winter_lease(grace_days: Size) -> Lease {
+  months = [("DEC", "2020-12"), ("JAN", "2021-01"), ("FEB", "2021-02")]
+  reports = months.map(((id, month)) => Production { ..produced("W", month), id })
+  grace = Grace { name: "Cessation", days: grace_days }
+  with_reports(Lease { ..idle_lease(), idle_payments: [] }, reports, grace)
+}
+
 // The example lease without CHK-6012, which renews North's payment from 2026-11-01.
 pub fn unrenewed_miller_lease() -> Lease {
   var lease = miller_lease()

@@ -1,4 +1,10 @@
 // Short ways for tests to read a history or a report.
+import ./history { History }
+
+// Each record that's set aside, and why.
+pub fn reasons(history: History) -> List<Text> {
+  history.set_aside.map(aside => "{aside.record} {aside.reason.name}")
+}
 
 // The lines under a title, without their indentation.
 pub fn lines_under(title: Str, printed: Str) -> List<Text> {
