@@ -5,6 +5,7 @@ import time { Date }
 import unicode
 import ./history { CapUse, CloseCall, History, Lapse, Period, Tract }
 import ./lease { Finding, Lease }
+import ./standing { Standing }
 import ./timeline { Cap }
 
 // A history gives only the ids of its conflicts, so the lease's findings come with it for their
@@ -35,10 +36,6 @@ fn has_open_earlier_lapse(tract: Tract) -> Bool {
   tract.earlier_lapses.any(lapse => lapse.needs_review())
 }
 
-fn counts_as_lapsed(lapse: Lapse) -> Bool {
-  lapse.needs_review() or (lapse.has_come and lapse.pay_by is none)
-}
-
 // Why a lease needs review, when no tract counts as lapsed.
 fn main_doubt(tracts: [Tract]) -> Str {
   if tracts.any(tract => has_open_earlier_lapse(tract)) { return "an earlier lapse" }
@@ -47,7 +44,10 @@ fn main_doubt(tracts: [Tract]) -> Str {
 }
 
 fn verdict(history: History) -> Text {
-  lapsed = history.tracts.count(tract => counts_as_lapsed(tract.lapse))
+  lapsed = history.tracts.count(tract => {
+    standing.counts_as_lapsed(standing.on_day(tract, tract.lapse, tract.lapse.date))
+  })
+
   state: Text = if lapsed == 0 {
     "in force"
   } else if lapsed == history.tracts.size {
@@ -119,32 +119,28 @@ fn period_row(period: Period) -> List<Text> {
 
 fn early_line(date: Date) -> Text { line("or as early as {date}, {depending}") }
 
-// How a tract stands on the days that a lapse leaves unheld.
-fn standing(lapse: Lapse) -> Str {
-  if not lapse.has_come { return "not held so far" }
-  if lapse.pay_by is none {
-    return if lapse.needs_review() { "apparently lapsed" } else { "lapsed" }
-  }
-
-  if lapse.needs_review() { "apparently lapsed, awaiting payment" } else { "awaiting payment" }
+table unheld_days_label(state: Standing) -> Str {
+  :not_held_so_far             => "not held so far"
+  :awaiting_payment            => "awaiting payment"
+  :awaiting_payment_and_review => "apparently lapsed, awaiting payment"
+  :apparently_lapsed           => "apparently lapsed"
+  :lapsed                      => "lapsed"
 }
 
-fn lapse_line(lapse: Lapse) -> Text {
-  if lapse.revived_on?.plus_days(-1) is some(through) {
-    return line("{lapse.date} to {through}  {standing(lapse)}{cause(lapse)}")
-  }
+table last_lapse_label(state: Standing) -> Str {
+  :not_held_so_far             => "could lapse"
+  :awaiting_payment            => "awaiting payment"
+  :awaiting_payment_and_review => "apparently lapsed, awaiting payment"
+  :apparently_lapsed           => "apparent lapse"
+  :lapsed                      => "lapsed"
+}
 
-  ending: Str = if lapse.pay_by is not none {
-    standing(lapse)
-  } else if lapse.needs_review() {
-    "apparent lapse"
-  } else if lapse.has_come {
-    "lapsed"
-  } else {
-    "could lapse"
+fn lapse_line(tract: Tract, lapse: Lapse) -> Text {
+  state = standing.on_day(tract, lapse, lapse.date)
+  match lapse.revived_on?.plus_days(-1) {
+    some(through) => line("{lapse.date} to {through}  {unheld_days_label(state)}{cause(lapse)}")
+    none => line("{lapse.date} {last_lapse_label(state)}{cause(lapse)}")
   }
-
-  line("{lapse.date} {ending}{cause(lapse)}")
 }
 
 // Each lapse follows the periods that led up to it, with the first open close call among them.
@@ -156,7 +152,7 @@ fn tract_section(tract: Tract) -> Text {
     start = tract.periods[shown].from
     end = tract.periods.partition_point(period => period.from < lapse.date)
     for row in rows[shown..end] { body.add("{row}\n") }
-    body += lapse_line(lapse)
+    body += lapse_line(tract, lapse)
     if calls.first_where(call => start <= call.from < lapse.date) is some(call) {
       body += early_line(call.from)
     }
@@ -237,11 +233,7 @@ fn day_row(tract: Tract, date: Date) -> List<Text> {
 
   lapses = tract.lapses()
   lapse = lapses.last_where(each => each.date <= date) else return [tract.name, "not yet leased"]
-  if lapse.pay_by is not none and tract.next_lapse is some(end_of_wait) and date >= end_of_wait {
-    return [tract.name, if lapse.needs_review() { "apparently lapsed" } else { "not held so far" }]
-  }
-
-  [tract.name, standing(lapse)]
+  [tract.name, unheld_days_label(standing.on_day(tract, lapse, date))]
 }
 
 pub fn one_day(traced: Traced, date: Date) -> Text {
