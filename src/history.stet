@@ -298,20 +298,39 @@ pub fn History.of(lease: Lease, as_of: Date) -> History fails Invalid | NotBegun
   }
 }
 
+// What legal review can be asked about. The first that applies is the main one.
+internal table Question | text: Str {
+  last_lapse            | "an apparent lapse"
+  earlier_lapse         | "an earlier lapse"
+  close_call            | "a close call"
+  conflict              | "a conflicting finding"
+}
+
 pub fn History.needs_review(self) -> Bool {
   claim result == any tract in @tracts { is_flagged(tract, @as_of) }
 
-  @tracts.any(tract => tract.needs_review(@as_of))
+  @tracts.any(tract => tract.main_question(@as_of) is not none)
 }
 
-fn Tract.needs_review(self, as_of: Date) -> Bool {
-  claim result == is_flagged(self, as_of)
+internal fn History.main_question(self) -> Question? {
+  claim (result is not none) == @needs_review()
 
-  @lapse.needs_review()
-    or @earlier_lapses.any(lapse => lapse.needs_review())
-    or @past_close_call(as_of) is not none
-    or not @conflicts.is_empty()
+  @tracts.filter_map(tract => tract.main_question(@as_of)).min_by(question => Int(question))
 }
+
+fn Tract.main_question(self, as_of: Date) -> Question? {
+  claim (result is not none) == is_flagged(self, as_of)
+
+  if @lapse.needs_review() { return :last_lapse }
+  if @earlier_lapses.any(lapse => lapse.needs_review()) { return :earlier_lapse }
+
+  // A history that's read from JSON may have `close_call` and no `close_calls`.
+  if @past_close_call(as_of) is not none { return :close_call }
+  if @conflicts.is_empty() { none } else { :conflict }
+}
+
+// An open close call needs review. A tract's first one gives it its `close_call`.
+internal fn CloseCall.is_open(self) -> Bool { @cleared_by is none }
 
 // Whether every tract is held on the as-of date. One that's awaiting payment isn't.
 pub fn History.is_all_held(self) -> Bool { @tracts.all(tract => not tract.lapse.has_come) }
@@ -433,7 +452,7 @@ fn Facts.tract(
   )
 
   calls = gaps.past.map(run => @close_call(number, run))
-  open = calls.first_where(call => call.cleared_by is none)
+  open = calls.first_where(call => call.is_open())
   periods = periods_of(@grounds, stretches, number)
   pay_by = if findings.is_found(@decisions, number, life.lapse) {
     none

@@ -1,6 +1,8 @@
 import ./lease { Grace, Stoppage, StoppageClause }
 import ./random_leases { random_lease }
-import ./samples { date, drilled, idle_lease, paid, produced, sample_lease, stopped }
+import ./samples {
+  date, drilled, idle_lease, missed_month_lease, paid, produced, sample_lease, stopped,
+}
 
 fn lines(tract: Tract) -> List<Text> {
   tract.periods.map(period => "{period.from} {period.through} {period.clause} {period.record}")
@@ -145,4 +147,11 @@ test "without a Pugh clause, one well holds every tract" {
 
 test "a lease can't be traced before it begins" {
   expect History.of(sample_lease(), date("2019-12-31")) fails NotBegun { .. }
+}
+
+test "a history that's read from JSON with no list of close calls still needs review for one" {
+  traced = History.of(missed_month_lease(), date("2021-06-30"))
+  list = `"close_calls":[{"from":"2021-01-31","through":"2021-02-27"}],`
+  saved = json.decode_strict<History>(json.encode(traced).replace(list, ""))
+  expect saved.tracts[0].close_calls.is_empty() and saved.needs_review()
 }

@@ -32,17 +32,6 @@ fn section(title: Str, body: Str) -> Text {
   "\n{line(title)}{body.lines().map(each => "  {each}\n").join("")}"
 }
 
-fn has_open_earlier_lapse(tract: Tract) -> Bool {
-  tract.earlier_lapses.any(lapse => lapse.needs_review())
-}
-
-// Why a lease needs review, when no tract counts as lapsed.
-fn main_doubt(tracts: [Tract]) -> Str {
-  if tracts.any(tract => has_open_earlier_lapse(tract)) { return "an earlier lapse" }
-  if tracts.any(tract => not open_close_calls(tract).is_empty()) { return "a close call" }
-  "a conflicting finding"
-}
-
 fn verdict(history: History) -> Text {
   lapsed = history.tracts.count(tract => {
     standing.counts_as_lapsed(standing.on_day(tract, tract.lapse, tract.lapse.date))
@@ -56,9 +45,9 @@ fn verdict(history: History) -> Text {
     "lapsed on {lapsed} of {history.tracts.size} tracts"
   }
 
-  if not history.needs_review() { return state }
+  question = history.main_question() else return state
   if lapsed > 0 { return "apparently {state}" }
-  "apparently {state}, with {main_doubt(history.tracts)}"
+  "apparently {state}, with {question.text}"
 }
 
 fn headline(history: History) -> Text {
@@ -74,12 +63,8 @@ fn cause(lapse: Lapse) -> Text {
 
 const depending = "depending on which days its wells produced"
 
-fn open_close_calls(tract: Tract) -> List<CloseCall> {
-  tract.close_calls.filter(call => call.cleared_by is none)
-}
-
 fn close_call_review(tract: Tract) -> Text {
-  lines = open_close_calls(tract).map(call => {
+  lines = tract.close_calls.filter(call => call.is_open()).map(call => {
     line(
       "{tract.name}: may have lapsed on {call.from}, {depending} (in doubt through {call.through})"
     )
@@ -146,7 +131,7 @@ fn lapse_line(tract: Tract, lapse: Lapse) -> Text {
 // Each lapse follows the periods that led up to it, with the first open close call among them.
 fn tract_section(tract: Tract) -> Text {
   rows = unicode.format_table(tract.periods.map(period => period_row(period)), []).lines()
-  calls = open_close_calls(tract)
+  calls = tract.close_calls.filter(call => call.is_open())
   var body = "", shown = 0
   for lapse in tract.lapses() {
     start = tract.periods[shown].from
