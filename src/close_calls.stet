@@ -3,6 +3,7 @@
 // revive the tract unnoticed. So a lease is traced a second time, with only the days that are
 // certain.
 import time { Date, YearMonth }
+import ./layout { Layout }
 import ./lease { Lease, Production }
 import ./timeline { Cap, Caps, Day, Gaps, Ground, LastDay, Life, Stretch }
 
@@ -89,10 +90,10 @@ fn certain_grounds(lease: Lease, all: [Ground], today: Day) -> List<Ground> {
 data Rivals { day: Day, tracts: Set<Int> }
 
 // Each set of tracts is given once, with its earliest day.
-fn rivals_for(cap: Cap, all: [Ground], stretches: [Stretch], gaps: [Gaps]) -> List<Rivals> {
+fn rivals_for(cap: Cap, layout: Layout, gaps: [Gaps]) -> List<Rivals> {
   var groups = List<Rivals>()
-  for stretch in stretches {
-    spenders = stretch.spenders(all, cap)
+  for stretch in layout.stretches {
+    spenders = stretch.spenders(layout.grounds, cap)
     if spenders.is_empty() { continue }
     if spenders.all(tract => gaps[tract].first() is some(day) and day <= stretch.last) {
       tracts = Set.of(spenders)
@@ -120,24 +121,17 @@ fn Rivals.could_spare(self, tract: Size, ratified: Day?) -> Bool {
 data Chance { lapse: Day, rivals: Frozen<Rivals> }
 
 // Returns each tract's chances, in order. Outliving the lease's `end` would affect no tract.
-fn chances_by_tract(
-  all: [Ground],
-  ratifications: [Ground],
-  stretches: [Stretch],
-  lives: [Life],
-  gaps: [Gaps],
-  end: Day,
-) -> List<List<Chance>> {
+fn chances_by_tract(layout: Layout, gaps: [Gaps], end: Day) -> List<List<Chance>> {
   by_cap = Map.of(Cap.all, cap => {
-    (cap, rivals_for(cap, all, stretches, gaps).map(rivals => Frozen.of(rivals)))
+    (cap, rivals_for(cap, layout, gaps).map(rivals => Frozen.of(rivals)))
   })
 
-  capped = all.filter(ground => ground.basis.cap is not none)
-  List.filled_by(lives.size, tract => {
-    lapses = lives[tract].breaks.map(each => each.lapse) + [lives[tract].lapse]
+  List.filled_by(layout.lives.size, tract => {
+    life = layout.lives[tract]
+    lapses = life.breaks.map(each => each.lapse) + [life.lapse]
     lapses.filter(lapse => lapse < end).flat_map(lapse => {
-      ratified = last_ratified(ratifications, tract, lapse)
-      timeline.caps_in_the_way(capped, tract, lapse)
+      ratified = last_ratified(layout.ratifications, tract, lapse)
+      timeline.caps_in_the_way(layout.capped, tract, lapse)
         .flat_map(cap => by_cap[cap].filter(rivals => rivals.could_spare(tract, ratified)))
         .map(rivals => Chance { lapse, rivals })
     })
@@ -152,20 +146,12 @@ fn outlived_lapses(chances: [List<Chance>], survivor: Size, ratified: Day?) -> L
 }
 
 // Returns each tract's close calls through today, and its first after today.
-pub fn find(
-  lease: Lease,
-  all: [Ground],
-  stretches: [Stretch],
-  lives: [Life],
-  today: Day,
-  caps: Caps,
-) -> List<Gaps> {
-  proved require timeline.stay_within(all, lives.size)
-  proved require stretches.size > 0,
-    timeline.skips_no_day(stretches, lives.size, stretches[0].first)
-  claim timeline.gaps_fit(result, stretches, lives.size, today)
+pub fn find(lease: Lease, layout: Layout) -> List<Gaps> {
+  proved require layout.is_well_formed()
+  claim timeline.gaps_fit(result, layout.stretches, layout.lives.size, layout.today)
 
-  certain = certain_grounds(lease, all, today)
+  Layout { today, caps, stretches, lives, .. } = layout
+  certain = certain_grounds(lease, layout.grounds, today)
   var traced_with = List<Day?>.filled(lives.size, none)
   var gaps = timeline.gaps_in(certain, stretches, traced_with, today, caps)
   if caps.stoppages is none or caps.idle_payments is none { return gaps }
@@ -173,14 +159,13 @@ pub fn find(
   // A tract that lapsed for want of one cap may really have lived on and spent the other, which
   // brings close calls forward. Most tracts can share one trace of that.
   end = stretches[stretches.size - 1].first
-  ratifications = all.filter(ground => ground.basis is :ratification)
-  chances = chances_by_tract(all, ratifications, stretches, lives, gaps, end)
+  chances = chances_by_tract(layout, gaps, end)
   var traced = List<Gaps>()
   for tract in 0..lives.size {
     invariant timeline.gaps_fit(gaps, stretches, lives.size, today)
     invariant traced.is_empty() or timeline.gaps_fit(traced, stretches, lives.size, today)
 
-    lives_on = outlived_lapses(chances, tract, last_ratified(ratifications, tract, end))
+    lives_on = outlived_lapses(chances, tract, last_ratified(layout.ratifications, tract, end))
     if lives_on.all(lapse => lapse is none) { continue }
     if lives_on != traced_with {
       traced = timeline.gaps_in(certain, stretches, lives_on, today, caps)

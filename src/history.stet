@@ -4,6 +4,7 @@ import time { Date }
 import ./close_calls
 import ./findings { Decision }
 import ./grounds { PastCalendar, SetAside }
+import ./layout { Layout }
 import ./lease { Days, Finding, Invalid, Lease, Name, Outcome, Ratification, reports_each_day_once }
 import ./renewals
 import ./timeline { Basis, Break, Cap, Caps, Day, Gaps, Ground, Life, Run, Stretch }
@@ -206,45 +207,32 @@ pub fn History.of(lease: Lease, as_of: Date) -> History fails Invalid | NotBegun
   if today < start { fail NotBegun { effective: lease.effective } }
 
   evidence = grounds.gather(lease, as_of)
-  caps = caps_of(lease)
-  stretches = timeline.lay_out(evidence.grounds, lease.tracts.size, start, caps)
-  lives = List.filled_by(lease.tracts.size, tract => timeline.life_of(stretches, tract))
-  gaps = close_calls.find(lease, evidence.grounds, stretches, lives, today, caps)
-  facts = Facts {
-    grounds: evidence.grounds,
-    capped: evidence.grounds.filter(ground => ground.basis.cap is not none),
-    ratifications: evidence.grounds.filter(ground => ground.basis is :ratification),
-    decisions: findings.read(lease, today),
-    paid_days: timeline.days_used(evidence.grounds, stretches, :idle_payments, today),
-    today,
-  }
-
-  tracts = List.filled_by(lease.tracts.size, tract => {
-    facts.tract(lease, stretches, tract, lease.tracts[tract], lives[tract], gaps[tract])
-  })
+  layout = Layout(evidence.grounds, lease.tracts.size, start, today, caps_of(lease))
+  decisions = findings.read(lease, today)
+  tracts = tracts_of(lease, layout, decisions)
 
   prove every tract in 0..tracts.size { cites_the_lease(lease, as_of, tract, tracts[tract]) } by {
-    backing_carries_over(lease, as_of, evidence.grounds, tract, tracts[tract])
+    backing_carries_over(lease, as_of, layout.grounds, tract, tracts[tract])
   }
 
   prove every cap: Cap {
     every end: Int {
       shared_days(tracts, cap, start, end)
-        == timeline.days_spent_before(evidence.grounds, stretches, cap, end)
+        == timeline.days_spent_before(layout.grounds, layout.stretches, cap, end)
     }
   } by {
-    shared_days_are_spent(tracts, evidence.grounds, stretches, start, cap, end)
+    shared_days_are_spent(tracts, layout.grounds, layout.stretches, start, cap, end)
   }
 
   prove every number, tract in tracts { is_held_while_ratified(lease, as_of, number, tract) } by {
-    ratified_days_carry_over(lease, as_of, evidence.grounds, number, tract)
+    ratified_days_carry_over(lease, as_of, layout.grounds, number, tract)
   }
 
   prove every number, tract in tracts {
     is_revived_only_if_ratified(lease, as_of, number, tract)
       and every lapse in tract.earlier_lapses { names_its_revival(lease, as_of, number, lapse) }
   } by {
-    revivals_carry_over(lease, as_of, evidence.grounds, number, tract)
+    revivals_carry_over(lease, as_of, layout.grounds, number, tract)
   }
 
   prove every number, tract in tracts {
@@ -253,17 +241,17 @@ pub fn History.of(lease: Lease, as_of: Date) -> History fails Invalid | NotBegun
         is_a_true_lapse(lease, as_of, tracts, number, lapse)
       }
   } by {
-    lapses_carry_over(lease, as_of, facts, stretches, caps, tracts, number)
+    lapses_carry_over(lease, as_of, layout, decisions, tracts, number)
   }
 
   prove every number, tract in tracts {
     every call in tract.close_calls { is_fairly_cleared(lease, as_of, number, call) }
   } by {
-    clearings_carry_over(lease, as_of, facts.decisions, number, tract.close_calls)
+    clearings_carry_over(lease, as_of, decisions, number, tract.close_calls)
   }
 
   prove every number, tract in tracts { lists_its_conflicts(lease, as_of, number, tract) } by {
-    conflicts_carry_over(lease, as_of, facts, number, lives[number], tract)
+    conflicts_carry_over(lease, as_of, layout, decisions, number, tract)
   }
 
   prove every number, tract in tracts {
@@ -274,9 +262,9 @@ pub fn History.of(lease: Lease, as_of: Date) -> History fails Invalid | NotBegun
 
   prove every number, tract in tracts {
     was_found_lapsed(lease, as_of, number, tract.lapse.date)
-      == findings.is_found(facts.decisions, number, lives[number].lapse)
+      == findings.is_found(decisions, number, layout.lives[number].lapse)
   } by {
-    finding_carries_over(lease, as_of, facts.decisions, number, tract.lapse.date)
+    finding_carries_over(lease, as_of, decisions, number, tract.lapse.date)
   }
 
   prove every number, tract in tracts {
@@ -293,8 +281,8 @@ pub fn History.of(lease: Lease, as_of: Date) -> History fails Invalid | NotBegun
     as_of,
     next_lapse,
     tracts,
-    caps: cap_uses(lease, evidence.grounds, stretches, today),
-    set_aside: evidence.set_aside + findings.set_aside(facts.decisions, tracts),
+    caps: cap_uses(lease, layout),
+    set_aside: evidence.set_aside + findings.set_aside(decisions, tracts),
   }
 }
 
@@ -401,112 +389,96 @@ fn periods_of(all: [Ground], stretches: [Stretch], tract: Size) -> List<Period> 
   periods
 }
 
-// What every tract's lapses and close calls are read against.
-data Facts {
-  grounds: [Ground],
-  capped: List<Ground>,
-  ratifications: List<Ground>,
-  decisions: List<Decision>,
-  // How many days idle-well payments had held by today.
-  paid_days: Days,
-  today: Day,
+fn tracts_of(lease: Lease, layout: Layout, decisions: [Decision]) -> List<Tract> {
+  proved require layout.is_well_formed(), layout.lives.size == lease.tracts.size
+  claim result.size == lease.tracts.size
+  claim every number, tract in result {
+    tract_follows_from(tract, lease, layout, decisions, number)
+  }
+
+  gaps = close_calls.find(lease, layout)
+  paid_days = layout.days_used(:idle_payments)
+  List.filled_by(lease.tracts.size, number => {
+    tract_of(lease, layout, decisions, number, gaps[number], paid_days)
+  })
 }
 
-fn Facts.tract(
-  self,
+// `paid_days` is how many days idle-well payments had held by today.
+fn tract_of(
   lease: Lease,
-  stretches: [Stretch],
+  layout: Layout,
+  decisions: [Decision],
   number: Size,
-  name: Name,
-  life: Life,
   gaps: Gaps,
+  paid_days: Days,
 ) -> Tract {
-  proved require @are_ready(), timeline.is_complete(stretches, number)
-  proved require timeline.cites_its_grounds(@grounds, stretches)
-  proved require timeline.revives_only_if_ratified(@grounds, stretches)
-  proved require life.is_of(stretches, number, stretches[0].first),
-    gaps.fit(stretches, number, @today)
+  proved require layout.is_well_formed(), number < layout.lives.size, number < lease.tracts.size
+  proved require gaps.fit(layout.stretches, number, layout.today)
+  proved require paid_days == days_paid(layout)
+  claim tract_follows_from(result, lease, layout, decisions, number)
 
-  claim result.name == name
-  claim shows_its_days(result.periods, @grounds, stretches, number)
-  claim is_held_but_for_its_lapses(stretches[0].first, result)
-  claim @give_lapses(result, stretches, number)
-  claim every lapse in result.earlier_lapses {
-    lapse.date.day_number() >= stretches[0].first and is_revived_from(lapse, @grounds, number)
-  }
-
-  claim every call in result.close_calls {
-    is_on_held_days(call, result.periods, @today) and is_cleared_from(call, @decisions, number)
-  }
-
-  claim @give_conflicts(result.conflicts, number, stretches[0].first, life)
-  claim warns_of_its_close_call(result, @today)
-  claim has_its_next_lapse(result, @today)
-  claim result.lapse.date.day_number() == life.lapse
-  claim has_its_pay_by(
-    lease,
-    result,
-    findings.is_found(@decisions, number, life.lapse),
-    @paid_days,
-    @today,
-  )
-
-  calls = gaps.past.map(run => @close_call(number, run))
+  life = layout.lives[number]
+  calls = gaps.past.map(run => close_call_of(decisions, number, run))
   open = calls.first_where(call => call.is_open())
-  periods = periods_of(@grounds, stretches, number)
-  pay_by = if findings.is_found(@decisions, number, life.lapse) {
+  periods = periods_of(layout.grounds, layout.stretches, number)
+  pay_by = if findings.is_found(decisions, number, life.lapse) {
     none
   } else {
-    renewals.pay_by(lease, periods, life.lapse, @paid_days, @today)
+    renewals.pay_by(lease, periods, life.lapse, paid_days, layout.today)
   }
 
   tract = Tract {
-    name,
+    name: lease.tracts[number],
     periods,
-    earlier_lapses: life.breaks.map(each => @earlier_lapse(number, each)),
-    lapse: Lapse { ..@lapse(number, life.lapse, none), pay_by },
+    earlier_lapses: life.breaks.map(each => earlier_lapse_of(layout, decisions, number, each)),
+    lapse: Lapse { ..lapse_of(layout, decisions, number, life.lapse, none), pay_by },
     close_calls: calls,
-    conflicts: findings.conflicting(@decisions, number, stretches[0].first, life, @ratifications),
+    conflicts: findings.conflicting(decisions, number, layout.start, life, layout.ratifications),
     close_call: open?.from else gaps.next.map(day => Date.from_day_number(day)),
     next_lapse: match pay_by {
-      some(due) => renewals.next_lapse(lease, due, life.lapse, @paid_days)
-      none => next_lapse_of(gaps.next, life.lapse, @today)
+      some(due) => renewals.next_lapse(lease, due, life.lapse, paid_days)
+      none => next_lapse_of(gaps.next, life.lapse, layout.today)
     },
   }
 
-  proof life_carries_over(life, @grounds, stretches, number, tract)
-  proof last_period_ends_at_the_lapse(stretches[0].first, tract)
-  proof gaps_carry_over(gaps, stretches, number, tract, @today)
+  proof life_carries_over(life, layout.grounds, layout.stretches, number, tract)
+  proof last_period_ends_at_the_lapse(layout.start, tract)
+  proof gaps_carry_over(gaps, layout.stretches, number, tract, layout.today)
   tract
 }
 
-fn Facts.earlier_lapse(self, tract: Size, days: Break) -> Lapse {
-  proved require @are_ready()
-  claim shows_break(result, days, @grounds) and @give(result, tract) and result.pay_by is none
+fn earlier_lapse_of(layout: Layout, decisions: [Decision], tract: Size, days: Break) -> Lapse {
+  proved require layout.is_well_formed()
+  claim shows_break(result, days, layout.grounds)
+  claim lapse_follows_from(result, layout, decisions, tract) and result.pay_by is none
 
-  Lapse { ..@lapse(tract, days.lapse, days.revival), revived_by: @grounds[days.holder].record }
+  lapse = lapse_of(layout, decisions, tract, days.lapse, days.revival)
+  Lapse { ..lapse, revived_by: layout.grounds[days.holder].record }
 }
 
-fn Facts.lapse(self, tract: Size, day: Day, revival: Day?) -> Lapse {
-  proved require @are_ready()
+fn lapse_of(layout: Layout, decisions: [Decision], tract: Size, day: Day, revival: Day?) -> Lapse {
+  proved require layout.is_well_formed()
   claim result.date.day_number() == day and result.revived_on?.day_number() == revival
-  claim @give(result, tract) and result.pay_by is none
+  claim lapse_follows_from(result, layout, decisions, tract) and result.pay_by is none
 
-  later = timeline.begun_after(@grounds, day, revival).filter(ground => {
+  later = timeline.begun_after(layout.grounds, day, revival).filter(ground => {
     ground.basis is :production | :drilling | :stoppage | :idle_payment and ground.reaches(tract)
   })
 
   lapse = Lapse {
     date: Date.from_day_number(day),
-    has_come: day <= @today,
-    caps_used_up: timeline.caps_in_the_way(@capped, tract, day),
+    has_come: day <= layout.today,
+    caps_used_up: timeline.caps_in_the_way(layout.capped, tract, day),
     later_production: later.filter(each => each.basis is :production).map(each => each.record),
     later_records: later.filter(each => each.basis is not :production).map(each => each.record),
-    accepted_by: findings.accepting(@decisions, tract, day, later),
+    accepted_by: findings.accepting(decisions, tract, day, later),
     revived_on: revival.map(first => Date.from_day_number(first)),
   }
 
-  prove every ground in later { has_ground_by(@grounds, tract, ground.record, ground.first) }
+  prove every ground in later {
+    has_ground_by(layout.grounds, tract, ground.record, ground.first)
+  }
+
   prove every record in lapse.later_production {
     any ground in later { ground.record == record }
   }
@@ -515,17 +487,17 @@ fn Facts.lapse(self, tract: Size, day: Day, revival: Day?) -> Lapse {
     any ground in later { ground.record == record }
   }
 
-  proof listed_records_carry_over(lapse, @decisions, @grounds, later, tract)
+  proof listed_records_carry_over(lapse, decisions, layout.grounds, later, tract)
   lapse
 }
 
-fn Facts.close_call(self, tract: Size, run: Run) -> CloseCall {
-  claim shows_run(result, run) and is_cleared_from(result, @decisions, tract)
+fn close_call_of(decisions: [Decision], tract: Size, run: Run) -> CloseCall {
+  claim shows_run(result, run) and is_cleared_from(result, decisions, tract)
 
   CloseCall {
     from: Date.from_day_number(run.first),
     through: Date.from_day_number(run.last),
-    cleared_by: findings.clearing(@decisions, tract, run),
+    cleared_by: findings.clearing(decisions, tract, run),
   }
 }
 
@@ -533,7 +505,7 @@ fn next_lapse_of(next_gap: Day?, lapse: Day, today: Day) -> Date? {
   if lapse <= today { none } else { Date.from_day_number(next_gap else lapse) }
 }
 
-fn cap_uses(lease: Lease, all: [Ground], stretches: [Stretch], today: Day) -> List<CapUse> {
+fn cap_uses(lease: Lease, layout: Layout) -> List<CapUse> {
   Cap.all
     .filter(cap => match cap {
       :stoppages => lease.clauses.stoppages is not none
@@ -541,7 +513,7 @@ fn cap_uses(lease: Lease, all: [Ground], stretches: [Stretch], today: Day) -> Li
     })
     .map(cap => CapUse {
       cap,
-      days_allowed: caps_of(lease).days(cap),
-      days_used: timeline.days_used(all, stretches, cap, today),
+      days_allowed: layout.caps.days(cap),
+      days_used: layout.days_used(cap),
     })
 }

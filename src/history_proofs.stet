@@ -106,12 +106,6 @@ proof fn revivals_carry_over(lease: Lease, as_of: Date, all: [Ground], number: I
   }
 }
 
-spec fn Facts.are_ready(self) -> Bool {
-  timeline.is_in_order(@grounds)
-    and identical(@capped, @grounds.filter(ground => ground.basis.cap is not none))
-    and identical(@ratifications, @grounds.filter(ground => ground.basis is :ratification))
-}
-
 spec fn is_late_production(ground: Ground, tract: Int, lapse: Lapse) -> Bool {
   ground.basis is :production
     and ground.reach.includes(tract)
@@ -178,37 +172,85 @@ proof fn listed_records_carry_over(
   claim is_accepted_from(lapse, decisions, all, tract)
 }
 
-// What the lapse says follows from the grounds and the decisions.
-spec fn Facts.give(self, lapse: Lapse, tract: Int) -> Bool {
-  lapse.has_come == (lapse.date.day_number() <= @today)
-    and accounts_for(lapse, @grounds, tract)
-    and is_accepted_from(lapse, @decisions, @grounds, tract)
+// Whether the lapse has come, what it lists and what accepts it all follow from the layout and the
+// decisions.
+spec fn lapse_follows_from(
+  lapse: Lapse,
+  layout: Layout,
+  decisions: [Decision],
+  tract: Int,
+) -> Bool {
+  lapse.has_come == (lapse.date.day_number() <= layout.today)
+    and accounts_for(lapse, layout.grounds, tract)
+    and is_accepted_from(lapse, decisions, layout.grounds, tract)
 }
 
-spec fn Facts.give_lapse(self, lapse: Lapse, stretches: [Stretch], tract: Int) -> Bool {
-  @give(lapse, tract) and timeline.lapses_on(stretches, tract, lapse.date.day_number())
+// The layout has the tract lapse on that date, and the rest of the lapse follows.
+spec fn is_a_lapse_in(lapse: Lapse, layout: Layout, decisions: [Decision], tract: Int) -> Bool {
+  timeline.lapses_on(layout.stretches, tract, lapse.date.day_number())
+    and lapse_follows_from(lapse, layout, decisions, tract)
 }
 
-spec fn Facts.give_lapses(self, tract: Tract, stretches: [Stretch], number: Int) -> Bool {
-  @give_lapse(tract.lapse, stretches, number)
-    and every lapse in tract.earlier_lapses { @give_lapse(lapse, stretches, number) }
+spec fn has_its_lapses_in(
+  tract: Tract,
+  layout: Layout,
+  decisions: [Decision],
+  number: Int,
+) -> Bool {
+  is_a_lapse_in(tract.lapse, layout, decisions, number)
+    and every lapse in tract.earlier_lapses { is_a_lapse_in(lapse, layout, decisions, number) }
+}
+
+spec fn days_paid(layout: Layout) -> Int {
+  timeline.days_spent_before(layout.grounds, layout.stretches, :idle_payments, layout.today + 1)
+}
+
+// All that the tract says follows from the layout, the decisions and the lease's payments.
+spec fn tract_follows_from(
+  tract: Tract,
+  lease: Lease,
+  layout: Layout,
+  decisions: [Decision],
+  number: Int,
+) -> Bool {
+  position = Size.of(number) else return false
+  life = layout.lives.get(number) else return false
+  is_found = findings.is_found(decisions, position, life.lapse)
+  lease.tracts.get(number) == tract.name
+    and shows_its_days(tract.periods, layout.grounds, layout.stretches, number)
+    and is_held_but_for_its_lapses(layout.start, tract)
+    and tract.lapse.date.day_number() == life.lapse
+    and has_its_lapses_in(tract, layout, decisions, number)
+    and (every lapse in tract.earlier_lapses {
+      lapse.date.day_number() >= layout.start and is_revived_from(lapse, layout.grounds, number)
+    })
+    and (every call in tract.close_calls {
+      is_on_held_days(call, tract.periods, layout.today)
+        and is_cleared_from(call, decisions, number)
+    })
+    and conflicts_follow_from(tract.conflicts, layout, decisions, number)
+    and warns_of_its_close_call(tract, layout.today)
+    and has_its_next_lapse(tract, layout.today)
+    and has_its_pay_by(lease, tract, is_found, days_paid(layout), layout.today)
 }
 
 proof fn acceptance_carries_over(
   lease: Lease,
   as_of: Date,
-  facts: Facts,
+  layout: Layout,
+  decisions: [Decision],
   number: Int,
   lapse: Lapse,
 ) {
   require 0 <= number < lease.tracts.size,
-    grounds.are_backed(lease, as_of.day_number(), facts.grounds)
-  require findings.are_of(facts.decisions, lease, as_of.day_number()), facts.give(lapse, number)
+    grounds.are_backed(lease, as_of.day_number(), layout.grounds)
+  require findings.are_of(decisions, lease, as_of.day_number()),
+    lapse_follows_from(lapse, layout, decisions, number)
   claim is_fairly_accepted(lease, as_of, number, lapse)
 
   prove every record: Text {
     every day: Day {
-      if has_ground_by(facts.grounds, number, record, day) {
+      if has_ground_by(layout.grounds, number, record, day) {
         has_begun_by(lease, as_of, record, day)
       }
     }
@@ -237,70 +279,71 @@ proof fn caps_in_the_way_carry_over(
   claim lists_later_production(lease, as_of, number, lapse)
 }
 
-// The stretches were laid out from this lease's grounds, and the tracts show the days that they
-// spend.
-spec fn Facts.are_traced(
-  self,
-  lease: Lease,
-  stretches: [Stretch],
-  caps: Caps,
-  tracts: [Tract],
-) -> Bool {
-  start = lease.effective.day_number()
-  tracts.size == lease.tracts.size
-    and grounds.are_backed(lease, @today, @grounds)
-    and grounds.are_complete(lease, @today, @grounds)
-    and findings.are_of(@decisions, lease, @today)
-    and timeline.lapses_only_when_it_must(@grounds, stretches, tracts.size, caps)
-    and every cap: Cap {
-      caps.days(cap) == limit_of(lease, cap) and every end: Int {
-        shared_days(tracts, cap, start, end)
-          == timeline.days_spent_before(@grounds, stretches, cap, end)
-      }
+// The layout has just this lease's grounds, tracts and caps, as they stood on the as-of date.
+spec fn is_laid_out_from(layout: Layout, lease: Lease, as_of: Date) -> Bool {
+  layout.start == lease.effective.day_number()
+    and layout.today == as_of.day_number()
+    and layout.lives.size == lease.tracts.size
+    and grounds.are_backed(lease, layout.today, layout.grounds)
+    and grounds.are_complete(lease, layout.today, layout.grounds)
+    and (every cap: Cap { layout.caps.days(cap) == limit_of(lease, cap) })
+    and layout.is_well_formed()
+    and layout.holds_all_it_can()
+}
+
+// Up to any day, the tracts show as many days under each cap as the layout spends.
+spec fn show_the_days_spent(tracts: [Tract], layout: Layout) -> Bool {
+  every cap: Cap {
+    every end: Int {
+      shared_days(tracts, cap, layout.start, end)
+        == timeline.days_spent_before(layout.grounds, layout.stretches, cap, end)
     }
+  }
 }
 
 proof fn lapse_carries_over(
   lease: Lease,
   as_of: Date,
-  facts: Facts,
-  stretches: [Stretch],
-  caps: Caps,
+  layout: Layout,
+  decisions: [Decision],
   tracts: [Tract],
   number: Int,
   lapse: Lapse,
 ) {
-  require facts.today == as_of.day_number(), facts.are_traced(lease, stretches, caps, tracts)
-  require number < tracts.size, timeline.is_complete(stretches, number)
-  require facts.give_lapse(lapse, stretches, number)
+  require is_laid_out_from(layout, lease, as_of), findings.are_of(decisions, lease, layout.today)
+  require tracts.size == lease.tracts.size, 0 <= number < tracts.size
+  require show_the_days_spent(tracts, layout)
+  require is_a_lapse_in(lapse, layout, decisions, number)
   claim is_a_true_lapse(lease, as_of, tracts, number, lapse)
 
   spec day = lapse.date.day_number()
-  timeline.only_caps_stand_in_the_way(facts.grounds, stretches, tracts.size, caps, number, day)
-  caps_in_the_way_carry_over(lease, as_of, facts.grounds, tracts, number, lapse)
-  acceptance_carries_over(lease, as_of, facts, number, lapse)
+  timeline.only_caps_stand_in_the_way(
+    layout.grounds, layout.stretches, tracts.size, layout.caps, number, day,
+  )
+  caps_in_the_way_carry_over(lease, as_of, layout.grounds, tracts, number, lapse)
+  acceptance_carries_over(lease, as_of, layout, decisions, number, lapse)
 }
 
 proof fn lapses_carry_over(
   lease: Lease,
   as_of: Date,
-  facts: Facts,
-  stretches: [Stretch],
-  caps: Caps,
+  layout: Layout,
+  decisions: [Decision],
   tracts: [Tract],
   number: Int,
 ) {
-  require facts.today == as_of.day_number(), facts.are_traced(lease, stretches, caps, tracts)
-  require number < tracts.size, timeline.is_complete(stretches, number)
-  require facts.give_lapses(tracts[number], stretches, number)
+  require is_laid_out_from(layout, lease, as_of), findings.are_of(decisions, lease, layout.today)
+  require tracts.size == lease.tracts.size, 0 <= number < tracts.size
+  require show_the_days_spent(tracts, layout)
+  require has_its_lapses_in(tracts[number], layout, decisions, number)
   claim is_a_true_lapse(lease, as_of, tracts, number, tracts[number].lapse)
   claim every lapse in tracts[number].earlier_lapses {
     is_a_true_lapse(lease, as_of, tracts, number, lapse)
   } by {
-    lapse_carries_over(lease, as_of, facts, stretches, caps, tracts, number, lapse)
+    lapse_carries_over(lease, as_of, layout, decisions, tracts, number, lapse)
   }
 
-  lapse_carries_over(lease, as_of, facts, stretches, caps, tracts, number, tracts[number].lapse)
+  lapse_carries_over(lease, as_of, layout, decisions, tracts, number, tracts[number].lapse)
 }
 
 spec fn is_cleared_by(call: CloseCall, decision: Decision, tract: Int) -> Bool {
@@ -342,33 +385,41 @@ proof fn finding_carries_over(
     == findings.is_found(decisions, number, date.day_number())
 }
 
-spec fn Facts.give_conflicts(self, ids: [Text], tract: Int, start: Day, life: Life) -> Bool {
-  findings.are_the_conflicts(ids, @decisions, tract, start, life, @ratifications)
+spec fn conflicts_follow_from(
+  ids: [Text],
+  layout: Layout,
+  decisions: [Decision],
+  tract: Int,
+) -> Bool {
+  layout.lives.get(tract) is some(life)
+    and findings.are_the_conflicts(ids, decisions, tract, layout.start, life, layout.ratifications)
 }
 
 proof fn conflicts_carry_over(
   lease: Lease,
   as_of: Date,
-  facts: Facts,
+  layout: Layout,
+  decisions: [Decision],
   number: Int,
-  life: Life,
   tract: Tract,
 ) {
   spec start = lease.effective.day_number()
   spec today = as_of.day_number()
 
-  require 0 <= number < lease.tracts.size, findings.are_of(facts.decisions, lease, today)
-  require grounds.are_backed(lease, today, facts.grounds)
-  require grounds.are_complete(lease, today, facts.grounds)
-  require every day: Day { has_day(tract.periods, day) == life.holds(start, day) }
-  require facts.are_ready(), facts.give_conflicts(tract.conflicts, number, start, life)
+  require is_laid_out_from(layout, lease, as_of), findings.are_of(decisions, lease, today)
+  require 0 <= number < lease.tracts.size
+  require every day: Day {
+    has_day(tract.periods, day) == layout.lives[number].holds(start, day)
+  }
+
+  require conflicts_follow_from(tract.conflicts, layout, decisions, number)
 
   claim lists_its_conflicts(lease, as_of, number, tract)
 
   prove every record in lease.ratifications {
     every day: Int {
       if is_ratified_on(lease, as_of, record, number, day) {
-        timeline.is_ratified_on(facts.ratifications, number, day)
+        timeline.is_ratified_on(layout.ratifications, number, day)
       }
     }
   } by {
@@ -376,7 +427,7 @@ proof fn conflicts_carry_over(
   }
 
   prove every day: Int {
-    if day >= start and timeline.is_ratified_on(facts.ratifications, number, day) {
+    if day >= start and timeline.is_ratified_on(layout.ratifications, number, day) {
       any record in lease.ratifications { is_ratified_on(lease, as_of, record, number, day) }
     }
   }
