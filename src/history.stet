@@ -9,7 +9,7 @@ import ./lease { Days, Finding, Invalid, Lease, Name, Outcome, Ratification, rep
 import ./renewals
 import ./timeline { Basis, Break, Cap, Caps, Day, Gaps, Ground, Life, Run, Stretch }
 
-part history_rules, history_proofs
+part history_claims, history_rules, history_proofs
 
 pub data History {
   lease: Name,
@@ -86,121 +86,43 @@ pub NotBegun is Shown {
 
 // Traces the lease from its records as they stood on `as_of`.
 pub fn History.of(lease: Lease, as_of: Date) -> History fails Invalid | NotBegun | PastCalendar {
-  claim if succeeds {
-    result.as_of == as_of and result.tracts.size == lease.tracts.size
-  }
-
-  claim if succeeds {
-    every number, tract in result.tracts { tract.name == lease.tracts[number] }
-  }
-
-  claim if succeeds {
-    every tract in result.tracts {
-      is_held_but_for_its_lapses(lease.effective.day_number(), tract)
-    }
-  }
-
-  claim if succeeds {
-    every number, tract in result.tracts {
-      is_held_while_ratified(lease, as_of, number, tract)
-        and is_revived_only_if_ratified(lease, as_of, number, tract)
-        and every lapse in tract.earlier_lapses { names_its_revival(lease, as_of, number, lapse) }
-    }
-  }
-
-  claim if succeeds {
-    every number, tract in result.tracts { cites_the_lease(lease, as_of, number, tract) }
-  }
-
-  claim if succeeds {
-    every tract in result.tracts { keeps_the_caps(lease, tract) }
-  }
-
+  // It answers for the whole lease on that date, and never for reports that share a day.
+  claim if succeeds { result.as_of == as_of and has_every_tract(lease, result) }
   claim if succeeds { reports_each_day_once(lease.production) }
-  claim if succeeds { share_the_caps(lease, result.tracts) }
+
+  // Every day shown as held names the clause and the record that hold it.
+  claim if succeeds { cites_every_held_day(lease, result) }
+
+  // Days held by idle-well payments, or by stoppages, never exceed their cap.
+  claim if succeeds { exceeds_no_cap(lease, result) }
   claim if succeeds { counts_the_days_used(lease, result) }
 
-  claim if succeeds {
-    every number, tract in result.tracts {
-      is_a_true_lapse(lease, as_of, result.tracts, number, tract.lapse)
-        and every lapse in tract.earlier_lapses {
-          is_a_true_lapse(lease, as_of, result.tracts, number, lapse)
-        }
-    }
-  }
+  // A tract is held on every day until it lapses, and lapses only when nothing can hold it.
+  claim if succeeds { skips_no_day(lease, result) }
+  claim if succeeds { has_only_true_lapses(lease, result) }
+  claim if succeeds { says_whether_all_is_held(result) }
 
-  claim if succeeds {
-    every number, tract in result.tracts {
-      every call in tract.close_calls {
-        is_on_held_days(call, tract.periods, as_of.day_number())
-          and is_fairly_cleared(lease, as_of, number, call)
-      }
-    }
-  }
+  // Only a ratification revives a tract. Production that resumes is never kept from counsel.
+  claim if succeeds { revives_only_by_ratification(lease, result) }
+  claim if succeeds { holds_every_ratified_day(lease, result) }
+  claim if succeeds { reviews_resumed_production(result) }
 
-  claim if succeeds {
-    every number, tract in result.tracts { lists_its_conflicts(lease, as_of, number, tract) }
-  }
-
-  claim if succeeds {
-    result.needs_review() == any tract in result.tracts { has_open_question(tract, as_of) }
-  }
-
-  claim if succeeds {
-    every number, tract in result.tracts {
-      awaits_just_when_due(lease, as_of, result.tracts, number, tract)
-    }
-  }
-
-  // The office is never given a date to pay by that has passed.
-  claim if succeeds {
-    every tract in result.tracts {
-      if tract.lapse.pay_by is some(date) { as_of.day_number() <= date.day_number() }
-    }
-  }
-
-  // Production that resumes after a lapse is never kept from counsel, whatever is awaited.
-  claim if succeeds {
-    every tract in result.tracts {
-      if tract.lapse.has_come and tract.lapse.later_production.size > 0 {
-        tract.lapse.accepted_by is not none or result.needs_review()
-      }
-    }
-  }
-
-  // Counsel's finding of a lapse is never overruled in silence.
-  claim if succeeds {
-    every number, tract in result.tracts {
-      every finding in lease.findings {
-        if is_overruled(lease, as_of, finding, number, tract.periods) { result.needs_review() }
-      }
-    }
-  }
-
-  // Nor is it undone by a newer record: the lapse stays accepted, or else goes back to counsel.
-  claim if succeeds {
-    every number, tract in result.tracts { heeds_its_finding(lease, as_of, number, tract.lapse) }
-  }
-
-  claim if succeeds {
-    result.is_all_held()
-      == every tract in result.tracts { has_day(tract.periods, as_of.day_number()) }
-  }
-
-  claim if succeeds {
-    every tract in result.tracts { warns_of_its_close_call(tract, as_of.day_number()) }
-  }
-
-  claim if succeeds {
-    every tract in result.tracts { has_its_next_lapse(tract, as_of.day_number()) }
-  }
-
-  claim if succeeds { is_earliest_next_lapse(result.next_lapse, result.tracts) }
+  // A tract is awaiting payment only while its renewal could still be on time.
+  claim if succeeds { awaits_just_what_is_due(lease, result) }
+  claim if succeeds { awaits_no_late_payment(result) }
 
   // An office that acts before the lease's next lapse date misses no date to pay by.
-  claim if succeeds {
-    every tract in result.tracts { warns_in_time(result.next_lapse, tract.lapse.pay_by) }
-  }
+  claim if succeeds { gives_the_next_lapse_dates(result) }
+  claim if succeeds { warns_of_every_date_to_pay_by(result) }
+
+  // Counsel's finding of a lapse is never undone in silence, by a held day or a newer record.
+  claim if succeeds { lists_just_the_conflicts(lease, result) }
+  claim if succeeds { reviews_every_conflict(lease, result) }
+  claim if succeeds { heeds_every_finding_of_a_lapse(lease, result) }
+
+  // A close call or a lapse needs review until it's settled.
+  claim if succeeds { shows_close_calls_fairly(lease, result) }
+  claim if succeeds { reviews_just_what_is_open(result) }
 
   start = lease.effective.day_number()
   today = as_of.day_number()
@@ -210,80 +132,14 @@ pub fn History.of(lease: Lease, as_of: Date) -> History fails Invalid | NotBegun
   layout = Layout(evidence.grounds, lease.tracts.size, start, today, caps_of(lease))
   decisions = findings.read(lease, today)
   tracts = tracts_of(lease, layout, decisions)
-
-  prove every tract in 0..tracts.size { cites_the_lease(lease, as_of, tract, tracts[tract]) } by {
-    backing_carries_over(lease, as_of, layout.grounds, tract, tracts[tract])
-  }
-
-  prove every cap: Cap {
-    every end: Int {
-      shared_days(tracts, cap, start, end)
-        == timeline.days_spent_before(layout.grounds, layout.stretches, cap, end)
-    }
-  } by {
-    shared_days_are_spent(tracts, layout.grounds, layout.stretches, start, cap, end)
-  }
-
-  prove every number, tract in tracts { is_held_while_ratified(lease, as_of, number, tract) } by {
-    ratified_days_carry_over(lease, as_of, layout.grounds, number, tract)
-  }
-
-  prove every number, tract in tracts {
-    is_revived_only_if_ratified(lease, as_of, number, tract)
-      and every lapse in tract.earlier_lapses { names_its_revival(lease, as_of, number, lapse) }
-  } by {
-    revivals_carry_over(lease, as_of, layout.grounds, number, tract)
-  }
-
-  prove every number, tract in tracts {
-    is_a_true_lapse(lease, as_of, tracts, number, tract.lapse)
-      and every lapse in tract.earlier_lapses {
-        is_a_true_lapse(lease, as_of, tracts, number, lapse)
-      }
-  } by {
-    lapses_carry_over(lease, as_of, layout, decisions, tracts, number)
-  }
-
-  prove every number, tract in tracts {
-    every call in tract.close_calls { is_fairly_cleared(lease, as_of, number, call) }
-  } by {
-    clearings_carry_over(lease, as_of, decisions, number, tract.close_calls)
-  }
-
-  prove every number, tract in tracts { lists_its_conflicts(lease, as_of, number, tract) } by {
-    conflicts_carry_over(lease, as_of, layout, decisions, number, tract)
-  }
-
-  prove every number, tract in tracts {
-    every finding in lease.findings {
-      if is_overruled(lease, as_of, finding, number, tract.periods) { tract.conflicts.size > 0 }
-    }
-  }
-
-  prove every number, tract in tracts {
-    was_found_lapsed(lease, as_of, number, tract.lapse.date)
-      == findings.is_found(decisions, number, layout.lives[number].lapse)
-  } by {
-    finding_carries_over(lease, as_of, decisions, number, tract.lapse.date)
-  }
-
-  prove every number, tract in tracts {
-    has_day(tract.periods, today) == not tract.lapse.has_come
-      and is_flagged(tract, as_of) == has_open_question(tract, as_of)
-  } by {
-    verdict_carries_over(lease, as_of, number, tract)
-  }
-
+  set_aside = evidence.set_aside + findings.set_aside(decisions, tracts)
   next_lapse = tracts.filter_map(tract => tract.next_lapse).min()
-  proof earliest_warns_in_time(next_lapse, tracts)
-  History {
-    lease: lease.id,
-    as_of,
-    next_lapse,
-    tracts,
-    caps: cap_uses(lease, layout),
-    set_aside: evidence.set_aside + findings.set_aside(decisions, tracts),
-  }
+  caps = cap_uses(lease, layout)
+  history = History { lease: lease.id, as_of, next_lapse, tracts, caps, set_aside }
+
+  proof rules_carry_over(lease, layout, decisions, history)
+  proof earliest_warns_in_time(next_lapse, history.tracts)
+  history
 }
 
 // What legal review can be asked about. The first that applies is the main one.

@@ -1,6 +1,141 @@
 // Lemmas that carry the grounds' and the timeline's rules over to a history. None of this runs.
 part of history
 
+// The layout has just this lease's grounds, tracts and caps, as they stood on the as-of date.
+spec fn is_laid_out_from(layout: Layout, lease: Lease, as_of: Date) -> Bool {
+  layout.start == lease.effective.day_number()
+    and layout.today == as_of.day_number()
+    and layout.lives.size == lease.tracts.size
+    and grounds.are_backed(lease, layout.today, layout.grounds)
+    and grounds.are_complete(lease, layout.today, layout.grounds)
+    and (every cap: Cap { layout.caps.days(cap) == limit_of(lease, cap) })
+    and layout.is_well_formed()
+    and layout.holds_all_it_can()
+}
+
+// All that the tract says follows from the layout, the decisions and the lease's payments.
+spec fn tract_follows_from(
+  tract: Tract,
+  lease: Lease,
+  layout: Layout,
+  decisions: [Decision],
+  number: Int,
+) -> Bool {
+  position = Size.of(number) else return false
+  life = layout.lives.get(number) else return false
+  is_found = findings.is_found(decisions, position, life.lapse)
+  lease.tracts.get(number) == tract.name
+    and shows_its_days(tract.periods, layout.grounds, layout.stretches, number)
+    and is_held_but_for_its_lapses(layout.start, tract)
+    and tract.lapse.date.day_number() == life.lapse
+    and has_its_lapses_in(tract, layout, decisions, number)
+    and (every lapse in tract.earlier_lapses {
+      lapse.date.day_number() >= layout.start and is_revived_from(lapse, layout.grounds, number)
+    })
+    and (every call in tract.close_calls {
+      is_on_held_days(call, tract.periods, layout.today)
+        and is_cleared_from(call, decisions, number)
+    })
+    and conflicts_follow_from(tract.conflicts, layout, decisions, number)
+    and warns_of_its_close_call(tract, layout.today)
+    and has_its_next_lapse(tract, layout.today)
+    and has_its_pay_by(lease, tract, is_found, days_paid(layout), layout.today)
+}
+
+spec fn days_paid(layout: Layout) -> Int {
+  timeline.days_spent_before(layout.grounds, layout.stretches, :idle_payments, layout.today + 1)
+}
+
+// Up to any day, the tracts show as many days under each cap as the layout spends.
+spec fn show_the_days_spent(tracts: [Tract], layout: Layout) -> Bool {
+  every cap: Cap {
+    every end: Int {
+      shared_days(tracts, cap, layout.start, end)
+        == timeline.days_spent_before(layout.grounds, layout.stretches, cap, end)
+    }
+  }
+}
+
+// The main lemma: a history whose tracts follow from the lease's layout obeys these rules.
+proof fn rules_carry_over(lease: Lease, layout: Layout, decisions: [Decision], history: History) {
+  spec as_of = history.as_of
+  spec tracts = history.tracts
+
+  require is_laid_out_from(layout, lease, as_of), findings.are_of(decisions, lease, layout.today)
+  require layout.start <= layout.today, tracts.size == lease.tracts.size
+  require every number, tract in tracts {
+    tract_follows_from(tract, lease, layout, decisions, number)
+  }
+
+  claim cites_every_held_day(lease, history)
+  claim show_the_days_spent(tracts, layout) and exceeds_no_cap(lease, history)
+  claim has_only_true_lapses(lease, history)
+  claim holds_every_ratified_day(lease, history) and revives_only_by_ratification(lease, history)
+  claim awaits_just_what_is_due(lease, history)
+  claim lists_just_the_conflicts(lease, history) and reviews_every_conflict(lease, history)
+  claim shows_close_calls_fairly(lease, history)
+  claim every number, tract in tracts {
+    has_day(tract.periods, layout.today) == not tract.lapse.has_come
+      and is_flagged(tract, as_of) == has_open_question(tract, as_of)
+  } by {
+    verdict_carries_over(lease, as_of, number, tract)
+  }
+
+  prove every cap: Cap {
+    every end: Int {
+      shared_days(tracts, cap, layout.start, end)
+        == timeline.days_spent_before(layout.grounds, layout.stretches, cap, end)
+    }
+  } by {
+    shared_days_are_spent(tracts, layout.grounds, layout.stretches, layout.start, cap, end)
+  }
+
+  prove every number, tract in tracts { cites_the_lease(lease, as_of, number, tract) } by {
+    backing_carries_over(lease, as_of, layout.grounds, number, tract)
+  }
+
+  prove every number, tract in tracts {
+    is_a_true_lapse(lease, as_of, tracts, number, tract.lapse)
+      and every lapse in tract.earlier_lapses {
+        is_a_true_lapse(lease, as_of, tracts, number, lapse)
+      }
+  } by {
+    lapses_carry_over(lease, as_of, layout, decisions, tracts, number)
+  }
+
+  prove every number, tract in tracts {
+    is_held_while_ratified(lease, as_of, number, tract)
+      and is_revived_only_if_ratified(lease, as_of, number, tract)
+      and every lapse in tract.earlier_lapses { names_its_revival(lease, as_of, number, lapse) }
+  } by {
+    ratified_days_carry_over(lease, as_of, layout.grounds, number, tract)
+    revivals_carry_over(lease, as_of, layout.grounds, number, tract)
+  }
+
+  prove every number, tract in tracts {
+    awaits_just_when_due(lease, as_of, tracts, number, tract)
+  } by {
+    finding_carries_over(lease, as_of, decisions, number, tract.lapse.date)
+  }
+
+  prove every number, tract in tracts { lists_its_conflicts(lease, as_of, number, tract) } by {
+    conflicts_carry_over(lease, as_of, layout, decisions, number, tract)
+  }
+
+  // A tract with a conflict lists one, and that sends the lease to review.
+  prove every number, tract in tracts {
+    every finding in lease.findings {
+      if is_overruled(lease, as_of, finding, number, tract.periods) { tract.conflicts.size > 0 }
+    }
+  }
+
+  prove every number, tract in tracts {
+    every call in tract.close_calls { is_fairly_cleared(lease, as_of, number, call) }
+  } by {
+    clearings_carry_over(lease, as_of, decisions, number, tract.close_calls)
+  }
+}
+
 proof fn backing_carries_over(lease: Lease, as_of: Date, all: [Ground], number: Int, tract: Tract) {
   require 0 <= number < lease.tracts.size, grounds.are_backed(lease, as_of.day_number(), all)
   require every period in tract.periods {
@@ -36,6 +171,36 @@ spec fn cited_on(record: Ratification, tract: Int, day: Int) -> grounds.Cited {
   }
 }
 
+// From the lease's start on, its ratifications and its grounds ratify the same days.
+proof fn ratifications_carry_over(lease: Lease, as_of: Date, all: [Ground], number: Int) {
+  spec start = lease.effective.day_number()
+  spec today = as_of.day_number()
+
+  require 0 <= number < lease.tracts.size
+  require grounds.are_backed(lease, today, all), grounds.are_complete(lease, today, all)
+
+  claim every day: Int {
+    (day >= start and timeline.is_ratified_on(all, number, day))
+      == any record in lease.ratifications { is_ratified_on(lease, as_of, record, number, day) }
+  }
+
+  prove every record in lease.ratifications {
+    every day: Int {
+      if is_ratified_on(lease, as_of, record, number, day) {
+        timeline.is_ratified_on(all, number, day)
+      }
+    }
+  } by {
+    prove grounds.is_backed(lease, today, cited_on(record, number, day))
+  }
+
+  prove every day: Int {
+    if day >= start and timeline.is_ratified_on(all, number, day) {
+      any record in lease.ratifications { is_ratified_on(lease, as_of, record, number, day) }
+    }
+  }
+}
+
 proof fn ratified_days_carry_over(
   lease: Lease,
   as_of: Date,
@@ -43,6 +208,7 @@ proof fn ratified_days_carry_over(
   number: Int,
   tract: Tract,
 ) {
+  require 0 <= number < lease.tracts.size, grounds.are_backed(lease, as_of.day_number(), all)
   require grounds.are_complete(lease, as_of.day_number(), all)
   require every day: Int {
     if day >= lease.effective.day_number() and timeline.is_ratified_on(all, number, day) {
@@ -52,15 +218,7 @@ proof fn ratified_days_carry_over(
 
   claim is_held_while_ratified(lease, as_of, number, tract)
 
-  prove every record in lease.ratifications {
-    every day: Int {
-      if is_ratified_on(lease, as_of, record, number, day) {
-        timeline.is_ratified_on(all, number, day)
-      }
-    }
-  } by {
-    prove grounds.is_backed(lease, as_of.day_number(), cited_on(record, number, day))
-  }
+  ratifications_carry_over(lease, as_of, all, number)
 }
 
 // A ratification among the grounds has the id that the lapse names, and holds the day of its
@@ -201,39 +359,6 @@ spec fn has_its_lapses_in(
     and every lapse in tract.earlier_lapses { is_a_lapse_in(lapse, layout, decisions, number) }
 }
 
-spec fn days_paid(layout: Layout) -> Int {
-  timeline.days_spent_before(layout.grounds, layout.stretches, :idle_payments, layout.today + 1)
-}
-
-// All that the tract says follows from the layout, the decisions and the lease's payments.
-spec fn tract_follows_from(
-  tract: Tract,
-  lease: Lease,
-  layout: Layout,
-  decisions: [Decision],
-  number: Int,
-) -> Bool {
-  position = Size.of(number) else return false
-  life = layout.lives.get(number) else return false
-  is_found = findings.is_found(decisions, position, life.lapse)
-  lease.tracts.get(number) == tract.name
-    and shows_its_days(tract.periods, layout.grounds, layout.stretches, number)
-    and is_held_but_for_its_lapses(layout.start, tract)
-    and tract.lapse.date.day_number() == life.lapse
-    and has_its_lapses_in(tract, layout, decisions, number)
-    and (every lapse in tract.earlier_lapses {
-      lapse.date.day_number() >= layout.start and is_revived_from(lapse, layout.grounds, number)
-    })
-    and (every call in tract.close_calls {
-      is_on_held_days(call, tract.periods, layout.today)
-        and is_cleared_from(call, decisions, number)
-    })
-    and conflicts_follow_from(tract.conflicts, layout, decisions, number)
-    and warns_of_its_close_call(tract, layout.today)
-    and has_its_next_lapse(tract, layout.today)
-    and has_its_pay_by(lease, tract, is_found, days_paid(layout), layout.today)
-}
-
 proof fn acceptance_carries_over(
   lease: Lease,
   as_of: Date,
@@ -277,28 +402,6 @@ proof fn caps_in_the_way_carry_over(
 
   claim lapses_only_when_it_must(lease, as_of, tracts, number, lapse)
   claim lists_later_production(lease, as_of, number, lapse)
-}
-
-// The layout has just this lease's grounds, tracts and caps, as they stood on the as-of date.
-spec fn is_laid_out_from(layout: Layout, lease: Lease, as_of: Date) -> Bool {
-  layout.start == lease.effective.day_number()
-    and layout.today == as_of.day_number()
-    and layout.lives.size == lease.tracts.size
-    and grounds.are_backed(lease, layout.today, layout.grounds)
-    and grounds.are_complete(lease, layout.today, layout.grounds)
-    and (every cap: Cap { layout.caps.days(cap) == limit_of(lease, cap) })
-    and layout.is_well_formed()
-    and layout.holds_all_it_can()
-}
-
-// Up to any day, the tracts show as many days under each cap as the layout spends.
-spec fn show_the_days_spent(tracts: [Tract], layout: Layout) -> Bool {
-  every cap: Cap {
-    every end: Int {
-      shared_days(tracts, cap, layout.start, end)
-        == timeline.days_spent_before(layout.grounds, layout.stretches, cap, end)
-    }
-  }
 }
 
 proof fn lapse_carries_over(
@@ -416,20 +519,10 @@ proof fn conflicts_carry_over(
 
   claim lists_its_conflicts(lease, as_of, number, tract)
 
-  prove every record in lease.ratifications {
-    every day: Int {
-      if is_ratified_on(lease, as_of, record, number, day) {
-        timeline.is_ratified_on(layout.ratifications, number, day)
-      }
-    }
-  } by {
-    prove grounds.is_backed(lease, today, cited_on(record, number, day))
-  }
-
+  ratifications_carry_over(lease, as_of, layout.grounds, number)
   prove every day: Int {
-    if day >= start and timeline.is_ratified_on(layout.ratifications, number, day) {
-      any record in lease.ratifications { is_ratified_on(lease, as_of, record, number, day) }
-    }
+    timeline.is_ratified_on(layout.ratifications, number, day)
+      == timeline.is_ratified_on(layout.grounds, number, day)
   }
 }
 

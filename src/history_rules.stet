@@ -174,15 +174,6 @@ pub spec fn share_the_caps(lease: Lease, tracts: [Tract]) -> Bool {
   }
 }
 
-pub spec fn counts_the_days_used(lease: Lease, history: History) -> Bool {
-  start = lease.effective.day_number()
-  every use in history.caps {
-    use.days_allowed == limit_of(lease, use.cap)
-      and use.days_used
-        == shared_days(history.tracts, use.cap, start, history.as_of.day_number() + 1)
-  }
-}
-
 // The lease has this clause and this record, and but for the caps they'd hold this tract on this
 // day.
 spec fn could_hold(lease: Lease, as_of: Date, cited: grounds.Cited, number: Int, day: Int) -> Bool {
