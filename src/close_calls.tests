@@ -336,37 +336,30 @@ fn expect_fair_warning(shown: History, real: History) {
   }
 }
 
-test "whichever days the wells produced on, no tract lapses before the date that's warned of" {
-  for seed in 0..1500 {
-    (lease, as_of) = random_lease(u64(seed))
+// Compares each drawn lease with one choice of the days on which its wells really produced.
+fn expect_fair_warnings(lease_count: Size, draw: fn(u64) -> (Lease, Date)) {
+  for seed in 0..lease_count {
+    (lease, as_of) = draw(u64(seed))
     shown = History.of(lease, as_of)
     expect_fair_warning(shown, History.of(with_real_days(lease, shown, u64(seed)), as_of))
   }
+}
+
+test "whichever days the wells produced on, no tract lapses before the date that's warned of" {
+  expect_fair_warnings(1500, random_lease)
 }
 
 test "no tract lapses before the date that's warned of, however its neighbors share out the caps" {
-  for seed in 0..3000 {
-    (lease, as_of) = contested_lease(u64(seed))
-    shown = History.of(lease, as_of)
-    expect_fair_warning(shown, History.of(with_real_days(lease, shown, u64(seed)), as_of))
-  }
+  expect_fair_warnings(3000, contested_lease)
 }
 
 test "nor does one whose wells have several reports for some months" {
-  for seed in 0..1500 {
-    (lease, as_of) = stop_and_start_lease(u64(seed))
-    shown = History.of(lease, as_of)
-    expect_fair_warning(shown, History.of(with_real_days(lease, shown, u64(seed)), as_of))
-  }
+  expect_fair_warnings(1500, stop_and_start_lease)
 }
 
 test "nor does a ratified tract, however often it lapses" {
   set_time_limit(120s)
-  for seed in 0..4000 {
-    (lease, as_of) = ratified_lease(u64(seed))
-    shown = History.of(lease, as_of)
-    expect_fair_warning(shown, History.of(with_real_days(lease, shown, u64(seed)), as_of))
-  }
+  expect_fair_warnings(4000, ratified_lease)
 }
 
 // Each month's production begins after `day` if it can, and ends as soon as it can.

@@ -2,19 +2,12 @@ import ./history { CloseCall, History }
 import ./lease { Finding, Ratification }
 import ./random_leases { renewing_lease, reviewed_lease }
 import ./samples {
-  date, f_1, f_2, found, miller_lease, r_1, ratified, sample_lease, two_calls_lease,
+  date, f_1, f_2, found, miller_with, r_1, ratified, sample_lease, two_calls_lease,
 }
-
-fn miller_with(ratifications: List<Ratification>, findings: List<Finding>) -> History {
-  history = History.of(Lease { ..miller_lease(), ratifications, findings }, date("2026-12-31"))
-  expect history.tracts[0] == History.of(miller_lease(), history.as_of).tracts[0]
-  history
-}
+import ./summaries { reasons }
 
 // The example lease has two records of its own that are set aside.
-fn reasons(history: History) -> List<Text> {
-  history.set_aside[2..].map(aside => "{aside.record} {aside.reason.name}")
-}
+const miller_reasons: List<Text> = ["P-103 below_minimum", "CHK-5501 paid_late"]
 
 test "a finding that a tract was held clears a close call that lies wholly within its days" {
   cleared = miller_with([r_1("2026-10-15")], [f_1()])
@@ -66,13 +59,13 @@ test "one that overlaps no close call of its tracts, or ends too late, is set as
     ],
   )
   expect reasons(history)
-    == ["north no_match", "before no_match", "after no_match", "F-1 after_as_of"]
+    == miller_reasons + ["north no_match", "before no_match", "after no_match", "F-1 after_as_of"]
   expect history.tracts == miller_with([], []).tracts
 }
 
 test "a finding that a tract lapsed accepts that lapse" {
   history = miller_with([], [f_1(), f_2(each("2026-12-01", "2026-12-31"))])
-  expect history.tracts[1].lapse.accepted_by == "F-2" and reasons(history).is_empty()
+  expect history.tracts[1].lapse.accepted_by == "F-2" and reasons(history) == miller_reasons
   expect not history.needs_review() and not history.is_all_held()
 }
 
@@ -85,10 +78,11 @@ fn reasons_while_open(findings: List<Finding>) -> List<Text> {
 }
 
 test "but not with newer production, the wrong date, a date to come or the wrong outcome" {
-  expect reasons_while_open([f_1(), f_2("2026-11-30")]).is_empty()
-  expect reasons_while_open([f_1(), f_2("2026-12-31", from: "2025-06-01")]) == ["F-2 no_match"]
-  expect reasons_while_open([f_1(), f_2("2027-01-01")]) == ["F-2 after_as_of"]
-  expect reasons_while_open([f_1(through: "2026-12-31")]).is_empty()
+  expect reasons_while_open([f_1(), f_2("2026-11-30")]) == miller_reasons
+  expect reasons_while_open([f_1(), f_2("2026-12-31", from: "2025-06-01")])
+    == miller_reasons + ["F-2 no_match"]
+  expect reasons_while_open([f_1(), f_2("2027-01-01")]) == miller_reasons + ["F-2 after_as_of"]
+  expect reasons_while_open([f_1(through: "2026-12-31")]) == miller_reasons
 }
 
 test "an earlier lapse is accepted in spite of just the records that are listed with it" {
@@ -99,7 +93,7 @@ test "an earlier lapse is accepted in spite of just the records that are listed 
 
 test "a finding that a tract lapsed on its last held day conflicts, and isn't set aside" {
   findings = [f_1(), f_2("2026-12-31", from: "2025-05-30")]
-  expect reasons_while_open(findings).is_empty()
+  expect reasons_while_open(findings) == miller_reasons
   expect miller_with([], findings).tracts[1].conflicts == ["F-2"]
 }
 

@@ -3,10 +3,7 @@ import ./random_leases { random_lease }
 import ./samples {
   date, drilled, idle_lease, missed_month_lease, paid, produced, sample_lease, stopped,
 }
-
-fn lines(tract: Tract) -> List<Text> {
-  tract.periods.map(period => "{period.from} {period.through} {period.clause} {period.record}")
-}
+import ./summaries { period_lines }
 
 test "every kind of ground is laid end to end" {
   lease = Lease {
@@ -18,7 +15,7 @@ test "every kind of ground is laid end to end" {
   }
 
   history = History.of(lease, date("2021-09-30"))
-  expect lines(history.tracts[0]) == [
+  expect period_lines(history.tracts[0]) == [
     "2020-01-01 2020-12-31 Term L",
     "2021-01-01 2021-01-15 Operations N/rig",
     "2021-01-16 2021-02-28 Dry hole N/rig",
@@ -92,20 +89,20 @@ fn days_used(history: History) -> List<Int> { history.caps.map(use => use.days_u
 
 test "a stoppage doesn't spend its cap on days that a payment with no cap holds" {
   history = stopped_twice(idle_lease(), 90)
-  expect lines(history.tracts[0])[1..]
+  expect period_lines(history.tracts[0])[1..]
     == ["2021-01-01 2021-12-31 Shut-in C-1", "2022-01-01 2022-03-15 Force majeure S-2"]
   expect days_used(history) == [74, 365] and history.next_lapse == date("2022-03-16")
   expect history.is_all_held() and not history.needs_review()
 
   with_grace = stopped_twice(idle_lease(grace: Grace { name: "Grace", days: 10 }), 90)
-  expect lines(with_grace.tracts[0])[2..]
+  expect period_lines(with_grace.tracts[0])[2..]
     == ["2022-01-01 2022-01-10 Grace C-1", "2022-01-11 2022-03-15 Force majeure S-2"]
   expect days_used(with_grace) == [64, 375]
 }
 
 test "a stoppage comes before a payment if both have caps, or neither has" {
   both = stopped_twice(idle_lease(cap_days: 1000), 90)
-  expect lines(both.tracts[0])[2] == "2021-03-01 2021-05-29 Force majeure S-1"
+  expect period_lines(both.tracts[0])[2] == "2021-03-01 2021-05-29 Force majeure S-1"
   expect days_used(both) == [90, 275]
   expect both.tracts[0].lapse.date == date("2022-01-01") and both.needs_review()
 

@@ -6,17 +6,16 @@ import ./command { run_on, to_do, verdict }
 import ./history { History }
 import ./lease { Finding, Grace, Production, ProductionClause, Ratification }
 import ./samples {
-  date, drilled, f_1, f_2, found, idle_finding, idle_lease, march_lease, march_run, miller_lease,
-  missed_month_lease, produced, r_1, ratified, ratified_neighbor_lease, redrilled_lease,
-  renewed_lease, sample_lease, stopped, two_calls_lease, two_tract_idle_lease,
+  date, drilled, f_1, f_2, found, idle_finding, idle_lease, march_lease, march_run, miller_json,
+  miller_lease, missed_month_lease, produced, r_1, ratified, ratified_neighbor_lease,
+  redrilled_lease, renewed_lease, sample_lease, stopped, two_calls_lease, two_tract_idle_lease,
   unrenewed_miller_lease, winter_lease,
 }
 
-const miller: Str = embed "../examples/miller.json"
 const miller_report: Str = embed "../examples/miller.txt"
 
 pub fn with_tool(scene: fn()) {
-  scenarios.run(main, autostart: false, files: [("in", miller)], scene)
+  scenarios.run(main, autostart: false, files: [("in", miller_json)], scene)
 }
 
 fn refused(message: Str) -> CommandResult {
@@ -27,7 +26,7 @@ test "a lease that needs review is reported in full, and exits with 1" with scen
   with_tool(() => {
     expected = CommandResult { exit_code: 1, stdout: miller_report }
     expect run_command("in --as-of 2026-12-31") == expected
-    expect run_command("- --as-of 2026-12-31", input: miller) == expected
+    expect run_command("- --as-of 2026-12-31", input: miller_json) == expected
   })
 }
 
@@ -66,7 +65,8 @@ test "--json prints the same history that the library returns" with scenarios {
   with_tool(() => {
     printed = run_command("in --as-of 2026-12-31 --json")
     history = json.decode_strict<History>(printed.stdout)
-    expect printed.exit_code == 1 and history == History.of(Lease.from_json(miller), history.as_of)
+    expect printed.exit_code == 1
+      and history == History.of(Lease.from_json(miller_json), history.as_of)
     expect printed.stdout.contains(`"next_lapse": "2027-05-10"`)
     expect run_command("in --as-of 2026-12-31 --json --on 2026-01-01").exit_code == 2
   })
@@ -75,7 +75,7 @@ test "--json prints the same history that the library returns" with scenarios {
 test "a close call needs review, though nothing has lapsed" with scenarios {
   with_tool(() => {
     input =
-      miller.replace(`"2025-08-20"`, `"2025-09-20"`).replace("alone\": true", "alone\": false")
+      miller_json.replace(`"2025-08-20"`, `"2025-09-20"`).replace("alone\": true", "alone\": false")
     printed = run_command("- --as-of 2025-12-31", input: input)
     expect printed.exit_code == 1
     expect printed.stdout.lines()[0].ends_with("apparently in force, with a close call")
@@ -158,7 +158,7 @@ test "input that can't be used exits with 2" with scenarios {
     expect run_command("x --as-of 2026-12-31") == refused(`"x": no such file or folder`)
     expect run_command("in --as-of 2022-03-14")
       == refused("the lease doesn't begin until 2022-03-15")
-    expect run_command("- --as-of 2026-12-31", input: miller.replace("P-102", "P-101"))
+    expect run_command("- --as-of 2026-12-31", input: miller_json.replace("P-102", "P-101"))
       == refused("the id P-101 is used twice")
     expect run_command("- --as-of 2026-12-31", input: "\{}") == refused(`"id": is needed`)
     expect run_command("in").exit_code == 2
@@ -553,7 +553,8 @@ test "a payment that's due names the later records that don't close the gap" wit
 
 test "a name can't forge a line or control the terminal" with scenarios {
   with_tool(() => {
-    hostile = miller.replace("South", `S\n\u001b`).replace("P-10", `P\r\n`).replace("LER", `\n`)
+    hostile =
+      miller_json.replace("South", `S\n\u001b`).replace("P-10", `P\r\n`).replace("LER", `\n`)
     output = run_command("- --as-of 2026-12-31", input: hostile).stdout
     expect output.lines().size == miller_report.lines().size
     expect output.bytes.all(byte => byte == '\n' or byte >= ' ')
@@ -563,7 +564,7 @@ test "a name can't forge a line or control the terminal" with scenarios {
 test "nor can it control the terminal through --json" with scenarios {
   with_tool(() => {
     // U+009B begins an escape sequence, and U+202E prints the rest of its line backward.
-    hostile = miller.replace("South", `S\u009b2J\u202e`)
+    hostile = miller_json.replace("South", `S\u009b2J\u202e`)
     output = run_command("- --as-of 2026-12-31 --json", input: hostile).stdout
     expect output.contains(`"name": "S\u009b2J\u202e"`)
   })
@@ -571,7 +572,7 @@ test "nor can it control the terminal through --json" with scenarios {
 
 // Changes one byte of a valid input, or truncates the input there.
 test "damaged input is refused or traced, with no panic or hang" (position: u16, new_byte: u8?) {
-  var input = copy miller.bytes
+  var input = copy miller_json.bytes
   index = Int(position) % input.size
   if new_byte is some(byte) { input[index] = byte } else { input.truncate(index) }
   as_of = Date.of(2026, 12, 31) else panic("that's a date")

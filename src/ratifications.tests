@@ -2,13 +2,8 @@
 import ./grounds { SetAside }
 import ./history { CloseCall, History, Lapse, Tract }
 import ./lease { IdlePayment, Lease, Ratification }
-import ./samples { date, miller_lease, paid, r_1, ratified, two_calls_lease }
-
-fn miller_with(ratifications: List<Ratification>) -> History {
-  history = History.of(Lease { ..miller_lease(), ratifications }, date("2026-12-31"))
-  expect history.tracts[0] == History.of(miller_lease(), history.as_of).tracts[0]
-  history
-}
+import ./samples { date, miller_lease, miller_with, paid, r_1, ratified, two_calls_lease }
+import ./summaries { period_lines }
 
 fn backdated(from: Str, signed: Str = "2026-10-15") -> History {
   miller_with([Ratification { ..r_1(from), signed: date(signed) }])
@@ -49,14 +44,10 @@ fn revived(lapsed: Str, on: Str, record: Str = "R-1") -> Lapse {
   }
 }
 
-fn lines(tract: Tract) -> List<Text> {
-  tract.periods.map(period => "{period.from} {period.through} {period.clause} {period.record}")
-}
-
 test "a ratification revives a lapsed tract on its first day, and records then hold as usual" {
   history = miller_with([r_1("2026-10-15")])
   south = history.tracts[1]
-  expect lines(south)[2..] == [
+  expect period_lines(south)[2..] == [
     "2025-04-01 2025-05-30 Para. 6(b) P-102",
     "2026-10-15 2026-11-30 Sec. 1 R-1",
     "2026-12-01 2026-12-31 Para. 2 P-107",
@@ -85,7 +76,7 @@ test "a revived tract shares what's left of a cap, and can lapse again" {
   history = History.of(lease, date("2026-12-31"))
   [north, south] = history.tracts else panic("it has two tracts")
   expect south.earlier_lapses == [revived("2025-05-31", "2025-07-01")]
-  expect lines(south)[3..]
+  expect period_lines(south)[3..]
     == ["2025-07-01 2025-07-31 Sec. 1 R-1", "2025-08-01 2026-06-30 Para. 4 CHK-7"]
   expect south.lapse.date == date("2026-07-01") and south.lapse.needs_review()
   expect south.lapse.later_production == ["P-106", "P-107"]

@@ -1,5 +1,6 @@
 // Short ways to write leases and records in tests.
 import time { Date, YearMonth }
+import ./history { History }
 import ./lease {
   Clauses, Drilling, DrillingClause, Finding, Grace, IdlePayment, IdlePaymentClause, Lease, Money,
   Outcome, PrimaryTerm, Production, ProductionClause, Ratification, Stoppage, StoppageClause,
@@ -82,11 +83,18 @@ pub fn ratified(tract: Str, from: Str, through: Str) -> Ratification {
   }
 }
 
-const miller: Str = embed "../examples/miller.json"
+pub const miller_json: Str = embed "../examples/miller.json"
 
 // The example lease. As of 2026-12-31, South has a close call from 2025-05-01 and lapses on
 // 2025-05-31, before P-106 and P-107 report November and December 2026.
-pub fn miller_lease() -> Lease { Lease.from_json(miller) }
+pub fn miller_lease() -> Lease { Lease.from_json(miller_json) }
+
+// Traces the example as of 2026-12-31, and expects these records to leave North as it was.
+pub fn miller_with(ratifications: List<Ratification>, findings: List<Finding> = []) -> History {
+  history = History.of(Lease { ..miller_lease(), ratifications, findings }, date("2026-12-31"))
+  expect history.tracts[0] == History.of(miller_lease(), history.as_of).tracts[0]
+  history
+}
 
 pub fn r_1(from: Str, through: Str = "2026-11-30") -> Ratification {
   Ratification { ..ratified("South", from, through), id: "R-1" }

@@ -1,5 +1,9 @@
 // Short ways for tests to read a history or a report.
-import ./history { History }
+import ./history { History, Tract }
+
+pub fn period_lines(tract: Tract) -> List<Text> {
+  tract.periods.map(period => "{period.from} {period.through} {period.clause} {period.record}")
+}
 
 // Each record that's set aside, and why.
 pub fn reasons(history: History) -> List<Text> {
