@@ -1,9 +1,8 @@
 #!/bin/sh
 # Adds the library to a project of its own, as an office would, and calls it from there. The caller
 # supplies every kind of clause and record, reads each part of a history, and tells refusals apart.
-set -eu
+. "$(dirname "$0")/helpers.sh"
 
-project=$(cd "$(dirname "$0")/.." && pwd)
 stet new office tool empty > /dev/null
 cd office
 stet add "$project" royalty/lease_alive
