@@ -5,7 +5,7 @@
 import time { Date, YearMonth }
 import ./layout { Layout }
 import ./lease { Lease, Production }
-import ./timeline { Cap, Caps, Day, Gaps, Ground, LastDay, Life, Stretch }
+import ./timeline { Cap, Caps, Day, CloseCallDays, Ground, LastDay, Life, Stretch }
 
 // The latest that a month's production can have begun, and the earliest that it can have ended. In
 // a month that stands alone, the first of these is after the second.
@@ -15,10 +15,10 @@ data Bounds { begun_by: Int, lasted_until: Int }
 data Edges { has_first_day: Bool = false, has_last_day: Bool = false }
 
 // The months that count as production, by well.
-type Months { edges: Map<(Text, YearMonth), Edges> }
+type ProducingMonths { edges: Map<(Text, YearMonth), Edges> }
 
 // `counted` has the ground of each report that counts, by its id.
-fn Months.new(records: [Production], counted: Map<Text, Ground>) -> Months {
+fn ProducingMonths.new(records: [Production], counted: Map<Text, Ground>) -> ProducingMonths {
   var edges = Map<(Text, YearMonth), Edges>()
   for record in records {
     if not counted.has(record.id) { continue }
@@ -29,15 +29,21 @@ fn Months.new(records: [Production], counted: Map<Text, Ground>) -> Months {
     }
   }
 
-  Months { edges }
+  ProducingMonths { edges }
 }
 
-fn Months.neighbor(self, record: Production, step: Int) -> Edges? {
+fn ProducingMonths.neighbor(self, record: Production, step: Int) -> Edges? {
   @edges.get((record.well, try record.month.plus_months(step)))
 }
 
 // A well is taken to run without a break from one month that counts into the next.
-fn Months.bounds(self, record: Production, ground: Ground, grace_days: Int, today: Day) -> Bounds {
+fn ProducingMonths.bounds(
+  self,
+  record: Production,
+  ground: Ground,
+  grace_days: Int,
+  today: Day,
+) -> Bounds {
   was_running = @neighbor(record, -1) is some(before) and before.has_last_day
   runs_on = @neighbor(record, 1) is some(after) and after.has_first_day
 
@@ -65,7 +71,7 @@ fn certain_grounds(lease: Lease, all: [Ground], today: Day) -> List<Ground> {
   }
 
   counted = Map.of(all.filter(ground => ground.basis is :production), each => (each.record, each))
-  months = Months(lease.production, counted)
+  months = ProducingMonths(lease.production, counted)
   grace_days = lease.clauses.production?.grace?.days else 0
   var bounds = Map<Text, Bounds>()
   for record in lease.production {
@@ -90,12 +96,12 @@ fn certain_grounds(lease: Lease, all: [Ground], today: Day) -> List<Ground> {
 data Rivals { day: Day, tracts: Set<Int> }
 
 // Each set of tracts is given once, with its earliest day.
-fn rivals_for(cap: Cap, layout: Layout, gaps: [Gaps]) -> List<Rivals> {
+fn rivals_for(cap: Cap, layout: Layout, calls: [CloseCallDays]) -> List<Rivals> {
   var groups = List<Rivals>()
   for stretch in layout.stretches {
     spenders = stretch.spenders(layout.grounds, cap)
     if spenders.is_empty() { continue }
-    if spenders.all(tract => gaps[tract].first() is some(day) and day <= stretch.last) {
+    if spenders.all(tract => calls[tract].first() is some(day) and day <= stretch.last) {
       tracts = Set.of(spenders)
       if groups.any(group => group.tracts == tracts) { continue }
       groups.push(Rivals { day: stretch.first, tracts })
@@ -121,9 +127,9 @@ fn Rivals.could_spare(self, tract: Size, ratified: Day?) -> Bool {
 data Chance { lapse: Day, rivals: Frozen<Rivals> }
 
 // Returns each tract's chances, in order. Outliving the lease's `end` would affect no tract.
-fn chances_by_tract(layout: Layout, gaps: [Gaps], end: Day) -> List<List<Chance>> {
+fn chances_by_tract(layout: Layout, calls: [CloseCallDays], end: Day) -> List<List<Chance>> {
   by_cap = Map.of(Cap.all, cap => {
-    (cap, rivals_for(cap, layout, gaps).map(rivals => Frozen.of(rivals)))
+    (cap, rivals_for(cap, layout, calls).map(rivals => Frozen.of(rivals)))
   })
 
   List.filled_by(layout.lives.size, tract => {
@@ -146,34 +152,34 @@ fn outlived_lapses(chances: [List<Chance>], survivor: Size, ratified: Day?) -> L
 }
 
 // Returns each tract's close calls through today, and its first after today.
-pub fn find(lease: Lease, layout: Layout) -> List<Gaps> {
+pub fn find(lease: Lease, layout: Layout) -> List<CloseCallDays> {
   proved require layout.is_well_formed()
-  claim timeline.gaps_fit(result, layout.stretches, layout.lives.size, layout.today)
+  claim timeline.close_calls_fit(result, layout.stretches, layout.lives.size, layout.today)
 
   Layout { today, caps, stretches, lives, .. } = layout
   certain = certain_grounds(lease, layout.grounds, today)
   var traced_with = List<Day?>.filled(lives.size, none)
-  var gaps = timeline.gaps_in(certain, stretches, traced_with, today, caps)
-  if caps.stoppages is none or caps.idle_payments is none { return gaps }
+  var calls = timeline.close_calls_in(certain, stretches, traced_with, today, caps)
+  if caps.stoppages is none or caps.idle_payments is none { return calls }
 
   // A tract that lapsed for want of one cap may really have lived on and spent the other, which
   // brings close calls forward. Most tracts can share one trace of that.
   end = stretches[stretches.size - 1].first
-  chances = chances_by_tract(layout, gaps, end)
-  var traced = List<Gaps>()
+  chances = chances_by_tract(layout, calls, end)
+  var traced = List<CloseCallDays>()
   for tract in 0..lives.size {
-    invariant timeline.gaps_fit(gaps, stretches, lives.size, today)
-    invariant traced.is_empty() or timeline.gaps_fit(traced, stretches, lives.size, today)
+    invariant timeline.close_calls_fit(calls, stretches, lives.size, today)
+    invariant traced.is_empty() or timeline.close_calls_fit(traced, stretches, lives.size, today)
 
     lives_on = outlived_lapses(chances, tract, last_ratified(layout.ratifications, tract, end))
     if lives_on.all(lapse => lapse is none) { continue }
     if lives_on != traced_with {
-      traced = timeline.gaps_in(certain, stretches, lives_on, today, caps)
+      traced = timeline.close_calls_in(certain, stretches, lives_on, today, caps)
       traced_with = lives_on
     }
 
-    gaps[tract] = traced[tract]
+    calls[tract] = traced[tract]
   }
 
-  gaps
+  calls
 }

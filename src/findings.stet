@@ -78,7 +78,7 @@ pub fn accepting(decisions: [Decision], tract: Size, lapse: Day, listed: [Ground
 }
 
 // Whether a finding is dated on a tract's lapse, even one that a newer record has reopened.
-pub fn is_found(decisions: [Decision], tract: Size, lapse: Day) -> Bool {
+pub fn is_found_lapsed(decisions: [Decision], tract: Size, lapse: Day) -> Bool {
   decisions.any(each => each.first == lapse and each.finds(:lapsed, tract))
 }
 
@@ -124,7 +124,7 @@ pub fn conflicting(
   proved require every ground in ratifications { ground.basis is :ratification }
   claim are_the_conflicts(result, decisions, tract, start, life, ratifications)
 
-  overruled = decisions.filter(each => {
+  in_conflict = decisions.filter(each => {
     each.finds(:lapsed, tract)
       and life.holds(start, each.first)
       and not ratifications.any(ground => {
@@ -132,7 +132,7 @@ pub fn conflicting(
       })
   })
 
-  overruled.map(each => each.id)
+  in_conflict.map(each => each.id)
 }
 
 // Whether it concerns something in this tract's history, even if it doesn't settle it.

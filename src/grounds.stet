@@ -295,7 +295,7 @@ pub fn gather(lease: Lease, as_of: Date) -> Evidence {
     lease.names_each_once() and reports_each_day_once(lease.production)
   }
 
-  lease.check_names()
+  lease.validate()
   wells = Wells(lease)
   window = Window { start: lease.effective.day_number(), as_of: as_of.day_number() }
 

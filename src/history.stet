@@ -7,7 +7,7 @@ import ./grounds { PastCalendar, SetAside }
 import ./layout { Layout }
 import ./lease { Days, Finding, Invalid, Lease, Name, Outcome, Ratification, reports_each_day_once }
 import ./renewals
-import ./timeline { Basis, Break, Cap, Caps, Day, Gaps, Ground, Life, Run, Stretch }
+import ./timeline { Basis, Break, Cap, Caps, Day, CloseCallDays, Ground, Life, Run, Stretch }
 
 part history_claims, history_rules, history_proofs
 
@@ -252,10 +252,10 @@ fn tracts_of(lease: Lease, layout: Layout, decisions: [Decision]) -> List<Tract>
     tract_follows_from(tract, lease, layout, decisions, number)
   }
 
-  gaps = close_calls.find(lease, layout)
+  call_days = close_calls.find(lease, layout)
   paid_days = layout.days_used(:idle_payments)
   List.filled_by(lease.tracts.size, number => {
-    tract_of(lease, layout, decisions, number, gaps[number], paid_days)
+    tract_of(lease, layout, decisions, number, call_days[number], paid_days)
   })
 }
 
@@ -265,19 +265,19 @@ fn tract_of(
   layout: Layout,
   decisions: [Decision],
   number: Size,
-  gaps: Gaps,
+  call_days: CloseCallDays,
   paid_days: Days,
 ) -> Tract {
   proved require layout.is_well_formed(), number < layout.lives.size, number < lease.tracts.size
-  proved require gaps.fit(layout.stretches, number, layout.today)
+  proved require call_days.fit(layout.stretches, number, layout.today)
   proved require paid_days == days_paid(layout)
   claim tract_follows_from(result, lease, layout, decisions, number)
 
   life = layout.lives[number]
-  calls = gaps.past.map(run => close_call_of(decisions, number, run))
+  calls = call_days.past.map(run => close_call_of(decisions, number, run))
   open = calls.first_where(call => call.is_open())
   periods = periods_of(layout.grounds, layout.stretches, number)
-  pay_by = if findings.is_found(decisions, number, life.lapse) {
+  pay_by = if findings.is_found_lapsed(decisions, number, life.lapse) {
     none
   } else {
     renewals.pay_by(lease, periods, life.lapse, paid_days, layout.today)
@@ -290,16 +290,16 @@ fn tract_of(
     lapse: Lapse { ..lapse_of(layout, decisions, number, life.lapse, none), pay_by },
     close_calls: calls,
     conflicts: findings.conflicting(decisions, number, layout.start, life, layout.ratifications),
-    close_call: open?.from else gaps.next.map(day => Date.from_day_number(day)),
+    close_call: open?.from else call_days.next.map(day => Date.from_day_number(day)),
     next_lapse: match pay_by {
       some(due) => renewals.next_lapse(lease, due, life.lapse, paid_days)
-      none => next_lapse_of(gaps.next, life.lapse, layout.today)
+      none => next_lapse_of(call_days.next, life.lapse, layout.today)
     },
   }
 
   proof life_carries_over(life, layout.grounds, layout.stretches, number, tract)
   proof last_period_ends_at_the_lapse(layout.start, tract)
-  proof gaps_carry_over(gaps, layout.stretches, number, tract, layout.today)
+  proof close_calls_carry_over(call_days, layout.stretches, number, tract, layout.today)
   tract
 }
 
@@ -357,8 +357,8 @@ fn close_call_of(decisions: [Decision], tract: Size, run: Run) -> CloseCall {
   }
 }
 
-fn next_lapse_of(next_gap: Day?, lapse: Day, today: Day) -> Date? {
-  if lapse <= today { none } else { Date.from_day_number(next_gap else lapse) }
+fn next_lapse_of(next_close_call: Day?, lapse: Day, today: Day) -> Date? {
+  if lapse <= today { none } else { Date.from_day_number(next_close_call else lapse) }
 }
 
 fn cap_uses(lease: Lease, layout: Layout) -> List<CapUse> {

@@ -107,7 +107,7 @@ pub spec fn lists_just_the_conflicts(lease: Lease, history: History) -> Bool {
 pub spec fn reviews_every_conflict(lease: Lease, history: History) -> Bool {
   every number, tract in history.tracts {
     every finding in lease.findings {
-      if is_overruled(lease, history.as_of, finding, number, tract.periods) {
+      if is_a_conflict(lease, history.as_of, finding, number, tract.periods) {
         history.needs_review()
       }
     }

@@ -23,7 +23,7 @@ spec fn tract_follows_from(
 ) -> Bool {
   position = Size.of(number) else return false
   life = layout.lives.get(number) else return false
-  is_found = findings.is_found(decisions, position, life.lapse)
+  is_found_lapsed = findings.is_found_lapsed(decisions, position, life.lapse)
   lease.tracts.get(number) == tract.name
     and shows_its_days(tract.periods, layout.grounds, layout.stretches, number)
     and is_held_but_for_its_lapses(layout.start, tract)
@@ -39,7 +39,7 @@ spec fn tract_follows_from(
     and conflicts_follow_from(tract.conflicts, layout, decisions, number)
     and warns_of_its_close_call(tract, layout.today)
     and has_its_next_lapse(tract, layout.today)
-    and has_its_pay_by(lease, tract, is_found, days_paid(layout), layout.today)
+    and has_its_pay_by(lease, tract, is_found_lapsed, days_paid(layout), layout.today)
 }
 
 spec fn days_paid(layout: Layout) -> Int {
@@ -125,7 +125,7 @@ proof fn rules_carry_over(lease: Lease, layout: Layout, decisions: [Decision], h
   // A tract with a conflict lists one, and that sends the lease to review.
   prove every number, tract in tracts {
     every finding in lease.findings {
-      if is_overruled(lease, as_of, finding, number, tract.periods) { tract.conflicts.size > 0 }
+      if is_a_conflict(lease, as_of, finding, number, tract.periods) { tract.conflicts.size > 0 }
     }
   }
 
@@ -485,7 +485,7 @@ proof fn finding_carries_over(
 ) {
   require number < lease.tracts.size, findings.are_of(decisions, lease, as_of.day_number())
   claim was_found_lapsed(lease, as_of, number, date)
-    == findings.is_found(decisions, number, date.day_number())
+    == findings.is_found_lapsed(decisions, number, date.day_number())
 }
 
 spec fn conflicts_follow_from(
@@ -586,9 +586,15 @@ spec fn shows_run(call: CloseCall, run: Run) -> Bool {
   call.from.day_number() == run.first and call.through.day_number() == run.last
 }
 
-proof fn gaps_carry_over(gaps: Gaps, stretches: [Stretch], number: Int, tract: Tract, today: Int) {
-  require gaps.fit(stretches, number, today), tract.close_calls.size == gaps.past.size
-  require every i, call in tract.close_calls { shows_run(call, gaps.past[i]) }
+proof fn close_calls_carry_over(
+  call_days: CloseCallDays,
+  stretches: [Stretch],
+  number: Int,
+  tract: Tract,
+  today: Int,
+) {
+  require call_days.fit(stretches, number, today), tract.close_calls.size == call_days.past.size
+  require every i, call in tract.close_calls { shows_run(call, call_days.past[i]) }
   require every day: Int {
     if timeline.is_held_on(stretches, number, day) {
       has_day(tract.periods, day) and day < tract.lapse.date.day_number()
@@ -600,9 +606,9 @@ proof fn gaps_carry_over(gaps: Gaps, stretches: [Stretch], number: Int, tract: T
       and call.from.day_number() < tract.lapse.date.day_number()
   }
 
-  claim if gaps.next is some(next) { today < next < tract.lapse.date.day_number() }
+  claim if call_days.next is some(next) { today < next < tract.lapse.date.day_number() }
 
-  prove every run in gaps.past { timeline.is_held_on(stretches, number, run.first) }
+  prove every run in call_days.past { timeline.is_held_on(stretches, number, run.first) }
 }
 
 // What `needs_review` looks at.

@@ -289,14 +289,14 @@ spec fn ends_at_its_lapse(tract: Tract) -> Bool {
 spec fn has_its_pay_by(
   lease: Lease,
   tract: Tract,
-  is_found: Bool,
+  is_found_lapsed: Bool,
   days_used: Int,
   today: Int,
 ) -> Bool {
   pay_by = tract.lapse.pay_by
   day = tract.lapse.date.day_number()
-  (if is_found { pay_by is none })
-    and (is_found or is_its_pay_by(pay_by, lease, tract.periods, day, days_used, today))
+  (if is_found_lapsed { pay_by is none })
+    and (is_found_lapsed or is_its_pay_by(pay_by, lease, tract.periods, day, days_used, today))
     and (if pay_by is some(due) { ends_the_wait(tract.next_lapse, lease, due, day, days_used) })
     and ends_at_its_lapse(tract)
     and every lapse in tract.earlier_lapses { lapse.pay_by is none }
@@ -311,8 +311,8 @@ pub spec fn awaits_just_when_due(
 ) -> Bool {
   today = as_of.day_number()
   days_used = shared_days(tracts, :idle_payments, lease.effective.day_number(), today + 1)
-  is_found = was_found_lapsed(lease, as_of, number, tract.lapse.date)
-  has_its_pay_by(lease, tract, is_found, days_used, today)
+  is_found_lapsed = was_found_lapsed(lease, as_of, number, tract.lapse.date)
+  has_its_pay_by(lease, tract, is_found_lapsed, days_used, today)
 }
 
 // Something has come that no finding has settled: its last lapse, unless that's awaiting payment
@@ -376,7 +376,7 @@ pub spec fn is_fairly_cleared(lease: Lease, as_of: Date, number: Int, call: Clos
 }
 
 // Counsel found that the tract lapsed on a day that these periods hold, and that isn't ratified.
-pub spec fn is_overruled(
+pub spec fn is_a_conflict(
   lease: Lease,
   as_of: Date,
   finding: Finding,
@@ -393,13 +393,13 @@ pub spec fn is_overruled(
 
 pub spec fn lists_its_conflicts(lease: Lease, as_of: Date, number: Int, tract: Tract) -> Bool {
   (every finding in lease.findings {
-    if is_overruled(lease, as_of, finding, number, tract.periods) {
+    if is_a_conflict(lease, as_of, finding, number, tract.periods) {
       tract.conflicts.has(finding.id)
     }
   })
     and every id in tract.conflicts {
       any finding in lease.findings {
-        finding.id == id and is_overruled(lease, as_of, finding, number, tract.periods)
+        finding.id == id and is_a_conflict(lease, as_of, finding, number, tract.periods)
       }
     }
 }

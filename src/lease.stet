@@ -167,9 +167,16 @@ internal spec fn reports_each_day_once(reports: [Production]) -> Bool {
   }
 }
 
-// Fails unless every name means exactly one thing.
-internal fn Lease.check_names(self) {
+// Fails unless every name means exactly one thing, and no two of a well's reports share a day.
+internal fn Lease.validate(self) {
   claim if succeeds { @names_each_once() and reports_each_day_once(@production) }
+
+  @check_names()
+  @check_shared_months()
+}
+
+fn Lease.check_names(self) {
+  claim if succeeds { @names_each_once() }
 
   var tracts = Set<Text>(), wells = Set<Text>()
   for tract in @tracts {
@@ -188,7 +195,6 @@ internal fn Lease.check_names(self) {
   for record in @drilling { check_well(wells, record.id, record.well) }
   for record in @idle_payments { check_well(wells, record.id, record.well) }
   @check_record_ids()
-  @check_months()
 }
 
 fn check_tracts(known: Set<Text>, owner: Name, tracts: [Name]) {
@@ -218,7 +224,7 @@ fn Lease.check_record_ids(self) {
 
 // A second report with no days of its own might add to the first or replace it, and only the office
 // knows which.
-fn Lease.check_months(self) {
+fn Lease.check_shared_months(self) {
   claim succeeds == reports_each_day_once(@production)
 
   var months = Map<(Text, YearMonth), List<Size>>()

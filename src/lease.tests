@@ -18,13 +18,13 @@ const source = """
 // Returns the message that the lease is refused with, once `from` is replaced with `to`.
 fn refusal(from: Str, to: Str) -> Text {
   expect source.count(from) == 1
-  Lease.from_json(source.replace(from, to)).check_names() catch e { return "{e}" }
+  Lease.from_json(source.replace(from, to)).validate() catch e { return "{e}" }
   "accepted"
 }
 
 test "a lease is read from JSON" {
   lease = Lease.from_json(source)
-  lease.check_names()
+  lease.validate()
   expect lease.clauses.idle_payments
     == IdlePaymentClause { name: "4", amount: 640.50, months: 12, cap_days: 730 }
   expect lease.production.map(record => (record.barrels, record.mcf)) == [(12.5, 0), (0, 300)]

@@ -20,7 +20,7 @@ data Options {
 
 Options is cli.Cli { file as "FILE", as_of as "--as-of DATE", on as "--on DATE" }
 
-fn read_history(options: Options) -> Traced {
+fn read_and_trace(options: Options) -> Traced {
   claim if succeeds { result.history.as_of == options.as_of }
 
   source = io.reader_or_stdin(options.file.path()).read_all()
@@ -40,7 +40,7 @@ fn report_error(exit_code: u8, message: Str) -> u8 {
 fn main() -> u8 {
   // Unless output is lost, the exit code says whether the lease that was traced needs review,
   // and if not, whether it's awaiting payment, and if not, whether it's all held.
-  claim every read_history(_) returned traced {
+  claim every read_and_trace(_) returned traced {
     history = traced.history
     is_settled = not history.needs_review() and not history.is_awaiting_payment()
     result == 3
@@ -51,15 +51,15 @@ fn main() -> u8 {
   }
 
   // A run that went wrong doesn't look like either answer.
-  claim if read_history failed _ { result == 2 }
+  claim if read_and_trace failed _ { result == 2 }
   claim (result == 3) == (io.write_stdout failed _)
 
   // Only the command line itself can end a run before the lease is read and its report is written.
-  claim after cli.read<Options> returned options { read_history(options) called }
-  claim after read_history returned _ { io.write_stdout called }
+  claim after cli.read<Options> returned options { read_and_trace(options) called }
+  claim after read_and_trace returned _ { io.write_stdout called }
 
   options = cli.read<Options>("lease-alive") catch e { return cli.report(e) }
-  traced = read_history(options) catch e { return report_error(2, "{e}") }
+  traced = read_and_trace(options) catch e { return report_error(2, "{e}") }
   io.write_stdout(output(traced, options)) catch e {
     return report_error(3, "the output is incomplete: {e}")
   }

@@ -453,13 +453,14 @@ pub fn Stretch.spenders(self, grounds: [Ground], cap: Cap) -> List<Int> {
 // Some days in a row, both included.
 pub data Run { first: Day, last: Day }
 
-// The runs of days through today on which a tract isn't held, and the first such day after today.
-pub data Gaps { past: List<Run> = [], next: Day? = none }
+// The runs of days through today on which a tract is shown as held but may not be, and the first
+// such day after today.
+pub data CloseCallDays { past: List<Run> = [], next: Day? = none }
 
-pub fn Gaps.first(self) -> Day? { @past.first()?.first else @next }
+pub fn CloseCallDays.first(self) -> Day? { @past.first()?.first else @next }
 
 // Days have to be added in order.
-fn Gaps.add(edit self, first: Day, last: Day, today: Day) {
+fn CloseCallDays.add(edit self, first: Day, last: Day, today: Day) {
   if last > today and @next is none { @next = max(first, today + 1) }
   if first > today { return }
   if edit @past.last() is some(run) and run.last + 1 == first {
@@ -469,25 +470,25 @@ fn Gaps.add(edit self, first: Day, last: Day, today: Day) {
   }
 }
 
-// Returns the gaps that these grounds leave in the days on which `shown` holds each tract. On those
-// days a tract goes on spending the shared caps, gap or not: if the gap turns out to be no lapse,
-// it will have spent days that its neighbors need. From its day in `lives_on`, it spends on any
-// day.
-pub fn gaps_in(
+// Returns each tract's close calls: the days on which `shown` holds it, and these grounds don't. A
+// tract goes on spending the shared caps on every day that's shown as held, even after a close
+// call: if that turns out to be no lapse, it will have spent days that its neighbors need. From its
+// day in `lives_on`, it spends on any day.
+pub fn close_calls_in(
   grounds: [Ground],
   shown: [Stretch],
   lives_on: [Day?],
   today: Day,
   caps: Caps,
-) -> List<Gaps> {
+) -> List<CloseCallDays> {
   proved require is_in_order(grounds), stay_within(grounds, lives_on.size)
   proved require shown.size > 0, skips_no_day(shown, lives_on.size, shown[0].first)
-  claim gaps_fit(result, shown, lives_on.size, today)
+  claim close_calls_fit(result, shown, lives_on.size, today)
 
-  var gaps = List.filled(lives_on.size, Gaps {}), cursor = Cursor {}, left = caps
+  var calls = List.filled(lives_on.size, CloseCallDays {}), cursor = Cursor {}, left = caps
   for i, stretch in shown[..shown.size - 1] {
     invariant cursor.is_ready_for(grounds, shown[i].first)
-    invariant gaps_fit(gaps, shown, lives_on.size, today)
+    invariant close_calls_fit(calls, shown, lives_on.size, today)
 
     var day = stretch.first
     while day <= stretch.last {
@@ -503,13 +504,13 @@ pub fn gaps_in(
       wanted = min(cursor.unchanged_days(grounds, day), stretch.last + 1 - day)
       days = left.spend(grounds, holders, wanted)
       for tract, holder in stretch.holders {
-        is_gap = holder is not none and holders[tract] is none
-        if is_gap { gaps[tract].add(day, day + days - 1, today) }
+        is_close_call = holder is not none and holders[tract] is none
+        if is_close_call { calls[tract].add(day, day + days - 1, today) }
       }
 
       day += days
     }
   }
 
-  gaps
+  calls
 }

@@ -241,9 +241,9 @@ pub spec fn spends_on(
   }
 }
 
-// A tract's gaps are on days that are shown as held. Its past ones end by today, and its next is
-// after today.
-pub spec fn Gaps.fit(self, shown: [Stretch], tract: Int, today: Int) -> Bool {
+// A tract's close calls are on days that are shown as held. Its past ones end by today, and its
+// next is after today.
+pub spec fn CloseCallDays.fit(self, shown: [Stretch], tract: Int, today: Int) -> Bool {
   (if @next is some(next) { today < next and is_held_on(shown, tract, next) })
     and every run in @past {
       run.first <= run.last <= today and every day: Int {
@@ -252,7 +252,12 @@ pub spec fn Gaps.fit(self, shown: [Stretch], tract: Int, today: Int) -> Bool {
     }
 }
 
-pub spec fn gaps_fit(gaps: [Gaps], shown: [Stretch], tract_count: Int, today: Int) -> Bool {
-  gaps.size == tract_count
-    and every tract in 0..tract_count { gaps[tract].fit(shown, tract, today) }
+pub spec fn close_calls_fit(
+  calls: [CloseCallDays],
+  shown: [Stretch],
+  tract_count: Int,
+  today: Int,
+) -> Bool {
+  calls.size == tract_count
+    and every tract in 0..tract_count { calls[tract].fit(shown, tract, today) }
 }
