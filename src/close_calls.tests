@@ -202,7 +202,7 @@ test "a tract that's shown as lapsed may have lived on, and spent the cap that a
   expect shown.next_lapse == date("2021-07-20") and shown.tracts[2].close_call == date("2021-07-20")
 }
 
-test "that third tract needs review once its close call has come, even if it has since lapsed" {
+test "a close call that a lapsed neighbor causes needs review, even once the tract has lapsed" {
   as_of = date(each("2021-07-20", "2021-07-31", "2021-09-30"))
   east = History.of(three_tract_lease(), as_of).tracts[2]
   expect east.lapse.date == date("2021-09-09")
@@ -234,7 +234,7 @@ fn calls_that_warn_of(take lease: Lease, tract: Size, lapse: Str) -> List<Text> 
   shown.tracts[tract].close_calls.map(call => "{call.from} {call.through}")
 }
 
-test "a tract may have lived on through an earlier lapse, too" {
+test "a neighbor may have lived on through an earlier lapse, and spent a tract's cap" {
   lease = Lease {
     ..three_tract_lease(),
     ratifications: [ratified("South", "2021-08-01", "2021-08-31")],
@@ -251,7 +251,7 @@ test "a tract that's since been ratified may have saved a neighbor that then spe
     == ["2021-01-01 2021-01-31", "2021-07-20 2021-09-08"]
 }
 
-test "it may even have saved the tract itself, which then has less left of the other cap" {
+test "a ratified tract may have saved one cap for itself, and then spent more of the other" {
   var lease = Lease {
     ..three_tract_lease(),
     ratifications: [
@@ -353,11 +353,11 @@ test "no tract lapses before the date that's warned of, however its neighbors sh
   expect_fair_warnings(3000, contested_lease)
 }
 
-test "nor does one whose wells have several reports for some months" {
+test "no tract lapses before the date that's warned of, where a month has several reports" {
   expect_fair_warnings(1500, stop_and_start_lease)
 }
 
-test "nor does a ratified tract, however often it lapses" {
+test "no ratified tract lapses before the date that's warned of, however often it lapses" {
   set_time_limit(120s)
   expect_fair_warnings(4000, ratified_lease)
 }
@@ -404,7 +404,7 @@ test "no close call is needless: some choice of days makes the tract lapse on th
   expect tried >= 1000
 }
 
-test "nor is one needless where wells have several reports for some months" {
+test "no close call is needless where wells have several reports for some months" {
   var tried = 0
   for seed in 0..1500 {
     (lease, as_of) = stop_and_start_lease(u64(seed))
@@ -469,7 +469,7 @@ test "under a cap, a report that stands alone with no days can make a close call
   expect soonest_lapse(paid_year_lease(), 0, as_of) == date("2021-09-19")
 }
 
-test "it's earlier by years if the well is running again before the cap really runs out" {
+test "a close call is early by years if the well runs again before the cap really runs out" {
   var lease = paid_year_lease()
   as_of = date("2025-12-31")
   for month in date("2021-09-01").year_month().through(as_of.year_month()) {

@@ -2,7 +2,8 @@ import ./history { CloseCall, History }
 import ./lease { Finding, Ratification }
 import ./random_leases { renewing_lease, reviewed_lease }
 import ./samples {
-  date, f_1, f_2, found, miller_with, r_1, ratified, sample_lease, two_calls_lease,
+  date, found_held, found_lapsed, miller_with, ratified, sample_lease, south_found_held,
+  south_found_lapsed, south_ratified, two_calls_lease,
 }
 import ./summaries { reasons }
 
@@ -10,17 +11,17 @@ import ./summaries { reasons }
 const miller_reasons: List<Text> = ["P-103 below_minimum", "CHK-5501 paid_late"]
 
 test "a finding that a tract was held clears a close call that lies wholly within its days" {
-  cleared = miller_with([r_1("2026-10-15")], [f_1()])
+  cleared = miller_with([south_ratified("2026-10-15")], [south_found_held()])
   expect cleared.tracts[1].close_calls
     == [CloseCall { from: date("2025-05-01"), through: date("2025-05-30"), cleared_by: "F-1" }]
   expect cleared.tracts[1].close_call == date("2027-01-31") and not cleared.needs_review()
 
-  short = miller_with([r_1("2026-10-15")], [f_1(through: "2025-05-29")])
-  expect short == miller_with([r_1("2026-10-15")], []) and short.needs_review()
+  short = miller_with([south_ratified("2026-10-15")], [south_found_held(through: "2025-05-29")])
+  expect short == miller_with([south_ratified("2026-10-15")], []) and short.needs_review()
 }
 
 fn held_through(days: [Str]) -> History {
-  findings = days.map(day => found(day, "A", :held, "2021-02-01", day))
+  findings = days.map(day => found_held(day, "A", "2021-02-01", day))
   history = History.of(Lease { ..two_calls_lease(), findings }, date("2021-07-31"))
   expect history.next_lapse == date("2021-08-16") and history.set_aside.is_empty()
   history
@@ -39,23 +40,23 @@ test "each close call needs review until it's cleared, and names the first findi
 test "a close call that has outgrown its finding needs review again" {
   lease = Lease {
     ..two_calls_lease(),
-    findings: [found("F", "A", :held, "2021-02-01", "2021-05-20")],
+    findings: [found_held("F", "A", "2021-02-01", "2021-05-20")],
   }
 
   expect not History.of(lease, date("2021-05-20")).needs_review()
   expect History.of(lease, date("2021-05-21")).tracts[0].close_call == date("2021-05-17")
 }
 
-test "one that overlaps no close call of its tracts, or ends too late, is set aside" {
+test "a finding that a tract was held is set aside if it overlaps no close call, or ends too late" {
   history = miller_with(
     [],
     [
-      found("north", "North", :held, "2025-05-01", "2025-05-30"),
-      found("before", "South", :held, "2025-04-01", "2025-04-30"),
-      found("first day", "South", :held, "2025-04-01", "2025-05-01"),
-      found("last day", "South", :held, "2025-05-30", "2025-06-30"),
-      found("after", "South", :held, "2025-05-31", "2025-06-30"),
-      f_1(through: "2027-01-01"),
+      found_held("north", "North", "2025-05-01", "2025-05-30"),
+      found_held("before", "South", "2025-04-01", "2025-04-30"),
+      found_held("first day", "South", "2025-04-01", "2025-05-01"),
+      found_held("last day", "South", "2025-05-30", "2025-06-30"),
+      found_held("after", "South", "2025-05-31", "2025-06-30"),
+      south_found_held(through: "2027-01-01"),
     ],
   )
   expect reasons(history)
@@ -64,7 +65,8 @@ test "one that overlaps no close call of its tracts, or ends too late, is set as
 }
 
 test "a finding that a tract lapsed accepts that lapse" {
-  history = miller_with([], [f_1(), f_2(each("2026-12-01", "2026-12-31"))])
+  history =
+    miller_with([], [south_found_held(), south_found_lapsed(each("2026-12-01", "2026-12-31"))])
   expect history.tracts[1].lapse.accepted_by == "F-2" and reasons(history) == miller_reasons
   expect not history.needs_review() and not history.is_all_held()
 }
@@ -77,22 +79,32 @@ fn reasons_while_open(findings: List<Finding>) -> List<Text> {
   reasons(history)
 }
 
-test "but not with newer production, the wrong date, a date to come or the wrong outcome" {
-  expect reasons_while_open([f_1(), f_2("2026-11-30")]) == miller_reasons
-  expect reasons_while_open([f_1(), f_2("2026-12-31", from: "2025-06-01")])
-    == miller_reasons + ["F-2 no_match"]
-  expect reasons_while_open([f_1(), f_2("2027-01-01")]) == miller_reasons + ["F-2 after_as_of"]
-  expect reasons_while_open([f_1(through: "2026-12-31")]) == miller_reasons
+test "a finding accepts no lapse with newer production, or with the wrong dates or outcome" {
+  expect reasons_while_open([south_found_held(), south_found_lapsed("2026-11-30")])
+    == miller_reasons
+  expect reasons_while_open([
+    south_found_held(),
+    south_found_lapsed("2026-12-31", from: "2025-06-01"),
+  ]) == miller_reasons + ["F-2 no_match"]
+  expect reasons_while_open([south_found_held(), south_found_lapsed("2027-01-01")])
+    == miller_reasons + ["F-2 after_as_of"]
+  expect reasons_while_open([south_found_held(through: "2026-12-31")]) == miller_reasons
 }
 
 test "an earlier lapse is accepted in spite of just the records that are listed with it" {
-  expect miller_with([r_1("2026-11-15")], [f_1(), f_2("2026-10-31")]).needs_review()
-  history = miller_with([r_1("2026-11-15")], [f_1(), f_2("2026-11-01")])
+  expect miller_with(
+    [south_ratified("2026-11-15")],
+    [south_found_held(), south_found_lapsed("2026-10-31")],
+  ).needs_review()
+  history = miller_with(
+    [south_ratified("2026-11-15")],
+    [south_found_held(), south_found_lapsed("2026-11-01")],
+  )
   expect history.tracts[1].earlier_lapses[0].accepted_by == "F-2" and not history.needs_review()
 }
 
 test "a finding that a tract lapsed on its last held day conflicts, and isn't set aside" {
-  findings = [f_1(), f_2("2026-12-31", from: "2025-05-30")]
+  findings = [south_found_held(), south_found_lapsed("2026-12-31", from: "2025-05-30")]
   expect reasons_while_open(findings) == miller_reasons
   expect miller_with([], findings).tracts[1].conflicts == ["F-2"]
 }
@@ -106,11 +118,11 @@ test "conflicts come in the order given, on each tract that a finding in effect 
   var lease = Lease {
     ..sample_lease(),
     findings: [
-      found("last", "North", :lapsed, "2020-12-31", "2020-12-31"),
-      found("before", "North", :lapsed, "2019-12-31", "2020-12-31"),
-      found("unfinished", "North", :lapsed, "2020-06-01", "2021-01-01"),
-      found("held", "North", :held, "2020-01-01", "2020-12-31"),
-      found("first", "North", :lapsed, "2020-01-01", "2020-01-01"),
+      found_lapsed("last", "North", "2020-12-31", "2020-12-31"),
+      found_lapsed("before", "North", "2019-12-31", "2020-12-31"),
+      found_lapsed("unfinished", "North", "2020-06-01", "2021-01-01"),
+      found_held("held", "North", "2020-01-01", "2020-12-31"),
+      found_lapsed("first", "North", "2020-01-01", "2020-01-01"),
     ],
   }
 
@@ -120,7 +132,7 @@ test "conflicts come in the order given, on each tract that a finding in effect 
 }
 
 test "a ratification ends a conflict on its own tracts and days, even where it isn't cited" {
-  finding = found("F", "North", :lapsed, "2020-06-01", "2020-06-30")
+  finding = found_lapsed("F", "North", "2020-06-01", "2020-06-30")
   lease = Lease { ..sample_lease(), findings: [Finding { ..finding, tracts: ["North", "South"] }] }
   that_day = ratified("North", "2020-06-01", "2020-06-01")
   expect conflicts_of(Lease { ..lease, ratifications: [that_day] }) == ["", "F"]

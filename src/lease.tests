@@ -83,7 +83,7 @@ test "a ratification is refused if its dates are out of order, or its names are 
     == "R1 names the tract East, which isn't in the lease"
 }
 
-test "so is a finding, or if its outcome is unknown" {
+test "a finding is refused if its dates are out of order, or its outcome or names are wrong" {
   expect refusal("2023-09-30", "2023-08-01") == `"findings[0]": ends before it begins`
   expect refusal("2023-09-30", "2023-08-02") == "accepted"
   expect refusal("held", "waived").starts_with(`"findings[0].outcome": `)

@@ -5,7 +5,7 @@ import ./history { CloseCall }
 import ./lease { Grace, IdlePayment, Lease, Production, ProductionClause }
 import ./main { with_tool }
 import ./samples {
-  date, found, idle_lease, paid, produced, renewed_lease, winter_lease, with_reports,
+  date, found_lapsed, idle_lease, paid, produced, renewed_lease, winter_lease, with_reports,
 }
 import ./summaries { reasons }
 
@@ -92,7 +92,7 @@ test "monthly payments dated at each month's end leave unheld days after Februar
 
 test "a finding takes a report with no days to begin on its month's first day" with scenarios {
   var undated = with_reports(idle_lease(), [produced("W", "2022-04")])
-  undated.findings.push(found("F-1", "A", :lapsed, "2022-01-01", "2022-04-01"))
+  undated.findings.push(found_lapsed("F-1", "A", "2022-01-01", "2022-04-01"))
   var dated = copy undated
   dated.production[0].from = date("2022-04-25")
   with_tool(() => {

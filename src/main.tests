@@ -6,10 +6,11 @@ import ./command { run_on, to_do, verdict }
 import ./history { History }
 import ./lease { Finding, Grace, Production, ProductionClause, Ratification }
 import ./samples {
-  date, drilled, f_1, f_2, found, idle_finding, idle_lease, march_lease, march_run, miller_json,
-  miller_lease, missed_month_lease, produced, r_1, ratified, ratified_neighbor_lease,
-  redrilled_lease, renewed_lease, sample_lease, stopped, two_calls_lease, two_tract_idle_lease,
-  unrenewed_miller_lease, winter_lease,
+  date, drilled, found_held, found_lapsed, idle_finding, idle_lease, march_lease, march_run,
+  miller_json, miller_lease, missed_month_lease, produced, ratified, ratified_neighbor_lease,
+  redrilled_lease, renewed_lease, sample_lease, south_found_held, south_found_lapsed,
+  south_ratified, stopped, two_calls_lease, two_tract_idle_lease, unrenewed_miller_lease,
+  winter_lease,
 }
 
 const miller_report: Str = embed "../examples/miller.txt"
@@ -194,19 +195,27 @@ test "a ratified lease exits with 0 once all that was flagged is settled" with s
   earlier_lapse = "1 apparently in force, with an earlier lapse"
   signed = date("2026-10-15")
   with_tool(() => {
-    expect verdict(reviewed([r_1("2026-10-15")], [])) == close_call
-    expect verdict(reviewed([r_1("2026-10-15")], [f_1()])) == "0 in force"
-    expect verdict(reviewed([r_1("2026-10-15")], [f_1("2025-05-29")])) == close_call
-    expect verdict(reviewed([r_1("2026-11-15")], [f_1()])) == earlier_lapse
-    expect verdict(reviewed([r_1("2026-11-15")], [f_1(), f_2("2026-11-01")])) == "0 in force"
-    expect verdict(reviewed([Ratification { ..r_1("2025-05-01"), signed }], [])) == "0 in force"
-    expect verdict(reviewed([Ratification { ..r_1("2025-05-31"), signed }], [])) == close_call
+    expect verdict(reviewed([south_ratified("2026-10-15")], [])) == close_call
+    expect verdict(reviewed([south_ratified("2026-10-15")], [south_found_held()])) == "0 in force"
+    expect verdict(reviewed([south_ratified("2026-10-15")], [south_found_held("2025-05-29")]))
+      == close_call
+    expect verdict(reviewed([south_ratified("2026-11-15")], [south_found_held()])) == earlier_lapse
+    expect verdict(
+      reviewed(
+        [south_ratified("2026-11-15")],
+        [south_found_held(), south_found_lapsed("2026-11-01")],
+      )
+    ) == "0 in force"
+    expect verdict(reviewed([Ratification { ..south_ratified("2025-05-01"), signed }], []))
+      == "0 in force"
+    expect verdict(reviewed([Ratification { ..south_ratified("2025-05-31"), signed }], []))
+      == close_call
   })
 }
 
 test "a lapsed lease exits with 4 once nothing is left to review" with scenarios {
   with_tool(() => {
-    settled = reviewed([], [f_1(), f_2("2026-12-31")])
+    settled = reviewed([], [south_found_held(), south_found_lapsed("2026-12-31")])
     expect verdict(settled) == "4 lapsed on 1 of 2 tracts"
       and not settled.stdout.contains("apparent")
     expect settled.stdout.lines()[2..7] == [
@@ -221,23 +230,22 @@ test "a lapsed lease exits with 4 once nothing is left to review" with scenarios
     open = reviewed(
       [],
       each(
-        [f_2("2026-12-31")],
-        [f_1(), f_2("2026-11-30")],
-        [f_1(), f_2("2026-12-31", from: "2025-05-30")],
-        [f_1(), f_2("2027-01-01")],
-        [f_1("2026-12-31")],
+        [south_found_lapsed("2026-12-31")],
+        [south_found_held(), south_found_lapsed("2026-11-30")],
+        [south_found_held(), south_found_lapsed("2026-12-31", from: "2025-05-30")],
+        [south_found_held(), south_found_lapsed("2027-01-01")],
+        [south_found_held("2026-12-31")],
       ),
     )
     expect verdict(open) == "1 apparently lapsed on 1 of 2 tracts"
 
-    findings =
-      ["North", "South"].map(name => found(name, name, :lapsed, "2021-01-01", "2021-01-01"))
+    findings = ["North", "South"].map(name => found_lapsed(name, name, "2021-01-01", "2021-01-01"))
     expect verdict(run_on(Lease { ..sample_lease(), findings }, "--as-of 2021-01-01")) == "4 lapsed"
   })
 }
 
 fn two_calls_held_through(days: [Str]) -> CommandResult {
-  findings = days.map(day => found("F", "A", :held, "2021-02-01", day))
+  findings = days.map(day => found_held("F", "A", "2021-02-01", day))
   run_on(Lease { ..two_calls_lease(), findings }, "--as-of 2021-07-31")
 }
 
@@ -253,7 +261,11 @@ test "every close call is listed for review until it's cleared" with scenarios {
 
 test "--json gives earlier lapses and close calls, and what settled them" with scenarios {
   with_tool(() => {
-    printed = reviewed([r_1("2026-11-15")], [f_1(), f_2("2026-11-01")], " --json")
+    printed = reviewed(
+      [south_ratified("2026-11-15")],
+      [south_found_held(), south_found_lapsed("2026-11-01")],
+      " --json",
+    )
     history = json.parse(printed.stdout)
     south = history.at("tracts").item(1)
     expect json.pretty(south.at("close_calls").json())
@@ -268,8 +280,12 @@ test "--json gives earlier lapses and close calls, and what settled them" with s
 }
 
 test "a ratification or a finding that can't be used exits with 2" with scenarios {
-  input =
-    json.encode(Lease { ..miller_lease(), ratifications: [r_1("2026-10-15")], findings: [f_1()] })
+  input = json.encode(Lease {
+    ..miller_lease(),
+    ratifications: [south_ratified("2026-10-15")],
+    findings: [south_found_held()],
+  })
+
   with_tool(() => {
     for (from, to, message) in [
       (`"signed":"2026-10-15"`, `"signed":"2026-10-14"`, "is signed before it begins"),
@@ -360,12 +376,13 @@ test "only a renewal that could still hold the tract spares it from review" with
     expect to_do(Lease { ..idle_lease(), idle_payments: [] }, "2021-01-31")
       == [lapsed, "A: apparent lapse on 2021-01-01"]
 
-    findings = [found("F", "A", :lapsed, "2022-01-01", "2022-01-31")]
+    findings = [found_lapsed("F", "A", "2022-01-01", "2022-01-31")]
     expect to_do(Lease { ..idle_lease(), findings }) == ["4 lapsed"]
   })
 }
 
-test "other tracts are still reviewed, and the exit code is 1 before 5 before 4" with scenarios {
+test "a waiting tract's neighbors are reviewed, and exit code 1 beats 5, and 5 beats 4"
+    with scenarios {
   with_tool(() => {
     expect to_do(two_tract_idle_lease(false))
       == ["5 in force, awaiting payment", renew_a, "B: renew C-1 by 2022-03-02"]
@@ -381,7 +398,11 @@ test "other tracts are still reviewed, and the exit code is 1 before 5 before 4"
     expect open[0] == "1 apparently lapsed on 1 of 2 tracts, awaiting payment"
     expect south.size == 3 and open[1..4] == south and open[4..] == [renew_north]
 
-    settled = Lease { ..unrenewed_miller_lease(), findings: [f_1(), f_2("2026-12-31")] }
+    settled = Lease {
+      ..unrenewed_miller_lease(),
+      findings: [south_found_held(), south_found_lapsed("2026-12-31")],
+    }
+
     expect to_do(settled, "2026-12-31")
       == ["5 lapsed on 1 of 2 tracts, awaiting payment", renew_north]
   })
@@ -399,7 +420,7 @@ test "a tract that's awaiting payment still has its close calls reviewed" with s
   })
 }
 
-test "production during the wait is flagged for review, but drilling alone isn't" with scenarios {
+test "production during a wait for payment is flagged, but drilling alone isn't" with scenarios {
   var lease = Lease { ..idle_lease(), drilling: [drilled("W", "2022-01-10")] }
   lease.clauses.production = ProductionClause { name: "Habendum" }
   resumed = Lease { ..lease, production: [produced("W", "2022-02")] }
@@ -474,7 +495,7 @@ test "a finding of a lapse on a held day goes back to counsel, until it's ratifi
 }
 
 test "the headline names both a conflict and a payment that's awaited" with scenarios {
-  findings = [found("F", "A", :lapsed, "2021-06-01", "2021-06-30")]
+  findings = [found_lapsed("F", "A", "2021-06-01", "2021-06-30")]
   with_tool(() => {
     expect to_do(Lease { ..idle_lease(), findings }) == [
       "{conflicting}, awaiting payment",
@@ -485,7 +506,7 @@ test "the headline names both a conflict and a payment that's awaited" with scen
 }
 
 test "a close call comes before a conflict, in the headline and for review" with scenarios {
-  findings = [found("F", "A", :lapsed, "2021-02-12", "2021-02-28")]
+  findings = [found_lapsed("F", "A", "2021-02-12", "2021-02-28")]
   with_tool(() => {
     expect to_do(Lease { ..winter_lease(grace_days: 10), findings }, "2021-03-01") == [
       "1 apparently in force, with a close call",
@@ -497,7 +518,7 @@ test "a close call comes before a conflict, in the headline and for review" with
 }
 
 test "one finding can accept a tract's lapse, and conflict on its neighbor" with scenarios {
-  finding = Finding { ..found("F", "A", :lapsed, "2021-01-01", "2021-01-31"), tracts: ["A", "B"] }
+  finding = Finding { ..found_lapsed("F", "A", "2021-01-01", "2021-01-31"), tracts: ["A", "B"] }
   lease = Lease { ..two_tract_idle_lease(true), findings: [finding] }
   with_tool(() => {
     expect to_do(lease, "2021-06-30") == [
@@ -561,7 +582,7 @@ test "a name can't forge a line or control the terminal" with scenarios {
   })
 }
 
-test "nor can it control the terminal through --json" with scenarios {
+test "a name can't control the terminal through --json" with scenarios {
   with_tool(() => {
     // U+009B begins an escape sequence, and U+202E prints the rest of its line backward.
     hostile = miller_json.replace("South", `S\u009b2J\u202e`)

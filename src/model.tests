@@ -192,8 +192,8 @@ fn doubts(
   history: History,
   outlived: Map<Text, Date>,
 ) -> List<(Text, Date)> {
-  var used = Used {}, found = List<(Text, Date)>()
-  end = history.tracts.map(tract => tract.lapse.date).max() else return found
+  var used = Used {}, in_doubt = List<(Text, Date)>()
+  end = history.tracts.map(tract => tract.lapse.date).max() else return in_doubt
   for date in lease.effective.through(end) {
     for tract in history.tracts {
       name = "{tract.name}"
@@ -208,12 +208,12 @@ fn doubts(
         .filter(basis => used.allows(lease, basis, date))
       match sure.min_by(basis => preference(lease, basis)) {
         some(basis) => if cap_for(basis) is some(cap) { used.days.add((cap, date)) }
-        none => if is_held { found.push((name, date)) }
+        none => if is_held { in_doubt.push((name, date)) }
       }
     }
   }
 
-  found
+  in_doubt
 }
 
 fn is_ratified_between(
@@ -270,8 +270,13 @@ fn close_calls(lease: Lease, records: [Accepted], history: History) -> List<List
       outlived[other.name] = lapse
     }
 
-    found = if outlived.is_empty() { doubted } else { doubts(lease, readings, history, outlived) }
-    found.filter(((name, _)) => name == tract.name).map(((_, day)) => day)
+    in_doubt = if outlived.is_empty() {
+      doubted
+    } else {
+      doubts(lease, readings, history, outlived)
+    }
+
+    in_doubt.filter(((name, _)) => name == tract.name).map(((_, day)) => day)
   })
 }
 
@@ -372,8 +377,8 @@ fn check_lapse(lapse: Lapse, own: [Accepted], offered: [Holder], findings: [Find
 // to have been checked already.
 fn awaited(lease: Lease, records: [Accepted], used: Used, tract: Tract, as_of: Date) -> Date? {
   clause = try lease.clauses.idle_payments
-  found = findings_for(lease, as_of, tract.name, :lapsed).map(finding => finding.from)
-  if tract.lapse.date > as_of or found.has(tract.lapse.date) { return none }
+  dates_found_lapsed = findings_for(lease, as_of, tract.name, :lapsed).map(finding => finding.from)
+  if tract.lapse.date > as_of or dates_found_lapsed.has(tract.lapse.date) { return none }
 
   before = try tract.held_on(try tract.lapse.date.plus_days(-1))
   if cap_for(before.basis) != :idle_payments { return none }
@@ -466,9 +471,9 @@ fn faults_of_work(lease: Lease, as_of: Date, from: Date, through: Date?) -> List
 
 // Everything that's wrong with each record, by its id.
 fn faults(lease: Lease, as_of: Date) -> Map<Text, List<Reason>> {
-  var found = Map<Text, List<Reason>>()
+  var by_id = Map<Text, List<Reason>>()
   for record in lease.production {
-    edit own = found.get_or_insert(record.id, [])
+    edit own = by_id.get_or_insert(record.id, [])
     own += faults_of_work(lease, as_of, first_day(record), last_day(record))
     match lease.clauses.production {
       some(clause) => if own.is_empty() and is_too_little(lease, as_of, record, clause) {
@@ -479,17 +484,17 @@ fn faults(lease: Lease, as_of: Date) -> Map<Text, List<Reason>> {
   }
 
   for record in lease.drilling {
-    found[record.id] = faults_of_work(lease, as_of, record.from, record.through)
-    if lease.clauses.drilling is none { found[record.id].push(:no_clause) }
+    by_id[record.id] = faults_of_work(lease, as_of, record.from, record.through)
+    if lease.clauses.drilling is none { by_id[record.id].push(:no_clause) }
   }
 
   for record in lease.stoppages {
-    found[record.id] = faults_of_work(lease, as_of, record.from, record.through)
-    if lease.clauses.stoppages is none { found[record.id].push(:no_clause) }
+    by_id[record.id] = faults_of_work(lease, as_of, record.from, record.through)
+    if lease.clauses.stoppages is none { by_id[record.id].push(:no_clause) }
   }
 
   for record in lease.idle_payments {
-    edit own = found.get_or_insert(record.id, [])
+    edit own = by_id.get_or_insert(record.id, [])
     clause = lease.clauses.idle_payments else {
       own.push(:no_clause)
       continue
@@ -502,12 +507,12 @@ fn faults(lease: Lease, as_of: Date) -> Map<Text, List<Reason>> {
   }
 
   for record in lease.ratifications {
-    edit own = found.get_or_insert(record.id, [])
+    edit own = by_id.get_or_insert(record.id, [])
     if record.signed > as_of { own.push(:after_as_of) }
     if record.through < lease.effective { own.push(:before_lease) }
   }
 
-  found
+  by_id
 }
 
 fn fault_of_finding(lease: Lease, history: History, finding: Finding) -> Reason? {
@@ -547,32 +552,32 @@ test "a history agrees with the model on every day" (seed: u64) {
   _ = check_against_model(lease, as_of)
 }
 
-test "so does one whose tracts compete for the caps" (seed: u64) {
+test "a history agrees with the model where tracts compete for the caps" (seed: u64) {
   (lease, as_of) = contested_lease(seed)
   _ = check_against_model(lease, as_of)
 }
 
-test "so does one whose wells stop and start within a month" (seed: u64) {
+test "a history agrees with the model where wells stop and start within a month" (seed: u64) {
   (lease, as_of) = stop_and_start_lease(seed)
   _ = check_against_model(lease, as_of)
 }
 
-test "so does one that's been ratified" (seed: u64) {
+test "a history agrees with the model once it's been ratified" (seed: u64) {
   (lease, as_of) = ratified_lease(seed)
   _ = check_against_model(lease, as_of)
 }
 
-test "so does one that's been through legal review" (seed: u64) {
+test "a history agrees with the model once it's been through legal review" (seed: u64) {
   (lease, as_of) = reviewed_lease(seed)
   _ = check_against_model(lease, as_of)
 }
 
-test "so does one whose payments have just run out" (seed: u64) {
+test "a history agrees with the model when its payments have just run out" (seed: u64) {
   (lease, as_of) = renewing_lease(seed)
   _ = check_against_model(lease, as_of)
 }
 
-test "so does one that was awaiting payment, once counsel finds that it lapsed" {
+test "a history agrees with the model once counsel finds that a tract awaiting payment lapsed" {
   set_time_limit(120s)
   var reopened = 0
   for seed in 0..1000 {
@@ -616,5 +621,11 @@ test "the random leases reach every basis, cap and reason, close calls and late 
     }
   }
 
-  expect seen.size == Basis.all.size + Cap.all.size + Reason.all.size + 7
+  var wanted: List<Text> = [
+    "resumed", "accepted", "revived", "cleared", "conflict", "past", "ahead",
+  ]
+  for basis in Basis.all { wanted.push(basis.name) }
+  for cap in Cap.all { wanted.push(cap.name) }
+  for reason in Reason.all { wanted.push(reason.name) }
+  expect wanted.filter(name => not seen.has(name)) == []
 }

@@ -2,11 +2,13 @@
 import ./grounds { SetAside }
 import ./history { CloseCall, History, Lapse, Tract }
 import ./lease { IdlePayment, Lease, Ratification }
-import ./samples { date, miller_lease, miller_with, paid, r_1, ratified, two_calls_lease }
+import ./samples {
+  date, miller_lease, miller_with, paid, ratified, south_ratified, two_calls_lease,
+}
 import ./summaries { period_lines }
 
 fn backdated(from: Str, signed: Str = "2026-10-15") -> History {
-  miller_with([Ratification { ..r_1(from), signed: date(signed) }])
+  miller_with([Ratification { ..south_ratified(from), signed: date(signed) }])
 }
 
 fn may_2025() -> CloseCall {
@@ -26,7 +28,7 @@ test "a ratification that's backdated to a lapse prevents it, and to a close cal
   expect just.tracts[1].close_calls == [may_2025()] and just.needs_review()
 }
 
-test "one that's signed after the as-of date is set aside" {
+test "a ratification that's signed after the as-of date is set aside" {
   history = backdated("2025-05-01", signed: "2027-01-04")
   expect history.set_aside.has(SetAside { record: "R-1", reason: :after_as_of })
   expect history.tracts == miller_with([]).tracts
@@ -45,7 +47,7 @@ fn revived(lapsed: Str, on: Str, record: Str = "R-1") -> Lapse {
 }
 
 test "a ratification revives a lapsed tract on its first day, and records then hold as usual" {
-  history = miller_with([r_1("2026-10-15")])
+  history = miller_with([south_ratified("2026-10-15")])
   south = history.tracts[1]
   expect period_lines(south)[2..] == [
     "2025-04-01 2025-05-30 Para. 6(b) P-102",
@@ -59,19 +61,23 @@ test "a ratification revives a lapsed tract on its first day, and records then h
   expect south.close_calls == [may_2025()] and history.needs_review()
 }
 
-test "one that's backdated to the day after a lapse leaves that day unheld" {
+test "a ratification that's backdated to the day after a lapse leaves that day unheld" {
   expect backdated("2025-06-01").tracts[1].earlier_lapses == [revived("2025-05-31", "2025-06-01")]
 }
 
 test "an earlier lapse lists the records that begin on its unheld days, and then needs review" {
-  lapses = miller_with([r_1(each("2026-11-02", "2026-11-15"))]).tracts[1].earlier_lapses
+  lapses = miller_with([south_ratified(each("2026-11-02", "2026-11-15"))]).tracts[1].earlier_lapses
   expect lapses[0].later_production == ["P-106"] and lapses[0].needs_review()
-  expect miller_with([r_1("2026-11-01")]).tracts[1].earlier_lapses
+  expect miller_with([south_ratified("2026-11-01")]).tracts[1].earlier_lapses
     == [revived("2025-05-31", "2026-11-01")]
 }
 
 test "a revived tract shares what's left of a cap, and can lapse again" {
-  var lease = Lease { ..miller_lease(), ratifications: [r_1("2025-07-01", "2025-07-31")] }
+  var lease = Lease {
+    ..miller_lease(),
+    ratifications: [south_ratified("2025-07-01", "2025-07-31")],
+  }
+
   lease.idle_payments.push(IdlePayment { ..paid("S-1", "2025-07-01", "2025-07-01"), id: "CHK-7" })
   history = History.of(lease, date("2026-12-31"))
   [north, south] = history.tracts else panic("it has two tracts")
@@ -102,7 +108,7 @@ test "where tracts don't stand alone, a ratification revives them all" {
   }
 }
 
-test "where they do, it revives only its own" {
+test "where tracts stand alone, a ratification revives only its own" {
   [a, b] = with_b_ratified(true) else panic("it has two tracts")
   expect a.earlier_lapses.is_empty() and a.lapse.date == date("2021-03-18")
   expect a.lapse.later_production == ["W/2021-06", "W/2021-07"]

@@ -2,7 +2,7 @@ import ./history { History, Tract }
 import ./lease { Grace, IdlePayment, StoppageClause, Well }
 import ./random_leases { renewing_lease }
 import ./samples {
-  date, found, idle_lease, paid, ratified, ratified_neighbor_lease, renewed_lease, stopped,
+  date, found_lapsed, idle_lease, paid, ratified, ratified_neighbor_lease, renewed_lease, stopped,
   two_tract_idle_lease, unrenewed_miller_lease,
 }
 
@@ -25,7 +25,7 @@ test "a tract is awaiting payment from its lapse until the renewal is due" {
   expect history.tracts[0].held_on(date("2022-01-01")) is none and not history.is_all_held()
 }
 
-test "it isn't before then or afterward, or for a first payment" {
+test "no payment is awaited before the lapse, once it's late, or if it would be the first" {
   expect lapses(idle_lease(), each("2021-12-31", "2022-03-03")) == ["2022-01-01"]
   expect lapses(Lease { ..idle_lease(), idle_payments: [] }, "2021-01-31") == ["2021-01-01"]
 }
@@ -44,7 +44,7 @@ test "what's left of the cap has to cover the days from the lapse through the as
   expect lapses(idle_lease(cap_days: 364), "2021-12-31") == ["2021-12-31"]
 }
 
-test "a neighbor's days come out of that cap, but the cap on stoppages doesn't matter" {
+test "a neighbor's days come out of a waiting tract's cap, but the cap on stoppages doesn't matter" {
   var lease = Lease { ..idle_lease(cap_days: 426), tracts: ["A", "B"] }
   lease.clauses.stoppages = StoppageClause { name: "Force majeure", cap_days: 0 }
   expect lapses(lease) == [awaiting, "2021-01-01"]
@@ -62,12 +62,12 @@ test "grace after a payment moves the lapse, but not the date to pay by" {
 }
 
 test "a lapse that a finding accepts isn't awaiting payment" {
-  findings = [found("F", "A", :lapsed, "2022-01-01", "2022-01-31")]
+  findings = [found_lapsed("F", "A", "2022-01-01", "2022-01-31")]
   expect lapses(Lease { ..idle_lease(), findings }) == ["2022-01-01"]
   expect lapses(Lease { ..idle_lease(), findings }, "2022-01-30") == [awaiting]
 }
 
-test "nor is one whose last held day is shown under something else, or one that was revived" {
+test "no payment is awaited if something else held the last day, or the tract was revived" {
   var lease = Lease { ..idle_lease(), stoppages: [stopped("A", "2021-12-31", "2021-12-31")] }
   lease.clauses.stoppages = StoppageClause { name: "Force majeure" }
   expect lapses(lease) == ["2022-01-01"]
@@ -77,7 +77,7 @@ test "nor is one whose last held day is shown under something else, or one that 
     == [none, none]
 }
 
-test "each tract that the payment held is awaiting it" {
+test "each tract that a payment held is awaiting its renewal" {
   expect lapses(two_tract_idle_lease(false)) == [awaiting, awaiting]
   expect lapses(two_tract_idle_lease(true)) == [awaiting, "2021-01-01"]
   expect lapses(unrenewed_miller_lease(), "2026-12-31")
@@ -109,12 +109,12 @@ test "a tract that's awaiting payment could next lapse on the day after it's due
   expect next_lapses(idle_lease()) == ["2022-03-03", "2022-03-03"]
 }
 
-test "it could lapse sooner, if the cap would run out first" {
+test "a tract that's awaiting payment could lapse before it's due, if the cap would run out first" {
   (cap_days, day) = each((396, "2022-02-01"), (425, "2022-03-02"), (427, "2022-03-03"))
   expect next_lapses(idle_lease(cap_days)) == [day, day]
 }
 
-test "that leaves the date of a neighbor that shares the cap as it was" {
+test "a wait for payment doesn't change the next lapse of a neighbor that shares the cap" {
   var lease = ratified_neighbor_lease("2022-02-28", cap_days: 420)
   lease.wells.push(Well { id: "V", tracts: ["B"] })
   lease.idle_payments.push(IdlePayment { ..paid("V", "2022-03-01", on: "2022-01-01"), amount: 100 })
@@ -213,7 +213,10 @@ test "a renewal that's paid on the date to pay by is on time, and a day later it
     }
   }
 
-  expect seen.size == 7
+  expect seen.keys().sorted() == [
+    "close call", "due today", "idle_payment", "idle_payment_grace", "later production",
+    "later records", "revived",
+  ]
 }
 
 test "where all tracts are held alike, a renewal's cap lasts until the next lapse date" {

@@ -1,7 +1,10 @@
 import ./random_leases {
   contested_lease, random_lease, ratified_lease, renewing_lease, reviewed_lease,
 }
-import ./samples { date, f_1, f_2, found, miller_lease, r_1, unrenewed_miller_lease }
+import ./samples {
+  date, found_lapsed, miller_lease, south_found_held, south_found_lapsed, south_ratified,
+  unrenewed_miller_lease,
+}
 import ./summaries { lines_under }
 
 // How each line that a reviewer needs about this tract begins.
@@ -123,7 +126,8 @@ fn titles(printed: Str) -> List<Text> {
 }
 
 test "payments due come after what's for legal review, and before what's settled" {
-  traced = Traced(Lease { ..unrenewed_miller_lease(), findings: [f_1()] }, date("2026-12-31"))
+  traced =
+    Traced(Lease { ..unrenewed_miller_lease(), findings: [south_found_held()] }, date("2026-12-31"))
   expect titles(whole(traced))[..4]
     == ["For legal review", "Payments due", "Settled", "Tract North"]
   expect titles(one_day(traced, traced.history.as_of))
@@ -170,7 +174,7 @@ test "a tract's section shows each day once, in order, held or not" (seed: u64) 
 }
 
 fn ratified_from(from: Str) -> Traced {
-  Traced(Lease { ..miller_lease(), ratifications: [r_1(from)] }, date("2026-12-31"))
+  Traced(Lease { ..miller_lease(), ratifications: [south_ratified(from)] }, date("2026-12-31"))
 }
 
 test "unheld days are shown in their place, and the revival as settled" {
@@ -211,11 +215,11 @@ test "on an unheld day a tract is lapsed, or apparently so if that needs review"
 fn traced_with(extra: Str) -> Traced {
   var marked = json.encode(Lease {
     ..unrenewed_miller_lease(),
-    ratifications: [r_1("2025-07-01", "2025-07-31")],
+    ratifications: [south_ratified("2025-07-01", "2025-07-31")],
     findings: [
-      f_1(),
-      f_2("2025-05-31"),
-      found("F-3", "North", :lapsed, "2025-05-31", "2025-05-31"),
+      south_found_held(),
+      south_found_lapsed("2025-05-31"),
+      found_lapsed("F-3", "North", "2025-05-31", "2025-05-31"),
     ],
   })
 
@@ -247,7 +251,7 @@ test "no name adds a line or controls the terminal, and the JSON keeps it exactl
   expect_safe_with(extra)
 }
 
-test "that's so for each character that's unsafe to print" {
+test "no character that's unsafe to print gets from a name into a report" {
   for code in 0..=0x10ffff {
     if Char.of(u32(code)) is some(char) and char.is_unsafe_to_print() { expect_safe_with("{char}") }
   }

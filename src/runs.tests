@@ -69,7 +69,7 @@ test "a run that's later than the as-of date adds nothing" {
   expect history.tracts[0].close_call == date("2021-02-12") and history.needs_review()
 }
 
-test "nor does one that ended before the lease began" {
+test "a run that ended before the lease began adds nothing" {
   expect reasons(traced(Lease { ..six_and(4), effective: date("2021-03-05") }))[3..].is_empty()
   expect reasons(traced(Lease { ..six_and(4), effective: date("2021-03-06") }))[3..]
     == ["M1 before_lease", "M2 below_minimum"]

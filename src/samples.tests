@@ -3,8 +3,7 @@ import time { Date, YearMonth }
 import ./history { History }
 import ./lease {
   Clauses, Drilling, DrillingClause, Finding, Grace, IdlePayment, IdlePaymentClause, Lease, Money,
-  Outcome, PrimaryTerm, Production, ProductionClause, Ratification, Stoppage, StoppageClause,
-  Volume, Well,
+  PrimaryTerm, Production, ProductionClause, Ratification, Stoppage, StoppageClause, Volume, Well,
 }
 
 pub fn date(text: Str) -> Date { Date.parse(text) else panic("not a date") }
@@ -83,6 +82,14 @@ pub fn ratified(tract: Str, from: Str, through: Str) -> Ratification {
   }
 }
 
+pub fn found_held(id: Str, tract: Str, from: Str, through: Str) -> Finding {
+  Finding { id, tracts: [tract], outcome: :held, from: date(from), through: date(through) }
+}
+
+pub fn found_lapsed(id: Str, tract: Str, from: Str, through: Str) -> Finding {
+  Finding { ..found_held(id, tract, from, through), outcome: :lapsed }
+}
+
 pub const miller_json: Str = embed "../examples/miller.json"
 
 // The example lease. As of 2026-12-31, South has a close call from 2025-05-01 and lapses on
@@ -96,20 +103,16 @@ pub fn miller_with(ratifications: List<Ratification>, findings: List<Finding> = 
   history
 }
 
-pub fn r_1(from: Str, through: Str = "2026-11-30") -> Ratification {
+pub fn south_ratified(from: Str, through: Str = "2026-11-30") -> Ratification {
   Ratification { ..ratified("South", from, through), id: "R-1" }
 }
 
-pub fn found(id: Str, tract: Str, outcome: Outcome, from: Str, through: Str) -> Finding {
-  Finding { id, tracts: [tract], outcome, from: date(from), through: date(through) }
+pub fn south_found_held(through: Str = "2025-05-30") -> Finding {
+  found_held("F-1", "South", "2025-05-01", through)
 }
 
-pub fn f_1(through: Str = "2025-05-30") -> Finding {
-  found("F-1", "South", :held, "2025-05-01", through)
-}
-
-pub fn f_2(through: Str, from: Str = "2025-05-31") -> Finding {
-  found("F-2", "South", :lapsed, from, through)
+pub fn south_found_lapsed(through: Str, from: Str = "2025-05-31") -> Finding {
+  found_lapsed("F-2", "South", from, through)
 }
 
 // Its well W missed January 2021, which is a close call on January 31, and last reported for May.
@@ -184,7 +187,7 @@ pub fn redrilled_lease() -> Lease {
 }
 
 // Counsel's finding that A lapsed when C-1 ran out.
-pub fn idle_finding() -> Finding { found("F-1", "A", :lapsed, "2022-01-01", "2022-01-10") }
+pub fn idle_finding() -> Finding { found_lapsed("F-1", "A", "2022-01-01", "2022-01-10") }
 
 // The same lease, with a tract B that no well serves.
 pub fn two_tract_idle_lease(tracts_stand_alone: Bool) -> Lease {
