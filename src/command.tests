@@ -2,7 +2,8 @@
 import json
 import server/scenarios { CommandResult, run_command }
 import ./history { History }
-import ./lease { Lease }
+import ./lease { Finding, Lease, Ratification }
+import ./samples { miller_lease }
 import ./summaries { lines_under }
 
 pub fn run_on(lease: Lease, options: Str) -> CommandResult {
@@ -28,4 +29,13 @@ pub fn to_do(lease: Lease, as_of: Str = "2022-01-31") -> List<Text> {
 // The history that --json prints.
 pub fn history_of(lease: Lease, as_of: Str = "2022-01-31") -> History {
   json.decode_strict<History>(run_on(lease, "--as-of {as_of} --json").stdout)
+}
+
+// Runs the command on the example as of 2026-12-31, with what legal review decided.
+pub fn run_on_miller(
+  ratifications: List<Ratification>,
+  findings: List<Finding>,
+  options: Str = "",
+) -> CommandResult {
+  run_on(Lease { ..miller_lease(), ratifications, findings }, "--as-of 2026-12-31{options}")
 }

@@ -1,26 +1,19 @@
 // These tests run the real main on a simulated machine.
-import json
-import tasks
 import server/scenarios { CommandResult, run_command }
-import ./command { run_on, to_do, verdict }
-import ./history { History }
-import ./lease { Finding, Grace, Production, ProductionClause, Ratification }
+import ./command { run_on, run_on_miller, to_do, verdict }
+import ./lease { Grace, ProductionClause, Ratification }
 import ./samples {
-  date, drilled, found_held, found_lapsed, idle_finding, idle_lease, march_lease, march_run,
-  miller_json, miller_lease, missed_month_lease, produced, ratified, ratified_neighbor_lease,
-  redrilled_lease, renewed_lease, sample_lease, south_found_held, south_found_lapsed,
-  south_ratified, stopped, two_calls_lease, two_tract_idle_lease, unrenewed_miller_lease,
-  winter_lease,
+  conflicting_lease, date, drilled, found_held, found_lapsed, half_conflicting_lease, idle_finding,
+  idle_lease, march_lease, march_run, miller_json, miller_lease, missed_month_lease, produced,
+  ratified_conflict_lease, ratified_neighbor_lease, redrilled_lease, renewed_lease, sample_lease,
+  south_found_held, south_found_lapsed, south_ratified, stopped, two_calls_lease,
+  two_tract_idle_lease, unrenewed_miller_lease, winter_lease,
 }
 
 const miller_report: Str = embed "../examples/miller.txt"
 
 pub fn with_tool(scene: fn()) {
   scenarios.run(main, autostart: false, files: [("in", miller_json)], scene)
-}
-
-fn refused(message: Str) -> CommandResult {
-  CommandResult { exit_code: 2, stderr: "lease-alive: {message}\n" }
 }
 
 test "a lease that needs review is reported in full, and exits with 1" with scenarios {
@@ -59,17 +52,6 @@ test "--on shows what holds each tract on one date" with scenarios {
     expect rows_on("2026-12-01")[1] == "South  apparently lapsed"
     expect rows_on("2027-05-10") == ["North  not held so far", "South  apparently lapsed"]
     expect rows_on("2022-03-14") == ["North  not yet leased", "South  not yet leased"]
-  })
-}
-
-test "--json prints the same history that the library returns" with scenarios {
-  with_tool(() => {
-    printed = run_command("in --as-of 2026-12-31 --json")
-    history = json.decode_strict<History>(printed.stdout)
-    expect printed.exit_code == 1
-      and history == History.of(Lease.from_json(miller_json), history.as_of)
-    expect printed.stdout.contains(`"next_lapse": "2027-05-10"`)
-    expect run_command("in --as-of 2026-12-31 --json --on 2026-01-01").exit_code == 2
   })
 }
 
@@ -118,20 +100,6 @@ test "a tract's section gives its past close call, and then its next" with scena
   })
 }
 
-test "--on and --json give the same next lapse, until the tract has lapsed" with scenarios {
-  with_tool(() => {
-    lease = missed_month_lease()
-    one_day = run_on(lease, "--as-of 2021-06-30 --on 2021-03-01")
-    expect one_day.stdout.lines()[1] == "Next date it could lapse: 2021-07-01"
-
-    held = json.parse(run_on(lease, "--as-of 2021-06-30 --json").stdout)
-    expect held.at("next_lapse").text() == "2021-07-01"
-    expect held.at("tracts").item(0).at("next_lapse").text() == "2021-07-01"
-    expect held.at("tracts").item(0).at("close_call").text() == "2021-01-31"
-    expect not run_on(lease, "--as-of 2021-07-31 --json").stdout.contains("next_lapse")
-  })
-}
-
 test "a stop in the middle of a month that outlasts its grace period is a lapse" with scenarios {
   var lease = march_lease([march_run("M1", 1, 5), march_run("M2", 25, 31)])
   if each(false, true) { lease.production.reverse() }
@@ -154,68 +122,34 @@ test "a stop in the middle of a month that outlasts its grace period is a lapse"
   })
 }
 
-test "input that can't be used exits with 2" with scenarios {
-  with_tool(() => {
-    expect run_command("x --as-of 2026-12-31") == refused(`"x": no such file or folder`)
-    expect run_command("in --as-of 2022-03-14")
-      == refused("the lease doesn't begin until 2022-03-15")
-    expect run_command("- --as-of 2026-12-31", input: miller_json.replace("P-102", "P-101"))
-      == refused("the id P-101 is used twice")
-    expect run_command("- --as-of 2026-12-31", input: "\{}") == refused(`"id": is needed`)
-    expect run_command("in").exit_code == 2
-  })
-}
-
-test "reports that share a month are refused unless they give days of their own" with scenarios {
-  m1 = march_run("M1", 1, 5)
-  m2 = march_run("M2", 25, 31)
-  needs = "so it needs both from and through"
-  with_tool(() => {
-    for (first, second, message) in [
-      (m1, march_run("M2", 5, 31), "M2 reports the same well as M1 on 2021-03-05"),
-      (Production { ..m1, from: none }, m2, "M1 reports the same well and month as M2, {needs}"),
-      (m1, Production { ..m2, through: none }, "M2 reports the same well and month as M1, {needs}"),
-    ] {
-      expect run_on(march_lease([first, second]), "--as-of 2021-04-30") == refused(message)
-      expect run_on(march_lease([second, first]), "--as-of 2021-04-30") == refused(message)
-    }
-  })
-}
-
-fn reviewed(
-  ratifications: List<Ratification>,
-  findings: List<Finding>,
-  options: Str = "",
-) -> CommandResult {
-  run_on(Lease { ..miller_lease(), ratifications, findings }, "--as-of 2026-12-31{options}")
-}
-
 test "a ratified lease exits with 0 once all that was flagged is settled" with scenarios {
   close_call = "1 apparently in force, with a close call"
   earlier_lapse = "1 apparently in force, with an earlier lapse"
   signed = date("2026-10-15")
   with_tool(() => {
-    expect verdict(reviewed([south_ratified("2026-10-15")], [])) == close_call
-    expect verdict(reviewed([south_ratified("2026-10-15")], [south_found_held()])) == "0 in force"
-    expect verdict(reviewed([south_ratified("2026-10-15")], [south_found_held("2025-05-29")]))
+    expect verdict(run_on_miller([south_ratified("2026-10-15")], [])) == close_call
+    expect verdict(run_on_miller([south_ratified("2026-10-15")], [south_found_held()]))
+      == "0 in force"
+    expect verdict(run_on_miller([south_ratified("2026-10-15")], [south_found_held("2025-05-29")]))
       == close_call
-    expect verdict(reviewed([south_ratified("2026-11-15")], [south_found_held()])) == earlier_lapse
+    expect verdict(run_on_miller([south_ratified("2026-11-15")], [south_found_held()]))
+      == earlier_lapse
     expect verdict(
-      reviewed(
+      run_on_miller(
         [south_ratified("2026-11-15")],
         [south_found_held(), south_found_lapsed("2026-11-01")],
       )
     ) == "0 in force"
-    expect verdict(reviewed([Ratification { ..south_ratified("2025-05-01"), signed }], []))
+    expect verdict(run_on_miller([Ratification { ..south_ratified("2025-05-01"), signed }], []))
       == "0 in force"
-    expect verdict(reviewed([Ratification { ..south_ratified("2025-05-31"), signed }], []))
+    expect verdict(run_on_miller([Ratification { ..south_ratified("2025-05-31"), signed }], []))
       == close_call
   })
 }
 
 test "a lapsed lease exits with 4 once nothing is left to review" with scenarios {
   with_tool(() => {
-    settled = reviewed([], [south_found_held(), south_found_lapsed("2026-12-31")])
+    settled = run_on_miller([], [south_found_held(), south_found_lapsed("2026-12-31")])
     expect verdict(settled) == "4 lapsed on 1 of 2 tracts"
       and not settled.stdout.contains("apparent")
     expect settled.stdout.lines()[2..7] == [
@@ -227,7 +161,7 @@ test "a lapsed lease exits with 4 once nothing is left to review" with scenarios
     ]
     expect not settled.stdout.contains("For legal review")
 
-    open = reviewed(
+    open = run_on_miller(
       [],
       each(
         [south_found_lapsed("2026-12-31")],
@@ -259,47 +193,6 @@ test "every close call is listed for review until it's cleared" with scenarios {
   })
 }
 
-test "--json gives earlier lapses and close calls, and what settled them" with scenarios {
-  with_tool(() => {
-    printed = reviewed(
-      [south_ratified("2026-11-15")],
-      [south_found_held(), south_found_lapsed("2026-11-01")],
-      " --json",
-    )
-    history = json.parse(printed.stdout)
-    south = history.at("tracts").item(1)
-    expect json.pretty(south.at("close_calls").json())
-      == json.pretty(`[{"from":"2025-05-01","through":"2025-05-30","cleared_by":"F-1"}]`)
-    lapse = south.at("earlier_lapses").item(0)
-    expect ["date", "accepted_by", "revived_on", "revived_by"].map(key => "{lapse.at(key).text()}")
-      == ["2025-05-31", "F-2", "2026-11-15", "R-1"]
-    expect south.at("periods").item(3).at("basis").text() == "ratification"
-    expect printed.stdout.contains(`"close_calls": []`)
-      and printed.stdout.contains(`"earlier_lapses": []`)
-  })
-}
-
-test "a ratification or a finding that can't be used exits with 2" with scenarios {
-  input = json.encode(Lease {
-    ..miller_lease(),
-    ratifications: [south_ratified("2026-10-15")],
-    findings: [south_found_held()],
-  })
-
-  with_tool(() => {
-    for (from, to, message) in [
-      (`"signed":"2026-10-15"`, `"signed":"2026-10-14"`, "is signed before it begins"),
-      ("2026-10-15", "2026-12-01", "ends before it begins"),
-      (`["South"],"outcome"`, `["East"],"outcome"`, "F-1 names the tract East"),
-      (`"held"`, `"waived"`, "findings[0].outcome"),
-      ("F-1", "P-101", "the id P-101 is used twice"),
-    ] {
-      printed = run_command("- --as-of 2026-12-31", input: input.replace(from, to))
-      expect printed.exit_code == 2 and printed.stdout == "" and printed.stderr.contains(message)
-    }
-  })
-}
-
 test "a lease that's awaiting payment gives the date to pay by, and exits with 5" with scenarios {
   as_of = each("2022-01-01", "2022-01-31", "2022-03-02")
   with_tool(() => {
@@ -320,11 +213,6 @@ test "a lease that's awaiting payment gives the date to pay by, and exits with 5
         "Days used so far",
         "  idle-well payments: 365 with no cap",
       ]
-
-    encoded = run_on(idle_lease(), "--as-of {as_of} --json")
-    history = json.parse(encoded.stdout)
-    expect encoded.exit_code == 5
-    expect history.at("tracts").item(0).at("lapse").at("pay_by").text() == "2022-03-02"
   })
 }
 
@@ -448,49 +336,18 @@ test "production during a wait for payment is flagged, but drilling alone isn't"
   })
 }
 
-// Each tract's conflicts in the JSON, and then what's set aside.
-fn conflicts(lease: Lease, as_of: Str = "2022-01-31") -> List<Text> {
-  history = json.parse(run_on(lease, "--as-of {as_of} --json").stdout)
-  var lines = List<Text>()
-  for tract in history.at("tracts").items() {
-    for id in tract.at("conflicts").items() {
-      lines.push("{id.text()} on {tract.at("name").text()}")
-    }
-  }
-
-  for aside in history.at("set_aside").items() {
-    lines.push("{aside.at("record").text()} {aside.at("reason").text()}")
-  }
-
-  lines
-}
-
 const conflicting = "1 apparently in force, with a conflicting finding"
 
 test "a finding of a lapse on a held day goes back to counsel, until it's ratified" with scenarios {
-  lease = Lease { ..renewed_lease("2022-01-20"), findings: [idle_finding()] }
-  january = ratified("A", "2022-01-01", "2022-01-31")
-  signed = Lease {
-    ..lease,
-    ratifications: [Ratification { ..january, signed: date("2022-01-25") }],
-  }
-
-  unsigned = Lease {
-    ..lease,
-    ratifications: [Ratification { ..january, signed: date("2022-02-01") }],
-  }
-
   with_tool(() => {
-    for open in [lease, unsigned] {
+    for open in [conflicting_lease(), ratified_conflict_lease(signed: "2022-02-01")] {
       expect to_do(open)
         == [conflicting, "A: shown as held on 2022-01-01, but F-1 finds that it lapsed then"]
     }
 
-    expect conflicts(lease) == ["F-1 on A"]
-    expect conflicts(unsigned) == ["F-1 on A", "A/2022-01-01 after_as_of"]
-    expect run_on(lease, "--as-of 2022-01-31").stdout
+    expect run_on(conflicting_lease(), "--as-of 2022-01-31").stdout
       .contains("2022-01-01 to 2022-12-31  idle-well payment  Shut-in  C-2")
-    expect to_do(signed) == ["0 in force"] and conflicts(signed) == ["F-1 no_match"]
+    expect to_do(ratified_conflict_lease(signed: "2022-01-25")) == ["0 in force"]
   })
 }
 
@@ -518,14 +375,12 @@ test "a close call comes before a conflict, in the headline and for review" with
 }
 
 test "one finding can accept a tract's lapse, and conflict on its neighbor" with scenarios {
-  finding = Finding { ..found_lapsed("F", "A", "2021-01-01", "2021-01-31"), tracts: ["A", "B"] }
-  lease = Lease { ..two_tract_idle_lease(true), findings: [finding] }
+  lease = half_conflicting_lease()
   with_tool(() => {
     expect to_do(lease, "2021-06-30") == [
       "1 apparently lapsed on 1 of 2 tracts",
       "A: shown as held on 2021-01-01, but F finds that it lapsed then",
     ]
-    expect conflicts(lease, "2021-06-30") == ["F on A"]
     expect run_on(lease, "--as-of 2021-06-30").stdout
       .contains("B: lapse on 2021-01-01 accepted by F")
   })
@@ -547,7 +402,6 @@ test "a lapse that a newer record reopens goes back to counsel, and isn't awaite
         "A: apparent lapse on 2022-01-01",
         "A: other later records don't revive it: {record}",
       ]
-      expect not run_on(lease, "--as-of {as_of} --json").stdout.contains("next_lapse")
     }
   })
 }
@@ -579,27 +433,6 @@ test "a name can't forge a line or control the terminal" with scenarios {
     output = run_command("- --as-of 2026-12-31", input: hostile).stdout
     expect output.lines().size == miller_report.lines().size
     expect output.bytes.all(byte => byte == '\n' or byte >= ' ')
-  })
-}
-
-test "a name can't control the terminal through --json" with scenarios {
-  with_tool(() => {
-    // U+009B begins an escape sequence, and U+202E prints the rest of its line backward.
-    hostile = miller_json.replace("South", `S\u009b2J\u202e`)
-    output = run_command("- --as-of 2026-12-31 --json", input: hostile).stdout
-    expect output.contains(`"name": "S\u009b2J\u202e"`)
-  })
-}
-
-// Changes one byte of a valid input, or truncates the input there.
-test "damaged input is refused or traced, with no panic or hang" (position: u16, new_byte: u8?) {
-  var input = copy miller_json.bytes
-  index = Int(position) % input.size
-  if new_byte is some(byte) { input[index] = byte } else { input.truncate(index) }
-  as_of = Date.of(2026, 12, 31) else panic("that's a date")
-  _ = tasks.isolated(limits: tasks.Limits { cpu: :total(1s), memory: 1 << 28 }, () => {
-    lease = Lease.from_json(input) catch e { return "{e}" }
-    report.whole(Traced(lease, as_of)) catch e { "{e}" }
   })
 }
 

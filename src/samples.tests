@@ -202,6 +202,23 @@ pub fn ratified_neighbor_lease(through: Str, cap_days: Size? = none) -> Lease {
   Lease { ..idle_lease(cap_days), tracts: ["A", "B"], ratifications }
 }
 
+// Counsel found that A lapsed on the first day that C-2 holds.
+pub fn conflicting_lease() -> Lease {
+  Lease { ..renewed_lease("2022-01-20"), findings: [idle_finding()] }
+}
+
+// The same lease, with that month ratified.
+pub fn ratified_conflict_lease(signed: Str) -> Lease {
+  january = Ratification { ..ratified("A", "2022-01-01", "2022-01-31"), signed: date(signed) }
+  Lease { ..conflicting_lease(), ratifications: [january] }
+}
+
+// Counsel found that A and B lapsed when the primary term ended, but C-1 holds A.
+pub fn half_conflicting_lease() -> Lease {
+  finding = Finding { ..found_lapsed("F", "A", "2021-01-01", "2021-01-31"), tracts: ["A", "B"] }
+  Lease { ..two_tract_idle_lease(true), findings: [finding] }
+}
+
 // Gives a lease these reports, under a production clause with no minimums.
 pub fn with_reports(take lease: Lease, reports: [Production], grace: Grace? = none) -> Lease {
   lease.clauses.production = ProductionClause { name: "Habendum", grace }
