@@ -44,7 +44,7 @@ test "what's left of the cap has to cover the days from the lapse through the as
   expect lapses(idle_lease(cap_days: 364), "2021-12-31") == ["2021-12-31"]
 }
 
-test "a neighbor's days come out of a waiting tract's cap, but the cap on stoppages doesn't matter" {
+test "a neighbor's days come out of a waiting tract's cap on payments, and no other cap matters" {
   var lease = Lease { ..idle_lease(cap_days: 426), tracts: ["A", "B"] }
   lease.clauses.stoppages = StoppageClause { name: "Force majeure", cap_days: 0 }
   expect lapses(lease) == [awaiting, "2021-01-01"]
