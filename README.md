@@ -1,35 +1,149 @@
 # Is the Lease Still Alive
 
-A library, with a small command, that traces whether production, drilling, excused stoppages and
-idle-well payments kept a mineral lease in force without a break. For each tract it shows the clause
-and the record that held every day, finds the next date it could lapse, and flags apparent lapses
-for legal review. Ratifications and findings record what that review decided. NOTES.md has the
-readings of lease law that it makes.
+An oil or gas lease often lasts past its first term only while wells produce or certain payments
+arrive. This library, with its small command, tells a royalty office whether a lease has stayed in
+force without a break.
 
-## The command
+A lease covers one or more *tracts* of land. A tract is *held* on a day when something, such as a
+producing well, keeps the lease in force there. It *lapses* on the first day that nothing holds it.
+You supply the lease's clauses, its records, and the *as-of date*, through which those records are
+complete. The program shows what held each tract on every day, finds the next date on which it could
+lapse, and lists what a lawyer should review.
 
-    stet build
-    tmp/main examples/miller.json --as-of 2026-12-31
-    tmp/main examples/miller.json --as-of 2026-12-31 --on 2025-05-30
-    tmp/main examples/miller.json --as-of 2026-12-31 --json
+## Run the command
 
-The first run prints [examples/miller.txt](examples/miller.txt), which begins:
+From this folder, build the command and trace the example lease:
 
-    Lease MILLER-1 as of 2026-12-31: apparently lapsed on 1 of 2 tracts
-    Next date it could lapse: 2027-05-10
+```sh
+stet build
+tmp/main examples/miller.json --as-of 2026-12-31
+```
 
-    For legal review
-      South: apparent lapse on 2025-05-31
-      South: later production doesn't revive it: P-106, P-107
+It prints [examples/miller.txt](examples/miller.txt), and exits with 1, since a lawyer should look
+at the tract called South. The report begins:
 
-`--as-of` is the date through which the records are complete, usually the end of the last month
-that's been reported. A lapse date is the first day that nothing holds. The exit code is 1 if
-something needs review. Otherwise it's 5 if a tract is awaiting payment, or else 0 if every tract is
-held, and 4 if not. It's 2 if the input can't be used, and 3 if the report is lost.
+```text
+Lease MILLER-1 as of 2026-12-31: apparently lapsed on 1 of 2 tracts
+Next date it could lapse: 2027-05-10
+
+For legal review
+  South: apparent lapse on 2025-05-31
+  South: later production doesn't revive it: P-106, P-107
+```
+
+## Call the library
+
+From this folder, make a project beside it, and give that the library and the example lease:
+
+```sh
+library=$PWD
+stet new ../office tool empty
+cd ../office
+stet add "$library" royalty/lease_alive
+cp "$library/examples/miller.json" src/
+```
+
+Replace its src/main.stet with this:
+
+```stet
+import royalty/lease_alive { History, Lease }
+import time { Date }
+
+const source: [u8] = embed "miller.json"
+
+fn main() {
+  history = History.of(Lease.from_json(source), Date { year: 2026, month: 12, day: 31 })
+  for tract in history.tracts {
+    if tract.lapse.has_come { Console.print("{tract.name}: not held since {tract.lapse.date}") }
+    if tract.next_lapse is some(date) { Console.print("{tract.name}: could lapse on {date}") }
+  }
+
+  if history.needs_review() { Console.print("The lease needs legal review.") }
+}
+```
+
+Then `stet run` prints:
+
+```text
+North: could lapse on 2027-05-10
+South: not held since 2025-05-31
+The lease needs legal review.
+```
+
+`History.of` is the entry point, and the *history* that it returns is the program's whole answer. It
+reads no file and no clock. [lease_alive.stet](lease_alive.stet) lists the types that you can
+import. You can use any scope in place of `royalty`.
+
+## What you can rely on
+
+Three rules are proved for every history. Every day shown as held names the clause and the record
+that hold it. Payments never hold more days than the lease allows. Production that resumes after a
+lapse never puts a tract back in force. If it's enough to count under the lease, it goes to review
+until a lawyer has ruled on it.
+
+Reading the input, printing the report, and warning of lapses that a monthly total could hide are
+only tested. [What's proved](#whats-proved) and [What's only tested](#whats-only-tested) have the
+full lists. Read [Limits](#limits) before you act on an answer.
+
+## Terms
+
+These are the *grounds* that can hold a tract:
+
+- The *primary term* is the lease's first term, which holds every tract.
+- A production *report* gives what a well produced in a month, in barrels of oil and in *mcf*, or
+  thousands of cubic feet, of gas. A *report with no days* doesn't say on which days it did so.
+- *Drilling* holds a well's tracts while it goes on.
+- A *stoppage* is a halt that the lease excuses, such as for a flood.
+- An *idle-well payment* buys a period of some months for a well that isn't producing. Its *renewal*
+  is the payment for the next period.
+- *Grace* is a number of days for which a tract stays held after one of those four records ends.
+- A *ratification* is the owners' signed agreement that a tract is held. Only that can *revive* a
+  tract, or make it held again after a lapse.
+
+These limit them:
+
+- A *cap* is the most days that stoppages, or payments, may hold in the lease's whole life. Its
+  tracts share it, and a calendar day counts once toward its *days used*, however many need it.
+- Tracts *stand alone* if each needs grounds of its own, as under what's called a Pugh clause.
+  Otherwise a record that holds one tract *reaches* them all.
+- A record that doesn't count, such as a late payment, is *set aside*, and the report says why.
+
+These describe the answer:
+
+- A lapse *has come* once the as-of date has reached it. It's *apparent* while it needs review by
+  *counsel*, the office's lawyers.
+- The *next lapse date* is the first day after the as-of date on which a tract could lapse, if all
+  work stopped and no more payments arrived.
+- A *close call* is a run of days that are shown as held, but may not have been, depending on which
+  days of a month a well produced.
+- A tract is *awaiting payment* when a payment has run out, but its renewal could still be on time.
+- A *finding* records counsel's decision that a tract was held, or that it lapsed. A *conflict* is a
+  finding of a lapse on a day that's shown as held.
+
+## Options and exit codes
+
+The command takes a file, or `-` for standard input, and these options:
+
+| Option | What it does |
+|-|-|
+| `--as-of DATE` | Gives the as-of date, usually the end of the last month that's been reported |
+| `--on DATE` | Shows what holds each tract on that one date, in place of every date |
+| `--json` | Prints the whole history as JSON. It can't be used with `--on` |
+
+The exit code is the first of these that applies:
+
+| Code | Meaning |
+|-|-|
+| 2 | The input can't be used |
+| 3 | The report couldn't be written |
+| 1 | Something needs legal review |
+| 5 | A tract is awaiting payment |
+| 4 | A tract has lapsed |
+| 0 | Every tract is held |
 
 ## The input
 
-A file, or `-` for standard input, holds one lease as JSON.
+The input is one lease as JSON.
 [examples/miller.json](examples/miller.json) has every kind of clause and record but the last two.
 Fields marked `?` may be left out, and an unknown field is refused. Both `from` and `through` are
 included.
@@ -67,39 +181,34 @@ A well's reports for one month may come in any order. The lease is refused unles
 period, and the days between them are like any others without production. The minimums are monthly,
 so the reports are added together to meet them.
 
-A report without `from` and `through` doesn't say which days a well produced on, so it holds its
-whole month. If the wrong days would have let a tract lapse sooner, that's shown as a *close call*.
-To settle one, give that month's record its `from` and `through`, or record a finding. A tract's
-`close_calls` are its unbroken runs of such days through the as-of date, and each needs review until
-it's cleared. Its first such day after the as-of date is its `next_lapse`, whatever came before.
-`close_call` is the first day of its first uncleared close call, or else that day. Its section gives
-the first uncleared one before each lapse, and the next, on "or as early as" lines.
+## Which ground holds a day
 
-Where a cap is involved, a close call can come before any date on which the tract could really
-lapse, or last longer, since the cap is charged for every day on which it might have been needed.
-Giving the reports their days settles it. How early it is depends on the lease:
+When several grounds cover a day, the first of these is used and cited: the primary term, a
+ratification, production, drilling, grace after production, grace after drilling, a stoppage, its
+grace, a payment, and its grace. But if stoppages have a cap and payments have none, a payment and
+its grace come before a stoppage. Among records of one kind, it's the one that lasts longest. Only
+the ground that's used spends a day of its cap.
 
-- It's usually about a month for each report, on any tract, that has no days and no production in
-  the months beside it. Take a term that ends with 2020, 60 days of grace, a payment for all of 2021
-  under a cap of 200 days, and one such report, for March. The close call is 2021-08-20, but no
-  choice of days lapses the tract before 2021-09-19.
-- That month is in days of the cap, so on the calendar it can be years. If the same well runs
-  steadily from September on, the close call stays, though the cap could never have run out.
-- Where tracts share both caps, a neighbor that's shown as lapsed may be taken to have lived on. The
-  close call is then early by all the days that it would have spent, which can be the whole cap.
+## Close calls
 
-Where a stoppage and a payment cover the same day, the stoppage and its grace are used and cited
-first. But if stoppages have a cap and payments have none, the payment and its grace come first.
-Where both have caps, using the stoppage first isn't always the order that holds a lease longest: it
-can spend days that a later stoppage needs, so entering one can bring a lapse forward.
+A report with no days holds its whole month. If the wrong days would have let a tract lapse sooner,
+that's shown as a close call, except in the two cases that begin [Limits](#limits). To settle one,
+give that month's report its `from` and `through`, or record a finding.
+
+A tract's `close_calls` are its unbroken runs of such days through the as-of date, and each needs
+review until a finding clears it. Its first such day after the as-of date is its `next_lapse`,
+whatever came before. If there's none, a held tract's `next_lapse` is its lapse date. `close_call`
+is the first day of its first uncleared close call, or else its first such day after the as-of date.
+The tract's section of the report gives the first uncleared one before each lapse, and the next, on
+"or as early as" lines.
 
 ## Awaiting payment
 
 The renewal of an idle-well payment is due `days_to_pay` days after the day that follows its period.
-A tract is *awaiting payment* when all of these are so:
+A tract is awaiting payment when all of these are so:
 
 - Its last lapse has come, and no `lapsed` finding that reaches it and ends by the as-of date is
-  dated on that lapse. That goes for a lapse that a newer record has reopened, too.
+  dated on that lapse. That's so even if a record has begun since the finding ended.
 - The day before that lapse is shown as held by a payment, or by its grace.
 - That payment's renewal is due on or after the as-of date.
 - Payments have no cap, or what's left of it would cover the days from the lapse through the as-of
@@ -127,10 +236,6 @@ left of the payments' cap (allowed less used). There's none if that's after 9999
 date on, `--on` shows the tract as "not held so far", or as "apparently lapsed" if its lapse needs
 review.
 
-The cap's date is an estimate where tracts share the cap or reports lack days. It takes "days used"
-as it stands, though a neighbor may have spent the same calendar days, or a well may have produced
-on fewer days than are shown. So the cap can really run out later or sooner.
-
 If the lapse lists later production, it still needs review, since production never silently revives
 a tract. The payment is listed as due, but the tract counts as apparently lapsed.
 
@@ -157,7 +262,7 @@ The lease is then in force, and the report has a section for them:
       South: lapse on 2025-05-31 accepted by F-2
       South: revived on 2026-11-15 by R-1, after a lapse on 2025-05-31
 
-A *ratification* holds its tracts from `from` through `through`, with no cap or grace. It can't be
+A ratification holds its tracts from `from` through `through`, with no cap or grace. It can't be
 signed before `from`, and is set aside if it was signed after the as-of date or ended before the
 lease began.
 
@@ -169,7 +274,7 @@ lease began.
   `revived_by`. An earlier lapse lists only the records that begin on its unheld days, and needs
   review only if it lists any.
 
-A *finding* holds no day. Where several would do, the first listed is named.
+A finding holds no day. Where several would do, the first listed is named.
 
 - `held` clears each close call that lies wholly within its days, which gains `cleared_by`. It never
   settles a lapse.
@@ -196,20 +301,56 @@ of these applies. Adding a `held` finding doesn't resolve it.
   on `from`. For a report with no days, that may just mean giving its `from` and `through`.
 - If the owners agree that the tract was held, record their ratification, covering `from`.
 
-## The library
+## Limits
 
-Add it to a Stet project with `stet add DIR royalty/lease_alive`, where DIR is this folder and the
-scope is any that you like. [lease_alive.stet](lease_alive.stet) lists its types, and `History.of`
-is the entry point. It reads no file and no clock.
+### A lapse can go without a warning
 
-```stet
-import royalty/lease_alive { History, Lease }
-import time { Date }
+- Reports with no days, for months that follow each other, are taken as unbroken, so a stop between
+  them gets no close call. A well that stood idle from January 6 to February 19 looks steady, unless
+  its reports give their days.
+- Doubt about the as-of month is listed for review only after that month. With 10 days of grace, and
+  a last report for February with no days, a lease is in force as of February 28. As of March 1, the
+  same records show a close call from February 12.
+- A minimum that's left out is zero. So if only `minimum_barrels` is given, a trace of gas counts as
+  production.
+- Drilling with no `through` goes on for ever, and a payment's `paid` is timely however early it is.
+  So a forgotten end date, or a `paid` of 1900-01-01, can hold a lease.
+- A finding takes a report with no days to begin on its month's first day. So a `lapsed` finding
+  through April 1 settles such a report for April, even if the well started on April 25.
 
-fn next_lapse(source: [u8], as_of: Date) -> Date? {
-  History.of(Lease.from_json(source), as_of).next_lapse
-}
-```
+### Payments need watching
+
+- Grace after a payment that outlasts `days_to_pay` hides the date to pay by. The tract is still
+  held when its renewal falls due, so the report gives only the lapse date, which is too late.
+- A payment whose period begins too late to prevent a lapse is named in the printed report only once
+  the lapse has come.
+- Monthly payments dated at each month's end leave unheld days after February. The month from
+  February 28 ends on March 27, and the next doesn't begin until March 31.
+- Whether a tract is awaiting payment, and until when, goes by the cap's days used as shown. That
+  ignores doubt, though a well may have produced on fewer days than are shown. It also counts a
+  neighbor's days again, though holding both tracts on one day would spend only that day. So the cap
+  can really run out sooner or later.
+- A renewal spends the cap that all tracts share, so paying it can bring a neighbor's lapse forward.
+- Where stoppages and payments both have caps, using the stoppage first isn't always the order that
+  holds a lease longest. It can spend days that a later stoppage needs, so entering one can bring a
+  lapse forward.
+
+### A close call can be early
+
+Where a cap is involved, a close call can come before any date on which the tract could really
+lapse, or last longer, since the cap is charged for every day on which it might have been needed.
+Giving the reports their days settles it. How early it is depends on the lease:
+
+- It's usually about a month for each report, on any tract, that has no days and no production in
+  the months beside it. Take a term that ends with 2020, 60 days of grace, a payment for all of 2021
+  under a cap of 200 days, and one such report, for March. The close call is 2021-08-20, but no
+  choice of days lapses the tract before 2021-09-19.
+- That month is in days of the cap, so on the calendar it can be years. If the same well runs
+  steadily from September on, the close call stays, though the cap could never have run out.
+- Where tracts share both caps, a neighbor that's shown as lapsed may be taken to have lived on. The
+  close call is then early by all the days that it would have spent, which can be the whole cap.
+
+### Large leases take time
 
 A century of monthly reports from 100 wells on 50 tracts takes under a second and 110 MB. If every
 well serves every tract and each report gives its days, it takes about 3 seconds. The time grows
@@ -217,6 +358,13 @@ with tracts times reports: six times as many tracts and wells take about 7 secon
 With three reports a month, the first lease takes about 2 seconds and 300 MB. With a lapse, a
 ratification and two findings for each tract in each year, it still takes under a second. So does a
 century of monthly payments for those wells.
+
+These are the two slowest kinds of lease that have been measured:
+
+- A century of records for 300 tracts, where alternate tracts spend different caps, took 24 seconds.
+  With its tracts listed in two groups, it took 2.
+- Daily reports are slow under long grace. Twenty years of them, from 20 wells that each serve 50
+  tracts, took half a second with no grace, 4 seconds with 90 days, and 8 with 180.
 
 ## What's proved
 
