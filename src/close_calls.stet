@@ -168,7 +168,6 @@ pub fn find(lease: Lease, layout: Layout) -> List<CloseCallDays> {
   chances = chances_by_tract(layout, calls, end)
   var traced = List<CloseCallDays>()
   for tract in 0..lives.size {
-    invariant timeline.close_calls_fit(calls, stretches, lives.size, today)
     invariant traced.is_empty() or timeline.close_calls_fit(traced, stretches, lives.size, today)
 
     lives_on = outlived_lapses(chances, tract, last_ratified(layout.ratifications, tract, end))

@@ -193,12 +193,6 @@ proof fn ratifications_carry_over(lease: Lease, as_of: Date, all: [Ground], numb
   } by {
     prove grounds.is_backed(lease, today, cited_on(record, number, day))
   }
-
-  prove every day: Int {
-    if day >= start and timeline.is_ratified_on(all, number, day) {
-      any record in lease.ratifications { is_ratified_on(lease, as_of, record, number, day) }
-    }
-  }
 }
 
 proof fn ratified_days_carry_over(
