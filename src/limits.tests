@@ -2,10 +2,11 @@
 import server/scenarios
 import ./command { history_of, to_do }
 import ./history { CloseCall }
-import ./lease { Grace, IdlePayment, Lease, Production, ProductionClause }
+import ./lease { Grace, IdlePayment, Lease, Production, ProductionClause, Well }
 import ./main { with_tool }
 import ./samples {
-  date, found_lapsed, idle_lease, paid, produced, renewed_lease, winter_lease, with_reports,
+  date, drilled, found_lapsed, idle_lease, paid, produced, ratified_neighbor_lease, renewed_lease,
+  winter_lease, with_reports,
 }
 import ./summaries { reasons }
 
@@ -121,5 +122,27 @@ test "awaiting payment goes by the cap's days as shown, and ignores doubt" with 
     lapsed = history_of(dated)
     expect to_do(dated) == ["1 apparently lapsed", "A: apparent lapse on 2022-01-01"]
     expect lapsed.tracts[0].lapse.pay_by is none and lapsed.caps[0].days_used == 363
+  })
+}
+
+test "drilling with no end goes on for ever, and a payment is timely however early" with scenarios {
+  drilling = Lease { ..idle_lease(), drilling: [drilled("W", "2020-06-01")] }
+  var early = idle_lease()
+  early.idle_payments[0].paid = date("1900-01-01")
+  with_tool(() => {
+    expect to_do(drilling, "2026-12-31") == ["0 in force"]
+    expect to_do(early, "2021-12-31") == ["0 in force"]
+  })
+}
+
+test "a renewal spends the shared cap, and can bring a neighbor's lapse forward" with scenarios {
+  var waiting = ratified_neighbor_lease("2022-02-28", cap_days: 420)
+  waiting.wells.push(Well { id: "V", tracts: ["B"] })
+  waiting.idle_payments.push(paid("V", "2022-03-01", on: "2022-01-01"))
+  var renewed = copy waiting
+  renewed.idle_payments.push(paid("W", "2022-01-01", on: "2022-03-02"))
+  with_tool(() => {
+    expect history_of(waiting, "2022-03-02").tracts[1].lapse.date == date("2022-04-25")
+    expect history_of(renewed, "2022-03-02").tracts[1].lapse.date == date("2022-03-01")
   })
 }
